@@ -1,0 +1,2 @@
+# Only the standard library and the old module are needed.
+# files: legacy/name_cleaner.py
