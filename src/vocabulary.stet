@@ -1,0 +1,76 @@
+// The words that have a special meaning in a name.
+import ./words
+
+// Each title is written in its tidy spelling.
+const titles: List<Text> = [
+  "Mr.", "Mrs.", "Ms.", "Mx.", "Miss", "Dr.", "Doctor", "Prof.", "Professor", "Rev.", "Reverend",
+  "Fr.", "Father", "Sister", "Rabbi", "Sir", "Dame", "Lord", "Lady", "Capt.", "Col.", "Sgt.",
+]
+
+const title_spellings = Map.of(titles, title => (words.bare(title), title))
+
+// Returns the tidy spelling of a title, or none if the word isn't one.
+pub fn title(word: Str) -> Text? { title_spellings.get(words.bare(word)) }
+
+// Suffixes that mean the same, such as III and 3rd, have one Generation. Jr. and II don't, since
+// they can be two men in one family.
+pub type Generation = junior | senior | numbered(Int)
+
+pub data Suffix {
+  spelling: Text,
+  generation: Generation? = none,  // Degrees and honors have none.
+  is_also_name: Bool = false,      // It could be a name or initials instead.
+}
+
+const suffixes: List<Suffix> = [
+  Suffix { spelling: "Jr.", generation: :junior },
+  Suffix { spelling: "Jnr.", generation: :junior },
+  Suffix { spelling: "Junior", generation: :junior, is_also_name: true },
+  Suffix { spelling: "Júnior", generation: :junior, is_also_name: true },
+  Suffix { spelling: "Sr.", generation: :senior },
+  Suffix { spelling: "Snr.", generation: :senior },
+  Suffix { spelling: "Senior", generation: :senior, is_also_name: true },
+  Suffix { spelling: "I", generation: :numbered(1), is_also_name: true },
+  Suffix { spelling: "II", generation: :numbered(2) },
+  Suffix { spelling: "III", generation: :numbered(3) },
+  Suffix { spelling: "IV", generation: :numbered(4) },
+  Suffix { spelling: "V", generation: :numbered(5), is_also_name: true },
+  Suffix { spelling: "VI", generation: :numbered(6), is_also_name: true },
+  Suffix { spelling: "VII", generation: :numbered(7) },
+  Suffix { spelling: "VIII", generation: :numbered(8) },
+  Suffix { spelling: "IX", generation: :numbered(9) },
+  Suffix { spelling: "1st", generation: :numbered(1) },
+  Suffix { spelling: "2nd", generation: :numbered(2) },
+  Suffix { spelling: "3rd", generation: :numbered(3) },
+  Suffix { spelling: "4th", generation: :numbered(4) },
+  Suffix { spelling: "5th", generation: :numbered(5) },
+  Suffix { spelling: "6th", generation: :numbered(6) },
+  Suffix { spelling: "7th", generation: :numbered(7) },
+  Suffix { spelling: "8th", generation: :numbered(8) },
+  Suffix { spelling: "9th", generation: :numbered(9) },
+  Suffix { spelling: "PhD" },
+  Suffix { spelling: "Ph.D." },
+  Suffix { spelling: "MD", is_also_name: true },
+  Suffix { spelling: "M.D.", is_also_name: true },
+  Suffix { spelling: "RN", is_also_name: true },
+  Suffix { spelling: "DDS" },
+  Suffix { spelling: "CPA" },
+  Suffix { spelling: "MBA", is_also_name: true },
+  Suffix { spelling: "Esq." },
+  Suffix { spelling: "OBE", is_also_name: true },
+  Suffix { spelling: "MBE" },
+  Suffix { spelling: "CBE" },
+]
+
+const suffix_by_word = Map.of(suffixes, each => (words.bare(each.spelling), each))
+
+pub fn suffix(word: Str) -> Suffix? { suffix_by_word.get(words.bare(word)) }
+
+const particles = Set.of<Text>([
+  "af", "al", "ap", "bin", "binti", "da", "dal", "das", "de", "degli", "dei", "del", "della", "den",
+  "der", "des", "di", "do", "dos", "du", "el", "ibn", "la", "las", "le", "los", "te", "ten", "ter",
+  "van", "vom", "von", "zu", "zur",
+])
+
+// A particle is a small word before a family name, such as the van in van Gogh.
+pub fn is_particle(word: Str) -> Bool { particles.has(words.caseless(word)) }

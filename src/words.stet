@@ -1,0 +1,69 @@
+// Splits names into words and runs of letters, and compares them without regard to case.
+import unicode
+
+// This counts accents and digits too, and the letters of every script.
+pub fn is_letter(c: Char) -> Bool { unicode.category(c).label[0] is 'L' | 'M' | 'N' }
+
+pub fn is_apostrophe(c: Char) -> Bool { c is '\'' | '’' }
+pub fn is_hyphen(c: Char) -> Bool { unicode.category(c) is :dash_punctuation }
+pub fn has_letters(text: Str) -> Bool { text.char_list().any(is_letter) }
+
+// Returns a form that's the same for two texts that differ only in case, in how their accents are
+// encoded, or in the shape of an apostrophe.
+pub fn caseless(text: Str) -> Text {
+  if text.is_ascii() { return text.lower_ascii() }
+
+  // Going through the capital makes ı and i the same, as they are once a name is capitalized.
+  var folded = ""
+  for c in unicode.nfc(text).chars {
+    folded.push_char(
+      if is_apostrophe(c) { '\'' } else { unicode.lower_char(unicode.upper_char(c)) }
+    )
+  }
+
+  folded
+}
+
+// Returns the form in which a word is looked up, so that "(JR.)" is "jr".
+pub fn bare(word: Str) -> Text { caseless(unicode.trim_where(word, c => not is_letter(c))) }
+
+// Cuts text into runs of letters, and the single characters between them. Joined, they're the text.
+pub fn runs(text: Str) -> List<Text> {
+  var found = List<Text>(), in_letters = false
+  for c in text.chars {
+    if not (in_letters and is_letter(c)) { found.push("") }
+    found[found.size - 1].push_char(c)
+    in_letters = is_letter(c)
+  }
+
+  found
+}
+
+// Splits at spaces, other than those beside a hyphen, and where one is missing, as in "Dr.Smith".
+pub fn split(text: Str) -> List<Text> {
+  var joined = List<Text>(), follows_hyphen = false
+  for word in unicode.words(text) {
+    chars = word.char_list()
+    if joined.is_empty() or not (follows_hyphen or is_hyphen(chars[0])) { joined.push("") }
+    joined[joined.size - 1].add(word)
+    follows_hyphen = is_hyphen(chars[chars.size - 1])
+  }
+
+  joined.flat_map(word => split_after_periods(word))
+}
+
+// Reports whether a word is like "J.", "J.R.R." or "J.-P.".
+pub fn is_initials(word: Str) -> Bool { runs(word).all(run => unicode.grapheme_count(run) == 1) }
+
+fn split_after_periods(word: Str) -> List<Text> {
+  if not word.has('.') or is_initials(word) or bare(word) == "ph.d" { return [word] }
+
+  var found: List<Text> = [""], follows_period = false
+  for c in word.chars {
+    if follows_period and is_letter(c) { found.push("") }
+    found[found.size - 1].push_char(c)
+    follows_period = c == '.'
+  }
+
+  found
+}
