@@ -67,3 +67,11 @@ fn split_after_periods(word: Str) -> List<Text> {
 
   found
 }
+
+pub fn has_lowercase(text: Str) -> Bool { text.char_list().any(unicode.is_lower) }
+
+// Reports whether a word is one capital and then none, as "Ann" and "A." are.
+pub fn is_capitalized(word: Str) -> Bool {
+  chars = word.char_list()
+  chars.first() is some(first) and unicode.is_upper(first) and not chars[1..].any(unicode.is_upper)
+}

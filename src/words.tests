@@ -18,3 +18,6 @@ test "runs join to give the text back" (text: Text) { expect runs(text).join("")
 test "splitting loses only spaces" (text: Text) {
   expect split(text).join("") == unicode.words(text).join("")
 }
+
+expect is_capitalized("Ann") and is_capitalized("É.")
+expect not is_capitalized(each("ann", "ANN", "McCoy", ""))

@@ -1,0 +1,115 @@
+// Reads a person's name, written as "Dr. Anna van der Berg Jr." or "van der Berg Jr., Dr. Anna".
+import unicode
+import ./vocabulary { Generation, Suffix }
+import ./words
+
+// Titles and suffixes have their tidy spellings. The other words are as they were typed.
+pub data Name {
+  titles: List<Text> = [],
+  given: List<Text> = [],
+  family: List<Text>,
+  suffixes: List<Suffix> = [],
+}
+
+// Returns none if the text isn't plainly one person's name, since a guess could mangle it.
+pub fn parse(text: Str) -> Name? {
+  if text.char_list().any(is_out_of_place) { return none }
+  sections =
+    text.split(',').map(section => words.split(section)).filter(each => not each.is_empty())
+
+  var titles = List<Text>(), suffixes = List<Suffix>()
+  var name_sections = List<List<Text>>(), words_before = 0
+  for index, section in sections {
+    // The first section has to hold a name, as it does in "Lord, Jack".
+    found_titles = leading_titles(if index == 0 { section[..section.size - 1] } else { section })
+    rest = section[found_titles.size..]
+    found_suffixes = trailing_suffixes(rest, words_before)
+    name_words = rest[..rest.size - found_suffixes.size]
+    if index == 0 and name_words.is_empty() { return none }
+
+    titles.append(found_titles)
+    suffixes.append(found_suffixes)
+    if not name_words.is_empty() { name_sections.push(copy name_words) }
+    words_before += rest.size
+  }
+
+  in_order = match name_sections {
+    [only] => only
+    [family, given] if not may_be_degree(sections[0], given) => given + family
+    else => return none
+  }
+
+  if not in_order.all(word => can_be_name(word)) { return none }
+  start = family_start(in_order)
+  Name { titles, given: copy in_order[..start], family: copy in_order[start..], suffixes }
+}
+
+// Returns the generational suffixes of a name, in the order they're written. Few have more than
+// one.
+pub fn generations(text: Str) -> List<Generation> {
+  name = parse(text) else return []
+  name.suffixes.filter_map(suffix => suffix.generation)
+}
+
+// These belong to couples, addresses and damaged data.
+fn is_out_of_place(c: Char) -> Bool {
+  c is '&' | '/' | '@' | ';' | '+' | '=' or (c.is_unsafe_to_print() and not c.is_space())
+}
+
+fn leading_titles(section: [Text]) -> List<Text> {
+  var titles = List<Text>()
+  for word in section { titles.push(vocabulary.title(word) else return titles) }
+  titles
+}
+
+// `words_before` counts the words in earlier sections, apart from titles.
+fn trailing_suffixes(section: [Text], words_before: Int) -> List<Suffix> {
+  var suffixes = List<Suffix>()
+  for at, word in reverse section {
+    // In "Smith, John V", the V is an initial.
+    if words_before > 0 and at > 0 and unicode.grapheme_count(words.bare(word)) == 1 { break }
+    suffixes.push(read_suffix(word, words_before + at) else break)
+  }
+
+  suffixes.reversed()
+}
+
+fn read_suffix(word: Str, words_before: Int) -> Suffix? {
+  suffix = try vocabulary.suffix(word)
+  if not suffix.is_also_name { return suffix }
+
+  // Tom Senior has no suffix, and nor has "Smith, M.D.".
+  if words_before < 2 { return none }
+  if not words.is_capitalized(word) { return suffix }
+
+  // Typed like a name, it may be one. Mba isn't taken for a degree, which grouping would ignore.
+  // Vi may still be a generation, but keeps its spelling.
+  if suffix.generation is none { none } else { Suffix { ..suffix, spelling: word } }
+}
+
+// "John Smith, FRCS" ends in a degree that isn't in the vocabulary, and not in a given name.
+fn may_be_degree(before_comma: [Text], after_comma: [Text]) -> Bool {
+  if before_comma.size < 2 or vocabulary.is_particle(before_comma[0]) { return false }
+  if vocabulary.suffix(after_comma[0]) is not none { return true }
+
+  letters = after_comma[0].char_list().filter(words.is_letter)
+  letters.size >= 2
+    and letters[..2].all(unicode.is_upper)
+    and before_comma.any(word => words.has_lowercase(word))
+}
+
+// A word such as "and" means that this isn't one person, and a suffix that it's in an odd order.
+fn can_be_name(word: Str) -> Bool {
+  words.has_letters(word)
+    and words.bare(word) is not "and" | "the"
+    and not words.runs(word).any(run => vocabulary.suffix(run) is some(s) and not s.is_also_name)
+}
+
+// The family name begins at the first particle after the first word, or else it's the last word.
+fn family_start(name_words: [Text]) -> Int {
+  for at in 1..name_words.size {
+    if words.runs(name_words[at]).any(run => vocabulary.is_particle(run)) { return at }
+  }
+
+  name_words.size - 1
+}

@@ -1,0 +1,51 @@
+// Shows a name as "titles|given|family|suffixes".
+fn parts(text: Str) -> Text {
+  name = parse(text) else return "unclear"
+  [name.titles, name.given, name.family, name.suffixes.map(suffix => suffix.spelling)]
+    .map(part => part.join(" "))
+    .join("|")
+}
+
+test "names in their usual order" {
+  expect parts("Cher") == "||Cher|"
+  expect parts("prof dr Mary Ann Smith-Jones") == "Prof. Dr.|Mary Ann|Smith-Jones|"
+  expect parts("Anna van der Berg") == "|Anna|van der Berg|"
+  expect parts("Van Morrison") == "|Van|Morrison|"
+  expect parts("John Smith, jr, phd") == "|John|Smith|Jr. PhD"
+  expect parts("John Smith iii Esq") == "|John|Smith|III Esq."
+}
+
+test "names with the family name first" {
+  expect parts("Smith, Dr. John") == "Dr.|John|Smith|"
+  expect parts(each("Berg, Anna van der", "van der Berg, Anna")) == "|Anna|van der Berg|"
+  expect parts(each("Smith Jr., John", "Smith, Jr., John", "Smith, John, Jr.", "Smith, John Jr"))
+    == "|John|Smith|Jr."
+}
+
+test "a word that may be a title or a suffix can also be a name" {
+  expect parts("Lord, Jack") == "|Jack|Lord|"
+  expect parts("Tom Senior") == "|Tom|Senior|"
+  expect parts("Tom Hill Senior") == "|Tom|Hill|Senior"
+  expect parts("Alvarez, Junior") == "|Junior|Alvarez|"
+  expect parts("Smith, J.R.") == "|J.R.|Smith|"
+  expect parts("Smith, M.D.") == "|M.D.|Smith|"
+  expect parts("Smith, John V") == "|John V|Smith|"
+  expect parts("Smith, John, V") == "|John|Smith|V"
+  expect parts("Peter Paul Mba") == "|Peter Paul|Mba|"
+  expect parts("Nguyen Thi Vi") == "|Nguyen|Thi|Vi"
+}
+
+test "what isn't plainly one person's name is unclear" {
+  expect parts(each("", " , ", "???", "Jr.", "Dr. Jr.", "Smith, John, Mary")) == "unclear"
+  expect parts(each("Mr and Mrs Lee", "Al & Jo Lee", "The Lees", "jo@example.org")) == "unclear"
+  expect parts(each("John Jr. Smith", "John Smith - III", "Sr. Maria Lopez")) == "unclear"
+  expect parts(each("John Smith, FRCS", "John Smith, J.D.", "Dr. Smith, MD")) == "unclear"
+  expect parts("Jo\u{1b}[2J Lee") == "unclear"
+}
+
+expect generations("John Smith PhD") == []
+expect generations("Smith Sr., John, 2nd, MD") == [Generation.senior, :numbered(2)]
+
+test "any text can be read, and a name always has a family name" (text: Text) {
+  if parse(text) is some(name) { expect not name.family.is_empty() }
+}
