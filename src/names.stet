@@ -40,7 +40,7 @@ pub fn parse(text: Str) -> Name? {
   }
 
   if not in_order.all(word => can_be_name(word)) { return none }
-  start = family_start(in_order)
+  start = family_start(in_order, not titles.is_empty())
   Name { titles, given: copy in_order[..start], family: copy in_order[start..], suffixes }
 }
 
@@ -105,10 +105,15 @@ fn can_be_name(word: Str) -> Bool {
     and not words.runs(word).any(run => vocabulary.suffix(run) is some(s) and not s.is_also_name)
 }
 
-// The family name begins at the first particle after the first word, or else it's the last word.
-fn family_start(name_words: [Text]) -> Int {
-  for at in 1..name_words.size {
-    if words.runs(name_words[at]).any(run => vocabulary.is_particle(run)) { return at }
+// The family name begins at the first particle, or else it's the last word. The first word is a
+// given name in "Van Morrison", but not in "Mr. van Dijk".
+fn family_start(name_words: [Text], has_title: Bool) -> Int {
+  for at, word in name_words {
+    if at == 0 and not (has_title and vocabulary.is_particle(word)) { continue }
+
+    // In "José Ortega y Gasset", the y joins two family names.
+    if word == "y" and 2 <= at < name_words.size - 1 { return at - 1 }
+    if words.runs(word).any(run => vocabulary.is_particle(run)) { return at }
   }
 
   name_words.size - 1

@@ -11,6 +11,8 @@ test "names in their usual order" {
   expect parts("prof dr Mary Ann Smith-Jones") == "Prof. Dr.|Mary Ann|Smith-Jones|"
   expect parts("Anna van der Berg") == "|Anna|van der Berg|"
   expect parts("Van Morrison") == "|Van|Morrison|"
+  expect parts("Mr van Dijk") == "Mr.||van Dijk|"
+  expect parts("José Ortega y Gasset") == "|José|Ortega y Gasset|"
   expect parts("John Smith, jr, phd") == "|John|Smith|Jr. PhD"
   expect parts("John Smith iii Esq") == "|John|Smith|III Esq."
 }
