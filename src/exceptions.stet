@@ -1,0 +1,61 @@
+// The spellings that the office lists because no rule would find them, such as ffrench.
+import ./words
+
+pub type Exceptions {
+  spellings: Map<Text, Text> = Map(),  // The keys are caseless.
+  most_runs: Size = 0,                 // This is the length of the longest spelling.
+}
+
+pub data BadException { line: Int, problem: Text }
+
+pub fn Exceptions.empty() -> Exceptions { Exceptions {} }
+
+// Reads one spelling from each line, apart from blank lines and those that begin with #.
+pub fn Exceptions.parse(text: Str) -> Exceptions {
+  var exceptions = Exceptions {}
+  for index, line in text.trim_prefix("\u{feff}").lines() {
+    spelling = words.split(line).join(" ")
+    if spelling.is_empty() or spelling.starts_with("#") { continue }
+    if not words.has_letters(spelling) or spelling.has(',') {
+      fail BadException {
+        line: index + 1,
+        problem: "expected a name or part of one, with no comma",
+      }
+    }
+
+    key = words.caseless(spelling)
+    if exceptions.spellings.get(key) is some(earlier) and earlier != spelling {
+      fail BadException { line: index + 1, problem: "{spelling} is already listed as {earlier}" }
+    }
+
+    exceptions.most_runs = max(exceptions.most_runs, words.runs(spelling).size)
+    exceptions.spellings[key] = spelling
+  }
+
+  exceptions
+}
+
+// Respells each part of a name that's listed. Where two overlap, the one that starts first wins,
+// and then the longer.
+pub fn Exceptions.apply(self, name: Str) -> Text {
+  runs = words.runs(name)
+  var spelled = "", at = 0
+  while at < runs.size {
+    (spelling, run_count) = @longest_match(runs[at..]) else (runs[at], 1)
+    spelled.add(spelling)
+    at += run_count
+  }
+
+  spelled
+}
+
+// Returns the spelling for the start of `runs`, and the number of runs that it replaces.
+fn Exceptions.longest_match(self, runs: [Text]) -> (Text, Int)? {
+  var key = "", found: (Text, Int)? = none
+  for at, run in runs.first_items(@most_runs) {
+    key.add(words.caseless(run))
+    if @spellings.get(key) is some(spelling) { found = (spelling, at + 1) }
+  }
+
+  found
+}

@@ -1,0 +1,28 @@
+const listed =
+  "\u{feff}# Ours\r\nffrench\r\n\r\nMacLeod\nVan  Dyke\nvan Dyke Parks\nKi-moon\nd'Angelo\n"
+
+test "a listed spelling replaces whole words and the halves of hyphenated ones" {
+  exceptions = Exceptions.parse(listed)
+  expect exceptions.apply("Tom Ffrench-Macleod Jr.") == "Tom ffrench-MacLeod Jr."
+  expect exceptions.apply("Ban Ki-Moon") == "Ban Ki-moon"
+  expect exceptions.apply("Rita D’Angelo") == "Rita d'Angelo"
+  expect exceptions.apply("Ann Macleods Moon") == "Ann Macleods Moon"
+}
+
+test "the longer of two spellings wins" {
+  exceptions = Exceptions.parse(listed)
+  expect exceptions.apply("Dick van Dyke") == "Dick Van Dyke"
+  expect exceptions.apply("Dick Van Dyke Parks") == "Dick van Dyke Parks"
+}
+
+test "a list that contradicts itself, or has a line that isn't a name, is refused" {
+  expect Exceptions.parse("MacLeod\nMacLeod").apply("Macleod") == "MacLeod"
+  expect Exceptions.parse("MacLeod\n\nMacleod") fails BadException {
+    line: 3,
+    problem: "Macleod is already listed as MacLeod",
+  }
+
+  expect Exceptions.parse(each("---", "MacLeod, Ian")) fails BadException { line: 1, .. }
+}
+
+test "an empty list changes nothing" (name: Text) { expect Exceptions.empty().apply(name) == name }
