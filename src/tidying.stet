@@ -1,0 +1,51 @@
+// Decides the spelling that a name has in the tidied list.
+import ./exceptions { Exceptions }
+import ./names
+import ./spelling
+
+// Why a name has the spelling that it does. The last two are left as they were typed.
+pub type Basis = tidied | confirmed | unclear
+
+pub data Outcome { spelling: Text, basis: Basis }
+
+pub fn tidy(typed: Str, is_confirmed: Bool, exceptions: Exceptions) -> Outcome {
+  // **A confirmed spelling is kept letter for letter.**
+  claim if is_confirmed { result.spelling == typed }
+  claim (result.basis is :confirmed) == is_confirmed
+  claim if result.basis is :unclear { result.spelling == typed }
+
+  // Tidying doesn't drop or change a generational suffix.
+  claim if keeps_generations(typed, result.spelling) returns is_kept { is_kept }
+
+  if is_confirmed { return Outcome { spelling: typed, basis: :confirmed } }
+
+  // Moving the family name to the end can change how it reads. In "M.D., John Paul", it would
+  // turn into a degree. So a new spelling is only used if it survives a second reading.
+  if respell(typed, exceptions) is some(spelling)
+      and respell(spelling, exceptions) == spelling
+      and keeps_generations(typed, spelling) {
+    return Outcome { spelling, basis: :tidied }
+  }
+
+  Outcome { spelling: typed, basis: :unclear }
+}
+
+// **Tidying an already tidy name changes nothing,** whether or not its owner has since confirmed
+// it.
+pub proof fn tidying_twice(typed: Str, is_confirmed: Bool, exceptions: Exceptions) {
+  claim if tidy(typed, false, exceptions) returns once {
+    if tidy(once.spelling, is_confirmed, exceptions) returns twice {
+      twice.spelling == once.spelling
+    }
+  }
+}
+
+fn respell(text: Str, exceptions: Exceptions) -> Text? {
+  exceptions.apply(spelling.of(try names.parse(text)))
+}
+
+// A suffix can come to light, as the V of "Smith V, John" does, but one that was read has to stay.
+pub fn keeps_generations(typed: Str, spelling: Str) -> Bool {
+  generations = names.generations(typed)
+  generations.is_empty() or generations == names.generations(spelling)
+}

@@ -1,0 +1,81 @@
+import unicode
+import ./words
+
+fn office_exceptions() -> Exceptions {
+  Exceptions.parse("ffrench\nMacLeod\nVan Dyke\nNaosuke Ii\nKi-moon")
+}
+
+fn tidied(typed: Str) -> Outcome { tidy(typed, false, office_exceptions()) }
+
+test "the rules and the exceptions are both applied" {
+  expect tidied("MACLEOD JR, DR IAN") == Outcome { spelling: "Dr. Ian MacLeod Jr.", basis: :tidied }
+  expect tidied("NAOSUKE II").spelling == "Naosuke Ii"
+  expect tidied("smith v, john").spelling == "John Smith V"
+}
+
+test "a confirmed spelling is kept, whatever the rules and exceptions say" {
+  typed = each("bell hooks", " Ian  Macleod ", "Lee, jo", "Jose\u{301}", "")
+  expect tidy(typed, true, office_exceptions()) == Outcome { spelling: typed, basis: :confirmed }
+}
+
+test "a name that can't be read, or would read differently once tidied, is left as typed" {
+  typed = each("mr and mrs lee", "Smith V Jr., John", "M.D., John Paul", "")
+  expect tidied(typed) == Outcome { spelling: typed, basis: :unclear }
+}
+
+// Random text is seldom a name, so names are built from these.
+const fragment_text = """
+  john MARY Ann smith LEE van DER De al y mcdonald macleod o d t dyke ffrench dr Mrs. lord jr SR. ii
+  III v Vi 3rd senior phd M.D. mba j.r. AJ JOSÉ rene\u{301} İNAN ılgaz strauß ΠΑΠΠΑΣ ǆamonja 山田 (jo)
+  """
+
+const fragments: List<Text> = fragment_text.words().map(word => "{word}")
+
+table Gap    | text: Str {
+  space      | " "
+  two_spaces | "  "
+  hard_space | "\u{a0}"
+  tab        | "\t"
+  comma      | ", "
+  hyphen     | "-"
+  apostrophe | "'"
+  period     | "."
+}
+
+type Fragment = Int where 0 <= it < fragments.size
+
+fn build(first: Fragment, rest: [(Gap, Fragment)]) -> Text {
+  fragments[first] + rest.first_items(5).map(((gap, next)) => gap.text + fragments[next]).join("")
+}
+
+fn sorted_letters(text: Str) -> List<Char> {
+  unicode.nfd(words.caseless(text)).char_list().filter(words.is_letter).sorted()
+}
+
+test "tidying keeps every letter, and doing it again changes nothing" (
+  first: Fragment,
+  rest: List<(Gap, Fragment)>,
+) {
+  typed = build(first, rest)
+  once = tidied(typed).spelling
+  expect sorted_letters(once) == sorted_letters(typed)
+  expect tidied(once).spelling == once
+}
+
+test "the same holds of any text" (typed: Text) {
+  once = tidied(typed).spelling
+  expect sorted_letters(once) == sorted_letters(typed)
+  expect tidied(once).spelling == once
+}
+
+// A cleaner that gave up on everything would keep the rules above.
+test "an ordinary name is tidied, in any case and either order" {
+  title = each("", "Dr. ")
+  given = each("Ann", "Jean-Luc", "J. Émile")
+  family = each("Lee", "van der Berg", "O'Neil-McCoy", "MacLeod")
+  suffix = each("", " Jr.", " IV", " Sr., PhD")
+  usual = "{title}{given} {family}{suffix}"
+  typed = each(usual, "{family}, {title}{given}{suffix}", "{family}{suffix}, {title}{given}")
+  expect tidied(each(typed, unicode.upper(typed), unicode.lower(typed)))
+    == Outcome { spelling: usual, basis: :tidied }
+}
