@@ -105,7 +105,7 @@ fn can_be_name(word: Str) -> Bool {
     and not words.runs(word).any(run => vocabulary.suffix(run) is some(s) and not s.is_also_name)
 }
 
-// The family name begins at the first particle, or else it's the last word. The first word is a
+// The family name begins at the first prefix, or else it's the last word. The first word is a
 // given name in "Van Morrison", but not in "Mr. van Dijk".
 fn family_start(name_words: [Text], has_title: Bool) -> Int {
   for at, word in name_words {
@@ -113,7 +113,7 @@ fn family_start(name_words: [Text], has_title: Bool) -> Int {
 
     // In "José Ortega y Gasset", the y joins two family names.
     if word == "y" and 2 <= at < name_words.size - 1 { return at - 1 }
-    if words.runs(word).any(run => vocabulary.is_particle(run)) { return at }
+    if words.runs(word).any(run => vocabulary.is_prefix(run)) { return at }
   }
 
   name_words.size - 1

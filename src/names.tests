@@ -10,6 +10,7 @@ test "names in their usual order" {
   expect parts("Cher") == "||Cher|"
   expect parts("prof dr Mary Ann Smith-Jones") == "Prof. Dr.|Mary Ann|Smith-Jones|"
   expect parts("Anna van der Berg") == "|Anna|van der Berg|"
+  expect parts("Ian Mc Donald") == "|Ian|Mc Donald|"
   expect parts("Van Morrison") == "|Van|Morrison|"
   expect parts("Mr van Dijk") == "Mr.||van Dijk|"
   expect parts("José Ortega y Gasset") == "|José|Ortega y Gasset|"

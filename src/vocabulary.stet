@@ -74,3 +74,6 @@ const particles = Set.of<Text>([
 
 // A particle is a small word before a family name, such as the van in van Gogh.
 pub fn is_particle(word: Str) -> Bool { particles.has(words.caseless(word)) }
+
+// A prefix belongs to the family name that follows it. Mc and Mac are, though they keep a capital.
+pub fn is_prefix(word: Str) -> Bool { is_particle(word) or words.caseless(word) is "mc" | "mac" }

@@ -1,0 +1,60 @@
+// Decides which tidied names are duplicates of each other.
+import unicode
+import ./groups
+import ./names
+import ./old_cleaner { OldCleaner }
+import ./vocabulary { Generation }
+import ./words
+
+// The generations don't pass through Python, so nothing that it returns can make two of them equal.
+data Key { letters: Text, generations: List<Generation> }
+
+// Returns a label for each name. Duplicates have the same one.
+pub fn label(spellings: [Text]) -> List<Int> {
+  claim result.size == spellings.size
+
+  // Names in one group have the same generational suffixes, or all have none.
+  claim every a in 0..spellings.size {
+    every b in 0..spellings.size {
+      if a != b and result[a] == result[b] {
+        names.generations(spellings[a]) == names.generations(spellings[b])
+      }
+    }
+  }
+
+  folded = OldCleaner.fold_accents(spellings.map(spelling => text_to_match(spelling)))
+  groups.label_by(List.filled_by(spellings.size, at => key(spellings[at], folded[at])))
+}
+
+// A name with no letters is nobody's duplicate.
+fn key(spelling: Str, folded: Str) -> Key? {
+  if folded.is_blank() { return none }
+  Key { letters: unicode.fold_full(folded), generations: names.generations(spelling) }
+}
+
+// Returns the given and family names, with one space between each part. An unclear name is matched
+// by all of its words, so any suffix in it still counts.
+fn text_to_match(spelling: Str) -> Text {
+  name = names.parse(spelling) else return parts(spelling).join(" ")
+
+  // Prefixes are joined to what follows, so that van der Berg matches Vanderberg. Other parts stay
+  // apart, or Julia Nash would match Julian Ash.
+  var family = "", is_joined = true
+  for part in parts(name.family.join(" ")) {
+    if not is_joined { family.push(' ') }
+    family.add(part)
+    is_joined = vocabulary.is_prefix(part)
+  }
+
+  (parts(name.given.join(" ")) + [family]).join(" ")
+}
+
+// Returns the runs of letters. Apostrophes and invisible characters don't end one.
+fn parts(text: Str) -> List<Text> {
+  var kept = ""
+  for c in text.chars {
+    if not words.is_apostrophe(c) and not unicode.is_default_ignorable(c) { kept.push_char(c) }
+  }
+
+  words.runs(kept).filter(run => words.has_letters(run))
+}

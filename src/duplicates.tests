@@ -1,0 +1,35 @@
+fn are_duplicates(a: Text, b: Text) -> Bool { label([a, b]) == [0, 0] }
+
+test "case, accents, punctuation, titles and degrees don't keep names apart" {
+  expect are_duplicates("José Strauß", "JOSE STRAUSS")
+  expect are_duplicates("Mary Smith-Jones", "Mary Smith Jones")
+  expect are_duplicates("Seán O’Brien", "Sean OBrien")
+  expect are_duplicates("J.R.R. Tolkien", "J R R Tol\u{ad}kien")
+  expect are_duplicates("Dr. Jo Lee, PhD", "lee, jo")
+  expect are_duplicates("Anna van der Berg", "Anna Vanderberg")
+  expect are_duplicates("Ian Mc Donald", "Ian McDonald")
+  expect are_duplicates("Mr & Mrs Lee", "MR & MRS LEE")
+}
+
+test "different names are kept apart" {
+  expect not are_duplicates("Julia Nash", "Julian Ash")
+  expect not are_duplicates("Mary Smith-Jones", "Mary Brown-Jones")
+  expect not are_duplicates("John A. Smith", each("John B. Smith", "John Smith"))
+  expect not are_duplicates("山田 太郎", "山田 花子")
+  expect not are_duplicates(each("", "???"), each("", "???"))
+}
+
+test "a suffix matches other ways of writing it" {
+  expect are_duplicates("John Smith Jr.", each("John Smith Junior", "Smith, John, jnr"))
+  expect are_duplicates("John Smith III", "John Smith 3rd")
+}
+
+test "a suffix that isn't in the vocabulary still keeps names apart" {
+  expect label(["Jo Lee XIV", "Jo Lee XV", "Jo Lee Ⅱ", "Jo Lee Ⅲ", "Jo Lee Filho", "Jo Lee"])
+    == [0, 1, 2, 3, 4, 5]
+}
+
+test "a father and a son stay apart even if Python makes all names the same" {
+  OldCleaner.fold_accents.answer_next(["x", "x", "x"])
+  expect label(["Jo Lee Jr.", "Jo Lee Sr.", "Al Fox Jr."]) == [0, 1, 0]
+}
