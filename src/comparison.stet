@@ -1,0 +1,65 @@
+// Runs both cleaners over the contacts, and finds how their duplicate groups differ.
+import ./contacts { Contact }
+import ./duplicates
+import ./exceptions { Exceptions }
+import ./groups
+import ./names
+import ./old_cleaner { OldCleaner }
+import ./tidying { Outcome }
+
+// The first four lists have an item for each contact. A merge or a split holds contacts' positions.
+pub data Comparison {
+  old_spellings: List<Text>,
+  outcomes: List<Outcome>,
+  old_labels: List<Int>,
+  new_labels: List<Int>,
+  merges: List<List<Int>>,  // new groups whose members weren't all together before
+  splits: List<List<Int>>,  // old groups whose members aren't all together now
+}
+
+spec fn have_different_suffixes(a: Contact, b: Contact) -> Bool {
+  not names.generations(a.name).is_empty()
+    and not names.generations(b.name).is_empty()
+    and names.generations(a.name) != names.generations(b.name)
+}
+
+pub fn compare(contacts: [Contact], exceptions: Exceptions) -> Comparison {
+  claim result.outcomes.size == contacts.size and result.new_labels.size == contacts.size
+
+  // **A confirmed spelling is kept letter for letter.**
+  claim every at, contact in contacts {
+    if contact.is_confirmed { result.outcomes[at].spelling == contact.name }
+  }
+
+  // **Two contacts with different generational suffixes are never put in one group,** and so they
+  // are never in one merge.
+  claim every a in 0..contacts.size {
+    every b in 0..contacts.size {
+      if have_different_suffixes(contacts[a], contacts[b]) {
+        result.new_labels[a] != result.new_labels[b]
+      }
+    }
+  }
+
+  claim every members in result.merges {
+    every a in members {
+      every b in members { not have_different_suffixes(contacts[a], contacts[b]) }
+    }
+  }
+
+  cleaned = OldCleaner.clean_all(contacts.map(contact => contact.name))
+  old_labels =
+    groups.label_by(cleaned.map(each => if each.key == "" { none } else { some(each.key) }))
+
+  outcomes = contacts.map(contact => tidying.tidy(contact.name, contact.is_confirmed, exceptions))
+  new_labels = duplicates.label(outcomes.map(outcome => outcome.spelling))
+
+  Comparison {
+    old_spellings: cleaned.map(each => each.spelling),
+    outcomes,
+    old_labels,
+    new_labels,
+    merges: groups.divided(new_labels, old_labels),
+    splits: groups.divided(old_labels, new_labels),
+  }
+}
