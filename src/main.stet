@@ -1,11 +1,14 @@
+// tidy-names report CONTACTS [--exceptions FILE]
 // tidy-names tidy CONTACTS [--exceptions FILE]
 //
-// Prints the contact list with its names tidied.
+// Reports what would change if the new cleaner replaced the old one, or prints the tidied list.
 import cli
 import io
 import system
+import ./comparison
 import ./contacts { ContactList }
 import ./exceptions { Exceptions }
+import ./report
 import ./tidying
 
 // Tidies the names in a contact list, a CSV file with the columns id, name and confirmed.
@@ -15,7 +18,8 @@ data Options {
 }
 
 type Command =
-  | tidy(contacts: cli.File)  // print the list with its names tidied
+  | report(contacts: cli.File)  // compare the new cleaner with the old one
+  | tidy(contacts: cli.File)    // print the list with its names tidied
 
 Options is cli.Cli { exceptions as "--exceptions FILE", command as "COMMAND" }
 
@@ -38,6 +42,10 @@ fn read_exceptions(file: cli.File) -> Exceptions {
 fn run(options: Options) -> Text {
   listed = if options.exceptions is some(file) { read_exceptions(file) } else { Exceptions.empty() }
   match options.command {
+    :report(file) => {
+      list = read_contacts(file)
+      report.write(list.contacts, comparison.compare(list.contacts, listed))
+    }
     :tidy(file) => read_contacts(file).respelled(contact => {
       tidying.tidy(contact.name, contact.is_confirmed, listed).spelling
     })

@@ -27,6 +27,34 @@ test "tidy prints the list with new spellings, and changes nothing the second ti
   })
 }
 
+test "report compares the two cleaners" with scenarios {
+  with_tool(() => {
+    write_file("contacts.csv", contact_file + "4,ian mac leod,,Ayr\n")
+    expected = """
+      Contacts: 4
+
+      Changed spellings: 3
+        id  typed           old cleaner     new cleaner
+        1   MACLEOD, IAN    Ian Macleod     Ian MacLeod
+        2   bell hooks      Bell Hooks      bell hooks      (confirmed)
+        3   mr and mrs lee  Mr And Mrs Lee  mr and mrs lee  (unclear)
+
+      Groups that would merge: 1
+        1.    1  Ian MacLeod
+        with  4  Ian Mac Leod
+
+      Groups that would split: 0
+
+      Unclear names, left as typed: 1
+        3  mr and mrs lee
+
+      """
+
+    expect run_command("report contacts.csv --exceptions exceptions.txt")
+      == CommandResult { stdout: expected }
+  })
+}
+
 fn refusal(message: Str) -> CommandResult {
   CommandResult { exit_code: 2, stderr: "tidy-names: {message}\n" }
 }
