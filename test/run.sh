@@ -1,11 +1,16 @@
 #!/bin/sh
-# Runs the built program, $PROGRAM, in an empty folder.
+# Runs the built program, $PROGRAM, on the made-up contact list. It runs in an empty folder.
 set -eu
+sample=$(dirname "$0")/../sample
 
-printf 'id,name,confirmed\n1,ANNA VAN DER BERG,\n2,bell hooks,yes\n' > contacts.csv
-printf 'id,name,confirmed\n1,Anna van der Berg,\n2,bell hooks,yes\n' > expected.csv
-"$PROGRAM" tidy contacts.csv > tidied.csv
-diff expected.csv tidied.csv
+"$PROGRAM" report "$sample/contacts.csv" --exceptions "$sample/exceptions.txt" > report.txt
+diff "$sample/report.txt" report.txt
+
+"$PROGRAM" tidy "$sample/contacts.csv" --exceptions "$sample/exceptions.txt" > once.csv
+grep -qx '7,"Annika van der Meulen",,Dunmow' once.csv
+grep -qx '19,juno weaver,yes,Jarrow' once.csv
+"$PROGRAM" tidy once.csv --exceptions "$sample/exceptions.txt" > twice.csv
+cmp once.csv twice.csv
 
 code=0
 "$PROGRAM" tidy missing.csv 2> error || code=$?

@@ -1,0 +1,31 @@
+#!/usr/bin/env python3
+"""Runs the built program, $PROGRAM, on a long list and on very long names."""
+import os
+import subprocess
+
+
+def run(command, names):
+    with open("contacts.csv", "w", encoding="utf-8") as file:
+        file.write("id,name,confirmed\n")
+        file.writelines(f'{number},"{name}",\n' for number, name in enumerate(names))
+    arguments = [os.environ["PROGRAM"], command, "contacts.csv"]
+    return subprocess.run(arguments, check=True, stdout=subprocess.PIPE, encoding="utf-8", timeout=120).stdout
+
+
+def family_name(number):
+    return "Q" + "".join("bcdfghjklm"[int(digit)] for digit in str(number))
+
+
+# Each household has one merge and one split.
+households = 25_000
+names = []
+for family in map(family_name, range(households)):
+    names += [f"ZOË VAN {family.upper()}", f"Zoe Van{family.lower()}", f"Tom {family} Jr.", f"tom {family} sr"]
+report = run("report", names)
+assert f"Groups that would merge: {households}\n" in report
+assert f"Groups that would split: {households}\n" in report
+assert run("tidy", names).count("Zoë van Q") == households
+
+# One group that holds everybody, and names of 200 KB.
+assert "Groups that would split: 1\n" in run("report", ["Tom Lee Jr.", "Tom Lee Sr."] * 25_000)
+assert "Contacts: 4\n" in run("report", ["é" * 100_000, "van " * 50_000, "a-" * 100_000, "Jo Lee" + ", jr" * 50_000])
