@@ -10,6 +10,8 @@ test "a name typed in one case gets its capitals" {
     "Mary-Jane Smith-Jones",
     "Van Morrison",
     "Mr. van Dijk",
+    "Dr. Al Green",
+    "Mary Smith (née Jones)",
     "Minh Le",
     "Seán O'Brien",
     "Ka'iulani Cleghorn",

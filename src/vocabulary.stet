@@ -68,12 +68,17 @@ pub fn suffix(word: Str) -> Suffix? { suffix_by_word.get(words.bare(word)) }
 
 const particles = Set.of<Text>([
   "af", "al", "ap", "bin", "binti", "da", "dal", "das", "de", "degli", "dei", "del", "della", "den",
-  "der", "des", "di", "do", "dos", "du", "el", "ibn", "la", "las", "le", "los", "te", "ten", "ter",
-  "van", "vom", "von", "zu", "zur",
+  "der", "des", "di", "do", "dos", "du", "el", "ibn", "la", "las", "le", "los", "née", "te", "ten",
+  "ter", "van", "vom", "von", "zu", "zur",
 ])
 
 // A particle is a small word before a family name, such as the van in van Gogh.
 pub fn is_particle(word: Str) -> Bool { particles.has(words.caseless(word)) }
+
+// After a title, most particles begin a family name, but these are more often given names.
+pub fn is_also_given_name(word: Str) -> Bool {
+  words.caseless(word) is "al" | "del" | "della" | "di"
+}
 
 // A prefix belongs to the family name that follows it. Mc and Mac are, though they keep a capital.
 pub fn is_prefix(word: Str) -> Bool { is_particle(word) or words.caseless(word) is "mc" | "mac" }
