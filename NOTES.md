@@ -11,3 +11,18 @@
 3. Two contacts with different generational suffixes, such as Jr. and Sr., are never put in one group.
 4. Tidying never adds, drops or swaps a letter of my name. Only capitals, spaces, punctuation and the order of the words may change.
 5. The report shows every group that would merge or split, and no other.
+
+## Other rules
+- A tidy name is titles, given names, family names, a generational suffix and then degrees, as in "Dr. Jo Lee Jr., PhD". "Lee, Jo" is turned around. The known titles, suffixes and particles are in src/vocabulary.stet.
+- An abbreviated title, and Jr. or Sr., gets a period. An initial doesn't gain or lose one.
+- Capitals that look deliberate are kept, as in DeShawn, deVries, AJ Smith and Dick Van Dyke. So a "Van Der Berg" that the old cleaner has already written stays, unless it's listed as an exception.
+- Otherwise a particle in a family name is in lower case, and a capital follows Mc, O' or a hyphen. One doesn't follow Mac, so MacLeod and Min-jun need exceptions.
+- A suffix that may be a name, such as Senior, V or MD, only counts after two other words. In "Smith, John V", the V is an initial.
+- Jr., Jnr. and Junior are one generation, and so are III and 3rd, but Jr. and II are two. A suffix that isn't known, such as XIV or Filho, counts as part of the name.
+- A name is unclear if it's blank, isn't one person's ("Mr and Mrs Lee"), has too many commas, has a suffix in an odd place, or seems to end in an unknown degree. It's left as typed, and only matches a name with all the same words.
+- A name with no letters is nobody's duplicate. A confirmed name can be one.
+- Middle names and initials have to match, which they didn't in the old module. Degrees don't. A hyphen matches a space, and "van der Berg" matches "Vanderberg".
+- A confirmed spelling beats an exception, and an exception beats the rules. Of two exceptions that overlap, the one that starts first wins, and then the longer.
+- An exception doesn't add or remove accents, but it takes the Turkish ı and i for one letter, since both can be typed as I. A list that spells one thing two ways, or has a line with a comma or no letters, is refused.
+- The case of a column's heading, and of yes and no, doesn't matter. One bad row stops the run, and nothing is printed but its line number and the problem.
+- The report shows a control character as �, and quotes a name that has stray spaces. `tidy` writes cells exactly, so it doesn't guard a spreadsheet from a name that begins with =.
