@@ -23,9 +23,9 @@ Two contacts are duplicates if their tidied given and family names match, apart 
 
 ## What's proved
 These cover every run that finishes, whatever the Python returns.
-- **The cleaner keeps a confirmed spelling letter for letter.** Reading it from the CSV file and writing it back are only tested.
+- **The cleaner keeps a confirmed spelling letter for letter.** Getting it from the CSV file to the cleaner, and writing it back, are only tested.
 - **Two contacts whose names are read as having different generational suffixes are never in one new group,** or in one merge. Finding the suffix in a name is only tested. This relies on a check that's made on every call, that tidying hasn't changed a suffix.
-- **Given each contact's keys, the groups are right,** and the groups found to merge or split are all those that do, and no others. Working out the keys, and printing the groups, are only tested.
+- **Given two ways of grouping the contacts, the comparison finds every group that one keeps together and the other divides, and no other.** Deciding which names match, passing it the two cleaners' groups, and printing them as merges and splits are only tested.
 
 ## What's checked on every call
 **Tidying a tidied name, with the same exceptions, changes nothing.** The cleaner tidies each new spelling again, and if that would change it, leaves the name as typed and lists it as unclear. It's proved that this check is enough.
