@@ -79,3 +79,48 @@ test "an ordinary name is tidied, in any case and either order" {
   expect tidied(each(typed, unicode.upper(typed), unicode.lower(typed)))
     == Outcome { spelling: usual, basis: :tidied }
 }
+
+// No title, particle or suffix is spelled with these.
+table Capital | text: Str {
+  b           | "B"
+  k           | "K"
+  x           | "X"
+  e_acute     | "É"
+  e_and_acute | "E\u{301}"
+}
+
+// Letters after a name are written like KC, FRCS, BSc, M.Sc., LL.B. or (BSc).
+const letter_shapes: List<Text> = ["12", "1212", "12c", "1.2c.", "11.2.", "1.2hil", "(12c)", "[12]"]
+
+// Each of these has the letters, *, after both the given name, <, and the family name, >.
+const letter_layouts: List<Text> = [
+  "< > *", "< >, *", "< >,*", "< > - *", "< > * (Hons)", "< > * PhD", "< > * Jr.", "< > Jr., *",
+  ">, < *", ">, <, *", ">, < *, PhD", "Dr < > *", "Dr.< > *", ">, Mrs < *",
+]
+
+type Shape = Int where 0 <= it < letter_shapes.size
+
+fn expect_letters_kept(letters: Str, given: Str, family: Str, exceptions: Exceptions) {
+  for layout in letter_layouts {
+    typed = layout.replace("<", given).replace(">", family).replace("*", letters)
+    spelling = tidy(typed, false, exceptions).spelling
+    expect spelling.contains(letters)
+    (before, _) = spelling.cut_text(letters)
+    expect before.contains(given) and before.contains(family)
+  }
+}
+
+test "letters after a name keep their capitals and stay behind it, listed or not" (
+  shape: Shape,
+  first: Capital,
+  second: Capital,
+  is_listed: Bool,
+) {
+  letters = letter_shapes[shape].replace("1", first.text).replace("2", second.text)
+  exceptions = Exceptions.parse(if is_listed { letters } else { "" })
+  for given in ["Helen", "J", "AJ", "Mary Ann", "Al", "Van", "Junior"] {
+    for family in ["Price", "van der Berg", "Smith-Jones", "Lord", "Senior"] {
+      expect_letters_kept(letters, given, family, exceptions)
+    }
+  }
+}
