@@ -11,6 +11,7 @@
 3. Two contacts with different generational suffixes, such as Jr. and Sr., are never put in one group.
 4. Tidying never adds, drops or swaps a letter of my name. Only capitals, spaces, punctuation and the order of the words may change.
 5. The report shows every group that would merge or split, and no other.
+6. When I type a member's name in mixed case, with letters such as BSc or KC after the given and family names, those letters keep their capitals and never move in front of the name.
 
 ## Other rules
 - A tidy name is titles, given names, family names, a generational suffix and then degrees, as in "Dr. Jo Lee Jr., PhD". "Lee, Jo" is turned around. The known titles, suffixes and particles are in src/vocabulary.stet.
@@ -20,6 +21,9 @@
 - A suffix that may be a name, such as Senior, V or MD, only counts after two other words. In "Smith, John V", the V is an initial.
 - Jr., Jnr. and Junior are one generation, and so are III and 3rd, but Jr. and II are two. A suffix that isn't known, such as XIV or Filho, counts as part of the name.
 - A name is unclear if it's blank, isn't one person's ("Mr and Mrs Lee"), has too many commas, has a suffix in an odd place, or seems to end in an unknown degree. It's left as typed, and only matches a name with all the same words.
+- Unknown letters are found by one rule. Take the words as typed, between spaces and commas, and set aside those that are read as titles, particles, suffixes or degrees. If what's left has a small letter, the name is unclear when its third or a later word begins with two capitals, brackets aside, or has a period between letters and isn't just initials. So "Mary Ann SMITH" and "helen price m.sc." are unclear.
+- For rule 6, some words that could be set aside are counted: Al, Del, Della or Di at the start, as in "Al Green, KC".
+- An exception settles such a word's capitals, but not its place or its periods. So "Price, Helen BSc" and "Helen Price M.Sc." are unclear even if their letters are listed.
 - A name with no letters is nobody's duplicate. A confirmed name can be one.
 - Middle names and initials have to match, which they didn't in the old module. Degrees don't. A hyphen matches a space, and "van der Berg" matches "Vanderberg".
 - A confirmed spelling beats an exception, and an exception beats the rules. Of two exceptions that overlap, the one that starts first wins, and then the longer.

@@ -52,7 +52,7 @@ pub fn compare(contacts: [Contact], exceptions: Exceptions) -> Comparison {
     groups.label_by(cleaned.map(each => if each.key == "" { none } else { some(each.key) }))
 
   outcomes = contacts.map(contact => tidying.tidy(contact.name, contact.is_confirmed, exceptions))
-  new_labels = duplicates.label(outcomes.map(outcome => outcome.spelling))
+  new_labels = duplicates.label(outcomes.map(outcome => outcome.spelling), exceptions)
 
   Comparison {
     old_spellings: cleaned.map(each => each.spelling),

@@ -1,5 +1,6 @@
 // Decides which tidied names are duplicates of each other.
 import unicode
+import ./exceptions { Exceptions }
 import ./groups
 import ./names
 import ./old_cleaner { OldCleaner }
@@ -10,7 +11,7 @@ import ./words
 data Key { letters: Text, generations: List<Generation> }
 
 // Returns a label for each name. Duplicates have the same one.
-pub fn label(spellings: [Text]) -> List<Int> {
+pub fn label(spellings: [Text], exceptions: Exceptions) -> List<Int> {
   claim result.size == spellings.size
 
   // Names in one group have the same generational suffixes, or all have none.
@@ -22,7 +23,7 @@ pub fn label(spellings: [Text]) -> List<Int> {
     }
   }
 
-  folded = OldCleaner.fold_accents(spellings.map(spelling => text_to_match(spelling)))
+  folded = OldCleaner.fold_accents(spellings.map(spelling => text_to_match(spelling, exceptions)))
   groups.label_by(List.filled_by(spellings.size, at => key(spellings[at], folded[at])))
 }
 
@@ -34,8 +35,8 @@ fn key(spelling: Str, folded: Str) -> Key? {
 
 // Returns the given and family names, with one space between each part. An unclear name is matched
 // by all of its words, so any suffix in it still counts.
-fn text_to_match(spelling: Str) -> Text {
-  name = names.parse(spelling) else return parts(spelling).join(" ")
+fn text_to_match(spelling: Str, exceptions: Exceptions) -> Text {
+  name = names.parse(spelling, exceptions) else return parts(spelling).join(" ")
 
   // Prefixes are joined to what follows, so that van der Berg matches Vanderberg. Other parts stay
   // apart, or Julia Nash would match Julian Ash.

@@ -1,4 +1,4 @@
-fn are_duplicates(a: Text, b: Text) -> Bool { label([a, b]) == [0, 0] }
+fn are_duplicates(a: Text, b: Text) -> Bool { label([a, b], Exceptions.empty()) == [0, 0] }
 
 test "case, accents, punctuation, titles and degrees don't keep names apart" {
   expect are_duplicates("José Strauß", "JOSE STRAUSS")
@@ -25,11 +25,20 @@ test "a suffix matches other ways of writing it" {
 }
 
 test "a suffix that isn't in the vocabulary still keeps names apart" {
-  expect label(["Jo Lee XIV", "Jo Lee XV", "Jo Lee Ⅱ", "Jo Lee Ⅲ", "Jo Lee Filho", "Jo Lee"])
-    == [0, 1, 2, 3, 4, 5]
+  expect label(
+    ["Jo Lee XIV", "Jo Lee XV", "Jo Lee Ⅱ", "Jo Lee Ⅲ", "Jo Lee Filho", "Jo Lee"],
+    Exceptions.empty(),
+  ) == [0, 1, 2, 3, 4, 5]
 }
 
 test "a father and a son stay apart even if Python makes all names the same" {
   OldCleaner.fold_accents.answer_next(["x", "x", "x"])
-  expect label(["Jo Lee Jr.", "Jo Lee Sr.", "Al Fox Jr."]) == [0, 1, 0]
+  expect label(["Jo Lee Jr.", "Jo Lee Sr.", "Al Fox Jr."], Exceptions.empty()) == [0, 1, 0]
+}
+
+test "a name with unknown letters is matched by all its words, unless they're listed" {
+  expect are_duplicates("Helen Price BSc", each("Helen Price, BSc", "Helen Price Bsc"))
+  expect are_duplicates("Mary Ann SMITH", "Mary Ann Smith")
+  expect not are_duplicates("Helen Price BSc", each("Helen Price", "Mrs. Helen Price BSc"))
+  expect label(["Helen Price BSc", "Mrs. Helen Price BSc"], Exceptions.parse("BSc")) == [0, 0]
 }

@@ -49,6 +49,19 @@ pub fn Exceptions.apply(self, name: Str) -> Text {
   spelled
 }
 
+// Returns the listed spelling of each run that `apply` would replace. The keys are caseless.
+pub fn Exceptions.runs_listed_in(self, name: Str) -> Map<Text, Text> {
+  runs = words.runs(name)
+  var listed = Map<Text, Text>(), at = 0
+  while at < runs.size {
+    (spelling, run_count) = @longest_match(runs[at..]) else ("", 1)
+    for run in words.runs(spelling) { listed[words.caseless(run)] = run }
+    at += run_count
+  }
+
+  listed
+}
+
 // Returns the spelling for the start of `runs`, and the number of runs that it replaces.
 fn Exceptions.longest_match(self, runs: [Text]) -> (Text, Int)? {
   var key = "", found: (Text, Int)? = none

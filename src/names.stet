@@ -1,5 +1,7 @@
 // Reads a person's name, written as "Dr. Anna van der Berg Jr." or "van der Berg Jr., Dr. Anna".
 import unicode
+import ./exceptions { Exceptions }
+import ./postnominals
 import ./vocabulary { Generation, Suffix }
 import ./words
 
@@ -11,13 +13,21 @@ pub data Name {
   suffixes: List<Suffix> = [],
 }
 
-// Returns none if the text isn't plainly one person's name, since a guess could mangle it.
-pub fn parse(text: Str) -> Name? {
-  if text.char_list().any(is_out_of_place) { return none }
-  sections =
-    text.split(',').map(section => words.split(section)).filter(each => not each.is_empty())
+// The text between two commas. Its words are titles, then the name's own, and then suffixes.
+pub data Section { text: Text, titles: List<Text>, name_words: List<Text> }
 
-  var titles = List<Text>(), suffixes = List<Suffix>()
+// Returns none if the text isn't plainly one person's name, since a guess could mangle it.
+pub fn parse(text: Str, exceptions: Exceptions) -> Name? {
+  (name, sections) = try find_parts(text)
+  if postnominals.may_be_in(name, sections, exceptions) { none } else { name }
+}
+
+fn find_parts(text: Str) -> (Name, List<Section>)? {
+  if text.char_list().any(is_out_of_place) { return none }
+  texts = text.split(',').filter(each => not unicode.trim(each).is_empty())
+  sections = texts.map(section => words.split(section))
+
+  var titles = List<Text>(), suffixes = List<Suffix>(), as_typed = List<Section>()
   var name_sections = List<List<Text>>(), words_before = 0
   for index, section in sections {
     // The first section has to hold a name, as it does in "Lord, Jack".
@@ -31,6 +41,11 @@ pub fn parse(text: Str) -> Name? {
     suffixes.append(found_suffixes)
     if not name_words.is_empty() { name_sections.push(copy name_words) }
     words_before += rest.size
+    as_typed.push(Section {
+      text: texts[index],
+      titles: copy section[..found_titles.size],
+      name_words: copy name_words,
+    })
   }
 
   in_order = match name_sections {
@@ -41,13 +56,14 @@ pub fn parse(text: Str) -> Name? {
 
   if not in_order.all(word => can_be_name(word)) { return none }
   start = family_start(in_order, not titles.is_empty())
-  Name { titles, given: copy in_order[..start], family: copy in_order[start..], suffixes }
+  name = Name { titles, given: copy in_order[..start], family: copy in_order[start..], suffixes }
+  (name, as_typed)
 }
 
 // Returns the generational suffixes of a name, in the order they're written. Few have more than
-// one.
+// one. They still count if unknown letters make the name unclear.
 pub fn generations(text: Str) -> List<Generation> {
-  name = parse(text) else return []
+  (name, _) = find_parts(text) else return []
   name.suffixes.filter_map(suffix => suffix.generation)
 }
 

@@ -1,6 +1,6 @@
 // Shows a name as "titles|given|family|suffixes".
 fn parts(text: Str) -> Text {
-  name = parse(text) else return "unclear"
+  name = parse(text, Exceptions.empty()) else return "unclear"
   [name.titles, name.given, name.family, name.suffixes.map(suffix => suffix.spelling)]
     .map(part => part.join(" "))
     .join("|")
@@ -50,5 +50,5 @@ expect generations("John Smith PhD") == []
 expect generations("Smith Sr., John, 2nd, MD") == [Generation.senior, :numbered(2)]
 
 test "any text can be read, and a name always has a family name" (text: Text) {
-  if parse(text) is some(name) { expect not name.family.is_empty() }
+  if parse(text, Exceptions.empty()) is some(name) { expect not name.family.is_empty() }
 }

@@ -1,5 +1,7 @@
+import ./exceptions { Exceptions }
+
 fn spell(text: Str) -> Text {
-  of(names.parse(text) else panic("the tests use clear names"))
+  of(names.parse(text, Exceptions.empty()) else panic("the tests use clear names"))
 }
 
 test "a name typed in one case gets its capitals" {

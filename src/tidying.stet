@@ -41,7 +41,7 @@ pub proof fn tidying_twice(typed: Str, is_confirmed: Bool, exceptions: Exception
 }
 
 fn respell(text: Str, exceptions: Exceptions) -> Text? {
-  exceptions.apply(spelling.of(try names.parse(text)))
+  exceptions.apply(spelling.of(try names.parse(text, exceptions)))
 }
 
 // A suffix can come to light, as the V of "Smith V, John" does, but one that was read has to stay.

@@ -98,15 +98,21 @@ const letter_layouts: List<Text> = [
   ">, < *", ">, <, *", ">, < *, PhD", "Dr < > *", "Dr.< > *", ">, Mrs < *",
 ]
 
+// These can't be told from "Van Dyke, AJ" or "Dr Van Dyke FRCS", where Van is set aside.
+const van_is_particle_in: List<Text> = [
+  "< >, *", "< >,*", "< > Jr., *", "Dr < > *", "Dr.< > *", ">, Mrs < *",
+]
+
 type Shape = Int where 0 <= it < letter_shapes.size
 
 fn expect_letters_kept(letters: Str, given: Str, family: Str, exceptions: Exceptions) {
   for layout in letter_layouts {
+    if given == "Van" and van_is_particle_in.has(layout) { continue }
     typed = layout.replace("<", given).replace(">", family).replace("*", letters)
     spelling = tidy(typed, false, exceptions).spelling
     expect spelling.contains(letters)
     (before, _) = spelling.cut_text(letters)
-    expect before.contains(given) and before.contains(family)
+    expect before.lower_ascii().contains(given.lower_ascii()) and before.contains(family)
   }
 }
 
@@ -120,6 +126,8 @@ test "letters after a name keep their capitals and stay behind it, listed or not
   exceptions = Exceptions.parse(if is_listed { letters } else { "" })
   for given in ["Helen", "J", "AJ", "Mary Ann", "Al", "Van", "Junior"] {
     for family in ["Price", "van der Berg", "Smith-Jones", "Lord", "Senior"] {
+      // After two other words, Junior is a suffix and not a given name.
+      if given == "Junior" and family == "van der Berg" { continue }
       expect_letters_kept(letters, given, family, exceptions)
     }
   }
