@@ -10,17 +10,16 @@ import ./words
 // A word as it was typed, between spaces and commas.
 data Word {
   text: Text,
-  is_moved: Bool,  // Tidying would put it in front of the family name.
+  name_part: Text,    // This leaves out any title or suffix, such as the Dr. of Dr.John.
+  words_before: Int,  // Those that are set aside don't count.
+  is_moved: Bool,     // Tidying would put it in front of the family name.
 }
 
 // Reports whether `name`, which was read from `sections`, may have taken such letters for a name.
 pub fn may_be_in(name: Name, sections: [Section], exceptions: Exceptions) -> Bool {
-  name_words = name.given + name.family
-  if not name_words.any(word => words.has_lowercase(word) and not is_particle_in(name, word)) {
-    return false
-  }
-
-  late = late_words(name, sections)
+  left = words_left(name, sections)
+  if not left.any(word => words.has_lowercase(word.name_part)) { return false }
+  late = left.filter(word => word.words_before >= 2)
 
   // An exception only gives capitals, so it wouldn't keep M.Sc. from being split.
   if late.any(word => has_inner_period(word.text)) { return true }
@@ -31,19 +30,39 @@ pub fn may_be_in(name: Name, sections: [Section], exceptions: Exceptions) -> Boo
   not suspects.all(word => is_settled(word, listed))
 }
 
-// Returns the third and later words, once titles, particles and suffixes are set aside.
-fn late_words(name: Name, sections: [Section]) -> List<Word> {
-  var late = List<Word>(), words_before = 0
+// Returns the words that are left once titles, particles and suffixes are set aside.
+fn words_left(name: Name, sections: [Section]) -> List<Word> {
+  var left = List<Word>(), words_before = 0
   for index, section in sections {
     for (text, name_part) in with_name_parts(section) {
-      if name_part.is_empty() { continue }
-      if is_particle_in(name, text) and not may_be_name(text, words_before) { continue }
-      if words_before >= 2 { late.push(Word { text, is_moved: index > 0 }) }
-      words_before += 1
+      word = Word { text, name_part, words_before, is_moved: index > 0 }
+      if is_set_aside(word, name, section) { continue }
+      left.push(word)
+
+      // J.Smith is a given and a family name, though it has no space.
+      words_before += words.split(name_part).size
     }
   }
 
-  late
+  left
+}
+
+fn is_set_aside(word: Word, name: Name, section: Section) -> Bool {
+  // The MS of "Helen Price, MS" is read as a title, and the DO of "Price, Helen DO" as a particle.
+  may_be_degree = word.words_before >= 2 and vocabulary.is_also_degree(word.text)
+  if word.name_part.is_empty() { return not (may_be_degree and section.name_words.is_empty()) }
+  vocabulary.is_particle(word.text) and not may_be_degree and not may_be_name(word, name)
+}
+
+// No particle begins the given names or ends the family name. The Al of "Al Green, KC" and the Le
+// of "Minh Le KC" are read as particles, but are likely names too.
+fn may_be_name(particle: Word, name: Name) -> Bool {
+  if name.given.first() == particle.text or name.family.last() == particle.text { return true }
+  words.is_capitalized(particle.text) and match particle.words_before {
+    0 => vocabulary.is_also_given_name(particle.text)
+    1 => vocabulary.is_also_family_name(particle.text)
+    else => false
+  }
 }
 
 // Pairs each typed word with the part of it that isn't a title or a suffix, as Dr.John with John.
@@ -59,16 +78,6 @@ fn with_name_parts(section: Section) -> List<(Str, Str)> {
   }
 
   pairs
-}
-
-// The Al of Al Green and the Le of Minh Le are names.
-fn is_particle_in(name: Name, word: Str) -> Bool {
-  vocabulary.is_particle(word) and name.given.first() != word and name.family.last() != word
-}
-
-// In "Al Green, KC", Al is read as a particle, but is more likely a given name.
-fn may_be_name(particle: Str, words_before: Int) -> Bool {
-  words.is_capitalized(particle) and words_before == 0 and vocabulary.is_also_given_name(particle)
 }
 
 fn has_inner_period(word: Str) -> Bool {

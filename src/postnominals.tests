@@ -19,6 +19,8 @@ test "titles, particles and suffixes aren't counted, and nor are their small let
 test "such a word is counted where it's read as a name" {
   expect is_unclear(each("Helen Lord KC", "Tom Senior KC", "Al Green KC", "Le, Minh KC"))
   expect is_unclear("Al Green, KC") and not is_unclear(each("al Haddad, AJ", "Van Dyke, AJ"))
+  expect is_unclear("Minh Le KC") and not is_unclear(each("Jean le BLANC", "Le Blanc, AJ"))
+  expect is_unclear("Jo Lee, MS, RN") and not is_unclear(each("Jo Lee, Ms", "Ruiz Gil, MS Ana"))
 }
 
 test "an exception settles a word's capitals" {

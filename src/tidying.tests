@@ -125,10 +125,19 @@ test "letters after a name keep their capitals and stay behind it, listed or not
   letters = letter_shapes[shape].replace("1", first.text).replace("2", second.text)
   exceptions = Exceptions.parse(if is_listed { letters } else { "" })
   for given in ["Helen", "J", "AJ", "Mary Ann", "Al", "Van", "Junior"] {
-    for family in ["Price", "van der Berg", "Smith-Jones", "Lord", "Senior"] {
+    for family in ["Price", "van der Berg", "Smith-Jones", "Lord", "Senior", "Le", "Das"] {
       // After two other words, Junior is a suffix and not a given name.
       if given == "Junior" and family == "van der Berg" { continue }
       expect_letters_kept(letters, given, family, exceptions)
     }
   }
+}
+
+test "so do letters that are also a title or a particle" {
+  expect_letters_kept(each("MS", "DO"), "Helen", each("Price", "van der Berg"), Exceptions.empty())
+}
+
+test "so do letters after a name that lacks a space" {
+  typed = each("J.Smith FRCS", "Mr J.R.Smith, M.Sc.")
+  expect tidied(typed) == Outcome { spelling: typed, basis: :unclear }
 }

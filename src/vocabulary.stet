@@ -80,5 +80,13 @@ pub fn is_also_given_name(word: Str) -> Bool {
   words.caseless(word) is "al" | "del" | "della" | "di"
 }
 
+// These particles are common family names too, as in Minh Le.
+pub fn is_also_family_name(word: Str) -> Bool { words.caseless(word) is "das" | "do" | "du" | "le" }
+
+// In capitals, this title and this particle are degrees too.
+pub fn is_also_degree(word: Str) -> Bool {
+  words.bare(word) is "ms" | "do" and not words.has_lowercase(word)
+}
+
 // A prefix belongs to the family name that follows it. Mc and Mac are, though they keep a capital.
 pub fn is_prefix(word: Str) -> Bool { is_particle(word) or words.caseless(word) is "mc" | "mac" }
