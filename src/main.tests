@@ -190,3 +190,64 @@ test "letters that are listed as an exception get its spelling" with scenarios {
 
   expect_output("tidy", typed, expected, "BSc\n")
 }
+
+test "a title that's typed last goes to the front" with scenarios {
+  typed = """
+    id,name,confirmed
+    1,"Price, Helen (Mrs)",
+    2,"Price, Helen Mrs",
+    3,Helen Price (Mrs),
+    4,"SMITH, JOHN MR.",
+    5,"Lee, Jo (Lady)",
+    6,"Smith, John Jr. (Dr)",
+    7,Mary Ann Lord,
+    8,"Price, Helen (Mrs)",yes
+
+    """
+
+  expected = """
+    id,name,confirmed
+    1,"Mrs. Helen Price",
+    2,"Mrs. Helen Price",
+    3,Mrs. Helen Price,
+    4,"Mr. John Smith",
+    5,"Lady Jo Lee",
+    6,"Dr. John Smith Jr.",
+    7,Mary Ann Lord,
+    8,"Price, Helen (Mrs)",yes
+
+    """
+
+  expect_output("tidy", typed, expected)
+}
+
+test "a name with its title last is found to be a duplicate" with scenarios {
+  typed = """
+    id,name,confirmed
+    1,Helen Price,
+    2,"Price, Helen (Mrs)",
+    3,Helen Price (Mrs),
+
+    """
+
+  expected = """
+    Contacts: 3
+
+    Changed spellings: 2
+      id  typed               old cleaner        new cleaner
+      2   Price, Helen (Mrs)  Helen (mrs) Price  Mrs. Helen Price
+      3   Helen Price (Mrs)   Helen Price (mrs)  Mrs. Helen Price
+
+    Groups that would merge: 1
+      1.    1  Helen Price
+            2  Mrs. Helen Price
+      with  3  Mrs. Helen Price
+
+    Groups that would split: 0
+
+    Unclear names, left as typed: 0
+
+    """
+
+  expect_output("report", typed, expected)
+}
