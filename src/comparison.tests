@@ -79,3 +79,45 @@ test "however their names are written, men of different generations are never in
   labels = compare(contacts, Exceptions.parse("Smith Sr.\nIi")).new_labels
   for at, first in labels { expect men[at] == men[first] }
 }
+
+const short_titles: List<Text> = ["Mr", "Mrs", "Ms", "Mx", "Miss", "Dr", "Prof", "Rev"]
+
+const other_titles: List<Text> = [
+  "Doctor", "Professor", "Reverend", "Fr", "Father", "Sister", "Rabbi", "Sir", "Dame", "Lord",
+  "Lady", "Capt", "Col", "Sgt",
+]
+
+// These are the ways to type a title last, apart from capitals.
+const last_titles: List<Text> = short_titles.flat_map(title => endings("{title}", "{title}."))
+  + (short_titles + other_titles).flat_map(title => endings("({title})", "({title}.)"))
+
+fn endings(plain: Text, with_period: Text) -> List<Text> { [plain, with_period] }
+
+type LastTitle = Int where 0 <= it < last_titles.size
+type Case = as_written | capitals | small
+
+fn Case.apply(self, text: Str) -> Text {
+  match self {
+    :as_written => text
+    :capitals => unicode.upper(text)
+    :small => unicode.lower(text)
+  }
+}
+
+test "a title that's typed last gives the same spelling and duplicates as at the front" (
+  at: LastTitle,
+  case: Case,
+) {
+  title = last_titles[at]
+  for name in [
+    "Helen Price", "Price, Helen", "JOHN PAUL SMITH", "van Dijk", "Berg, Anna van der", "AJ Smith",
+    "Smith, John Jr.", "Smith Sr., John", "John Smith, III", "Smith, John V", "John Smith V",
+    "Tom Senior", "Jo Lee MD", "Jo Lee, PhD", "Lord, Jack", "Mary Ann Lord", "J.Smith",
+  ] {
+    typed = ["{title} {name}", "{name} {title}", "{name}, {title}", name]
+    found = compare_names(typed.map(each => case.apply(each)))
+    expect found.outcomes[0].basis is :tidied
+    expect found.outcomes[1] == found.outcomes[0] and found.outcomes[2] == found.outcomes[0]
+    expect found.new_labels == [0, 0, 0, 0]
+  }
+}
