@@ -12,9 +12,11 @@
 4. Tidying never adds, drops or swaps a letter of my name. Only capitals, spaces, punctuation and the order of the words may change.
 5. The report shows every group that would merge or split, and no other.
 6. When I type a member's name in mixed case, with letters such as BSc or KC after the given and family names, those letters keep their capitals and never move in front of the name.
+7. A title that's read at the end gives the same spelling, and the same duplicates, as it would at the front.
 
 ## Other rules
 - A tidy name is titles, given names, family names, a generational suffix and then degrees, as in "Dr. Jo Lee Jr., PhD". "Lee, Jo" is turned around. The known titles, suffixes and particles are in src/vocabulary.stet.
+- A last word that follows at least two others is a title if it's a known title in round brackets, or is Mr, Mrs, Ms, Mx, Miss, Dr, Prof or Rev. Titles keep their typed order, so "Rev Jo Lee (Dr)" gives "Rev. Dr. Jo Lee". The name is unclear if that word may be letters, as in "Helen Price MS", or if it ends in two such titles. An exception that covers the word, such as "Price MS", keeps it in place, unless it's in brackets.
 - An abbreviated title, and Jr. or Sr., gets a period. An initial doesn't gain or lose one.
 - Capitals that look deliberate are kept, as in DeShawn, deVries, AJ Smith and Dick Van Dyke. So a "Van Der Berg" that the old cleaner has already written stays, unless it's listed as an exception.
 - Otherwise a particle in a family name is in lower case, and a capital follows Mc, O' or a hyphen. One doesn't follow Mac, so MacLeod and Min-jun need exceptions.

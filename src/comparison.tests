@@ -62,6 +62,10 @@ test "however their names are written, men of different generations are never in
     "John Smith MD *",
     "John Smith *, FRCS",
     "Mr Smith *",
+    "John Smith * (Dr)",
+    "Smith, John * Mr",
+    "John Smith * MS",
+    "John Smith BSc *",
   ]
 
   var contacts = List<Contact>(), men = List<Int>()
@@ -118,6 +122,8 @@ test "a title that's typed last gives the same spelling and duplicates as at the
     found = compare_names(typed.map(each => case.apply(each)))
     expect found.outcomes[0].basis is :tidied
     expect found.outcomes[1] == found.outcomes[0] and found.outcomes[2] == found.outcomes[0]
-    expect found.new_labels == [0, 0, 0, 0]
+
+    // With no title at all, "van Dijk" is read as a given and a family name.
+    expect found.new_labels == [0, 0, 0, if name == "van Dijk" { 3 } else { 0 }]
   }
 }

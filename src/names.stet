@@ -13,19 +13,25 @@ pub data Name {
   suffixes: List<Suffix> = [],
 }
 
-// The text between two commas. Its words are titles, then the name's own, and then suffixes.
-pub data Section { text: Text, titles: List<Text>, name_words: List<Text> }
+// The text between two commas. Its words are titles, then the name's own, and then suffixes. The
+// last section may end with one more title.
+pub data Section { text: Text, titles: List<Text>, name_words: List<Text>, late_title: Text? }
 
 // Returns none if the text isn't plainly one person's name, since a guess could mangle it.
 pub fn parse(text: Str, exceptions: Exceptions) -> Name? {
-  (name, sections) = try find_parts(text)
+  (name, sections) = try find_parts(text, exceptions)
   if postnominals.may_be_in(name, sections, exceptions) { none } else { name }
 }
 
-fn find_parts(text: Str) -> (Name, List<Section>)? {
+fn find_parts(text: Str, exceptions: Exceptions) -> (Name, List<Section>)? {
   if text.char_list().any(is_out_of_place) { return none }
   texts = text.split(',').filter(each => not unicode.trim(each).is_empty())
-  sections = texts.map(section => words.split(section))
+  var sections = texts.map(section => words.split(section))
+  late_title = if ends_with_title(sections, exceptions) {
+    sections[sections.size - 1].pop()
+  } else {
+    none
+  }
 
   var titles = List<Text>(), suffixes = List<Suffix>(), as_typed = List<Section>()
   var name_sections = List<List<Text>>(), words_before = 0
@@ -45,8 +51,11 @@ fn find_parts(text: Str) -> (Name, List<Section>)? {
       text: texts[index],
       titles: copy section[..found_titles.size],
       name_words: copy name_words,
+      late_title: if index == sections.size - 1 { late_title } else { none },
     })
   }
+
+  if late_title is some(word) { titles.append(leading_titles([word])) }
 
   in_order = match name_sections {
     [only] => only
@@ -63,7 +72,7 @@ fn find_parts(text: Str) -> (Name, List<Section>)? {
 // Returns the generational suffixes of a name, in the order they're written. Few have more than
 // one. They still count if unknown letters make the name unclear.
 pub fn generations(text: Str) -> List<Generation> {
-  (name, _) = find_parts(text) else return []
+  (name, _) = find_parts(text, Exceptions.empty()) else return []
   name.suffixes.filter_map(suffix => suffix.generation)
 }
 
@@ -76,6 +85,21 @@ fn leading_titles(section: [Text]) -> List<Text> {
   var titles = List<Text>()
   for word in section { titles.push(vocabulary.title(word) else return titles) }
   titles
+}
+
+// True of "Helen Price (Lady)" and "Price, Helen Mrs", but not of "Mary Ann Lord" or "Mary Miss".
+fn ends_with_title(sections: [List<Text>], exceptions: Exceptions) -> Bool {
+  [.., section] = sections else return false
+  word = section[section.size - 1]
+  if vocabulary.title(word) is none or sections.sum(each => each.size) < 3 { return false }
+
+  // In "Price, Helen, Mrs", it's already read as a title that begins a section.
+  if sections.size > 1 and leading_titles(section).size == section.size { return false }
+  if word.starts_with("(") and word.trim_suffix(".").ends_with(")") { return true }
+
+  // An exception such as "Price MS" shows that it belongs where it is.
+  vocabulary.can_come_last(word)
+    and not exceptions.runs_listed_in(section.join(" ")).has(words.bare(word))
 }
 
 // `words_before` counts the words in earlier sections, apart from titles.

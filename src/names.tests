@@ -25,6 +25,21 @@ test "names with the family name first" {
     == "|John|Smith|Jr."
 }
 
+test "a last word that follows two others can be a title" {
+  expect parts(each("Jo Lee dr", "Lee, Jo Dr.", "Jo Lee (Dr.)", "Jo Lee (Dr).")) == "Dr.|Jo|Lee|"
+  expect parts("Rev Jo Lee III (Dr)") == "Rev. Dr.|Jo|Lee|III"
+  expect parts("Mary Miss") == "|Mary|Miss|"
+  expect parts("Lee (Mrs)") == "|Lee|(Mrs)|"
+  expect parts("Jo Lee Lady") == "|Jo Lee|Lady|"
+  expect parts("Jo Lee [Dr]") == "|Jo Lee|[Dr]|"
+  expect parts("Jo Lee (née Miss)") == "|Jo Lee|(née Miss)|"
+}
+
+test "a title that's typed last is unclear if it may be letters" {
+  expect parts(each("Helen Price MS", "Price, Helen MRS", "Helen Price (DR)")) == "unclear"
+  expect parts("Helen Price BSc (Mrs)") == "unclear"
+}
+
 test "a word that may be a title or a suffix can also be a name" {
   expect parts("Lord, Jack") == "|Jack|Lord|"
   expect parts("Tom Senior") == "|Tom|Senior|"

@@ -35,7 +35,7 @@ fn words_left(name: Name, sections: [Section]) -> List<Word> {
   var left = List<Word>(), words_before = 0
   for index, section in sections {
     for (text, name_part) in with_name_parts(section) {
-      word = Word { text, name_part, words_before, is_moved: index > 0 }
+      word = Word { text, name_part, words_before, is_moved: index > 0 or name_part.is_empty() }
       if is_set_aside(word, name, section) { continue }
       left.push(word)
 
@@ -48,6 +48,9 @@ fn words_left(name: Name, sections: [Section]) -> List<Word> {
 }
 
 fn is_set_aside(word: Word, name: Name, section: Section) -> Bool {
+  // A title that's typed last may be letters too, as in "Helen Price MS".
+  if section.late_title is some(title) and word.text.ends_with(title) { return false }
+
   // The MS of "Helen Price, MS" is read as a title, and the DO of "Price, Helen DO" as a particle.
   may_be_degree = word.words_before >= 2 and vocabulary.is_also_degree(word.text)
   if word.name_part.is_empty() { return not (may_be_degree and section.name_words.is_empty()) }

@@ -13,13 +13,20 @@ test "the rules and the exceptions are both applied" {
   expect tidied("smith v, john").spelling == "John Smith V"
 }
 
+test "an exception keeps a last word from being read as a title" {
+  listed = Exceptions.parse("Price MS\nMary Ann Miss")
+  expect tidy(each("Helen Price MS", "HELEN PRICE MS"), false, listed)
+    == Outcome { spelling: "Helen Price MS", basis: :tidied }
+  expect tidy("mary ann miss", false, listed).spelling == "Mary Ann Miss"
+}
+
 test "a confirmed spelling is kept, whatever the rules and exceptions say" {
   typed = each("bell hooks", " Ian  Macleod ", "Lee, jo", "Jose\u{301}", "")
   expect tidy(typed, true, office_exceptions()) == Outcome { spelling: typed, basis: :confirmed }
 }
 
 test "a name that can't be read, or would read differently once tidied, is left as typed" {
-  typed = each("mr and mrs lee", "Smith V Jr., John", "M.D., John Paul", "")
+  typed = each("mr and mrs lee", "Smith V Jr., John", "M.D., John Paul", "Jo Lee Prof Dr", "")
   expect tidied(typed) == Outcome { spelling: typed, basis: :unclear }
 }
 
@@ -27,6 +34,7 @@ test "a name that can't be read, or would read differently once tidied, is left 
 const fragment_text = """
   john MARY Ann smith LEE van DER De al y mcdonald macleod o d t dyke ffrench dr Mrs. lord jr SR. ii
   III v Vi 3rd senior phd M.D. mba j.r. AJ JOSÉ rene\u{301} İNAN ılgaz strauß ΠΑΠΠΑΣ ǆamonja 山田 (jo)
+  (Mrs) (LADY) MS miss BSc M.Sc. KC JRR Le
   """
 
 const fragments: List<Text> = fragment_text.words().map(word => "{word}")

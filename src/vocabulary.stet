@@ -12,6 +12,12 @@ const title_spellings = Map.of(titles, title => (words.bare(title), title))
 // Returns the tidy spelling of a title, or none if the word isn't one.
 pub fn title(word: Str) -> Text? { title_spellings.get(words.bare(word)) }
 
+// These titles are so seldom names that they count at the end of one, even without brackets.
+pub fn can_come_last(word: Str) -> Bool {
+  words.caseless(word.trim_suffix(".")) is "mr" | "mrs" | "ms" | "mx" | "miss" | "dr" | "prof"
+    | "rev"
+}
+
 // Suffixes that mean the same, such as III and 3rd, have one Generation. Jr. and II don't, since
 // they can be two men in one family.
 pub type Generation = junior | senior | numbered(Int)
