@@ -251,3 +251,29 @@ test "a name with its title last is found to be a duplicate" with scenarios {
 
   expect_output("report", typed, expected)
 }
+
+test "three initials keep their capitals" with scenarios {
+  typed = """
+    id,name,confirmed
+    1,Mr ABC Smith,
+    2,"Tolkien, JRR",
+    3,JRR Tolkien,
+    4,ANN Smith,
+    5,JOHN Smith,
+    6,ANN SMITH,
+
+    """
+
+  expected = """
+    id,name,confirmed
+    1,Mr. ABC Smith,
+    2,"JRR Tolkien",
+    3,JRR Tolkien,
+    4,ANN Smith,
+    5,John Smith,
+    6,Ann Smith,
+
+    """
+
+  expect_output("tidy", typed, expected)
+}
