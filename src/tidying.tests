@@ -149,3 +149,20 @@ test "so do letters after a name that lacks a space" {
   typed = each("J.Smith FRCS", "Mr J.R.Smith, M.Sc.")
   expect tidied(typed) == Outcome { spelling: typed, basis: :unclear }
 }
+
+type Initials = List<Capital> where 1 <= it.size <= 3
+
+test "up to three initials keep their capitals, wherever given names go" (capitals: Initials) {
+  initials = unicode.nfc(capitals.map(capital => capital.text).join(""))
+  for (typed, expected) in [
+    ("* Smith", "* Smith"),
+    ("Mr * Smith", "Mr. * Smith"),
+    ("John * Smith Jr", "John * Smith Jr."),
+    ("Smith, *", "* Smith"),
+    ("Smith, Dr * John", "Dr. * John Smith"),
+    ("van der Berg, * (Mrs)", "Mrs. * van der Berg"),
+  ] {
+    expect tidied(typed.replace("*", initials))
+      == Outcome { spelling: expected.replace("*", initials), basis: :tidied }
+  }
+}
