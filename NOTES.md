@@ -18,7 +18,7 @@
 - A tidy name is titles, given names, family names, a generational suffix and then degrees, as in "Dr. Jo Lee Jr., PhD". "Lee, Jo" is turned around. The known titles, suffixes and particles are in src/vocabulary.stet.
 - A last word that follows at least two others is a title if it's a known title in round brackets, or is Mr, Mrs, Ms, Mx, Miss, Dr, Prof or Rev. Titles keep their typed order, so "Rev Jo Lee (Dr)" gives "Rev. Dr. Jo Lee". The name is unclear if that word may be letters, as in "Helen Price MS", or if it ends in two such titles. An exception that covers the word, such as "Price MS", keeps it in place, unless it's in brackets.
 - An abbreviated title, and Jr. or Sr., gets a period. An initial doesn't gain or lose one.
-- Capitals that look deliberate are kept, as in DeShawn, deVries, AJ Smith and Dick Van Dyke. So a "Van Der Berg" that the old cleaner has already written stays, unless it's listed as an exception.
+- Capitals that look deliberate are kept, as in DeShawn, deVries, AJ Smith, JRR Tolkien and Dick Van Dyke. So a "Van Der Berg" that the old cleaner has already written stays, unless it's listed as an exception.
 - Otherwise a particle in a family name is in lower case, and a capital follows Mc, O' or a hyphen. One doesn't follow Mac, so MacLeod and Min-jun need exceptions.
 - A suffix that may be a name, such as Senior, V or MD, only counts after two other words. In "Smith, John V", the V is an initial.
 - Jr., Jnr. and Junior are one generation, and so are III and 3rd, but Jr. and II are two. A suffix that isn't known, such as XIV or Filho, counts as part of the name.

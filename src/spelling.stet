@@ -21,9 +21,11 @@ pub fn of(name: Name) -> Text {
   ([spelled.join(" ")] + degrees.map(degree => degree.spelling)).join(", ")
 }
 
-// The AJ of "AJ Smith" is initials, but the JO of "JO SMITH" is a name.
+// The AJ of "AJ Smith" and the JRR of "JRR Tolkien" are initials. The JO of "JO SMITH" is a name.
 fn is_short_initials(word: Str, family: Str) -> Bool {
-  word.char_count() == 2 and word.char_list().all(unicode.is_upper) and words.has_lowercase(family)
+  2 <= word.char_count() <= 3
+    and word.char_list().all(unicode.is_upper)
+    and words.has_lowercase(family)
 }
 
 fn spell_family(family: Str) -> Text {
