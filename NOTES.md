@@ -24,7 +24,7 @@
 - Jr., Jnr. and Junior are one generation, and so are III and 3rd, but Jr. and II are two. A suffix that isn't known, such as XIV or Filho, counts as part of the name.
 - A name is unclear if it's blank, isn't one person's ("Mr and Mrs Lee"), has too many commas, has a suffix in an odd place, or seems to end in an unknown degree. It's left as typed, and only matches a name with all the same words.
 - Unknown letters are found by one rule. Take the words as typed, between spaces and commas, and set aside those that are read as titles, particles, suffixes or degrees. If what's left has a small letter, the name is unclear when its third or a later word begins with two capitals, brackets aside, or has a period between letters and isn't just initials. So "Mary Ann SMITH" and "helen price m.sc." are unclear.
-- For rule 6, some words that could be set aside are counted: Al, Del, Della or Di at the start, as in "Al Green, KC"; Das, Do, Du or Le as the second word, as in "Minh Le KC"; and MS or DO after the name, as in "Helen Price, MS". "J.Smith" counts as two words.
+- For rule 6, some words that could be set aside are counted: a particle like Van that could be the given name after a title, as in "Dr Van Morrison KC"; Al, Del, Della or Di at the start, as in "Al Green, KC"; Das, Do, Du or Le as the second word, as in "Minh Le KC"; and MS or DO after the name, as in "Helen Price, MS". "J.Smith" counts as two words.
 - An exception settles such a word's capitals, but not its place or its periods. So "Price, Helen BSc" and "Helen Price M.Sc." are unclear even if their letters are listed.
 - A name with no letters is nobody's duplicate. A confirmed name can be one.
 - Middle names and initials have to match, which they didn't in the old module. Degrees don't. A hyphen matches a space, and "van der Berg" matches "Vanderberg".

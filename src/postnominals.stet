@@ -57,15 +57,16 @@ fn is_set_aside(word: Word, name: Name, section: Section) -> Bool {
   vocabulary.is_particle(word.text) and not may_be_degree and not may_be_name(word, name)
 }
 
-// No particle begins the given names or ends the family name. The Al of "Al Green, KC" and the Le
-// of "Minh Le KC" are read as particles, but are likely names too.
+// No particle begins the given names or ends the family name. Those in "Dr Van Morrison KC",
+// "Al Green, KC" and "Minh Le KC" are read as particles, but may well be names too.
 fn may_be_name(particle: Word, name: Name) -> Bool {
-  if name.given.first() == particle.text or name.family.last() == particle.text { return true }
-  words.is_capitalized(particle.text) and match particle.words_before {
-    0 => vocabulary.is_also_given_name(particle.text)
-    1 => vocabulary.is_also_family_name(particle.text)
-    else => false
-  }
+  text = particle.text
+  if name.given.first() == text or name.family.last() == text { return true }
+  if not words.is_capitalized(text) { return false }
+
+  (name.given.is_empty() and name.family[0] == text)
+    or (particle.words_before == 0 and vocabulary.is_also_given_name(text))
+    or (particle.words_before == 1 and vocabulary.is_also_family_name(text))
 }
 
 // Pairs each typed word with the part of it that isn't a title or a suffix, as Dr.John with John.

@@ -106,16 +106,13 @@ const letter_layouts: List<Text> = [
   ">, < *", ">, <, *", ">, < *, PhD", "Dr < > *", "Dr.< > *", ">, Mrs < *",
 ]
 
-// These can't be told from "Van Dyke, AJ" or "Dr Van Dyke FRCS", where Van is set aside.
-const van_is_particle_in: List<Text> = [
-  "< >, *", "< >,*", "< > Jr., *", "Dr < > *", "Dr.< > *", ">, Mrs < *",
-]
-
 type Shape = Int where 0 <= it < letter_shapes.size
 
 fn expect_letters_kept(letters: Str, given: Str, family: Str, exceptions: Exceptions) {
   for layout in letter_layouts {
-    if given == "Van" and van_is_particle_in.has(layout) { continue }
+    // "Van Morrison, KC" can't be told from "Van Dyke, AJ", which is to be turned around.
+    if given == "Van" and layout is "< >, *" | "< >,*" | "< > Jr., *" { continue }
+
     typed = layout.replace("<", given).replace(">", family).replace("*", letters)
     spelling = tidy(typed, false, exceptions).spelling
     expect spelling.contains(letters)
@@ -142,7 +139,9 @@ test "letters after a name keep their capitals and stay behind it, listed or not
 }
 
 test "so do letters that are also a title or a particle" {
-  expect_letters_kept(each("MS", "DO"), "Helen", each("Price", "van der Berg"), Exceptions.empty())
+  given = each("Helen", "Al", "Van")
+  family = each("Price", "van der Berg", "Le")
+  expect_letters_kept(each("MS", "DO"), given, family, Exceptions.empty())
 }
 
 test "so do letters after a name that lacks a space" {
