@@ -15,7 +15,12 @@ pub data Name {
 
 // The text between two commas. Its words are titles, then the name's own, and then suffixes. The
 // last section may end with one more title.
-pub data Section { text: Text, titles: List<Text>, name_words: List<Text>, late_title: Text? }
+pub data Section {
+  text: Text,
+  name_start: Int,  // These two locate the name's own words, in bytes that aren't spaces.
+  name_size: Int,
+  late_title: Text?,
+}
 
 // Returns none if the text isn't plainly one person's name, since a guess could mangle it.
 pub fn parse(text: Str, exceptions: Exceptions) -> Name? {
@@ -49,8 +54,8 @@ fn find_parts(text: Str, exceptions: Exceptions) -> (Name, List<Section>)? {
     words_before += rest.size
     as_typed.push(Section {
       text: texts[index],
-      titles: copy section[..found_titles.size],
-      name_words: copy name_words,
+      name_start: section[..found_titles.size].sum(word => word.size),
+      name_size: name_words.sum(word => word.size),
       late_title: if index == sections.size - 1 { late_title } else { none },
     })
   }

@@ -17,6 +17,11 @@ data Word {
 
 // Reports whether `name`, which was read from `sections`, may have taken such letters for a name.
 pub fn may_be_in(name: Name, sections: [Section], exceptions: Exceptions) -> Bool {
+  // Most names have no such word anywhere, which is quicker to see.
+  if not sections.any(section => unicode.words(section.text).any(looks_like_letters)) {
+    return false
+  }
+
   left = words_left(name, sections)
   if not left.any(word => words.has_lowercase(word.name_part)) { return false }
   late = left.filter(word => word.words_before >= 2)
@@ -53,7 +58,7 @@ fn is_set_aside(word: Word, name: Name, section: Section) -> Bool {
 
   // The MS of "Helen Price, MS" is read as a title, and the DO of "Price, Helen DO" as a particle.
   may_be_degree = word.words_before >= 2 and vocabulary.is_also_degree(word.text)
-  if word.name_part.is_empty() { return not (may_be_degree and section.name_words.is_empty()) }
+  if word.name_part.is_empty() { return not (may_be_degree and section.name_size == 0) }
   vocabulary.is_particle(word.text) and not may_be_degree and not may_be_name(word, name)
 }
 
@@ -71,9 +76,8 @@ fn may_be_name(particle: Word, name: Name) -> Bool {
 
 // Pairs each typed word with the part of it that isn't a title or a suffix, as Dr.John with John.
 fn with_name_parts(section: Section) -> List<(Str, Str)> {
-  // These are where the name's words start and end, from the current word and without spaces.
-  var start = section.titles.sum(title => title.size)
-  var end = start + section.name_words.sum(word => word.size)
+  // These count from the current word.
+  var start = section.name_start, end = section.name_start + section.name_size
   var pairs = List<(Str, Str)>()
   for word in unicode.words(section.text) {
     pairs.push((word, word[start.clamp(0, word.size)..end.clamp(0, word.size)]))
@@ -84,8 +88,12 @@ fn with_name_parts(section: Section) -> List<(Str, Str)> {
   pairs
 }
 
+fn looks_like_letters(word: Str) -> Bool {
+  begins_with_two_capitals(word) or has_inner_period(word)
+}
+
 fn has_inner_period(word: Str) -> Bool {
-  word.has('.') and not words.is_initials(word) and has_period_between_letters(word.char_list())
+  word.has('.') and has_period_between_letters(word.char_list()) and not words.is_initials(word)
 }
 
 fn has_period_between_letters(chars: [Char]) -> Bool {
@@ -100,11 +108,15 @@ fn has_period_between_letters(chars: [Char]) -> Bool {
 
 // Brackets, and accents that are typed as characters of their own, don't count.
 fn begins_with_two_capitals(word: Str) -> Bool {
-  chars = word.char_list().filter(c => {
-    unicode.category(c) is not :open_punctuation | :close_punctuation | :nonspacing_mark
-  })
+  var follows_capital = false
+  for c in word.chars {
+    if unicode.category(c) is :open_punctuation | :close_punctuation | :nonspacing_mark { continue }
+    if not unicode.is_upper(c) { return false }
+    if follows_capital { return true }
+    follows_capital = true
+  }
 
-  chars is [first, second, ..] and unicode.is_upper(first) and unicode.is_upper(second)
+  false
 }
 
 // An exception shows that DESHAWN is a name. It also gives BSc its capitals, but can't keep it from

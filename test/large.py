@@ -29,3 +29,4 @@ assert run("tidy", names).count("Zoë van Q") == households
 # One group that holds everybody, and names of 200 KB.
 assert "Groups that would split: 1\n" in run("report", ["Tom Lee Jr.", "Tom Lee Sr."] * 25_000)
 assert "Contacts: 4\n" in run("report", ["é" * 100_000, "van " * 50_000, "a-" * 100_000, "Jo Lee" + ", jr" * 50_000])
+assert "left as typed: 3\n" in run("report", ["Jo Lee" + tail * 50_000 for tail in [" KC", ", MS", " (Dr)"]])
