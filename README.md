@@ -18,8 +18,19 @@ Building needs Python 3.11 or later and a C compiler. Keep the folder tidy-names
 | MEULEN, ANNIKA VAN DER | Annika Van Der Meulen | Annika van der Meulen |
 | walter pruitt, jr | Jr Walter Pruitt | Walter Pruitt Jr. |
 | tessa okafor - lind | Tessa Okafor Lind | Tessa Okafor-Lind |
+| Price, Helen (Mrs) | Helen (mrs) Price | Mrs. Helen Price |
+| Tolkien, JRR | Jrr Tolkien | JRR Tolkien |
+| Helen Price BSc | Helen Price Bsc | Helen Price BSc, left as typed and listed as unclear |
 
-Two contacts are duplicates if their tidied given and family names match, apart from case, accents and punctuation, and they have the same generational suffix. [NOTES.md](NOTES.md) has the finer rules and the open questions.
+Two contacts are duplicates if their tidied given and family names match, apart from case, accents and punctuation, and they have the same generational suffix. **Titles don't count, so Mr. John Smith and Mrs. John Smith are one group.** Check such a group before you merge it. [NOTES.md](NOTES.md) has the finer rules and the open question.
+
+## Limits
+Letters after a name can't always be told from a name. These are taken for names, so they may lose their capitals or move, and aren't listed as unclear. Confirm such a spelling to keep it.
+- **A name typed all in one case.** "HELEN PRICE, BSC" gives "Bsc Helen Price", and "HELEN PRICE MS" gives "Ms. Helen Price".
+- **Letters that follow only one name,** not counting titles and particles. "Dr Price FRCS" gives "Dr. Price Frcs", and "Van Morrison, KC" is turned around as "Van Dyke, AJ" is.
+- **Letters that look like initials or a name.** "Price, Helen B.A." gives "Helen B.A. Price", and "Helen Price, DipEd" gives "DipEd Helen Price".
+
+It can go the other way too. "Mary Ann SMITH" is listed as unclear. A given name of two or three capitals is taken for initials if the family name has a small letter, so "ANN Smith" stays as it is.
 
 ## What's proved
 These cover every run that finishes, whatever the Python returns.
@@ -31,4 +42,4 @@ These cover every run that finishes, whatever the Python returns.
 **Tidying a tidied name, with the same exceptions, changes nothing.** The cleaner tidies each new spelling again, and if that would change it, leaves the name as typed and lists it as unclear. It's proved that this check is enough.
 
 ## What's only tested
-That ordinary names get the right spelling and aren't called unclear, that tidying keeps every letter, the exceptions, the old module, and the report's text. The built program is tried on the made-up list and on 100,000 contacts, which take a few seconds.
+That ordinary names get the right spelling and aren't called unclear, that tidying keeps every letter, that letters after a name keep their capitals and their place, that a title typed last gives the same spelling and duplicates as at the front, the exceptions, the old module, and the report's text. The built program is tried on the made-up list and on 100,000 contacts, which take a few seconds.
