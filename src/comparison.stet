@@ -17,6 +17,14 @@ pub data Comparison {
   splits: List<List<Int>>,  // old groups whose members aren't all together now
 }
 
+spec fn Comparison.would_join(self, a: Int, b: Int) -> Bool {
+  @old_labels.get(a) != @old_labels.get(b) and @new_labels.get(a) == @new_labels.get(b)
+}
+
+spec fn Comparison.would_part(self, a: Int, b: Int) -> Bool {
+  @old_labels.get(a) == @old_labels.get(b) and @new_labels.get(a) != @new_labels.get(b)
+}
+
 spec fn have_different_suffixes(a: Contact, b: Contact) -> Bool {
   not names.generations(a.name).is_empty()
     and not names.generations(b.name).is_empty()
@@ -25,6 +33,7 @@ spec fn have_different_suffixes(a: Contact, b: Contact) -> Bool {
 
 pub fn compare(contacts: [Contact], exceptions: Exceptions) -> Comparison {
   claim result.outcomes.size == contacts.size and result.new_labels.size == contacts.size
+  claim result.old_spellings.size == contacts.size and result.old_labels.size == contacts.size
 
   // **A confirmed spelling is kept letter for letter.**
   claim every at, contact in contacts {
@@ -46,6 +55,31 @@ pub fn compare(contacts: [Contact], exceptions: Exceptions) -> Comparison {
       every b in members { not have_different_suffixes(contacts[a], contacts[b]) }
     }
   }
+
+  // **Every group that would merge or split is found.** Nobody gains or loses a duplicate unseen.
+  claim every a in 0..contacts.size {
+    every b in 0..contacts.size {
+      (if result.would_join(a, b) {
+        any members in result.merges { members.has(a) and members.has(b) }
+      })
+        and if result.would_part(a, b) {
+          any members in result.splits { members.has(a) and members.has(b) }
+        }
+    }
+  }
+
+  // **No other group is.** A merge is a whole new group, and a split is a whole old one.
+  claim groups.are_whole_groups(result.merges, result.new_labels)
+  claim groups.are_whole_groups(result.splits, result.old_labels)
+  claim every members in result.merges {
+    any a in members { result.would_join(a, members[0]) }
+  }
+
+  claim every members in result.splits {
+    any a in members { result.would_part(a, members[0]) }
+  }
+
+  claim groups.has_no_repeats(result.merges) and groups.has_no_repeats(result.splits)
 
   cleaned = OldCleaner.clean_all(contacts.map(contact => contact.name))
   old_labels =

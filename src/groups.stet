@@ -35,17 +35,30 @@ pub fn label_by<K: Key + Copy>(keys: [K?]) -> List<Int> {
   labels
 }
 
-// Returns the members of each group in `labels` that isn't all in one group in `other_labels`.
-pub fn divided(labels: [Int], other_labels: [Int]) -> List<List<Int>> {
-  require labels.size == other_labels.size
-
-  // Each is a whole group, and nothing more.
-  claim every members in result {
+// True if each of `listed` is a whole group in `labels`, and nothing more.
+pub spec fn are_whole_groups(listed: [List<Int>], labels: [Int]) -> Bool {
+  every members in listed {
     every a in members {
       0 <= a < labels.size
         and every b in 0..labels.size { members.has(b) == (labels[a] == labels[b]) }
     }
   }
+}
+
+// True if no group is listed twice, and no contact is.
+pub spec fn has_no_repeats(listed: [List<Int>]) -> Bool {
+  every i, members in listed {
+    (every a in members { members.count_of(a) == 1 }) and every j in 0..i {
+      every a in members { not listed[j].has(a) }
+    }
+  }
+}
+
+// Returns the members of each group in `labels` that isn't all in one group in `other_labels`.
+pub fn divided(labels: [Int], other_labels: [Int]) -> List<List<Int>> {
+  require labels.size == other_labels.size
+  claim are_whole_groups(result, labels)
+  claim has_no_repeats(result)
 
   // Each is really divided.
   claim every members in result {
@@ -61,9 +74,13 @@ pub fn divided(labels: [Int], other_labels: [Int]) -> List<List<Int>> {
     }
   }
 
-  List
-    .filled_by(labels.size, at => at)
-    .group_by(at => labels[at])
-    .values()
-    .filter(members => members.any(at => other_labels[at] != other_labels[members[0]]))
+  by_label = List.filled_by(labels.size, at => at).group_by(at => labels[at])
+  prove every label, members in by_label {
+    every a in members { 0 <= a < labels.size and labels[a] == label }
+  }
+
+  all = by_label.values()
+  prove are_whole_groups(all, labels)
+  prove has_no_repeats(all)
+  all.filter(members => members.any(at => other_labels[at] != other_labels[members[0]]))
 }
