@@ -35,6 +35,29 @@ pub fn compare(contacts: [Contact], exceptions: Exceptions) -> Comparison {
   claim result.outcomes.size == contacts.size and result.new_labels.size == contacts.size
   claim result.old_spellings.size == contacts.size and result.old_labels.size == contacts.size
 
+  // The old spellings and groups are the old cleaner's, for the names as they were typed.
+  claim any OldCleaner.clean_all(typed) returned answers {
+    typed == contacts.map(contact => contact.name)
+      and result.old_spellings == answers.map(answer => answer.spelling)
+      and every a, first in answers {
+        every b, second in answers {
+          (result.old_labels[a] == result.old_labels[b])
+            == (a == b or (first.key != "" and first.key == second.key))
+        }
+      }
+  }
+
+  // The new ones are the new cleaner's, and its duplicates are found among the tidied names.
+  claim every at, contact in contacts {
+    result.outcomes[at] == tidying.tidy(contact.name, contact.is_confirmed, exceptions)
+  }
+
+  claim any duplicates.label(spellings, listed) returned labels {
+    spellings == result.outcomes.map(outcome => outcome.spelling)
+      and identical(listed, exceptions)
+      and labels == result.new_labels
+  }
+
   // **A confirmed spelling is kept letter for letter.**
   claim every at, contact in contacts {
     if contact.is_confirmed { result.outcomes[at].spelling == contact.name }

@@ -23,6 +23,21 @@ pub fn label(spellings: [Text], exceptions: Exceptions) -> List<Int> {
     }
   }
 
+  // Two names are in one group just when they have the same key, once Python has folded them.
+  claim any OldCleaner.fold_accents(texts) returned folded_texts {
+    texts.size == spellings.size
+      and folded_texts.size == spellings.size
+      and (every at, spelling in spellings { texts[at] == text_to_match(spelling, exceptions) })
+      and every a in 0..spellings.size {
+        every b in 0..spellings.size {
+          (result[a] == result[b])
+            == (a == b
+              or (not folded_texts[a].is_blank()
+                and key(spellings[a], folded_texts[a]) == key(spellings[b], folded_texts[b])))
+        }
+      }
+  }
+
   folded = OldCleaner.fold_accents(spellings.map(spelling => text_to_match(spelling, exceptions)))
   groups.label_by(List.filled_by(spellings.size, at => key(spellings[at], folded[at])))
 }
