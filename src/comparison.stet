@@ -6,6 +6,7 @@ import ./groups
 import ./names
 import ./old_cleaner { OldCleaner }
 import ./tidying { Outcome }
+import ./vocabulary { Generation }
 
 // The first four lists have an item for each contact. A merge or a split holds contacts' positions.
 pub data Comparison {
@@ -29,6 +30,23 @@ spec fn have_different_suffixes(a: Contact, b: Contact) -> Bool {
   not names.generations(a.name).is_empty()
     and not names.generations(b.name).is_empty()
     and names.generations(a.name) != names.generations(b.name)
+}
+
+// True if one name has a word such as Jr., and the other has one such as Sr. and none that could
+// mean Jr. This only looks at the words, wherever they stand, and not at what the parser reads.
+spec fn plainly_differ(a: Contact, b: Contact, first: Generation, second: Generation) -> Bool {
+  names.surely_says(a.name, first)
+    and names.surely_says(b.name, second)
+    and not names.may_say(b.name, first)
+}
+
+// The parser can't get such a pair past `compare`, by misreading their names or giving up on them.
+pub proof fn plain_suffixes_count(a: Contact, b: Contact, first: Generation, second: Generation) {
+  claim if names.generations(a.name) returns _ {
+    if names.generations(b.name) returns _ {
+      if plainly_differ(a, b, first, second) { have_different_suffixes(a, b) }
+    }
+  }
 }
 
 pub fn compare(contacts: [Contact], exceptions: Exceptions) -> Comparison {

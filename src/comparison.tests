@@ -31,7 +31,20 @@ test "a confirmed spelling is kept, and is still found to be a duplicate" {
   expect found.new_labels == [0, 0]
 }
 
-// The claims trust the parser to find suffixes. This doesn't: it knows which man each name is for.
+test "couples of different generations stay apart even if Python makes all names the same" {
+  OldCleaner.fold_accents.answer_next(["x", "x", "x", "x"])
+  found = compare_names([
+    "Mr and Mrs Lee Jr.",
+    "Mr and Mrs Lee Sr.",
+    "Mr & Mrs Lee Senior",
+    "Mr and Mrs Lee",
+  ])
+
+  expect found.new_labels == [0, 1, 1, 3]
+}
+
+// The claims trust the parser with a suffix that may be a name, and leave out unknown ones. This
+// doesn't: it knows which man each name is for.
 test "however their names are written, men of different generations are never in one group" {
   generations: List<List<Text>> = [
     ["Jr.", "jnr", "Junior"],
@@ -66,6 +79,8 @@ test "however their names are written, men of different generations are never in
     "Smith, John * Mr",
     "John Smith * MS",
     "John Smith BSc *",
+    "Mr and Mrs Smith *",
+    "Smith *, John & Mary",
   ]
 
   var contacts = List<Contact>(), men = List<Int>()

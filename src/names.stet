@@ -74,11 +74,60 @@ fn find_parts(text: Str, exceptions: Exceptions) -> (Name, List<Section>)? {
   (name, as_typed)
 }
 
+// True if a word of the text may mean this generation, as Senior may.
+pub spec fn may_say(text: Str, generation: Generation) -> Bool {
+  any word in generation_words(text) { word.generation == generation }
+}
+
+// True if a word of the text can mean nothing else, as with Sr. or III.
+pub spec fn surely_says(text: Str, generation: Generation) -> Bool {
+  any word in generation_words(text) { word.generation == generation and not word.is_also_name }
+}
+
 // Returns the generational suffixes of a name, in the order they're written. Few have more than
-// one. They still count if unknown letters make the name unclear.
+// one. They still count if the name is unclear, as "Mr and Mrs Lee Jr." is.
 pub fn generations(text: Str) -> List<Generation> {
-  (name, _) = find_parts(text, Exceptions.empty()) else return []
-  name.suffixes.filter_map(suffix => suffix.generation)
+  // The parser only decides about words that may be names. It can't hide a Jr., or make one up.
+  claim every generation: Generation {
+    if surely_says(text, generation) { result.has(generation) }
+  }
+
+  claim every generation in result { may_say(text, generation) }
+
+  found = generation_words(text)
+  if found.is_empty() { return [] }
+
+  written = Set.of(found.filter_map(word => word.generation))
+  in_place = suffixes_in_place(text)
+    .filter_map(suffix => suffix.generation)
+    .filter(each => written.has(each))
+  placed = Set.of(in_place)
+  sure = found.filter(word => not word.is_also_name).filter_map(word => word.generation)
+  prove every word in found {
+    if not word.is_also_name and word.generation is some(generation) { sure.has(generation) }
+  }
+
+  prove every generation in sure { may_say(text, generation) }
+  prove every generation in in_place { may_say(text, generation) }
+  elsewhere = sure.filter(each => not placed.has(each))
+  prove every generation in sure { elsewhere.has(generation) or in_place.has(generation) }
+  prove every generation: Generation {
+    if surely_says(text, generation) { sure.has(generation) }
+  }
+
+  elsewhere + in_place
+}
+
+// Looks up each run of letters, wherever it stands.
+pub fn generation_words(text: Str) -> List<Suffix> {
+  words.runs(text).filter_map(vocabulary.suffix).filter(suffix => suffix.generation is not none)
+}
+
+// Returns the suffixes that stand where a suffix would. If the text can't be parsed, that's its
+// end.
+fn suffixes_in_place(text: Str) -> List<Suffix> {
+  if find_parts(text, Exceptions.empty()) is some((name, _)) { return name.suffixes }
+  trailing_suffixes(words.runs(text).filter(run => words.has_letters(run)), 0)
 }
 
 // These belong to couples, addresses and damaged data.
