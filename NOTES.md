@@ -25,6 +25,7 @@
 - Unknown letters are found by one rule. Take the words as typed, between spaces and commas, and set aside those that are read as titles, particles, suffixes or degrees. If what's left has a small letter, the name is unclear when its third or a later word begins with two capitals, brackets aside, or has a period between letters and isn't just initials. So "Mary Ann SMITH" and "helen price m.sc." are unclear.
 - For rule 6, some words that could be set aside are counted: a particle like Van that could be the given name after a title, as in "Dr Van Morrison KC"; Al, Del, Della or Di at the start, as in "Al Green, KC"; Das, Do, Du or Le as the second word, as in "Minh Le KC"; and MS or DO after the name, as in "Helen Price, MS". "J.Smith" counts as two words.
 - An exception settles such a word's capitals, but not its place or its periods. So "Price, Helen BSc" and "Helen Price M.Sc." are unclear even if their letters are listed.
+- For rule 4, accents and digits are letters, and the Turkish ı, i and İ are one letter. Anything else counts as punctuation, so "Jo Lee <Jr>" gives "Jo Lee Jr.". A name that tidying would cost a letter is left as typed and listed as unclear.
 - Spellings keep their accents, which are only folded for matching. José and Jose are grouped, and each keeps his spelling.
 - A name with no suffix is kept apart from one that has a suffix, since John Smith may be the father of John Smith Jr.
 - Titles don't count in matching, so Mr. and Mrs. John Smith are one group.

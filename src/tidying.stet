@@ -1,5 +1,6 @@
 // Decides the spelling that a name has in the tidied list.
 import ./exceptions { Exceptions }
+import ./letters
 import ./names
 import ./spelling
 
@@ -14,6 +15,9 @@ pub fn tidy(typed: Str, is_confirmed: Bool, exceptions: Exceptions) -> Outcome {
   claim (result.basis is :confirmed) == is_confirmed
   claim if result.basis is :unclear { result.spelling == typed }
 
+  // **Tidying never adds, drops or swaps a letter.**
+  claim letters.are_same(typed, result.spelling)
+
   // Tidying doesn't drop or change a generational suffix.
   claim if keeps_generations(typed, result.spelling) returns is_kept { is_kept }
 
@@ -23,7 +27,8 @@ pub fn tidy(typed: Str, is_confirmed: Bool, exceptions: Exceptions) -> Outcome {
   // turn into a degree. So a new spelling is only used if it survives a second reading.
   if respell(typed, exceptions) is some(spelling)
       and respell(spelling, exceptions) == spelling
-      and keeps_generations(typed, spelling) {
+      and keeps_generations(typed, spelling)
+      and letters.are_kept(typed, spelling) {
     return Outcome { spelling, basis: :tidied }
   }
 

@@ -56,8 +56,23 @@ fn build(first: Fragment, rest: [(Gap, Fragment)]) -> Text {
   fragments[first] + rest.first_items(5).map(((gap, next)) => gap.text + fragments[next]).join("")
 }
 
+// İ has two small forms, i and an i with a second dot. The old cleaner writes the second.
 fn sorted_letters(text: Str) -> List<Char> {
-  unicode.nfd(words.caseless(text)).char_list().filter(words.is_letter).sorted()
+  small = unicode.nfd(text.replace("İ", "i")).char_list().map(c => words.caseless("{c}")).join("")
+  small.replace("i\u{307}", "i").char_list().filter(words.is_letter).sorted()
+}
+
+test "an i with a second dot keeps it" {
+  dots = each("\u{307}", "\u{307}\u{307}")
+  expect tidied("i{dots}nan") == Outcome { spelling: "I{dots}nan", basis: :tidied }
+  expect_no_letter_lost("i{dots}nan", Exceptions.empty())
+}
+
+// `tidy` hides a spelling that loses a letter by calling the name unclear, so look before it does.
+fn expect_no_letter_lost(typed: Str, exceptions: Exceptions) {
+  spelling = respell(typed, exceptions) else return
+  expect sorted_letters(spelling) == sorted_letters(typed)
+  expect letters.are_kept(typed, spelling)
 }
 
 test "tidying keeps every letter, and doing it again changes nothing" (
@@ -68,12 +83,24 @@ test "tidying keeps every letter, and doing it again changes nothing" (
   once = tidied(typed).spelling
   expect sorted_letters(once) == sorted_letters(typed)
   expect tidied(once).spelling == once
+  expect_no_letter_lost(typed, office_exceptions())
 }
 
 test "the same holds of any text" (typed: Text) {
   once = tidied(typed).spelling
   expect sorted_letters(once) == sorted_letters(typed)
   expect tidied(once).spelling == once
+  expect_no_letter_lost(typed, office_exceptions())
+}
+
+test "no letter that has a case is lost, at the start of a word or inside it" {
+  for code in u32(0)..0x2_0000 {
+    c = Char.of(code) else continue
+    if unicode.upper_char(c) == c and unicode.lower_char(c) == c { continue }
+    typed = "{c}a{c} Mc{c}{c}"
+    expect respell(typed, Exceptions.empty()) is some(spelling)
+      and letters.are_kept(typed, spelling)
+  }
 }
 
 // A cleaner that gave up on everything would keep the rules above.
