@@ -118,16 +118,81 @@ fn read_yes_or_no(cell: Str) -> Bool? {
   }
 }
 
+// True if the two have the same shape and headings, and only differ in the column of names.
+pub spec fn differ_only_in_names(before: [List<List<u8>>], after: [List<List<u8>>]) -> Bool {
+  after.size == before.size and every row in 0..before.size {
+    after[row].size == before[row].size and every at, cell in before[row] {
+      after[row][at] == cell or (row > 0 and column_of(before, "name") == at)
+    }
+  }
+}
+
 // Returns the file with each contact's name respelled, and everything else as it was, byte for
 // byte.
 pub fn ContactList.respelled(self, spell: fn(Contact) -> Text) -> Text {
-  var changes = List<csv.Change>()
-  for at, contact in @contacts {
-    spelling = spell(contact)
-    if spelling != contact.name { changes.push(:set(@rows[at], @name_column, spelling)) }
+  claim differ_only_in_names(cells(@source), cells(result))
+  claim every at, contact in @contacts {
+    cell_under(cells(result), "name", at + 1) is some(cell) and cell == spell(contact)
   }
 
-  csv.with_changes(@source, csv.Writer.for_programs(','), changes) catch _ {
+  spellings = @contacts.map(spell)
+  var changes = List<csv.Change>()
+  for at, spelling in spellings {
+    if spelling != @contacts[at].name { changes.push(:set(@rows[at], @name_column, spelling)) }
+  }
+
+  written = csv.with_changes(@source, csv.Writer.for_programs(','), changes) catch _ {
     panic("these rows were read from this text")
   }
+
+  // The library claims nothing of with_changes, but its reader is proved.
+  is_right = reads_back(written, @source, @name_column, spellings) catch _ { false }
+  if not is_right { panic("the tidied list doesn't read back as it should") }
+  written
+}
+
+spec fn is_row_respelled(
+  before: [List<u8>],
+  after: [List<u8>],
+  name_column: Int,
+  name: [u8],
+) -> Bool {
+  after.size == before.size and every at, cell in after {
+    cell == if at == name_column { name } else { before[at] }
+  }
+}
+
+// Reports whether `written` has the cells of `source`, but for these spellings in the name column.
+fn reads_back(written: Str, source: Str, name_column: Size, spellings: [Text]) -> Bool {
+  spec before = cells(source)
+  spec after = cells(written)
+  claim if succeeds and result {
+    before.size > spellings.size
+      and after.size == spellings.size + 1
+      and after[0] == before[0]
+      and every at, spelling in spellings {
+        is_row_respelled(before[at + 1], after[at + 1], name_column, spelling)
+      }
+  }
+
+  var was = csv.reader(source, ','), now = csv.reader(written, ',')
+  if not (was.next() and now.next() and was.row == now.row) { return false }
+  prove before.size > 0 and after.size > 0 and after[0] == before[0]
+
+  for at, spelling in spellings {
+    invariant not was.is_exact() and was.separator_byte() == ','
+    invariant not now.is_exact() and now.separator_byte() == ','
+    invariant at < before.size and csv.table_of(was.remaining(), ',') == before[at + 1..]
+    invariant at < after.size and csv.table_of(now.remaining(), ',') == after[at + 1..]
+    invariant every done in 0..at {
+      is_row_respelled(before[done + 1], after[done + 1], name_column, spellings[done])
+    }
+
+    if not (was.next() and now.next() and was.row.size == now.row.size) { return false }
+    for column, cell in now.row {
+      if cell != if column == name_column { spelling } else { was.row[column] } { return false }
+    }
+  }
+
+  not now.next()
 }
