@@ -9,7 +9,7 @@ import ./comparison
 import ./contacts { ContactList }
 import ./exceptions { Exceptions }
 import ./report
-import ./tidying
+import ./tidied_list
 
 // Tidies the names in a contact list, a CSV file with the columns id, name and confirmed.
 data Options {
@@ -24,6 +24,21 @@ type Command =
 Options is cli.Cli { exceptions as "--exceptions FILE", command as "COMMAND" }
 
 type BadInput { message: Text }
+
+// **`tidy` prints the file that was named, and changes nothing in it but unconfirmed names.**
+claim before io.write_stdout(output) {
+  last cli.read<Options>(_, _, _, _, _) returned options
+    and if options.command is :tidy(file) {
+      any io.read_text(path, _) returned input {
+        path == file.path() and tidied_list.only_changes_unconfirmed_names(input, output)
+      }
+    }
+}
+
+// Nothing else is printed but the help, and no file is changed.
+claim before io.write_stdout(_) { not io.write_stdout called }
+claim never uses Stdout except [io.write_stdout, cli.read, cli.report]
+claim never uses files except [io.read_text]
 
 fn read_text(file: cli.File) -> Text {
   io.read_text(file.path()) catch e { fail BadInput { message: "{e.unquoted()}" } }
@@ -46,9 +61,7 @@ fn run(options: Options) -> Text {
       list = read_contacts(file)
       report.write(list.contacts, comparison.compare(list.contacts, listed))
     }
-    :tidy(file) => read_contacts(file).respelled(contact => {
-      tidying.tidy(contact.name, contact.is_confirmed, listed).spelling
-    })
+    :tidy(file) => tidied_list.write(read_contacts(file), listed)
   }
 }
 
