@@ -35,6 +35,19 @@ claim before io.write_stdout(output) {
     }
 }
 
+// `report` prints the comparison of that file's contacts.
+claim before io.write_stdout(output) {
+  last cli.read<Options>(_, _, _, _, _) returned options
+    and if options.command is :report(file) {
+      any io.read_text(path, _) returned input {
+        path == file.path() and any comparison.compare(compared, _) returned found {
+          contacts.are_listed_in(compared, contacts.cells(input))
+            and output == report.write(compared, found)
+        }
+      }
+    }
+}
+
 // Nothing else is printed but the help, and no file is changed.
 claim before io.write_stdout(_) { not io.write_stdout called }
 claim never uses Stdout except [io.write_stdout, cli.read, cli.report]

@@ -72,6 +72,13 @@ test "bad input is refused with its file and line, and nothing is printed" with 
   })
 }
 
+test "a bad command line is refused, and nothing is printed" with scenarios {
+  with_tool(() => {
+    result = run_command(each("tidy", "mend contacts.csv", "tidy contacts.csv --exception x"))
+    expect result.exit_code == 2 and result.stdout == "" and result.stderr != ""
+  })
+}
+
 test "output that's lost ends the tool with 3" with scenarios {
   with_tool(() => {
     process = start_command("tidy contacts.csv")
