@@ -2,6 +2,7 @@
 
 ## Open questions
 - **Where the rule for unknown letters would break rule 6, which should win?** Here rule 6 does for the likeliest names, such as "Minh Le KC" and "Helen Price, MS", which are listed under "For rule 6" below. The price is that a few more are unclear, such as "Simon Le BON" and "Di Maggio, JP". Rule 6 still fails for the limits in README.md, such as "Price, Helen B.A." and "Van Morrison, KC".
+- **Should "Dr Smith, AJ" be tidied, as rule 7 asks?** "Smith, AJ (Dr)" and "Smith, Dr AJ" both give "Dr. AJ Smith", but "Dr Smith, AJ" is unclear, and so isn't their duplicate. It can't be told from "Dr Price, FRCS", which would become "Dr. Frcs Price". The other way to keep rule 7 is to call "Smith, AJ (Dr)" unclear too. Neither spelling is wrong today, so it's left as it is.
 
 ## Rules that must always hold
 1. Tidying an already tidy name changes nothing.

@@ -1,4 +1,5 @@
 import unicode
+import ./vocabulary
 import ./words
 
 fn office_exceptions() -> Exceptions {
@@ -113,6 +114,36 @@ test "an ordinary name is tidied, in any case and either order" {
   typed = each(usual, "{family}, {title}{given}{suffix}", "{family}{suffix}, {title}{given}")
   expect tidied(each(typed, unicode.upper(typed), unicode.lower(typed)))
     == Outcome { spelling: usual, basis: :tidied }
+}
+
+test "a title that's read at the end of any name gives the spelling that it would at the front" (
+  first: Fragment,
+  rest: List<(Gap, Fragment)>,
+) {
+  // Several titles keep their typed order, so only a name's one title can be moved.
+  name = build(first, rest)
+  if words.runs(name).any(run => vocabulary.title(run) is not none) { return }
+
+  // After just one word, it isn't read as a title.
+  at_end = tidied("{name} (Prof)")
+  at_front = tidied("Prof {name}")
+  if at_front.basis is :tidied and at_end.basis is :tidied and words.split(name).size > 1 {
+    expect at_end == at_front
+  } else if at_end.spelling.starts_with("Prof.") {
+    // The front is then that of the given names, as in the next test.
+    (family, some(given)) = name.cut(',') else panic("only a name that's turned around has two")
+    expect at_end == tidied("{family}, Prof{given}")
+  }
+}
+
+// This is an open question in NOTES.md. After "Dr Smith,", capitals may be a degree.
+test "before a family name and initials, a title makes the name unclear" {
+  for (family, initials) in [("Smith", "AJ"), ("Smith", "I"), ("van Dijk", "AJ")] {
+    expected = Outcome { spelling: "Dr. {initials} {family}", basis: :tidied }
+    expect tidied("{family}, {initials} (Dr)") == expected
+    expect tidied("{family}, Dr {initials}") == expected
+    expect tidied("Dr {family}, {initials}").basis is :unclear
+  }
 }
 
 // No title, particle or suffix is spelled with these.
