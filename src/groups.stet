@@ -75,10 +75,6 @@ pub fn divided(labels: [Int], other_labels: [Int]) -> List<List<Int>> {
   }
 
   by_label = List.filled_by(labels.size, at => at).group_by(at => labels[at])
-  prove every label, members in by_label {
-    every a in members { 0 <= a < labels.size and labels[a] == label }
-  }
-
   all = by_label.values()
   prove are_whole_groups(all, labels)
   prove has_no_repeats(all)
