@@ -22,7 +22,7 @@ Building needs Python 3.11 or later and a C compiler. Keep the folder tidy-names
 | Tolkien, JRR | Jrr Tolkien | JRR Tolkien |
 | Helen Price BSc | Helen Price Bsc | Helen Price BSc, left as typed and listed as unclear |
 
-Two contacts are duplicates if their tidied given and family names match, apart from case, accents and punctuation, and they have the same generational suffix. **Titles don't count, so Mr. John Smith and Mrs. John Smith are one group.** Check such a group before you merge it. [NOTES.md](NOTES.md) has the finer rules and the open question.
+Two contacts are duplicates if their tidied given and family names match, apart from case, accents and punctuation, and they have the same generational suffix. **Titles don't count, so Mr. John Smith and Mrs. John Smith are one group.** Check such a group before you merge it. [NOTES.md](NOTES.md) has the finer rules and the open questions.
 
 ## Limits
 Letters after a name can't always be told from a name. These are taken for names, so they may lose their capitals or move, and aren't listed as unclear. Confirm such a spelling to keep it.
@@ -30,16 +30,29 @@ Letters after a name can't always be told from a name. These are taken for names
 - **Letters that follow only one name,** not counting titles and particles. "Dr Price FRCS" gives "Dr. Price Frcs", and "Van Morrison, KC" is turned around as "Van Dyke, AJ" is.
 - **Letters that look like initials or a name.** "Price, Helen B.A." gives "Helen B.A. Price", and "Helen Price, DipEd" gives "DipEd Helen Price".
 
-It can go the other way too. "Mary Ann SMITH" is listed as unclear. A given name of two or three capitals is taken for initials if the family name has a small letter, so "ANN Smith" stays as it is.
+It can go the other way too. "Mary Ann SMITH" is listed as unclear. A given name of two or three capitals is taken for initials if the family name has a small letter, so "ANN Smith" stays as it is. "Dr Smith, AJ" is unclear, since AJ may be a degree, though "Smith, AJ (Dr)" and "Smith, Dr AJ" are tidied.
 
 ## What's proved
-These cover every run that finishes, whatever the Python returns.
-- **The cleaner keeps a confirmed spelling letter for letter.** Getting it from the CSV file to the cleaner, and writing it back, are only tested.
-- **Two contacts whose names are read as having different generational suffixes are never in one new group,** or in one merge. Finding the suffix in a name is only tested. This relies on a check that's made on every call, that tidying hasn't changed a suffix.
-- **Given two ways of grouping the contacts, the comparison finds every group that one keeps together and the other divides, and no other.** Deciding which names match, passing it the two cleaners' groups, and printing them as merges and splits are only tested.
+These cover every run that finishes, whatever the Python returns. They take the cells of a file to be what Stet's csv library says they are.
+- **`tidy` prints the file that you named, with only its unconfirmed names changed.** A confirmed name, the headings and every other cell hold exactly what they did, in the same rows and columns. The last step, writing the file, relies on a check below. That quotes, line endings and blank lines stay as they were is only tested.
+- **The report keeps a confirmed spelling too,** up to the point where it's laid out as text.
+- **Two contacts whose names are read as having different generational suffixes are never in one new group,** or in one merge. This relies on a check below.
+- **A word such as Jr., Sr. or III is always read as a suffix,** wherever it stands, and even in a name that can't be parsed, such as "Mr and Mrs Lee Jr.". No suffix is read that no word could mean. Cutting a name into words and looking them up are only tested. So are deciding whether Junior, Senior, I, V or VI is a suffix or a name, and keeping apart suffixes that aren't known, such as XIV.
+- **The comparison finds every group that would merge or split, once each, and no other.** Any two contacts that only the new cleaner groups are in one merge, and any two that only the old one groups are in one split. The old groups follow the old module's keys for the names in your file, and the new ones follow the keys of the tidied names. Making a name's key, and laying the comparison out as text, are only tested.
+- **Neither command changes a file.**
 
 ## What's checked on every call
-**Tidying a tidied name, with the same exceptions, changes nothing.** The cleaner tidies each new spelling again, and if that would change it, leaves the name as typed and lists it as unclear. It's proved that this check is enough.
+It's proved that each check is enough for its rule, and that nothing gets past it. A name that fails one of the first three is left as typed and listed as unclear.
+- **Tidying a tidied name, with the same exceptions, changes nothing.** The cleaner tidies each new spelling again, and compares the two.
+- **Tidying never adds, drops or swaps a letter.** The new spelling has to have the same runs of letters, accents and digits as the typed one, apart from their case and their order. The Turkish ı, i and İ count as one letter. Finding those runs and ignoring their case are only tested.
+- **Tidying doesn't drop or change a generational suffix** that was read in the typed name.
+- **The tidied list reads back with the right cells.** If it didn't, `tidy` would print nothing, and stop with the exit code 101.
 
 ## What's only tested
-That ordinary names get the right spelling and aren't called unclear, that tidying keeps every letter, that letters after a name keep their capitals and their place, that a title typed last gives the same spelling and duplicates as at the front, the exceptions, the old module, and the report's text. The built program is tried on the made-up list and on 100,000 contacts, which take a few seconds.
+- That ordinary names get the right spelling and aren't called unclear. A cleaner that gave up on every name would meet all the claims above.
+- That letters after a name keep their capitals and their place, apart from the limits above.
+- That a title typed last gives the same spelling and duplicates as at the front, apart from names like "Dr Smith, AJ".
+- The exceptions, the contacts' ids, which files are refused, the exit codes and the old module.
+- The report's text. Its merges and splits are read back, and compared with a plain model's on drawn lists.
+
+The built program is tried on the made-up list and on 100,000 contacts, which take a few seconds.
