@@ -42,3 +42,7 @@ test "a name with unknown letters is matched by all its words, unless they're li
   expect not are_duplicates("Helen Price BSc", each("Helen Price", "Mrs. Helen Price BSc"))
   expect label(["Helen Price BSc", "Mrs. Helen Price BSc"], Exceptions.parse("BSc")) == [0, 0]
 }
+
+test "a couple isn't one person with two initials" {
+  expect not are_duplicates("J & M Lee", "J.M. Lee")
+}
