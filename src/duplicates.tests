@@ -46,3 +46,18 @@ test "a name with unknown letters is matched by all its words, unless they're li
 test "a couple isn't one person with two initials" {
   expect not are_duplicates("J & M Lee", "J.M. Lee")
 }
+
+const given_names: List<Text> = ["J", "M.", "AJ", "Mary", "Jo Ann", "Al", "Van", "José", "明"]
+
+type Given = Int where 0 <= it < given_names.size
+
+test "two people who share an entry are never the duplicate of one person" (a: Given, b: Given) {
+  (first, second) = (given_names[a], given_names[b])
+  for joint in [" & ", "&", " and ", " + ", "/", "; "] {
+    couple = "{first}{joint}{second} Lee"
+    expect are_duplicates(couple, unicode.upper(couple))
+    for gap in [" ", "-", ".", ""] {
+      expect not are_duplicates(couple, "{first}{gap}{second} Lee")
+    }
+  }
+}
