@@ -49,9 +49,12 @@ fn key(spelling: Str, folded: Str) -> Key? {
 }
 
 // Returns the given and family names, with one space between each part. An unclear name is matched
-// by all of its words, so any suffix in it still counts.
+// by all of its words, so any suffix in it still counts, and so does the & of "J & M Lee".
 fn text_to_match(spelling: Str, exceptions: Exceptions) -> Text {
-  name = names.parse(spelling, exceptions) else return parts(spelling).join(" ")
+  name = names.parse(spelling, exceptions) else {
+    people = unicode.split_where(spelling, names.joins_people).map(each => parts(each).join(" "))
+    return people.filter(each => not each.is_empty()).join(" & ")
+  }
 
   // Prefixes are joined to what follows, so that van der Berg matches Vanderberg. Other parts stay
   // apart, or Julia Nash would match Julian Ash.

@@ -130,9 +130,11 @@ fn suffixes_in_place(text: Str) -> List<Suffix> {
   trailing_suffixes(words.runs(text).filter(run => words.has_letters(run)), 0)
 }
 
+pub fn joins_people(c: Char) -> Bool { c is '&' | '+' | '/' | ';' }
+
 // These belong to couples, addresses and damaged data.
 fn is_out_of_place(c: Char) -> Bool {
-  c is '&' | '/' | '@' | ';' | '+' | '=' or (c.is_unsafe_to_print() and not c.is_space())
+  joins_people(c) or c is '@' | '=' or (c.is_unsafe_to_print() and not c.is_space())
 }
 
 fn leading_titles(section: [Text]) -> List<Text> {
