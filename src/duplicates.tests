@@ -61,3 +61,10 @@ test "two people who share an entry are never the duplicate of one person" (a: G
     }
   }
 }
+
+test "a word that may be a particle doesn't part a name from its duplicate" {
+  expect are_duplicates("Nguyễn Văn Minh", "Nguyen Van Minh")
+  expect are_duplicates("Mr. Des O'Connor", "Des O'Connor")
+  expect are_duplicates("Mr. al-Farsi", "Mr. Al Farsi")
+  expect are_duplicates("Anna Maria van DIJK", "Anna Maria van Dijk")
+}
