@@ -137,8 +137,6 @@ test "a title that's typed last gives the same spelling and duplicates as at the
     found = compare_names(typed.map(each => case.apply(each)))
     expect found.outcomes[0].basis is :tidied
     expect found.outcomes[1] == found.outcomes[0] and found.outcomes[2] == found.outcomes[0]
-
-    // With no title at all, "van Dijk" is read as a given and a family name.
-    expect found.new_labels == [0, 0, 0, if name == "van Dijk" { 3 } else { 0 }]
+    expect found.new_labels == [0, 0, 0, 0]
   }
 }

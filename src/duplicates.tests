@@ -68,3 +68,36 @@ test "a word that may be a particle doesn't part a name from its duplicate" {
   expect are_duplicates("Mr. al-Farsi", "Mr. Al Farsi")
   expect are_duplicates("Anna Maria van DIJK", "Anna Maria van Dijk")
 }
+
+// Each word is written with and without accents. Many look like particles in one form or both.
+const accented_words: List<(Text, Text)> = [
+  ("Văn", "Van"),
+  ("Lê", "Le"),
+  ("Đỗ", "Do"),
+  ("dé", "de"),
+  ("Dès", "Des"),
+  ("Ál", "Al"),
+  ("Mác", "Mac"),
+  ("née", "nee"),
+  ("Nguyễn", "Nguyen"),
+  ("José", "Jose"),
+  ("É", "E"),
+]
+
+type Accented = Int where 0 <= it < accented_words.size
+type AccentedName = List<Accented> where 1 <= it.size <= 4
+
+test "a name is its own duplicate whatever its title, accents, case and hyphens" (
+  drawn: AccentedName,
+  titles: (Bool, Bool),
+  has_hyphens: Bool,
+  is_in_capitals: Bool,
+) {
+  name = drawn.map(at => accented_words[at].0).join(" ")
+  plain = drawn.map(at => accented_words[at].1).join(if has_hyphens { "-" } else { " " })
+  other = if titles.1 { "Dr. {plain}" } else { plain }
+  expect are_duplicates(
+    if titles.0 { "Mrs. {name}" } else { name },
+    if is_in_capitals { unicode.upper(other) } else { other },
+  )
+}
