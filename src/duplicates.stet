@@ -45,7 +45,27 @@ pub fn label(spellings: [Text], exceptions: Exceptions) -> List<Int> {
 // A name with no letters is nobody's duplicate.
 fn key(spelling: Str, folded: Str) -> Key? {
   if folded.is_blank() { return none }
-  Key { letters: unicode.fold_full(folded), generations: names.generations(spelling) }
+  letters = join_prefixes(unicode.fold_full(folded))
+  Key { letters, generations: names.generations(spelling) }
+}
+
+// Prefixes are joined to what follows, so that van der Berg matches Vanderberg. Other parts stay
+// apart, or Julia Nash would match Julian Ash. This only sees the folded parts, so no title, accent
+// or hyphen can sway it.
+fn join_prefixes(folded: Str) -> Text {
+  var joined = "", is_joined = true
+  for part in folded.words() {
+    is_first = joined.is_empty()
+    if not is_joined { joined.push(' ') }
+    joined.add(part)
+    is_joined = if is_first {
+      vocabulary.can_begin_family(part)
+    } else {
+      vocabulary.is_prefix(part)
+    }
+  }
+
+  joined
 }
 
 // Returns the given and family names, with one space between each part. An unclear name is matched
@@ -56,16 +76,7 @@ fn text_to_match(spelling: Str, exceptions: Exceptions) -> Text {
     return people.filter(each => not each.is_empty()).join(" & ")
   }
 
-  // Prefixes are joined to what follows, so that van der Berg matches Vanderberg. Other parts stay
-  // apart, or Julia Nash would match Julian Ash.
-  var family = "", is_joined = true
-  for part in parts(name.family.join(" ")) {
-    if not is_joined { family.push(' ') }
-    family.add(part)
-    is_joined = vocabulary.is_prefix(part)
-  }
-
-  (parts(name.given.join(" ")) + [family]).join(" ")
+  parts((name.given + name.family).join(" ")).join(" ")
 }
 
 // Returns the runs of letters. Apostrophes and invisible characters don't end one.

@@ -13,6 +13,8 @@ test "case, accents, punctuation, titles and degrees don't keep names apart" {
 
 test "different names are kept apart" {
   expect not are_duplicates("Julia Nash", "Julian Ash")
+  expect not are_duplicates("Al F. Smith", "Alf Smith")
+  expect not are_duplicates("Mac K. Smith", "Mack Smith")
   expect not are_duplicates("Mary Smith-Jones", "Mary Brown-Jones")
   expect not are_duplicates("John A. Smith", each("John B. Smith", "John Smith"))
   expect not are_duplicates("山田 太郎", "山田 花子")

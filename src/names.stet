@@ -205,9 +205,7 @@ fn can_be_name(word: Str) -> Bool {
 // given name in "Van Morrison", but not in "Mr. van Dijk".
 fn family_start(name_words: [Text], has_title: Bool) -> Int {
   for at, word in name_words {
-    may_come_first =
-      has_title and vocabulary.is_particle(word) and not vocabulary.is_also_given_name(word)
-    if at == 0 and not may_come_first { continue }
+    if at == 0 and not (has_title and vocabulary.can_begin_family(word)) { continue }
 
     // In "José Ortega y Gasset", the y joins two family names.
     if word == "y" and 2 <= at < name_words.size - 1 { return at - 1 }

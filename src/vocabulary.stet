@@ -86,6 +86,9 @@ pub fn is_also_given_name(word: Str) -> Bool {
   words.caseless(word) is "al" | "del" | "della" | "di"
 }
 
+// True if a name that begins with this word may be just a family name, as "van Dijk" is.
+pub fn can_begin_family(word: Str) -> Bool { is_particle(word) and not is_also_given_name(word) }
+
 // These particles are common family names too, as in Minh Le.
 pub fn is_also_family_name(word: Str) -> Bool { words.caseless(word) is "das" | "do" | "du" | "le" }
 
