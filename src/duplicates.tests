@@ -103,3 +103,7 @@ test "a name is its own duplicate whatever its title, accents, case and hyphens"
     if is_in_capitals { unicode.upper(other) } else { other },
   )
 }
+
+test "initials match with or without their periods" {
+  expect are_duplicates("J.R.R. Tolkien", "JRR Tolkien")
+}
