@@ -107,3 +107,23 @@ test "a name is its own duplicate whatever its title, accents, case and hyphens"
 test "initials match with or without their periods" {
   expect are_duplicates("J.R.R. Tolkien", "JRR Tolkien")
 }
+
+const initial_letters: List<Text> = ["A", "D", "E", "É", "E\u{301}", "L", "Þ", "П"]
+
+type Initial = Int where 0 <= it < initial_letters.size
+type Initials = List<Initial> where 1 <= it.size <= 4
+
+test "the same initials match however they're set out, and one more keeps a name apart" (
+  drawn: Initials,
+) {
+  initials = drawn.map(at => initial_letters[at])
+  for layout in [
+    "* Smith", "Dr. * van Dijk Jr.", "John * Smith", "* Smith FRCS", "Mr & Mrs * Lee",
+  ] {
+    plain = layout.replace("*", initials.join(""))
+    for gap in [".", ". ", " ", ".-"] {
+      expect are_duplicates(plain, layout.replace("*", initials.join(gap) + "."))
+      expect not are_duplicates(plain, layout.replace("*", initials.join(gap) + "{gap}K."))
+    }
+  }
+}
