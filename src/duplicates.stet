@@ -79,12 +79,21 @@ fn text_to_match(spelling: Str, exceptions: Exceptions) -> Text {
   parts((name.given + name.family).join(" ")).join(" ")
 }
 
-// Returns the runs of letters. Apostrophes and invisible characters don't end one.
+// Returns the runs of letters. Apostrophes and invisible characters don't end one, and initials
+// that follow each other are one, so that J.R.R. matches JRR.
 fn parts(text: Str) -> List<Text> {
   var kept = ""
   for c in text.chars {
     if not words.is_apostrophe(c) and not unicode.is_default_ignorable(c) { kept.push_char(c) }
   }
 
-  words.runs(kept).filter(run => words.has_letters(run))
+  var found = List<Text>(), follows_initial = false
+  for run in words.runs(kept).filter(each => words.has_letters(each)) {
+    is_initial = unicode.grapheme_count(run) == 1
+    if not (is_initial and follows_initial) { found.push("") }
+    found[found.size - 1].add(run)
+    follows_initial = is_initial
+  }
+
+  found
 }
