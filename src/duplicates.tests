@@ -127,3 +127,7 @@ test "the same initials match however they're set out, and one more keeps a name
     }
   }
 }
+
+test "O'Brien matches when another key is used for the apostrophe" {
+  expect are_duplicates("Sean O'Brien", each("Sean O‘Brien", "Sean O`Brien", "Sean O´Brien"))
+}

@@ -223,3 +223,8 @@ test "up to three initials keep their capitals, wherever given names go" (capita
       == Outcome { spelling: expected.replace("*", initials), basis: :tidied }
   }
 }
+
+test "no capital follows a soft hyphen or a left quote inside a word" {
+  typed = each("John Tol\u{ad}kien", "Ka‘iulani Lee")
+  expect tidied(typed).spelling == typed
+}
