@@ -228,3 +228,24 @@ test "no capital follows a soft hyphen or a left quote inside a word" {
   typed = each("John Tol\u{ad}kien", "Ka‘iulani Lee")
   expect tidied(typed).spelling == typed
 }
+
+test "an apostrophe's shape, or a character that can't be seen, doesn't change the capitals" {
+  name = each("Ka'iulani O'Brien", "Charles d'Artagnan", "Jacobus van 't Hoff", "Sa'id Ali")
+  for typed in ["{name}", unicode.upper(name), unicode.lower(name)] {
+    plain = tidied(typed).spelling
+    for mark in ["’", "‘", "`", "´"] {
+      expect tidied(typed.replace("'", mark)).spelling == plain.replace("'", mark)
+    }
+  }
+
+  for unseen in ["\u{ad}", "\u{200b}", "\u{200c}", "\u{200d}", "\u{2060}", "\u{feff}"] {
+    for at in 0..="John Tolkien".size {
+      var usual = "John Tolkien"
+      usual.insert(at, unseen)
+      expect tidied(usual).spelling == usual
+      if tidied(unicode.upper(usual)) is Outcome { spelling, basis: :tidied } {
+        expect spelling == usual
+      }
+    }
+  }
+}
