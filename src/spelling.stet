@@ -82,9 +82,11 @@ fn is_lowercase_link(runs: [Text], at: Int) -> Bool {
   }
 }
 
-// A capital follows the apostrophe in O'Brien, but not the one in Ka'iulani.
+// A capital follows the apostrophe in O'Brien, but not the one in Ka'iulani, or a character that
+// can't be seen, such as a soft hyphen.
 fn continues_word(runs: [Text], at: Int) -> Bool {
   [.., before, mark] = runs[..at] else return false
+  if mark.char_list().all(unicode.is_default_ignorable) { return words.has_letters(before) }
   is_apostrophe(mark) and unicode.grapheme_count(before) > 1
 }
 

@@ -4,7 +4,7 @@ import unicode
 // This counts accents and digits too, and the letters of every script.
 pub fn is_letter(c: Char) -> Bool { unicode.category(c).label[0] is 'L' | 'M' | 'N' }
 
-pub fn is_apostrophe(c: Char) -> Bool { c is '\'' | '’' }
+pub fn is_apostrophe(c: Char) -> Bool { c is '\'' | '’' | '‘' | '`' | '´' }
 pub fn is_hyphen(c: Char) -> Bool { unicode.category(c) is :dash_punctuation }
 pub fn has_letters(text: Str) -> Bool { text.char_list().any(is_letter) }
 
