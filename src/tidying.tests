@@ -249,3 +249,9 @@ test "an apostrophe's shape, or a character that can't be seen, doesn't change t
     }
   }
 }
+
+test "initials that spell a particle, a title or a suffix aren't turned into one" {
+  expect tidied("Mr TE Lawrence").spelling == "Mr. TE Lawrence"
+  expect tidied("van Dijk, V").spelling == "V van Dijk"
+  expect tidied(each("MS Dhoni", "Dr MR James", "Ewing, JR")).basis is :unclear
+}
