@@ -255,3 +255,27 @@ test "initials that spell a particle, a title or a suffix aren't turned into one
   expect tidied("van Dijk, V").spelling == "V van Dijk"
   expect tidied(each("MS Dhoni", "Dr MR James", "Ewing, JR")).basis is :unclear
 }
+
+const alphabet = "ABCDEFGHIJKLMNOPQRSTUVWXYZ".char_list().map(c => "{c}")
+
+// Only a word that the vocabulary has as a title or a generation may be given up on.
+test "any one or two initials are kept in front of the family name, or else the name is unclear" {
+  for initials in alphabet + alphabet.flat_map(first => alphabet.map(second => first + second)) {
+    may_give_up = initials.size == 2
+      and (vocabulary.title(initials) is not none
+        or vocabulary.suffix(initials)?.generation is not none)
+    for (layout, expected) in [
+      ("* Smith", "* Smith"),
+      ("Dr * McCoy", "Dr. * McCoy"),
+      ("John * Smith", "John * Smith"),
+      ("Smith, *", "* Smith"),
+      ("O'Neil, Mrs *", "Mrs. * O'Neil"),
+      ("van der Berg, *", "* van der Berg"),
+      ("de Silva, * (Dr)", "Dr. * de Silva"),
+    ] {
+      outcome = tidied(layout.replace("*", initials))
+      if may_give_up and outcome.basis is :unclear { continue }
+      expect outcome == Outcome { spelling: expected.replace("*", initials), basis: :tidied }
+    }
+  }
+}
