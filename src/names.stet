@@ -44,7 +44,8 @@ fn find_parts(text: Str, exceptions: Exceptions) -> (Name, List<Section>)? {
     // The first section has to hold a name, as it does in "Lord, Jack".
     found_titles = leading_titles(if index == 0 { section[..section.size - 1] } else { section })
     rest = section[found_titles.size..]
-    found_suffixes = trailing_suffixes(rest, words_before)
+    is_given_next = name_sections is [family] and awaits_given_name(family, rest, titles)
+    found_suffixes = trailing_suffixes(rest, if is_given_next { 1 } else { words_before })
     name_words = rest[..rest.size - found_suffixes.size]
     if index == 0 and name_words.is_empty() { return none }
 
@@ -69,6 +70,7 @@ fn find_parts(text: Str, exceptions: Exceptions) -> (Name, List<Section>)? {
   }
 
   if not in_order.all(word => can_be_name(word)) { return none }
+  if is_only_family_name(in_order) and may_hide_initials(sections) { return none }
   start = family_start(in_order, not titles.is_empty())
   name = Name { titles, given: copy in_order[..start], family: copy in_order[start..], suffixes }
   (name, as_typed)
@@ -183,6 +185,38 @@ fn read_suffix(word: Str, words_before: Int) -> Suffix? {
   if suffix.generation is none { none } else { Suffix { ..suffix, spelling: word } }
 }
 
+// True of "Smith" and "van der Berg", but not of "Van Morrison" or "SMITH".
+fn is_only_family_name(name_words: [Text]) -> Bool {
+  particles = name_words[..name_words.size - 1]
+  particles.all(word => vocabulary.is_particle(word) and word == unicode.lower(word))
+    and words.is_mixed_case(name_words[name_words.size - 1])
+}
+
+// Reports whether `next` follows a family name alone, which then counts as one word. So "Van Dijk,
+// V" and "da Silva, Junior" have no suffix, though "Van Morrison, OBE" and "Mr da Silva, OBE" do.
+fn awaits_given_name(family: [Text], next: [Text], titles: [Text]) -> Bool {
+  if next is [word, ..] and unicode.grapheme_count(words.bare(word)) == 1 {
+    particles = family[..family.size - 1]
+    return particles.all(vocabulary.is_particle)
+      and (particles.is_empty() or vocabulary.can_begin_family(particles[0]))
+  }
+
+  titles.is_empty() and is_only_family_name(family)
+}
+
+// True of "MS Dhoni" and "Ewing, JR", whose two capitals are read as a title or a generation.
+fn may_hide_initials(sections: [List<Text>]) -> Bool {
+  for index, section in sections {
+    for word in section {
+      if word.size != 2 or not words.is_short_capitals(word) { continue }
+      if vocabulary.title(word) is not none { return true }
+      if index > 0 and vocabulary.suffix(word)?.generation is not none { return true }
+    }
+  }
+
+  false
+}
+
 // "John Smith, FRCS" ends in a degree that isn't in the vocabulary, and not in a given name.
 fn may_be_degree(before_comma: [Text], after_comma: [Text]) -> Bool {
   if before_comma.size < 2 or vocabulary.is_particle(before_comma[0]) { return false }
@@ -204,8 +238,12 @@ fn can_be_name(word: Str) -> Bool {
 // The family name begins at the first prefix, or else it's the last word. The first word is a
 // given name in "Van Morrison", but not in "Mr. van Dijk".
 fn family_start(name_words: [Text], has_title: Bool) -> Int {
+  is_family_mixed_case = words.is_mixed_case(name_words[name_words.size - 1])
   for at, word in name_words {
     if at == 0 and not (has_title and vocabulary.can_begin_family(word)) { continue }
+
+    // In "Mr TE Lawrence", TE is initials.
+    if words.is_short_capitals(word) and is_family_mixed_case { continue }
 
     // In "José Ortega y Gasset", the y joins two family names.
     if word == "y" and 2 <= at < name_words.size - 1 { return at - 1 }

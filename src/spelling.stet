@@ -23,9 +23,7 @@ pub fn of(name: Name) -> Text {
 
 // The AJ of "AJ Smith" and the JRR of "JRR Tolkien" are initials. The JO of "JO SMITH" is a name.
 fn is_short_initials(word: Str, family: Str) -> Bool {
-  2 <= word.char_count() <= 3
-    and word.char_list().all(unicode.is_upper)
-    and words.has_lowercase(family)
+  words.is_short_capitals(word) and words.has_lowercase(family)
 }
 
 fn spell_family(family: Str) -> Text {
@@ -65,9 +63,7 @@ fn has_deliberate_capitals(run: Str) -> Bool {
 
   capitals = rest.char_list().map(unicode.is_upper)
   [true, .., false] = capitals else return false
-  for at in 1..capitals.size {
-    if capitals[at - 1] and capitals[at] { return false }
-  }
+  if words.has_two_in_a_row(capitals) { return false }
 
   not rest.starts_with("Mc") or capitals.get(2) == true
 }

@@ -279,3 +279,20 @@ test "any one or two initials are kept in front of the family name, or else the 
     }
   }
 }
+
+test "a particle, a title or a suffix that can't well be initials is still read as one" {
+  for (typed, expected) in [
+    ("MR DE SILVA", "Mr. de Silva"),
+    ("HANS VON STRAUß", "Hans von Strauß"),
+    ("MRS Smith", "Mrs. Smith"),
+    ("MR. Smith", "Mr. Smith"),
+    ("DR John Smith, JR", "Dr. John Smith Jr."),
+    ("Mr Smith II", "Mr. Smith II"),
+    ("Van Morrison, OBE", "Van Morrison, OBE"),
+    ("Dr van Dijk MD", "Dr. van Dijk, MD"),
+    ("Al Green, V", "Al Green V"),
+    ("van Dijk, Jan, V", "Jan van Dijk V"),
+  ] {
+    expect tidied(typed) == Outcome { spelling: expected, basis: :tidied }
+  }
+}

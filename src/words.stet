@@ -75,3 +75,22 @@ pub fn is_capitalized(word: Str) -> Bool {
   chars = word.char_list()
   chars.first() is some(first) and unicode.is_upper(first) and not chars[1..].any(unicode.is_upper)
 }
+
+// True of Smith and McCoy, but not of smith, McCOY or STRAUß.
+pub fn is_mixed_case(word: Str) -> Bool {
+  capitals = word.char_list().map(unicode.is_upper)
+  capitals.has(true) and has_lowercase(word) and not has_two_in_a_row(capitals)
+}
+
+pub fn has_two_in_a_row(flags: [Bool]) -> Bool {
+  for at in 1..flags.size {
+    if flags[at - 1] and flags[at] { return true }
+  }
+
+  false
+}
+
+// Reports whether a word is two or three capitals, as AJ and JRR are.
+pub fn is_short_capitals(word: Str) -> Bool {
+  2 <= word.char_count() <= 3 and word.char_list().all(unicode.is_upper)
+}
