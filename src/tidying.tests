@@ -296,3 +296,8 @@ test "a particle, a title or a suffix that can't well be initials is still read 
     expect tidied(typed) == Outcome { spelling: expected, basis: :tidied }
   }
 }
+
+test "two people with a comma between them aren't made into one" {
+  typed = "Mr John Smith, Mrs Mary Smith"
+  expect tidied(typed) == Outcome { spelling: typed, basis: :unclear }
+}
