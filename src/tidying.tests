@@ -301,3 +301,28 @@ test "two people with a comma between them aren't made into one" {
   typed = "Mr John Smith, Mrs Mary Smith"
   expect tidied(typed) == Outcome { spelling: typed, basis: :unclear }
 }
+
+test "an entry whose titles show that it's for two people is left as typed" {
+  first = each("Mr", "Mrs.", "Miss", "Dr", "Rev")
+  second = each("Mr", "Ms", "Mx", "Prof.", "Lady")
+  var couples: List<Text> = [
+    "{first} John Smith, {second} Mary Smith",
+    "{first} Smith, {second} Jones",
+    "{first} J van Dijk Jr., {second} M Lee, PhD",
+  ]
+
+  if first is not "Dr" | "Rev" and second is not "Prof." | "Lady" {
+    couples.append(["{first} {second} Smith", "Smith, {first}, {second}"])
+  }
+
+  for couple in couples {
+    for typed in [couple, unicode.upper(couple), unicode.lower(couple)] {
+      expect tidied(typed) == Outcome { spelling: typed, basis: :unclear }
+    }
+  }
+}
+
+test "one person can have several titles" {
+  expect tidied(each("Rev Mr Jo Lee", "Lee, Rev Mr Jo", "Rev Jo Lee, Mr", "Rev Lee, Jo (Mr)"))
+    == Outcome { spelling: "Rev. Mr. Jo Lee", basis: :tidied }
+}
