@@ -69,7 +69,7 @@ fn find_parts(text: Str, exceptions: Exceptions) -> (Name, List<Section>)? {
     else => return none
   }
 
-  if not in_order.all(word => can_be_name(word)) { return none }
+  if not in_order.all(word => can_be_name(word)) or are_two_people(titles, as_typed) { return none }
   if is_only_family_name(in_order) and may_hide_initials(sections) { return none }
   start = family_start(in_order, not titles.is_empty())
   name = Name { titles, given: copy in_order[..start], family: copy in_order[start..], suffixes }
@@ -226,6 +226,12 @@ fn may_be_degree(before_comma: [Text], after_comma: [Text]) -> Bool {
   letters.size >= 2
     and letters[..2].all(unicode.is_upper)
     and before_comma.any(word => words.has_lowercase(word))
+}
+
+// True of "Mr Mrs Smith", and of "Dr Smith, Mrs Jones", where each side has a title and a name.
+fn are_two_people(titles: [Text], sections: [Section]) -> Bool {
+  titles.count(title => vocabulary.is_plain_title(title)) > 1
+    or sections.count(section => section.name_start > 0 and section.name_size > 0) > 1
 }
 
 // A word such as "and" means that this isn't one person, and a suffix that it's in an odd order.

@@ -18,6 +18,9 @@ pub fn can_come_last(word: Str) -> Bool {
     | "rev"
 }
 
+// Nobody has two of these.
+pub fn is_plain_title(word: Str) -> Bool { words.bare(word) is "mr" | "mrs" | "ms" | "mx" | "miss" }
+
 // Suffixes that mean the same, such as III and 3rd, have one Generation. Jr. and II don't, since
 // they can be two men in one family.
 pub type Generation = junior | senior | numbered(Int)
