@@ -326,3 +326,8 @@ test "one person can have several titles" {
   expect tidied(each("Rev Mr Jo Lee", "Lee, Rev Mr Jo", "Rev Jo Lee, Mr", "Rev Lee, Jo (Mr)"))
     == Outcome { spelling: "Rev. Mr. Jo Lee", basis: :tidied }
 }
+
+test "a late title with more after it isn't put in the middle of the name" {
+  typed = each("Smith, John Rev Dr", "Price, Helen (Mrs) OBE")
+  expect tidied(typed) == Outcome { spelling: typed, basis: :unclear }
+}
