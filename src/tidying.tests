@@ -331,3 +331,14 @@ test "a late title with more after it isn't put in the middle of the name" {
   typed = each("Smith, John Rev Dr", "Price, Helen (Mrs) OBE")
   expect tidied(typed) == Outcome { spelling: typed, basis: :unclear }
 }
+
+test "a title after a name goes to the front or makes it unclear, whatever follows it" {
+  name = each("Helen Price", "Price, Helen", "Berg, Anna van der", "Smith, J", "JO ANN LEE")
+  for title in ["Mrs", "Rev.", "prof", "(Miss)", "(Lady)"] {
+    for tail in [" Dr", " (Dr)", " Jr", " III PhD", " OBE", ", PhD", ", Sr.", ", Dr", " Jr (Dr)"] {
+      outcome = tidied("{name} {title}{tail}")
+      if outcome.basis is :unclear { continue }
+      expect outcome == tidied("{title} {name}{tail}")
+    }
+  }
+}
