@@ -70,6 +70,9 @@ fn find_parts(text: Str, exceptions: Exceptions) -> (Name, List<Section>)? {
   }
 
   if not in_order.all(word => can_be_name(word)) or are_two_people(titles, as_typed) { return none }
+
+  // Only the very last word is moved, so the Rev of "Smith, John Rev Dr" would be left in the name.
+  if ends_with_title(name_sections, exceptions) { return none }
   if is_only_family_name(in_order) and may_hide_initials(sections) { return none }
   start = family_start(in_order, not titles.is_empty())
   name = Name { titles, given: copy in_order[..start], family: copy in_order[start..], suffixes }
