@@ -342,3 +342,8 @@ test "a title after a name goes to the front or makes it unclear, whatever follo
     }
   }
 }
+
+test "tidying doesn't break a pair of brackets or quotes" {
+  typed = each("Robert Smith (Bob Jr)", "Robert (Bob, Rob) Smith", "\"Dr John Smith\"")
+  expect tidied(typed) == Outcome { spelling: typed, basis: :unclear }
+}
