@@ -347,3 +347,24 @@ test "tidying doesn't break a pair of brackets or quotes" {
   typed = each("Robert Smith (Bob Jr)", "Robert (Bob, Rob) Smith", "\"Dr John Smith\"")
   expect tidied(typed) == Outcome { spelling: typed, basis: :unclear }
 }
+
+test "brackets or quotes around any words of a name are kept around them, or both dropped" {
+  (open, close) = each(("(", ")"), ("[", "]"), ("\"", "\""), ("“", "”"))
+  for name in ["Dr Jo Ann Lee Jr PhD", "Lee Jr, Dr Jo Ann", "Lee, Jo Ann, III, Mrs", "Jo Lee Mrs"] {
+    parts = words.runs(name)
+    places = List.filled_by(parts.size, at => at).filter(at => words.has_letters(parts[at]))
+    for first in places {
+      for last in places.filter(at => at >= first) {
+        inside = parts[first..last + 1].join("")
+        typed = parts[..first].join("") + open + inside + close + parts[last + 1..].join("")
+        spelling = tidied(typed).spelling
+        (_, some(rest)) = spelling.cut_text(open) else {
+          expect not spelling.contains(close)
+          continue
+        }
+
+        expect rest.contains(close) and letters.are_kept(inside, rest.cut_text(close).0)
+      }
+    }
+  }
+}
