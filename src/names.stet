@@ -71,6 +71,10 @@ fn find_parts(text: Str, exceptions: Exceptions) -> (Name, List<Section>)? {
 
   if not in_order.all(word => can_be_name(word)) or are_two_people(titles, as_typed) { return none }
 
+  // A comma, a title or a suffix can part a pair of brackets, as in "Robert Smith (Bob Jr)".
+  is_pair_parted = name_sections.any(section => not words.has_whole_pairs(section.join(" ")))
+  if is_pair_parted and words.has_whole_pairs(text) { return none }
+
   // Only the very last word is moved, so the Rev of "Smith, John Rev Dr" would be left in the name.
   if ends_with_title(name_sections, exceptions) { return none }
   if is_only_family_name(in_order) and may_hide_initials(sections) { return none }

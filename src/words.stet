@@ -94,3 +94,16 @@ pub fn has_two_in_a_row(flags: [Bool]) -> Bool {
 pub fn is_short_capitals(word: Str) -> Bool {
   2 <= word.char_count() <= 3 and word.char_list().all(unicode.is_upper)
 }
+
+// Reports whether every bracket and double quote has its partner.
+pub fn has_whole_pairs(text: Str) -> Bool {
+  var depth = 0, is_quoted = false
+  for c in text.chars {
+    if c is '"' | '“' | '”' { is_quoted = not is_quoted }
+    if c is '(' | '[' | '{' | '<' { depth += 1 }
+    if c is ')' | ']' | '}' | '>' { depth -= 1 }
+    if depth < 0 { return false }
+  }
+
+  depth == 0 and not is_quoted
+}
