@@ -337,8 +337,7 @@ test "a title after a name goes to the front or makes it unclear, whatever follo
   for title in ["Mrs", "Rev.", "prof", "(Miss)", "(Lady)"] {
     for tail in [" Dr", " (Dr)", " Jr", " III PhD", " OBE", ", PhD", ", Sr.", ", Dr", " Jr (Dr)"] {
       outcome = tidied("{name} {title}{tail}")
-      if outcome.basis is :unclear { continue }
-      expect outcome == tidied("{title} {name}{tail}")
+      expect outcome.basis is :unclear or outcome == tidied("{title} {name}{tail}")
     }
   }
 }
