@@ -367,3 +367,8 @@ test "brackets or quotes around any words of a name are kept around them, or bot
     }
   }
 }
+
+test "an exception can be a whole name with its title" {
+  listed = Exceptions.parse("Mr Piers ffolkes")
+  expect tidy("Mr Piers ffolkes", false, listed).spelling == "Mr. Piers ffolkes"
+}
