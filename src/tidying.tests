@@ -372,3 +372,24 @@ test "an exception can be a whole name with its title" {
   listed = Exceptions.parse("Mr Piers ffolkes")
   expect tidy("Mr Piers ffolkes", false, listed).spelling == "Mr. Piers ffolkes"
 }
+
+test "a listed name keeps its capitals, whatever punctuation tidying gives the rest of it" {
+  (title, tidy_title) =
+    each(("", ""), ("Dr ", "Dr. "), ("Rev. Mrs ", "Rev. Mrs. "), ("Sir ", "Sir "))
+  for name in ["bell hooks", "Ian MacLeod", "J ffrench"] {
+    for (suffix, tidy_suffix) in [
+      ("", ""),
+      (" Jr", " Jr."),
+      (" PhD", ", PhD"),
+      (" Sr PhD OBE", " Sr., PhD, OBE"),
+      (" III Esq", " III, Esq."),
+    ] {
+      line = "{title}{name}{suffix}"
+      expected = "{tidy_title}{name}{tidy_suffix}"
+      for typed in [line, unicode.upper(line), expected] {
+        expect tidy(typed, false, Exceptions.parse(line))
+          == Outcome { spelling: expected, basis: :tidied }
+      }
+    }
+  }
+}
