@@ -1,4 +1,5 @@
 // The spellings that the office lists because no rule would find them, such as ffrench.
+import ./vocabulary
 import ./words
 
 pub type Exceptions {
@@ -23,16 +24,42 @@ pub fn Exceptions.parse(text: Str) -> Exceptions {
       }
     }
 
-    key = words.caseless(spelling)
-    if exceptions.spellings.get(key) is some(earlier) and earlier != spelling {
-      fail BadException { line: index + 1, problem: "{spelling} is already listed as {earlier}" }
-    }
-
-    exceptions.most_runs = max(exceptions.most_runs, words.runs(spelling).size)
-    exceptions.spellings[key] = spelling
+    exceptions.add(spelling, index + 1)
+    exceptions.add(punctuated(spelling), index + 1)
   }
 
   exceptions
+}
+
+fn Exceptions.add(edit self, spelling: Text, line: Int) {
+  key = words.caseless(spelling)
+  if @spellings.get(key) is some(earlier) and earlier != spelling {
+    fail BadException { line, problem: "{spelling} is already listed as {earlier}" }
+  }
+
+  @most_runs = max(@most_runs, words.runs(spelling).size)
+  @spellings[key] = spelling
+}
+
+// Exceptions are applied to a tidied name, so "Dr bell hooks Jr PhD" also has to be listed as
+// "Dr. bell hooks Jr., PhD".
+fn punctuated(spelling: Str) -> Text {
+  var text = ""
+  for word in spelling.words() {
+    suffix = vocabulary.suffix(word)
+    usual = (vocabulary.title(word) else suffix?.spelling) else ""
+
+    // In other capitals, it may be part of the name, as MS and Mba may.
+    is_usual = word == usual or "{word}." == usual
+    is_degree = is_usual and suffix is some(known) and known.generation is none
+    if not text.is_empty() {
+      text.add(if is_degree { ", " } else { " " })
+    }
+
+    text.add(if is_usual { usual } else { word })
+  }
+
+  text
 }
 
 // Respells each part of a name that's listed. Where two overlap, the one that starts first wins,
