@@ -393,3 +393,20 @@ test "a listed name keeps its capitals, whatever punctuation tidying gives the r
     }
   }
 }
+
+test "a family name with particles is read as a plain one is, wherever its title stands" {
+  for layout in ["Dr *, ?", "*, Dr ?", "*, ? (Dr)", "*, ?, Dr", "*, ?"] {
+    for word in ["Junior", "Vi", "V", "MD", "OBE", "JR", "Jr"] {
+      typed = layout.replace("?", word)
+      plain = tidied(typed.replace("*", "Dijk"))
+      outcome = tidied(typed.replace("*", "van Dijk"))
+      expect outcome.basis == plain.basis
+      expect unicode.lower(outcome.spelling)
+        == unicode.lower(plain.spelling.replace("Dijk", "van Dijk"))
+    }
+  }
+}
+
+test "two capitals that may be initials are unclear at either end" {
+  expect tidied(each("MS van Dijk", "van Dijk MS", "van Dijk, MS")).basis is :unclear
+}
