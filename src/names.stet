@@ -44,7 +44,7 @@ fn find_parts(text: Str, exceptions: Exceptions) -> (Name, List<Section>)? {
     // The first section has to hold a name, as it does in "Lord, Jack".
     found_titles = leading_titles(if index == 0 { section[..section.size - 1] } else { section })
     rest = section[found_titles.size..]
-    is_given_next = name_sections is [family] and awaits_given_name(family, rest, titles)
+    is_given_next = name_sections is [family] and awaits_given_name(family, rest)
     found_suffixes = trailing_suffixes(rest, if is_given_next { 1 } else { words_before })
     name_words = rest[..rest.size - found_suffixes.size]
     if index == 0 and name_words.is_empty() { return none }
@@ -77,7 +77,7 @@ fn find_parts(text: Str, exceptions: Exceptions) -> (Name, List<Section>)? {
 
   // Only the very last word is moved, so the Rev of "Smith, John Rev Dr" would be left in the name.
   if ends_with_title(name_sections, exceptions) { return none }
-  if is_only_family_name(in_order) and may_hide_initials(sections) { return none }
+  if is_only_family_name(in_order) and may_hide_initials(texts) { return none }
   start = family_start(in_order, not titles.is_empty())
   name = Name { titles, given: copy in_order[..start], family: copy in_order[start..], suffixes }
   (name, as_typed)
@@ -200,21 +200,21 @@ fn is_only_family_name(name_words: [Text]) -> Bool {
 }
 
 // Reports whether `next` follows a family name alone, which then counts as one word. So "Van Dijk,
-// V" and "da Silva, Junior" have no suffix, though "Van Morrison, OBE" and "Mr da Silva, OBE" do.
-fn awaits_given_name(family: [Text], next: [Text], titles: [Text]) -> Bool {
+// V" and "da Silva, Junior" have no suffix, though "Van Morrison, OBE" does.
+fn awaits_given_name(family: [Text], next: [Text]) -> Bool {
   if next is [word, ..] and unicode.grapheme_count(words.bare(word)) == 1 {
     particles = family[..family.size - 1]
     return particles.all(vocabulary.is_particle)
       and (particles.is_empty() or vocabulary.can_begin_family(particles[0]))
   }
 
-  titles.is_empty() and is_only_family_name(family)
+  is_only_family_name(family)
 }
 
 // True of "MS Dhoni" and "Ewing, JR", whose two capitals are read as a title or a generation.
-fn may_hide_initials(sections: [List<Text>]) -> Bool {
+fn may_hide_initials(sections: [Str]) -> Bool {
   for index, section in sections {
-    for word in section {
+    for word in words.split(section) {
       if word.size != 2 or not words.is_short_capitals(word) { continue }
       if vocabulary.title(word) is not none { return true }
       if index > 0 and vocabulary.suffix(word)?.generation is not none { return true }

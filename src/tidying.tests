@@ -289,7 +289,7 @@ test "a particle, a title or a suffix that can't well be initials is still read 
     ("DR John Smith, JR", "Dr. John Smith Jr."),
     ("Mr Smith II", "Mr. Smith II"),
     ("Van Morrison, OBE", "Van Morrison, OBE"),
-    ("Dr van Dijk MD", "Dr. van Dijk, MD"),
+    ("Dr Jan van Dijk MD", "Dr. Jan van Dijk, MD"),
     ("Al Green, V", "Al Green V"),
     ("van Dijk, Jan, V", "Jan van Dijk V"),
   ] {
