@@ -410,3 +410,7 @@ test "a family name with particles is read as a plain one is, wherever its title
 test "two capitals that may be initials are unclear at either end" {
   expect tidied(each("MS van Dijk", "van Dijk MS", "van Dijk, MS")).basis is :unclear
 }
+
+test "several particles in capitals aren't taken for initials" {
+  expect tidied("Berg, Anna VAN DER").spelling == "Anna van der Berg"
+}
