@@ -414,3 +414,19 @@ test "two capitals that may be initials are unclear at either end" {
 test "several particles in capitals aren't taken for initials" {
   expect tidied("Berg, Anna VAN DER").spelling == "Anna van der Berg"
 }
+
+test "a run of particles is spelled alike, whatever the case of each part of the name" {
+  particles = each("van der", "van den", "de la", "de los", "von der", "van de la")
+  for given in ["Anna", "ANNA", "anna"] {
+    for family in ["Berg", "BERG", "berg"] {
+      for typed in ["{given} * {family}", "{family}, {given} *", "* {family}, {given}"] {
+        for written in ["{particles}", unicode.upper(particles)] {
+          expect tidied(typed.replace("*", written))
+            == Outcome { spelling: "Anna {particles} Berg", basis: :tidied }
+        }
+      }
+    }
+  }
+
+  expect tidied("Mr TE {particles} Berg").spelling == "Mr. TE {particles} Berg"
+}
