@@ -255,8 +255,7 @@ fn family_start(name_words: [Text], has_title: Bool) -> Int {
   for at, word in name_words {
     if at == 0 and not (has_title and vocabulary.can_begin_family(word)) { continue }
 
-    // In "Mr TE Lawrence", TE is initials.
-    if words.is_short_capitals(word) and is_family_mixed_case { continue }
+    if is_family_mixed_case and may_be_initials(name_words[at..]) { continue }
 
     // In "José Ortega y Gasset", the y joins two family names.
     if word == "y" and 2 <= at < name_words.size - 1 { return at - 1 }
@@ -264,4 +263,11 @@ fn family_start(name_words: [Text], has_title: Bool) -> Int {
   }
 
   name_words.size - 1
+}
+
+// Looks at the first of these words. It's true of "TE Lawrence", but not of "VAN DER Berg".
+fn may_be_initials(name_words: [Text]) -> Bool {
+  [word, next, ..] = name_words else return false
+  words.is_short_capitals(word)
+    and not (words.is_short_capitals(next) and vocabulary.is_particle(next))
 }
