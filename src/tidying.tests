@@ -430,3 +430,8 @@ test "a run of particles is spelled alike, whatever the case of each part of the
 
   expect tidied("Mr TE {particles} Berg").spelling == "Mr. TE {particles} Berg"
 }
+
+test "letters like EdD, or with a space in them, aren't made into a given name" {
+  typed = each("Helen Price, EdD", "Helen Price PharmD", "Helen Price, Ph. D.", "Lee, Jo M. Sc.")
+  expect tidied(typed) == Outcome { spelling: typed, basis: :unclear }
+}
