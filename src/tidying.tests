@@ -155,8 +155,11 @@ table Capital | text: Str {
   e_and_acute | "E\u{301}"
 }
 
-// Letters after a name are written like KC, FRCS, BSc, M.Sc., LL.B. or (BSc).
-const letter_shapes: List<Text> = ["12", "1212", "12c", "1.2c.", "11.2.", "1.2hil", "(12c)", "[12]"]
+// Letters after a name are written like KC, FRCS, BSc, EdD, M.Sc., LL.B., Ph. D. or (BSc).
+const letter_shapes: List<Text> = [
+  "12", "1212", "12c", "1d2", "1harm2", "1.2c.", "11.2.", "1.2hil", "1. 2c.", "1h. 2.", "(12c)",
+  "(1d2)", "[12]",
+]
 
 // Each of these has the letters, *, after both the given name, <, and the family name, >.
 const letter_layouts: List<Text> = [
