@@ -29,7 +29,10 @@ pub fn may_be_in(name: Name, sections: [Section], exceptions: Exceptions) -> Boo
   // An exception only gives capitals, so it wouldn't keep M.Sc. from being split.
   if late.any(word => has_inner_period(word.text)) { return true }
 
-  suspects = late.filter(word => begins_with_two_capitals(word.text))
+  // With a space in it, as in "M. Sc.", it only comes to harm by being moved.
+  if has_spaced_letters(late.filter(word => word.is_moved)) { return true }
+
+  suspects = late.filter(word => has_capitals_of_letters(word.text))
   if suspects.is_empty() { return false }
   listed = exceptions.runs_listed_in(spelling.of(name))
   not suspects.all(word => is_settled(word, listed))
@@ -89,7 +92,19 @@ fn with_name_parts(section: Section) -> List<(Str, Str)> {
 }
 
 fn looks_like_letters(word: Str) -> Bool {
-  begins_with_two_capitals(word) or has_inner_period(word)
+  has_capitals_of_letters(word) or (word.has('.') and not words.is_initials(word))
+}
+
+// True of "M. Sc." and "Ph. D.", but not of "A. B.".
+fn has_spaced_letters(late: [Word]) -> Bool {
+  for at in 1..late.size {
+    joined = late[at - 1].text + late[at].text
+    if late[at - 1].text.ends_with(".") and joined.ends_with(".") and has_inner_period(joined) {
+      return true
+    }
+  }
+
+  false
 }
 
 fn has_inner_period(word: Str) -> Bool {
@@ -104,6 +119,17 @@ fn has_period_between_letters(chars: [Char]) -> Bool {
   }
 
   false
+}
+
+fn has_capitals_of_letters(word: Str) -> Bool {
+  begins_with_two_capitals(word) or ends_with_lone_capital(word)
+}
+
+// True of EdD and PharmD, but not of McCOY or helenA.
+fn ends_with_lone_capital(word: Str) -> Bool {
+  chars = word.char_list().filter(c => unicode.is_upper(c) or unicode.is_lower(c))
+  [first, .., before, last] = chars else return false
+  unicode.is_upper(first) and unicode.is_lower(before) and unicode.is_upper(last)
 }
 
 // Brackets, and accents that are typed as characters of their own, don't count.
@@ -123,8 +149,8 @@ fn begins_with_two_capitals(word: Str) -> Bool {
 // being moved.
 fn is_settled(word: Word, listed: Map<Text, Text>) -> Bool {
   words.runs(word.text).all(run => {
-    if not begins_with_two_capitals(run) { return true }
+    if not has_capitals_of_letters(run) { return true }
     listed_run = listed.get(words.caseless(run)) else return false
-    not (word.is_moved and begins_with_two_capitals(listed_run))
+    not (word.is_moved and has_capitals_of_letters(listed_run))
   })
 }

@@ -9,6 +9,14 @@ test "a third or later word may be letters if it begins with two capitals or has
   expect not is_unclear(each("Smith, John A.B.", "Ann Lee J.-P.", "Jo Ann O'NEIL", "Jo Ann McCOY"))
 }
 
+test "so may one that ends in a lone capital, or two abbreviations that would be moved" {
+  expect is_unclear(each("Jo Lee EdD", "Jo Lee, B. Ed.")) and is_unclear("Jo Lee, EdD", "EdD")
+  expect not is_unclear("Jo Lee EdD", "EdD")
+  expect not is_unclear(
+    each("Smith, John A. B.", "Jo Ann B. St. Clair", "Jo Ann Lee-B", "Lee, JoAnn")
+  )
+}
+
 test "titles, particles and suffixes aren't counted, and nor are their small letters" {
   expect not is_unclear(each("Dr Helen PRICE", "Dr.Helen PRICE", "Price, Helen, MRS"))
   expect not is_unclear(each("Anna Van Der BERG", "Berg, Anna VAN DER", "van Dijk, AJ"))
