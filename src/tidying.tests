@@ -438,3 +438,8 @@ test "letters like EdD, or with a space in them, aren't made into a given name" 
   typed = each("Helen Price, EdD", "Helen Price PharmD", "Helen Price, Ph. D.", "Lee, Jo M. Sc.")
   expect tidied(typed) == Outcome { spelling: typed, basis: :unclear }
 }
+
+test "letters in quotes, or in brackets with no space before them, keep their capitals" {
+  typed = each("Helen Price(KC)", "Price, Helen(BSc)", "Helen Price \"KC\"")
+  expect tidied(typed) == Outcome { spelling: typed, basis: :unclear }
+}
