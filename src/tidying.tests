@@ -443,3 +443,15 @@ test "letters in quotes, or in brackets with no space before them, keep their ca
   typed = each("Helen Price(KC)", "Price, Helen(BSc)", "Helen Price \"KC\"")
   expect tidied(typed) == Outcome { spelling: typed, basis: :unclear }
 }
+
+test "letters after a name are kept whatever marks are around them" {
+  letters = each("KC", "FRCS", "BSc", "EdD", "M.Sc.")
+  for marks in [
+    " (*)", "(*)", "[*]", " \"*\"", " '*'", " “*”", " ‘*’", " «*»", ", \"*\"", " -*", " _*_",
+  ] {
+    for name in ["Helen Price", "Price, Helen", "Dr J van Dijk", "Lee Jr., Jo Ann"] {
+      typed = name + marks.replace("*", letters)
+      expect tidied(typed) == Outcome { spelling: typed, basis: :unclear }
+    }
+  }
+}
