@@ -7,7 +7,7 @@ import ./spelling
 import ./vocabulary
 import ./words
 
-// A word as it was typed, between spaces and commas.
+// A word as it was typed, between spaces and commas, or from an opening bracket.
 data Word {
   text: Text,
   name_part: Text,    // This leaves out any title or suffix, such as the Dr. of Dr.John.
@@ -18,9 +18,7 @@ data Word {
 // Reports whether `name`, which was read from `sections`, may have taken such letters for a name.
 pub fn may_be_in(name: Name, sections: [Section], exceptions: Exceptions) -> Bool {
   // Most names have no such word anywhere, which is quicker to see.
-  if not sections.any(section => unicode.words(section.text).any(looks_like_letters)) {
-    return false
-  }
+  if not sections.any(section => typed_words(section.text).any(looks_like_letters)) { return false }
 
   left = words_left(name, sections)
   if not left.any(word => words.has_lowercase(word.name_part)) { return false }
@@ -82,13 +80,30 @@ fn with_name_parts(section: Section) -> List<(Str, Str)> {
   // These count from the current word.
   var start = section.name_start, end = section.name_start + section.name_size
   var pairs = List<(Str, Str)>()
-  for word in unicode.words(section.text) {
+  for word in typed_words(section.text) {
     pairs.push((word, word[start.clamp(0, word.size)..end.clamp(0, word.size)]))
     start -= word.size
     end -= word.size
   }
 
   pairs
+}
+
+// A bracket begins a word even if the space before it is missing, as in "Price(KC)".
+fn typed_words(text: Str) -> List<Str> {
+  var found = List<Str>()
+  for word in unicode.words(text) {
+    var start = 0
+    for at in 1..word.size {
+      if word[at] is not '(' | '[' { continue }
+      found.push(word[start..at])
+      start = at
+    }
+
+    found.push(word[start..])
+  }
+
+  found
 }
 
 fn looks_like_letters(word: Str) -> Bool {
@@ -132,11 +147,13 @@ fn ends_with_lone_capital(word: Str) -> Bool {
   unicode.is_upper(first) and unicode.is_lower(before) and unicode.is_upper(last)
 }
 
-// Brackets, and accents that are typed as characters of their own, don't count.
+// Brackets, marks before the first letter, and accents that are typed as characters of their own
+// don't count.
 fn begins_with_two_capitals(word: Str) -> Bool {
   var follows_capital = false
   for c in word.chars {
     if unicode.category(c) is :open_punctuation | :close_punctuation | :nonspacing_mark { continue }
+    if not follows_capital and not words.is_letter(c) { continue }
     if not unicode.is_upper(c) { return false }
     if follows_capital { return true }
     follows_capital = true
