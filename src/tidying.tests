@@ -455,3 +455,8 @@ test "letters after a name are kept whatever marks are around them" {
     }
   }
 }
+
+test "a particle at either end of a name doesn't let its letters be moved" {
+  typed = each("Van Morrison, BSc", "Van Morrison, FRCS", "Des Smith, KC", "Price, Helen DA")
+  expect tidied(typed) == Outcome { spelling: typed, basis: :unclear }
+}
