@@ -172,7 +172,10 @@ type Shape = Int where 0 <= it < letter_shapes.size
 fn expect_letters_kept(letters: Str, given: Str, family: Str, exceptions: Exceptions) {
   for layout in letter_layouts {
     // "Van Morrison, KC" can't be told from "Van Dyke, AJ", which is to be turned around.
-    if given == "Van" and layout is "< >, *" | "< >,*" | "< > Jr., *" { continue }
+    may_be_initials = letters.char_count() <= 3 and letters.char_list().all(unicode.is_upper)
+    if given == "Van" and may_be_initials and layout is "< >, *" | "< >,*" | "< > Jr., *" {
+      continue
+    }
 
     typed = layout.replace("<", given).replace(">", family).replace("*", letters)
     spelling = tidy(typed, false, exceptions).spelling
@@ -190,7 +193,7 @@ test "letters after a name keep their capitals and stay behind it, listed or not
 ) {
   letters = letter_shapes[shape].replace("1", first.text).replace("2", second.text)
   exceptions = Exceptions.parse(if is_listed { letters } else { "" })
-  for given in ["Helen", "J", "AJ", "Mary Ann", "Al", "Van", "Junior"] {
+  for given in ["Helen", "J", "AJ", "Mary Ann", "Al", "Des", "Van", "Junior"] {
     for family in ["Price", "van der Berg", "Smith-Jones", "Lord", "Senior", "Le", "Das"] {
       // After two other words, Junior is a suffix and not a given name.
       if given == "Junior" and family == "van der Berg" { continue }
@@ -459,4 +462,13 @@ test "letters after a name are kept whatever marks are around them" {
 test "a particle at either end of a name doesn't let its letters be moved" {
   typed = each("Van Morrison, BSc", "Van Morrison, FRCS", "Des Smith, KC", "Price, Helen DA")
   expect tidied(typed) == Outcome { spelling: typed, basis: :unclear }
+}
+
+test "any two capitals after a family and a given name stay there, unless they're a title" {
+  for letters in alphabet.flat_map(first => alphabet.map(second => first + second)) {
+    if vocabulary.title(letters) is not none or vocabulary.suffix(letters) is not none { continue }
+    for name in ["Price, Helen", "Price, Helen,", "Helen Price", "Helen Price,"] {
+      expect tidied("{name} {letters}").spelling.ends_with(" {letters}")
+    }
+  }
 }
