@@ -57,8 +57,11 @@ fn is_set_aside(word: Word, name: Name, section: Section) -> Bool {
   // A title that's typed last may be letters too, as in "Helen Price MS".
   if section.late_title is some(title) and word.text.ends_with(title) { return false }
 
-  // The MS of "Helen Price, MS" is read as a title, and the DO of "Price, Helen DO" as a particle.
-  may_be_degree = word.words_before >= 2 and vocabulary.is_also_degree(word.text)
+  // The MS of "Helen Price, MS" is read as a title, the DO of "PRICE, Helen DO" as a particle, and
+  // the DA of "Price, Helen DA" as initials.
+  is_read_as_initials = words.is_short_capitals(word.text) and name.given.last() == word.text
+  may_be_degree =
+    word.words_before >= 2 and (vocabulary.is_also_degree(word.text) or is_read_as_initials)
   if word.name_part.is_empty() { return not (may_be_degree and section.name_size == 0) }
   vocabulary.is_particle(word.text) and not may_be_degree and not may_be_name(word, name)
 }
@@ -70,9 +73,15 @@ fn may_be_name(particle: Word, name: Name) -> Bool {
   if name.given.first() == text or name.family.last() == text { return true }
   if not words.is_capitalized(text) { return false }
 
-  (name.given.is_empty() and name.family[0] == text)
-    or (particle.words_before == 0 and vocabulary.is_also_given_name(text))
-    or (particle.words_before == 1 and vocabulary.is_also_family_name(text))
+  if name.given.is_empty() and name.family[0] == text { return true }
+
+  match particle.words_before {
+    // "Van Morrison, BSc" has letters, but "Van Dyke, AJ" has initials.
+    0 => vocabulary.is_also_given_name(text)
+      or (name.family[0] == text and not name.given.any(word => words.is_short_capitals(word)))
+    1 => vocabulary.is_also_family_name(text)
+    else => false
+  }
 }
 
 // Pairs each typed word with the part of it that isn't a title or a suffix, as Dr.John with John.

@@ -86,7 +86,7 @@ pub fn is_particle(word: Str) -> Bool { particles.has(words.caseless(word)) }
 
 // After a title, most particles begin a family name, but these are more often given names.
 pub fn is_also_given_name(word: Str) -> Bool {
-  words.caseless(word) is "al" | "del" | "della" | "di"
+  words.caseless(word) is "al" | "del" | "della" | "des" | "di"
 }
 
 // True if a name that begins with this word may be just a family name, as "van Dijk" is.
