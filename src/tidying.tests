@@ -472,3 +472,8 @@ test "any two capitals after a family and a given name stay there, unless they'r
     }
   }
 }
+
+test "two people with no comma between them aren't made into one" {
+  typed = each("Mr or Mrs Smith", "Mr John Smith Mrs Mary Smith")
+  expect tidied(typed) == Outcome { spelling: typed, basis: :unclear }
+}
