@@ -319,6 +319,9 @@ test "an entry whose titles show that it's for two people is left as typed" {
 
   if first is not "Dr" | "Rev" and second is not "Prof." | "Lady" {
     couples.append(["{first} {second} Smith", "Smith, {first}, {second}"])
+    for between in ["or", "und", "et", "J", "Smith", "John Smith", "van Dijk"] {
+      couples.append(["{first} {between} {second} Jones", "Jones, {first} {between} {second} M"])
+    }
   }
 
   for couple in couples {
