@@ -69,7 +69,8 @@ fn find_parts(text: Str, exceptions: Exceptions) -> (Name, List<Section>)? {
     else => return none
   }
 
-  if not in_order.all(word => can_be_name(word)) or are_two_people(titles, as_typed) { return none }
+  if not in_order.all(word => can_be_name(word)) { return none }
+  if are_two_people(titles, in_order, as_typed) { return none }
 
   // A comma, a title or a suffix can part a pair of brackets, as in "Robert Smith (Bob Jr)".
   is_pair_parted = name_sections.any(section => not words.has_whole_pairs(section.join(" ")))
@@ -235,9 +236,10 @@ fn may_be_degree(before_comma: [Text], after_comma: [Text]) -> Bool {
     and before_comma.any(word => words.has_lowercase(word))
 }
 
-// True of "Mr Mrs Smith", and of "Dr Smith, Mrs Jones", where each side has a title and a name.
-fn are_two_people(titles: [Text], sections: [Section]) -> Bool {
-  titles.count(title => vocabulary.is_plain_title(title)) > 1
+// True of "Mr or Mrs Smith", and of "Dr Smith, Mrs Jones", where each side has a title and a name.
+fn are_two_people(titles: [Text], name_words: [Text], sections: [Section]) -> Bool {
+  // The last word may be a family name, as Miss is, or letters that an exception lists.
+  (titles + name_words[..name_words.size - 1]).count(word => vocabulary.is_plain_title(word)) > 1
     or sections.count(section => section.name_start > 0 and section.name_size > 0) > 1
 }
 
