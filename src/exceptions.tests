@@ -26,3 +26,7 @@ test "a list that contradicts itself, or has a line that isn't a name, is refuse
 }
 
 test "an empty list changes nothing" (name: Text) { expect Exceptions.empty().apply(name) == name }
+
+test "a list whose lines end in CR alone isn't taken for one long spelling" {
+  expect Exceptions.parse("ffrench\rMacLeod\r").apply("Ian Macleod") == "Ian MacLeod"
+}
