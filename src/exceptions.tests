@@ -30,3 +30,11 @@ test "an empty list changes nothing" (name: Text) { expect Exceptions.empty().ap
 test "a list whose lines end in CR alone isn't taken for one long spelling" {
   expect Exceptions.parse("ffrench\rMacLeod\r").apply("Ian Macleod") == "Ian MacLeod"
 }
+
+test "each line is read, and counted, however it ends" {
+  first = each("\n", "\r\n", "\r")
+  rest = each("\n", "\r\n", "\r")
+  text = "# Ours{first}ffrench{rest}{rest}MacLeod{first}"
+  expect Exceptions.parse(text).apply("Ffrench-Macleod") == "ffrench-MacLeod"
+  expect Exceptions.parse("{text}Macleod") fails BadException { line: 5, .. }
+}
