@@ -14,7 +14,8 @@ pub fn Exceptions.empty() -> Exceptions { Exceptions {} }
 // Reads one spelling from each line, apart from blank lines and those that begin with #.
 pub fn Exceptions.parse(text: Str) -> Exceptions {
   var exceptions = Exceptions {}
-  for index, line in text.trim_prefix("\u{feff}").lines() {
+  with_plain_endings = text.trim_prefix("\u{feff}").replace("\r\n", "\n").replace("\r", "\n")
+  for index, line in with_plain_endings.lines() {
     spelling = words.split(line).join(" ")
     if spelling.is_empty() or spelling.starts_with("#") { continue }
     if not words.has_letters(spelling) or spelling.has(',') {
