@@ -35,6 +35,18 @@ claim before io.write_stdout(output) {
     }
 }
 
+// Those names get the new cleaner's spellings, so none of them skips its checks.
+claim before io.write_stdout(output) {
+  last cli.read<Options>(_, _, _, _, _) returned options
+    and if options.command is :tidy(file) {
+      any io.read_text(path, _) returned input {
+        path == file.path() and any tidied_list.write(list, _) returned written {
+          list.source == input and output == written
+        }
+      }
+    }
+}
+
 // `report` prints the comparison of that file's contacts.
 claim before io.write_stdout(output) {
   last cli.read<Options>(_, _, _, _, _) returned options
