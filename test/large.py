@@ -4,12 +4,12 @@ import os
 import subprocess
 
 
-def run(command, names):
+def run(command, names, seconds=120):
     with open("contacts.csv", "w", encoding="utf-8") as file:
         file.write("id,name,confirmed\n")
         file.writelines(f'{number},"{name}",\n' for number, name in enumerate(names))
     arguments = [os.environ["PROGRAM"], command, "contacts.csv"]
-    return subprocess.run(arguments, check=True, stdout=subprocess.PIPE, encoding="utf-8", timeout=120).stdout
+    return subprocess.run(arguments, check=True, stdout=subprocess.PIPE, encoding="utf-8", timeout=seconds).stdout
 
 
 def family_name(number):
@@ -30,3 +30,4 @@ assert run("tidy", names).count("Zoë van Q") == households
 assert "Groups that would split: 1\n" in run("report", ["Tom Lee Jr.", "Tom Lee Sr."] * 25_000)
 assert "Contacts: 4\n" in run("report", ["é" * 100_000, "van " * 50_000, "a-" * 100_000, "Jo Lee" + ", jr" * 50_000])
 assert "left as typed: 3\n" in run("report", ["Jo Lee" + tail * 50_000 for tail in [" KC", ", MS", " (Dr)"]])
+assert "van Lee Jr. Jr." in run("tidy", ["van " * 50_000 + "Lee" + ", Jr" * 50_000], seconds=20)
