@@ -31,3 +31,8 @@ assert "Groups that would split: 1\n" in run("report", ["Tom Lee Jr.", "Tom Lee 
 assert "Contacts: 4\n" in run("report", ["é" * 100_000, "van " * 50_000, "a-" * 100_000, "Jo Lee" + ", jr" * 50_000])
 assert "left as typed: 3\n" in run("report", ["Jo Lee" + tail * 50_000 for tail in [" KC", ", MS", " (Dr)"]])
 assert "van Lee Jr. Jr." in run("tidy", ["van " * 50_000 + "Lee" + ", Jr" * 50_000], seconds=20)
+
+# Each of these takes well under a second, unless its two long parts are read once for each other.
+for head in ["van ", "Van ", "Dr ", "Jo ", "a-"]:
+    for tail in [", Jr", ", MD", ", Dr", " V", " A.", "(KC)"]:
+        run("tidy", [head * 30_000 + "Lee" + tail * 30_000], seconds=20)
