@@ -40,18 +40,23 @@ fn find_parts(text: Str, exceptions: Exceptions) -> (Name, List<Section>)? {
 
   var titles = List<Text>(), suffixes = List<Suffix>(), as_typed = List<Section>()
   var name_sections = List<List<Text>>(), words_before = 0
+  var awaited = Awaited {}
   for index, section in sections {
     // The first section has to hold a name, as it does in "Lord, Jack".
     found_titles = leading_titles(if index == 0 { section[..section.size - 1] } else { section })
     rest = section[found_titles.size..]
-    is_given_next = name_sections is [family] and awaits_given_name(family, rest)
+    is_given_next = awaited.may_begin(rest)
     found_suffixes = trailing_suffixes(rest, if is_given_next { 1 } else { words_before })
     name_words = rest[..rest.size - found_suffixes.size]
     if index == 0 and name_words.is_empty() { return none }
 
     titles.append(found_titles)
     suffixes.append(found_suffixes)
-    if not name_words.is_empty() { name_sections.push(copy name_words) }
+    if not name_words.is_empty() {
+      name_sections.push(copy name_words)
+      awaited = if index == 0 { awaited_after(name_words) } else { Awaited {} }
+    }
+
     words_before += rest.size
     as_typed.push(Section {
       text: texts[index],
@@ -200,16 +205,20 @@ fn is_only_family_name(name_words: [Text]) -> Bool {
     and words.is_mixed_case(name_words[name_words.size - 1])
 }
 
-// Reports whether `next` follows a family name alone, which then counts as one word. So "Van Dijk,
-// V" and "da Silva, Junior" have no suffix, though "Van Morrison, OBE" does.
-fn awaits_given_name(family: [Text], next: [Text]) -> Bool {
-  if next is [word, ..] and unicode.grapheme_count(words.bare(word)) == 1 {
-    particles = family[..family.size - 1]
-    return particles.all(vocabulary.is_particle)
-      and (particles.is_empty() or vocabulary.can_begin_family(particles[0]))
-  }
+// A family name alone counts as one word, if a given name may follow it. So "Van Dijk, V" and "da
+// Silva, Junior" have no suffix, though "Van Morrison, OBE" does.
+data Awaited { initial: Bool = false, name: Bool = false }
 
-  is_only_family_name(family)
+fn awaited_after(first_words: [Text]) -> Awaited {
+  particles = first_words[..first_words.size - 1]
+  initial = particles.all(vocabulary.is_particle)
+    and (particles.is_empty() or vocabulary.can_begin_family(particles[0]))
+  Awaited { initial, name: is_only_family_name(first_words) }
+}
+
+fn Awaited.may_begin(self, next: [Text]) -> Bool {
+  is_initial = next is [word, ..] and unicode.grapheme_count(words.bare(word)) == 1
+  if is_initial { @initial } else { @name }
 }
 
 // True of "MS Dhoni" and "Ewing, JR", whose two capitals are read as a title or a generation.
