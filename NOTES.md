@@ -1,8 +1,11 @@
 # Notes
 
 ## Open questions
-- **Where the rule for unknown letters would break rule 6, which should win?** Here rule 6 does for the likeliest names, such as "Minh Le KC" and "Helen Price, MS", which are listed under "For rule 6" below. The price is that a few more are unclear, such as "Simon Le BON" and "Di Maggio, JP". Rule 6 still fails for the limits in README.md, such as "Price, Helen B.A." and "Van Morrison, KC".
+- **Where the rule for unknown letters would break rule 6, which should win?** Here rule 6 does for the likeliest names, such as "Minh Le KC" and "Helen Price, MS", which are listed under "For rule 6" below. The price is that a few more are unclear, such as "Simon Le BON", "Di Maggio, JP", "De Silva, MARIA" and "Van Dyke, Wm. H.". Rule 6 still fails for the limits in README.md, such as "Price, Helen B.A." and "Van Morrison, KC".
 - **Should "Dr Smith, AJ" be tidied, as rule 7 asks?** "Smith, AJ (Dr)" and "Smith, Dr AJ" both give "Dr. AJ Smith", but "Dr Smith, AJ" is unclear, and so isn't their duplicate. It can't be told from "Dr Price, FRCS", which would become "Dr. Frcs Price". The other way to keep rule 7 is to call "Smith, AJ (Dr)" unclear too. Neither spelling is wrong today, so it's left as it is.
+- **Should a name with two words before its comma be turned around unseen?** It is now, for the sake of "Garcia Lopez, Maria". But so are "Helen Price, DipEd" and "Helen Price, B. A.", against rule 6, and "John Smith, Filho", "John Smith, Treasurer" and "John Smith, Mary Smith". The other way is to call them all unclear, or to tidy them and list them for checking.
+- **Should more words be known?** Revd, Hon and Lt count as given names, so "Revd Jo Lee" isn't the duplicate of Jo Lee. Jun., Sen., Filho and XI count as names, which keeps their bearers apart but can move them to the front. Each that's added may also be somebody's name, as MBE is: "Paul Mbe" gives "Paul, MBE" unless it's confirmed.
+- **Should `tidy` guard a spreadsheet from a name that begins with =, +, - or @?** It writes cells exactly, so a spreadsheet may run such a name as a formula. A guard would put a ' before it, which would then be in the list that the office keeps, even in a confirmed name. The other way is to refuse the file.
 
 ## Rules that must always hold
 1. Tidying an already tidy name changes nothing.
@@ -15,24 +18,27 @@
 
 ## Other rules
 - A tidy name is titles, given names, family names, a generational suffix and then degrees, as in "Dr. Jo Lee Jr., PhD". "Lee, Jo" is turned around. The known titles, suffixes and particles are in src/vocabulary.stet.
-- A last word that follows at least two others is a title if it's a known title in round brackets, or is Mr, Mrs, Ms, Mx, Miss, Dr, Prof or Rev. Titles keep their typed order, so "Rev Jo Lee (Dr)" gives "Rev. Dr. Jo Lee". The name is unclear if that word may be letters, as in "Helen Price MS", or if such a title would still be last once it's tidied, as in "Price (Mrs), Helen". An exception that covers the word, such as "Price MS", keeps it in place, unless it's in brackets.
+- A last word that follows at least two others is a title if it's a known title in round brackets, or is Mr, Mrs, Ms, Mx, Miss, Dr, Prof or Rev. Titles keep their typed order, so "Rev Jo Lee (Dr)" gives "Rev. Dr. Jo Lee". The name is unclear if that word may be letters, as in "Helen Price MS", or if such a title would still be last once it's tidied, as in "Price (Mrs), Helen", or be left inside it, as in "Smith, John Rev Dr". An exception that covers the word, such as "Price MS", keeps it in place, unless it's in brackets.
 - An abbreviated title, and Jr. or Sr., gets a period. An initial doesn't gain or lose one.
 - Capitals that look deliberate are kept, as in DeShawn, deVries, AJ Smith, JRR Tolkien and Dick Van Dyke. So a "Van Der Berg" that the old cleaner has already written stays, unless it's listed as an exception.
-- Otherwise a particle in a family name is in lower case, and a capital follows Mc, O' or a hyphen. One doesn't follow Mac, so MacLeod and Min-jun need exceptions.
-- A suffix that may be a name, such as Senior, V or MD, only counts after two other words. In "Smith, John V", the V is an initial.
+- Two or three capitals before a family name in mixed case are initials even if they spell a particle, as in "Mr TE Lawrence" and "Anna VAN Dijk", but not if they're two particles, as VAN DER is. If reading two capitals as a title or a generation would leave just a family name, as in "MS Dhoni", "MR Smith" and "Ewing, JR", the name is unclear.
+- Otherwise a particle in a family name is in lower case, and a capital follows Mc, O' or a hyphen. One doesn't follow Mac, so MacLeod and Min-jun need exceptions. ', ’, ‘, ` and ´ are all apostrophes, and a character that can't be seen doesn't begin a new word.
+- A suffix that may be a name, such as Senior, V or MD, only counts after two other words. In "Smith, John V", the V is an initial. A family name with particles counts as one word before a comma, so "van Dijk, V" has an initial too, and "Dr van Dijk, MD" is unclear, as "Dr Smith, MD" is.
 - A suffix counts in an unclear name too. Jr. or III counts wherever it stands. In a name that can't be parsed, one that may be a name counts at the end, as in "Mr and Mrs Lee Senior".
 - Jr., Jnr. and Junior are one generation, and so are III and 3rd, but Jr. and II are two. A suffix that isn't known, such as XIV or Filho, counts as part of the name.
-- A name is unclear if it's blank, isn't one person's ("Mr and Mrs Lee"), has too many commas, has a suffix in an odd place, or may have unknown letters after it. It's left as typed, and only matches a name with all the same words.
+- A name is unclear if it's blank, isn't one person's ("Mr and Mrs Lee"), has too many commas, has a suffix in an odd place, would have a pair of brackets or quotes parted, or may have unknown letters after it. It's left as typed, and only matches a name with all the same words. An &, +, / or ; between two words counts as one more, so "J & M Lee" isn't J.M. Lee.
+- Titles show that an entry is for two people if it has two of Mr, Mrs, Ms, Mx and Miss, or a title and a name on each side of a comma, as "Rev Smith, Dr John" does.
 - Unknown letters are found by one rule. Take the words as typed, between spaces and commas, and set aside those that are read as titles, particles, suffixes or degrees. If what's left has a small letter, the name is unclear when its third or a later word begins with two capitals, brackets aside, or has a period between letters and isn't just initials. So "Mary Ann SMITH" and "helen price m.sc." are unclear.
-- For rule 6, some words that could be set aside are counted: a particle like Van that could be the given name after a title, as in "Dr Van Morrison KC"; Al, Del, Della or Di at the start, as in "Al Green, KC"; Das, Do, Du or Le as the second word, as in "Minh Le KC"; and MS or DO after the name, as in "Helen Price, MS". "J.Smith" counts as two words.
+- For rule 6, some words that could be set aside are counted: a particle like Van that could be the given name after a title, as in "Dr Van Morrison KC"; Al, Del, Della, Des or Di at the start, as in "Al Green, KC"; any other particle with a capital there, unless initials follow, as in "Van Morrison, BSc"; Das, Do, Du or Le as the second word, as in "Minh Le KC"; MS or DO after the name, as in "Helen Price, MS"; and a particle in capitals after the given names, as in "Price, Helen DA". "J.Smith" and "Price(KC)" count as two words.
+- For rule 6 too, such a late word makes the name unclear if it has quotes before its two capitals, or ends in a lone capital, as EdD does. So do two abbreviations that would be moved, as in "Helen Price, M. Sc.".
 - An exception settles such a word's capitals, but not its place or its periods. So "Price, Helen BSc" and "Helen Price M.Sc." are unclear even if their letters are listed.
 - For rule 4, accents and digits are letters, and the Turkish ı, i and İ are one letter. Anything else counts as punctuation, so "Jo Lee <Jr>" gives "Jo Lee Jr.". A name that tidying would cost a letter is left as typed and listed as unclear.
 - Spellings keep their accents, which are only folded for matching. José and Jose are grouped, and each keeps his spelling.
 - A name with no suffix is kept apart from one that has a suffix, since John Smith may be the father of John Smith Jr.
 - Titles don't count in matching, so Mr. and Mrs. John Smith are one group.
 - A name with no letters is nobody's duplicate. A confirmed name can be one.
-- Middle names and initials have to match, which they didn't in the old module. Degrees don't. A hyphen matches a space, and "van der Berg" matches "Vanderberg".
+- Middle names and initials have to match, which they didn't in the old module. Degrees don't. A hyphen matches a space, J.R.R. matches JRR, and so E.D. matches Ed. "van der Berg" matches "Vanderberg", but Al, Del, Della, Des, Di, Mc and Mac aren't joined to the next word at the start of a name.
 - A confirmed spelling beats an exception, and an exception beats the rules. Of two exceptions that overlap, the one that starts first wins, and then the longer.
-- An exception doesn't add or remove accents, but it takes the Turkish ı and i for one letter, since both can be typed as I. A list that spells one thing two ways, or has a line with a comma or no letters, is refused.
+- An exception doesn't add or remove accents, but it takes the Turkish ı and i for one letter, since both can be typed as I. It also covers the punctuation that tidying gives it, so "Mr Piers ffolkes" covers "Mr. Piers ffolkes". A list that spells one thing two ways, or has a line with a comma or no letters, is refused.
 - The case of a column's heading, and of yes and no, doesn't matter. One bad row stops the run, and nothing is printed but its line number and the problem.
-- The report shows a control character as �, and quotes a name that has stray spaces. `tidy` writes cells exactly, so it doesn't guard a spreadsheet from a name that begins with =.
+- The report shows a control character as �, and quotes a name that has stray spaces.

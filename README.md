@@ -27,14 +27,18 @@ Two contacts are duplicates if their tidied given and family names match, apart 
 ## Limits
 Letters after a name can't always be told from a name. These are taken for names, so they may lose their capitals or move, and aren't listed as unclear. Confirm such a spelling to keep it.
 - **A name typed all in one case.** "HELEN PRICE, BSC" gives "Bsc Helen Price", and "HELEN PRICE MS" gives "Ms. Helen Price".
-- **Letters that follow only one name,** not counting titles and particles. "Dr Price FRCS" gives "Dr. Price Frcs", and "Van Morrison, KC" is turned around as "Van Dyke, AJ" is.
-- **Letters that look like initials or a name.** "Price, Helen B.A." gives "Helen B.A. Price", and "Helen Price, DipEd" gives "DipEd Helen Price".
+- **Letters that follow only one name,** not counting titles and particles. "Dr Price FRCS" gives "Dr. Price Frcs", and "Dr Price OBE" gives "Dr. Price Obe".
+- **Letters that look like initials or a name.** "Price, Helen B.A." gives "Helen B.A. Price", "Helen Price, DipEd" gives "DipEd Helen Price", and "Van Morrison, KC" is turned around as "Van Dyke, AJ" is.
+- **Letters that are joined to the name** by a hyphen or a period. "Helen Price-KC" gives "Helen Price-Kc".
+- **Letters that spell a title.** "Helen Price, FR" gives "Fr. Helen Price".
 
 It can go the other way too. "Mary Ann SMITH" is listed as unclear. A given name of two or three capitals is taken for initials if the family name has a small letter, so "ANN Smith" stays as it is. "Dr Smith, AJ" is unclear, since AJ may be a degree, though "Smith, AJ (Dr)" and "Smith, Dr AJ" are tidied.
 
+Whatever follows a name's one comma is otherwise taken for given names, so "John Smith, Treasurer" and "John Smith, Mary Smith" are turned around. A title with no space before it, as in "Helen Price(Mrs)", isn't read. The rules for capitals suit English names best: "NGUYEN VAN MINH" gives "Nguyen van Minh", and IJzerman and dell'Acqua need exceptions.
+
 ## What's proved
 These cover every run that finishes, whatever the Python returns. They take the cells of a file to be what Stet's csv library says they are.
-- **`tidy` prints the file that you named, with only its unconfirmed names changed.** A confirmed name, the headings and every other cell hold exactly what they did, in the same rows and columns. The last step, writing the file, relies on a check below. That quotes, line endings and blank lines stay as they were is only tested.
+- **`tidy` prints the file that you named, with only its unconfirmed names changed.** A confirmed name, the headings and every other cell hold exactly what they did, in the same rows and columns. Each unconfirmed name gets the new cleaner's spelling of it. The last step, writing the file, relies on a check below. That quotes, line endings and blank lines stay as they were is only tested.
 - **The report keeps a confirmed spelling too,** up to the point where it's laid out as text.
 - **Two contacts whose names are read as having different generational suffixes are never in one new group,** or in one merge. This relies on a check below.
 - **A word such as Jr., Sr. or III is always read as a suffix,** wherever it stands, and even in a name that can't be parsed, such as "Mr and Mrs Lee Jr.". No suffix is read that no word could mean. Cutting a name into words and looking them up are only tested. So are deciding whether Junior, Senior, I, V or VI is a suffix or a name, and keeping apart suffixes that aren't known, such as XIV.
