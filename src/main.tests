@@ -284,3 +284,87 @@ test "three initials keep their capitals" with scenarios {
 
   expect_output("tidy", typed, expected)
 }
+
+test "a name with two words before its comma is left as typed" with scenarios {
+  typed = """
+    id,name,confirmed
+    1,"John Smith, Treasurer",
+    2,"John Smith, Mary Smith",
+    3,"Helen Price, DipEd",
+    4,"Helen Price, B. A.",
+    5,"Joao Silva, Filho",
+    6,"HELEN PRICE, BSC",
+    7,"Minh Le, Treasurer",
+    8,"Mr J Smith, Secretary",
+    9,"Garcia Lopez, Maria",
+
+    """
+
+  expect_output("tidy", typed, typed)
+}
+
+test "a single family name is turned around, and a title or a suffix after a comma is read"
+    with scenarios {
+  typed = """
+    id,name,confirmed
+    1,"van der Berg Jr., Anna",
+    2,"Okafor - Lind, Tessa",
+    3,"Mac Leod, Euan",
+    4,"St. John, Mary",
+    5,"Mr Smith, John",
+    6,"DE LA CRUZ, MARIA",
+    7,"HELEN PRICE, PHD",
+    8,"Helen Price, Mrs",
+    9,"John Smith, Jr",
+
+    """
+
+  expected = """
+    id,name,confirmed
+    1,"Anna van der Berg Jr.",
+    2,"Tessa Okafor-Lind",
+    3,"Euan Mac Leod",
+    4,"Mary St. John",
+    5,"Mr. John Smith",
+    6,"Maria de la Cruz",
+    7,"Helen Price, PhD",
+    8,"Mrs. Helen Price",
+    9,"John Smith Jr.",
+
+    """
+
+  expect_output("tidy", typed, expected)
+}
+
+test "the report lists a name with two words before its comma as unclear" with scenarios {
+  typed = """
+    id,name,confirmed
+    1,John Smith,
+    2,"John Smith, Treasurer",
+    3,Maria Garcia Lopez,
+    4,"Garcia Lopez, Maria",
+
+    """
+
+  expected = """
+    Contacts: 4
+
+    Changed spellings: 2
+      id  typed                  old cleaner           new cleaner
+      2   John Smith, Treasurer  Treasurer John Smith  John Smith, Treasurer  (unclear)
+      4   Garcia Lopez, Maria    Maria Garcia Lopez    Garcia Lopez, Maria    (unclear)
+
+    Groups that would merge: 0
+
+    Groups that would split: 1
+      1.    3  Maria Garcia Lopez
+      from  4  Garcia Lopez, Maria
+
+    Unclear names, left as typed: 2
+      2  John Smith, Treasurer
+      4  Garcia Lopez, Maria
+
+    """
+
+  expect_output("report", typed, expected)
+}
