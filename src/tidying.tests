@@ -480,3 +480,56 @@ test "two people with no comma between them aren't made into one" {
   typed = each("Mr or Mrs Smith", "Mr John Smith Mrs Mary Smith")
   expect tidied(typed) == Outcome { spelling: typed, basis: :unclear }
 }
+
+// What may stand in front of a single family name, and some words that may not.
+const prefix_words: List<Text> = ["van", "der", "de", "la", "Al", "Le", "Mc", "Mac", "St", "St."]
+
+const other_words: List<Text> = [
+  "John", "J", "J.", "Smith", "O'Neil", "Okafor-Lind", "al-Farsi", "McCoy", "Stan", "y", "(Bob)",
+  "Émile", "山田",
+]
+
+const front_words: List<Text> = prefix_words + other_words
+
+type FrontWord = Int where 0 <= it < front_words.size
+type FrontWords = List<FrontWord> where it.size <= 3
+
+test "a name is turned around just when one family name stands before its comma" (
+  drawn: FrontWords,
+) {
+  front = drawn.map(at => front_words[at])
+  is_single = front.all(word => prefix_words.has(word))
+  for last in ["Lee", "Le", "Marsh - Lind", "John"] {
+    before = (front + [last]).join(" ")
+    for (layout, in_order) in [
+      ("*, Treasurer", "Treasurer *"),
+      ("*,Mary Smith", "Mary Smith *"),
+      ("Dr * Jr, Filho", "Dr Filho * Jr"),
+      ("*, III, Maria, PhD", "Maria * III, PhD"),
+      ("*, Maria (Mrs)", "Mrs Maria *"),
+    ] {
+      usual = layout.replace("*", before)
+      for typed in [usual, unicode.upper(usual), unicode.lower(usual)] {
+        outcome = tidied(typed)
+        if is_single {
+          expect outcome.basis is :tidied
+          expect unicode.lower(outcome.spelling)
+            == unicode.lower(tidied(in_order.replace("*", before)).spelling)
+        } else {
+          expect outcome == Outcome { spelling: typed, basis: :unclear }
+        }
+      }
+    }
+  }
+}
+
+test "a role is never put in front of a given and a family name, whatever else is with them" (
+  first: Fragment,
+  rest: List<(Gap, Fragment)>,
+) {
+  other = build(first, rest)
+  for layout in ["* Jo Fox, Treasurer", "Jo * Fox, Treasurer", "Jo Fox *, Treasurer"] {
+    spelling = tidied(layout.replace("*", other)).spelling
+    expect spelling.cut_text("Treasurer").0.contains("Fox")
+  }
+}
