@@ -3,7 +3,6 @@
 ## Open questions
 - **Where the rule for unknown letters would break rule 6, which should win?** Here rule 6 does for the likeliest names, such as "Minh Le KC" and "Helen Price, MS", which are listed under "For rule 6" below. The price is that a few more are unclear, such as "Simon Le BON", "Di Maggio, JP", "De Silva, MARIA" and "Van Dyke, Wm. H.". Rule 6 still fails for the limits in README.md, such as "Price, Helen B.A." and "Van Morrison, KC".
 - **Should "Dr Smith, AJ" be tidied, as rule 7 asks?** "Smith, AJ (Dr)" and "Smith, Dr AJ" both give "Dr. AJ Smith", but "Dr Smith, AJ" is unclear, and so isn't their duplicate. It can't be told from "Dr Price, FRCS", which would become "Dr. Frcs Price". The other way to keep rule 7 is to call "Smith, AJ (Dr)" unclear too. Neither spelling is wrong today, so it's left as it is.
-- **Should a name with two words before its comma be turned around unseen?** It is now, for the sake of "Garcia Lopez, Maria". But so are "Helen Price, DipEd" and "Helen Price, B. A.", against rule 6, and "John Smith, Filho", "John Smith, Treasurer" and "John Smith, Mary Smith". The other way is to call them all unclear, or to tidy them and list them for checking.
 - **Should more words be known?** Revd, Hon and Lt count as given names, so "Revd Jo Lee" isn't the duplicate of Jo Lee. Jun., Sen., Filho and XI count as names, which keeps their bearers apart but can move them to the front. Each that's added may also be somebody's name, as MBE is: "Paul Mbe" gives "Paul, MBE" unless it's confirmed.
 - **Should `tidy` guard a spreadsheet from a name that begins with =, +, - or @?** It writes cells exactly, so a spreadsheet may run such a name as a formula. A guard would put a ' before it, which would then be in the list that the office keeps, even in a confirmed name. The other way is to refuse the file.
 
@@ -15,6 +14,7 @@
 5. The report shows every group that would merge or split, and no other.
 6. When I type a member's name in mixed case, with letters such as BSc or KC after the given and family names, those letters keep their capitals and never move in front of the name.
 7. A title that's read at the end gives the same spelling, and the same duplicates, as it would at the front.
+8. A name with two or more words before its comma, apart from titles and suffixes, is never turned around, unless they're a single family name or I've listed them together.
 
 ## Other rules
 - A tidy name is titles, given names, family names, a generational suffix and then degrees, as in "Dr. Jo Lee Jr., PhD". "Lee, Jo" is turned around. The known titles, suffixes and particles are in src/vocabulary.stet.
@@ -24,6 +24,7 @@
 - Two or three capitals before a family name in mixed case are initials even if they spell a particle, as in "Mr TE Lawrence" and "Anna VAN Dijk", but not if they're two particles, as VAN DER is. If reading two capitals as a title or a generation would leave just a family name, as in "MS Dhoni", "MR Smith" and "Ewing, JR", the name is unclear.
 - Otherwise a particle in a family name is in lower case, and a capital follows Mc, O' or a hyphen. One doesn't follow Mac, so MacLeod and Min-jun need exceptions. ', ’, ‘, ` and ´ are all apostrophes, and a character that can't be seen doesn't begin a new word.
 - A suffix that may be a name, such as Senior, V or MD, only counts after two other words. In "Smith, John V", the V is an initial. A family name with particles counts as one word before a comma, so "van Dijk, V" has an initial too, and "Dr van Dijk, MD" is unclear, as "Dr Smith, MD" is.
+- For rule 8, a suffix that may be a name is a second word, so "Tom Senior, Treasurer" and "Smith Senior, John" are unclear. A lone I or V isn't, so "Smith V, John" gives "John Smith V". Words are listed together if one exception covers them all in the tidied name, even where another overlaps it.
 - A suffix counts in an unclear name too. Jr. or III counts wherever it stands. In a name that can't be parsed, one that may be a name counts at the end, as in "Mr and Mrs Lee Senior".
 - Jr., Jnr. and Junior are one generation, and so are III and 3rd, but Jr. and II are two. A suffix that isn't known, such as XIV or Filho, counts as part of the name.
 - A name is unclear if it's blank, isn't one person's ("Mr and Mrs Lee"), has too many commas, has a suffix in an odd place, would have a pair of brackets or quotes parted, or may have unknown letters after it. It's left as typed, and only matches a name with all the same words. An &, +, / or ; between two words counts as one more, so "J & M Lee" isn't J.M. Lee.

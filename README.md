@@ -21,20 +21,25 @@ Building needs Python 3.11 or later and a C compiler. Keep the folder tidy-names
 | Price, Helen (Mrs) | Helen (mrs) Price | Mrs. Helen Price |
 | Tolkien, JRR | Jrr Tolkien | JRR Tolkien |
 | Helen Price BSc | Helen Price Bsc | Helen Price BSc, left as typed and listed as unclear |
+| John Smith, Treasurer | Treasurer John Smith | Left as typed and listed as unclear |
+
+A name is only turned around if a single family name stands before its comma, apart from titles and suffixes. That's one word, hyphenated or not, with nothing in front of it but particles, Mc, Mac or St. So "Garcia Lopez, Maria" is unclear too. **To have a double family name turned around, list all of its words on one line of the exceptions,** as `Garcia Lopez`, with the accents that it's typed with. The whole name, `Maria Garcia Lopez`, does that for her alone.
 
 Two contacts are duplicates if their tidied given and family names match, apart from case, accents and punctuation, and they have the same generational suffix. **Titles don't count, so Mr. John Smith and Mrs. John Smith are one group.** Check such a group before you merge it. [NOTES.md](NOTES.md) has the finer rules and the open questions.
 
 ## Limits
 Letters after a name can't always be told from a name. These are taken for names, so they may lose their capitals or move, and aren't listed as unclear. Confirm such a spelling to keep it.
-- **A name typed all in one case.** "HELEN PRICE, BSC" gives "Bsc Helen Price", and "HELEN PRICE MS" gives "Ms. Helen Price".
+- **A name typed all in one case.** "HELEN PRICE BSC" gives "Helen Price Bsc", and "HELEN PRICE MS" gives "Ms. Helen Price".
 - **Letters that follow only one name,** not counting titles and particles. "Dr Price FRCS" gives "Dr. Price Frcs", and "Dr Price OBE" gives "Dr. Price Obe".
-- **Letters that look like initials or a name.** "Price, Helen B.A." gives "Helen B.A. Price", "Helen Price, DipEd" gives "DipEd Helen Price", and "Van Morrison, KC" is turned around as "Van Dyke, AJ" is.
+- **Letters that look like initials or a name.** "Price, Helen B.A." gives "Helen B.A. Price", "Price, Helen DipEd" gives "Helen DipEd Price", and "Van Morrison, KC" is turned around as "Van Dyke, AJ" is.
 - **Letters that are joined to the name** by a hyphen or a period. "Helen Price-KC" gives "Helen Price-Kc".
 - **Letters that spell a title.** "Helen Price, FR" gives "Fr. Helen Price".
 
 It can go the other way too. "Mary Ann SMITH" is listed as unclear. A given name of two or three capitals is taken for initials if the family name has a small letter, so "ANN Smith" stays as it is. "Dr Smith, AJ" is unclear, since AJ may be a degree, though "Smith, AJ (Dr)" and "Smith, Dr AJ" are tidied.
 
-Whatever follows a name's one comma is otherwise taken for given names, so "John Smith, Treasurer" and "John Smith, Mary Smith" are turned around. A title with no space before it, as in "Helen Price(Mrs)", isn't read. The rules for capitals suit English names best: "NGUYEN VAN MINH" gives "Nguyen van Minh", and IJzerman and dell'Acqua need exceptions.
+Whatever follows a single family name and its comma is otherwise taken for given names. So "Smith, Treasurer" gives "Treasurer Smith", and "Al Green, Treasurer" is turned around too, since Al may be a particle. So is "John Smith, Treasurer" if `John Smith` is listed as an exception. Confirm such a spelling to keep it.
+
+A title with no space before it, as in "Helen Price(Mrs)", isn't read. The rules for capitals suit English names best: "NGUYEN VAN MINH" gives "Nguyen van Minh", and IJzerman and dell'Acqua need exceptions.
 
 ## What's proved
 These cover every run that finishes, whatever the Python returns. They take the cells of a file to be what Stet's csv library says they are.
@@ -54,6 +59,7 @@ It's proved that each check is enough for its rule, and that nothing gets past i
 
 ## What's only tested
 - That ordinary names get the right spelling and aren't called unclear. A cleaner that gave up on every name would meet all the claims above.
+- That a name is only turned around if a single family name, or words that you've listed together, stand before its comma.
 - That letters after a name keep their capitals and their place, apart from the limits above.
 - That a title typed last gives the same spelling and duplicates as at the front, apart from names like "Dr Smith, AJ".
 - The exceptions, the contacts' ids, which files are refused, the exit codes and the old module.

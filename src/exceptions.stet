@@ -90,6 +90,26 @@ pub fn Exceptions.runs_listed_in(self, name: Str) -> Map<Text, Text> {
   listed
 }
 
+// Returns a listed spelling that covers all the letters of a tidied name's words `start..end`, even
+// if another one overlaps it.
+pub fn Exceptions.covering(self, name: Str, start: Int, end: Int) -> Text? {
+  runs = words.runs(name)
+  var wanted = List<Int>(), word = 0
+  for at, run in runs {
+    if run == " " { word += 1 }
+    if start <= word < end and words.has_letters(run) { wanted.push(at) }
+  }
+
+  (first, last) = (try wanted.first(), try wanted.last())
+  for at in max(last + 1 - @most_runs, 0)..=first {
+    if @longest_match(runs[at..]) is some((spelling, run_count)) and at + run_count > last {
+      return spelling
+    }
+  }
+
+  none
+}
+
 // Returns the spelling for the start of `runs`, and the number of runs that it replaces.
 fn Exceptions.longest_match(self, runs: [Text]) -> (Text, Int)? {
   var key = "", found: (Text, Int)? = none

@@ -171,7 +171,7 @@ test "capitals that aren't letters after a name are tidied" with scenarios {
     6,"AJ van der Berg",
     7,"John A.B. Smith",
     8,"Helen Price, PhD",
-    9,"Maria Garcia Lopez",
+    9,"GARCIA LOPEZ, MARIA",
 
     """
 

@@ -2,6 +2,7 @@
 import unicode
 import ./exceptions { Exceptions }
 import ./postnominals
+import ./spelling
 import ./vocabulary { Generation, Suffix }
 import ./words
 
@@ -22,13 +23,25 @@ pub data Section {
   late_title: Text?,
 }
 
+data Reading {
+  name: Name,
+  sections: List<Section>,
+  turned: List<Text>,  // If the name was turned around, these words stood before its comma.
+}
+
 // Returns none if the text isn't plainly one person's name, since a guess could mangle it.
 pub fn parse(text: Str, exceptions: Exceptions) -> Name? {
-  (name, sections) = try find_parts(text, exceptions)
+  Reading { name, sections, turned } = try find_parts(text, exceptions)
+
+  // Nothing but an exception can tell "Garcia Lopez, Maria" from "John Smith, Treasurer".
+  if may_be_two_names(turned) and exception_for(name, turned.size, exceptions) is none {
+    return none
+  }
+
   if postnominals.may_be_in(name, sections, exceptions) { none } else { name }
 }
 
-fn find_parts(text: Str, exceptions: Exceptions) -> (Name, List<Section>)? {
+fn find_parts(text: Str, exceptions: Exceptions) -> Reading? {
   if text.char_list().any(is_out_of_place) { return none }
   texts = text.split(',').filter(each => not unicode.trim(each).is_empty())
   var sections = texts.map(section => words.split(section))
@@ -86,7 +99,25 @@ fn find_parts(text: Str, exceptions: Exceptions) -> (Name, List<Section>)? {
   if is_only_family_name(in_order) and may_hide_initials(texts) { return none }
   start = family_start(in_order, not titles.is_empty())
   name = Name { titles, given: copy in_order[..start], family: copy in_order[start..], suffixes }
-  (name, as_typed)
+  turned: List<Text> = if name_sections is [family, _] { family } else { [] }
+  Reading { name, sections: as_typed, turned }
+}
+
+// True of "John Smith" and "Tom Senior", but not of "van der Berg", "St. John" or "Smith V".
+fn may_be_two_names(name_words: [Text]) -> Bool {
+  [.., _, last] = name_words else return false
+
+  // A lone I or V is no family name, and is read as a suffix once the given names are in front.
+  is_suffix = last.size == 1 and vocabulary.suffix(last) is not none
+  family_at = name_words.size - (if is_suffix { 2 } else { 1 })
+  not name_words[..family_at].all(vocabulary.can_precede_family)
+}
+
+// Returns an exception that covers all of the last `count` given and family names, once they're
+// tidied.
+fn exception_for(name: Name, count: Int, exceptions: Exceptions) -> Text? {
+  end = name.titles.size + name.given.size + name.family.size
+  exceptions.covering(spelling.of(name), end - count, end)
 }
 
 // True if a word of the text may mean this generation, as Senior may.
@@ -141,7 +172,7 @@ pub fn generation_words(text: Str) -> List<Suffix> {
 // Returns the suffixes that stand where a suffix would. If the text can't be parsed, that's its
 // end.
 fn suffixes_in_place(text: Str) -> List<Suffix> {
-  if find_parts(text, Exceptions.empty()) is some((name, _)) { return name.suffixes }
+  if find_parts(text, Exceptions.empty()) is some(reading) { return reading.name.suffixes }
   trailing_suffixes(words.runs(text).filter(run => words.has_letters(run)), 0)
 }
 

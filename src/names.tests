@@ -71,6 +71,11 @@ test "a suffix counts in a name that can't be parsed" {
   expect generations(each("Mr and Mrs Lee", "Mr & Mrs V Lee", "Tom Senior;")) == []
 }
 
+test "a name with two words before its comma has the suffixes that it would if it were listed" {
+  expect generations("Garcia Lopez Senior, Juan") == [Generation.senior]
+  expect generations("Garcia Lopez, Juan V") == []
+}
+
 test "a word that may be a name only counts where a suffix would stand" {
   expect generations(each("Tom Senior", "Alvarez, Junior", "Smith, John V", "John V Smith")) == []
   expect generations(each("John Smith V", "Smith, John, V", "John I Smith V (Dr)"))

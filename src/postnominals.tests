@@ -5,7 +5,8 @@ fn is_unclear(text: Str, listed: Str = "") -> Bool {
 test "a third or later word may be letters if it begins with two capitals or has a period inside" {
   expect is_unclear(each("Mary Ann SMITH", "Smith, John AJ", "SMITH, JOHN Paul (KC)"))
   expect is_unclear(each("Mary Ann St.Clair", "helen price m.sc.", "Helen Price, Dr.Phil."))
-  expect not is_unclear(each("Helen PRICE", "Mary St.Clair", "Dr Price FRCS", "HELEN PRICE, BSC"))
+  expect not is_unclear(each("Helen PRICE", "Mary St.Clair", "Dr Price FRCS"))
+  expect not is_unclear("HELEN PRICE, BSC", "Helen Price")
   expect not is_unclear(each("Smith, John A.B.", "Ann Lee J.-P.", "Jo Ann O'NEIL", "Jo Ann McCOY"))
 }
 
@@ -28,7 +29,8 @@ test "such a word is counted where it's read as a name" {
   expect is_unclear(each("Helen Lord KC", "Tom Senior KC", "Al Green KC", "Le, Minh KC"))
   expect is_unclear("Al Green, KC") and not is_unclear(each("al Haddad, AJ", "Van Dyke, AJ"))
   expect is_unclear("Minh Le KC") and not is_unclear(each("Jean le BLANC", "Le Blanc, AJ"))
-  expect is_unclear("Jo Lee, MS, RN") and not is_unclear(each("Jo Lee, Ms", "Ruiz Gil, MS Ana"))
+  expect is_unclear("Jo Lee, MS, RN") and not is_unclear("Jo Lee, Ms")
+  expect not is_unclear("Ruiz Gil, MS Ana", "Ruiz Gil")
 }
 
 test "an exception settles a word's capitals" {
@@ -42,4 +44,9 @@ test "an exception settles a word's capitals" {
 test "an exception doesn't let letters be moved or split" {
   expect is_unclear("Price, Helen BSc", "BSc")
   expect is_unclear("Helen Price M.Sc.", "M.Sc.")
+}
+
+test "letters aren't moved in front of two words that are listed together" {
+  letters = each("KC", "BSc", "EdD", "M.Sc.", "M. Sc.", "Ph. D.", "(BSc)", "DO")
+  expect is_unclear("Helen Price, {letters}", "Helen Price")
 }

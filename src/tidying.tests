@@ -533,3 +533,47 @@ test "a role is never put in front of a given and a family name, whatever else i
     expect spelling.cut_text("Treasurer").0.contains("Fox")
   }
 }
+
+test "a double family name is turned around if one exception covers all of it" {
+  listed = Exceptions.parse(
+    each(
+      "Garcia Lopez",
+      "Maria Garcia Lopez",
+      "Dr Maria Garcia Lopez Jr",
+      "Maria Garcia\nGarcia Lopez",
+    )
+  )
+
+  for typed in [
+    "Garcia Lopez Jr, Dr Maria",
+    "DR GARCIA  LOPEZ, MARIA, JR",
+    "garcia lopez, maria jr dr.",
+  ] {
+    expect tidy(typed, false, listed)
+      == Outcome { spelling: "Dr. Maria Garcia Lopez Jr.", basis: :tidied }
+  }
+}
+
+test "it isn't if the exceptions cover only some of it, or each word apart, or somebody else" {
+  for (typed, listed) in [
+    ("Garcia Lopez, Maria", "Garcia\nLopez"),
+    ("Garcia Lopez, Maria", "Maria Garcia\nLopez"),
+    ("Garcia Lopez, Luis", "Maria Garcia Lopez"),
+    ("Garcia Lopez, Maria", "Ruiz Garcia Lopez\nGarcia Lopez Ruiz"),
+    ("Ruiz Garcia Lopez, Ana", "Ruiz Garcia\nGarcia Lopez"),
+    ("Ruiz-Garcia Lopez, Ana", "Garcia Lopez"),
+    ("Garcia Lopez-Ruiz, Ana", "Garcia Lopez"),
+    ("de Garcia Lopez, Ana", "Garcia Lopez"),
+    ("John Smith, John Smith Lee", "John Smith Lee"),
+    ("Garcia Lopez, FRCS", "Garcia Lopez"),
+  ] {
+    expect tidy(typed, false, Exceptions.parse(listed))
+      == Outcome { spelling: typed, basis: :unclear }
+  }
+}
+
+test "a suffix that may be a name counts as a second word before a comma, unless it's one letter" {
+  typed = each("Tom Senior, Treasurer", "Paul Mba, Treasurer", "Smith J, Treasurer", "Jo Vi, Clerk")
+  expect tidied(typed) == Outcome { spelling: typed, basis: :unclear }
+  expect tidied("Smith I, John").spelling == "John Smith I"
+}

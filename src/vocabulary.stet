@@ -102,3 +102,8 @@ pub fn is_also_degree(word: Str) -> Bool {
 
 // A prefix belongs to the family name that follows it. Mc and Mac are, though they keep a capital.
 pub fn is_prefix(word: Str) -> Bool { is_particle(word) or words.caseless(word) is "mc" | "mac" }
+
+// A single family name may have these words in front of it, as "Mac Leod" and "St. John" do.
+pub fn can_precede_family(word: Str) -> Bool {
+  is_prefix(word) or words.caseless(word) is "st" | "st."
+}
