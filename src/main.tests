@@ -368,3 +368,55 @@ test "the report lists a name with two words before its comma as unclear" with s
 
   expect_output("report", typed, expected)
 }
+
+test "a title with a period goes to the front after initials too" with scenarios {
+  typed = """
+    id,name,confirmed
+    1,"Smith, J. A. Mrs.",
+    2,"Smith, John A. Dr.",
+    3,"De Silva, J. Mrs.",
+    4,"van der Berg, John B. Prof.",
+    5,"smith, john b. rev.",
+    6,"Helen Price, M. Sc.",
+
+    """
+
+  expected = """
+    id,name,confirmed
+    1,"Mrs. J. A. Smith",
+    2,"Dr. John A. Smith",
+    3,"Mrs. J. De Silva",
+    4,"Prof. John B. van der Berg",
+    5,"Rev. John B. Smith",
+    6,"Helen Price, M. Sc.",
+
+    """
+
+  expect_output("tidy", typed, expected)
+}
+
+test "the report keeps such a name with its duplicate" with scenarios {
+  typed = """
+    id,name,confirmed
+    1,Mrs. J. A. Smith,
+    2,"Smith, J. A. Mrs.",
+
+    """
+
+  expected = """
+    Contacts: 2
+
+    Changed spellings: 1
+      id  typed              old cleaner       new cleaner
+      2   Smith, J. A. Mrs.  J. A. Mrs. Smith  Mrs. J. A. Smith
+
+    Groups that would merge: 0
+
+    Groups that would split: 0
+
+    Unclear names, left as typed: 0
+
+    """
+
+  expect_output("report", typed, expected)
+}
