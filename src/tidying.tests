@@ -577,3 +577,52 @@ test "a suffix that may be a name counts as a second word before a comma, unless
   expect tidied(typed) == Outcome { spelling: typed, basis: :unclear }
   expect tidied("Smith I, John").spelling == "John Smith I"
 }
+
+const late_titles: List<Text> = ["Mr", "Mrs", "Ms", "Mx", "Miss", "Dr", "Prof", "Rev"]
+const given_words: List<Text> = ["John", "Mary-Jo", "J", "J.", "A.", "É.", "J.-P.", "Wm.", "Chas."]
+
+type LateTitle = Int where 0 <= it < late_titles.size
+type GivenWord = Int where 0 <= it < given_words.size
+type GivenWords = List<GivenWord> where 1 <= it.size <= 3
+
+// A name that's unclear keeps its typed spelling, so only the fact that it's unclear can match.
+fn tidy_spelling(typed: Str) -> Text? {
+  outcome = tidied(typed)
+  if outcome.basis is :tidied { outcome.spelling } else { none }
+}
+
+test "a name is tidied alike with its title at either end, with or without a period" (
+  drawn_title: LateTitle,
+  drawn: GivenWords,
+) {
+  title = late_titles[drawn_title]
+  given = drawn.map(at => given_words[at]).join(" ")
+  for family in ["Smith", "De Silva", "van der Berg", "St. John"] {
+    for (start, rest) in [
+      ("", "{given} {family}"),
+      ("{family}, ", "{given}"),
+      ("{family}, ", "{given} Jr."),
+    ] {
+      at_front = "{start}{title} {rest}"
+      for ending in [" *", " *.", ", *.", " (*.)", " (*)."] {
+        at_end = "{start}{rest}" + ending.replace("*", title)
+        expect tidy_spelling(at_end) == tidy_spelling(at_front)
+        expect tidy_spelling(unicode.lower(at_end)) == tidy_spelling(unicode.lower(at_front))
+        expect tidy_spelling(unicode.upper(at_end)) == tidy_spelling(unicode.upper(at_front))
+      }
+    }
+  }
+}
+
+test "a late title's period makes no difference to any name" (
+  first: Fragment,
+  rest: List<(Gap, Fragment)>,
+  drawn_title: LateTitle,
+) {
+  title = late_titles[drawn_title]
+  for ending in ["", ".", " A.", " Wm."] {
+    typed = "{build(first, rest)}{ending} {title}"
+    if words.split(typed.replace(",", " ")).size < 3 { continue }
+    expect tidy_spelling("{typed}.") == tidy_spelling(typed)
+  }
+}
