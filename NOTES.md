@@ -13,7 +13,7 @@
 4. Tidying never adds, drops or swaps a letter of my name. Only capitals, spaces, punctuation and the order of the words may change.
 5. The report shows every group that would merge or split, and no other.
 6. When I type a member's name in mixed case, with letters such as BSc or KC after the given and family names, those letters keep their capitals and never move in front of the name.
-7. A title that's read at the end gives the same spelling, and the same duplicates, as it would at the front.
+7. A title that's read at the end gives the same spelling, and the same duplicates, as it would at the front, with or without its period.
 8. A name with two or more words before its comma, apart from titles and suffixes, is never turned around, unless they're a single family name or I've listed them together.
 
 ## Other rules
@@ -31,7 +31,7 @@
 - Titles show that an entry is for two people if it has two of Mr, Mrs, Ms, Mx and Miss, or a title and a name on each side of a comma, as "Rev Smith, Dr John" does.
 - Unknown letters are found by one rule. Take the words as typed, between spaces and commas, and set aside those that are read as titles, particles, suffixes or degrees. If what's left has a small letter, the name is unclear when its third or a later word begins with two capitals, brackets aside, or has a period between letters and isn't just initials. So "Mary Ann SMITH" and "helen price m.sc." are unclear.
 - For rule 6, some words that could be set aside are counted: a particle like Van that could be the given name after a title, as in "Dr Van Morrison KC"; Al, Del, Della, Des or Di at the start, as in "Al Green, KC"; any other particle with a capital there, unless initials follow, as in "Van Morrison, BSc"; Das, Do, Du or Le as the second word, as in "Minh Le KC"; MS or DO after the name, as in "Helen Price, MS"; and a particle in capitals after the given names, as in "Price, Helen DA". "J.Smith" and "Price(KC)" count as two words.
-- For rule 6 too, such a late word makes the name unclear if it has quotes before its two capitals, or ends in a lone capital, as EdD does. So do two abbreviations that would be moved, as in "Helen Price, M. Sc.".
+- For rule 6 too, such a late word makes the name unclear if it has quotes before its two capitals, or ends in a lone capital, as EdD does. So do two abbreviations that would be moved, as in "Price, Helen M. Sc.", unless the second is a title.
 - An exception settles such a word's capitals, but not its place or its periods. So "Price, Helen BSc" and "Helen Price M.Sc." are unclear even if their letters are listed.
 - For rule 4, accents and digits are letters, and the Turkish ı, i and İ are one letter. Anything else counts as punctuation, so "Jo Lee <Jr>" gives "Jo Lee Jr.". A name that tidying would cost a letter is left as typed and listed as unclear.
 - Spellings keep their accents, which are only folded for matching. José and Jose are grouped, and each keeps his spelling.

@@ -27,8 +27,10 @@ pub fn may_be_in(name: Name, sections: [Section], exceptions: Exceptions) -> Boo
   // An exception only gives capitals, so it wouldn't keep M.Sc. from being split.
   if late.any(word => has_inner_period(word.text)) { return true }
 
-  // With a space in it, as in "M. Sc.", it only comes to harm by being moved.
-  if has_spaced_letters(late.filter(word => word.is_moved)) { return true }
+  // With a space in it, as in "M. Sc.", it only comes to harm by being moved. A title is no part of
+  // such letters, so "Smith, J. A. Mrs." has none.
+  moved_names = late.filter(word => word.is_moved and not word.name_part.is_empty())
+  if has_spaced_letters(moved_names) { return true }
 
   suspects = late.filter(word => has_capitals_of_letters(word.text))
   if suspects.is_empty() { return false }
