@@ -420,3 +420,53 @@ test "the report keeps such a name with its duplicate" with scenarios {
 
   expect_output("report", typed, expected)
 }
+
+test "Mbe is a family name after one other name, if it's typed so" with scenarios {
+  typed = """
+    id,name,confirmed
+    1,Paul Mbe,
+    2,Mr Paul Mbe,
+    3,Mr Smith MBE,
+    4,Helen Price Mbe,
+    5,PAUL MBE,
+
+    """
+
+  expected = """
+    id,name,confirmed
+    1,Paul Mbe,
+    2,Mr. Paul Mbe,
+    3,"Mr. Smith, MBE",
+    4,"Helen Price, MBE",
+    5,"Paul, MBE",
+
+    """
+
+  expect_output("tidy", typed, expected)
+}
+
+test "an exception gives a double family name, or the family name Mbe" with scenarios {
+  typed = """
+    id,name,confirmed
+    1,"GARCIA LOPEZ, MARIA",
+    2,"Garcia Lopez, Dr Luis",
+    3,"Ruiz Garcia Lopez, Ana",
+    4,"Lloyd Webber, Andrew",
+    5,PAUL MBE,
+    6,Mr Smith MBE,
+
+    """
+
+  expected = """
+    id,name,confirmed
+    1,"Maria Garcia Lopez",
+    2,"Dr. Luis Garcia Lopez",
+    3,"Ruiz Garcia Lopez, Ana",
+    4,"Lloyd Webber, Andrew",
+    5,Paul Mbe,
+    6,"Mr. Smith, MBE",
+
+    """
+
+  expect_output("tidy", typed, expected, "Garcia Lopez\nLloyd\nWebber\nPaul Mbe\n")
+}
