@@ -626,3 +626,51 @@ test "a late title's period makes no difference to any name" (
     expect tidy_spelling("{typed}.") == tidy_spelling(typed)
   }
 }
+
+// Each has one other name before *, a family name.
+const family_layouts: List<Text> = [
+  "< *", "Mr < *", "Rev. Dr. < *", "< * (Mr)", "< * Dr.", "< *, Mrs", "< * Jr", "< * V", "< * MBE",
+  "< *, OBE", "< *, Senior", "Dr < *, MD", "< * III, PhD", "< * KC", "< * MS", "< *, Treasurer",
+]
+
+test "after one other name, Mbe is read as any family name is, if it's typed or listed so" {
+  given = each("Paul", "J.", "AJ", "Jean-Luc", "Junior", "Émile")
+  for layout in family_layouts {
+    ordinary = layout.replace("<", given).replace("*", "Fox")
+    expect tidy_spelling(as_mbe(ordinary)) == tidy_spelling(ordinary).map(each => as_mbe(each))
+
+    // These two would be spelled by the exception, or turned around for it.
+    if layout is "< * MBE" | "< *, Treasurer" { continue }
+    whole_name = tidied(ordinary).spelling.replace(",", "")
+    for line in ["Fox", "{given} Fox", "{whole_name}"] {
+      for typed in [
+        ordinary,
+        unicode.upper(ordinary),
+        unicode.lower(ordinary),
+        ordinary.replace("Fox", "FOX"),
+      ] {
+        plain = tidy(typed, false, Exceptions.parse(line))
+        expect tidy(as_mbe(typed), false, Exceptions.parse(as_mbe(line)))
+          == Outcome { ..plain, spelling: as_mbe(plain.spelling) }
+      }
+    }
+  }
+}
+
+fn as_mbe(text: Str) -> Text {
+  text.replace("Fox", "Mbe").replace("FOX", "MBE").replace("fox", "mbe")
+}
+
+test "anywhere else it's read as any honor is, whoever else is listed" {
+  listed = Exceptions.parse("Peter Mbe\nDr Paul Mbe")
+  for typed in [
+    "PAUL MBE", "paul mbe", "Paul MBE", "Mr Smith MBE", "Smith MBE, John", "Helen Price Mbe",
+    "Price, Helen Mbe", "Helen Price, Mbe", "Mr Smith, Mbe", "J. P. Mbe", "Smith Jr Mbe", "Mr Mbe",
+    "Mbe, Paul", "Paul Mbe Smith", "Paul Mbe-Smith",
+  ] {
+    other =
+      tidy(typed.replace("MBE", "CBE").replace("Mbe", "Cbe").replace("mbe", "cbe"), false, listed)
+    expect tidy(typed, false, listed)
+      == Outcome { ..other, spelling: other.spelling.replace("CBE", "MBE").replace("Cbe", "Mbe") }
+  }
+}
