@@ -25,6 +25,7 @@
 - Otherwise a particle in a family name is in lower case, and a capital follows Mc, O' or a hyphen. One doesn't follow Mac, so MacLeod and Min-jun need exceptions. ', ’, ‘, ` and ´ are all apostrophes, and a character that can't be seen doesn't begin a new word.
 - A suffix that may be a name, such as Senior, V or MD, only counts after two other words. In "Smith, John V", the V is an initial. A family name with particles counts as one word before a comma, so "van Dijk, V" has an initial too, and "Dr van Dijk, MD" is unclear, as "Dr Smith, MD" is.
 - For rule 8, a suffix that may be a name is a second word, so "Tom Senior, Treasurer" and "Smith Senior, John" are unclear. A lone I or V isn't, so "Smith V, John" gives "John Smith V". Words are listed together if one exception covers them all in the tidied name, even where another overlaps it.
+- Mbe isn't a family name after a comma or a suffix, so "Paul, Mbe" gives "Paul, MBE". "Mbe, Paul" and "Mr Mbe" are unclear, and so is "Paul Mbe" if an exception spells it MBE.
 - A suffix counts in an unclear name too. Jr. or III counts wherever it stands. In a name that can't be parsed, one that may be a name counts at the end, as in "Mr and Mrs Lee Senior".
 - Jr., Jnr. and Junior are one generation, and so are III and 3rd, but Jr. and II are two. A suffix that isn't known, such as XIV or Filho, counts as part of the name.
 - A name is unclear if it's blank, isn't one person's ("Mr and Mrs Lee"), has too many commas, has a suffix in an odd place, would have a pair of brackets or quotes parted, or may have unknown letters after it. It's left as typed, and only matches a name with all the same words. An &, +, / or ; between two words counts as one more, so "J & M Lee" isn't J.M. Lee.

@@ -35,6 +35,8 @@ Letters after a name can't always be told from a name. These are taken for names
 - **Letters that are joined to the name** by a hyphen or a period. "Helen Price-KC" gives "Helen Price-Kc".
 - **Letters that spell a title.** "Helen Price, FR" gives "Fr. Helen Price".
 
+Mbe is a family name if it directly follows just one other name, titles aside, and is typed just so or an exception spells it so there. Otherwise it's the honor. So "Paul Mbe" stays, but "Peter Paul Mbe" gives "Peter Paul, MBE" unless it's confirmed, and "PAUL MBE" gives "Paul, MBE" unless `Paul Mbe` is listed. Listing `Mbe` alone would make a family name of it in "Mr Smith MBE" too.
+
 It can go the other way too. "Mary Ann SMITH" is listed as unclear. A given name of two or three capitals is taken for initials if the family name has a small letter, so "ANN Smith" stays as it is. "Dr Smith, AJ" is unclear, since AJ may be a degree, though "Smith, AJ (Dr)" and "Smith, Dr AJ" are tidied.
 
 Whatever follows a single family name and its comma is otherwise taken for given names. So "Smith, Treasurer" gives "Treasurer Smith", and "Al Green, Treasurer" is turned around too, since Al may be a particle. So is "John Smith, Treasurer" if `John Smith` is listed as an exception. Confirm such a spelling to keep it.

@@ -131,3 +131,9 @@ test "the same initials match however they're set out, and one more keeps a name
 test "O'Brien matches when another key is used for the apostrophe" {
   expect are_duplicates("Sean O'Brien", each("Sean O‘Brien", "Sean O`Brien", "Sean O´Brien"))
 }
+
+test "the family name Mbe counts in matching, and the honor doesn't" {
+  spellings: List<Text> = ["Paul", "Paul, MBE", "Paul Mbe", "Mr. Paul Mbe, MBE", "PAUL MBE"]
+  expect label(spellings, Exceptions.empty()) == [0, 0, 2, 2, 0]
+  expect label(spellings, Exceptions.parse("Paul Mbe")) == [0, 0, 2, 2, 2]
+}

@@ -34,14 +34,15 @@ pub fn parse(text: Str, exceptions: Exceptions) -> Name? {
   Reading { name, sections, turned } = try find_parts(text, exceptions)
 
   // Nothing but an exception can tell "Garcia Lopez, Maria" from "John Smith, Treasurer".
-  if may_be_two_names(turned) and exception_for(name, turned.size, exceptions) is none {
+  if may_be_two_names(turned) and not is_ending_listed(name, turned.size, exceptions) {
     return none
   }
 
   if postnominals.may_be_in(name, sections, exceptions) { none } else { name }
 }
 
-fn find_parts(text: Str, exceptions: Exceptions) -> Reading? {
+// With `assumes_name`, an MBE that follows just one name is a family name however it's spelled.
+fn find_parts(text: Str, exceptions: Exceptions, assumes_name: Bool = false) -> Reading? {
   if text.char_list().any(is_out_of_place) { return none }
   texts = text.split(',').filter(each => not unicode.trim(each).is_empty())
   var sections = texts.map(section => words.split(section))
@@ -49,6 +50,11 @@ fn find_parts(text: Str, exceptions: Exceptions) -> Reading? {
     sections[sections.size - 1].pop()
   } else {
     none
+  }
+
+  not_honor = match honor_after_one_name(sections) {
+    some(word) if assumes_name or is_spelled_as_name(word, text, exceptions) => some(word)
+    else => none
   }
 
   var titles = List<Text>(), suffixes = List<Suffix>(), as_typed = List<Section>()
@@ -59,7 +65,11 @@ fn find_parts(text: Str, exceptions: Exceptions) -> Reading? {
     found_titles = leading_titles(if index == 0 { section[..section.size - 1] } else { section })
     rest = section[found_titles.size..]
     is_given_next = awaited.may_begin(rest)
-    found_suffixes = trailing_suffixes(rest, if is_given_next { 1 } else { words_before })
+    var found_suffixes = trailing_suffixes(rest, if is_given_next { 1 } else { words_before })
+    if index == 0 and not_honor is not none {
+      found_suffixes = copy found_suffixes.last_items(rest.size - 2)
+    }
+
     name_words = rest[..rest.size - found_suffixes.size]
     if index == 0 and name_words.is_empty() { return none }
 
@@ -87,7 +97,7 @@ fn find_parts(text: Str, exceptions: Exceptions) -> Reading? {
     else => return none
   }
 
-  if not in_order.all(word => can_be_name(word)) { return none }
+  if not in_order.all(word => can_be_name(word) or word == not_honor) { return none }
   if are_two_people(titles, in_order, as_typed) { return none }
 
   // A comma, a title or a suffix can part a pair of brackets, as in "Robert Smith (Bob Jr)".
@@ -113,11 +123,10 @@ fn may_be_two_names(name_words: [Text]) -> Bool {
   not name_words[..family_at].all(vocabulary.can_precede_family)
 }
 
-// Returns an exception that covers all of the last `count` given and family names, once they're
-// tidied.
-fn exception_for(name: Name, count: Int, exceptions: Exceptions) -> Text? {
+// True if one exception covers the last `count` of the given and family names, once they're tidied.
+fn is_ending_listed(name: Name, count: Int, exceptions: Exceptions) -> Bool {
   end = name.titles.size + name.given.size + name.family.size
-  exceptions.covering(spelling.of(name), end - count, end)
+  exceptions.covering(spelling.of(name), end - count, end) is not none
 }
 
 // True if a word of the text may mean this generation, as Senior may.
@@ -227,6 +236,25 @@ fn read_suffix(word: Str, words_before: Int) -> Suffix? {
   // Typed like a name, it may be one. Mba isn't taken for a degree, which grouping would ignore.
   // Vi may still be a generation, but keeps its spelling.
   if suffix.generation is none { none } else { Suffix { ..suffix, spelling: word } }
+}
+
+// Returns a name's second word, titles aside, if it's an honor that may be a family name.
+fn honor_after_one_name(sections: [List<Text>]) -> Text? {
+  first = try sections.first()
+  word = try first.get(leading_titles(first).size + 1)
+  if vocabulary.as_family_name(word) is none { none } else { word }
+}
+
+// True of the Mbe of "Paul Mbe", but of the MBE of "PAUL MBE" only if an exception spells it Mbe.
+fn is_spelled_as_name(honor: Text, text: Str, exceptions: Exceptions) -> Bool {
+  as_name = vocabulary.as_family_name(honor) else return false
+  if honor == as_name { return true }
+
+  // An exception is for a tidied name, which may have its titles and suffixes in other places.
+  Reading { name, .. } = find_parts(text, exceptions, assumes_name: true) else return false
+  at = name.titles.size + ((name.given + name.family).find(honor) else panic("it's read as a name"))
+  exceptions.covering(spelling.of(name), at, at + 1) is some(listed)
+    and words.runs(listed).has(as_name)
 }
 
 // True of "Smith" and "van der Berg", but not of "Van Morrison" or "SMITH".

@@ -630,7 +630,8 @@ test "a late title's period makes no difference to any name" (
 // Each has one other name before *, a family name.
 const family_layouts: List<Text> = [
   "< *", "Mr < *", "Rev. Dr. < *", "< * (Mr)", "< * Dr.", "< *, Mrs", "< * Jr", "< * V", "< * MBE",
-  "< *, OBE", "< *, Senior", "Dr < *, MD", "< * III, PhD", "< * KC", "< * MS", "< *, Treasurer",
+  "< *, OBE", "< *, Senior", "Dr < *, MD", "< * III, PhD", "< * KC", "< * MS", "< * Ndongo",
+  "< *, Treasurer",
 ]
 
 test "after one other name, Mbe is read as any family name is, if it's typed or listed so" {
@@ -666,7 +667,7 @@ test "anywhere else it's read as any honor is, whoever else is listed" {
   for typed in [
     "PAUL MBE", "paul mbe", "Paul MBE", "Mr Smith MBE", "Smith MBE, John", "Helen Price Mbe",
     "Price, Helen Mbe", "Helen Price, Mbe", "Mr Smith, Mbe", "J. P. Mbe", "Smith Jr Mbe", "Mr Mbe",
-    "Mbe, Paul", "Paul Mbe Smith", "Paul Mbe-Smith",
+    "Mbe, Paul", "Paul MBE Smith", "Paul Mbe-Smith",
   ] {
     other =
       tidy(typed.replace("MBE", "CBE").replace("Mbe", "Cbe").replace("mbe", "cbe"), false, listed)

@@ -75,6 +75,11 @@ const suffix_by_word = Map.of(suffixes, each => (words.bare(each.spelling), each
 
 pub fn suffix(word: Str) -> Suffix? { suffix_by_word.get(words.bare(word)) }
 
+// Returns the spelling of the family name that an honor may be instead.
+pub fn as_family_name(word: Str) -> Text? {
+  if words.bare(word) == "mbe" { "Mbe" } else { none }
+}
+
 const particles = Set.of<Text>([
   "af", "al", "ap", "bin", "binti", "da", "dal", "das", "de", "degli", "dei", "del", "della", "den",
   "der", "des", "di", "do", "dos", "du", "el", "ibn", "la", "las", "le", "los", "née", "te", "ten",
