@@ -144,3 +144,26 @@ test "a suffix that's only read because of an exception keeps names apart too" {
   name = each("Paul MBE, * (Dr)", "Price, Helen Ms, *, Dr")
   expect label([name.replace("*", "Junior"), name.replace("*", "Senior")], listed) == [0, 1]
 }
+
+const listable_words: List<Text> = ["Paul", "Lee", "van", "MBE", "Mbe", "Ms", "Miss", "BSc", "Lord"]
+
+type Listable = Int where 0 <= it < listable_words.size
+type ListedName = List<Listable> where 1 <= it.size <= 3
+
+test "names that differ in their generation are never one group, whatever is listed" (
+  drawn: ListedName,
+) {
+  name = drawn.map(at => listable_words[at]).join(" ")
+  listed = Exceptions.parse(name.replace("MBE", "Mbe"))
+  for start in ["", "Jo ", "Fox, "] {
+    for ending in [" *", ", *", " * (Dr)", ", * (Dr)", ", *, Dr", " *, PhD", " *, Jo"] {
+      spellings = ["I", "V", "Junior", "Senior", "Jr", "III"].map(
+        suffix => start + name + ending.replace("*", suffix)
+      )
+      labels = label(spellings, listed)
+
+      // Only Jr and Junior are one generation.
+      expect labels[..4] == [0, 1, 2, 3] and labels[4] is 2 | 4 and labels[5] == 5
+    }
+  }
+}
