@@ -2,7 +2,7 @@
 import unicode
 import ./exceptions { Exceptions }
 import ./groups
-import ./names
+import ./names { Name }
 import ./old_cleaner { OldCleaner }
 import ./vocabulary { Generation }
 import ./words
@@ -76,7 +76,18 @@ fn text_to_match(spelling: Str, exceptions: Exceptions) -> Text {
     return people.filter(each => not each.is_empty()).join(" & ")
   }
 
-  parts((name.given + name.family).join(" ")).join(" ")
+  parts((name.given + name.family + unseen_suffixes(name, spelling)).join(" ")).join(" ")
+}
+
+// A key's generations are read without the exceptions, so they miss any that only an exception
+// brings to light, as "Paul Mbe" does in "Paul MBE, Senior (Dr)". Those are matched as words.
+fn unseen_suffixes(name: Name, spelling: Str) -> List<Text> {
+  doubtful = name.suffixes.filter(suffix => suffix.is_also_name)
+  if doubtful.is_empty() { return [] }
+  seen = Set.of(names.generations(spelling))
+  doubtful
+    .filter(suffix => suffix.generation is some(generation) and not seen.has(generation))
+    .map(suffix => suffix.spelling)
 }
 
 // Returns the runs of letters. Apostrophes and invisible characters don't end one, and initials
