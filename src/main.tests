@@ -470,3 +470,27 @@ test "an exception gives a double family name, or the family name Mbe" with scen
 
   expect_output("tidy", typed, expected, "Garcia Lopez\nLloyd\nWebber\nPaul Mbe\n")
 }
+
+test "known degrees, honors and titles get their own capitals" with scenarios {
+  typed = """
+    id,name,confirmed
+    1,Helen Price CBE,
+    2,owen hart dds,
+    3,JO LEE CPA,
+    4,SGT ANN BELL MBE,
+    5,rabbi david levy mba,
+
+    """
+
+  expected = """
+    id,name,confirmed
+    1,"Helen Price, CBE",
+    2,"Owen Hart, DDS",
+    3,"Jo Lee, CPA",
+    4,"Sgt. Ann Bell, MBE",
+    5,"Rabbi David Levy, MBA",
+
+    """
+
+  expect_output("tidy", typed, expected)
+}
