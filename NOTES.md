@@ -1,10 +1,7 @@
 # Notes
 
 ## Open questions
-- **Where the rule for unknown letters would break rule 6, which should win?** Here rule 6 does for the likeliest names, such as "Minh Le KC" and "Helen Price, MS", which are listed under "For rule 6" below. The price is that a few more are unclear, such as "Simon Le BON", "Di Maggio, JP", "De Silva, MARIA" and "Van Dyke, Wm. H.". Rule 6 still fails for the limits in README.md, such as "Price, Helen B.A." and "Van Morrison, KC".
-- **Should "Dr Smith, AJ" be tidied, as rule 7 asks?** "Smith, AJ (Dr)" and "Smith, Dr AJ" both give "Dr. AJ Smith", but "Dr Smith, AJ" is unclear, and so isn't their duplicate. It can't be told from "Dr Price, FRCS", which would become "Dr. Frcs Price". The other way to keep rule 7 is to call "Smith, AJ (Dr)" unclear too. Neither spelling is wrong today, so it's left as it is.
-- **Should more words be known?** Revd, Hon and Lt count as given names, so "Revd Jo Lee" isn't the duplicate of Jo Lee. Jun., Sen., Filho and XI count as names, which keeps their bearers apart but can move them to the front. Each that's added may also be somebody's name, as MBE is: "Paul Mbe" gives "Paul, MBE" unless it's confirmed.
-- **Should `tidy` guard a spreadsheet from a name that begins with =, +, - or @?** It writes cells exactly, so a spreadsheet may run such a name as a formula. A guard would put a ' before it, which would then be in the list that the office keeps, even in a confirmed name. The other way is to refuse the file.
+- **Should "Smith Senior, John" be turned around?** Rule 8 sets suffixes aside, but Senior and Junior only count as suffixes after two other words, and the name can't be told from "Tom Senior, Treasurer". So both are unclear, unless the two words are listed. The other way is to turn both around.
 
 ## Rules that must always hold
 1. Tidying an already tidy name changes nothing.
@@ -12,19 +9,19 @@
 3. Two contacts with different generational suffixes, such as Jr. and Sr., are never put in one group.
 4. Tidying never adds, drops or swaps a letter of my name. Only capitals, spaces, punctuation and the order of the words may change.
 5. The report shows every group that would merge or split, and no other.
-6. When I type a member's name in mixed case, with letters such as BSc or KC after the given and family names, those letters keep their capitals and never move in front of the name.
-7. A title that's read at the end gives the same spelling, and the same duplicates, as it would at the front, with or without its period.
+6. When I type a member's name in mixed case, with letters such as BSc or KC after the given and family names, those letters keep their capitals and never move in front of the name, apart from the limits in README.md, such as "Price, Helen B.A.". This wins for the likeliest names, even though a few others, such as "Simon Le BON" and "Di Maggio, JP", are then unclear.
+7. A title that's read at the end gives the same spelling, and the same duplicates, as it would at the front, with or without its period. The exception is a name like "Dr Smith, AJ", which is unclear with its title at the front, since what follows the comma may be a degree or a suffix.
 8. A name with two or more words before its comma, apart from titles and suffixes, is never turned around, unless they're a single family name or I've listed them together.
 
 ## Other rules
-- A tidy name is titles, given names, family names, a generational suffix and then degrees, as in "Dr. Jo Lee Jr., PhD". "Lee, Jo" is turned around. The known titles, suffixes and particles are in src/vocabulary.stet.
+- A tidy name is titles, given names, family names, a generational suffix and then degrees, as in "Dr. Jo Lee Jr., PhD". "Lee, Jo" is turned around. The known titles, suffixes and particles are in src/vocabulary.stet, and no more are built in. So Revd, Hon and Lt count as given names, and "Revd Jo Lee" isn't the duplicate of Jo Lee.
 - A last word that follows at least two others is a title if it's a known title in round brackets, or is Mr, Mrs, Ms, Mx, Miss, Dr, Prof or Rev. Titles keep their typed order, so "Rev Jo Lee (Dr)" gives "Rev. Dr. Jo Lee". The name is unclear if that word may be letters, as in "Helen Price MS", or if such a title would still be last once it's tidied, as in "Price (Mrs), Helen", or be left inside it, as in "Smith, John Rev Dr". An exception that covers the word, such as "Price MS", keeps it in place, unless it's in brackets.
 - An abbreviated title, and Jr. or Sr., gets a period. An initial doesn't gain or lose one.
 - Capitals that look deliberate are kept, as in DeShawn, deVries, AJ Smith, JRR Tolkien and Dick Van Dyke. So a "Van Der Berg" that the old cleaner has already written stays, unless it's listed as an exception.
 - Two or three capitals before a family name in mixed case are initials even if they spell a particle, as in "Mr TE Lawrence" and "Anna VAN Dijk", but not if they're two particles, as VAN DER is. If reading two capitals as a title or a generation would leave just a family name, as in "MS Dhoni", "MR Smith" and "Ewing, JR", the name is unclear.
 - Otherwise a particle in a family name is in lower case, and a capital follows Mc, O' or a hyphen. One doesn't follow Mac, so MacLeod and Min-jun need exceptions. ', ’, ‘, ` and ´ are all apostrophes, and a character that can't be seen doesn't begin a new word.
 - A suffix that may be a name, such as Senior, V or MD, only counts after two other words. In "Smith, John V", the V is an initial. A family name with particles counts as one word before a comma, so "van Dijk, V" has an initial too, and "Dr van Dijk, MD" is unclear, as "Dr Smith, MD" is.
-- For rule 8, a suffix that may be a name is a second word, so "Tom Senior, Treasurer" and "Smith Senior, John" are unclear. A lone I or V isn't, so "Smith V, John" gives "John Smith V". Words are listed together if one exception covers them all in the tidied name, even where another overlaps it.
+- For rule 8, a suffix that may be a name is a second word, so "Tom Senior, Treasurer" and "Smith MD, John" are unclear. A lone I or V isn't, so "Smith V, John" gives "John Smith V". Words are listed together if one exception covers them all in the tidied name, even where another overlaps it.
 - Mbe isn't a family name after a comma or a suffix, so "Paul, Mbe" gives "Paul, MBE". "Mbe, Paul" and "Mr Mbe" are unclear, and so is "Paul Mbe" if an exception spells it MBE.
 - A suffix counts in an unclear name too. Jr. or III counts wherever it stands. In a name that can't be parsed, one that may be a name counts at the end, as in "Mr and Mrs Lee Senior".
 - Jr., Jnr. and Junior are one generation, and so are III and 3rd, but Jr. and II are two. A suffix that isn't known, such as XIV or Filho, counts as part of the name.

@@ -10,6 +10,8 @@ Building needs Python 3.11 or later and a C compiler. Keep the folder tidy-names
 
 `report` prints the comparison, which for the made-up list is [sample/report.txt](sample/report.txt). A spelling counts as changed if the two cleaners disagree on it. `tidy` prints the list with its names tidied and everything else as it was. Neither changes a file. They exit with 2 for bad input or options, and with 3 if output was lost.
 
+**A spreadsheet may run a name that begins with =, +, - or @ as a formula.** `tidy` writes cells exactly, with no guard against that, so import its columns as text.
+
 - **The contacts** are a UTF-8 CSV file with the columns `id`, `name` and `confirmed`, and any others. Each id is different. `confirmed` is `yes` if the owner has confirmed the spelling, and otherwise `no` or blank.
 - **The exceptions** are optional. Each line is a word, several words or a whole name, such as `ffolkes`, whose capitals are used wherever it appears. Lines that begin with # are comments.
 

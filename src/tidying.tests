@@ -136,7 +136,7 @@ test "a title that's read at the end of any name gives the spelling that it woul
   }
 }
 
-// This is an open question in NOTES.md. After "Dr Smith,", capitals may be a degree.
+// This is the exception to rule 7 in NOTES.md. After "Dr Smith,", capitals may be a degree.
 test "before a family name and initials, a title makes the name unclear" {
   for (family, initials) in [("Smith", "AJ"), ("Smith", "I"), ("van Dijk", "AJ")] {
     expected = Outcome { spelling: "Dr. {initials} {family}", basis: :tidied }
