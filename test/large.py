@@ -36,3 +36,7 @@ assert "van Lee Jr. Jr." in run("tidy", ["van " * 50_000 + "Lee" + ", Jr" * 50_0
 for head in ["van ", "Van ", "Dr ", "Jo ", "a-"]:
     for tail in [", Jr", ", MD", ", Dr", " V", " A.", "(KC)"]:
         run("tidy", [head * 30_000 + "Lee" + tail * 30_000], seconds=20)
+
+# These are looked up in the exceptions, as a double family name or as the family name Mbe.
+long_names = ["Jo " * 50_000 + "Lee, Ann"] + ["Dr " * 50_000 + "Jo MBE" + tail * 50_000 for tail in [" V", " PhD"]]
+assert "left as typed: 2\n" in run("report", long_names, seconds=20)
