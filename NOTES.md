@@ -1,7 +1,7 @@
 # Notes
 
 ## Open questions
-- **Should "Smith Senior, John" be turned around?** Rule 8 sets suffixes aside, but Senior and Junior only count as suffixes after two other words, and the name can't be told from "Tom Senior, Treasurer". So both are unclear, unless the two words are listed. The other way is to turn both around.
+- **Should `same` be refused for suffixes that the cleaner doesn't read?** XIV and Filho aren't known, and the Senior of "Smith Senior, John" may be a name, so each counts as part of the name. Matching keeps such names apart, but `same` can link any two names, so it can link "Jo Lee XIV" with "Jo Lee XV", or "Smith Senior, John" with "John Smith Jr.". The other way is to refuse any word that may be a suffix, which would also stop you from linking "Tom Senior" with "Tom Senior Jr.".
 
 ## Rules that must always hold
 1. Tidying an already tidy name changes nothing.
@@ -12,6 +12,9 @@
 6. When I type a member's name in mixed case, with letters such as BSc or KC after the given and family names, those letters keep their capitals and never move in front of the name, apart from the limits in README.md, such as "Price, Helen B.A.". This wins for the likeliest names, even though a few others, such as "Simon Le BON" and "Di Maggio, JP", are then unclear.
 7. A title that's read at the end gives the same spelling, and the same duplicates, as it would at the front, with or without its period. The exception is a name like "Dr Smith, AJ", which is unclear with its title at the front, since what follows the comma may be a degree or a suffix.
 8. A name with two or more words before its comma, apart from titles and suffixes, is never turned around, unless they're a single family name or I've listed them together.
+9. Two contacts that I've marked `different` are never in one group, and two that I've marked `same` always are.
+10. No decision puts different generational suffixes in one group.
+11. `possible` never asks about a pair that I've decided.
 
 ## Other rules
 - A tidy name is titles, given names, family names, a generational suffix and then degrees, as in "Dr. Jo Lee Jr., PhD". "Lee, Jo" is turned around. The known titles, suffixes and particles are in src/vocabulary.stet, and no more are built in. So Revd, Hon and Lt count as given names, and "Revd Jo Lee" isn't the duplicate of Jo Lee.
@@ -21,7 +24,7 @@
 - Two or three capitals before a family name in mixed case are initials even if they spell a particle, as in "Mr TE Lawrence" and "Anna VAN Dijk", but not if they're two particles, as VAN DER is. If reading two capitals as a title or a generation would leave just a family name, as in "MS Dhoni", "MR Smith" and "Ewing, JR", the name is unclear.
 - Otherwise a particle in a family name is in lower case, and a capital follows Mc, O' or a hyphen. One doesn't follow Mac, so MacLeod and Min-jun need exceptions. ', ’, ‘, ` and ´ are all apostrophes, and a character that can't be seen doesn't begin a new word.
 - A suffix that may be a name, such as Senior, V or MD, only counts after two other words. In "Smith, John V", the V is an initial. A family name with particles counts as one word before a comma, so "van Dijk, V" has an initial too, and "Dr van Dijk, MD" is unclear, as "Dr Smith, MD" is.
-- For rule 8, a suffix that may be a name is a second word, so "Tom Senior, Treasurer" and "Smith MD, John" are unclear. A lone I or V isn't, so "Smith V, John" gives "John Smith V". Words are listed together if one exception covers them all in the tidied name, even where another overlaps it.
+- For rule 8, a suffix that may be a name is a second word, so "Tom Senior, Treasurer" and "Smith MD, John" are unclear. So is "Smith Senior, John", as the owner has decided. A lone I or V isn't a second word, so "Smith V, John" gives "John Smith V". Words are listed together if one exception covers them all in the tidied name, even where another overlaps it.
 - Mbe isn't a family name after a comma or a suffix, so "Paul, Mbe" gives "Paul, MBE". "Mbe, Paul" and "Mr Mbe" are unclear, and so is "Paul Mbe" if an exception spells it MBE.
 - A suffix counts in an unclear name too. Jr. or III counts wherever it stands. In a name that can't be parsed, one that may be a name counts at the end, as in "Mr and Mrs Lee Senior".
 - Jr., Jnr. and Junior are one generation, and so are III and 3rd, but Jr. and II are two. A suffix that isn't known, such as XIV or Filho, counts as part of the name.
@@ -33,11 +36,17 @@
 - An exception settles such a word's capitals, but not its place or its periods. So "Price, Helen BSc" and "Helen Price M.Sc." are unclear even if their letters are listed.
 - For rule 4, accents and digits are letters, and the Turkish ı, i and İ are one letter. Anything else counts as punctuation, so "Jo Lee <Jr>" gives "Jo Lee Jr.". A name that tidying would cost a letter is left as typed and listed as unclear.
 - Spellings keep their accents, which are only folded for matching. José and Jose are grouped, and each keeps his spelling.
-- A name with no suffix is kept apart from one that has a suffix, since John Smith may be the father of John Smith Jr.
-- Titles don't count in matching, so Mr. and Mrs. John Smith are one group.
-- A name with no letters is nobody's duplicate. A confirmed name can be one.
+- A name with no suffix is kept apart from one that has a suffix, since John Smith may be the father of John Smith Jr. Only `same` can link them.
+- Titles don't count in matching, so Mr. and Mrs. John Smith are one group, unless a decision parts them.
+- A name with no letters matches nobody, and is alike to nobody. A confirmed name is matched as any other is.
 - Middle names and initials have to match, which they didn't in the old module. Degrees don't. A hyphen matches a space, J.R.R. matches JRR, and so E.D. matches Ed. "van der Berg" matches "Vanderberg", but Al, Del, Della, Des, Di, Mc and Mac aren't joined to the next word at the start of a name.
 - A confirmed spelling beats an exception, and an exception beats the rules. Of two exceptions that overlap, the one that starts first wins, and then the longer.
 - An exception doesn't add or remove accents, but it takes the Turkish ı and i for one letter, since both can be typed as I. It also covers the punctuation that tidying gives it, so "Mr Piers ffolkes" covers "Mr. Piers ffolkes". A list that spells one thing two ways, or has a line with a comma or no letters, is refused.
 - The case of a column's heading, and of yes and no, doesn't matter. One bad row stops the run, and nothing is printed but its line number and the problem.
+- Spaces around a decision or an id don't count, but an id's case does. The ids in a row with a blank decision aren't checked. `tidy` doesn't open the decisions.
+- The decisions may repeat the headings `_1` and `_2`, which `possible` prints for each column that has no heading. Any other repeated heading is refused, as in the contacts.
+- Names with several generational suffixes clash unless they have the same ones in the same order, so "Jo Lee Jr. III" can't be the same as "Jo Lee Jr.".
+- For `possible`, the family name is the one that tidying reads: the last word, or everything from the first particle, Mc or Mac. So "John Brown Smith" is alike to "John Smith", and "John Brown-Smith" isn't. A confirmed name that can't be parsed counts as unclear there.
+- For `possible` too, two or three capitals are initials just where tidying keeps them so. "ANN Smith" is alike to "Alan Smith", and "JA SMITH", which is tidied to "Ja Smith", isn't alike to "John Smith".
+- `duplicates` prints the list's headings as they're typed. Both it and `possible` quote a cell that holds a comma, a quote or a line break, or begins with a byte-order mark.
 - The report shows a control character as �, and quotes a name that has stray spaces.
