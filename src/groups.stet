@@ -1,6 +1,8 @@
 // Puts contacts in groups by their keys, and compares two ways of grouping them. A contact is known
 // by its position in the list.
 
+pub type Pair = (Int, Int)
+
 // Returns a label for each contact, which is the position of the first contact in its group.
 pub fn label_by<K: Key + Copy>(keys: [K?]) -> List<Int> {
   claim result.size == keys.size
