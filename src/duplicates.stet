@@ -4,7 +4,7 @@ import ./exceptions { Exceptions }
 import ./groups
 import ./names { Name }
 import ./old_cleaner { OldCleaner }
-import ./vocabulary { Generation }
+import ./vocabulary { Generation, Suffix }
 import ./words
 
 // The generations don't pass through Python, so nothing that it returns can make two of them equal.
@@ -76,18 +76,30 @@ fn text_to_match(spelling: Str, exceptions: Exceptions) -> Text {
     return people.filter(each => not each.is_empty()).join(" & ")
   }
 
-  parts((name.given + name.family + unseen_suffixes(name, spelling)).join(" ")).join(" ")
+  unseen = unseen_suffixes(name, spelling).map(suffix => suffix.spelling)
+  parts((name.given + name.family + unseen).join(" ")).join(" ")
+}
+
+// A name's generational suffixes: those that are read without the exceptions, and then those that
+// only an exception brings to light. An empty list is left out, so most names have none at all.
+pub type Suffixes = List<List<Generation>>
+
+pub fn suffixes(spelling: Str, exceptions: Exceptions) -> Suffixes {
+  // This saves parsing most names again.
+  if names.generation_words(spelling).is_empty() { return [] }
+
+  unseen = names.parse(spelling, exceptions).map(name => unseen_suffixes(name, spelling)) else []
+  both: Suffixes = [names.generations(spelling), unseen.filter_map(suffix => suffix.generation)]
+  both.filter(generations => not generations.is_empty())
 }
 
 // A key's generations are read without the exceptions, so they miss any that only an exception
 // brings to light, as "Paul Mbe" does in "Paul MBE, Senior (Dr)". Those are matched as words.
-fn unseen_suffixes(name: Name, spelling: Str) -> List<Text> {
+fn unseen_suffixes(name: Name, spelling: Str) -> List<Suffix> {
   doubtful = name.suffixes.filter(suffix => suffix.is_also_name)
   if doubtful.is_empty() { return [] }
   seen = Set.of(names.generations(spelling))
-  doubtful
-    .filter(suffix => suffix.generation is some(generation) and not seen.has(generation))
-    .map(suffix => suffix.spelling)
+  doubtful.filter(suffix => suffix.generation is some(generation) and not seen.has(generation))
 }
 
 // Returns the runs of letters. Apostrophes and invisible characters don't end one, and initials

@@ -167,3 +167,18 @@ test "names that differ in their generation are never one group, whatever is lis
     }
   }
 }
+
+test "a name's suffixes are read however they're written, and even if it's unclear" {
+  nothing = Exceptions.empty()
+  expect suffixes(each("Jo Lee Jr., PhD", "Lee, Jo, Junior", "Mr and Mrs Lee Jnr"), nothing)
+    == [[Generation.junior]]
+  expect suffixes(each("Jo Lee, PhD", "Tom Senior", "Jo V. Lee", "Jo Lee XIV", ""), nothing) == []
+}
+
+test "a suffix that only an exception brings to light is one of a name's suffixes" {
+  listed = Exceptions.parse("Paul Mbe\nHelen Ms")
+  expect suffixes(each("Paul MBE, Senior (Dr)", "Price, Helen Ms, Senior, Dr"), listed)
+    == suffixes("Jo Lee Sr.", listed)
+  expect suffixes("Paul MBE III, Senior (Dr)", listed)
+    != suffixes("Paul MBE III, Junior (Dr)", listed)
+}

@@ -1,5 +1,6 @@
-// Puts contacts in groups by their keys, and compares two ways of grouping them. A contact is known
-// by its position in the list.
+// Puts contacts in groups by their keys or links, and compares two ways of grouping them. A contact
+// is known by its position in the list.
+import graph
 
 pub type Pair = (Int, Int)
 
@@ -35,6 +36,13 @@ pub fn label_by<K: Key + Copy>(keys: [K?]) -> List<Int> {
   }
 
   labels
+}
+
+// Returns the same kind of labels, for the groups that are linked directly or through others.
+pub fn label_linked(count: Size, links: [Pair]) -> List<Int> {
+  var sets = graph.UnionFind.new()
+  for (a, b) in links { _ = sets.union(a, b) }
+  sets.labels(count).map(label => Int(label))
 }
 
 // True if each of `listed` is a whole group in `labels`, and nothing more.

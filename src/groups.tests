@@ -1,4 +1,5 @@
 expect label_by<Int>([7, 8, none, 7, none, 8]) == [0, 1, 2, 0, 4, 1]
+expect label_linked(6, [(4, 3), (5, 1), (3, 5), (4, 1)]) == [0, 1, 2, 1, 1, 1]
 
 test "a group can lose one member and gain another" {
   before = [0, 0, 2, 3, 3]
