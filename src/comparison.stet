@@ -1,12 +1,8 @@
-// Runs both cleaners over the contacts, and finds how their duplicate groups differ.
-import ./contacts { Contact }
-import ./duplicates
-import ./exceptions { Exceptions }
+// Runs the old cleaner over the contacts, and finds how its duplicate groups differ from the new.
+import ./grouping { Grouping, have_different_suffixes }
 import ./groups
-import ./names
 import ./old_cleaner { OldCleaner }
 import ./tidying { Outcome }
-import ./vocabulary { Generation }
 
 // The first four lists have an item for each contact. A merge or a split holds contacts' positions.
 pub data Comparison {
@@ -26,30 +22,8 @@ spec fn Comparison.would_part(self, a: Int, b: Int) -> Bool {
   @old_labels.get(a) == @old_labels.get(b) and @new_labels.get(a) != @new_labels.get(b)
 }
 
-spec fn have_different_suffixes(a: Contact, b: Contact) -> Bool {
-  not names.generations(a.name).is_empty()
-    and not names.generations(b.name).is_empty()
-    and names.generations(a.name) != names.generations(b.name)
-}
-
-// True if one name has a word such as Jr., and the other has one such as Sr. and none that could
-// mean Jr. This only looks at the words, wherever they stand, and not at what the parser reads.
-spec fn plainly_differ(a: Contact, b: Contact, first: Generation, second: Generation) -> Bool {
-  names.surely_says(a.name, first)
-    and names.surely_says(b.name, second)
-    and not names.may_say(b.name, first)
-}
-
-// The parser can't get such a pair past `compare`, by misreading their names or giving up on them.
-pub proof fn plain_suffixes_count(a: Contact, b: Contact, first: Generation, second: Generation) {
-  claim if names.generations(a.name) returns _ {
-    if names.generations(b.name) returns _ {
-      if plainly_differ(a, b, first, second) { have_different_suffixes(a, b) }
-    }
-  }
-}
-
-pub fn compare(contacts: [Contact], exceptions: Exceptions) -> Comparison {
+pub fn compare(grouped: Grouping) -> Comparison {
+  spec contacts = grouped.contacts
   claim result.outcomes.size == contacts.size and result.new_labels.size == contacts.size
   claim result.old_spellings.size == contacts.size and result.old_labels.size == contacts.size
 
@@ -65,16 +39,8 @@ pub fn compare(contacts: [Contact], exceptions: Exceptions) -> Comparison {
       }
   }
 
-  // The new ones are the new cleaner's, and its duplicates are found among the tidied names.
-  claim every at, contact in contacts {
-    result.outcomes[at] == tidying.tidy(contact.name, contact.is_confirmed, exceptions)
-  }
-
-  claim any duplicates.label(spellings, listed) returned labels {
-    spellings == result.outcomes.map(outcome => outcome.spelling)
-      and identical(listed, exceptions)
-      and labels == result.new_labels
-  }
+  // The new ones are the new cleaner's, with the office's decisions.
+  claim result.outcomes == grouped.outcomes and result.new_labels == grouped.labels
 
   // **A confirmed spelling is kept letter for letter.**
   claim every at, contact in contacts {
@@ -122,19 +88,16 @@ pub fn compare(contacts: [Contact], exceptions: Exceptions) -> Comparison {
 
   claim groups.has_no_repeats(result.merges) and groups.has_no_repeats(result.splits)
 
-  cleaned = OldCleaner.clean_all(contacts.map(contact => contact.name))
+  cleaned = OldCleaner.clean_all(grouped.contacts.map(contact => contact.name))
   old_labels =
     groups.label_by(cleaned.map(each => if each.key == "" { none } else { some(each.key) }))
 
-  outcomes = contacts.map(contact => tidying.tidy(contact.name, contact.is_confirmed, exceptions))
-  new_labels = duplicates.label(outcomes.map(outcome => outcome.spelling), exceptions)
-
   Comparison {
     old_spellings: cleaned.map(each => each.spelling),
-    outcomes,
+    outcomes: grouped.outcomes,
     old_labels,
-    new_labels,
-    merges: groups.divided(new_labels, old_labels),
-    splits: groups.divided(old_labels, new_labels),
+    new_labels: grouped.labels,
+    merges: groups.divided(grouped.labels, old_labels),
+    splits: groups.divided(old_labels, grouped.labels),
   }
 }

@@ -1,7 +1,14 @@
 import unicode
+import ./contacts { Contact }
+import ./decisions { Decisions }
+import ./exceptions { Exceptions }
+
+fn compare_contacts(contacts: [Contact], exceptions: Exceptions) -> Comparison {
+  compare(grouping.of(contacts, exceptions, Decisions {}))
+}
 
 fn compare_names(typed: [Text]) -> Comparison {
-  compare(typed.map(name => Contact { id: name, name }), Exceptions.empty())
+  compare_contacts(typed.map(name => Contact { id: name, name }), Exceptions.empty())
 }
 
 test "merges and splits are found, and a group that stays the same is neither" {
@@ -19,7 +26,7 @@ test "blank names aren't duplicates under either cleaner" {
 }
 
 test "a confirmed spelling is kept, and is still found to be a duplicate" {
-  found = compare(
+  found = compare_contacts(
     [
       Contact { id: "1", name: "bell hooks", is_confirmed: true },
       Contact { id: "2", name: "HOOKS, BELL" },
@@ -95,7 +102,7 @@ test "however their names are written, men of different generations are never in
     }
   }
 
-  labels = compare(contacts, Exceptions.parse("Smith Sr.\nIi")).new_labels
+  labels = compare_contacts(contacts, Exceptions.parse("Smith Sr.\nIi")).new_labels
   for at, first in labels { expect men[at] == men[first] }
 }
 

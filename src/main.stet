@@ -1,4 +1,4 @@
-// tidy-names report CONTACTS [--exceptions FILE]
+// tidy-names report CONTACTS [--exceptions FILE] [--decisions FILE]
 // tidy-names tidy CONTACTS [--exceptions FILE]
 //
 // Reports what would change if the new cleaner replaced the old one, or prints the tidied list.
@@ -7,13 +7,16 @@ import io
 import system
 import ./comparison
 import ./contacts { ContactList }
+import ./decisions { Decisions }
 import ./exceptions { Exceptions }
+import ./grouping { Grouping }
 import ./report
 import ./tidied_list
 
 // Tidies the names in a contact list, a CSV file with the columns id, name and confirmed.
 data Options {
   exceptions: cli.File?,  // spellings to use in place of the rules, one on each line
+  decisions: cli.File?,   // who is the same person, as CSV with decision, id_1 and id_2
   command: Command,
 }
 
@@ -21,7 +24,9 @@ type Command =
   | report(contacts: cli.File)  // compare the new cleaner with the old one
   | tidy(contacts: cli.File)    // print the list with its names tidied
 
-Options is cli.Cli { exceptions as "--exceptions FILE", command as "COMMAND" }
+Options is cli.Cli {
+  exceptions as "--exceptions FILE", decisions as "--decisions FILE", command as "COMMAND"
+}
 
 type BadInput { message: Text }
 
@@ -52,9 +57,11 @@ claim before io.write_stdout(output) {
   last cli.read<Options>(_, _, _, _, _) returned options
     and if options.command is :report(file) {
       any io.read_text(path, _) returned input {
-        path == file.path() and any comparison.compare(compared, _) returned found {
-          contacts.are_listed_in(compared, contacts.cells(input))
-            and output == report.write(compared, found)
+        path == file.path() and any grouping.of(listed, _, _) returned grouped {
+          contacts.are_listed_in(listed, contacts.cells(input))
+            and any comparison.compare(compared) returned found {
+              identical(compared, grouped) and output == report.write(listed, found)
+            }
         }
       }
     }
@@ -79,12 +86,27 @@ fn read_exceptions(file: cli.File) -> Exceptions {
   Exceptions.parse(text) catch e { fail BadInput { message: "{file}:{e.line}: {e.problem}" } }
 }
 
+fn read_decisions(file: cli.File, list: ContactList) -> Decisions {
+  text = read_text(file)
+  Decisions.parse(text, list.contacts) catch e {
+    fail BadInput { message: "{file}:{e.line}: {e.problem}" }
+  }
+}
+
+fn group(list: ContactList, listed: Exceptions, decisions_file: cli.File?) -> Grouping {
+  decided = if decisions_file is some(file) { read_decisions(file, list) } else { Decisions {} }
+  grouping.of(list.contacts, listed, decided) catch clash {
+    ids = "{list.contacts[clash.pair.0].id} and {list.contacts[clash.pair.1].id}"
+    fail BadInput { message: "the decisions make {ids} the same, but {clash.reason.message}" }
+  }
+}
+
 fn run(options: Options) -> Text {
   listed = if options.exceptions is some(file) { read_exceptions(file) } else { Exceptions.empty() }
   match options.command {
     :report(file) => {
       list = read_contacts(file)
-      report.write(list.contacts, comparison.compare(list.contacts, listed))
+      report.write(list.contacts, comparison.compare(group(list, listed, options.decisions)))
     }
     :tidy(file) => tidied_list.write(read_contacts(file), listed)
   }

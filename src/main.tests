@@ -87,9 +87,21 @@ test "output that's lost ends the tool with 3" with scenarios {
   })
 }
 
-fn expect_output(command: Str, contact_list: Str, expected: Str, listed: Str = "") {
-  files: List<(Str, [u8])> = [("contacts.csv", contact_list), ("exceptions.txt", listed)]
-  options = if listed.is_empty() { "" } else { " --exceptions exceptions.txt" }
+fn expect_output(
+  command: Str,
+  contact_list: Str,
+  expected: Str,
+  listed: Str = "",
+  decided: Str = "",
+) {
+  files: List<(Str, [u8])> = [
+    ("contacts.csv", contact_list),
+    ("exceptions.txt", listed),
+    ("decisions.csv", decided),
+  ]
+  var options = ""
+  if not listed.is_empty() { options.add(" --exceptions exceptions.txt") }
+  if not decided.is_empty() { options.add(" --decisions decisions.csv") }
   scenarios.run(main, autostart: false, files: files, () => {
     expect run_command("{command} contacts.csv{options}") == CommandResult { stdout: expected }
   })
@@ -493,4 +505,74 @@ test "known degrees, honors and titles get their own capitals" with scenarios {
     """
 
   expect_output("tidy", typed, expected)
+}
+
+test "the report's new groups follow the decisions, and its old ones don't" with scenarios {
+  typed = """
+    id,name,confirmed
+    1,John Smith,
+    2,John Smith,
+    3,Helen Price,
+    4,Helen Hart,
+
+    """
+
+  decided = """
+    decision,id_1,id_2
+    different,1,2
+    same,3,4
+
+    """
+
+  expected = """
+    Contacts: 4
+
+    Changed spellings: 0
+
+    Groups that would merge: 1
+      1.    3  Helen Price
+      with  4  Helen Hart
+
+    Groups that would split: 1
+      1.    1  John Smith
+      from  2  John Smith
+
+    Unclear names, left as typed: 0
+
+    """
+
+  expect_output("report", typed, expected, decided: decided)
+}
+
+const pruitts = """
+  id,name,confirmed
+  M101,Walter Pruitt Jr.,
+  M102,Walter Pruitt,
+  M103,Walter Pruitt Sr.,
+
+  """
+
+test "bad decisions are refused with their line or their ids, and nothing is printed"
+    with scenarios {
+  with_tool(() => {
+    command = "report contacts.csv --decisions decisions.csv"
+    write_file("contacts.csv", pruitts)
+    expect run_command(command) == refusal("decisions.csv: no such file or folder")
+
+    write_file("decisions.csv", "decision,id_1,id_2\ndifferent,M101,M120\n")
+    expect run_command(command) == refusal("decisions.csv:2: no contact has the id M120")
+
+    write_file("decisions.csv", "decision,id_1,id_2\nsame,M101,M102\nsame,M102,M103\n")
+    expect run_command(command) == refusal(
+      "the decisions make M101 and M103 the same, but they have different generational suffixes"
+    )
+
+    write_file("decisions.csv", "decision,id_1,id_2\nsame,M101,M102\ndifferent,M102,M101\n")
+    expect run_command(command)
+      == refusal("the decisions make M102 and M101 the same, but they're marked different")
+  })
+}
+
+test "tidy ignores the decisions, even bad ones" with scenarios {
+  expect_output("tidy", pruitts, pruitts, decided: "decision\nmaybe\n")
 }

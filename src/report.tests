@@ -1,8 +1,10 @@
+import ./decisions { Decisions }
 import ./exceptions { Exceptions }
+import ./grouping
 
 fn report_on(typed: [Text]) -> Text {
   contacts = List.filled_by(typed.size, at => Contact { id: "{at + 1}", name: typed[at] })
-  write(contacts, comparison.compare(contacts, Exceptions.empty()))
+  write(contacts, comparison.compare(grouping.of(contacts, Exceptions.empty(), Decisions {})))
 }
 
 test "each part of a merge or a split is set apart" {

@@ -1,0 +1,79 @@
+// Runs the new cleaner over the contacts, and groups them as their names and the decisions say.
+import ./contacts { Contact }
+import ./decisions { Decisions }
+import ./duplicates { Suffixes }
+import ./exceptions { Exceptions }
+import ./linking
+import ./names
+import ./tidying { Outcome }
+import ./vocabulary { Generation }
+
+// Each list has an item for each contact.
+pub type Grouping {
+  pub readonly contacts: [Contact],
+  pub readonly outcomes: List<Outcome>,
+  pub readonly labels: List<Int>,  // the same for the members of a group
+}
+  claim @outcomes.size == @contacts.size and @labels.size == @contacts.size
+
+  // **A confirmed spelling is kept letter for letter.**
+  claim every at, contact in @contacts {
+    if contact.is_confirmed { @outcomes[at].spelling == contact.name }
+  }
+
+  // **Two contacts with different generational suffixes are never put in one group,** whatever the
+  // decisions are.
+  claim every a in 0..@contacts.size {
+    every b in 0..@contacts.size {
+      if have_different_suffixes(@contacts[a], @contacts[b]) { @labels[a] != @labels[b] }
+    }
+  }
+
+pub spec fn have_different_suffixes(a: Contact, b: Contact) -> Bool {
+  not names.generations(a.name).is_empty()
+    and not names.generations(b.name).is_empty()
+    and names.generations(a.name) != names.generations(b.name)
+}
+
+// True if one name has a word such as Jr., and the other has one such as Sr. and none that could
+// mean Jr. This only looks at the words, wherever they stand, and not at what the parser reads.
+spec fn plainly_differ(a: Contact, b: Contact, first: Generation, second: Generation) -> Bool {
+  names.surely_says(a.name, first)
+    and names.surely_says(b.name, second)
+    and not names.may_say(b.name, first)
+}
+
+// The parser can't get such a pair into a group, by misreading their names or giving up on them.
+pub proof fn plain_suffixes_count(a: Contact, b: Contact, first: Generation, second: Generation) {
+  claim if names.generations(a.name) returns _ {
+    if names.generations(b.name) returns _ {
+      if plainly_differ(a, b, first, second) { have_different_suffixes(a, b) }
+    }
+  }
+}
+
+pub fn of(contacts: [Contact], exceptions: Exceptions, decisions: Decisions) -> Grouping {
+  from contacts
+  claim if succeeds {
+    result.contacts == contacts and every at, contact in contacts {
+      result.outcomes[at] == tidying.tidy(contact.name, contact.is_confirmed, exceptions)
+    }
+  }
+
+  // The names that match are found among the tidied names, and linked as the decisions say.
+  claim if succeeds {
+    any duplicates.label(tidied, listed) returned matched {
+      tidied == result.outcomes.map(outcome => outcome.spelling)
+        and identical(listed, exceptions)
+        and any linking.label(given, _, decided) returned labels {
+          given == matched and decided == decisions and labels == result.labels
+        }
+    }
+  }
+
+  outcomes = contacts.map(contact => tidying.tidy(contact.name, contact.is_confirmed, exceptions))
+  spellings = outcomes.map(outcome => outcome.spelling)
+  suffixes = spellings.map(spelling => duplicates.suffixes(spelling, exceptions))
+  matches = duplicates.label(spellings, exceptions)
+  Grouping { contacts, outcomes, labels: linking.label(matches, suffixes, decisions) }
+}

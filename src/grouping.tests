@@ -1,0 +1,22 @@
+import ./model { Office }
+
+test "the groups and the refusals are those of a plain model" (office: Office) {
+  found = of(office.contacts(), Exceptions.empty(), office.decisions()) catch clash {
+    (a, b) = clash.pair
+    expect office.has_clash([a, b]) and office.linked_to(a, by_names_too: false).has(b)
+    return
+  }
+
+  expect not office.is_refused()
+  for at, label in found.labels {
+    expect office.everyone().filter(other => found.labels[other] == label) == office.group_of(at)
+  }
+}
+
+test "same can't link a suffix that only an exception brings to light with another" {
+  typed: List<Text> = ["Paul MBE, Senior (Dr)", each("Paul MBE, Junior (Dr)", "Paul Mbe Jr.")]
+  contacts = typed.map(name => Contact { id: name, name, is_confirmed: true })
+  expect of(contacts, Exceptions.parse("Paul Mbe"), Decisions {
+    same: [(0, 1)],
+  }) fails linking.Clash { reason: :other_suffixes, .. }
+}

@@ -1,0 +1,76 @@
+// A slow, plain model of the rules for decisions, which shares no code with the program.
+import ./contacts { Contact }
+import ./decisions { Decisions }
+
+// Rows with the same key match, and a dash means none. These were worked out by hand.
+table Member | typed: Str          | key: Char | suffix: Char {
+  john       | "John Smith"        | 'a'       | '-'
+  turned     | "SMITH, JOHN"       | 'a'       | '-'
+  junior     | "John Smith Jr."    | 'b'       | 'j'
+  jnr        | "john smith, jnr"   | 'b'       | 'j'
+  senior     | "John Smith Senior" | 'c'       | 's'
+  initial    | "J. Smith"          | 'd'       | '-'
+  initials   | "JB Smith Jr."      | 'e'       | 'j'
+  jane       | "Jane Smith"        | 'f'       | '-'
+  middle     | "John Brown Smith"  | 'g'       | '-'
+  hyphen     | "John Brown-Smith"  | 'g'       | '-'
+  titled     | "Mr Smith"          | 'h'       | '-'
+  couple     | "J & M Smith Sr."   | 'i'       | 's'
+  blank      | ""                  | '-'       | '-'
+}
+
+type Members = List<Member> where 2 <= it.size <= 8
+type Place = Int where 0 <= it < 8
+data Row { is_same: Bool, a: Place, b: Place }
+type Rows = List<Row> where it.size <= 5
+
+// A contact list and its decisions. A row's places wrap around the end of the list.
+pub type Office { members: Members, rows: Rows }
+
+pub fn Office.contacts(self) -> List<Contact> {
+  @everyone().map(at => Contact { id: "{at}", name: @members[at].typed })
+}
+
+pub fn Office.decisions(self) -> Decisions {
+  Decisions { same: @marked(is_same: true), different: @marked(is_same: false) }
+}
+
+pub fn Office.everyone(self) -> List<Int> { List.filled_by(@members.size, at => at) }
+
+fn Office.marked(self, is_same: Bool) -> List<(Int, Int)> {
+  @rows
+    .filter(row => row.is_same == is_same)
+    .map(row => (Int(row.a) % @members.size, Int(row.b) % @members.size))
+    .filter(pair => pair.0 != pair.1)
+}
+
+fn Office.are_matching(self, a: Int, b: Int) -> Bool {
+  @members[a].key != '-' and @members[a].key == @members[b].key
+}
+
+// Returns everyone who's linked to `start`, directly or through others, in the list's order.
+pub fn Office.linked_to(self, start: Int, by_names_too: Bool) -> List<Int> {
+  same = @marked(is_same: true)
+  var reached: List<Int> = [start]
+  for _ in @members {
+    reached = @everyone().filter(a => reached.any(b => {
+      a == b or same.has((a, b)) or same.has((b, a)) or (by_names_too and @are_matching(a, b))
+    }))
+  }
+
+  reached
+}
+
+pub fn Office.has_clash(self, group: [Int]) -> Bool {
+  suffixes = group.map(at => @members[at].suffix)
+  (suffixes.has('j') and suffixes.has('s'))
+    or @marked(is_same: false).any(pair => group.has(pair.0) and group.has(pair.1))
+}
+
+pub fn Office.is_refused(self) -> Bool {
+  @everyone().any(at => @has_clash(@linked_to(at, by_names_too: false)))
+}
+
+pub fn Office.group_of(self, at: Int) -> List<Int> {
+  @linked_to(at, by_names_too: not @has_clash(@linked_to(at, by_names_too: true)))
+}
