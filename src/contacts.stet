@@ -118,6 +118,16 @@ fn read_yes_or_no(cell: Str) -> Bool? {
   }
 }
 
+// Returns the headings, and each contact's cells with its spelling in place of its name.
+pub fn ContactList.table(self, spellings: [Text]) -> (List<Text>, List<List<Text>>) {
+  require spellings.size == @contacts.size
+
+  var rows = csv.rows(@source, ',') catch _ { panic("the contacts were read from this text") }
+  headings = rows.remove(0)
+  for at, spelling in spellings { rows[at][@name_column] = spelling }
+  (headings, rows)
+}
+
 // True if the two have the same shape and headings, and only differ in the column of names.
 pub spec fn differ_only_in_names(before: [List<List<u8>>], after: [List<List<u8>>]) -> Bool {
   after.size == before.size and every row in 0..before.size {

@@ -77,3 +77,5 @@ pub fn of(contacts: [Contact], exceptions: Exceptions, decisions: Decisions) -> 
   matches = duplicates.label(spellings, exceptions)
   Grouping { contacts, outcomes, labels: linking.label(matches, suffixes, decisions) }
 }
+
+pub fn Grouping.spellings(self) -> List<Text> { @outcomes.map(outcome => outcome.spelling) }

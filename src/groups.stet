@@ -64,6 +64,14 @@ pub spec fn has_no_repeats(listed: [List<Int>]) -> Bool {
   }
 }
 
+// Returns the members of each group, in the order of their first members.
+pub fn members_of(labels: [Int]) -> List<List<Int>> {
+  claim are_whole_groups(result, labels)
+  claim has_no_repeats(result)
+
+  List.filled_by(labels.size, at => at).group_by(at => labels[at]).values()
+}
+
 // Returns the members of each group in `labels` that isn't all in one group in `other_labels`.
 pub fn divided(labels: [Int], other_labels: [Int]) -> List<List<Int>> {
   require labels.size == other_labels.size
@@ -84,9 +92,6 @@ pub fn divided(labels: [Int], other_labels: [Int]) -> List<List<Int>> {
     }
   }
 
-  by_label = List.filled_by(labels.size, at => at).group_by(at => labels[at])
-  all = by_label.values()
-  prove are_whole_groups(all, labels)
-  prove has_no_repeats(all)
-  all.filter(members => members.any(at => other_labels[at] != other_labels[members[0]]))
+  members_of(labels)
+    .filter(members => members.any(at => other_labels[at] != other_labels[members[0]]))
 }

@@ -1,7 +1,9 @@
 // tidy-names report CONTACTS [--exceptions FILE] [--decisions FILE]
+// tidy-names duplicates CONTACTS [--exceptions FILE] [--decisions FILE]
 // tidy-names tidy CONTACTS [--exceptions FILE]
 //
-// Reports what would change if the new cleaner replaced the old one, or prints the tidied list.
+// Reports what would change if the new cleaner replaced the old one, lists the duplicates, or
+// prints the tidied list.
 import cli
 import io
 import system
@@ -10,6 +12,7 @@ import ./contacts { ContactList }
 import ./decisions { Decisions }
 import ./exceptions { Exceptions }
 import ./grouping { Grouping }
+import ./listings
 import ./report
 import ./tidied_list
 
@@ -21,8 +24,9 @@ data Options {
 }
 
 type Command =
-  | report(contacts: cli.File)  // compare the new cleaner with the old one
-  | tidy(contacts: cli.File)    // print the list with its names tidied
+  | report(contacts: cli.File)      // compare the new cleaner with the old one
+  | duplicates(contacts: cli.File)  // print every contact in a group of two or more
+  | tidy(contacts: cli.File)        // print the list with its names tidied
 
 Options is cli.Cli {
   exceptions as "--exceptions FILE", decisions as "--decisions FILE", command as "COMMAND"
@@ -107,6 +111,10 @@ fn run(options: Options) -> Text {
     :report(file) => {
       list = read_contacts(file)
       report.write(list.contacts, comparison.compare(group(list, listed, options.decisions)))
+    }
+    :duplicates(file) => {
+      list = read_contacts(file)
+      listings.write_duplicates(list, group(list, listed, options.decisions))
     }
     :tidy(file) => tidied_list.write(read_contacts(file), listed)
   }

@@ -555,7 +555,7 @@ const pruitts = """
 test "bad decisions are refused with their line or their ids, and nothing is printed"
     with scenarios {
   with_tool(() => {
-    command = "report contacts.csv --decisions decisions.csv"
+    command = each("report", "duplicates") + " contacts.csv --decisions decisions.csv"
     write_file("contacts.csv", pruitts)
     expect run_command(command) == refusal("decisions.csv: no such file or folder")
 
@@ -575,4 +575,98 @@ test "bad decisions are refused with their line or their ids, and nothing is pri
 
 test "tidy ignores the decisions, even bad ones" with scenarios {
   expect_output("tidy", pruitts, pruitts, decided: "decision\nmaybe\n")
+}
+
+test "duplicates lists each group in the order of its first contact" with scenarios {
+  typed = """
+    id,name,confirmed,town
+    9,PIERS FFOLKES,,Marlow
+    2,Priya Raman,,Ashby
+    3,Walter Pruitt Jr.,,Corfe
+    4,"RAMAN, PRIYA",no,"Ashby, Leics"
+    5,Walter Pruitt Sr.,,Corfe
+    6,piers ffolkes phd,,Marlow
+    7,priya raman,yes,
+
+    """
+
+  expected = """
+    group,id,name,confirmed,town
+    1,9,Piers ffolkes,,Marlow
+    1,6,"Piers ffolkes, PhD",,Marlow
+    2,2,Priya Raman,,Ashby
+    2,4,Priya Raman,no,"Ashby, Leics"
+    2,7,priya raman,yes,
+
+    """
+
+  expect_output("duplicates", typed, expected, "ffolkes\n")
+}
+
+test "only same links the contacts of a group that would hold a different pair" with scenarios {
+  typed = """
+    id,name,confirmed
+    1,John Smith,
+    2,John Smith,
+    3,JOHN SMITH,
+    4,Mr John Smith,
+    5,Helen Price,
+    6,Helen Price BSc,
+    7,"Price, Helen",
+    8,Jo Lee,
+    9,J. Lee,
+
+    """
+
+  decided = """
+    ID_1,id_2,Decision,note
+    1,2,different,two towns
+    4,2,SAME,
+    6,7,same,
+    7,6,same,
+    8,9,,ask her
+
+    """
+
+  expected = """
+    group,id,name,confirmed
+    1,2,John Smith,
+    1,4,Mr. John Smith,
+    2,5,Helen Price,
+    2,6,Helen Price BSc,
+    2,7,Helen Price,
+
+    """
+
+  expect_output("duplicates", typed, expected, decided: decided)
+}
+
+test "only same links the contacts of a group that would hold two suffixes" with scenarios {
+  typed = """
+    id,name,confirmed
+    1,Walter Pruitt,
+    2,Walter Pruitt,
+    3,Walter Pruitt Jr.,
+    4,Walter Pruitt Sr.,
+    5,"walter pruitt, jr",
+
+    """
+
+  decided = """
+    decision,id_1,id_2
+    same,1,3
+    same,2,4
+
+    """
+
+  expected = """
+    group,id,name,confirmed
+    1,1,Walter Pruitt,
+    1,3,Walter Pruitt Jr.,
+    2,2,Walter Pruitt,
+    2,4,Walter Pruitt Sr.,
+
+    """
+
+  expect_output("duplicates", typed, expected, decided: decided)
 }
