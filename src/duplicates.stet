@@ -45,17 +45,17 @@ pub fn label(spellings: [Text], exceptions: Exceptions) -> List<Int> {
 // A name with no letters is nobody's duplicate.
 fn key(spelling: Str, folded: Str) -> Key? {
   if folded.is_blank() { return none }
-  letters = join_prefixes(unicode.fold_full(folded))
+  letters = join_prefixes(unicode.fold_full(folded), begins_name: true)
   Key { letters, generations: names.generations(spelling) }
 }
 
 // Prefixes are joined to what follows, so that van der Berg matches Vanderberg. Other parts stay
 // apart, or Julia Nash would match Julian Ash. This only sees the folded parts, so no title, accent
 // or hyphen can sway it.
-fn join_prefixes(folded: Str) -> Text {
+pub fn join_prefixes(folded: Str, begins_name: Bool) -> Text {
   var joined = "", is_joined = true
   for part in folded.words() {
-    is_first = joined.is_empty()
+    is_first = begins_name and joined.is_empty()
     if not is_joined { joined.push(' ') }
     joined.add(part)
     is_joined = if is_first {
@@ -102,16 +102,20 @@ fn unseen_suffixes(name: Name, spelling: Str) -> List<Suffix> {
   doubtful.filter(suffix => suffix.generation is some(generation) and not seen.has(generation))
 }
 
-// Returns the runs of letters. Apostrophes and invisible characters don't end one, and initials
-// that follow each other are one, so that J.R.R. matches JRR.
-fn parts(text: Str) -> List<Text> {
+// Apostrophes and invisible characters don't end a run.
+pub fn letter_runs(text: Str) -> List<Text> {
   var kept = ""
   for c in text.chars {
     if not words.is_apostrophe(c) and not unicode.is_default_ignorable(c) { kept.push_char(c) }
   }
 
+  words.runs(kept).filter(each => words.has_letters(each))
+}
+
+// Returns the runs of letters. Initials that follow each other are one, so that J.R.R. matches JRR.
+pub fn parts(text: Str) -> List<Text> {
   var found = List<Text>(), follows_initial = false
-  for run in words.runs(kept).filter(each => words.has_letters(each)) {
+  for run in letter_runs(text) {
     is_initial = unicode.grapheme_count(run) == 1
     if not (is_initial and follows_initial) { found.push("") }
     found[found.size - 1].add(run)

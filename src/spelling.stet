@@ -22,7 +22,7 @@ pub fn of(name: Name) -> Text {
 }
 
 // The AJ of "AJ Smith" and the JRR of "JRR Tolkien" are initials. The JO of "JO SMITH" is a name.
-fn is_short_initials(word: Str, family: Str) -> Bool {
+pub fn is_short_initials(word: Str, family: Str) -> Bool {
   words.is_short_capitals(word) and words.has_lowercase(family)
 }
 

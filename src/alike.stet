@@ -1,0 +1,80 @@
+// Decides which names may be one person's, as J. Smith and John Smith may. Each name gets a few
+// tags, so that those alike to it can be looked up, and needn't be searched for.
+import unicode
+import ./duplicates
+import ./exceptions { Exceptions }
+import ./names
+import ./old_cleaner { OldCleaner }
+import ./spelling
+import ./tidying { Outcome }
+
+// Two names are alike if one has a tag, and the other has that tag's partner.
+pub type Tag =
+  | matching(label: Int)
+  | first_name(family: Text, letters: Text)
+  | initial(family: Text, letters: Text)
+  | beginning(family: Text, letters: Text)
+
+pub fn Tag.partner(self) -> Tag? {
+  match self {
+    :matching(_) | :first_name(_, _) => self
+    :initial(family, letters) => Tag.beginning(family, letters)
+    :beginning(_, _) => none
+  }
+}
+
+// Returns the tags of each name. Names that match have the same label in `matches`.
+pub fn tags(outcomes: [Outcome], matches: [Int], exceptions: Exceptions) -> List<List<Tag>> {
+  var found: List<List<Tag>> = matches.map(label => [Tag.matching(label)])
+  var positions = List<Int>(), short_names = List<ShortName>()
+  for at, outcome in outcomes {
+    short_names.push(shorten(outcome, exceptions) else continue)
+    positions.push(at)
+  }
+
+  firsts = OldCleaner.fold_accents(short_names.map(name => name.first))
+  families = OldCleaner.fold_accents(short_names.map(name => name.family))
+  for index, at in positions {
+    family = duplicates.join_prefixes(unicode.fold_full(families[index]), begins_name: false)
+    is_initial = unicode.grapheme_count(short_names[index].first) == 1
+    found[at].append(name_tags(unicode.fold_full(firsts[index]), family, is_initial))
+  }
+
+  found
+}
+
+fn name_tags(first: Text, family: Text, is_initial: Bool) -> List<Tag> {
+  // A word may be nothing but accents.
+  if first.is_empty() or family.is_empty() { return [] }
+
+  // An initial can fold to two letters, as Þ does to th.
+  var found: List<Tag> = [
+    :first_name(family, first),
+    :beginning(family, unicode.first_graphemes(first, 1)),
+    :beginning(family, unicode.first_graphemes(first, 2)),
+  ]
+
+  if is_initial { found.push(:initial(family, first)) }
+  found
+}
+
+// A first given name or initial, and a family name, with no punctuation.
+data ShortName { first: Text, family: Text }
+
+// Returns none for an unclear name, or one with no given name.
+fn shorten(outcome: Outcome, exceptions: Exceptions) -> ShortName? {
+  if outcome.basis is :unclear { return none }
+  name = try names.parse(outcome.spelling, exceptions)
+  word = try name.given.first()
+  family = name.family.join(" ")
+  given = if spelling.is_short_initials(word, family) {
+    unicode.first_graphemes(word, 1)
+  } else {
+    word
+  }
+
+  ShortName {
+    first: try duplicates.letter_runs(given).first(),
+    family: duplicates.parts(family).join(" "),
+  }
+}
