@@ -12,7 +12,10 @@ import ./vocabulary { Generation }
 pub type Grouping {
   pub readonly contacts: [Contact],
   pub readonly outcomes: List<Outcome>,
-  pub readonly labels: List<Int>,  // the same for the members of a group
+  pub readonly suffixes: List<Suffixes>,
+  pub readonly matches: List<Int>,  // the same for names that match
+  pub readonly labels: List<Int>,   // the same for the members of a group
+  pub readonly decisions: Decisions,
 }
   claim @outcomes.size == @contacts.size and @labels.size == @contacts.size
 
@@ -65,8 +68,8 @@ pub fn of(contacts: [Contact], exceptions: Exceptions, decisions: Decisions) -> 
     any duplicates.label(tidied, listed) returned matched {
       tidied == result.outcomes.map(outcome => outcome.spelling)
         and identical(listed, exceptions)
-        and any linking.label(given, _, decided) returned labels {
-          given == matched and decided == decisions and labels == result.labels
+        and any linking.label(given, _, decided) returned linked {
+          given == matched and decided == decisions and linked == result.labels
         }
     }
   }
@@ -75,7 +78,8 @@ pub fn of(contacts: [Contact], exceptions: Exceptions, decisions: Decisions) -> 
   spellings = outcomes.map(outcome => outcome.spelling)
   suffixes = spellings.map(spelling => duplicates.suffixes(spelling, exceptions))
   matches = duplicates.label(spellings, exceptions)
-  Grouping { contacts, outcomes, labels: linking.label(matches, suffixes, decisions) }
+  labels = linking.label(matches, suffixes, decisions)
+  Grouping { contacts, outcomes, suffixes, matches, labels, decisions }
 }
 
 pub fn Grouping.spellings(self) -> List<Text> { @outcomes.map(outcome => outcome.spelling) }

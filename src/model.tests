@@ -3,20 +3,20 @@ import ./contacts { Contact }
 import ./decisions { Decisions }
 
 // Rows with the same key match, and a dash means none. These were worked out by hand.
-table Member | typed: Str          | key: Char | suffix: Char {
-  john       | "John Smith"        | 'a'       | '-'
-  turned     | "SMITH, JOHN"       | 'a'       | '-'
-  junior     | "John Smith Jr."    | 'b'       | 'j'
-  jnr        | "john smith, jnr"   | 'b'       | 'j'
-  senior     | "John Smith Senior" | 'c'       | 's'
-  initial    | "J. Smith"          | 'd'       | '-'
-  initials   | "JB Smith Jr."      | 'e'       | 'j'
-  jane       | "Jane Smith"        | 'f'       | '-'
-  middle     | "John Brown Smith"  | 'g'       | '-'
-  hyphen     | "John Brown-Smith"  | 'g'       | '-'
-  titled     | "Mr Smith"          | 'h'       | '-'
-  couple     | "J & M Smith Sr."   | 'i'       | 's'
-  blank      | ""                  | '-'       | '-'
+table Member | typed: Str          | key: Char | suffix: Char | first: Str | family: Str {
+  john       | "John Smith"        | 'a'       | '-'          | "john"     | "smith"
+  turned     | "SMITH, JOHN"       | 'a'       | '-'          | "john"     | "smith"
+  junior     | "John Smith Jr."    | 'b'       | 'j'          | "john"     | "smith"
+  jnr        | "john smith, jnr"   | 'b'       | 'j'          | "john"     | "smith"
+  senior     | "John Smith Senior" | 'c'       | 's'          | "john"     | "smith"
+  initial    | "J. Smith"          | 'd'       | '-'          | "j"        | "smith"
+  initials   | "JB Smith Jr."      | 'e'       | 'j'          | "j"        | "smith"
+  jane       | "Jane Smith"        | 'f'       | '-'          | "jane"     | "smith"
+  middle     | "John Brown Smith"  | 'g'       | '-'          | "john"     | "smith"
+  hyphen     | "John Brown-Smith"  | 'g'       | '-'          | "john"     | "brown smith"
+  titled     | "Mr Smith"          | 'h'       | '-'          | ""         | "smith"
+  couple     | "J & M Smith Sr."   | 'i'       | 's'          | ""         | ""
+  blank      | ""                  | '-'       | '-'          | ""         | ""
 }
 
 type Members = List<Member> where 2 <= it.size <= 8
@@ -73,4 +73,25 @@ pub fn Office.is_refused(self) -> Bool {
 
 pub fn Office.group_of(self, at: Int) -> List<Int> {
   @linked_to(at, by_names_too: not @has_clash(@linked_to(at, by_names_too: true)))
+}
+
+fn Office.are_alike(self, a: Int, b: Int) -> Bool {
+  (one, other) = (@members[a].first, @members[b].first)
+  if @are_matching(a, b) { return true }
+  if one.is_empty() or other.is_empty() or @members[a].family != @members[b].family { return false }
+  one == other or one == other[..1] or one[..1] == other
+}
+
+pub fn Office.possible_pairs(self) -> List<(Int, Int)> {
+  var found = List<(Int, Int)>(), asked = List<List<Int>>()
+  for a in @everyone() {
+    for b in a + 1..@members.size {
+      if not @are_alike(a, b) or @group_of(a).has(b) { continue }
+      together = (@group_of(a) + @group_of(b)).sorted()
+      if not @has_clash(together) and not asked.has(together) { found.push((a, b)) }
+      asked.push(together)
+    }
+  }
+
+  found
 }

@@ -1,0 +1,55 @@
+// Finds the pairs of contacts that the office still has to decide about.
+import ./alike { Tag }
+import ./exceptions { Exceptions }
+import ./grouping { Grouping }
+import ./groups { Pair }
+import ./linking
+
+// Returns the first alike pair of each two groups that could be one, in the list's order.
+pub fn pairs(grouped: Grouping, exceptions: Exceptions) -> List<Pair> {
+  labels = grouped.labels
+  bearers = linking.suffix_bearers(labels, grouped.suffixes)
+
+  // These pairs of groups are marked different, or have been asked about.
+  var settled = Set.of(grouped.decisions.different.map(((a, b)) => in_order(labels[a], labels[b])))
+  var found = List<Pair>()
+  for (a, b) in alike_pairs(alike.tags(grouped.outcomes, grouped.matches, exceptions), labels) {
+    if labels[a] == labels[b] { continue }
+    have_other_suffixes = bearers.get(labels[a]) is some(first)
+      and bearers.get(labels[b]) is some(second)
+      and grouped.suffixes[first] != grouped.suffixes[second]
+    if not have_other_suffixes and settled.add(in_order(labels[a], labels[b])) {
+      found.push((a, b))
+    }
+  }
+
+  found
+}
+
+// Returns alike pairs in the list's order. Only a group's first member with each tag can be in that
+// group's first pair with another, so the rest are left out, and a large group costs little.
+fn alike_pairs(tags: [List<Tag>], labels: [Int]) -> List<Pair> {
+  var holders = Map<Tag, List<Int>>()
+  for members in groups.members_of(labels) {
+    for at in members {
+      for tag in tags[at] {
+        edit earlier = holders.get_or_insert(tag, [])
+        if not (earlier.last() is some(last) and labels[last] == labels[at]) { earlier.push(at) }
+      }
+    }
+  }
+
+  var found = List<Pair>()
+  for tag, own in holders {
+    partner = tag.partner() else continue
+    others = holders.get(partner) else continue
+    for index, a in own {
+      for b in others[if partner == tag { index + 1 } else { 0 }..] { found.push(in_order(a, b)) }
+    }
+  }
+
+  found.sort()
+  found
+}
+
+fn in_order(a: Int, b: Int) -> Pair { (min(a, b), max(a, b)) }

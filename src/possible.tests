@@ -1,0 +1,37 @@
+import ./contacts { Contact }
+import ./decisions { Decisions }
+import ./model { Office }
+
+fn pairs_among(contacts: [Contact], decisions: Decisions) -> List<Pair> {
+  pairs(grouping.of(contacts, Exceptions.empty(), decisions), Exceptions.empty())
+}
+
+fn named(typed: [Text]) -> List<Contact> { typed.map(name => Contact { id: name, name }) }
+
+test "two groups are shown by their first alike pair, which needn't be their first members" {
+  contacts = named(["Helen Hart", "Nell Price", "H. Price", "Helen Price", "Helen A. Price"])
+  expect pairs_among(contacts, Decisions { same: [(0, 4), (0, 3), (1, 2)] }) == [(2, 3)]
+}
+
+test "a suffix or a different mark counts for all of a group" {
+  contacts = named(["Jo Lee", "J. Lee", "Ann Fox Jr.", "Ann Fox Sr.", "Al Day"])
+  expect pairs_among(contacts, Decisions { same: [(0, 2), (1, 4)] }) == [(0, 1)]
+  expect pairs_among(contacts, Decisions { same: [(0, 2), (1, 3)] }) == []
+  expect pairs_among(contacts, Decisions { same: [(0, 2), (1, 4)], different: [(4, 2)] }) == []
+}
+
+test "the pairs are those of a plain model" (office: Office) {
+  if office.is_refused() { return }
+  expect pairs_among(office.contacts(), office.decisions()) == office.possible_pairs()
+}
+
+test "either answer to a question is accepted, and it isn't asked again" (office: Office) {
+  if office.is_refused() { return }
+  contacts = office.contacts()
+  before = office.decisions()
+  for pair in pairs_among(contacts, before) {
+    expect not pairs_among(contacts, Decisions { ..before, same: before.same + [pair] }).has(pair)
+    parted = Decisions { ..before, different: before.different + [pair] }
+    expect not pairs_among(contacts, parted).has(pair)
+  }
+}
