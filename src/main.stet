@@ -1,9 +1,10 @@
 // tidy-names report CONTACTS [--exceptions FILE] [--decisions FILE]
 // tidy-names duplicates CONTACTS [--exceptions FILE] [--decisions FILE]
+// tidy-names possible CONTACTS [--exceptions FILE] [--decisions FILE]
 // tidy-names tidy CONTACTS [--exceptions FILE]
 //
-// Reports what would change if the new cleaner replaced the old one, lists the duplicates, or
-// prints the tidied list.
+// Reports what would change if the new cleaner replaced the old one, lists the duplicates or the
+// pairs that may be, or prints the tidied list.
 import cli
 import io
 import system
@@ -13,6 +14,7 @@ import ./decisions { Decisions }
 import ./exceptions { Exceptions }
 import ./grouping { Grouping }
 import ./listings
+import ./possible
 import ./report
 import ./tidied_list
 
@@ -26,6 +28,7 @@ data Options {
 type Command =
   | report(contacts: cli.File)      // compare the new cleaner with the old one
   | duplicates(contacts: cli.File)  // print every contact in a group of two or more
+  | possible(contacts: cli.File)    // print the alike pairs that are still to be decided
   | tidy(contacts: cli.File)        // print the list with its names tidied
 
 Options is cli.Cli {
@@ -115,6 +118,11 @@ fn run(options: Options) -> Text {
     :duplicates(file) => {
       list = read_contacts(file)
       listings.write_duplicates(list, group(list, listed, options.decisions))
+    }
+    :possible(file) => {
+      list = read_contacts(file)
+      grouped = group(list, listed, options.decisions)
+      listings.write_pairs(list, grouped, possible.pairs(grouped, listed))
     }
     :tidy(file) => tidied_list.write(read_contacts(file), listed)
   }

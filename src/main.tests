@@ -555,7 +555,7 @@ const pruitts = """
 test "bad decisions are refused with their line or their ids, and nothing is printed"
     with scenarios {
   with_tool(() => {
-    command = each("report", "duplicates") + " contacts.csv --decisions decisions.csv"
+    command = each("report", "duplicates", "possible") + " contacts.csv --decisions decisions.csv"
     write_file("contacts.csv", pruitts)
     expect run_command(command) == refusal("decisions.csv: no such file or folder")
 
@@ -669,4 +669,71 @@ test "only same links the contacts of a group that would hold two suffixes" with
     """
 
   expect_output("duplicates", typed, expected, decided: decided)
+}
+
+test "possible lists one pair for each two groups with alike names" with scenarios {
+  typed = """
+    id,name,confirmed,town
+    1,John Smith,,Ashby
+    2,"SMITH, JOHN",,Ashby
+    3,JA Smith,,Ashby
+    4,Jane Smith,,Corfe
+    5,John B. Smith,,Eyam
+    6,Mr Smith,,Ashby
+    7,Mary-Jane van der Berg,,Frome
+    8,Mary Vanderberg,,Frome
+    9,Owen Hart Jr.,,Goole
+    10,Owen Hart Sr.,,Goole
+    11,Owen Hart,,Goole
+    12,John Smith KC,,Leek
+    13,John Brown-Smith,,Leek
+
+    """
+
+  expected = """
+    decision,id_1,id_2,name_1,name_2,confirmed_1,confirmed_2,town_1,town_2
+    ,1,3,John Smith,JA Smith,,,Ashby,Ashby
+    ,1,5,John Smith,John B. Smith,,,Ashby,Eyam
+    ,3,4,JA Smith,Jane Smith,,,Ashby,Corfe
+    ,3,5,JA Smith,John B. Smith,,,Ashby,Eyam
+    ,7,8,Mary-Jane van der Berg,Mary Vanderberg,,,Frome,Frome
+    ,9,11,Owen Hart Jr.,Owen Hart,,,Goole,Goole
+    ,10,11,Owen Hart Sr.,Owen Hart,,,Goole,Goole
+
+    """
+
+  expect_output("possible", typed, expected)
+}
+
+test "possible leaves out what's decided, and asks about matches that no longer count"
+    with scenarios {
+  typed = """
+    id,name,confirmed
+    1,John Smith,
+    2,John Smith,
+    3,john smith,yes
+    4,Helen Price,
+    5,"Price, Helen",
+    6,H. Price,
+    7,Hugh Price,
+
+    """
+
+  decided = """
+    decision,id_1,id_2,name_1,name_2,confirmed_1,confirmed_2
+    different,1,2,John Smith,John Smith,,
+    different,5,6,Helen Price,H. Price,,
+    ,6,7,H. Price,Hugh Price,,
+
+    """
+
+  expected = """
+    decision,id_1,id_2,name_1,name_2,confirmed_1,confirmed_2
+    ,1,3,John Smith,john smith,,yes
+    ,2,3,John Smith,john smith,,yes
+    ,6,7,H. Price,Hugh Price,,
+
+    """
+
+  expect_output("possible", typed, expected, decided: decided)
 }
