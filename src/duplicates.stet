@@ -10,9 +10,10 @@ import ./words
 // The generations don't pass through Python, so nothing that it returns can make two of them equal.
 data Key { letters: Text, generations: List<Generation> }
 
-// Returns a label for each name. Duplicates have the same one.
+// Returns a label for each name. Duplicates have the same one, which is the position of the first.
 pub fn label(spellings: [Text], exceptions: Exceptions) -> List<Int> {
   claim result.size == spellings.size
+  claim every first in result { result.get(first) == first }
 
   // Names in one group have the same generational suffixes, or all have none.
   claim every a in 0..spellings.size {
@@ -85,6 +86,10 @@ fn text_to_match(spelling: Str, exceptions: Exceptions) -> Text {
 pub type Suffixes = List<List<Generation>>
 
 pub fn suffixes(spelling: Str, exceptions: Exceptions) -> Suffixes {
+  claim if not names.generations(spelling).is_empty() {
+    result.first() == names.generations(spelling)
+  }
+
   // This saves parsing most names again.
   if names.generation_words(spelling).is_empty() { return [] }
 

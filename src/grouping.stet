@@ -3,6 +3,7 @@ import ./contacts { Contact }
 import ./decisions { Decisions }
 import ./duplicates { Suffixes }
 import ./exceptions { Exceptions }
+import ./groups
 import ./linking
 import ./names
 import ./tidying { Outcome }
@@ -18,6 +19,10 @@ pub type Grouping {
   pub readonly decisions: Decisions,
 }
   claim @outcomes.size == @contacts.size and @labels.size == @contacts.size
+
+  // **Contacts marked `different` are never in one group, and those marked `same` always are.**
+  claim groups.are_apart(@decisions.different, @labels)
+  claim groups.are_together(@decisions.same, @labels)
 
   // **A confirmed spelling is kept letter for letter.**
   claim every at, contact in @contacts {
@@ -58,9 +63,11 @@ pub proof fn plain_suffixes_count(a: Contact, b: Contact, first: Generation, sec
 pub fn of(contacts: [Contact], exceptions: Exceptions, decisions: Decisions) -> Grouping {
   from contacts
   claim if succeeds {
-    result.contacts == contacts and every at, contact in contacts {
-      result.outcomes[at] == tidying.tidy(contact.name, contact.is_confirmed, exceptions)
-    }
+    result.contacts == contacts
+      and result.decisions == decisions
+      and every at, contact in contacts {
+        result.outcomes[at] == tidying.tidy(contact.name, contact.is_confirmed, exceptions)
+      }
   }
 
   // The names that match are found among the tidied names, and linked as the decisions say.

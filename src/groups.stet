@@ -7,6 +7,7 @@ pub type Pair = (Int, Int)
 // Returns a label for each contact, which is the position of the first contact in its group.
 pub fn label_by<K: Key + Copy>(keys: [K?]) -> List<Int> {
   claim result.size == keys.size
+  claim every first in result { result.get(first) == first }
 
   // Two contacts are in one group just when they have the same key. One with no key is alone.
   claim every a in 0..keys.size {
@@ -38,10 +39,46 @@ pub fn label_by<K: Key + Copy>(keys: [K?]) -> List<Int> {
   labels
 }
 
+pub spec fn are_together(pairs: [Pair], labels: [Int]) -> Bool {
+  every pair in pairs { labels.get(pair.0) == labels.get(pair.1) }
+}
+
+pub spec fn are_apart(pairs: [Pair], labels: [Int]) -> Bool {
+  every pair in pairs { labels.get(pair.0) != labels.get(pair.1) }
+}
+
+// True if `other` keeps each contact with the first of its group, and so divides no group.
+pub spec fn keeps_whole(other: [Int], labels: [Int]) -> Bool {
+  every at, first in labels { other.get(at) == other.get(first) }
+}
+
 // Returns the same kind of labels, for the groups that are linked directly or through others.
 pub fn label_linked(count: Size, links: [Pair]) -> List<Int> {
+  require every link in links { 0 <= link.0 < count and 0 <= link.1 < count }
+  claim result.size == count and every label in result { 0 <= label < count }
+  claim are_together(links, result)
+
+  // Nobody else is grouped. Any labels that keep the links together keep these groups together too.
+  claim every other: List<Int> {
+    if are_together(links, other) { keeps_whole(other, result) }
+  }
+
   var sets = graph.UnionFind.new()
-  for (a, b) in links { _ = sets.union(a, b) }
+  for done, (a, b) in links {
+    invariant every link in links[..done] {
+      sets.smallest_in_set(link.0) == sets.smallest_in_set(link.1)
+    }
+
+    invariant every at in 0..count { 0 <= sets.smallest_in_set(at) < count }
+    invariant every other: List<Int> {
+      if are_together(links, other) {
+        every at in 0..count { other.get(at) == other.get(sets.smallest_in_set(at)) }
+      }
+    }
+
+    _ = sets.union(a, b)
+  }
+
   sets.labels(count).map(label => Int(label))
 }
 

@@ -11,10 +11,57 @@ pub table Reason   | message: Str {
   other_suffixes   | "they have different generational suffixes"
 }
 
+pub spec fn differ(a: Suffixes, b: Suffixes) -> Bool { a.size > 0 and b.size > 0 and a != b }
+
+pub spec fn is_clash(pair: Pair, suffixes: [Suffixes], different: [Pair]) -> Bool {
+  different.has(pair)
+    or (suffixes.get(pair.0) is some(a) and suffixes.get(pair.1) is some(b) and differ(a, b))
+}
+
+// True if the group that `member` is in holds a clash.
+pub spec fn has_clash(labels: [Int], member: Int, suffixes: [Suffixes], different: [Pair]) -> Bool {
+  any pair: Pair {
+    is_clash(pair, suffixes, different)
+      and labels.get(pair.0) == labels.get(member)
+      and labels.get(pair.1) == labels.get(member)
+  }
+}
+
 // Returns a label for each contact. `matches` has the position of the first name that each one
 // matches. Fails with a Clash if `same` alone links one.
 pub fn label(matches: [Int], suffixes: [Suffixes], decisions: Decisions) -> List<Int> {
   require matches.size == suffixes.size
+  claim if succeeds { result.size == matches.size }
+  claim if succeeds { groups.are_together(decisions.same, result) }
+  claim if succeeds { groups.are_apart(decisions.different, result) }
+  claim if succeeds {
+    every a in 0..result.size {
+      every b in 0..result.size {
+        if differ(suffixes[a], suffixes[b]) { result[a] != result[b] }
+      }
+    }
+  }
+
+  // The decisions are only refused if every way of grouping that obeys `same` holds the clash.
+  claim if fails Clash(clash) {
+    is_clash(clash.pair, suffixes, decisions.different) and every other: List<Int> {
+      if groups.are_together(decisions.same, other) {
+        other.get(clash.pair.0) == other.get(clash.pair.1)
+      }
+    }
+  }
+
+  // Take any groups that keep together the names that match, and those marked `same`. Ours are no
+  // larger, and where one of them holds no clash, its name matches all count.
+  claim if succeeds {
+    every other: List<Int> {
+      if groups.are_together(decisions.same, other) and groups.keeps_whole(other, matches) {
+        groups.keeps_whole(other, result) and every at, first in matches {
+          result.get(at) == result.get(first) or has_clash(other, at, suffixes, decisions.different)
+        }
+      }
+    }
+  }
 
   decided = groups.label_linked(matches.size, decisions.same)
   if clashes(decided, suffixes, decisions.different).values().first() is some(clash) { fail clash }
@@ -33,9 +80,34 @@ pub fn label(matches: [Int], suffixes: [Suffixes], decisions: Decisions) -> List
 
 // Returns a clash for the label of each group that holds any.
 fn clashes(labels: [Int], suffixes: [Suffixes], different: [Pair]) -> Map<Int, Clash> {
+  require labels.size == suffixes.size
+  claim every pair in different {
+    0 <= pair.0 < labels.size
+      and 0 <= pair.1 < labels.size
+      and if labels[pair.0] == labels[pair.1] { result.has(labels[pair.0]) }
+  }
+
+  claim every a in 0..labels.size {
+    every b in 0..labels.size {
+      if labels[a] == labels[b] and differ(suffixes[a], suffixes[b]) { result.has(labels[a]) }
+    }
+  }
+
+  claim every label, clash in result {
+    is_clash(clash.pair, suffixes, different)
+      and labels.get(clash.pair.0) == label
+      and labels.get(clash.pair.1) == label
+  }
+
   var found = Map<Int, Clash>()
   bearers = suffix_bearers(labels, suffixes)
   for at, own in suffixes {
+    invariant every done in 0..at {
+      if suffixes[done].size > 0 and not found.has(labels[done]) {
+        bearers.get(labels[done]) is some(bearer) and suffixes[done] == suffixes[bearer]
+      }
+    }
+
     if not own.is_empty() and own != suffixes[bearers[labels[at]]] {
       found[labels[at]] = Clash { pair: (bearers[labels[at]], at), reason: :other_suffixes }
     }
@@ -52,6 +124,12 @@ fn clashes(labels: [Int], suffixes: [Suffixes], different: [Pair]) -> Map<Int, C
 
 // Returns a member who has a suffix, for the label of each group that has one.
 pub fn suffix_bearers(labels: [Int], suffixes: [Suffixes]) -> Map<Int, Int> {
+  require labels.size == suffixes.size
+  claim every label, at in result { labels.get(at) == label and suffixes[at].size > 0 }
+  claim every at, own in suffixes {
+    if own.size > 0 { result.has(labels[at]) }
+  }
+
   var bearers = Map<Int, Int>()
   for at, own in suffixes {
     if not own.is_empty() and not bearers.has(labels[at]) { bearers[labels[at]] = at }

@@ -5,8 +5,19 @@ import ./grouping { Grouping }
 import ./groups { Pair }
 import ./linking
 
+pub spec fn is_among(pair: Pair, listed: [Pair]) -> Bool {
+  listed.has(pair) or listed.has((pair.1, pair.0))
+}
+
 // Returns the first alike pair of each two groups that could be one, in the list's order.
 pub fn pairs(grouped: Grouping, exceptions: Exceptions) -> List<Pair> {
+  // **It never asks about a pair that's been decided.**
+  claim every pair in grouped.decisions.same { not is_among(pair, result) }
+  claim every pair in grouped.decisions.different { not is_among(pair, result) }
+
+  // Nor does it ask about two contacts who are already in one group.
+  claim groups.are_apart(result, grouped.labels)
+
   labels = grouped.labels
   bearers = linking.suffix_bearers(labels, grouped.suffixes)
 
@@ -14,6 +25,12 @@ pub fn pairs(grouped: Grouping, exceptions: Exceptions) -> List<Pair> {
   var settled = Set.of(grouped.decisions.different.map(((a, b)) => in_order(labels[a], labels[b])))
   var found = List<Pair>()
   for (a, b) in alike_pairs(alike.tags(grouped.outcomes, grouped.matches, exceptions), labels) {
+    invariant every pair in grouped.decisions.different {
+      settled.has(in_order(labels[pair.0], labels[pair.1])) and not is_among(pair, found)
+    }
+
+    invariant groups.are_apart(found, labels)
+
     if labels[a] == labels[b] { continue }
     have_other_suffixes = bearers.get(labels[a]) is some(first)
       and bearers.get(labels[b]) is some(second)
