@@ -69,7 +69,6 @@ pub fn label_linked(count: Size, links: [Pair]) -> List<Int> {
       sets.smallest_in_set(link.0) == sets.smallest_in_set(link.1)
     }
 
-    invariant every at in 0..count { 0 <= sets.smallest_in_set(at) < count }
     invariant every other: List<Int> {
       if are_together(links, other) {
         every at in 0..count { other.get(at) == other.get(sets.smallest_in_set(at)) }

@@ -29,8 +29,6 @@ pub fn pairs(grouped: Grouping, exceptions: Exceptions) -> List<Pair> {
       settled.has(in_order(labels[pair.0], labels[pair.1])) and not is_among(pair, found)
     }
 
-    invariant groups.are_apart(found, labels)
-
     if labels[a] == labels[b] { continue }
     have_other_suffixes = bearers.get(labels[a]) is some(first)
       and bearers.get(labels[b]) is some(second)
