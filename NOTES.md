@@ -45,7 +45,7 @@
 - The case of a column's heading, and of yes and no, doesn't matter. One bad row stops the run, and nothing is printed but its line number and the problem.
 - Spaces around a decision or an id don't count, but an id's case does. The ids in a row with a blank decision aren't checked. `tidy` doesn't open the decisions.
 - The decisions may repeat the headings `_1` and `_2`, which `possible` prints for each column that has no heading. Any other repeated heading is refused, as in the contacts.
-- Names with several generational suffixes clash unless they have the same ones in the same order, so "Jo Lee Jr. III" can't be the same as "Jo Lee Jr.".
+- Names with several generational suffixes clash unless they have the same ones in the same order, so "Jo Lee Jr. III" can't be the same as "Jo Lee Jr.". A confirmed "Smith V, John" clashes as "John Smith V" would.
 - For `possible`, the family name is the one that tidying reads: the last word, or everything from the first particle, Mc or Mac. So "John Brown Smith" is alike to "John Smith", and "John Brown-Smith" isn't. A confirmed name that can't be parsed counts as unclear there.
 - For `possible` too, two or three capitals are initials just where tidying keeps them so. "ANN Smith" is alike to "Alan Smith", and "JA SMITH", which is tidied to "Ja Smith", isn't alike to "John Smith".
 - `duplicates` prints the list's headings as they're typed. Both it and `possible` quote a cell that holds a comma, a quote or a line break, or begins with a byte-order mark.

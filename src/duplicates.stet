@@ -4,6 +4,7 @@ import ./exceptions { Exceptions }
 import ./groups
 import ./names { Name }
 import ./old_cleaner { OldCleaner }
+import ./tidying
 import ./vocabulary { Generation, Suffix }
 import ./words
 
@@ -94,7 +95,13 @@ pub fn suffixes(spelling: Str, exceptions: Exceptions) -> Suffixes {
   if names.generation_words(spelling).is_empty() { return [] }
 
   unseen = names.parse(spelling, exceptions).map(name => unseen_suffixes(name, spelling)) else []
-  both: Suffixes = [names.generations(spelling), unseen.filter_map(suffix => suffix.generation)]
+  var both: Suffixes = [names.generations(spelling), unseen.filter_map(suffix => suffix.generation)]
+
+  // The V of a confirmed "Smith V, John" is only read once the name is turned around.
+  if both.all(generations => generations.is_empty()) {
+    both[0] = names.generations(tidying.tidy(spelling, is_confirmed: false, exceptions).spelling)
+  }
+
   both.filter(generations => not generations.is_empty())
 }
 

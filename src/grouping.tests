@@ -20,3 +20,16 @@ test "same can't link a suffix that only an exception brings to light with anoth
     same: [(0, 1)],
   }) fails linking.Clash { reason: :other_suffixes, .. }
 }
+
+test "confirming a spelling doesn't let same link its suffix with another" {
+  name = each("Smith V, John", "SMITH I, JOHN", "John Smith V", "Smith, John, Senior")
+  contacts = [
+    Contact { id: "1", name, is_confirmed: each(false, true) },
+    Contact { id: "2", name: "John Smith Jr." },
+  ]
+
+  expect of(contacts, Exceptions.empty(), Decisions { same: [(0, 1)] }) fails linking.Clash {
+    reason: :other_suffixes,
+    ..,
+  }
+}
