@@ -1,25 +1,6 @@
 #!/usr/bin/env python3
 """Runs the built program, $PROGRAM, on a long list and on very long names."""
-import os
-import subprocess
-
-
-def run(command, names, seconds=120, decisions=()):
-    with open("contacts.csv", "w", encoding="utf-8") as file:
-        file.write("id,name,confirmed\n")
-        file.writelines(f'{number},"{name}",\n' for number, name in enumerate(names))
-    arguments = [os.environ["PROGRAM"], command, "contacts.csv"]
-    if decisions:
-        with open("decisions.csv", "w", encoding="utf-8") as file:
-            file.write("decision,id_1,id_2\n")
-            file.writelines(f"{decision},{a},{b}\n" for decision, a, b in decisions)
-        arguments += ["--decisions", "decisions.csv"]
-    return subprocess.run(arguments, check=True, stdout=subprocess.PIPE, encoding="utf-8", timeout=seconds).stdout
-
-
-def family_name(number):
-    return "Q" + "".join("bcdfghjklm"[int(digit)] for digit in str(number))
-
+from lists import family_name, run
 
 # Each household has one merge and one split.
 households = 25_000
@@ -46,17 +27,3 @@ for head in ["van ", "Van ", "Dr ", "Jo ", "a-"]:
 long_names = ["Jo " * 50_000 + "Lee, Ann"] + ["Dr " * 50_000 + "Jo MBE" + tail * 50_000 for tail in [" V", " PhD"]]
 assert "left as typed: 2\n" in run("report", long_names, seconds=20)
 assert run("possible", long_names + ["J. " * 50_000 + "Lee", "Jo " + "van " * 50_000 + "Lee", "Jo Lee"], seconds=20).count("\n") == 2
-
-# Each household has one group and two questions. In 10,000 of them, one question is answered.
-names = []
-for family in map(family_name, range(households)):
-    names += [f"Tom {family}", f"{family}, Tom", f"T. {family}", f"Tess {family}"]
-decisions = [(["same", "different"][number % 2], 4 * number, 4 * number + 2) for number in range(10_000)]
-assert run("duplicates", names, decisions=decisions).count("\n") == 1 + 2 * households + 5_000
-assert run("possible", names, decisions=decisions).count("\n") == 1 + 2 * households - 10_000
-assert "Groups that would merge: 5000\n" in run("report", names, decisions=decisions)
-
-# Two huge groups are one question. One of them is a chain of `same`, and its names all differ.
-names = [f"Tom {family_name(number)} Lee" for number in range(50_000)] + ["T. Lee"] * 50_000
-chain = [("same", number, number - 1) for number in range(49_999, 0, -1)]
-assert run("possible", names, seconds=60, decisions=chain).splitlines()[1:] == [",0,50000,Tom Qb Lee,T. Lee,,"]
