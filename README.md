@@ -1,5 +1,5 @@
 # Contact Name Tidying
-`tidy-names` replaces a mailing list's old Python name cleaner, which mangles particles, suffixes and hyphens. It runs both cleaners over a contact list, and reports the spellings that would change and the groups of duplicates that would merge or split. Of the old module, legacy/name_cleaner.py, the new cleaner keeps only the accent folding.
+`tidy-names` replaces a mailing list's old Python name cleaner, which mangles particles, suffixes and hyphens. It runs both cleaners over a contact list, and reports the spellings that would change and the groups of duplicates that would merge or split. It also lists the duplicates, suggests pairs that may be one person, and follows your decisions about them. Of the old module, legacy/name_cleaner.py, the new cleaner keeps only the accent folding.
 
 ## Running it
 Building needs Python 3.11 or later and a C compiler. Keep the folder tidy-names.foreign beside the program.
@@ -7,10 +7,12 @@ Building needs Python 3.11 or later and a C compiler. Keep the folder tidy-names
     stet build -o tmp/tidy-names
     tmp/tidy-names report sample/contacts.csv --exceptions sample/exceptions.txt
     tmp/tidy-names tidy sample/contacts.csv --exceptions sample/exceptions.txt > tmp/tidied.csv
+    tmp/tidy-names duplicates sample/contacts.csv --decisions sample/decisions.csv
+    tmp/tidy-names possible sample/contacts.csv --decisions sample/decisions.csv > tmp/questions.csv
 
-`report` prints the comparison, which for the made-up list is [sample/report.txt](sample/report.txt). A spelling counts as changed if the two cleaners disagree on it. `tidy` prints the list with its names tidied and everything else as it was. Neither changes a file. They exit with 2 for bad input or options, and with 3 if output was lost.
+`report` prints the comparison, which for the made-up list is [sample/report.txt](sample/report.txt). A spelling counts as changed if the two cleaners disagree on it. `tidy` prints the list with its names tidied and everything else as it was. `duplicates` and `possible` are described [below](#deciding-who-is-the-same-person). All four take `--exceptions`, and none changes a file. They exit with 2 for bad input or options, and with 3 if output was lost.
 
-**A spreadsheet may run a name that begins with =, +, - or @ as a formula.** `tidy` writes cells exactly, with no guard against that, so import its columns as text.
+**A spreadsheet may run a name that begins with =, +, - or @ as a formula.** `tidy`, `duplicates` and `possible` write cells exactly, with no guard against that, so import their columns as text.
 
 - **The contacts** are a UTF-8 CSV file with the columns `id`, `name` and `confirmed`, and any others. Each id is different. `confirmed` is `yes` if the owner has confirmed the spelling, and otherwise `no` or blank.
 - **The exceptions** are optional. Each line is a word, several words or a whole name, such as `ffolkes`, whose capitals are used wherever it appears. Lines that begin with # are comments.
@@ -27,7 +29,18 @@ Building needs Python 3.11 or later and a C compiler. Keep the folder tidy-names
 
 A name is only turned around if a single family name stands before its comma, apart from titles and suffixes. That's one word, hyphenated or not, with nothing in front of it but particles, Mc, Mac or St. So "Garcia Lopez, Maria" is unclear too. **To have a double family name turned around, list all of its words on one line of the exceptions,** as `Garcia Lopez`, with the accents that it's typed with. The whole name, `Maria Garcia Lopez`, does that for her alone.
 
-Two contacts are duplicates if their tidied given and family names match, apart from case, accents and punctuation, and they have the same generational suffix. **Titles don't count, so Mr. John Smith and Mrs. John Smith are one group.** Check such a group before you merge it. [NOTES.md](NOTES.md) has the finer rules and the open questions.
+Unless you decide otherwise, two contacts are duplicates if their tidied given and family names match, apart from case, accents and punctuation, and they have the same generational suffix. **Titles don't count, so Mr. John Smith and Mrs. John Smith are one group.** Check such a group before you merge it. [NOTES.md](NOTES.md) has the finer rules and the open questions.
+
+## Deciding who is the same person
+`duplicates` prints every contact in a group of two or more, as CSV, with its group's number in front.
+
+`possible` prints the pairs that you still have to decide, side by side, with a blank `decision` in front. Names are alike if they match, or if they have the same family name and the same first given name or its initial, as J. Smith, John Smith and John B. Smith do. An unclear name, or one with no given name, is only alike to those that it matches. **Nicknames and misspellings aren't found,** so Bob Smith isn't suggested for Robert Smith, or Smyth for Smith. Add such pairs to the decisions yourself.
+
+Write `same` or `different` in the rows that you know, and pass that file as `--decisions` to `report`, `duplicates` or `possible`. `tidy` ignores it. The file needs the columns `decision`, `id_1` and `id_2`, and a row with a blank decision is skipped. **`possible` doesn't print your earlier decisions,** so add its rows to your file, and don't save them over it.
+
+`same` can link any two names, and everyone who's linked, by it or by matching names, is one group. If that group would hold a pair marked `different`, or two different generational suffixes, none of its name matches count, and only `same` links its contacts. `possible` then asks about them two at a time, so one `different` among 100 John Smiths gives nearly 5,000 rows. The file is refused if `same` alone links such a pair, or if it has a missing column, another decision, an unknown id or a contact paired with itself.
+
+A suffix that isn't known, such as XIV, counts as part of the name, so nothing stops `same` from linking "Jo Lee XIV" with "Jo Lee XV".
 
 ## Limits
 Letters after a name can't always be told from a name. These are taken for names, so they may lose their capitals or move, and aren't listed as unclear. Confirm such a spelling to keep it.
@@ -49,10 +62,12 @@ A title with no space before it, as in "Helen Price(Mrs)", isn't read. The rules
 These cover every run that finishes, whatever the Python returns. They take the cells of a file to be what Stet's csv library says they are.
 - **`tidy` prints the file that you named, with only its unconfirmed names changed.** A confirmed name, the headings and every other cell hold exactly what they did, in the same rows and columns. Each unconfirmed name gets the new cleaner's spelling of it. The last step, writing the file, relies on a check below. That quotes, line endings and blank lines stay as they were is only tested.
 - **The report keeps a confirmed spelling too,** up to the point where it's laid out as text.
-- **Two contacts whose names are read as having different generational suffixes are never in one new group,** or in one merge. This relies on a check below.
+- **Two contacts whose names are read as having different generational suffixes are never in one new group,** or in one merge, whatever the decisions say. This relies on a check below. Suffixes that are only read because of an exception, or once a name is turned around, are only tested.
+- **Two contacts marked `different` are never in one group, and two marked `same` always are.** Only `same` and matching names link anyone, and a name match is only set aside if its group would hold a `different` pair or different suffixes. Once they're read, the decisions are only refused if `same` alone links such a pair. Getting the decisions from your file, and printing the groups, are only tested.
+- **`possible` never picks a pair that you've decided,** or two contacts in one group. That it finds the pairs that it should, and prints them, is only tested.
 - **A word such as Jr., Sr. or III is always read as a suffix,** wherever it stands, and even in a name that can't be parsed, such as "Mr and Mrs Lee Jr.". No suffix is read that no word could mean. Cutting a name into words and looking them up are only tested. So are deciding whether Junior, Senior, I, V or VI is a suffix or a name, and keeping apart suffixes that aren't known, such as XIV.
-- **The comparison finds every group that would merge or split, once each, and no other.** Any two contacts that only the new cleaner groups are in one merge, and any two that only the old one groups are in one split. The old groups follow the old module's keys for the names in your file, and the new ones follow the keys of the tidied names. Making a name's key, and laying the comparison out as text, are only tested.
-- **Neither command changes a file.**
+- **The comparison finds every group that would merge or split, once each, and no other.** Any two contacts that only the new cleaner groups are in one merge, and any two that only the old one groups are in one split. The old groups follow the old module's keys for the names in your file, and the new ones follow the keys of the tidied names and the decisions. Making a name's key, and laying the comparison out as text, are only tested.
+- **No command changes a file.**
 
 ## What's checked on every call
 It's proved that each check is enough for its rule, and that nothing gets past it. A name that fails one of the first three is left as typed and listed as unclear.
@@ -68,5 +83,7 @@ It's proved that each check is enough for its rule, and that nothing gets past i
 - That a title typed last gives the same spelling and duplicates as at the front, apart from names like "Dr Smith, AJ".
 - The exceptions, the contacts' ids, which files are refused, the exit codes and the old module.
 - The report's text. Its merges and splits are read back, and compared with a plain model's on drawn lists.
+- That no name match counts in a group with a clash, and which pairs `possible` shows, in what order. Both are compared with a plain model's on drawn lists and decisions.
+- Which names are alike, the cells that `duplicates` and `possible` print, and that `possible`'s output can be used as decisions.
 
-The built program is tried on the made-up list and on 100,000 contacts, which take a few seconds.
+The built program is tried on the made-up list and on 100,000 contacts with 10,000 decisions, which take each command a few seconds.

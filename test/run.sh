@@ -12,6 +12,10 @@ grep -qx '19,juno weaver,yes,Jarrow' once.csv
 "$PROGRAM" tidy once.csv --exceptions "$sample/exceptions.txt" > twice.csv
 cmp once.csv twice.csv
 
+"$PROGRAM" duplicates "$sample/contacts.csv" --decisions "$sample/decisions.csv" > duplicates.csv
+grep -qx '4,11,Tessa Marsh-Lind,,Frome' duplicates.csv
+test "$(grep -ci weaver duplicates.csv)" = 0
+
 code=0
 "$PROGRAM" tidy missing.csv 2> error || code=$?
 test "$code" = 2
