@@ -1,7 +1,7 @@
 # Notes
 
 ## Open questions
-- **Should `same` be refused for suffixes that the cleaner doesn't read?** XIV and Filho aren't known, and the Senior of "Smith Senior, John" may be a name, so each counts as part of the name. Matching keeps such names apart, but `same` can link any two names, so it can link "Jo Lee XIV" with "Jo Lee XV", or "Smith Senior, John" with "John Smith Jr.". The other way is to refuse any word that may be a suffix, which would also stop you from linking "Tom Senior" with "Tom Senior Jr.".
+- **Is Sr. read rightly when you list it as a title?** It's also the suffix Senior, and rules 3 and 10 outrank the ticket where the two clash. So it's a title in front of a name, as in "Sr. Maria Lopez" and "Lopez, Sr. Maria", but still the suffix in "John Smith, Sr." and "Lopez, Maria (Sr.)", where Sgt. would be a title. And since the old cleaner writes "Sr Walter Pruitt" for the father, that name matches "Walter Pruitt", but can't be in a group with "Walter Pruitt Jr.", even by `same`. The other way is to treat Sr. just as Sgt., which could put a father and a son in one group.
 
 ## Rules that must always hold
 1. Tidying an already tidy name changes nothing.
@@ -15,19 +15,26 @@
 9. Two contacts that I've marked `different` are never in one group, and two that I've marked `same` always are.
 10. No decision puts different generational suffixes in one group.
 11. `possible` never asks about a pair that I've decided.
+12. Listing a title changes no spelling of a name that doesn't have that word in it.
+13. Without `--titles`, every name is tidied and grouped as it was before that option was added.
 
 ## Other rules
-- A tidy name is titles, given names, family names, a generational suffix and then degrees, as in "Dr. Jo Lee Jr., PhD". "Lee, Jo" is turned around. The known titles, suffixes and particles are in src/vocabulary.stet, and no more are built in. So Revd, Hon and Lt count as given names, and "Revd Jo Lee" isn't the duplicate of Jo Lee.
+- A tidy name is titles, given names, family names, a generational suffix and then degrees, as in "Dr. Jo Lee Jr., PhD". "Lee, Jo" is turned around. The known titles, suffixes and particles are in src/vocabulary.stet, and no more are built in. So unless they're listed in `--titles`, Revd, Hon and Lt count as given names, and "Revd Jo Lee" isn't the duplicate of Jo Lee.
+- A listed title is a known title in all of these rules, and is read where Sgt. is. With Br. listed, "BR Ambedkar" is unclear, as "MS Dhoni" is. An exception covers it with or without its period.
+- A title's letters can be of any script and have accents, which have to be typed as they're listed. A digit, a hyphen or an apostrophe is refused, and so are two spellings that differ only in case, or two of a built-in title.
+- A listed title that's also a known suffix or degree, such as Sr. or Md., is still the suffix where it could be one and no name follows it, for rules 3, 6 and 10. So "John Smith, MD" stays as it is.
+- As a title, a listed Sr. doesn't count in matching. It still clashes with a different suffix, unless the name has a suffix of its own, so "Sr. Juan Gil Jr." is just a Jr.
 - A last word that follows at least two others is a title if it's a known title in round brackets, or is Mr, Mrs, Ms, Mx, Miss, Dr, Prof or Rev. Titles keep their typed order, so "Rev Jo Lee (Dr)" gives "Rev. Dr. Jo Lee". The name is unclear if that word may be letters, as in "Helen Price MS", or if such a title would still be last once it's tidied, as in "Price (Mrs), Helen", or be left inside it, as in "Smith, John Rev Dr". An exception that covers the word, such as "Price MS", keeps it in place, unless it's in brackets.
-- An abbreviated title, and Jr. or Sr., gets a period. An initial doesn't gain or lose one.
+- An abbreviated title that's built in, and Jr. or Sr., gets a period. An initial doesn't gain or lose one.
 - Capitals that look deliberate are kept, as in DeShawn, deVries, AJ Smith, JRR Tolkien and Dick Van Dyke. So a "Van Der Berg" that the old cleaner has already written stays, unless it's listed as an exception.
 - Two or three capitals before a family name in mixed case are initials even if they spell a particle, as in "Mr TE Lawrence" and "Anna VAN Dijk", but not if they're two particles, as VAN DER is. If reading two capitals as a title or a generation would leave just a family name, as in "MS Dhoni", "MR Smith" and "Ewing, JR", the name is unclear.
 - Otherwise a particle in a family name is in lower case, and a capital follows Mc, O' or a hyphen. One doesn't follow Mac, so MacLeod and Min-jun need exceptions. ', ’, ‘, ` and ´ are all apostrophes, and a character that can't be seen doesn't begin a new word.
 - A suffix that may be a name, such as Senior, V or MD, only counts after two other words. In "Smith, John V", the V is an initial. A family name with particles counts as one word before a comma, so "van Dijk, V" has an initial too, and "Dr van Dijk, MD" is unclear, as "Dr Smith, MD" is.
 - For rule 8, a suffix that may be a name is a second word, so "Tom Senior, Treasurer" and "Smith MD, John" are unclear. So is "Smith Senior, John", as the owner has decided. A lone I or V isn't a second word, so "Smith V, John" gives "John Smith V". Words are listed together if one exception covers them all in the tidied name, even where another overlaps it.
 - Mbe isn't a family name after a comma or a suffix, so "Paul, Mbe" gives "Paul, MBE". "Mbe, Paul" and "Mr Mbe" are unclear, and so is "Paul Mbe" if an exception spells it MBE.
-- A suffix counts in an unclear name too. Jr. or III counts wherever it stands. In a name that can't be parsed, one that may be a name counts at the end, as in "Mr and Mrs Lee Senior".
+- A suffix counts in an unclear name too. Jr. or III counts wherever it stands, unless it's read as a listed title. In a name that can't be parsed, one that may be a name counts at the end, as in "Mr and Mrs Lee Senior".
 - Jr., Jnr. and Junior are one generation, and so are III and 3rd, but Jr. and II are two. A suffix that isn't known, such as XIV or Filho, counts as part of the name.
+- `same` isn't refused for a suffix that the cleaner doesn't read, as the owner has decided. So it can link "Jo Lee XIV" with "Jo Lee XV", or "Smith Senior, John" with "John Smith Jr.".
 - A name is unclear if it's blank, isn't one person's ("Mr and Mrs Lee"), has too many commas, has a suffix in an odd place, would have a pair of brackets or quotes parted, or may have unknown letters after it. It's left as typed, and only matches a name with all the same words. An &, +, / or ; between two words counts as one more, so "J & M Lee" isn't J.M. Lee.
 - Titles show that an entry is for two people if it has two of Mr, Mrs, Ms, Mx and Miss, or a title and a name on each side of a comma, as "Rev Smith, Dr John" does.
 - Unknown letters are found by one rule. Take the words as typed, between spaces and commas, and set aside those that are read as titles, particles, suffixes or degrees. If what's left has a small letter, the name is unclear when its third or a later word begins with two capitals, brackets aside, or has a period between letters and isn't just initials. So "Mary Ann SMITH" and "helen price m.sc." are unclear.
