@@ -14,19 +14,13 @@ pub fn Exceptions.empty() -> Exceptions { Exceptions {} }
 // Reads one spelling from each line, apart from blank lines and those that begin with #.
 pub fn Exceptions.parse(text: Str) -> Exceptions {
   var exceptions = Exceptions {}
-  with_plain_endings = text.trim_prefix("\u{feff}").replace("\r\n", "\n").replace("\r", "\n")
-  for index, line in with_plain_endings.lines() {
-    spelling = words.split(line).join(" ")
-    if spelling.is_empty() or spelling.starts_with("#") { continue }
+  for (line, spelling) in words.entries(text) {
     if not words.has_letters(spelling) or spelling.has(',') {
-      fail BadException {
-        line: index + 1,
-        problem: "expected a name or part of one, with no comma",
-      }
+      fail BadException { line, problem: "expected a name or part of one, with no comma" }
     }
 
-    exceptions.add(spelling, index + 1)
-    exceptions.add(punctuated(spelling), index + 1)
+    exceptions.add(spelling, line)
+    exceptions.add(punctuated(spelling), line)
   }
 
   exceptions

@@ -52,6 +52,18 @@ pub fn split(text: Str) -> List<Text> {
   joined.flat_map(word => split_after_periods(word))
 }
 
+// Returns the number and the words of each line of a list, unless it's blank or begins with #.
+pub fn entries(list: Str) -> List<(Int, Text)> {
+  var found = List<(Int, Text)>()
+  with_plain_endings = list.trim_prefix("\u{feff}").replace("\r\n", "\n").replace("\r", "\n")
+  for index, line in with_plain_endings.lines() {
+    entry = split(line).join(" ")
+    if not entry.is_empty() and not entry.starts_with("#") { found.push((index + 1, entry)) }
+  }
+
+  found
+}
+
 // Reports whether a word is like "J.", "J.R.R." or "J.-P.".
 pub fn is_initials(word: Str) -> Bool { runs(word).all(run => unicode.grapheme_count(run) == 1) }
 

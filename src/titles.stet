@@ -1,0 +1,49 @@
+// The titles that the office lists, such as Cllr, to be read as well as those that are built in.
+import unicode
+import ./vocabulary
+import ./words
+
+pub type Titles {
+  spellings: Frozen<Map<Text, Text>>,  // The keys are bare words.
+}
+
+pub data BadTitle { line: Int, problem: Text }
+
+pub fn Titles.built_in() -> Titles { Titles { spellings: Frozen.of(Map<Text, Text>()) } }
+
+// Reads one title from each line, apart from blank lines and those that begin with #.
+pub fn Titles.parse(text: Str) -> Titles {
+  var spellings = Map<Text, Text>()
+  for (line, title) in words.entries(text) {
+    if not is_word(title.trim_suffix(".")) {
+      fail BadTitle {
+        line,
+        problem: "expected one word of letters, with or without a final period",
+      }
+    }
+
+    key = words.bare(title)
+    if spellings.get(key) is some(earlier) and earlier != title {
+      fail BadTitle { line, problem: "{title} is already listed as {earlier}" }
+    }
+
+    spellings[key] = title
+  }
+
+  spellings.retain((key, _) => vocabulary.title(key) is none)
+  Titles { spellings: Frozen.of(spellings) }
+}
+
+// An accent may be typed as a character of its own, after its letter.
+fn is_word(text: Str) -> Bool {
+  kinds = text.char_list().map(c => unicode.category(c).label[0])
+  kinds is ['L', ..] and kinds.all(kind => kind is 'L' | 'M')
+}
+
+// Returns the tidy spelling of a title, built in or listed, or none if the word isn't one.
+pub fn Titles.spelling(self, word: Str) -> Text? { vocabulary.title(word) else @listed(word) }
+
+// The same, for a title that isn't built in.
+pub fn Titles.listed(self, word: Str) -> Text? {
+  if @spellings.is_empty() { none } else { @spellings.get(words.bare(word)) }
+}
