@@ -5,6 +5,7 @@ import ./groups
 import ./names { Name }
 import ./old_cleaner { OldCleaner }
 import ./tidying
+import ./titles { Titles }
 import ./vocabulary { Generation, Suffix }
 import ./words
 
@@ -13,6 +14,7 @@ data Key { letters: Text, generations: List<Generation> }
 
 // Returns a label for each name. Duplicates have the same one, which is the position of the first.
 pub fn label(spellings: [Text], exceptions: Exceptions) -> List<Int> {
+  spec titles = exceptions.titles
   claim result.size == spellings.size
   claim every first in result { result.get(first) == first }
 
@@ -20,7 +22,7 @@ pub fn label(spellings: [Text], exceptions: Exceptions) -> List<Int> {
   claim every a in 0..spellings.size {
     every b in 0..spellings.size {
       if a != b and result[a] == result[b] {
-        names.generations(spellings[a]) == names.generations(spellings[b])
+        names.generations(spellings[a], titles) == names.generations(spellings[b], titles)
       }
     }
   }
@@ -35,20 +37,22 @@ pub fn label(spellings: [Text], exceptions: Exceptions) -> List<Int> {
           (result[a] == result[b])
             == (a == b
               or (not folded_texts[a].is_blank()
-                and key(spellings[a], folded_texts[a]) == key(spellings[b], folded_texts[b])))
+                and key(spellings[a], folded_texts[a], titles)
+                  == key(spellings[b], folded_texts[b], titles)))
         }
       }
   }
 
   folded = OldCleaner.fold_accents(spellings.map(spelling => text_to_match(spelling, exceptions)))
-  groups.label_by(List.filled_by(spellings.size, at => key(spellings[at], folded[at])))
+  keys = List.filled_by(spellings.size, at => key(spellings[at], folded[at], exceptions.titles))
+  groups.label_by(keys)
 }
 
 // A name with no letters is nobody's duplicate.
-fn key(spelling: Str, folded: Str) -> Key? {
+fn key(spelling: Str, folded: Str, titles: Titles) -> Key? {
   if folded.is_blank() { return none }
   letters = join_prefixes(unicode.fold_full(folded), begins_name: true)
-  Key { letters, generations: names.generations(spelling) }
+  Key { letters, generations: names.generations(spelling, titles) }
 }
 
 // Prefixes are joined to what follows, so that van der Berg matches Vanderberg. Other parts stay
@@ -78,7 +82,7 @@ fn text_to_match(spelling: Str, exceptions: Exceptions) -> Text {
     return people.filter(each => not each.is_empty()).join(" & ")
   }
 
-  unseen = unseen_suffixes(name, spelling).map(suffix => suffix.spelling)
+  unseen = unseen_suffixes(name, spelling, exceptions.titles).map(suffix => suffix.spelling)
   parts((name.given + name.family + unseen).join(" ")).join(" ")
 }
 
@@ -87,19 +91,25 @@ fn text_to_match(spelling: Str, exceptions: Exceptions) -> Text {
 pub type Suffixes = List<List<Generation>>
 
 pub fn suffixes(spelling: Str, exceptions: Exceptions) -> Suffixes {
-  claim if not names.generations(spelling).is_empty() {
-    result.first() == names.generations(spelling)
+  claim if not names.generations(spelling, exceptions.titles).is_empty() {
+    result.first() == names.generations(spelling, exceptions.titles)
   }
 
   // This saves parsing most names again.
   if names.generation_words(spelling).is_empty() { return [] }
 
-  unseen = names.parse(spelling, exceptions).map(name => unseen_suffixes(name, spelling)) else []
-  var both: Suffixes = [names.generations(spelling), unseen.filter_map(suffix => suffix.generation)]
+  titles = exceptions.titles
+  unseen =
+    names.parse(spelling, exceptions).map(name => unseen_suffixes(name, spelling, titles)) else []
+  var both: Suffixes = [
+    names.generations(spelling, titles),
+    unseen.filter_map(suffix => suffix.generation),
+  ]
 
   // The V of a confirmed "Smith V, John" is only read once the name is turned around.
   if both.all(generations => generations.is_empty()) {
-    both[0] = names.generations(tidying.tidy(spelling, is_confirmed: false, exceptions).spelling)
+    turned = tidying.tidy(spelling, is_confirmed: false, exceptions).spelling
+    both[0] = names.generations(turned, titles)
   }
 
   both.filter(generations => not generations.is_empty())
@@ -107,10 +117,10 @@ pub fn suffixes(spelling: Str, exceptions: Exceptions) -> Suffixes {
 
 // A key's generations are read without the exceptions, so they miss any that only an exception
 // brings to light, as "Paul Mbe" does in "Paul MBE, Senior (Dr)". Those are matched as words.
-fn unseen_suffixes(name: Name, spelling: Str) -> List<Suffix> {
+fn unseen_suffixes(name: Name, spelling: Str, titles: Titles) -> List<Suffix> {
   doubtful = name.suffixes.filter(suffix => suffix.is_also_name)
   if doubtful.is_empty() { return [] }
-  seen = Set.of(names.generations(spelling))
+  seen = Set.of(names.generations(spelling, titles))
   doubtful.filter(suffix => suffix.generation is some(generation) and not seen.has(generation))
 }
 

@@ -1,19 +1,22 @@
-// The spellings that the office lists because no rule would find them, such as ffrench.
+// The spellings that the office lists because no rule would find them, such as ffrench. They
+// carry the office's titles with them, since a name is always read with both.
+import ./titles { Titles }
 import ./vocabulary
 import ./words
 
 pub type Exceptions {
+  pub readonly titles: Titles,
   spellings: Map<Text, Text> = Map(),  // The keys are caseless.
   most_runs: Size = 0,                 // This is the length of the longest spelling.
 }
 
 pub data BadException { line: Int, problem: Text }
 
-pub fn Exceptions.empty() -> Exceptions { Exceptions {} }
+pub fn Exceptions.empty(titles: Titles = Titles.built_in()) -> Exceptions { Exceptions { titles } }
 
 // Reads one spelling from each line, apart from blank lines and those that begin with #.
-pub fn Exceptions.parse(text: Str) -> Exceptions {
-  var exceptions = Exceptions {}
+pub fn Exceptions.parse(text: Str, titles: Titles = Titles.built_in()) -> Exceptions {
+  var exceptions = Exceptions { titles }
   for (line, spelling) in words.entries(text) {
     if not words.has_letters(spelling) or spelling.has(',') {
       fail BadException { line, problem: "expected a name or part of one, with no comma" }

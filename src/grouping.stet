@@ -7,6 +7,7 @@ import ./groups
 import ./linking
 import ./names
 import ./tidying { Outcome }
+import ./titles { Titles }
 import ./vocabulary { Generation }
 
 // Each list has an item for each contact.
@@ -17,6 +18,7 @@ pub type Grouping {
   pub readonly matches: List<Int>,  // the same for names that match
   pub readonly labels: List<Int>,   // the same for the members of a group
   pub readonly decisions: Decisions,
+  pub readonly titles: Titles,
 }
   claim @outcomes.size == @contacts.size and @labels.size == @contacts.size
 
@@ -33,14 +35,14 @@ pub type Grouping {
   // decisions are.
   claim every a in 0..@contacts.size {
     every b in 0..@contacts.size {
-      if have_different_suffixes(@contacts[a], @contacts[b]) { @labels[a] != @labels[b] }
+      if have_different_suffixes(@contacts[a], @contacts[b], @titles) { @labels[a] != @labels[b] }
     }
   }
 
-pub spec fn have_different_suffixes(a: Contact, b: Contact) -> Bool {
-  not names.generations(a.name).is_empty()
-    and not names.generations(b.name).is_empty()
-    and names.generations(a.name) != names.generations(b.name)
+pub spec fn have_different_suffixes(a: Contact, b: Contact, titles: Titles) -> Bool {
+  not names.generations(a.name, titles).is_empty()
+    and not names.generations(b.name, titles).is_empty()
+    and names.generations(a.name, titles) != names.generations(b.name, titles)
 }
 
 // True if one name has a word such as Jr., and the other has one such as Sr. and none that could
@@ -52,10 +54,16 @@ spec fn plainly_differ(a: Contact, b: Contact, first: Generation, second: Genera
 }
 
 // The parser can't get such a pair into a group, by misreading their names or giving up on them.
-pub proof fn plain_suffixes_count(a: Contact, b: Contact, first: Generation, second: Generation) {
-  claim if names.generations(a.name) returns _ {
-    if names.generations(b.name) returns _ {
-      if plainly_differ(a, b, first, second) { have_different_suffixes(a, b) }
+pub proof fn plain_suffixes_count(
+  a: Contact,
+  b: Contact,
+  first: Generation,
+  second: Generation,
+  titles: Titles,
+) {
+  claim if names.generations(a.name, titles) returns _ {
+    if names.generations(b.name, titles) returns _ {
+      if plainly_differ(a, b, first, second) { have_different_suffixes(a, b, titles) }
     }
   }
 }
@@ -65,6 +73,7 @@ pub fn of(contacts: [Contact], exceptions: Exceptions, decisions: Decisions) -> 
   claim if succeeds {
     result.contacts == contacts
       and result.decisions == decisions
+      and identical(result.titles, exceptions.titles)
       and every at, contact in contacts {
         result.outcomes[at] == tidying.tidy(contact.name, contact.is_confirmed, exceptions)
       }
@@ -86,7 +95,7 @@ pub fn of(contacts: [Contact], exceptions: Exceptions, decisions: Decisions) -> 
   suffixes = spellings.map(spelling => duplicates.suffixes(spelling, exceptions))
   matches = duplicates.label(spellings, exceptions)
   labels = linking.label(matches, suffixes, decisions)
-  Grouping { contacts, outcomes, suffixes, matches, labels, decisions }
+  Grouping { contacts, outcomes, suffixes, matches, labels, decisions, titles: exceptions.titles }
 }
 
 pub fn Grouping.spellings(self) -> List<Text> { @outcomes.map(outcome => outcome.spelling) }

@@ -1,7 +1,7 @@
-// tidy-names report CONTACTS [--exceptions FILE] [--decisions FILE]
-// tidy-names duplicates CONTACTS [--exceptions FILE] [--decisions FILE]
-// tidy-names possible CONTACTS [--exceptions FILE] [--decisions FILE]
-// tidy-names tidy CONTACTS [--exceptions FILE]
+// tidy-names report CONTACTS [--exceptions FILE] [--titles FILE] [--decisions FILE]
+// tidy-names duplicates CONTACTS [--exceptions FILE] [--titles FILE] [--decisions FILE]
+// tidy-names possible CONTACTS [--exceptions FILE] [--titles FILE] [--decisions FILE]
+// tidy-names tidy CONTACTS [--exceptions FILE] [--titles FILE]
 //
 // Reports what would change if the new cleaner replaced the old one, lists the duplicates or the
 // pairs that may be, or prints the tidied list.
@@ -17,10 +17,12 @@ import ./listings
 import ./possible
 import ./report
 import ./tidied_list
+import ./titles { Titles }
 
 // Tidies the names in a contact list, a CSV file with the columns id, name and confirmed.
 data Options {
   exceptions: cli.File?,  // spellings to use in place of the rules, one on each line
+  titles: cli.File?,      // more titles, such as Cllr or Revd., one word on each line
   decisions: cli.File?,   // who is the same person, as CSV with decision, id_1 and id_2
   command: Command,
 }
@@ -32,7 +34,10 @@ type Command =
   | tidy(contacts: cli.File)        // print the list with its names tidied
 
 Options is cli.Cli {
-  exceptions as "--exceptions FILE", decisions as "--decisions FILE", command as "COMMAND"
+  exceptions as "--exceptions FILE",
+  titles as "--titles FILE",
+  decisions as "--decisions FILE",
+  command as "COMMAND"
 }
 
 type BadInput { message: Text }
@@ -88,9 +93,16 @@ fn read_contacts(file: cli.File) -> ContactList {
   ContactList.parse(text) catch e { fail BadInput { message: "{file}:{e.line}: {e.problem}" } }
 }
 
-fn read_exceptions(file: cli.File) -> Exceptions {
+fn read_titles(file: cli.File) -> Titles {
   text = read_text(file)
-  Exceptions.parse(text) catch e { fail BadInput { message: "{file}:{e.line}: {e.problem}" } }
+  Titles.parse(text) catch e { fail BadInput { message: "{file}:{e.line}: {e.problem}" } }
+}
+
+fn read_exceptions(file: cli.File, titles: Titles) -> Exceptions {
+  text = read_text(file)
+  Exceptions.parse(text, titles) catch e {
+    fail BadInput { message: "{file}:{e.line}: {e.problem}" }
+  }
 }
 
 fn read_decisions(file: cli.File, list: ContactList) -> Decisions {
@@ -109,7 +121,12 @@ fn group(list: ContactList, listed: Exceptions, decisions_file: cli.File?) -> Gr
 }
 
 fn run(options: Options) -> Text {
-  listed = if options.exceptions is some(file) { read_exceptions(file) } else { Exceptions.empty() }
+  titles = if options.titles is some(file) { read_titles(file) } else { Titles.built_in() }
+  listed = match options.exceptions {
+    some(file) => read_exceptions(file, titles)
+    none => Exceptions.empty(titles)
+  }
+
   match options.command {
     :report(file) => {
       list = read_contacts(file)

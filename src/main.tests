@@ -93,15 +93,18 @@ fn expect_output(
   expected: Str,
   listed: Str = "",
   decided: Str = "",
+  titles: Str = "",
 ) {
   files: List<(Str, [u8])> = [
     ("contacts.csv", contact_list),
     ("exceptions.txt", listed),
     ("decisions.csv", decided),
+    ("titles.txt", titles),
   ]
   var options = ""
   if not listed.is_empty() { options.add(" --exceptions exceptions.txt") }
   if not decided.is_empty() { options.add(" --decisions decisions.csv") }
+  if not titles.is_empty() { options.add(" --titles titles.txt") }
   scenarios.run(main, autostart: false, files: files, () => {
     expect run_command("{command} contacts.csv{options}") == CommandResult { stdout: expected }
   })
@@ -736,4 +739,164 @@ test "possible leaves out what's decided, and asks about matches that no longer 
     """
 
   expect_output("possible", typed, expected, decided: decided)
+}
+
+test "a listed title is printed at the front, as it's listed" with scenarios {
+  typed = """
+    id,name,confirmed
+    1,CLLR JOHN SMITH,
+    2,"Lee, revd jo",
+    3,"Smith, John (Cllr)",
+    4,"Cllr. Smith, John",
+    5,"John Smith, Cllr",
+    6,lt col james ward,
+    7,revd canon dr ann bell phd,
+
+    """
+
+  expected = """
+    id,name,confirmed
+    1,Cllr John Smith,
+    2,"Revd. Jo Lee",
+    3,"Cllr John Smith",
+    4,"Cllr John Smith",
+    5,"Cllr John Smith",
+    6,Lt. Col. James Ward,
+    7,"Revd. Canon Dr. Ann Bell, PhD",
+
+    """
+
+  expect_output(
+    "tidy",
+    typed,
+    expected,
+    titles: "# Our titles\nCllr\n\n  Revd. \nCanon\nLt.\nCllr\n",
+  )
+}
+
+test "a listed title isn't read where Sgt. isn't, and a built-in one is unchanged" with scenarios {
+  typed = """
+    id,name,confirmed
+    1,PETER CANON,
+    2,"Canon, Peter",
+    3,Mary Ann Canon,
+    4,cllr. john smith,yes
+    5,DR ANN BELL,
+    6,Ann Bell Dr,
+    7,hon jo lee,
+
+    """
+
+  expected = """
+    id,name,confirmed
+    1,Peter Canon,
+    2,"Peter Canon",
+    3,Mary Ann Canon,
+    4,cllr. john smith,yes
+    5,Dr. Ann Bell,
+    6,Dr. Ann Bell,
+    7,Hon Jo Lee,
+
+    """
+
+  expect_output("tidy", typed, expected, titles: "Cllr\nCanon\nDr\n")
+}
+
+test "a listed title doesn't count in matching" with scenarios {
+  typed = """
+    id,name,confirmed
+    1,Cllr John Smith,
+    2,Jo Lee,
+    3,"SMITH, JOHN",
+    4,revd jo lee,yes
+    5,Cllr Ann Smith,
+    6,Hon John Smith,
+
+    """
+
+  expected = """
+    group,id,name,confirmed
+    1,1,Cllr John Smith,
+    1,3,John Smith,
+    2,2,Jo Lee,
+    2,4,revd jo lee,yes
+
+    """
+
+  expect_output("duplicates", typed, expected, titles: "Cllr\nRevd.\nCanon\n")
+}
+
+test "a listed title isn't a given name for possible" with scenarios {
+  typed = """
+    id,name,confirmed
+    1,Canon Peter Hart,
+    2,Canon Alan Hart,
+    3,C. Hart,
+    4,P. Hart,
+    5,A. Hart,
+    6,Canon Hart,
+
+    """
+
+  expected = """
+    decision,id_1,id_2,name_1,name_2,confirmed_1,confirmed_2
+    ,1,4,Canon Peter Hart,P. Hart,,
+
+    """
+
+  decided = "decision,id_1,id_2\ndifferent,2,5\n"
+  expect_output("possible", typed, expected, decided: decided, titles: "Cllr\nRevd.\nCanon\n")
+}
+
+test "the report's new groups follow the titles, and its old ones don't" with scenarios {
+  typed = """
+    id,name,confirmed
+    1,Cllr John Smith,
+    2,John Smith,
+    3,Cllr Ann Smith,
+
+    """
+
+  expected = """
+    Contacts: 3
+
+    Changed spellings: 0
+
+    Groups that would merge: 1
+      1.    1  Cllr John Smith
+      with  2  John Smith
+
+    Groups that would split: 1
+      1.    1  Cllr John Smith
+      from  3  Cllr Ann Smith
+
+    Unclear names, left as typed: 0
+
+    """
+
+  expect_output("report", typed, expected, titles: "Cllr\nRevd.\nCanon\n")
+}
+
+test "bad titles are refused with their file and line, and nothing is printed" with scenarios {
+  with_tool(() => {
+    command = each("tidy", "report", "duplicates", "possible") + " contacts.csv --titles titles.txt"
+    expect run_command(command) == refusal("titles.txt: no such file or folder")
+
+    write_file("titles.txt", concat(["P", [0xe8], "re"]))
+    expect run_command(command) == refusal("titles.txt: it isn't UTF-8 text")
+
+    write_file("titles.txt", "Cllr\nRt Hon\n")
+    expect run_command(command)
+      == refusal("titles.txt:2: expected one word of letters, with or without a final period")
+
+    write_file("titles.txt", "Revd\nCllr\nRevd.\n")
+    expect run_command(command) == refusal("titles.txt:3: Revd. is already listed as Revd")
+  })
+}
+
+test "the help describes the titles" with scenarios {
+  with_tool(() => {
+    help = run_command("--help").stdout
+    expect help.contains("--titles FILE") and help.contains("more titles, such as Cllr")
+  })
 }

@@ -3,6 +3,7 @@ import unicode
 import ./exceptions { Exceptions }
 import ./postnominals
 import ./spelling
+import ./titles { Titles }
 import ./vocabulary { Generation, Suffix }
 import ./words
 
@@ -44,6 +45,7 @@ pub fn parse(text: Str, exceptions: Exceptions) -> Name? {
 // With `assumes_name`, an MBE that follows just one name is a family name however it's spelled.
 fn find_parts(text: Str, exceptions: Exceptions, assumes_name: Bool = false) -> Reading? {
   if text.char_list().any(is_out_of_place) { return none }
+  known = exceptions.titles
   texts = text.split(',').filter(each => not unicode.trim(each).is_empty())
   var sections = texts.map(section => words.split(section))
   late_title = if ends_with_title(sections, exceptions) {
@@ -52,7 +54,7 @@ fn find_parts(text: Str, exceptions: Exceptions, assumes_name: Bool = false) -> 
     none
   }
 
-  not_honor = match honor_after_one_name(sections) {
+  not_honor = match honor_after_one_name(sections, known) {
     some(word) if assumes_name or is_spelled_as_name(word, text, exceptions) => some(word)
     else => none
   }
@@ -62,7 +64,8 @@ fn find_parts(text: Str, exceptions: Exceptions, assumes_name: Bool = false) -> 
   var awaited = Awaited {}
   for index, section in sections {
     // The first section has to hold a name, as it does in "Lord, Jack".
-    found_titles = leading_titles(if index == 0 { section[..section.size - 1] } else { section })
+    may_be_titles = if index == 0 { section[..section.size - 1] } else { section }
+    found_titles = leading_titles(may_be_titles, known)
     rest = section[found_titles.size..]
     is_given_next = awaited.may_begin(rest)
     var found_suffixes = trailing_suffixes(rest, if is_given_next { 1 } else { words_before })
@@ -89,7 +92,7 @@ fn find_parts(text: Str, exceptions: Exceptions, assumes_name: Bool = false) -> 
     })
   }
 
-  if late_title is some(word) { titles.append(leading_titles([word])) }
+  if late_title is some(word) { titles.append(leading_titles([word], known)) }
 
   in_order = match name_sections {
     [only] => only
@@ -106,7 +109,7 @@ fn find_parts(text: Str, exceptions: Exceptions, assumes_name: Bool = false) -> 
 
   // Only the very last word is moved, so the Rev of "Smith, John Rev Dr" would be left in the name.
   if ends_with_title(name_sections, exceptions) { return none }
-  if is_only_family_name(in_order) and may_hide_initials(texts) { return none }
+  if is_only_family_name(in_order) and may_hide_initials(texts, known) { return none }
   start = family_start(in_order, not titles.is_empty())
   name = Name { titles, given: copy in_order[..start], family: copy in_order[start..], suffixes }
   turned: List<Text> = if name_sections is [family, _] { family } else { [] }
@@ -141,7 +144,7 @@ pub spec fn surely_says(text: Str, generation: Generation) -> Bool {
 
 // Returns the generational suffixes of a name, in the order they're written. Few have more than
 // one. They still count if the name is unclear, as "Mr and Mrs Lee Jr." is.
-pub fn generations(text: Str) -> List<Generation> {
+pub fn generations(text: Str, known: Titles) -> List<Generation> {
   // The parser only decides about words that may be names. It can't hide a Jr., or make one up.
   claim every generation: Generation {
     if surely_says(text, generation) { result.has(generation) }
@@ -153,7 +156,7 @@ pub fn generations(text: Str) -> List<Generation> {
   if found.is_empty() { return [] }
 
   written = Set.of(found.filter_map(word => word.generation))
-  in_place = suffixes_in_place(text)
+  in_place = suffixes_in_place(text, known)
     .filter_map(suffix => suffix.generation)
     .filter(each => written.has(each))
   placed = Set.of(in_place)
@@ -180,8 +183,8 @@ pub fn generation_words(text: Str) -> List<Suffix> {
 
 // Returns the suffixes that stand where a suffix would. If the text can't be parsed, that's its
 // end.
-fn suffixes_in_place(text: Str) -> List<Suffix> {
-  if find_parts(text, Exceptions.empty()) is some(reading) { return reading.name.suffixes }
+fn suffixes_in_place(text: Str, known: Titles) -> List<Suffix> {
+  if find_parts(text, Exceptions.empty(known)) is some(reading) { return reading.name.suffixes }
   trailing_suffixes(words.runs(text).filter(run => words.has_letters(run)), 0)
 }
 
@@ -192,9 +195,9 @@ fn is_out_of_place(c: Char) -> Bool {
   joins_people(c) or c is '@' | '=' or (c.is_unsafe_to_print() and not c.is_space())
 }
 
-fn leading_titles(section: [Text]) -> List<Text> {
+fn leading_titles(section: [Text], known: Titles) -> List<Text> {
   var titles = List<Text>()
-  for word in section { titles.push(vocabulary.title(word) else return titles) }
+  for word in section { titles.push(known.spelling(word) else return titles) }
   titles
 }
 
@@ -202,10 +205,11 @@ fn leading_titles(section: [Text]) -> List<Text> {
 fn ends_with_title(sections: [List<Text>], exceptions: Exceptions) -> Bool {
   [.., section] = sections else return false
   word = section[section.size - 1]
-  if vocabulary.title(word) is none or sections.sum(each => each.size) < 3 { return false }
+  known = exceptions.titles
+  if known.spelling(word) is none or sections.sum(each => each.size) < 3 { return false }
 
   // In "Price, Helen, Mrs", it's already read as a title that begins a section.
-  if sections.size > 1 and leading_titles(section).size == section.size { return false }
+  if sections.size > 1 and leading_titles(section, known).size == section.size { return false }
   if word.starts_with("(") and word.trim_suffix(".").ends_with(")") { return true }
 
   // An exception such as "Price MS" shows that it belongs where it is.
@@ -239,9 +243,9 @@ fn read_suffix(word: Str, words_before: Int) -> Suffix? {
 }
 
 // Returns a name's second word, titles aside, if it's an honor that may be a family name.
-fn honor_after_one_name(sections: [List<Text>]) -> Text? {
+fn honor_after_one_name(sections: [List<Text>], known: Titles) -> Text? {
   first = try sections.first()
-  word = try first.get(leading_titles(first).size + 1)
+  word = try first.get(leading_titles(first, known).size + 1)
   if vocabulary.as_family_name(word) is none { none } else { word }
 }
 
@@ -281,11 +285,11 @@ fn Awaited.may_begin(self, next: [Text]) -> Bool {
 }
 
 // True of "MS Dhoni" and "Ewing, JR", whose two capitals are read as a title or a generation.
-fn may_hide_initials(sections: [Str]) -> Bool {
+fn may_hide_initials(sections: [Str], known: Titles) -> Bool {
   for index, section in sections {
     for word in words.split(section) {
       if word.size != 2 or not words.is_short_capitals(word) { continue }
-      if vocabulary.title(word) is not none { return true }
+      if known.spelling(word) is not none { return true }
       if index > 0 and vocabulary.suffix(word)?.generation is not none { return true }
     }
   }

@@ -61,27 +61,31 @@ test "what isn't plainly one person's name is unclear" {
   expect parts("Jo\u{1b}[2J Lee") == "unclear"
 }
 
-expect generations("John Smith PhD") == []
-expect generations("Smith Sr., John, 2nd, MD") == [Generation.senior, :numbered(2)]
+fn generations_of(text: Str) -> List<Generation> { generations(text, Titles.built_in()) }
+
+expect generations_of("John Smith PhD") == []
+expect generations_of("Smith Sr., John, 2nd, MD") == [Generation.senior, :numbered(2)]
 
 test "a suffix counts in a name that can't be parsed" {
-  expect generations(each("Mr and Mrs Lee Jr.", "Al Jr & Jo Lee", "Lee-JNR, Al, Jo", "Jr."))
+  expect generations_of(each("Mr and Mrs Lee Jr.", "Al Jr & Jo Lee", "Lee-JNR, Al, Jo", "Jr."))
     == [Generation.junior]
-  expect generations(each("Mr & Mrs Lee Senior", "The Lees (senior), PhD")) == [Generation.senior]
-  expect generations(each("Mr and Mrs Lee", "Mr & Mrs V Lee", "Tom Senior;")) == []
+  expect generations_of(each("Mr & Mrs Lee Senior", "The Lees (senior), PhD"))
+    == [Generation.senior]
+  expect generations_of(each("Mr and Mrs Lee", "Mr & Mrs V Lee", "Tom Senior;")) == []
 }
 
 test "a name with two words before its comma has the suffixes that it would if it were listed" {
-  expect generations("Garcia Lopez Senior, Juan") == [Generation.senior]
-  expect generations("Garcia Lopez, Juan V") == []
+  expect generations_of("Garcia Lopez Senior, Juan") == [Generation.senior]
+  expect generations_of("Garcia Lopez, Juan V") == []
 }
 
 test "a word that may be a name only counts where a suffix would stand" {
-  expect generations(each("Tom Senior", "Alvarez, Junior", "Smith, John V", "John V Smith")) == []
-  expect generations(each("John Smith V", "Smith, John, V", "John I Smith V (Dr)"))
+  expect generations_of(each("Tom Senior", "Alvarez, Junior", "Smith, John V", "John V Smith"))
+    == []
+  expect generations_of(each("John Smith V", "Smith, John, V", "John I Smith V (Dr)"))
     == [Generation.numbered(5)]
-  expect generations(each("Tom Senior Sr.", "Senior, Tom Paul Sr.")) == [Generation.senior]
-  expect generations("Junior Senior III") == [Generation.numbered(3)]
+  expect generations_of(each("Tom Senior Sr.", "Senior, Tom Paul Sr.")) == [Generation.senior]
+  expect generations_of("Junior Senior III") == [Generation.numbered(3)]
 }
 
 // The claims take it on trust that these words are in the vocabulary, and are found.

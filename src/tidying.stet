@@ -3,6 +3,7 @@ import ./exceptions { Exceptions }
 import ./letters
 import ./names
 import ./spelling
+import ./titles { Titles }
 
 // Why a name has the spelling that it does. The last two are left as they were typed.
 pub type Basis = tidied | confirmed | unclear
@@ -19,7 +20,7 @@ pub fn tidy(typed: Str, is_confirmed: Bool, exceptions: Exceptions) -> Outcome {
   claim letters.are_same(typed, result.spelling)
 
   // Tidying doesn't drop or change a generational suffix.
-  claim if keeps_generations(typed, result.spelling) returns is_kept { is_kept }
+  claim if keeps_generations(typed, result.spelling, exceptions.titles) returns is_kept { is_kept }
 
   if is_confirmed { return Outcome { spelling: typed, basis: :confirmed } }
 
@@ -27,7 +28,7 @@ pub fn tidy(typed: Str, is_confirmed: Bool, exceptions: Exceptions) -> Outcome {
   // turn into a degree. So a new spelling is only used if it survives a second reading.
   if respell(typed, exceptions) is some(spelling)
       and respell(spelling, exceptions) == spelling
-      and keeps_generations(typed, spelling)
+      and keeps_generations(typed, spelling, exceptions.titles)
       and letters.are_kept(typed, spelling) {
     return Outcome { spelling, basis: :tidied }
   }
@@ -50,7 +51,7 @@ fn respell(text: Str, exceptions: Exceptions) -> Text? {
 }
 
 // A suffix can come to light, as the V of "Smith V, John" does, but one that was read has to stay.
-pub fn keeps_generations(typed: Str, spelling: Str) -> Bool {
-  generations = names.generations(typed)
-  generations.is_empty() or generations == names.generations(spelling)
+pub fn keeps_generations(typed: Str, spelling: Str, titles: Titles) -> Bool {
+  generations = names.generations(typed, titles)
+  generations.is_empty() or generations == names.generations(spelling, titles)
 }
