@@ -23,7 +23,7 @@ pub fn Exceptions.parse(text: Str, titles: Titles = Titles.built_in()) -> Except
     }
 
     exceptions.add(spelling, line)
-    exceptions.add(punctuated(spelling), line)
+    exceptions.add(punctuated(spelling, titles), line)
   }
 
   exceptions
@@ -41,14 +41,16 @@ fn Exceptions.add(edit self, spelling: Text, line: Int) {
 
 // Exceptions are applied to a tidied name, so "Dr bell hooks Jr PhD" also has to be listed as
 // "Dr. bell hooks Jr., PhD".
-fn punctuated(spelling: Str) -> Text {
+fn punctuated(spelling: Str, titles: Titles) -> Text {
   var text = ""
   for word in spelling.words() {
     suffix = vocabulary.suffix(word)
-    usual = (vocabulary.title(word) else suffix?.spelling) else ""
+    usual = (titles.spelling(word) else suffix?.spelling) else ""
 
-    // In other capitals, it may be part of the name, as MS and Mba may.
-    is_usual = word == usual or "{word}." == usual
+    // In other capitals, it may be part of the name, as MS and Mba may. A listed Cllr loses its
+    // period, just as Sgt gains one.
+    is_usual =
+      word == usual or "{word}." == usual or (word == "{usual}." and titles.listed(word) == usual)
     is_degree = is_usual and suffix is some(known) and known.generation is none
     if not text.is_empty() {
       text.add(if is_degree { ", " } else { " " })

@@ -900,3 +900,27 @@ test "the help describes the titles" with scenarios {
     expect help.contains("--titles FILE") and help.contains("more titles, such as Cllr")
   })
 }
+
+test "an exception can have a listed title in it, or stand beside one" with scenarios {
+  typed = """
+    id,name,confirmed
+    1,REVD PIERS FFOLKES,
+    2,"Garcia Lopez, Cllr Maria",
+
+    """
+
+  expected = """
+    id,name,confirmed
+    1,Revd. Piers ffolkes,
+    2,"Cllr Maria Garcia Lopez",
+
+    """
+
+  expect_output(
+    "tidy",
+    typed,
+    expected,
+    "Revd Piers ffolkes\nGarcia Lopez\n",
+    titles: "Cllr\nRevd.\nCanon\n",
+  )
+}

@@ -675,3 +675,88 @@ test "anywhere else it's read as any honor is, whoever else is listed" {
       == Outcome { ..other, spelling: other.spelling.replace("CBE", "MBE").replace("Cbe", "Mbe") }
   }
 }
+
+fn with_titles(titles: Str, listed: Str = "") -> Exceptions {
+  Exceptions.parse(listed, Titles.parse(titles))
+}
+
+test "an exception covers a listed title, whichever of them has a period" {
+  title = each("Cllr", "Cllr.")
+  listed = with_titles(title, each("Cllr", "Cllr.") + " Piers ffolkes")
+  expect tidy(each("CLLR PIERS FFOLKES", "Ffolkes, Cllr. Piers"), false, listed)
+    == Outcome { spelling: "{title} Piers ffolkes", basis: :tidied }
+}
+
+test "two capitals that spell a listed title may be initials too" {
+  listed = with_titles("Br.")
+  expect tidy(each("BR Ambedkar", "Ambedkar, BR"), false, listed).basis is :unclear
+  expect tidy(each("BR JOHN LEE", "BR John Lee", "Lee, Br John"), false, listed).spelling
+    == "Br. John Lee"
+}
+
+// Neither word is among the fragments.
+fn as_cllr(text: Str) -> Text {
+  text.replace("Sgt", "Cllr").replace("SGT", "CLLR").replace("sgt", "cllr")
+}
+
+const title_layouts: List<Text> = [
+  "* <", "*<", "< *", "<, *", "< (*)", "(*) <", "*, <", "Lee, * <", "* Lee, <", "Dr * <", "* * <",
+  "Jo * <", "<, *, Jr", "* < Senior", "< Senior (*)", "* Paul MBE <",
+]
+
+test "a listed title works just as Sgt. does, in any name" (
+  first: Fragment,
+  rest: List<(Gap, Fragment)>,
+) {
+  exception_lines = "Van Dyke\nSgt john ffrench\nPaul Mbe"
+  (built_in, listed) =
+    (Exceptions.parse(exception_lines), with_titles("Cllr.", as_cllr(exception_lines)))
+  for layout in title_layouts {
+    for title in ["Sgt.", "SGT.", "sgt ", "Sgt "] {
+      typed = layout.replace("*", title).replace(" )", ")").replace("<", build(first, rest))
+      usual = tidy(typed, false, built_in)
+      outcome = tidy(as_cllr(typed), false, listed)
+      expect outcome == Outcome { ..usual, spelling: as_cllr(usual.spelling) }
+      expect names.generations(as_cllr(typed), listed.titles)
+        == names.generations(typed, built_in.titles)
+    }
+  }
+}
+
+// Some of these are also a particle, a suffix, an initial or a built-in title.
+const listable_titles: List<Text> = [
+  "Cllr", "Revd.", "John", "Lee.", "Van", "Al", "J.", "Sr", "Jr.", "Senior", "V", "Md.", "PhD",
+  "Mbe", "KC", "Dr", "LORD.", "José", "山田",
+]
+
+type ListableTitle = Int where 0 <= it < listable_titles.size
+
+test "listing a title changes no spelling of a name that doesn't have that word" (
+  first: Fragment,
+  rest: List<(Gap, Fragment)>,
+  already: ListableTitle,
+) {
+  typed = build(first, rest)
+  exception_lines = "Revd john ffrench Sr\nMary Lee\nJohn smith Jr PhD\nVan Dyke"
+  before = tidy(typed, false, with_titles(listable_titles[already], exception_lines))
+  for title in listable_titles {
+    if letters.caseless_runs(typed).has(letters.caseless_runs(title)[0]) { continue }
+    expect tidy(typed, false, with_titles("{listable_titles[already]}\n{title}", exception_lines))
+      == before
+  }
+}
+
+test "whatever title is listed, no letter is lost, and tidying again changes nothing" (
+  first: Fragment,
+  rest: List<(Gap, Fragment)>,
+  drawn: ListableTitle,
+) {
+  title = listable_titles[drawn]
+  listed = with_titles(title)
+  for layout in title_layouts {
+    typed = layout.replace("*", title).replace("<", build(first, rest))
+    once = tidy(typed, false, listed).spelling
+    expect tidy(once, false, listed).spelling == once
+    expect_no_letter_lost(typed, listed)
+  }
+}
