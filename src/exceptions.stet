@@ -42,10 +42,13 @@ fn Exceptions.add(edit self, spelling: Text, line: Int) {
 // Exceptions are applied to a tidied name, so "Dr bell hooks Jr PhD" also has to be listed as
 // "Dr. bell hooks Jr., PhD".
 fn punctuated(spelling: Str, titles: Titles) -> Text {
-  var text = ""
+  var text = "", is_at_front = true
   for word in spelling.words() {
-    suffix = vocabulary.suffix(word)
-    usual = (titles.spelling(word) else suffix?.spelling) else ""
+    // A word that's both, as a listed Sr. is, is a title before the name and a suffix after it.
+    title = titles.spelling(word)
+    is_at_front = is_at_front and title is not none
+    suffix = if is_at_front { none } else { vocabulary.suffix(word) }
+    usual = (suffix?.spelling else title) else ""
 
     // In other capitals, it may be part of the name, as MS and Mba may. A listed Cllr loses its
     // period, just as Sgt gains one.

@@ -64,8 +64,12 @@ fn find_parts(text: Str, exceptions: Exceptions, assumes_name: Bool = false) -> 
   var awaited = Awaited {}
   for index, section in sections {
     // The first section has to hold a name, as it does in "Lord, Jack".
-    may_be_titles = if index == 0 { section[..section.size - 1] } else { section }
-    found_titles = leading_titles(may_be_titles, known)
+    found_titles = if index == 0 {
+      leading_titles(section[..section.size - 1], known)
+    } else {
+      titles_after_comma(section, words_before, known)
+    }
+
     rest = section[found_titles.size..]
     is_given_next = awaited.may_begin(rest)
     var found_suffixes = trailing_suffixes(rest, if is_given_next { 1 } else { words_before })
@@ -201,6 +205,20 @@ fn leading_titles(section: [Text], known: Titles) -> List<Text> {
   titles
 }
 
+// A listed title may be a suffix too. It's only the title if a name follows it, as in "Lopez, Sr.
+// Maria", or else "John Smith, Sr." could be grouped with his son.
+fn titles_after_comma(section: [Text], words_before: Int, known: Titles) -> List<Text> {
+  var titles = leading_titles(section, known)
+  at = section[..titles.size].find_where(word => read_suffix(word, words_before) is not none)
+    else return titles
+  is_name_next = section[titles.size..].any(word => {
+    vocabulary.suffix(word) is none or unicode.grapheme_count(words.bare(word)) == 1
+  })
+
+  if not is_name_next { titles.truncate(at) }
+  titles
+}
+
 // True of "Helen Price (Lady)" and "Price, Helen Mrs", but not of "Mary Ann Lord" or "Mary Miss".
 fn ends_with_title(sections: [List<Text>], exceptions: Exceptions) -> Bool {
   [.., section] = sections else return false
@@ -208,8 +226,14 @@ fn ends_with_title(sections: [List<Text>], exceptions: Exceptions) -> Bool {
   known = exceptions.titles
   if known.spelling(word) is none or sections.sum(each => each.size) < 3 { return false }
 
+  // "John Smith (Sr.)" has a suffix, even if Sr. is listed as a title.
+  if read_suffix(word, words_before: 2) is not none { return false }
+
   // In "Price, Helen, Mrs", it's already read as a title that begins a section.
-  if sections.size > 1 and leading_titles(section, known).size == section.size { return false }
+  if sections.size > 1 and titles_after_comma(section, 2, known).size == section.size {
+    return false
+  }
+
   if word.starts_with("(") and word.trim_suffix(".").ends_with(")") { return true }
 
   // An exception such as "Price MS" shows that it belongs where it is.

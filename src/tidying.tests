@@ -760,3 +760,63 @@ test "whatever title is listed, no letter is lost, and tidying again changes not
     expect_no_letter_lost(typed, listed)
   }
 }
+
+test "a listed Sr. is a title in front of a name" {
+  title = each("Sr.", "Sr")
+  listed = with_titles(title)
+  for (typed, expected) in [
+    ("SR MARIA LOPEZ", "* Maria Lopez"),
+    ("Lopez, sr. maria", "* Maria Lopez"),
+    ("Sr Lopez, Maria", "* Maria Lopez"),
+    ("Sr Maria", "* Maria"),
+    ("Lopez, Sr. I.", "* I. Lopez"),
+    ("Lopez, Rev Sr Dr Maria, PhD", "Rev. * Dr. Maria Lopez, PhD"),
+    ("Sr Juan Gil Jr", "* Juan Gil Jr."),
+    ("Gil Sr, Sr Juan", "* Juan Gil Sr."),
+  ] {
+    expect tidy(typed, false, listed)
+      == Outcome { spelling: expected.replace("*", title), basis: :tidied }
+  }
+}
+
+test "a suffix or a degree after a name is read as before, even if it's listed as a title" {
+  title = each("Sr.", "Sr", "Jr", "III", "Senior", "Md.", "PhD", "Esq", "OBE", "Mbe")
+  listed = with_titles(title)
+  word = title.trim_suffix(".")
+  for layout in [
+    "John Smith *",
+    "John Smith, *",
+    "John Smith (*)",
+    "Smith, John *",
+    "Smith, John, *",
+    "Smith, John (*.)",
+    "John Smith, *, PhD",
+    "John Smith, * RN",
+    "John Smith, Dr *",
+    "John Smith, * Dr",
+    "John Smith, * (Sgt)",
+    "John Smith, * Sgt",
+    "John Smith * (Dr)",
+    "van Dijk, *, Jan",
+    "Mr and Mrs Smith, *",
+  ] {
+    for cased in [unicode.upper(word), unicode.lower(word)] {
+      typed = layout.replace("*", cased)
+      expect tidy(typed, false, listed) == tidy(typed, false, Exceptions.empty())
+    }
+  }
+}
+
+test "so is one after a family name alone, unless it may be a given name" {
+  listed = with_titles("Sr.\nMd.")
+  expect tidy(each("Smith, Sr., John", "Smith Sr, John"), false, listed).spelling
+    == "John Smith Sr."
+  expect tidy("Smith, Sr", false, listed).spelling == "Smith Sr."
+  expect tidy("Rahman, md", false, listed).spelling == "Md. Rahman"
+}
+
+test "an exception covers such a word as a title and as a suffix" {
+  listed = with_titles("Sr\nMd.", "Sr. Jo ffolkes Sr\nMd Al ffrench MD")
+  expect tidy("SR JO FFOLKES SR", false, listed).spelling == "Sr Jo ffolkes Sr."
+  expect tidy("MD AL FFRENCH MD", false, listed).spelling == "Md. Al ffrench, MD"
+}
