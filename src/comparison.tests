@@ -2,6 +2,7 @@ import unicode
 import ./contacts { Contact }
 import ./decisions { Decisions }
 import ./exceptions { Exceptions }
+import ./titles { Titles }
 
 fn compare_contacts(contacts: [Contact], exceptions: Exceptions) -> Comparison {
   compare(grouping.of(contacts, exceptions, Decisions {}))
@@ -102,7 +103,8 @@ test "however their names are written, men of different generations are never in
     }
   }
 
-  labels = compare_contacts(contacts, Exceptions.parse("Smith Sr.\nIi")).new_labels
+  titles = Titles.parse(each("", "Sr.", "Sr\nJr\nJnr\nII\nIII\nIV\nMD"))
+  labels = compare_contacts(contacts, Exceptions.parse("Smith Sr.\nIi", titles)).new_labels
   for at, first in labels { expect men[at] == men[first] }
 }
 

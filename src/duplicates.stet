@@ -18,11 +18,11 @@ pub fn label(spellings: [Text], exceptions: Exceptions) -> List<Int> {
   claim result.size == spellings.size
   claim every first in result { result.get(first) == first }
 
-  // Names in one group have the same generational suffixes, or all have none.
+  // Names in one group have the same generational suffixes, titles aside, or all have none.
   claim every a in 0..spellings.size {
     every b in 0..spellings.size {
       if a != b and result[a] == result[b] {
-        names.generations(spellings[a], titles) == names.generations(spellings[b], titles)
+        names.own_generations(spellings[a], titles) == names.own_generations(spellings[b], titles)
       }
     }
   }
@@ -52,7 +52,7 @@ pub fn label(spellings: [Text], exceptions: Exceptions) -> List<Int> {
 fn key(spelling: Str, folded: Str, titles: Titles) -> Key? {
   if folded.is_blank() { return none }
   letters = join_prefixes(unicode.fold_full(folded), begins_name: true)
-  Key { letters, generations: names.generations(spelling, titles) }
+  Key { letters, generations: names.own_generations(spelling, titles) }
 }
 
 // Prefixes are joined to what follows, so that van der Berg matches Vanderberg. Other parts stay
@@ -120,7 +120,7 @@ pub fn suffixes(spelling: Str, exceptions: Exceptions) -> Suffixes {
 fn unseen_suffixes(name: Name, spelling: Str, titles: Titles) -> List<Suffix> {
   doubtful = name.suffixes.filter(suffix => suffix.is_also_name)
   if doubtful.is_empty() { return [] }
-  seen = Set.of(names.generations(spelling, titles))
+  seen = Set.of(names.own_generations(spelling, titles))
   doubtful.filter(suffix => suffix.generation is some(generation) and not seen.has(generation))
 }
 

@@ -53,7 +53,15 @@ spec fn plainly_differ(a: Contact, b: Contact, first: Generation, second: Genera
     and not names.may_say(b.name, first)
 }
 
+spec fn share_no_generation(a: Contact, b: Contact) -> Bool {
+  every generation: Generation {
+    not (names.may_say(a.name, generation) and names.may_say(b.name, generation))
+  }
+}
+
 // The parser can't get such a pair into a group, by misreading their names or giving up on them.
+// Listing that word as a title can't either, unless they share another, as "Sr. Jo Lee Jr." and
+// "Jo Lee Jr." do.
 pub proof fn plain_suffixes_count(
   a: Contact,
   b: Contact,
@@ -63,7 +71,10 @@ pub proof fn plain_suffixes_count(
 ) {
   claim if names.generations(a.name, titles) returns _ {
     if names.generations(b.name, titles) returns _ {
-      if plainly_differ(a, b, first, second) { have_different_suffixes(a, b, titles) }
+      if plainly_differ(a, b, first, second)
+          and (not titles.may_mean(first) or share_no_generation(a, b)) {
+        have_different_suffixes(a, b, titles)
+      }
     }
   }
 }

@@ -33,3 +33,29 @@ test "confirming a spelling doesn't let same link its suffix with another" {
     ..,
   }
 }
+
+test "listing Sr. or Jr. as a title doesn't let a father and his son into one group" {
+  listed = Exceptions.empty(Titles.parse(each("Sr.", "Jr.", "Sr\nJr")))
+  layouts: List<Text> = [
+    "Al Fox *", "Al Fox, *", "Al Fox (*)", "Fox, *, Al", "Fox, Al, *.", "* Al Fox", "Fox, * Al",
+    "Al Fox, * Dr", "Dr * Al Fox", "* Al Fox BSc", "* and Mrs Fox",
+  ]
+
+  is_confirmed = each(false, true)
+  for father in layouts {
+    for son in layouts {
+      typed: List<Text> = [father.replace("*", "Sr"), son.replace("*", "Jr"), "Al Fox"]
+      contacts = typed.map(name => Contact { id: name, name, is_confirmed })
+      expect of(contacts, listed, Decisions { same: [(0, 1)] }) fails linking.Clash {
+        reason: :other_suffixes,
+        ..,
+      }
+
+      // The name with no suffix may match either of them.
+      for decisions in [Decisions {}, Decisions { same: [(0, 2)] }, Decisions { same: [(1, 2)] }] {
+        labels = of(contacts, listed, decisions).labels
+        expect labels[0] != labels[1]
+      }
+    }
+  }
+}

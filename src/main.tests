@@ -924,3 +924,46 @@ test "an exception can have a listed title in it, or stand beside one" with scen
     titles: "Cllr\nRevd.\nCanon\n",
   )
 }
+
+const sisters = """
+  id,name,confirmed
+  1,Sr. Maria Lopez,
+  2,"LOPEZ, SR MARIA",yes
+  3,Maria Lopez,
+  4,"Walter Pruitt, Sr.",
+  5,Walter Pruitt (Sr),
+  6,Walter Pruitt,
+  7,Sr. Walter Pruitt Jr.,
+  8,Walter Pruitt Jr.,
+  9,Sr M. Lopez,
+
+  """
+
+test "a listed Sr. doesn't count in matching as a title, but still does as a suffix"
+    with scenarios {
+  expected = """
+    group,id,name,confirmed
+    1,1,Sr. Maria Lopez,
+    1,2,"LOPEZ, SR MARIA",yes
+    1,3,Maria Lopez,
+    2,4,Walter Pruitt Sr.,
+    2,5,Walter Pruitt Sr.,
+    3,7,Sr. Walter Pruitt Jr.,
+    3,8,Walter Pruitt Jr.,
+
+    """
+
+  expect_output("duplicates", sisters, expected, titles: "Br.\nSr.\n")
+}
+
+test "possible sets a listed Sr. aside, and doesn't ask about a father and his son" with scenarios {
+  expected = """
+    decision,id_1,id_2,name_1,name_2,confirmed_1,confirmed_2
+    ,1,9,Sr. Maria Lopez,Sr. M. Lopez,,
+    ,4,6,Walter Pruitt Sr.,Walter Pruitt,,
+    ,6,7,Walter Pruitt,Sr. Walter Pruitt Jr.,,
+
+    """
+
+  expect_output("possible", sisters, expected, titles: "Br.\nSr.\n")
+}

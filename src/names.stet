@@ -146,12 +146,29 @@ pub spec fn surely_says(text: Str, generation: Generation) -> Bool {
   any word in generation_words(text) { word.generation == generation and not word.is_also_name }
 }
 
+// Returns the generations that keep a name apart from others. A listed Sr. that's read as a title
+// is one if there's no other, since the old cleaner writes "Walter Pruitt, Sr" as "Sr Walter
+// Pruitt".
+pub fn generations(text: Str, known: Titles) -> List<Generation> {
+  claim every generation: Generation {
+    if surely_says(text, generation) {
+      result.has(generation) or (known.may_mean(generation) and not result.is_empty())
+    }
+  }
+
+  claim every generation in result { may_say(text, generation) }
+
+  own = own_generations(text, known)
+  if own.is_empty() { sure_generations(generation_words(text)) } else { own }
+}
+
 // Returns the generational suffixes of a name, in the order they're written. Few have more than
 // one. They still count if the name is unclear, as "Mr and Mrs Lee Jr." is.
-pub fn generations(text: Str, known: Titles) -> List<Generation> {
-  // The parser only decides about words that may be names. It can't hide a Jr., or make one up.
+pub fn own_generations(text: Str, known: Titles) -> List<Generation> {
+  // The parser only decides about words that may be names or listed titles. It can't hide any other
+  // Jr., or make one up.
   claim every generation: Generation {
-    if surely_says(text, generation) { result.has(generation) }
+    if surely_says(text, generation) and not known.may_mean(generation) { result.has(generation) }
   }
 
   claim every generation in result { may_say(text, generation) }
@@ -159,25 +176,21 @@ pub fn generations(text: Str, known: Titles) -> List<Generation> {
   found = generation_words(text)
   if found.is_empty() { return [] }
 
+  reading = find_parts(text, Exceptions.empty(known))
   written = Set.of(found.filter_map(word => word.generation))
-  in_place = suffixes_in_place(text, known)
+  in_place = suffixes_in_place(text, reading)
     .filter_map(suffix => suffix.generation)
     .filter(each => written.has(each))
   placed = Set.of(in_place)
-  sure = found.filter(word => not word.is_also_name).filter_map(word => word.generation)
-  prove every word in found {
-    if not word.is_also_name and word.generation is some(generation) { sure.has(generation) }
-  }
 
-  prove every generation in sure { may_say(text, generation) }
-  prove every generation in in_place { may_say(text, generation) }
-  elsewhere = sure.filter(each => not placed.has(each))
-  prove every generation in sure { elsewhere.has(generation) or in_place.has(generation) }
-  prove every generation: Generation {
-    if surely_says(text, generation) { sure.has(generation) }
-  }
-
+  // In a name that can be parsed, such a word is only out of place if it's a listed title.
+  elsewhere = sure_generations(found)
+    .filter(each => not placed.has(each) and (reading is none or not known.may_mean(each)))
   elsewhere + in_place
+}
+
+fn sure_generations(found: [Suffix]) -> List<Generation> {
+  found.filter(word => not word.is_also_name).filter_map(word => word.generation)
 }
 
 // Looks up each run of letters, wherever it stands.
@@ -187,8 +200,8 @@ pub fn generation_words(text: Str) -> List<Suffix> {
 
 // Returns the suffixes that stand where a suffix would. If the text can't be parsed, that's its
 // end.
-fn suffixes_in_place(text: Str, known: Titles) -> List<Suffix> {
-  if find_parts(text, Exceptions.empty(known)) is some(reading) { return reading.name.suffixes }
+fn suffixes_in_place(text: Str, reading: Reading?) -> List<Suffix> {
+  if reading is some(parsed) { return parsed.name.suffixes }
   trailing_suffixes(words.runs(text).filter(run => words.has_letters(run)), 0)
 }
 

@@ -1,10 +1,11 @@
 // The titles that the office lists, such as Cllr, to be read as well as those that are built in.
 import unicode
-import ./vocabulary
+import ./vocabulary { Generation }
 import ./words
 
 pub type Titles {
   spellings: Frozen<Map<Text, Text>>,  // The keys are bare words.
+  generations: List<Generation> = [],  // These are what the titles that are suffixes too may mean.
 }
 
 pub data BadTitle { line: Int, problem: Text }
@@ -31,7 +32,8 @@ pub fn Titles.parse(text: Str) -> Titles {
   }
 
   spellings.retain((key, _) => vocabulary.title(key) is none)
-  Titles { spellings: Frozen.of(spellings) }
+  generations = spellings.filter_map((key, _) => vocabulary.suffix(key)?.generation)
+  Titles { spellings: Frozen.of(spellings), generations }
 }
 
 // An accent may be typed as a character of its own, after its letter.
@@ -47,3 +49,6 @@ pub fn Titles.spelling(self, word: Str) -> Text? { vocabulary.title(word) else @
 pub fn Titles.listed(self, word: Str) -> Text? {
   if @spellings.is_empty() { none } else { @spellings.get(words.bare(word)) }
 }
+
+// True if a listed title is also a suffix for this generation, as Sr. is.
+pub fn Titles.may_mean(self, generation: Generation) -> Bool { @generations.has(generation) }

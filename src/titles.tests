@@ -52,3 +52,8 @@ test "any text is refused, or else each of its titles is found" (text: Text) {
   titles = Titles.parse(text) catch _ { return }
   for (_, title) in words.entries(text) { expect titles.spelling(title) is not none }
 }
+
+test "only a title that's a suffix too may mean a generation" {
+  expect Titles.parse("Cllr\nSr.\nMd.\nDr").generations == [Generation.senior]
+  expect not Titles.built_in().may_mean(each(Generation.senior, :junior, :numbered(3)))
+}
