@@ -77,6 +77,10 @@ pub proof fn plain_suffixes_count(
       }
     }
   }
+
+  if names.generations(a.name, titles) returns own {
+    if not own.is_empty() { prove names.may_say(a.name, own[0]) }
+  }
 }
 
 pub fn of(contacts: [Contact], exceptions: Exceptions, decisions: Decisions) -> Grouping {

@@ -182,14 +182,33 @@ pub fn own_generations(text: Str, known: Titles) -> List<Generation> {
     .filter_map(suffix => suffix.generation)
     .filter(each => written.has(each))
   placed = Set.of(in_place)
+  sure = sure_generations(found)
+  prove every generation in sure { may_say(text, generation) }
+  prove every generation in in_place { may_say(text, generation) }
 
   // In a name that can be parsed, such a word is only out of place if it's a listed title.
-  elsewhere = sure_generations(found)
-    .filter(each => not placed.has(each) and (reading is none or not known.may_mean(each)))
+  is_parsed = reading is not none
+  elsewhere = sure.filter(each => not placed.has(each) and not (is_parsed and known.may_mean(each)))
+  prove every generation in sure {
+    elsewhere.has(generation) or in_place.has(generation) or known.may_mean(generation)
+  }
+
+  prove every generation: Generation {
+    if surely_says(text, generation) { sure.has(generation) }
+  }
+
   elsewhere + in_place
 }
 
 fn sure_generations(found: [Suffix]) -> List<Generation> {
+  claim every word in found {
+    if not word.is_also_name and word.generation is some(generation) { result.has(generation) }
+  }
+
+  claim every generation in result {
+    any word in found { word.generation == generation }
+  }
+
   found.filter(word => not word.is_also_name).filter_map(word => word.generation)
 }
 
