@@ -3,7 +3,7 @@ import os
 import subprocess
 
 
-def run(command, names, seconds=120, decisions=()):
+def run(command, names, seconds=120, decisions=(), titles=()):
     with open("contacts.csv", "w", encoding="utf-8") as file:
         file.write("id,name,confirmed\n")
         file.writelines(f'{number},"{name}",\n' for number, name in enumerate(names))
@@ -13,6 +13,10 @@ def run(command, names, seconds=120, decisions=()):
             file.write("decision,id_1,id_2\n")
             file.writelines(f"{decision},{a},{b}\n" for decision, a, b in decisions)
         arguments += ["--decisions", "decisions.csv"]
+    if titles:
+        with open("titles.txt", "w", encoding="utf-8") as file:
+            file.writelines(f"{title}\n" for title in titles)
+        arguments += ["--titles", "titles.txt"]
     return subprocess.run(arguments, check=True, stdout=subprocess.PIPE, encoding="utf-8", timeout=seconds).stdout
 
 
