@@ -183,7 +183,6 @@ pub fn own_generations(text: Str, known: Titles) -> List<Generation> {
     .filter(each => written.has(each))
   placed = Set.of(in_place)
   sure = sure_generations(found)
-  prove every generation in sure { may_say(text, generation) }
   prove every generation in in_place { may_say(text, generation) }
 
   // In a name that can be parsed, such a word is only out of place if it's a listed title.
