@@ -23,7 +23,7 @@
 - A listed title is a known title in all of these rules, and is read where Sgt. is. With Br. listed, "BR Ambedkar" is unclear, as "MS Dhoni" is. An exception covers it with or without its period.
 - A title's letters can be of any script and have accents, which have to be typed as they're listed. A digit, a hyphen or an apostrophe is refused, and so are two spellings that differ only in case, or two of a built-in title.
 - A listed title that's also a known suffix or degree, such as Sr. or Md., is still the suffix where it could be one and no name follows it, for rules 3, 6 and 10. So "John Smith, MD" stays as it is.
-- As a title, a listed Sr. doesn't count in matching. It still clashes with a different suffix, unless the name has a suffix of its own, so "Sr. Juan Gil Jr." is just a Jr.
+- As a title, a listed Sr. doesn't count in matching. It still clashes with a different suffix, unless the name has a suffix of its own, so "Sr. Juan Gil Jr." is just a Jr. "Sr. Smith V, John" is unclear, since turning it around would change that suffix.
 - A last word that follows at least two others is a title if it's a known title in round brackets, or is Mr, Mrs, Ms, Mx, Miss, Dr, Prof or Rev. Titles keep their typed order, so "Rev Jo Lee (Dr)" gives "Rev. Dr. Jo Lee". The name is unclear if that word may be letters, as in "Helen Price MS", or if such a title would still be last once it's tidied, as in "Price (Mrs), Helen", or be left inside it, as in "Smith, John Rev Dr". An exception that covers the word, such as "Price MS", keeps it in place, unless it's in brackets.
 - An abbreviated title that's built in, and Jr. or Sr., gets a period. An initial doesn't gain or lose one.
 - Capitals that look deliberate are kept, as in DeShawn, deVries, AJ Smith, JRR Tolkien and Dick Van Dyke. So a "Van Der Berg" that the old cleaner has already written stays, unless it's listed as an exception.

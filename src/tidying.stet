@@ -53,5 +53,11 @@ fn respell(text: Str, exceptions: Exceptions) -> Text? {
 // A suffix can come to light, as the V of "Smith V, John" does, but one that was read has to stay.
 pub fn keeps_generations(typed: Str, spelling: Str, titles: Titles) -> Bool {
   generations = names.generations(typed, titles)
-  generations.is_empty() or generations == names.generations(spelling, titles)
+  if generations.is_empty() { return true }
+  if generations != names.generations(spelling, titles) { return false }
+
+  // A listed Sr. at the front can't make up for a Senior that's lost.
+  not generations.any(generation => titles.may_mean(generation))
+    or names.own_generations(typed, titles).is_empty()
+    or not names.own_generations(spelling, titles).is_empty()
 }

@@ -820,3 +820,8 @@ test "an exception covers such a word as a title and as a suffix" {
   expect tidy("SR JO FFOLKES SR", false, listed).spelling == "Sr Jo ffolkes Sr."
   expect tidy("MD AL FFRENCH MD", false, listed).spelling == "Md. Al ffrench, MD"
 }
+
+test "a listed Sr. doesn't hide that tidying would make a suffix into a name" {
+  typed = each("Sr.", "Sgt.") + " Lee PhD Senior"
+  expect tidy(typed, false, with_titles("Sr.")) == Outcome { spelling: typed, basis: :unclear }
+}
