@@ -10,12 +10,13 @@ Building needs Python 3.11 or later and a C compiler. Keep the folder tidy-names
     tmp/tidy-names duplicates sample/contacts.csv --decisions sample/decisions.csv
     tmp/tidy-names possible sample/contacts.csv --decisions sample/decisions.csv > tmp/questions.csv
 
-`report` prints the comparison, which for the made-up list is [sample/report.txt](sample/report.txt). A spelling counts as changed if the two cleaners disagree on it. `tidy` prints the list with its names tidied and everything else as it was. `duplicates` and `possible` are described [below](#deciding-who-is-the-same-person). All four take `--exceptions`, and none changes a file. They exit with 2 for bad input or options, and with 3 if output was lost.
+`report` prints the comparison, which for the made-up list is [sample/report.txt](sample/report.txt). A spelling counts as changed if the two cleaners disagree on it. `tidy` prints the list with its names tidied and everything else as it was. `duplicates` and `possible` are described [below](#deciding-who-is-the-same-person). All four take `--exceptions` and `--titles`, and none changes a file. They exit with 2 for bad input or options, and with 3 if output was lost.
 
 **A spreadsheet may run a name that begins with =, +, - or @ as a formula.** `tidy`, `duplicates` and `possible` write cells exactly, with no guard against that, so import their columns as text.
 
 - **The contacts** are a UTF-8 CSV file with the columns `id`, `name` and `confirmed`, and any others. Each id is different. `confirmed` is `yes` if the owner has confirmed the spelling, and otherwise `no` or blank.
 - **The exceptions** are optional. Each line is a word, several words or a whole name, such as `ffolkes`, whose capitals are used wherever it appears. Lines that begin with # are comments.
+- **The titles** are optional too, and are described [below](#listing-your-own-titles).
 
 | Typed | Old cleaner | New cleaner |
 |-|-|-|
@@ -31,6 +32,20 @@ A name is only turned around if a single family name stands before its comma, ap
 
 Unless you decide otherwise, two contacts are duplicates if their tidied given and family names match, apart from case, accents and punctuation, and they have the same generational suffix. **Titles don't count, so Mr. John Smith and Mrs. John Smith are one group.** Check such a group before you merge it. [NOTES.md](NOTES.md) has the finer rules and the open questions.
 
+## Listing your own titles
+`--titles FILE` adds to the built-in titles. Each line is one word of letters, with or without a final period, spelled as you want it printed. Blank lines, lines that begin with # and spaces around a line are skipped.
+
+    # Our titles
+    Cllr
+    Revd.
+    Canon
+
+A listed title works as the built-in Sgt. does. It's read in any case, with or without its period, is printed at the front, and doesn't count in matching or in `possible`. So "CLLR JOHN SMITH", "Smith, Cllr John", "John Smith, Cllr" and "Smith, John (Cllr)" all give "Cllr John Smith", the duplicate of John Smith. As a last word it needs brackets or a comma, so Peter Canon keeps his family name. **A given name that you list is read as a title too,** so with Dean listed, "Dean Smith" matches "Mr Smith".
+
+Listing a built-in title, or repeating a line, changes nothing. The file is refused if it can't be read, if a line isn't such a word, or if it spells one title two ways, such as `Revd` and `Revd.`.
+
+**Sr. is a suffix too.** If you list it, it's the title in front of a name, as in "Sr. Maria Lopez" and "Lopez, Sr. Maria", who both match Maria Lopez. After a name it's still Senior, so "John Smith, Sr." gives "John Smith Sr.", and "Lopez, Maria (Sr.)" gives "Maria Lopez Sr.". Any other known suffix or degree that you list is treated alike. The old cleaner writes "Walter Pruitt, Sr" as "Sr Walter Pruitt", so check such names. That one would match Walter Pruitt, though it's never in a group with Walter Pruitt Jr.
+
 ## Deciding who is the same person
 `duplicates` prints every contact in a group of two or more, as CSV, with its group's number in front.
 
@@ -40,7 +55,7 @@ Write `same` or `different` in the rows that you know, and pass that file as `--
 
 `same` can link any two names, and everyone who's linked, by it or by matching names, is one group. If that group would hold a pair marked `different`, or two different generational suffixes, none of its name matches count, and only `same` links its contacts. `possible` then asks about them two at a time, so one `different` among 100 John Smiths gives nearly 5,000 rows. The file is refused if `same` alone links such a pair, or if it has a missing column, another decision, an unknown id or a contact paired with itself.
 
-A suffix that isn't known, such as XIV, counts as part of the name, so nothing stops `same` from linking "Jo Lee XIV" with "Jo Lee XV".
+A suffix that the cleaner doesn't read, such as XIV, counts as part of the name, so nothing stops `same` from linking "Jo Lee XIV" with "Jo Lee XV", or "Smith Senior, John" with "John Smith Jr.".
 
 ## Limits
 Letters after a name can't always be told from a name. These are taken for names, so they may lose their capitals or move, and aren't listed as unclear. Confirm such a spelling to keep it.
@@ -48,7 +63,7 @@ Letters after a name can't always be told from a name. These are taken for names
 - **Letters that follow only one name,** not counting titles and particles. "Dr Price FRCS" gives "Dr. Price Frcs", and "Dr Price OBE" gives "Dr. Price Obe".
 - **Letters that look like initials or a name.** "Price, Helen B.A." gives "Helen B.A. Price", "Price, Helen DipEd" gives "Helen DipEd Price", and "Van Morrison, KC" is turned around as "Van Dyke, AJ" is.
 - **Letters that are joined to the name** by a hyphen or a period. "Helen Price-KC" gives "Helen Price-Kc".
-- **Letters that spell a title.** "Helen Price, FR" gives "Fr. Helen Price".
+- **Letters that spell a title.** "Helen Price, FR" gives "Fr. Helen Price", and a title that you list does the same.
 
 Mbe is a family name if it directly follows just one other name, titles aside, and is typed just so or an exception spells it so there. Otherwise it's the honor. So "Paul Mbe" stays, but "Peter Paul Mbe" gives "Peter Paul, MBE" unless it's confirmed, and "PAUL MBE" gives "Paul, MBE" unless `Paul Mbe` is listed. Listing `Mbe` alone would make a family name of it in "Mr Smith MBE" too.
 
@@ -65,13 +80,13 @@ These cover every run that finishes, whatever the Python returns. They take the 
 - **Two contacts whose names are read as having different generational suffixes are never in one new group,** or in one merge, whatever the decisions say. This relies on a check below. Suffixes that are only read because of an exception, or once a name is turned around, are only tested.
 - **Two contacts marked `different` are never in one group, and two marked `same` always are.** Only `same` and matching names link anyone, and a name match is only set aside if its group would hold a `different` pair or different suffixes. Once they're read, the decisions are only refused if `same` alone links such a pair. Getting the decisions from your file, and printing the groups, are only tested.
 - **`possible` never picks a pair that you've decided,** or two contacts in one group. That it finds the pairs that it should, and prints them, is only tested.
-- **A word such as Jr., Sr. or III is always read as a suffix,** wherever it stands, and even in a name that can't be parsed, such as "Mr and Mrs Lee Jr.". No suffix is read that no word could mean. Cutting a name into words and looking them up are only tested. So are deciding whether Junior, Senior, I, V or VI is a suffix or a name, and keeping apart suffixes that aren't known, such as XIV.
+- **A word such as Jr., Sr. or III is always read as a suffix,** wherever it stands, and even in a name that can't be parsed, such as "Mr and Mrs Lee Jr.". If you list such a word as a title, that's only proved for a name with no other word that may be a generational suffix, and only for keeping groups apart. Whether it's then printed and matched as a title is only tested. No suffix is read that no word could mean. Cutting a name into words and looking them up are only tested. So are deciding whether Junior, Senior, I, V or VI is a suffix or a name, and keeping apart suffixes that aren't known, such as XIV.
 - **The comparison finds every group that would merge or split, once each, and no other.** Any two contacts that only the new cleaner groups are in one merge, and any two that only the old one groups are in one split. The old groups follow the old module's keys for the names in your file, and the new ones follow the keys of the tidied names and the decisions. Making a name's key, and laying the comparison out as text, are only tested.
 - **No command changes a file.**
 
 ## What's checked on every call
 It's proved that each check is enough for its rule, and that nothing gets past it. A name that fails one of the first three is left as typed and listed as unclear.
-- **Tidying a tidied name, with the same exceptions, changes nothing.** The cleaner tidies each new spelling again, and compares the two.
+- **Tidying a tidied name, with the same exceptions and titles, changes nothing.** The cleaner tidies each new spelling again, and compares the two.
 - **Tidying never adds, drops or swaps a letter.** The new spelling has to have the same runs of letters, accents and digits as the typed one, apart from their case and their order. The Turkish ı, i and İ count as one letter. Finding those runs and ignoring their case are only tested.
 - **Tidying doesn't drop or change a generational suffix** that was read in the typed name.
 - **The tidied list reads back with the right cells.** If it didn't, `tidy` would print nothing, and stop with the exit code 101.
@@ -81,9 +96,11 @@ It's proved that each check is enough for its rule, and that nothing gets past i
 - That a name is only turned around if a single family name, or words that you've listed together, stand before its comma.
 - That letters after a name keep their capitals and their place, apart from the limits above.
 - That a title typed last gives the same spelling and duplicates as at the front, apart from names like "Dr Smith, AJ".
+- That a listed title works as Sgt. does, and changes no spelling of a name that doesn't have that word. Both are tried on drawn names.
+- That names are tidied and grouped as before if no titles are listed.
 - The exceptions, the contacts' ids, which files are refused, the exit codes and the old module.
 - The report's text. Its merges and splits are read back, and compared with a plain model's on drawn lists.
 - That no name match counts in a group with a clash, and which pairs `possible` shows, in what order. Both are compared with a plain model's on drawn lists and decisions.
 - Which names are alike, the cells that `duplicates` and `possible` print, and that `possible`'s output can be used as decisions.
 
-The built program is tried on the made-up list and on 100,000 contacts with 10,000 decisions, which take each command a few seconds.
+The built program is tried on the made-up list and on 100,000 contacts with 10,000 decisions or titles, which take each command a few seconds.
