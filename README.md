@@ -75,14 +75,20 @@ A title with no space before it, as in "Helen Price(Mrs)", isn't read. The rules
 
 ## What's proved
 These cover every run that finishes, whatever the Python returns. They take the cells of a file to be what Stet's csv library says they are.
-- **`tidy` prints the file that you named, with only its unconfirmed names changed.** A confirmed name, the headings and every other cell hold exactly what they did, in the same rows and columns. Each unconfirmed name gets the new cleaner's spelling of it. The last step, writing the file, relies on a check below. That quotes, line endings and blank lines stay as they were is only tested.
-- **The report keeps a confirmed spelling too,** up to the point where it's laid out as text.
-- **Two contacts whose names are read as having different generational suffixes are never in one new group,** or in one merge, whatever the decisions say. This relies on a check below. Suffixes that are only read because of an exception, or once a name is turned around, are only tested.
-- **Two contacts marked `different` are never in one group, and two marked `same` always are.** Only `same` and matching names link anyone, and a name match is only set aside if its group would hold a `different` pair or different suffixes. Once they're read, the decisions are only refused if `same` alone links such a pair. Getting the decisions from your file, and printing the groups, are only tested.
-- **`possible` never picks a pair that you've decided,** or two contacts in one group. That it finds the pairs that it should, and prints them, is only tested.
-- **A word such as Jr., Sr. or III is always read as a suffix,** wherever it stands, and even in a name that can't be parsed, such as "Mr and Mrs Lee Jr.". If you list such a word as a title, that's only proved for a name with no other word that may be a generational suffix, and only for keeping groups apart. Whether it's then printed and matched as a title is only tested. No suffix is read that no word could mean. Cutting a name into words and looking them up are only tested. So are deciding whether Junior, Senior, I, V or VI is a suffix or a name, and keeping apart suffixes that aren't known, such as XIV.
-- **The comparison finds every group that would merge or split, once each, and no other.** Any two contacts that only the new cleaner groups are in one merge, and any two that only the old one groups are in one split. The old groups follow the old module's keys for the names in your file, and the new ones follow the keys of the tidied names and the decisions. Making a name's key, and laying the comparison out as text, are only tested.
-- **No command changes a file.**
+- **`tidy` prints the file that you named, with only its unconfirmed names changed.** Each of those gets the new cleaner's spelling. A confirmed name, the headings and every other cell hold exactly what they did, in the same rows and columns. This relies on the last check below. That quotes, line endings and blank lines stay as they were is only tested.
+- **The report keeps a confirmed spelling too.**
+- **Two contacts whose names are read as having different generational suffixes are never in one new group,** whatever the decisions say. This relies on the third check below. It's only tested for a suffix that's read because of an exception, or once the name is turned around.
+- **A word such as Jr., Sr. or III always counts for that rule,** wherever it stands, even in an unclear name such as "Mr and Mrs Lee Jr.". If you list the word as a title, that's only proved for a name with no other possible generational suffix. A suffix only counts for that rule if some word of the name could mean it. Finding such words in a name is only tested, and so is telling whether Junior, Senior, I, V or VI is a suffix or a name.
+- **Two contacts marked `different` are never in one group, and two marked `same` always are.** Only `same` and matching names link anyone.
+- **Matching names are in one group, unless that group would hold a clash:** a `different` pair, or different suffixes. Linking only refuses your decisions if `same` alone makes a clash. That the suffixes in a clash are really suffixes is only tested, so a misread name can part a group, or get a right `same` refused.
+- **`possible` never picks a pair that you've decided,** or two contacts in one group. That it finds the pairs that it should is only tested.
+- **The report finds every group that would merge or split, once each, and no other.** It compares the old module's groups for the names in your file with the new groups.
+- **No command changes a file.** For the Python, that rests on Stet's sandbox, and not on a proof.
+
+Three jobs that these rules share are only tested:
+- Reading your exceptions, titles and decisions, and passing them on to the proved code.
+- Telling which names match. That includes setting titles aside, and keeping John Smith apart from John Smith Sr., or Jo Lee XIV from Jo Lee XV.
+- Printing the report, the duplicates and the possible pairs.
 
 ## What's checked on every call
 It's proved that each check is enough for its rule, and that nothing gets past it. A name that fails one of the first three is left as typed and listed as unclear.
