@@ -39,3 +39,37 @@ These follow the written rules or limits, or no rule covers them, but each could
 - **Titles don't count, so couples are merged.** "Mr Smith" and "Mrs Smith" are one group, and with `Dean` listed, so is "Smith, Dean".
 - **A note or letters after a name become part of it, and it isn't unclear.** "Smith, John O.B.E." gives "John O.B.E. Smith", "Smith, Jane (née Jones)" gives "Jane (née Jones) Smith", and "John Smith - Treasurer" gives "John Smith-Treasurer". `possible` pairs "John Smith (deceased)" with "John Brown (deceased)", and not with John Smith.
 - **A space for an apostrophe hides a duplicate.** "Mary O Brien" neither matches "Mary O'Brien" nor is suggested for her.
+
+## 2027-01-07, a second look (commit 63eb8cd)
+The code hasn't changed, so the bugs above are still open. I built 270,000 names from known parts, in ten layouts and three cases, and looked for forms of one name that were parted, and different names that were grouped. That found the bugs below.
+
+Nothing went wrong with 1,000 oddly laid out CSV files, with `possible`'s output fed back as decisions, with odd Python and locale settings, or with six runs at once. If its Python is missing or killed, the program says so and prints nothing. 100,000 contacts with 100,000 exceptions or 22,000 decisions took under 5 s.
+
+### Bugs, worst first
+**1. After a family name of two words and a comma, initials or a given name can be taken for a suffix or a title.** No options are needed, and none of these is unclear.
+- Input: "del Rio, V.", "di Marco, I.", "St. John, V." and "Mac Leod, I.". Or "De Silva, M.D.", "VAN DER BERG, M.D.", "Da Silva, Junior", "Van Dyke, JR" and "De Silva, MR".
+- Right: "V. del Rio", "M.D. De Silva" and so on, as "del Rio, A." and "de Silva, M.D." are turned around. README.md calls each of these a single family name, and NOTES.md says that one with particles "counts as one word before a comma". The last two should be unclear, as "Ewing, JR" is.
+- Seen: "Del Rio V.", "Di Marco I.", "St. John V." and "Mac Leod I.", and then "De Silva, M.D.", "Van der Berg, M.D.", "Da Silva Junior", "Van Dyke Jr." and "Mr. De Silva". The old cleaner had the order right each time.
+- So "VAN DER BERG, M.D." is grouped with "Mrs van der Berg", and "De Silva, M.D." with "Mrs De Silva" but not with "M.D. De Silva". "del Rio, V." is split from "V. del Rio", and `possible` doesn't ask. `same` for "del Rio, V." and "del Rio, Victor Jr." is refused for "different generational suffixes".
+- Listing the family name doesn't help. With `Garcia Lopez` listed, "Garcia Lopez, A." is turned around, but "Garcia Lopez, V." gives "Garcia Lopez V.".
+
+**2. An exception for a whole name is ignored if the family name is Obe or Mba, and its owner is merged with someone else.**
+- Input: the exception `John Paul Mba`, and the contacts "JOHN PAUL MBA", "John Paul Mba" and "John Paul". Likewise `Mary Ann Obe` and "MARY ANN OBE".
+- Right: "John Paul Mba", in a group with the second contact, as under the old cleaner. NOTES.md says that "an exception beats the rules", and README.md gives such a limit only for Mbe.
+- Seen: "John Paul, MBA", which isn't unclear. It's grouped with John Paul, and split from John Paul Mba, and `possible` doesn't ask.
+
+**3. Some unclear names match names with other words.** This is rare.
+- Input: "SMITH JR, M.D.", "SMITH PHD, JUNIOR" and "Mr Smith Jr".
+- Right: no group. The first two are listed as unclear, and NOTES.md says that such a name "only matches a name with all the same words".
+- Seen: all three are one group. "Smith Jr, M.D.", which has the same words as the first, isn't in it.
+
+### For the owner to decide
+These follow the written rules or limits, or no rule covers them, but each could hurt a user. I saw each one.
+- **Two right answers can merge two people.** With two contacts typed "J. Smith", mark one `same` as John Smith and the other `same` as Jane Smith. John and Jane are then one group, with no warning, unless a `different` parts them.
+- **`possible` misses a name whose given name may be a particle.** It doesn't pair "Ruiz, Maria del Carmen" with "Ruiz, Maria", or "Zhang, Wei Bin" with "Zhang, W.", though the comma shows the family name. It pairs "B. Zhang" with "Bin Zhang", but not with "Dr Bin Zhang", so there a title does count.
+- **Letters before the comma become the family name if the real one is also a particle or a title.** "Le MD, Minh" gives "Minh Le Md", "Das OBE, Anita" gives "Anita Das Obe", and with `Bishop` listed, "Bishop OBE, John" gives "Bishop John Obe". None is unclear, as "Smith MD, John" is, or is paired with the plain name.
+- **An exception with anything else on its line is accepted, and does nothing.** `MacLeod # Euan`, `"ffolkes"` and `- DeShawn` are such lines. Should they be refused, as in the titles?
+- **A title with other punctuation is put in the name, and it isn't unclear.** "Smith, John [Mr]" gives "John [Mr] Smith", "Smith, John - Mr" gives "John-Mr Smith", and with `Cllr` listed, "Cllr, John Smith" gives "John Smith Cllr".
+- **Some couples aren't unclear.** "John or Jane Smith" gives "John Or Jane Smith", and "Dr John Smith Mrs Jane Smith" is read as one person.
+- **Placeholders are duplicates.** Everyone entered as "Unknown" is one group, and so is everyone entered as "N/A", or as "Smith, ?".
+- **A mark inside a word starts a new one.** "Marcel·lí Puig" gives "Marcel·Lí Puig", and "Chris(topher) Lee" gives "Chris(Topher) Lee". The old cleaner left both alone. And "Mary OʼBrien", with the apostrophe U+02BC, neither matches "Mary O'Brien" nor is suggested for her.
