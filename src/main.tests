@@ -967,3 +967,35 @@ test "possible sets a listed Sr. aside, and doesn't ask about a father and his s
 
   expect_output("possible", sisters, expected, titles: "Br.\nSr.\n")
 }
+
+test "a lone I or V is an initial after a family name of several words" with scenarios {
+  typed = """
+    id,name,confirmed
+    1,"del Rio, V.",
+    2,"di Marco, I.",
+    3,"St. John, V.",
+    4,"Mac Leod, I.",
+    5,"Garcia Lopez, V.",
+    6,"de Silva, M.D.",
+    7,"Van Dyke, Jr.",
+    8,"AL GREEN, MD",
+    9,"JOHN SMITH, MD",
+
+    """
+
+  expected = """
+    id,name,confirmed
+    1,"V. del Rio",
+    2,"I. di Marco",
+    3,"V. St. John",
+    4,"I. Mac Leod",
+    5,"V. Garcia Lopez",
+    6,"M.D. de Silva",
+    7,"Van Dyke Jr.",
+    8,"Al Green, MD",
+    9,"John Smith, MD",
+
+    """
+
+  expect_output("tidy", typed, expected, "Garcia Lopez\nJohn Smith\n")
+}
