@@ -825,3 +825,25 @@ test "a listed Sr. doesn't hide that tidying would make a suffix into a name" {
   typed = each("Sr.", "Sgt.") + " Lee PhD Senior"
   expect tidy(typed, false, with_titles("Sr.")) == Outcome { spelling: typed, basis: :unclear }
 }
+
+fn in_each_case(text: Str) -> List<Text> { [text, unicode.upper(text), unicode.lower(text)] }
+
+test "a lone I or V after the comma is an initial wherever another letter is" (drawn: FrontWords) {
+  family = (drawn.map(at => front_words[at]) + ["Lee"]).join(" ")
+  for listed in [Exceptions.empty(), Exceptions.parse(family)] {
+    for layout in [
+      "<, *", "<, *.", "<, * Jo", "<, *. B.", "Dr <, *", "<, Dr *", "<, *. (Dr)", "<, * Jr",
+      "< Jr, *.", "<, III, *", "<, *., PhD",
+    ] {
+      // No other word has a K.
+      for typed in in_each_case(layout.replace("<", family).replace("*", "K")) {
+        plain = tidy(typed, false, listed)
+        if plain.basis is :unclear { continue }
+        for (capital, small) in [("I", "i"), ("V", "v")] {
+          expect tidy(typed.replace("K", capital).replace("k", small), false, listed)
+            == Outcome { ..plain, spelling: plain.spelling.replace("K", capital) }
+        }
+      }
+    }
+  }
+}
