@@ -16,7 +16,6 @@
 10. No decision puts different generational suffixes in one group.
 11. `possible` never asks about a pair that I've decided.
 12. Listing a title changes no spelling of a name that doesn't have that word in it.
-13. Without `--titles`, every name is tidied and grouped as it was before that option was added.
 
 ## Other rules
 - A tidy name is titles, given names, family names, a generational suffix and then degrees, as in "Dr. Jo Lee Jr., PhD". "Lee, Jo" is turned around. The known titles, suffixes and particles are in src/vocabulary.stet, and no more are built in. So unless they're listed in `--titles`, Revd, Hon and Lt count as given names, and "Revd Jo Lee" isn't the duplicate of Jo Lee.
@@ -29,7 +28,8 @@
 - Capitals that look deliberate are kept, as in DeShawn, deVries, AJ Smith, JRR Tolkien and Dick Van Dyke. So a "Van Der Berg" that the old cleaner has already written stays, unless it's listed as an exception.
 - Two or three capitals before a family name in mixed case are initials even if they spell a particle, as in "Mr TE Lawrence" and "Anna VAN Dijk", but not if they're two particles, as VAN DER is. If reading two capitals as a title or a generation would leave just a family name, as in "MS Dhoni", "MR Smith" and "Ewing, JR", the name is unclear.
 - Otherwise a particle in a family name is in lower case, and a capital follows Mc, O' or a hyphen. One doesn't follow Mac, so MacLeod and Min-jun need exceptions. ', ’, ‘, ` and ´ are all apostrophes, and a character that can't be seen doesn't begin a new word.
-- A suffix that may be a name, such as Senior, V or MD, only counts after two other words. In "Smith, John V", the V is an initial. A family name with particles counts as one word before a comma, so "van Dijk, V" has an initial too, and "Dr van Dijk, MD" is unclear, as "Dr Smith, MD" is.
+- A suffix that may be a name, such as Senior, V or MD, only counts after two other words. In "Smith, John V", the V is an initial. A family name with particles counts as one word before a comma, so "Dr van Dijk, MD" is unclear, as "Dr Smith, MD" is.
+- A lone I or V after the comma is an initial wherever A. would be, as in "del Rio, V.", "St. John, V." and "Dr Smith, V", or "Garcia Lopez, V." if `Garcia Lopez` is listed. It's a suffix in "John Smith, V" and "Smith, John, V".
 - For rule 8, a suffix that may be a name is a second word, so "Tom Senior, Treasurer" and "Smith MD, John" are unclear. So is "Smith Senior, John", as the owner has decided. A lone I or V isn't a second word, so "Smith V, John" gives "John Smith V". Words are listed together if one exception covers them all in the tidied name, even where another overlaps it.
 - Mbe isn't a family name after a comma or a suffix, so "Paul, Mbe" gives "Paul, MBE". "Mbe, Paul" and "Mr Mbe" are unclear, and so is "Paul Mbe" if an exception spells it MBE.
 - A suffix counts in an unclear name too. Jr. or III counts wherever it stands, unless it's read as a listed title. In a name that can't be parsed, one that may be a name counts at the end, as in "Mr and Mrs Lee Senior".

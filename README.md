@@ -69,7 +69,7 @@ Mbe is a family name if it directly follows just one other name, titles aside, a
 
 It can go the other way too. "Mary Ann SMITH" is listed as unclear. A given name of two or three capitals is taken for initials if the family name has a small letter, so "ANN Smith" stays as it is. "Dr Smith, AJ" is unclear, since AJ may be a degree, though "Smith, AJ (Dr)" and "Smith, Dr AJ" are tidied.
 
-Whatever follows a single family name and its comma is otherwise taken for given names. So "Smith, Treasurer" gives "Treasurer Smith", and "Al Green, Treasurer" is turned around too, since Al may be a particle. So is "John Smith, Treasurer" if `John Smith` is listed as an exception. Confirm such a spelling to keep it.
+Whatever follows a single family name and its comma is otherwise taken for given names. So "Smith, Treasurer" gives "Treasurer Smith", and "Al Green, Treasurer" is turned around too, since Al may be a particle. So is "John Smith, Treasurer" if `John Smith` is listed as an exception. A lone I or V is an initial in the same places, so "Al Green, V" gives "V Al Green", with no suffix. Type "Al Green V" for the suffix. Confirm any other such spelling to keep it.
 
 A title with no space before it, as in "Helen Price(Mrs)", isn't read. The rules for capitals suit English names best: "NGUYEN VAN MINH" gives "Nguyen van Minh", and IJzerman and dell'Acqua need exceptions.
 
@@ -103,7 +103,7 @@ It's proved that each check is enough for its rule, and that nothing gets past i
 - That letters after a name keep their capitals and their place, apart from the limits above.
 - That a title typed last gives the same spelling and duplicates as at the front, apart from names like "Dr Smith, AJ".
 - That a listed title works as Sgt. does, and changes no spelling of a name that doesn't have that word. Both are tried on drawn names.
-- That names are tidied and grouped as before if no titles are listed.
+- That a lone I or V after the comma is an initial wherever another letter is. That's tried on drawn family names.
 - The exceptions, the contacts' ids, which files are refused, the exit codes and the old module.
 - The report's text. Its merges and splits are read back, and compared with a plain model's on drawn lists.
 - That no name match counts in a group with a clash, and which pairs `possible` shows, in what order. Both are compared with a plain model's on drawn lists and decisions.

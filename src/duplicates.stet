@@ -5,7 +5,6 @@ import ./groups
 import ./names { Name }
 import ./old_cleaner { OldCleaner }
 import ./tidying
-import ./titles { Titles }
 import ./vocabulary { Generation, Suffix }
 import ./words
 
@@ -14,7 +13,6 @@ data Key { letters: Text, generations: List<Generation> }
 
 // Returns a label for each name. Duplicates have the same one, which is the position of the first.
 pub fn label(spellings: [Text], exceptions: Exceptions) -> List<Int> {
-  spec titles = exceptions.titles
   claim result.size == spellings.size
   claim every first in result { result.get(first) == first }
 
@@ -22,7 +20,8 @@ pub fn label(spellings: [Text], exceptions: Exceptions) -> List<Int> {
   claim every a in 0..spellings.size {
     every b in 0..spellings.size {
       if a != b and result[a] == result[b] {
-        names.own_generations(spellings[a], titles) == names.own_generations(spellings[b], titles)
+        names.own_generations(spellings[a], exceptions)
+          == names.own_generations(spellings[b], exceptions)
       }
     }
   }
@@ -37,22 +36,22 @@ pub fn label(spellings: [Text], exceptions: Exceptions) -> List<Int> {
           (result[a] == result[b])
             == (a == b
               or (not folded_texts[a].is_blank()
-                and key(spellings[a], folded_texts[a], titles)
-                  == key(spellings[b], folded_texts[b], titles)))
+                and key(spellings[a], folded_texts[a], exceptions)
+                  == key(spellings[b], folded_texts[b], exceptions)))
         }
       }
   }
 
   folded = OldCleaner.fold_accents(spellings.map(spelling => text_to_match(spelling, exceptions)))
-  keys = List.filled_by(spellings.size, at => key(spellings[at], folded[at], exceptions.titles))
+  keys = List.filled_by(spellings.size, at => key(spellings[at], folded[at], exceptions))
   groups.label_by(keys)
 }
 
 // A name with no letters is nobody's duplicate.
-fn key(spelling: Str, folded: Str, titles: Titles) -> Key? {
+fn key(spelling: Str, folded: Str, exceptions: Exceptions) -> Key? {
   if folded.is_blank() { return none }
   letters = join_prefixes(unicode.fold_full(folded), begins_name: true)
-  Key { letters, generations: names.own_generations(spelling, titles) }
+  Key { letters, generations: names.own_generations(spelling, exceptions) }
 }
 
 // Prefixes are joined to what follows, so that van der Berg matches Vanderberg. Other parts stay
@@ -82,45 +81,45 @@ fn text_to_match(spelling: Str, exceptions: Exceptions) -> Text {
     return people.filter(each => not each.is_empty()).join(" & ")
   }
 
-  unseen = unseen_suffixes(name, spelling, exceptions.titles).map(suffix => suffix.spelling)
+  unseen = unseen_suffixes(name, spelling, exceptions).map(suffix => suffix.spelling)
   parts((name.given + name.family + unseen).join(" ")).join(" ")
 }
 
-// A name's generational suffixes: those that are read without the exceptions, and then those that
-// only an exception brings to light. An empty list is left out, so most names have none at all.
+// A name's generational suffixes: those that `names.generations` reads, and then those that only an
+// exception brings to light. An empty list is left out, so most names have none at all.
 pub type Suffixes = List<List<Generation>>
 
 pub fn suffixes(spelling: Str, exceptions: Exceptions) -> Suffixes {
-  claim if not names.generations(spelling, exceptions.titles).is_empty() {
-    result.first() == names.generations(spelling, exceptions.titles)
+  claim if not names.generations(spelling, exceptions).is_empty() {
+    result.first() == names.generations(spelling, exceptions)
   }
 
   // This saves parsing most names again.
   if names.generation_words(spelling).is_empty() { return [] }
 
-  titles = exceptions.titles
-  unseen =
-    names.parse(spelling, exceptions).map(name => unseen_suffixes(name, spelling, titles)) else []
+  unseen = names.parse(spelling, exceptions)
+      .map(name => unseen_suffixes(name, spelling, exceptions))
+    else []
   var both: Suffixes = [
-    names.generations(spelling, titles),
+    names.generations(spelling, exceptions),
     unseen.filter_map(suffix => suffix.generation),
   ]
 
   // The V of a confirmed "Smith V, John" is only read once the name is turned around.
   if both.all(generations => generations.is_empty()) {
     turned = tidying.tidy(spelling, is_confirmed: false, exceptions).spelling
-    both[0] = names.generations(turned, titles)
+    both[0] = names.generations(turned, exceptions)
   }
 
   both.filter(generations => not generations.is_empty())
 }
 
-// A key's generations are read without the exceptions, so they miss any that only an exception
-// brings to light, as "Paul Mbe" does in "Paul MBE, Senior (Dr)". Those are matched as words.
-fn unseen_suffixes(name: Name, spelling: Str, titles: Titles) -> List<Suffix> {
+// A key's generations miss any that only an exception brings to light, as "Paul Mbe" does in "Paul
+// MBE, Senior (Dr)". Those are matched as words.
+fn unseen_suffixes(name: Name, spelling: Str, exceptions: Exceptions) -> List<Suffix> {
   doubtful = name.suffixes.filter(suffix => suffix.is_also_name)
   if doubtful.is_empty() { return [] }
-  seen = Set.of(names.own_generations(spelling, titles))
+  seen = Set.of(names.own_generations(spelling, exceptions))
   doubtful.filter(suffix => suffix.generation is some(generation) and not seen.has(generation))
 }
 

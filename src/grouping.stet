@@ -7,7 +7,6 @@ import ./groups
 import ./linking
 import ./names
 import ./tidying { Outcome }
-import ./titles { Titles }
 import ./vocabulary { Generation }
 
 // Each list has an item for each contact.
@@ -18,7 +17,7 @@ pub type Grouping {
   pub readonly matches: List<Int>,  // the same for names that match
   pub readonly labels: List<Int>,   // the same for the members of a group
   pub readonly decisions: Decisions,
-  pub readonly titles: Titles,
+  pub readonly exceptions: Exceptions,
 }
   claim @outcomes.size == @contacts.size and @labels.size == @contacts.size
 
@@ -35,14 +34,16 @@ pub type Grouping {
   // decisions are.
   claim every a in 0..@contacts.size {
     every b in 0..@contacts.size {
-      if have_different_suffixes(@contacts[a], @contacts[b], @titles) { @labels[a] != @labels[b] }
+      if have_different_suffixes(@contacts[a], @contacts[b], @exceptions) {
+        @labels[a] != @labels[b]
+      }
     }
   }
 
-pub spec fn have_different_suffixes(a: Contact, b: Contact, titles: Titles) -> Bool {
-  not names.generations(a.name, titles).is_empty()
-    and not names.generations(b.name, titles).is_empty()
-    and names.generations(a.name, titles) != names.generations(b.name, titles)
+pub spec fn have_different_suffixes(a: Contact, b: Contact, exceptions: Exceptions) -> Bool {
+  not names.generations(a.name, exceptions).is_empty()
+    and not names.generations(b.name, exceptions).is_empty()
+    and names.generations(a.name, exceptions) != names.generations(b.name, exceptions)
 }
 
 // True if one name has a word such as Jr., and the other has one such as Sr. and none that could
@@ -67,18 +68,18 @@ pub proof fn plain_suffixes_count(
   b: Contact,
   first: Generation,
   second: Generation,
-  titles: Titles,
+  exceptions: Exceptions,
 ) {
-  claim if names.generations(a.name, titles) returns _ {
-    if names.generations(b.name, titles) returns _ {
+  claim if names.generations(a.name, exceptions) returns _ {
+    if names.generations(b.name, exceptions) returns _ {
       if plainly_differ(a, b, first, second)
-          and (not titles.may_mean(first) or share_no_generation(a, b)) {
-        have_different_suffixes(a, b, titles)
+          and (not exceptions.titles.may_mean(first) or share_no_generation(a, b)) {
+        have_different_suffixes(a, b, exceptions)
       }
     }
   }
 
-  if names.generations(a.name, titles) returns own {
+  if names.generations(a.name, exceptions) returns own {
     if not own.is_empty() { prove names.may_say(a.name, own[0]) }
   }
 }
@@ -88,7 +89,7 @@ pub fn of(contacts: [Contact], exceptions: Exceptions, decisions: Decisions) -> 
   claim if succeeds {
     result.contacts == contacts
       and result.decisions == decisions
-      and identical(result.titles, exceptions.titles)
+      and identical(result.exceptions, exceptions)
       and every at, contact in contacts {
         result.outcomes[at] == tidying.tidy(contact.name, contact.is_confirmed, exceptions)
       }
@@ -110,7 +111,7 @@ pub fn of(contacts: [Contact], exceptions: Exceptions, decisions: Decisions) -> 
   suffixes = spellings.map(spelling => duplicates.suffixes(spelling, exceptions))
   matches = duplicates.label(spellings, exceptions)
   labels = linking.label(matches, suffixes, decisions)
-  Grouping { contacts, outcomes, suffixes, matches, labels, decisions, titles: exceptions.titles }
+  Grouping { contacts, outcomes, suffixes, matches, labels, decisions, exceptions }
 }
 
 pub fn Grouping.spellings(self) -> List<Text> { @outcomes.map(outcome => outcome.spelling) }

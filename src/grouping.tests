@@ -1,4 +1,5 @@
 import ./model { Office }
+import ./titles { Titles }
 
 test "the groups and the refusals are those of a plain model" (office: Office) {
   found = of(office.contacts(), Exceptions.empty(), office.decisions()) catch clash {

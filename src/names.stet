@@ -32,18 +32,39 @@ data Reading {
 
 // Returns none if the text isn't plainly one person's name, since a guess could mangle it.
 pub fn parse(text: Str, exceptions: Exceptions) -> Name? {
-  Reading { name, sections, turned } = try find_parts(text, exceptions)
-
-  // Nothing but an exception can tell "Garcia Lopez, Maria" from "John Smith, Treasurer".
-  if may_be_two_names(turned) and not is_ending_listed(name, turned.size, exceptions) {
-    return none
-  }
-
-  if postnominals.may_be_in(name, sections, exceptions) { none } else { name }
+  reading = try (with_lone_initial(text, exceptions) else find_parts(text, exceptions))
+  if not reading.has_one_family_name(exceptions) { return none }
+  if postnominals.may_be_in(reading.name, reading.sections, exceptions) { return none }
+  reading.name
 }
 
+// Nothing but an exception can tell "Garcia Lopez, Maria" from "John Smith, Treasurer".
+fn Reading.has_one_family_name(self, exceptions: Exceptions) -> Bool {
+  not may_be_two_names(@turned) or is_ending_listed(@name, @turned.size, exceptions)
+}
+
+// Reads a lone I or V after the comma as an initial, if any other letter would be one there. So it
+// reads "del Rio, V.", but not "John Smith, V" or "del Rio, V, Juan".
+fn with_lone_initial(text: Str, exceptions: Exceptions) -> Reading? {
+  after_comma = try text.cut(',').1
+  if not generation_words(after_comma).any(word => is_lone_letter(word.spelling)) { return none }
+  reading = try find_parts(text, exceptions, assumes_initial: true)
+  is_first = not reading.turned.is_empty()
+    and reading.name.given.first() is some(word)
+    and is_lone_letter(word)
+  if is_first and reading.has_one_family_name(exceptions) { reading } else { none }
+}
+
+fn is_lone_letter(word: Str) -> Bool { unicode.grapheme_count(words.bare(word)) == 1 }
+
 // With `assumes_name`, an MBE that follows just one name is a family name however it's spelled.
-fn find_parts(text: Str, exceptions: Exceptions, assumes_name: Bool = false) -> Reading? {
+// With `assumes_initial`, an initial may follow whatever stands before the comma.
+fn find_parts(
+  text: Str,
+  exceptions: Exceptions,
+  assumes_name: Bool = false,
+  assumes_initial: Bool = false,
+) -> Reading? {
   if text.char_list().any(is_out_of_place) { return none }
   known = exceptions.titles
   texts = text.split(',').filter(each => not unicode.trim(each).is_empty())
@@ -84,7 +105,7 @@ fn find_parts(text: Str, exceptions: Exceptions, assumes_name: Bool = false) -> 
     suffixes.append(found_suffixes)
     if not name_words.is_empty() {
       name_sections.push(copy name_words)
-      awaited = if index == 0 { awaited_after(name_words) } else { Awaited {} }
+      awaited = if index == 0 { awaited_after(name_words, assumes_initial) } else { Awaited {} }
     }
 
     words_before += rest.size
@@ -149,26 +170,28 @@ pub spec fn surely_says(text: Str, generation: Generation) -> Bool {
 // Returns the generations that keep a name apart from others. A listed Sr. that's read as a title
 // is one if there's no other, since the old cleaner writes "Walter Pruitt, Sr" as "Sr Walter
 // Pruitt".
-pub fn generations(text: Str, known: Titles) -> List<Generation> {
+pub fn generations(text: Str, exceptions: Exceptions) -> List<Generation> {
   claim every generation: Generation {
     if surely_says(text, generation) {
-      result.has(generation) or (known.may_mean(generation) and not result.is_empty())
+      result.has(generation) or (exceptions.titles.may_mean(generation) and not result.is_empty())
     }
   }
 
   claim every generation in result { may_say(text, generation) }
 
-  own = own_generations(text, known)
+  own = own_generations(text, exceptions)
   if own.is_empty() { sure_generations(generation_words(text)) } else { own }
 }
 
 // Returns the generational suffixes of a name, in the order they're written. Few have more than
 // one. They still count if the name is unclear, as "Mr and Mrs Lee Jr." is.
-pub fn own_generations(text: Str, known: Titles) -> List<Generation> {
+pub fn own_generations(text: Str, exceptions: Exceptions) -> List<Generation> {
   // The parser only decides about words that may be names or listed titles. It can't hide any other
   // Jr., or make one up.
   claim every generation: Generation {
-    if surely_says(text, generation) and not known.may_mean(generation) { result.has(generation) }
+    if surely_says(text, generation) and not exceptions.titles.may_mean(generation) {
+      result.has(generation)
+    }
   }
 
   claim every generation in result { may_say(text, generation) }
@@ -176,7 +199,9 @@ pub fn own_generations(text: Str, known: Titles) -> List<Generation> {
   found = generation_words(text)
   if found.is_empty() { return [] }
 
-  reading = find_parts(text, Exceptions.empty(known))
+  // The exceptions only count where they show an initial, as in "Garcia Lopez, V.".
+  known = exceptions.titles
+  reading = with_lone_initial(text, exceptions) else find_parts(text, Exceptions.empty(known))
   written = Set.of(found.filter_map(word => word.generation))
   in_place = suffixes_in_place(text, reading)
     .filter_map(suffix => suffix.generation)
@@ -242,9 +267,8 @@ fn titles_after_comma(section: [Text], words_before: Int, known: Titles) -> List
   var titles = leading_titles(section, known)
   at = section[..titles.size].find_where(word => read_suffix(word, words_before) is not none)
     else return titles
-  is_name_next = section[titles.size..].any(word => {
-    vocabulary.suffix(word) is none or unicode.grapheme_count(words.bare(word)) == 1
-  })
+  is_name_next =
+    section[titles.size..].any(word => { vocabulary.suffix(word) is none or is_lone_letter(word) })
 
   if not is_name_next { titles.truncate(at) }
   titles
@@ -277,7 +301,7 @@ fn trailing_suffixes(section: [Text], words_before: Int) -> List<Suffix> {
   var suffixes = List<Suffix>()
   for at, word in reverse section {
     // In "Smith, John V", the V is an initial.
-    if words_before > 0 and at > 0 and unicode.grapheme_count(words.bare(word)) == 1 { break }
+    if words_before > 0 and at > 0 and is_lone_letter(word) { break }
     suffixes.push(read_suffix(word, words_before + at) else break)
   }
 
@@ -327,16 +351,15 @@ fn is_only_family_name(name_words: [Text]) -> Bool {
 // Silva, Junior" have no suffix, though "Van Morrison, OBE" does.
 data Awaited { initial: Bool = false, name: Bool = false }
 
-fn awaited_after(first_words: [Text]) -> Awaited {
+fn awaited_after(first_words: [Text], assumes_initial: Bool) -> Awaited {
   particles = first_words[..first_words.size - 1]
   initial = particles.all(vocabulary.is_particle)
     and (particles.is_empty() or vocabulary.can_begin_family(particles[0]))
-  Awaited { initial, name: is_only_family_name(first_words) }
+  Awaited { initial: initial or assumes_initial, name: is_only_family_name(first_words) }
 }
 
 fn Awaited.may_begin(self, next: [Text]) -> Bool {
-  is_initial = next is [word, ..] and unicode.grapheme_count(words.bare(word)) == 1
-  if is_initial { @initial } else { @name }
+  if next is [word, ..] and is_lone_letter(word) { @initial } else { @name }
 }
 
 // True of "MS Dhoni" and "Ewing, JR", whose two capitals are read as a title or a generation.
@@ -355,6 +378,7 @@ fn may_hide_initials(sections: [Str], known: Titles) -> Bool {
 // "John Smith, FRCS" ends in a degree that isn't in the vocabulary, and not in a given name.
 fn may_be_degree(before_comma: [Text], after_comma: [Text]) -> Bool {
   if before_comma.size < 2 or vocabulary.is_particle(before_comma[0]) { return false }
+  if is_lone_letter(after_comma[0]) { return false }
   if vocabulary.suffix(after_comma[0]) is not none { return true }
 
   letters = after_comma[0].char_list().filter(words.is_letter)

@@ -61,7 +61,7 @@ test "what isn't plainly one person's name is unclear" {
   expect parts("Jo\u{1b}[2J Lee") == "unclear"
 }
 
-fn generations_of(text: Str) -> List<Generation> { generations(text, Titles.built_in()) }
+fn generations_of(text: Str) -> List<Generation> { generations(text, Exceptions.empty()) }
 
 expect generations_of("John Smith PhD") == []
 expect generations_of("Smith Sr., John, 2nd, MD") == [Generation.senior, :numbered(2)]

@@ -3,7 +3,6 @@ import ./exceptions { Exceptions }
 import ./letters
 import ./names
 import ./spelling
-import ./titles { Titles }
 
 // Why a name has the spelling that it does. The last two are left as they were typed.
 pub type Basis = tidied | confirmed | unclear
@@ -20,7 +19,7 @@ pub fn tidy(typed: Str, is_confirmed: Bool, exceptions: Exceptions) -> Outcome {
   claim letters.are_same(typed, result.spelling)
 
   // Tidying doesn't drop or change a generational suffix.
-  claim if keeps_generations(typed, result.spelling, exceptions.titles) returns is_kept { is_kept }
+  claim if keeps_generations(typed, result.spelling, exceptions) returns is_kept { is_kept }
 
   if is_confirmed { return Outcome { spelling: typed, basis: :confirmed } }
 
@@ -28,7 +27,7 @@ pub fn tidy(typed: Str, is_confirmed: Bool, exceptions: Exceptions) -> Outcome {
   // turn into a degree. So a new spelling is only used if it survives a second reading.
   if respell(typed, exceptions) is some(spelling)
       and respell(spelling, exceptions) == spelling
-      and keeps_generations(typed, spelling, exceptions.titles)
+      and keeps_generations(typed, spelling, exceptions)
       and letters.are_kept(typed, spelling) {
     return Outcome { spelling, basis: :tidied }
   }
@@ -51,13 +50,13 @@ fn respell(text: Str, exceptions: Exceptions) -> Text? {
 }
 
 // A suffix can come to light, as the V of "Smith V, John" does, but one that was read has to stay.
-pub fn keeps_generations(typed: Str, spelling: Str, titles: Titles) -> Bool {
-  generations = names.generations(typed, titles)
+pub fn keeps_generations(typed: Str, spelling: Str, exceptions: Exceptions) -> Bool {
+  generations = names.generations(typed, exceptions)
   if generations.is_empty() { return true }
-  if generations != names.generations(spelling, titles) { return false }
+  if generations != names.generations(spelling, exceptions) { return false }
 
   // A listed Sr. at the front can't make up for a Senior that's lost.
-  not generations.any(generation => titles.may_mean(generation))
-    or names.own_generations(typed, titles).is_empty()
-    or not names.own_generations(spelling, titles).is_empty()
+  not generations.any(generation => exceptions.titles.may_mean(generation))
+    or names.own_generations(typed, exceptions).is_empty()
+    or not names.own_generations(spelling, exceptions).is_empty()
 }

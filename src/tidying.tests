@@ -1,4 +1,5 @@
 import unicode
+import ./titles { Titles }
 import ./vocabulary
 import ./words
 
@@ -138,7 +139,7 @@ test "a title that's read at the end of any name gives the spelling that it woul
 
 // This is the exception to rule 7 in NOTES.md. After "Dr Smith,", capitals may be a degree.
 test "before a family name and initials, a title makes the name unclear" {
-  for (family, initials) in [("Smith", "AJ"), ("Smith", "I"), ("van Dijk", "AJ")] {
+  for (family, initials) in [("Smith", "AJ"), ("van Dijk", "AJ")] {
     expected = Outcome { spelling: "Dr. {initials} {family}", basis: :tidied }
     expect tidied("{family}, {initials} (Dr)") == expected
     expect tidied("{family}, Dr {initials}") == expected
@@ -296,7 +297,8 @@ test "a particle, a title or a suffix that can't well be initials is still read 
     ("Mr Smith II", "Mr. Smith II"),
     ("Van Morrison, OBE", "Van Morrison, OBE"),
     ("Dr Jan van Dijk MD", "Dr. Jan van Dijk, MD"),
-    ("Al Green, V", "Al Green V"),
+    ("John Green, V", "John Green V"),
+    ("del Rio, V, Juan", "Juan del Rio V"),
     ("van Dijk, Jan, V", "Jan van Dijk V"),
   ] {
     expect tidied(typed) == Outcome { spelling: expected, basis: :tidied }
@@ -717,8 +719,7 @@ test "a listed title works just as Sgt. does, in any name" (
       usual = tidy(typed, false, built_in)
       outcome = tidy(as_cllr(typed), false, listed)
       expect outcome == Outcome { ..usual, spelling: as_cllr(usual.spelling) }
-      expect names.generations(as_cllr(typed), listed.titles)
-        == names.generations(typed, built_in.titles)
+      expect names.generations(as_cllr(typed), listed) == names.generations(typed, built_in)
     }
   }
 }
