@@ -999,3 +999,24 @@ test "a lone I or V is an initial after a family name of several words" with sce
 
   expect_output("tidy", typed, expected, "Garcia Lopez\nJohn Smith\n")
 }
+
+test "a name that can be read with initials or without a given name isn't merged" with scenarios {
+  typed = """
+    id,name,confirmed
+    1,"De Silva, M.D.",
+    2,Mrs De Silva,
+    3,"De Silva, MR",
+    4,"del Rio, V.",
+    5,V. del Rio,
+
+    """
+
+  expected = """
+    group,id,name,confirmed
+    1,4,V. del Rio,
+    1,5,V. del Rio,
+
+    """
+
+  expect_output("duplicates", typed, expected)
+}

@@ -848,3 +848,16 @@ test "a lone I or V after the comma is an initial wherever another letter is" (d
     }
   }
 }
+
+test "what may be initials or a given name after a family name of several words is unclear" {
+  typed = each(
+    "De Silva, M.D.",
+    "De Silva, MR",
+    "VAN DER BERG, M.D.",
+    "Da Silva, Junior",
+    "Van Dyke, JR",
+    "Van Morrison, MD",
+  )
+
+  expect tidied(typed) == Outcome { spelling: typed, basis: :unclear }
+}
