@@ -861,3 +861,32 @@ test "what may be initials or a given name after a family name of several words 
 
   expect tidied(typed) == Outcome { spelling: typed, basis: :unclear }
 }
+
+// Titles and suffixes. Most of them may be a given name or initials too.
+const after_family_words: List<Text> = [
+  "MD", "M.D.", "RN", "MBA", "Mba", "OBE", "Junior", "Senior", "VI", "Vi", "MR", "DR", "MS", "JR",
+  "SR", "II", "IV", "Mr", "MRS", "Jr.", "JR.", "III", "PhD",
+]
+
+test "a family name of several words is only left with no given name where a plain one is" {
+  start = each("De", "Van Der", "Van der", "de La", "Le", "St.", "St", "Mac", "Mc")
+  for layout in ["<, *", "Dr <, *", "<, Dr *", "<, * (Dr)", "<, * Jr", "< Jr, *", "<, PhD, *"] {
+    for word in after_family_words {
+      for at, typed in in_each_case(layout.replace("<", "{start} Fox").replace("*", word)) {
+        plain = in_each_case(layout.replace("<", "Fox").replace("*", word))[at]
+        usual = names.parse(plain, Exceptions.empty())
+        has_no_given = usual?.given == List<Text>()
+        name = names.parse(typed, Exceptions.empty()) else {
+          expect not has_no_given or vocabulary.suffix(word)?.is_also_name == true
+          continue
+        }
+
+        if has_no_given {
+          expect usual?.titles == name.titles and usual?.suffixes == name.suffixes
+        } else {
+          expect name.given.first()?.lower_ascii() == word.lower_ascii()
+        }
+      }
+    }
+  }
+}
