@@ -71,6 +71,11 @@ It can go the other way too. "Mary Ann SMITH" is listed as unclear. A given name
 
 Whatever follows a single family name and its comma is otherwise taken for given names. So "Smith, Treasurer" gives "Treasurer Smith", and "Al Green, Treasurer" is turned around too, since Al may be a particle. So is "John Smith, Treasurer" if `John Smith` is listed as an exception. A lone I or V is an initial in the same places, so "Al Green, V" gives "V Al Green", with no suffix. Type "Al Green V" for the suffix. Confirm any other such spelling to keep it.
 
+"De Silva, M.D." and "Van Morrison, MD" are unclear, since either could have initials or a degree. So is "Van Morrison MD", which tidying would give that comma, though it still matches Van Morrison. Type "M.D. De Silva" for the initials. Some names like these are guessed at, and then match others that have no given name:
+- **After Al, Del, Della, Des or Di, or two words that you've listed,** the letters are a degree, a suffix or a title. So "Del Rio, M.D." is read as "Al Green, MD" is.
+- **In a name that's all in one case,** MR is a title and JR a suffix. "DE SILVA, MR" gives "Mr. de Silva".
+- **In front of a particle with a capital,** MR is a title too. "MR De Silva" gives "Mr. De Silva".
+
 A title with no space before it, as in "Helen Price(Mrs)", isn't read. The rules for capitals suit English names best: "NGUYEN VAN MINH" gives "Nguyen van Minh", and IJzerman and dell'Acqua need exceptions.
 
 ## What's proved
@@ -100,6 +105,7 @@ It's proved that each check is enough for its rule, and that nothing gets past i
 ## What's only tested
 - That ordinary names get the right spelling and aren't called unclear. A cleaner that gave up on every name would meet all the claims above.
 - That a name is only turned around if a single family name, or words that you've listed together, stand before its comma.
+- That a family name of several words is only left with no given name where a plain one would be, apart from the limits above.
 - That letters after a name keep their capitals and their place, apart from the limits above.
 - That a title typed last gives the same spelling and duplicates as at the front, apart from names like "Dr Smith, AJ".
 - That a listed title works as Sgt. does, and changes no spelling of a name that doesn't have that word. Both are tried on drawn names.

@@ -28,12 +28,13 @@ data Reading {
   name: Name,
   sections: List<Section>,
   turned: List<Text>,  // If the name was turned around, these words stood before its comma.
+  is_doubtful: Bool,   // It could well be read another way.
 }
 
 // Returns none if the text isn't plainly one person's name, since a guess could mangle it.
 pub fn parse(text: Str, exceptions: Exceptions) -> Name? {
   reading = try (with_lone_initial(text, exceptions) else find_parts(text, exceptions))
-  if not reading.has_one_family_name(exceptions) { return none }
+  if reading.is_doubtful or not reading.has_one_family_name(exceptions) { return none }
   if postnominals.may_be_in(reading.name, reading.sections, exceptions) { return none }
   reading.name
 }
@@ -138,7 +139,8 @@ fn find_parts(
   start = family_start(in_order, not titles.is_empty())
   name = Name { titles, given: copy in_order[..start], family: copy in_order[start..], suffixes }
   turned: List<Text> = if name_sections is [family, _] { family } else { [] }
-  Reading { name, sections: as_typed, turned }
+  is_doubtful = turned.is_empty() and may_hide_given_name(in_order, texts[1..], known)
+  Reading { name, sections: as_typed, turned, is_doubtful }
 }
 
 // True of "John Smith" and "Tom Senior", but not of "van der Berg", "St. John" or "Smith V".
@@ -348,7 +350,7 @@ fn is_only_family_name(name_words: [Text]) -> Bool {
 }
 
 // A family name alone counts as one word, if a given name may follow it. So "Van Dijk, V" and "da
-// Silva, Junior" have no suffix, though "Van Morrison, OBE" does.
+// Silva, Junior" have no suffix.
 data Awaited { initial: Bool = false, name: Bool = false }
 
 fn awaited_after(first_words: [Text], assumes_initial: Bool) -> Awaited {
@@ -364,15 +366,31 @@ fn Awaited.may_begin(self, next: [Text]) -> Bool {
 
 // True of "MS Dhoni" and "Ewing, JR", whose two capitals are read as a title or a generation.
 fn may_hide_initials(sections: [Str], known: Titles) -> Bool {
-  for index, section in sections {
-    for word in words.split(section) {
-      if word.size != 2 or not words.is_short_capitals(word) { continue }
-      if known.spelling(word) is not none { return true }
-      if index > 0 and vocabulary.suffix(word)?.generation is not none { return true }
-    }
-  }
+  words.split(sections[0]).any(word => is_two_capitals(word) and known.spelling(word) is not none)
+    or has_hidden_initials(sections[1..], known)
+}
 
-  false
+fn has_hidden_initials(after_comma: [Str], known: Titles) -> Bool {
+  after_comma.any(section => words.split(section).any(word => {
+    is_two_capitals(word)
+      and (known.spelling(word) is not none or vocabulary.suffix(word)?.generation is not none)
+  }))
+}
+
+fn is_two_capitals(word: Str) -> Bool { word.size == 2 and words.is_short_capitals(word) }
+
+// True of "De Silva, M.D." and "Van Dyke, JR". If the name's words are just a family name, what's
+// read as a suffix or a title may be its given name. The Al of "Al Green, MD" is taken to be one.
+fn may_hide_given_name(name_words: [Text], after_comma: [Str], known: Titles) -> Bool {
+  [first, .., last] = name_words else return false
+  if vocabulary.is_also_given_name(first) { return false }
+  if not name_words[..name_words.size - 1].all(vocabulary.can_precede_family) { return false }
+  if words.is_mixed_case(last) and has_hidden_initials(after_comma, known) { return true }
+
+  after_comma.any(section => {
+    words.split(section).first_where(word => known.spelling(word) is none) is some(word)
+      and vocabulary.suffix(word)?.is_also_name == true
+  })
 }
 
 // "John Smith, FRCS" ends in a degree that isn't in the vocabulary, and not in a given name.

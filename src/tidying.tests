@@ -295,7 +295,7 @@ test "a particle, a title or a suffix that can't well be initials is still read 
     ("MR. Smith", "Mr. Smith"),
     ("DR John Smith, JR", "Dr. John Smith Jr."),
     ("Mr Smith II", "Mr. Smith II"),
-    ("Van Morrison, OBE", "Van Morrison, OBE"),
+    ("Van Morrison, CBE", "Van Morrison, CBE"),
     ("Dr Jan van Dijk MD", "Dr. Jan van Dijk, MD"),
     ("John Green, V", "John Green V"),
     ("del Rio, V, Juan", "Juan del Rio V"),
@@ -857,6 +857,7 @@ test "what may be initials or a given name after a family name of several words 
     "Da Silva, Junior",
     "Van Dyke, JR",
     "Van Morrison, MD",
+    "Van Morrison, OBE",
   )
 
   expect tidied(typed) == Outcome { spelling: typed, basis: :unclear }
