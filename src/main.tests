@@ -1020,3 +1020,27 @@ test "a name that can be read with initials or without a given name isn't merged
 
   expect_output("duplicates", typed, expected)
 }
+
+test "the family name Senior isn't a suffix" with scenarios {
+  typed = """
+    id,name,confirmed
+    6,"Senior, John Paul",
+    7,John Paul Sr.,
+    8,"Senior, Tom A.",
+    9,"Senior, Tom A. Jr.",
+    10,"Senior, John",
+    11,John Senior,
+
+    """
+
+  expected = """
+    group,id,name,confirmed
+    1,8,"Senior, Tom A.",
+    1,9,"Senior, Tom A. Jr.",
+    2,10,John Senior,
+    2,11,John Senior,
+
+    """
+
+  expect_output("duplicates", typed, expected, decided: "decision,id_1,id_2\nsame,8,9\n")
+}
