@@ -1,3 +1,4 @@
+import unicode
 import ./model { Office }
 import ./titles { Titles }
 
@@ -58,5 +59,43 @@ test "listing Sr. or Jr. as a title doesn't let a father and his son into one gr
         expect labels[0] != labels[1]
       }
     }
+  }
+}
+
+const after_comma_words: List<Text> = [
+  "John", "Paul", "A.", "V", "Vi", "Junior", "van", "Dr", "(Mrs)", "Jr.", "JR", "III", "MD", "PhD",
+  "BSc", "Mbe", "and", ",",
+]
+
+type AfterCommaWord = Int where 0 <= it < after_comma_words.size
+type AfterComma = List<AfterCommaWord> where 1 <= it.size <= 4
+
+test "the family name Senior before a comma never counts as a suffix" (drawn: AfterComma) {
+  rest = drawn.map(at => after_comma_words[at]).join(" ")
+  if rest.replace(",", "").is_blank() { return }
+  var contacts = List<Contact>()
+  for before in [
+    "Senior", "Dr Senior", "Rev Dr Senior", "Mr & Mrs Senior", "Mr and Mrs Senior", "de Senior",
+    "de la Senior", "St. Senior", "Senior Jr", "Senior V",
+  ] {
+    for name in ["{before}, {rest}", unicode.upper("{before}, {rest}")] {
+      for is_confirmed in [false, true] { contacts.push(Contact { id: name, name, is_confirmed }) }
+    }
+  }
+
+  var misread = List<Text>()
+  for at, suffixes in of(contacts, Exceptions.empty(), Decisions {}).suffixes {
+    if suffixes.any(generations => generations.has(:senior)) { misread.push(contacts[at].name) }
+  }
+
+  expect misread == []
+}
+
+test "a suffix beside that family name still counts" {
+  typed: List<Text> = [each("Senior V, John Paul", "Senior, John Paul III"), "Senior, John Paul Jr"]
+  contacts = typed.map(name => Contact { id: name, name })
+  expect of(contacts, Exceptions.empty(), Decisions { same: [(0, 1)] }) fails linking.Clash {
+    reason: :other_suffixes,
+    ..,
   }
 }

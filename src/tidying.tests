@@ -891,3 +891,22 @@ test "a family name of several words is only left with no given name where a pla
     }
   }
 }
+
+test "a family name that may be a suffix is turned around just when it would stay a family name" {
+  family = each("Senior", "Junior", "Vi")
+  listed = Exceptions.parse("Hill {family}")
+  for (layout, expected) in [("*, Jo", "Jo *"), ("*, Dr J.A. Jr", "Dr. J.A. * Jr.")] {
+    for typed in in_each_case(layout.replace("*", family)) {
+      expect tidy(typed, false, listed)
+        == Outcome { spelling: expected.replace("*", family), basis: :tidied }
+    }
+  }
+
+  for layout in [
+    "*, Jo Ann", "*, J. A., PhD", "*, Jo van", "de *, Jo", "de la *, Jo", "Hill *, Jo",
+  ] {
+    for typed in in_each_case(layout.replace("*", family)) {
+      expect tidy(typed, false, listed) == Outcome { spelling: typed, basis: :unclear }
+    }
+  }
+}
