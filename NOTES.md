@@ -16,6 +16,7 @@
 10. No decision puts different generational suffixes in one group.
 11. `possible` never asks about a pair that I've decided.
 12. Listing a title changes no spelling of a name that doesn't have that word in it.
+13. When I type Senior as the family name before a comma, it never counts as a suffix.
 
 ## Other rules
 - A tidy name is titles, given names, family names, a generational suffix and then degrees, as in "Dr. Jo Lee Jr., PhD". "Lee, Jo" is turned around. The known titles, suffixes and particles are in src/vocabulary.stet, and no more are built in. So unless they're listed in `--titles`, Revd, Hon and Lt count as given names, and "Revd Jo Lee" isn't the duplicate of Jo Lee.
@@ -32,6 +33,7 @@
 - If the words before the comma could be a single family name, and what follows may be either a given name or a title or suffix, the name is unclear. So are "De Silva, M.D.", "St. John, MR", "Van Dyke, JR" and "Van Morrison, OBE". Two capitals that spell a title, or a generation like JR, only count after a family name in mixed case. Particles in small letters before such a name settle it, so "de Silva, M.D." is turned around. Al, Del, Della, Des and Di with a capital are given names there, as in "Al Green, MD".
 - A name that would be unclear once it's tidied is left as typed and listed as unclear, as "Van Morrison MD" is.
 - A lone I or V after the comma is an initial wherever A. would be, as in "del Rio, V.", "St. John, V." and "Dr Smith, V", or "Garcia Lopez, V." if `Garcia Lopez` is listed. It's a suffix in "John Smith, V" and "Smith, John, V".
+- A name is unclear if its family name, once turned around, would be read as a generational suffix, as in "Senior, John Paul" and "Junior, Carlos Alberto", or "Hill Senior, Tom" with `Hill Senior` listed. That family name doesn't count as a suffix, even in "Mr and Mrs Senior, OBE". "Senior, John" gives "John Senior".
 - For rule 8, a suffix that may be a name is a second word, so "Tom Senior, Treasurer" and "Smith MD, John" are unclear. So is "Smith Senior, John", as the owner has decided. A lone I or V isn't a second word, so "Smith V, John" gives "John Smith V". Words are listed together if one exception covers them all in the tidied name, even where another overlaps it.
 - Mbe isn't a family name after a comma or a suffix, so "Paul, Mbe" gives "Paul, MBE". "Mbe, Paul" and "Mr Mbe" are unclear, and so is "Paul Mbe" if an exception spells it MBE.
 - A suffix counts in an unclear name too. Jr. or III counts wherever it stands, unless it's read as a listed title. In a name that can't be parsed, one that may be a name counts at the end, as in "Mr and Mrs Lee Senior".

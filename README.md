@@ -76,6 +76,8 @@ Whatever follows a single family name and its comma is otherwise taken for given
 - **In a name that's all in one case,** MR is a title and JR a suffix. "DE SILVA, MR" gives "Mr. de Silva".
 - **In front of a particle with a capital,** MR is a title too. "MR De Silva" gives "Mr. De Silva".
 
+Senior, Junior or Vi is only known to be the family name after fewer than two other names. So "Senior, John Paul" is unclear, since "John Paul Senior" would match John Paul Sr. If it's typed that way round, or as "John Paul Senior, PhD", it's still read as the suffix.
+
 A title with no space before it, as in "Helen Price(Mrs)", isn't read. The rules for capitals suit English names best: "NGUYEN VAN MINH" gives "Nguyen van Minh", and IJzerman and dell'Acqua need exceptions.
 
 ## What's proved
@@ -106,6 +108,7 @@ It's proved that each check is enough for its rule, and that nothing gets past i
 - That ordinary names get the right spelling and aren't called unclear. A cleaner that gave up on every name would meet all the claims above.
 - That a name is only turned around if a single family name, or words that you've listed together, stand before its comma.
 - That a family name of several words is only left with no given name where a plain one would be, apart from the limits above.
+- That the family name Senior before a comma never counts as a suffix. That's tried with drawn words after the comma.
 - That letters after a name keep their capitals and their place, apart from the limits above.
 - That a title typed last gives the same spelling and duplicates as at the front, apart from names like "Dr Smith, AJ".
 - That a listed title works as Sgt. does, and changes no spelling of a name that doesn't have that word. Both are tried on drawn names.

@@ -99,6 +99,10 @@ fn find_parts(
       found_suffixes = copy found_suffixes.last_items(rest.size - 2)
     }
 
+    if index == 0 and sections.size > 1 and suffix_like_family(section, known) is some(at) {
+      found_suffixes = copy found_suffixes.last_items(section.size - at - 1)
+    }
+
     name_words = rest[..rest.size - found_suffixes.size]
     if index == 0 and name_words.is_empty() { return none }
 
@@ -136,21 +140,53 @@ fn find_parts(
   // Only the very last word is moved, so the Rev of "Smith, John Rev Dr" would be left in the name.
   if ends_with_title(name_sections, exceptions) { return none }
   if is_only_family_name(in_order) and may_hide_initials(texts, known) { return none }
+
+  // Once it's last, the family name of "Senior, John Paul" would be read as a suffix. It isn't one,
+  // though the V of "Senior V, John Paul" is.
+  family_at = in_order.size - name_sections[0].size + last_name_at(name_sections[0])
+  would_be_suffix = read_suffix(in_order[family_at], family_at)?.generation is not none
+  if would_be_suffix {
+    suffixes = trailing_suffixes(in_order[family_at + 1..], family_at) + suffixes
+  }
+
   start = family_start(in_order, not titles.is_empty())
   name = Name { titles, given: copy in_order[..start], family: copy in_order[start..], suffixes }
   turned: List<Text> = if name_sections is [family, _] { family } else { [] }
-  is_doubtful = turned.is_empty() and may_hide_given_name(in_order, texts[1..], known)
+  is_doubtful =
+    would_be_suffix or (turned.is_empty() and may_hide_given_name(in_order, texts[1..], known))
   Reading { name, sections: as_typed, turned, is_doubtful }
 }
 
 // True of "John Smith" and "Tom Senior", but not of "van der Berg", "St. John" or "Smith V".
 fn may_be_two_names(name_words: [Text]) -> Bool {
-  [.., _, last] = name_words else return false
+  name_words.size > 1
+    and not name_words[..last_name_at(name_words)].all(vocabulary.can_precede_family)
+}
 
-  // A lone I or V is no family name, and is read as a suffix once the given names are in front.
-  is_suffix = last.size == 1 and vocabulary.suffix(last) is not none
-  family_at = name_words.size - (if is_suffix { 2 } else { 1 })
-  not name_words[..family_at].all(vocabulary.can_precede_family)
+// A lone I or V is no family name, and is read as a suffix once the given names are in front.
+fn last_name_at(name_words: [Text]) -> Int {
+  is_suffix = name_words is [.., _, last] and last.size == 1 and vocabulary.suffix(last) is not none
+  name_words.size - (if is_suffix { 2 } else { 1 })
+}
+
+// Finds a word such as Senior that has to be the family name, since nothing but titles and prefixes
+// stand in front of it, as in "de la Senior, Ana" and "Mr and Mrs Senior, OBE".
+fn suffix_like_family(before_comma: [Text], known: Titles) -> Int? {
+  at = try before_comma.find_where(word => {
+    vocabulary.suffix(word) is some(suffix)
+      and suffix.is_also_name
+      and suffix.generation is not none
+  })
+
+  start = before_comma[..at].find_where(word => {
+    known.spelling(word) is none and words.bare(word) is not "and" | "or"
+  })
+
+  is_family = before_comma[(start else at)..at].all(word => {
+    vocabulary.can_precede_family(word) and not vocabulary.is_also_family_name(word)
+  })
+
+  if is_family { at } else { none }
 }
 
 // True if one exception covers the last `count` of the given and family names, once they're tidied.
@@ -205,7 +241,7 @@ pub fn own_generations(text: Str, exceptions: Exceptions) -> List<Generation> {
   known = exceptions.titles
   reading = with_lone_initial(text, exceptions) else find_parts(text, Exceptions.empty(known))
   written = Set.of(found.filter_map(word => word.generation))
-  in_place = suffixes_in_place(text, reading)
+  in_place = suffixes_in_place(text, reading, known)
     .filter_map(suffix => suffix.generation)
     .filter(each => written.has(each))
   placed = Set.of(in_place)
@@ -245,10 +281,16 @@ pub fn generation_words(text: Str) -> List<Suffix> {
 
 // Returns the suffixes that stand where a suffix would. If the text can't be parsed, that's its
 // end.
-fn suffixes_in_place(text: Str, reading: Reading?) -> List<Suffix> {
+fn suffixes_in_place(text: Str, reading: Reading?, known: Titles) -> List<Suffix> {
   if reading is some(parsed) { return parsed.name.suffixes }
-  trailing_suffixes(words.runs(text).filter(run => words.has_letters(run)), 0)
+  runs = letter_runs(text)
+  found = trailing_suffixes(runs, 0)
+  (before_comma, some(_)) = text.cut(',') else return found
+  at = suffix_like_family(letter_runs(before_comma), known) else return found
+  copy found.last_items(runs.size - at - 1)
 }
+
+fn letter_runs(text: Str) -> List<Text> { words.runs(text).filter(run => words.has_letters(run)) }
 
 pub fn joins_people(c: Char) -> Bool { c is '&' | '+' | '/' | ';' }
 
