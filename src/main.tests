@@ -1044,3 +1044,25 @@ test "the family name Senior isn't a suffix" with scenarios {
 
   expect_output("duplicates", typed, expected, decided: "decision,id_1,id_2\nsame,8,9\n")
 }
+
+test "every command refuses an option that's given twice, wherever it stands" with scenarios {
+  with_tool(() => {
+    write_file("old", "")
+    write_file("new", "")
+    for command in ["tidy", "report", "duplicates", "possible"] {
+      for option in ["--decisions", "--titles", "--exceptions"] {
+        other = if option == "--titles" { "--exceptions" } else { "--titles" }
+        for line in [
+          "{command} contacts.csv {option} old {option} new",
+          "{command} contacts.csv {option} old {other} old {option} new",
+          "{option} old {command} {option}=new contacts.csv",
+          "{option}=old {option}=old {command} contacts.csv",
+        ] {
+          result = run_command(line)
+          expect result.exit_code == 2 and result.stdout == ""
+          expect result.stderr.contains("{option} was given twice")
+        }
+      }
+    }
+  })
+}
