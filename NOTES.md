@@ -17,6 +17,7 @@
 11. `possible` never asks about a pair that I've decided.
 12. Listing a title changes no spelling of a name that doesn't have that word in it.
 13. When I type Senior as the family name before a comma, it never counts as a suffix.
+14. No file that I name in an option is passed over because I gave that option again.
 
 ## Other rules
 - A tidy name is titles, given names, family names, a generational suffix and then degrees, as in "Dr. Jo Lee Jr., PhD". "Lee, Jo" is turned around. The known titles, suffixes and particles are in src/vocabulary.stet, and no more are built in. So unless they're listed in `--titles`, Revd, Hon and Lt count as given names, and "Revd Jo Lee" isn't the duplicate of Jo Lee.

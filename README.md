@@ -10,7 +10,7 @@ Building needs Python 3.11 or later and a C compiler. Keep the folder tidy-names
     tmp/tidy-names duplicates sample/contacts.csv --decisions sample/decisions.csv
     tmp/tidy-names possible sample/contacts.csv --decisions sample/decisions.csv > tmp/questions.csv
 
-`report` prints the comparison, which for the made-up list is [sample/report.txt](sample/report.txt). A spelling counts as changed if the two cleaners disagree on it. `tidy` prints the list with its names tidied and everything else as it was. `duplicates` and `possible` are described [below](#deciding-who-is-the-same-person). All four take `--exceptions` and `--titles`, and none changes a file. They exit with 2 for bad input or options, and with 3 if output was lost.
+`report` prints the comparison, which for the made-up list is [sample/report.txt](sample/report.txt). A spelling counts as changed if the two cleaners disagree on it. `tidy` prints the list with its names tidied and everything else as it was. `duplicates` and `possible` are described [below](#deciding-who-is-the-same-person). All four take `--exceptions` and `--titles`, and none changes a file. They refuse an option that's given twice, so join your files of decisions into one. They exit with 2 for bad input or options, and with 3 if output was lost.
 
 **A spreadsheet may run a name that begins with =, +, - or @ as a formula.** `tidy`, `duplicates` and `possible` write cells exactly, with no guard against that, so import their columns as text.
 
@@ -113,7 +113,7 @@ It's proved that each check is enough for its rule, and that nothing gets past i
 - That a title typed last gives the same spelling and duplicates as at the front, apart from names like "Dr Smith, AJ".
 - That a listed title works as Sgt. does, and changes no spelling of a name that doesn't have that word. Both are tried on drawn names.
 - That a lone I or V after the comma is an initial wherever another letter is. That's tried on drawn family names.
-- The exceptions, the contacts' ids, which files are refused, the exit codes and the old module.
+- The exceptions, the contacts' ids, which files are refused, that a repeated option is, the exit codes and the old module.
 - The report's text. Its merges and splits are read back, and compared with a plain model's on drawn lists.
 - That no name match counts in a group with a clash, and which pairs `possible` shows, in what order. Both are compared with a plain model's on drawn lists and decisions.
 - Which names are alike, the cells that `duplicates` and `possible` print, and that `possible`'s output can be used as decisions.

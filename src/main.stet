@@ -146,7 +146,7 @@ fn run(options: Options) -> Text {
 }
 
 fn main() -> u8 {
-  options = cli.read<Options>("tidy-names") catch e { return cli.report(e) }
+  options = cli.read<Options>("tidy-names", reject_repeats: true) catch e { return cli.report(e) }
   output = run(options) catch e {
     return io.report(2, "tidy-names: {system.unquoted_line(e.message)}")
   }
