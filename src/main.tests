@@ -1066,3 +1066,33 @@ test "every command refuses an option that's given twice, wherever it stands" wi
     }
   })
 }
+
+test "several titles in one pair of brackets go to the front" with scenarios {
+  typed = """
+    id,name,confirmed
+    1,"Smith, John (Rev Dr)",
+    2,John Smith (Rev Dr),
+    3,"Smith, John (Revd Canon)",
+    4,John Smith,
+    5,John Jones (Revd Canon),
+    6,"Jones, John",
+    7,"Smith, Robert (Big Bob)",
+    8,Robert (Big Bob) Smith,
+
+    """
+
+  expected = """
+    group,id,name,confirmed
+    1,1,Rev. Dr. John Smith,
+    1,2,Rev. Dr. John Smith,
+    1,3,Revd. Canon John Smith,
+    1,4,John Smith,
+    2,5,Revd. Canon John Jones,
+    2,6,John Jones,
+    3,7,Robert (Big Bob) Smith,
+    3,8,Robert (Big Bob) Smith,
+
+    """
+
+  expect_output("duplicates", typed, expected, titles: "Revd.\nCanon\n")
+}
