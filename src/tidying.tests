@@ -910,3 +910,59 @@ test "a family name that may be a suffix is turned around just when it would sta
     }
   }
 }
+
+// None of these is among the fragments.
+table Rank | typed: Str | tidy: Str {
+  rev      | "Rev"      | "Rev."
+  prof     | "prof."    | "Prof."
+  sir      | "Sir"      | "Sir"
+  cllr     | "Cllr."    | "Cllr"
+}
+
+type Ranks = List<Rank> where 2 <= it.size <= 4
+
+test "several titles in brackets are read, or make a name unclear, wherever one does" (
+  first: Fragment,
+  rest: List<(Gap, Fragment)>,
+  ranks: Ranks,
+) {
+  listed = with_titles("Cllr")
+  several = ranks.map(rank => rank.typed).join(" ")
+  for name in [build(first, rest), "Jo Lee", "Lee, Jo", "van Dijk, J. A.", "LEE JR, JO ANN"] {
+    for layout in ["< (*)", "< (*).", "<, (*)", "(*) <", "< (*) Jr", "< (*), PhD", "< (*), Ann"] {
+      one = tidy(layout.replace("<", name).replace("*", "Capt"), false, listed)
+      outcome = tidy(layout.replace("<", name).replace("*", several), false, listed)
+      if one.basis is :unclear {
+        // Where the brackets are just a part of the name, one more word may change how it reads.
+        other = tidy(layout.replace("<", name).replace("*", "Bob"), false, listed)
+        expect outcome.basis is :unclear or other.basis is :unclear
+      } else if not one.spelling.contains("(Capt") {
+        spelling = one.spelling.replace("Capt.", ranks.map(rank => rank.tidy).join(" "))
+
+        // After two titles, a family name such as Miss would be read again as a third.
+        expected = Outcome { spelling, basis: :tidied }
+        if tidy(spelling, false, listed) == expected {
+          expect outcome == expected
+        } else {
+          expect outcome.basis is :unclear
+        }
+      }
+    }
+  }
+}
+
+test "titles in brackets needn't have spaces, but may be letters or two people's" {
+  expect tidied(each("Jo Lee (Rev.Dr.)", "LEE, JO (REV.DR)", "JO LEE (REV DR)")).spelling
+    == "Rev. Dr. Jo Lee"
+  expect tidied(each("Jo Lee (REV Dr)", "Jo Lee (Rev.DR)", "Jo Lee (Mr Mrs)")).basis is :unclear
+}
+
+test "brackets with any other word in them aren't read as titles" {
+  inside = each("Rev Bob", "Bob Dr", "Rev Bob Dr")
+  expect tidied("Lee, Jo ({inside})").spelling == "Jo ({inside}) Lee"
+
+  // After a name, a listed Sr. is the suffix.
+  typed = each("Jo Lee (Rev Sr)", "Lee, Jo (Sr Dr)")
+  expect tidy(typed, false, with_titles("Sr.")).basis is :unclear
+  expect names.generations(typed, with_titles("Sr.")) == [vocabulary.Generation.senior]
+}
