@@ -25,7 +25,7 @@
 - A title's letters can be of any script and have accents, which have to be typed as they're listed. A digit, a hyphen or an apostrophe is refused, and so are two spellings that differ only in case, or two of a built-in title.
 - A listed title that's also a known suffix or degree, such as Sr. or Md., is still the suffix where it could be one and no name follows it, for rules 3, 6 and 10. So "John Smith, MD" stays as it is.
 - As a title, a listed Sr. doesn't count in matching. It still clashes with a different suffix, unless the name has a suffix of its own, so "Sr. Juan Gil Jr." is just a Jr. "Sr. Smith V, John" is unclear, since turning it around would change that suffix.
-- A last word that follows at least two others is a title if it's a known title in round brackets, or is Mr, Mrs, Ms, Mx, Miss, Dr, Prof or Rev. Titles keep their typed order, so "Rev Jo Lee (Dr)" gives "Rev. Dr. Jo Lee". The name is unclear if that word may be letters, as in "Helen Price MS", or if such a title would still be last once it's tidied, as in "Price (Mrs), Helen", or be left inside it, as in "Smith, John Rev Dr". An exception that covers the word, such as "Price MS", keeps it in place, unless it's in brackets.
+- A last word that follows at least two others is a title if it's a known title in round brackets, or is Mr, Mrs, Ms, Mx, Miss, Dr, Prof or Rev. Several titles in one pair of round brackets are read as one is, unless any other word is in there, or a listed title that's also a suffix. Titles keep their typed order, so "Rev Jo Lee (Dr)" and "Lee, Jo (Rev Dr)" give "Rev. Dr. Jo Lee". The name is unclear if that word may be letters, as in "Helen Price MS", or if such a title would still be last once it's tidied, as in "Price (Mrs), Helen", or be left inside it, as in "Smith, John Rev Dr". An exception that covers the word, such as "Price MS", keeps it in place, unless it's in brackets.
 - An abbreviated title that's built in, and Jr. or Sr., gets a period. An initial doesn't gain or lose one.
 - Capitals that look deliberate are kept, as in DeShawn, deVries, AJ Smith, JRR Tolkien and Dick Van Dyke. So a "Van Der Berg" that the old cleaner has already written stays, unless it's listed as an exception.
 - Two or three capitals before a family name in mixed case are initials even if they spell a particle, as in "Mr TE Lawrence" and "Anna VAN Dijk", but not if they're two particles, as VAN DER is. If reading two capitals as a title or a generation would leave just a family name, as in "MS Dhoni", "MR Smith" and "Ewing, JR", the name is unclear.

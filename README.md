@@ -78,7 +78,7 @@ Whatever follows a single family name and its comma is otherwise taken for given
 
 Senior, Junior or Vi is only known to be the family name after fewer than two other names. So "Senior, John Paul" is unclear, since "John Paul Senior" would match John Paul Sr. If it's typed that way round, or as "John Paul Senior, PhD", it's still read as the suffix.
 
-A title with no space before it, as in "Helen Price(Mrs)", isn't read. The rules for capitals suit English names best: "NGUYEN VAN MINH" gives "Nguyen van Minh", and IJzerman and dell'Acqua need exceptions.
+A title with no space before it, as in "Helen Price(Mrs)", isn't read. Several in one pair of round brackets are, as in "Smith, John (Rev Dr)", but not with any other word. So "Smith, John (Revd Dr)" gives "John (Revd Dr) Smith" until `Revd` is listed, and "Smith, John (Rev, Dr)" is unclear. The rules for capitals suit English names best: "NGUYEN VAN MINH" gives "Nguyen van Minh", and IJzerman and dell'Acqua need exceptions.
 
 ## What's proved
 These cover every run that finishes, whatever the Python returns. They take the cells of a file to be what Stet's csv library says they are.
@@ -110,7 +110,7 @@ It's proved that each check is enough for its rule, and that nothing gets past i
 - That a family name of several words is only left with no given name where a plain one would be, apart from the limits above.
 - That the family name Senior before a comma never counts as a suffix. That's tried with drawn words after the comma.
 - That letters after a name keep their capitals and their place, apart from the limits above.
-- That a title typed last gives the same spelling and duplicates as at the front, apart from names like "Dr Smith, AJ".
+- That a title typed last gives the same spelling and duplicates as at the front, apart from names like "Dr Smith, AJ", and that several in brackets are read as one is.
 - That a listed title works as Sgt. does, and changes no spelling of a name that doesn't have that word. Both are tried on drawn names.
 - That a lone I or V after the comma is an initial wherever another letter is. That's tried on drawn family names.
 - The exceptions, the contacts' ids, which files are refused, that a repeated option is, the exit codes and the old module.

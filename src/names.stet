@@ -16,12 +16,12 @@ pub data Name {
 }
 
 // The text between two commas. Its words are titles, then the name's own, and then suffixes. The
-// last section may end with one more title.
+// last section may end with more titles.
 pub data Section {
   text: Text,
   name_start: Int,  // These two locate the name's own words, in bytes that aren't spaces.
   name_size: Int,
-  late_title: Text?,
+  late_titles: Set<Text>,
 }
 
 data Reading {
@@ -70,10 +70,9 @@ fn find_parts(
   known = exceptions.titles
   texts = text.split(',').filter(each => not unicode.trim(each).is_empty())
   var sections = texts.map(section => words.split(section))
-  late_title = if ends_with_title(sections, exceptions) {
-    sections[sections.size - 1].pop()
-  } else {
-    none
+  late_titles: List<Text> = match late_titles_at(sections, exceptions) {
+    some(at) => sections[sections.size - 1].split_off(at)
+    none => []
   }
 
   not_honor = match honor_after_one_name(sections, known) {
@@ -118,11 +117,11 @@ fn find_parts(
       text: texts[index],
       name_start: section[..found_titles.size].sum(word => word.size),
       name_size: name_words.sum(word => word.size),
-      late_title: if index == sections.size - 1 { late_title } else { none },
+      late_titles: if index == sections.size - 1 { Set.of(late_titles) } else { Set() },
     })
   }
 
-  if late_title is some(word) { titles.append(leading_titles([word], known)) }
+  titles.append(leading_titles(late_titles, known))
 
   in_order = match name_sections {
     [only] => only
@@ -137,8 +136,8 @@ fn find_parts(
   is_pair_parted = name_sections.any(section => not words.has_whole_pairs(section.join(" ")))
   if is_pair_parted and words.has_whole_pairs(text) { return none }
 
-  // Only the very last word is moved, so the Rev of "Smith, John Rev Dr" would be left in the name.
-  if ends_with_title(name_sections, exceptions) { return none }
+  // Only the last word or brackets are moved, so the Rev of "Smith, John Rev Dr" would be left in.
+  if late_titles_at(name_sections, exceptions) is not none { return none }
   if is_only_family_name(in_order) and may_hide_initials(texts, known) { return none }
 
   // Once it's last, the family name of "Senior, John Paul" would be read as a suffix. It isn't one,
@@ -318,26 +317,36 @@ fn titles_after_comma(section: [Text], words_before: Int, known: Titles) -> List
   titles
 }
 
-// True of "Helen Price (Lady)" and "Price, Helen Mrs", but not of "Mary Ann Lord" or "Mary Miss".
-fn ends_with_title(sections: [List<Text>], exceptions: Exceptions) -> Bool {
-  [.., section] = sections else return false
-  word = section[section.size - 1]
+// Returns the position in the last section of the titles that end a name. It finds those of "Helen
+// Price (Rev Lady)" and "Price, Helen Mrs", but none in "Mary Ann Lord" or "Mary Miss".
+fn late_titles_at(sections: [List<Text>], exceptions: Exceptions) -> Int? {
+  section = try sections.last()
+  last = section[section.size - 1]
+  bracket_at = if last.trim_suffix(".").ends_with(")") {
+    section.find_last_where(word => word.starts_with("("))
+  } else {
+    none
+  }
+
+  at = bracket_at else (section.size - 1)
+  late = section[at..]
   known = exceptions.titles
-  if known.spelling(word) is none or sections.sum(each => each.size) < 3 { return false }
+  if late.any(word => known.spelling(word) is none) { return none }
+  if sections.sum(each => each.size) - late.size < 2 { return none }
 
   // "John Smith (Sr.)" has a suffix, even if Sr. is listed as a title.
-  if read_suffix(word, words_before: 2) is not none { return false }
+  if late.any(word => vocabulary.suffix(word) is not none) { return none }
 
   // In "Price, Helen, Mrs", it's already read as a title that begins a section.
   if sections.size > 1 and titles_after_comma(section, 2, known).size == section.size {
-    return false
+    return none
   }
 
-  if word.starts_with("(") and word.trim_suffix(".").ends_with(")") { return true }
+  if bracket_at is not none { return at }
+  if not vocabulary.can_come_last(last) { return none }
 
   // An exception such as "Price MS" shows that it belongs where it is.
-  vocabulary.can_come_last(word)
-    and not exceptions.runs_listed_in(section.join(" ")).has(words.bare(word))
+  if exceptions.runs_listed_in(section.join(" ")).has(words.bare(last)) { none } else { at }
 }
 
 // `words_before` counts the words in earlier sections, apart from titles.

@@ -56,8 +56,10 @@ fn words_left(name: Name, sections: [Section]) -> List<Word> {
 }
 
 fn is_set_aside(word: Word, name: Name, section: Section) -> Bool {
-  // A title that's typed last may be letters too, as in "Helen Price MS".
-  if section.late_title is some(title) and word.text.ends_with(title) { return false }
+  // A title that's typed last may be letters too, as in "Helen Price MS", or the end of some.
+  parts = words.split(word.text)
+  late = parts.filter(part => section.late_titles.has(part))
+  if late.any(part => has_capitals_of_letters(part)) or 0 < late.size < parts.size { return false }
 
   // The MS of "Helen Price, MS" is read as a title, the DO of "PRICE, Helen DO" as a particle, and
   // the DA of "Price, Helen DA" as initials.
