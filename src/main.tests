@@ -1096,3 +1096,28 @@ test "several titles in one pair of brackets go to the front" with scenarios {
 
   expect_output("duplicates", typed, expected, titles: "Revd.\nCanon\n")
 }
+
+test "confirming a name doesn't part it from the very same name" with scenarios {
+  typed = """
+    id,name,confirmed
+    1,"Smith V, John",
+    2,"Smith V, John",yes
+    3,John Smith V,
+    4,"Senior, Mary Ann",
+    5,"Senior, Mary Ann",yes
+    6,John Smith,
+
+    """
+
+  expected = """
+    group,id,name,confirmed
+    1,1,John Smith V,
+    1,2,"Smith V, John",yes
+    1,3,John Smith V,
+    2,4,"Senior, Mary Ann",
+    2,5,"Senior, Mary Ann",yes
+
+    """
+
+  expect_output("duplicates", typed, expected)
+}
