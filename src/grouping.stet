@@ -96,12 +96,17 @@ pub fn of(contacts: [Contact], exceptions: Exceptions, decisions: Decisions) -> 
   }
 
   // The names that match are found among the tidied names, and linked as the decisions say.
+  // **Confirming a spelling never changes which contacts are grouped,** since neither step is given
+  // anything that depends on it.
   claim if succeeds {
     any duplicates.label(tidied, listed) returned matched {
-      tidied == result.outcomes.map(outcome => outcome.spelling)
+      tidied == contacts.map(contact => tidying.tidy(contact.name, false, exceptions).spelling)
         and identical(listed, exceptions)
-        and any linking.label(given, _, decided) returned linked {
-          given == matched and decided == decisions and linked == result.labels
+        and any linking.label(given, suffixes, decided) returned linked {
+          given == matched
+            and suffixes == tidied.map(name => duplicates.suffixes(name, exceptions))
+            and decided == decisions
+            and linked == result.labels
         }
     }
   }

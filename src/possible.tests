@@ -1,3 +1,4 @@
+import unicode
 import ./contacts { Contact }
 import ./decisions { Decisions }
 import ./model { Office }
@@ -33,5 +34,32 @@ test "either answer to a question is accepted, and it isn't asked again" (office
     expect not pairs_among(contacts, Decisions { ..before, same: before.same + [pair] }).has(pair)
     parted = Decisions { ..before, different: before.different + [pair] }
     expect not pairs_among(contacts, parted).has(pair)
+  }
+}
+
+// Many of these are read differently once they're moved, or given other capitals.
+const name_words: List<Text> = [
+  "John", "J.", "AJ", "Smith", "SMITH", "van", "De", "V", "Vi", "Senior", "Jr", "MD", "MBE", "KC",
+  "Dr", "MS", "(Mrs)",
+]
+
+type NameWord = Int where 0 <= it < name_words.size
+type NameWords = List<NameWord> where 1 <= it.size <= 3
+
+test "confirming spellings changes neither the groups nor the questions" (
+  front: NameWords,
+  back: NameWords,
+) {
+  listed = Exceptions.parse("AJ\nKC\nJohn Mbe\nJohn Smith")
+  (a, b) = (front.map(at => name_words[at]).join(" "), back.map(at => name_words[at]).join(" "))
+  forms: List<Text> = ["{a}, {b}", "{b} {a}", "{a} {b}", "{a} V, {b}", "{b} {a} V", "J. Smith"]
+  typed = forms + forms.map(form => unicode.upper(form))
+  plain = grouping.of(named(typed + typed), listed, Decisions {})
+
+  confirmed = typed.map(name => Contact { id: name, name, is_confirmed: true })
+  for contacts in [named(typed) + confirmed, confirmed + confirmed] {
+    grouped = grouping.of(contacts, listed, Decisions {})
+    expect grouped.labels == plain.labels and grouped.suffixes == plain.suffixes
+    expect pairs(grouped, listed) == pairs(plain, listed)
   }
 }
