@@ -18,6 +18,7 @@
 12. Listing a title changes no spelling of a name that doesn't have that word in it.
 13. When I type Senior as the family name before a comma, it never counts as a suffix.
 14. No file that I name in an option is passed over because I gave that option again.
+15. Confirming a spelling never changes which contacts are grouped.
 
 ## Other rules
 - A tidy name is titles, given names, family names, a generational suffix and then degrees, as in "Dr. Jo Lee Jr., PhD". "Lee, Jo" is turned around. The known titles, suffixes and particles are in src/vocabulary.stet, and no more are built in. So unless they're listed in `--titles`, Revd, Hon and Lt count as given names, and "Revd Jo Lee" isn't the duplicate of Jo Lee.
@@ -50,15 +51,15 @@
 - Spellings keep their accents, which are only folded for matching. José and Jose are grouped, and each keeps his spelling.
 - A name with no suffix is kept apart from one that has a suffix, since John Smith may be the father of John Smith Jr. Only `same` can link them.
 - Titles don't count in matching, so Mr. and Mrs. John Smith are one group, unless a decision parts them.
-- A name with no letters matches nobody, and is alike to nobody. A confirmed name is matched as any other is.
+- A name with no letters matches nobody, and is alike to nobody. A confirmed name is matched, and found to be alike, by the spelling that it would get if it weren't confirmed.
 - Middle names and initials have to match, which they didn't in the old module. Degrees don't. A hyphen matches a space, J.R.R. matches JRR, and so E.D. matches Ed. "van der Berg" matches "Vanderberg", but Al, Del, Della, Des, Di, Mc and Mac aren't joined to the next word at the start of a name.
 - A confirmed spelling beats an exception, and an exception beats the rules. Of two exceptions that overlap, the one that starts first wins, and then the longer.
 - An exception doesn't add or remove accents, but it takes the Turkish ı and i for one letter, since both can be typed as I. It also covers the punctuation that tidying gives it, so "Mr Piers ffolkes" covers "Mr. Piers ffolkes". A list that spells one thing two ways, or has a line with a comma or no letters, is refused.
 - The case of a column's heading, and of yes and no, doesn't matter. One bad row stops the run, and nothing is printed but its line number and the problem.
 - Spaces around a decision or an id don't count, but an id's case does. The ids in a row with a blank decision aren't checked. `tidy` doesn't open the decisions.
 - The decisions may repeat the headings `_1` and `_2`, which `possible` prints for each column that has no heading. Any other repeated heading is refused, as in the contacts.
-- Names with several generational suffixes clash unless they have the same ones in the same order, so "Jo Lee Jr. III" can't be the same as "Jo Lee Jr.". A confirmed "Smith V, John" clashes as "John Smith V" would.
-- For `possible`, the family name is the one that tidying reads: the last word, or everything from the first particle, Mc or Mac. So "John Brown Smith" is alike to "John Smith", and "John Brown-Smith" isn't. A confirmed name that can't be parsed counts as unclear there.
+- Names with several generational suffixes clash unless they have the same ones in the same order, so "Jo Lee Jr. III" can't be the same as "Jo Lee Jr.".
+- For `possible`, the family name is the one that tidying reads: the last word, or everything from the first particle, Mc or Mac. So "John Brown Smith" is alike to "John Smith", and "John Brown-Smith" isn't.
 - For `possible` too, two or three capitals are initials just where tidying keeps them so. "ANN Smith" is alike to "Alan Smith", and "JA SMITH", which is tidied to "Ja Smith", isn't alike to "John Smith".
 - `duplicates` prints the list's headings as they're typed. Both it and `possible` quote a cell that holds a comma, a quote or a line break, or begins with a byte-order mark.
 - The report shows a control character as �, and quotes a name that has stray spaces.

@@ -84,6 +84,7 @@ A title with no space before it, as in "Helen Price(Mrs)", isn't read. Several i
 These cover every run that finishes, whatever the Python returns. They take the cells of a file to be what Stet's csv library says they are.
 - **`tidy` prints the file that you named, with only its unconfirmed names changed.** Each of those gets the new cleaner's spelling. A confirmed name, the headings and every other cell hold exactly what they did, in the same rows and columns. This relies on the last check below. That quotes, line endings and blank lines stay as they were is only tested.
 - **The report keeps a confirmed spelling too.**
+- **Confirming a spelling never changes which contacts are grouped.** Every name is matched, and has its suffixes read, as it would be tidied if it weren't confirmed. That Python folds the same text in the same way each time isn't proved. That `possible` asks the same questions is only tested.
 - **Two contacts whose names are read as having different generational suffixes are never in one new group,** whatever the decisions say. This relies on the third check below. It's only tested for a suffix that's read because of an exception, or once the name is turned around.
 - **A word such as Jr., Sr. or III always counts for that rule,** wherever it stands, even in an unclear name such as "Mr and Mrs Lee Jr.". If you list the word as a title, that's only proved for a name with no other possible generational suffix. A suffix only counts for that rule if some word of the name could mean it. Finding such words in a name is only tested, and so is telling whether Junior, Senior, I, V or VI is a suffix or a name.
 - **Two contacts marked `different` are never in one group, and two marked `same` always are.** Only `same` and matching names link anyone.

@@ -1,8 +1,12 @@
+import ./contacts { Contact }
+import ./decisions { Decisions }
+import ./grouping
+
 fn are_alike(a: Text, b: Text, is_confirmed: Bool = false, listed: Str = "") -> Bool {
   exceptions = Exceptions.parse(listed)
-  outcomes = [a, b].map(name => tidying.tidy(name, is_confirmed, exceptions))
-  matches = duplicates.label(outcomes.map(outcome => outcome.spelling), exceptions)
-  found = tags(outcomes, matches, exceptions)
+  contacts = [a, b].map(name => Contact { id: name, name, is_confirmed })
+  grouped = grouping.of(contacts, exceptions, Decisions {})
+  found = tags(grouped.unconfirmed, grouped.matches, exceptions)
   has_partner(found[0], found[1]) or has_partner(found[1], found[0])
 }
 

@@ -4,7 +4,6 @@ import ./exceptions { Exceptions }
 import ./groups
 import ./names { Name }
 import ./old_cleaner { OldCleaner }
-import ./tidying
 import ./vocabulary { Generation, Suffix }
 import ./words
 
@@ -100,16 +99,10 @@ pub fn suffixes(spelling: Str, exceptions: Exceptions) -> Suffixes {
   unseen = names.parse(spelling, exceptions)
       .map(name => unseen_suffixes(name, spelling, exceptions))
     else []
-  var both: Suffixes = [
+  both: Suffixes = [
     names.generations(spelling, exceptions),
     unseen.filter_map(suffix => suffix.generation),
   ]
-
-  // The V of a confirmed "Smith V, John" is only read once the name is turned around.
-  if both.all(generations => generations.is_empty()) {
-    turned = tidying.tidy(spelling, is_confirmed: false, exceptions).spelling
-    both[0] = names.generations(turned, exceptions)
-  }
 
   both.filter(generations => not generations.is_empty())
 }

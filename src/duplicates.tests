@@ -138,7 +138,6 @@ test "the family name Mbe counts in matching, and the honor doesn't" {
   expect label(spellings, Exceptions.parse("Paul Mbe")) == [0, 0, 2, 2, 2]
 }
 
-// A confirmed name is matched as it was typed.
 test "a suffix that's only read because of an exception keeps names apart too" {
   listed = Exceptions.parse("Paul Mbe\nHelen Ms")
   name = each("Paul MBE, * (Dr)", "Price, Helen Ms, *, Dr")

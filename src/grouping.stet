@@ -13,6 +13,7 @@ import ./vocabulary { Generation }
 pub type Grouping {
   pub readonly contacts: [Contact],
   pub readonly outcomes: List<Outcome>,
+  pub readonly unconfirmed: List<Outcome>,  // what's compared: each outcome if it weren't confirmed
   pub readonly suffixes: List<Suffixes>,
   pub readonly matches: List<Int>,  // the same for names that match
   pub readonly labels: List<Int>,   // the same for the members of a group
@@ -111,12 +112,18 @@ pub fn of(contacts: [Contact], exceptions: Exceptions, decisions: Decisions) -> 
     }
   }
 
-  outcomes = contacts.map(contact => tidying.tidy(contact.name, contact.is_confirmed, exceptions))
-  spellings = outcomes.map(outcome => outcome.spelling)
+  unconfirmed = contacts.map(contact => tidying.tidy(contact.name, false, exceptions))
+  outcomes = List.filled_by(contacts.size, at => if contacts[at].is_confirmed {
+    tidying.tidy(contacts[at].name, true, exceptions)
+  } else {
+    unconfirmed[at]
+  })
+
+  spellings = unconfirmed.map(outcome => outcome.spelling)
   suffixes = spellings.map(spelling => duplicates.suffixes(spelling, exceptions))
   matches = duplicates.label(spellings, exceptions)
   labels = linking.label(matches, suffixes, decisions)
-  Grouping { contacts, outcomes, suffixes, matches, labels, decisions, exceptions }
+  Grouping { contacts, outcomes, unconfirmed, suffixes, matches, labels, decisions, exceptions }
 }
 
 pub fn Grouping.spellings(self) -> List<Text> { @outcomes.map(outcome => outcome.spelling) }
