@@ -1121,3 +1121,70 @@ test "confirming a name doesn't part it from the very same name" with scenarios 
 
   expect_output("duplicates", typed, expected)
 }
+
+test "Vi after a comma and a given name is a given name" with scenarios {
+  typed = """
+    id,name,confirmed
+    1,"Tran, Thi Vi",
+    2,"Price, Mary Vi",
+    3,"Smith, John VI",
+
+    """
+
+  expected = """
+    id,name,confirmed
+    1,"Thi Vi Tran",
+    2,"Mary Vi Price",
+    3,"John Smith VI",
+
+    """
+
+  expect_output("tidy", typed, expected)
+}
+
+test "the report lists the names that can be read two ways as unclear" with scenarios {
+  typed = """
+    id,name,confirmed
+    1,"De Silva, M.D.",
+    2,"VAN DER BERG, M.D.",
+    3,"Da Silva, Junior",
+    4,"Van Dyke, JR",
+    5,"De Souza, MR",
+    6,"Senior, John Paul",
+    7,"Junior, Carlos Alberto",
+    8,"TRAN, THI VI",
+
+    """
+
+  expected = """
+    Contacts: 8
+
+    Changed spellings: 8
+      id  typed                   old cleaner            new cleaner
+      1   De Silva, M.D.          M.d. De Silva          De Silva, M.D.          (unclear)
+      2   VAN DER BERG, M.D.      M.d. Van Der Berg      VAN DER BERG, M.D.      (unclear)
+      3   Da Silva, Junior        Junior Da Silva        Da Silva, Junior        (unclear)
+      4   Van Dyke, JR            Jr Van Dyke            Van Dyke, JR            (unclear)
+      5   De Souza, MR            Mr De Souza            De Souza, MR            (unclear)
+      6   Senior, John Paul       John Paul Senior       Senior, John Paul       (unclear)
+      7   Junior, Carlos Alberto  Carlos Alberto Junior  Junior, Carlos Alberto  (unclear)
+      8   TRAN, THI VI            Thi Vi Tran            TRAN, THI VI            (unclear)
+
+    Groups that would merge: 0
+
+    Groups that would split: 0
+
+    Unclear names, left as typed: 8
+      1  De Silva, M.D.
+      2  VAN DER BERG, M.D.
+      3  Da Silva, Junior
+      4  Van Dyke, JR
+      5  De Souza, MR
+      6  Senior, John Paul
+      7  Junior, Carlos Alberto
+      8  TRAN, THI VI
+
+    """
+
+  expect_output("report", typed, expected)
+}
