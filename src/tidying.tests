@@ -966,3 +966,33 @@ test "brackets with any other word in them aren't read as titles" {
   expect tidy(typed, false, with_titles("Sr.")).basis is :unclear
   expect names.generations(typed, with_titles("Sr.")) == [vocabulary.Generation.senior]
 }
+
+test "after a comma and a given name, Vi is read as any given name is" (drawn: GivenWords) {
+  given = drawn.map(at => given_words[at]).join(" ")
+  for family in ["Tran", "TRAN", "van der Berg", "De Silva", "St. John"] {
+    for layout in [
+      "<, > *", "<, > * *", "<, > (*)", "<, > * Jr", "<, > *, PhD", "<, > * (Mrs)", "<, Dr > *",
+      "< III, > *",
+    ] {
+      usual = layout.replace("<", family).replace(">", given)
+      typed = usual.replace("*", "Vi")
+      plain = tidied(usual.replace("*", "Zo"))
+      expect tidied(typed) == Outcome { ..plain, spelling: plain.spelling.replace("Zo", "Vi") }
+
+      // In one case, it can't be told from the suffix.
+      for cased in [unicode.upper(typed), unicode.lower(typed)] {
+        expect tidied(cased) == Outcome { spelling: cased, basis: :unclear }
+      }
+    }
+  }
+}
+
+test "anywhere else, or in capitals among small letters, it's still the suffix" {
+  expect tidied(each("Lee, Jo VI", "LEE, Jo VI", "LEE, JO, VI", "JO LEE VI")).spelling
+    == "Jo Lee VI"
+  expect tidied(each("Lee, Jo, Vi", "Jo Lee, Vi")).spelling == "Jo Lee Vi"
+}
+
+test "a title's small letters don't show which it is" {
+  expect tidied(each("TRAN, Mrs THI VI", "TRAN, THI VI (Mrs)")).basis is :unclear
+}
