@@ -34,6 +34,7 @@
 - A suffix that may be a name, such as Senior, V or MD, only counts after two other words. In "Smith, John V", the V is an initial. A family name with particles counts as one word before a comma, so "Dr van Dijk, MD" is unclear, as "Dr Smith, MD" is.
 - If the words before the comma could be a single family name, and what follows may be either a given name or a title or suffix, the name is unclear. So are "De Silva, M.D.", "St. John, MR", "Van Dyke, JR" and "Van Morrison, OBE". Two capitals that spell a title, or a generation like JR, only count after a family name in mixed case. Particles in small letters before such a name settle it, so "de Silva, M.D." is turned around. Al, Del, Della, Des and Di with a capital are given names there, as in "Al Green, MD".
 - A name that would be unclear once it's tidied is left as typed and listed as unclear, as "Van Morrison MD" is.
+- Typed as Vi, after a comma and a given name, Vi is a given name, so "Tran, Thi Vi" gives "Thi Vi Tran". If the name is all in one case, titles and other suffixes aside, it's unclear. "Smith, John VI" and "Smith, John, Vi" have a suffix.
 - A lone I or V after the comma is an initial wherever A. would be, as in "del Rio, V.", "St. John, V." and "Dr Smith, V", or "Garcia Lopez, V." if `Garcia Lopez` is listed. It's a suffix in "John Smith, V" and "Smith, John, V".
 - A name is unclear if its family name, once turned around, would be read as a generational suffix, as in "Senior, John Paul" and "Junior, Carlos Alberto", or "Hill Senior, Tom" with `Hill Senior` listed. That family name doesn't count as a suffix, even in "Mr and Mrs Senior, OBE". "Senior, John" gives "John Senior".
 - For rule 8, a suffix that may be a name is a second word, so "Tom Senior, Treasurer" and "Smith MD, John" are unclear. So is "Smith Senior, John", as the owner has decided. A lone I or V isn't a second word, so "Smith V, John" gives "John Smith V". Words are listed together if one exception covers them all in the tidied name, even where another overlaps it.

@@ -78,6 +78,8 @@ Whatever follows a single family name and its comma is otherwise taken for given
 
 Senior, Junior or Vi is only known to be the family name after fewer than two other names. So "Senior, John Paul" is unclear, since "John Paul Senior" would match John Paul Sr. If it's typed that way round, or as "John Paul Senior, PhD", it's still read as the suffix.
 
+Vi is a given name in "Tran, Thi Vi", so a suffix that's typed as in "Smith, John Vi" is taken for one too. "TRAN, THI VI" and "SMITH, JOHN VI" are both unclear. With no comma, as in "Tran Thi Vi", it's still read as a suffix.
+
 A title with no space before it, as in "Helen Price(Mrs)", isn't read. Several in one pair of round brackets are, as in "Smith, John (Rev Dr)", but not with any other word. So "Smith, John (Revd Dr)" gives "John (Revd Dr) Smith" until `Revd` is listed, and "Smith, John (Rev, Dr)" is unclear. The rules for capitals suit English names best: "NGUYEN VAN MINH" gives "Nguyen van Minh", and IJzerman and dell'Acqua need exceptions.
 
 ## What's proved

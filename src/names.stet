@@ -82,7 +82,7 @@ fn find_parts(
 
   var titles = List<Text>(), suffixes = List<Suffix>(), as_typed = List<Section>()
   var name_sections = List<List<Text>>(), words_before = 0
-  var awaited = Awaited {}
+  var awaited = Awaited {}, after_given: Text? = none
   for index, section in sections {
     // The first section has to hold a name, as it does in "Lord, Jack".
     found_titles = if index == 0 {
@@ -109,6 +109,7 @@ fn find_parts(
     suffixes.append(found_suffixes)
     if not name_words.is_empty() {
       name_sections.push(copy name_words)
+      if index > 0 { after_given = rest.get(name_words.size) }
       awaited = if index == 0 { awaited_after(name_words, assumes_initial) } else { Awaited {} }
     }
 
@@ -151,8 +152,9 @@ fn find_parts(
   start = family_start(in_order, not titles.is_empty())
   name = Name { titles, given: copy in_order[..start], family: copy in_order[start..], suffixes }
   turned: List<Text> = if name_sections is [family, _] { family } else { [] }
-  is_doubtful =
-    would_be_suffix or (turned.is_empty() and may_hide_given_name(in_order, texts[1..], known))
+  is_doubtful = would_be_suffix
+    or (after_given is some(word) and may_be_given_vi(word, in_order))
+    or (turned.is_empty() and may_hide_given_name(in_order, texts[1..], known))
   Reading { name, sections: as_typed, turned, is_doubtful }
 }
 
@@ -353,8 +355,13 @@ fn late_titles_at(sections: [List<Text>], exceptions: Exceptions) -> Int? {
 fn trailing_suffixes(section: [Text], words_before: Int) -> List<Suffix> {
   var suffixes = List<Suffix>()
   for at, word in reverse section {
-    // In "Smith, John V", the V is an initial.
-    if words_before > 0 and at > 0 and is_lone_letter(word) { break }
+    // In "Smith, John V", the V is an initial, and in "Tran, Thi Vi", the Vi is a given name.
+    if words_before > 0 and at > 0 {
+      if is_lone_letter(word) or (words.runs(word).has("Vi") and can_be_name(section[at - 1])) {
+        break
+      }
+    }
+
     suffixes.push(read_suffix(word, words_before + at) else break)
   }
 
@@ -442,6 +449,14 @@ fn may_hide_given_name(name_words: [Text], after_comma: [Str], known: Titles) ->
     words.split(section).first_where(word => known.spelling(word) is none) is some(word)
       and vocabulary.suffix(word)?.is_also_name == true
   })
+}
+
+// Only its capitals tell the suffix of "Smith, John VI" from a given name, so "TRAN, THI VI" could
+// have either.
+fn may_be_given_vi(word: Text, name_words: [Text]) -> Bool {
+  if words.bare(word) != "vi" { return false }
+  chars = (name_words + [word]).join("").char_list()
+  not (chars.any(unicode.is_upper) and chars.any(unicode.is_lower))
 }
 
 // "John Smith, FRCS" ends in a degree that isn't in the vocabulary, and not in a given name.
