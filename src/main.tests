@@ -1188,3 +1188,27 @@ test "the report lists the names that can be read two ways as unclear" with scen
 
   expect_output("report", typed, expected)
 }
+
+test "short capitals are a given name if only Mc or a particle has small letters" with scenarios {
+  typed = """
+    id,name,confirmed
+    4,IAN McDONALD,
+    5,"McDONALD, IAN",
+    6,JAN van der BERG,
+    7,AJ McDonald,
+    8,AJ de Vries,
+
+    """
+
+  expected = """
+    id,name,confirmed
+    4,Ian McDonald,
+    5,"Ian McDonald",
+    6,Jan van der Berg,
+    7,AJ McDonald,
+    8,AJ de Vries,
+
+    """
+
+  expect_output("tidy", typed, expected)
+}
