@@ -996,3 +996,35 @@ test "anywhere else, or in capitals among small letters, it's still the suffix" 
 test "a title's small letters don't show which it is" {
   expect tidied(each("TRAN, Mrs THI VI", "TRAN, THI VI (Mrs)")).basis is :unclear
 }
+
+const apart_prefixes: List<Text> = ["Mc ", "Mac ", "van ", "Van Der ", "de la ", "al-", "LEE-"]
+const joined_prefixes: List<Text> = ["Mc", "Mac", "Di", "de", "VanDer", ""]
+
+type ApartPrefix = Int where 0 <= it < apart_prefixes.size
+type ApartPrefixes = List<ApartPrefix> where it.size <= 2
+type JoinedPrefix = Int where 0 <= it < joined_prefixes.size
+
+test "the small letters of a prefix don't decide whether short capitals are initials" (
+  apart: ApartPrefixes,
+  joined: JoinedPrefix,
+) {
+  start = apart.map(at => apart_prefixes[at]).join("") + joined_prefixes[joined]
+  for layout in ["< >", ">, <", "Mr < >", "< > (Dr)", "< > Jr.", "< >, PhD"] {
+    for (given, rest, expected) in [
+      ("IAN", "FOX", "Ian"),
+      ("JO", "FOX", "Jo"),
+      ("IAN", "Fox", "IAN"),
+      ("AJ", "Le", "AJ"),
+      ("AJ", "Mack", "AJ"),
+    ] {
+      outcome = tidied(layout.replace("<", given).replace(">", start + rest))
+
+      // Some of these family names are two words, and can't be turned around.
+      if outcome.basis is :tidied { expect outcome.spelling.words().has(expected) }
+    }
+  }
+}
+
+test "small letters in a given name still show that they are" {
+  expect tidied("John AJ McDONALD").spelling == "John AJ McDonald"
+}
