@@ -7,6 +7,7 @@ import ./names
 import ./old_cleaner { OldCleaner }
 import ./spelling
 import ./tidying { Outcome }
+import ./words
 
 // Two names are alike if one has a tag, and the other has that tag's partner.
 pub type Tag =
@@ -66,8 +67,7 @@ fn shorten(outcome: Outcome, exceptions: Exceptions) -> ShortName? {
   if outcome.basis is :unclear { return none }
   name = try names.parse(outcome.spelling, exceptions)
   word = try name.given.first()
-  family = name.family.join(" ")
-  given = if spelling.is_short_initials(word, family) {
+  given = if words.is_short_capitals(word) and spelling.has_short_initials(name) {
     unicode.first_graphemes(word, 1)
   } else {
     word
@@ -75,6 +75,6 @@ fn shorten(outcome: Outcome, exceptions: Exceptions) -> ShortName? {
 
   ShortName {
     first: try duplicates.letter_runs(given).first(),
-    family: duplicates.parts(family).join(" "),
+    family: duplicates.parts(name.family.join(" ")).join(" "),
   }
 }
