@@ -1212,3 +1212,8 @@ test "short capitals are a given name if only Mc or a particle has small letters
 
   expect_output("tidy", typed, expected)
 }
+
+test "initials are kept in front of letters that are listed" with scenarios {
+  typed = "id,name,confirmed\n9,AJ Price KC,\n"
+  expect_output("tidy", typed, typed, "KC\n")
+}
