@@ -49,6 +49,7 @@
 - For rule 6, some words that could be set aside are counted: a particle like Van that could be the given name after a title, as in "Dr Van Morrison KC"; Al, Del, Della, Des or Di at the start, as in "Al Green, KC"; any other particle with a capital there, unless initials follow, as in "Van Morrison, BSc"; Das, Do, Du or Le as the second word, as in "Minh Le KC"; MS or DO after the name, as in "Helen Price, MS"; and a particle in capitals after the given names, as in "Price, Helen DA". "J.Smith" and "Price(KC)" count as two words.
 - For rule 6 too, such a late word makes the name unclear if it has quotes before its two capitals, or ends in a lone capital, as EdD does. So do two abbreviations that would be moved, as in "Price, Helen M. Sc.", unless the second is a title.
 - An exception settles such a word's capitals, but not its place or its periods. So "Price, Helen BSc" and "Helen Price M.Sc." are unclear even if their letters are listed.
+- Listed letters after a given and a family name don't count in telling initials from a name. So with `KC` and `BSc` listed, "AJ Price KC" stays, and "ANN PRICE BSc" gives "Ann Price BSc".
 - For rule 4, accents and digits are letters, and the Turkish ı, i and İ are one letter. Anything else counts as punctuation, so "Jo Lee <Jr>" gives "Jo Lee Jr.". A name that tidying would cost a letter is left as typed and listed as unclear.
 - Spellings keep their accents, which are only folded for matching. José and Jose are grouped, and each keeps his spelling.
 - A name with no suffix is kept apart from one that has a suffix, since John Smith may be the father of John Smith Jr. Only `same` can link them.

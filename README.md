@@ -67,7 +67,7 @@ Letters after a name can't always be told from a name. These are taken for names
 
 Mbe is a family name if it directly follows just one other name, titles aside, and is typed just so or an exception spells it so there. Otherwise it's the honor. So "Paul Mbe" stays, but "Peter Paul Mbe" gives "Peter Paul, MBE" unless it's confirmed, and "PAUL MBE" gives "Paul, MBE" unless `Paul Mbe` is listed. Listing `Mbe` alone would make a family name of it in "Mr Smith MBE" too.
 
-It can go the other way too. "Mary Ann SMITH" is listed as unclear. A given name of two or three capitals is taken for initials if the family name has a small letter, so "ANN Smith" stays as it is. Small letters that are only in Mc, Mac or particles don't count, so "IAN McDONALD" gives "Ian McDonald", but "AJ McDONALD" gives "Aj McDonald", as "AJ SMITH" gives "Aj Smith". "Dr Smith, AJ" is unclear, since AJ may be a degree, though "Smith, AJ (Dr)" and "Smith, Dr AJ" are tidied.
+It can go the other way too. "Mary Ann SMITH" is listed as unclear. A given name of two or three capitals is taken for initials if the family name has a small letter, so "ANN Smith" stays as it is. Small letters that are only in Mc, Mac or particles don't count, so "IAN McDONALD" gives "Ian McDonald", but "AJ McDONALD" gives "Aj McDonald", as "AJ SMITH" gives "Aj Smith". Nor do letters that you've listed, so with `KC` listed, "AJ Price KC" and "ANN Price KC" both stay. "Dr Smith, AJ" is unclear, since AJ may be a degree, though "Smith, AJ (Dr)" and "Smith, Dr AJ" are tidied.
 
 Whatever follows a single family name and its comma is otherwise taken for given names. So "Smith, Treasurer" gives "Treasurer Smith", and "Al Green, Treasurer" is turned around too, since Al may be a particle. So is "John Smith, Treasurer" if `John Smith` is listed as an exception. A lone I or V is an initial in the same places, so "Al Green, V" gives "V Al Green", with no suffix. Type "Al Green V" for the suffix. Confirm any other such spelling to keep it.
 

@@ -13,6 +13,7 @@ pub data Name {
   given: List<Text> = [],
   family: List<Text>,
   suffixes: List<Suffix> = [],
+  listed_letters: Int = 0,  // This many of the last given and family names are letters such as KC.
 }
 
 // The text between two commas. Its words are titles, then the name's own, and then suffixes. The
@@ -149,8 +150,16 @@ fn find_parts(
     suffixes = trailing_suffixes(in_order[family_at + 1..], family_at) + suffixes
   }
 
-  start = family_start(in_order, not titles.is_empty())
-  name = Name { titles, given: copy in_order[..start], family: copy in_order[start..], suffixes }
+  listed_letters = postnominals.count_listed(in_order, exceptions)
+  start = family_start(in_order, not titles.is_empty(), listed_letters)
+  name = Name {
+    titles,
+    given: copy in_order[..start],
+    family: copy in_order[start..],
+    suffixes,
+    listed_letters,
+  }
+
   turned: List<Text> = if name_sections is [family, _] { family } else { [] }
   is_doubtful = would_be_suffix
     or (after_given is some(word) and may_be_given_vi(word, in_order))
@@ -487,8 +496,8 @@ fn can_be_name(word: Str) -> Bool {
 
 // The family name begins at the first prefix, or else it's the last word. The first word is a
 // given name in "Van Morrison", but not in "Mr. van Dijk".
-fn family_start(name_words: [Text], has_title: Bool) -> Int {
-  is_family_mixed_case = words.is_mixed_case(name_words[name_words.size - 1])
+fn family_start(name_words: [Text], has_title: Bool, listed_letters: Int) -> Int {
+  is_family_mixed_case = words.is_mixed_case(name_words[name_words.size - listed_letters - 1])
   for at, word in name_words {
     if at == 0 and not (has_title and vocabulary.can_begin_family(word)) { continue }
 

@@ -38,6 +38,27 @@ pub fn may_be_in(name: Name, sections: [Section], exceptions: Exceptions) -> Boo
   not suspects.all(word => is_settled(word, listed))
 }
 
+// Counts the last words of a name that the exceptions spell as such letters, as KC, BSc or K.C. A
+// given and a family name have to come before them.
+pub fn count_listed(name_words: [Text], exceptions: Exceptions) -> Int {
+  if name_words.size <= 2 { return 0 }
+  listed = exceptions.runs_listed_in(name_words.join(" "))
+  late = name_words[2..]
+  at = late.find_last_where(word => not is_listed_as_letters(word, listed)) else return late.size
+  late.size - at - 1
+}
+
+fn is_listed_as_letters(word: Str, listed: Map<Text, Text>) -> Bool {
+  var spelled = ""
+  for run in words.runs(word) {
+    spelled.add(
+      if words.has_letters(run) { listed.get(words.caseless(run)) else return false } else { run }
+    )
+  }
+
+  has_capitals_of_letters(spelled) or (words.is_initials(spelled) and spelled.has('.'))
+}
+
 // Returns the words that are left once titles, particles and suffixes are set aside.
 fn words_left(name: Name, sections: [Section]) -> List<Word> {
   var left = List<Word>(), words_before = 0

@@ -24,11 +24,13 @@ pub fn of(name: Name) -> Text {
 }
 
 // The AJ of "AJ Smith" and the JRR of "JRR Tolkien" are initials. The JO of "JO SMITH" is a name,
-// and so is the IAN of "IAN McDONALD".
+// and so is the IAN of "IAN McDONALD". Listed letters after the name don't count.
 pub fn has_short_initials(name: Name) -> Bool {
-  name.given.any(word => words.is_short_capitals(word))
-    and name.family.any(word => words.has_lowercase(word))
-    and has_lowercase_beyond_prefixes(name.given + name.family)
+  if not name.given.any(word => words.is_short_capitals(word)) { return false }
+  all_words = name.given + name.family
+  own = all_words[..all_words.size - name.listed_letters]
+  family = own[min(name.given.size, own.size - 1)..]
+  family.any(word => words.has_lowercase(word)) and has_lowercase_beyond_prefixes(own)
 }
 
 // The last piece is no prefix, even if it's spelled like one, as in "AJ Le".

@@ -1049,6 +1049,7 @@ test "listed letters after a name don't change how the name is spelled" (
   }
 }
 
-test "a listed family name in capitals isn't taken for such letters" {
+test "a listed family name isn't taken for such letters" {
+  expect tidy("John AJ O'Neil", false, Exceptions.parse("O'Neil")).spelling == "John AJ O'Neil"
   expect tidied("ANN Marie MACLEOD").spelling == "Ann Marie MacLeod"
 }
