@@ -13,7 +13,7 @@ pub data Name {
   given: List<Text> = [],
   family: List<Text>,
   suffixes: List<Suffix> = [],
-  listed_letters: Int = 0,  // This many of the last given and family names are letters such as KC.
+  listed_letters: Int = 0,  // This many words at the end are letters such as KC, if that matters.
 }
 
 // The text between two commas. Its words are titles, then the name's own, and then suffixes. The
@@ -49,7 +49,11 @@ fn Reading.has_one_family_name(self, exceptions: Exceptions) -> Bool {
 // reads "del Rio, V.", but not "John Smith, V" or "del Rio, V, Juan".
 fn with_lone_initial(text: Str, exceptions: Exceptions) -> Reading? {
   after_comma = try text.cut(',').1
-  if not generation_words(after_comma).any(word => is_lone_letter(word.spelling)) { return none }
+  runs = unicode.split_where(after_comma, c => not words.is_letter(c))
+  if not runs.any(run => run.char_count() == 1 and vocabulary.suffix(run) is not none) {
+    return none
+  }
+
   reading = try find_parts(text, exceptions, assumes_initial: true)
   is_first = not reading.turned.is_empty()
     and reading.name.given.first() is some(word)
@@ -99,7 +103,10 @@ fn find_parts(
       found_suffixes = copy found_suffixes.last_items(rest.size - 2)
     }
 
-    if index == 0 and sections.size > 1 and suffix_like_family(section, known) is some(at) {
+    if index == 0
+        and sections.size > 1
+        and not found_suffixes.is_empty()
+        and suffix_like_family(section, known) is some(at) {
       found_suffixes = copy found_suffixes.last_items(section.size - at - 1)
     }
 
@@ -145,7 +152,8 @@ fn find_parts(
   // Once it's last, the family name of "Senior, John Paul" would be read as a suffix. It isn't one,
   // though the V of "Senior V, John Paul" is.
   family_at = in_order.size - name_sections[0].size + last_name_at(name_sections[0])
-  would_be_suffix = read_suffix(in_order[family_at], family_at)?.generation is not none
+  would_be_suffix =
+    family_at >= 2 and read_suffix(in_order[family_at], family_at)?.generation is not none
   if would_be_suffix {
     suffixes = trailing_suffixes(in_order[family_at + 1..], family_at) + suffixes
   }
@@ -450,7 +458,7 @@ fn is_two_capitals(word: Str) -> Bool { word.size == 2 and words.is_short_capita
 // read as a suffix or a title may be its given name. The Al of "Al Green, MD" is taken to be one.
 fn may_hide_given_name(name_words: [Text], after_comma: [Str], known: Titles) -> Bool {
   [first, .., last] = name_words else return false
-  if vocabulary.is_also_given_name(first) { return false }
+  if after_comma.is_empty() or vocabulary.is_also_given_name(first) { return false }
   if not name_words[..name_words.size - 1].all(vocabulary.can_precede_family) { return false }
   if words.is_mixed_case(last) and has_hidden_initials(after_comma, known) { return true }
 

@@ -41,7 +41,8 @@ pub fn may_be_in(name: Name, sections: [Section], exceptions: Exceptions) -> Boo
 // Counts the last words of a name that the exceptions spell as such letters, as KC, BSc or K.C. A
 // given and a family name have to come before them.
 pub fn count_listed(name_words: [Text], exceptions: Exceptions) -> Int {
-  if name_words.size <= 2 { return 0 }
+  // They only matter where there may be initials, which is quicker to see.
+  if name_words.size <= 2 or not name_words.any(word => words.is_short_capitals(word)) { return 0 }
   listed = exceptions.runs_listed_in(name_words.join(" "))
   late = name_words[2..]
   at = late.find_last_where(word => not is_listed_as_letters(word, listed)) else return late.size
@@ -77,10 +78,7 @@ fn words_left(name: Name, sections: [Section]) -> List<Word> {
 }
 
 fn is_set_aside(word: Word, name: Name, section: Section) -> Bool {
-  // A title that's typed last may be letters too, as in "Helen Price MS", or the end of some.
-  parts = words.split(word.text)
-  late = parts.filter(part => section.late_titles.has(part))
-  if late.any(part => has_capitals_of_letters(part)) or 0 < late.size < parts.size { return false }
+  if may_end_in_letters(word.text, section.late_titles) { return false }
 
   // The MS of "Helen Price, MS" is read as a title, the DO of "PRICE, Helen DO" as a particle, and
   // the DA of "Price, Helen DA" as initials.
@@ -89,6 +87,14 @@ fn is_set_aside(word: Word, name: Name, section: Section) -> Bool {
     word.words_before >= 2 and (vocabulary.is_also_degree(word.text) or is_read_as_initials)
   if word.name_part.is_empty() { return not (may_be_degree and section.name_size == 0) }
   vocabulary.is_particle(word.text) and not may_be_degree and not may_be_name(word, name)
+}
+
+// A title that's typed last may be letters too, as in "Helen Price MS", or the end of some.
+fn may_end_in_letters(word: Str, late_titles: Set<Text>) -> Bool {
+  if late_titles.is_empty() { return false }
+  parts = words.split(word)
+  late = parts.filter(part => late_titles.has(part))
+  late.any(part => has_capitals_of_letters(part)) or 0 < late.size < parts.size
 }
 
 // No particle begins the given names or ends the family name. Those in "Dr Van Morrison KC",
