@@ -1,7 +1,8 @@
 # Notes
 
 ## Open questions
-- **Is Sr. read rightly when you list it as a title?** It's also the suffix Senior, and rules 3 and 10 outrank the ticket where the two clash. So it's a title in front of a name, as in "Sr. Maria Lopez" and "Lopez, Sr. Maria", but still the suffix in "John Smith, Sr." and "Lopez, Maria (Sr.)", where Sgt. would be a title. And since the old cleaner writes "Sr Walter Pruitt" for the father, that name matches "Walter Pruitt", but can't be in a group with "Walter Pruitt Jr.", even by `same`. The other way is to treat Sr. just as Sgt., which could put a father and a son in one group.
+- **Should "Van Morrison MD", with no comma, be unclear?** Its tidy spelling would be "Van Morrison, MD", which is unclear. So it's left as typed and listed, as "Morrison, Van, MD" is, though both still match Van Morrison. The other way is to print that comma, which would part them from him the next time that the list is read.
+- **Should "Del Rio, M.D." and "MR De Silva" be unclear too?** They're read with a degree and a title, so they match Mrs Del Rio and Mrs De Silva. But the first has the form of "Al Green, MD", and the second that of "DR Van Morrison".
 
 ## Rules that must always hold
 1. Tidying an already tidy name changes nothing.
@@ -25,7 +26,7 @@
 - A listed title is a known title in all of these rules, and is read where Sgt. is. With Br. listed, "BR Ambedkar" is unclear, as "MS Dhoni" is. An exception covers it with or without its period.
 - A title's letters can be of any script and have accents, which have to be typed as they're listed. A digit, a hyphen or an apostrophe is refused, and so are two spellings that differ only in case, or two of a built-in title.
 - A listed title that's also a known suffix or degree, such as Sr. or Md., is still the suffix where it could be one and no name follows it, for rules 3, 6 and 10. So "John Smith, MD" stays as it is.
-- As a title, a listed Sr. doesn't count in matching. It still clashes with a different suffix, unless the name has a suffix of its own, so "Sr. Juan Gil Jr." is just a Jr. "Sr. Smith V, John" is unclear, since turning it around would change that suffix.
+- As a title, a listed Sr. doesn't count in matching, as the owner has decided. It still clashes with a different suffix, even under `same`, unless the name has a suffix of its own, so "Sr. Juan Gil Jr." is just a Jr. "Sr. Smith V, John" is unclear, since turning it around would change that suffix.
 - A last word that follows at least two others is a title if it's a known title in round brackets, or is Mr, Mrs, Ms, Mx, Miss, Dr, Prof or Rev. Several titles in one pair of round brackets are read as one is, unless any other word is in there, or a listed title that's also a suffix. Titles keep their typed order, so "Rev Jo Lee (Dr)" and "Lee, Jo (Rev Dr)" give "Rev. Dr. Jo Lee". The name is unclear if that word may be letters, as in "Helen Price MS", or if such a title would still be last once it's tidied, as in "Price (Mrs), Helen", or be left inside it, as in "Smith, John Rev Dr". An exception that covers the word, such as "Price MS", keeps it in place, unless it's in brackets.
 - An abbreviated title that's built in, and Jr. or Sr., gets a period. An initial doesn't gain or lose one.
 - Capitals that look deliberate are kept, as in DeShawn, deVries, AJ Smith, JRR Tolkien and Dick Van Dyke. So a "Van Der Berg" that the old cleaner has already written stays, unless it's listed as an exception.
@@ -34,7 +35,7 @@
 - Otherwise a particle in a family name is in lower case, and a capital follows Mc, O' or a hyphen. One doesn't follow Mac, so MacLeod and Min-jun need exceptions. ', ’, ‘, ` and ´ are all apostrophes, and a character that can't be seen doesn't begin a new word.
 - A suffix that may be a name, such as Senior, V or MD, only counts after two other words. In "Smith, John V", the V is an initial. A family name with particles counts as one word before a comma, so "Dr van Dijk, MD" is unclear, as "Dr Smith, MD" is.
 - If the words before the comma could be a single family name, and what follows may be either a given name or a title or suffix, the name is unclear. So are "De Silva, M.D.", "St. John, MR", "Van Dyke, JR" and "Van Morrison, OBE". Two capitals that spell a title, or a generation like JR, only count after a family name in mixed case. Particles in small letters before such a name settle it, so "de Silva, M.D." is turned around. Al, Del, Della, Des and Di with a capital are given names there, as in "Al Green, MD".
-- A name that would be unclear once it's tidied is left as typed and listed as unclear, as "Van Morrison MD" is.
+- A name that would be unclear once it's tidied is left as typed and listed as unclear, as "Van Morrison MD" is. It's still matched by its given and family names.
 - Typed as Vi, after a comma and a given name, Vi is a given name, so "Tran, Thi Vi" gives "Thi Vi Tran". If the name is all in one case, titles and other suffixes aside, it's unclear. "Smith, John VI" and "Smith, John, Vi" have a suffix.
 - A lone I or V after the comma is an initial wherever A. would be, as in "del Rio, V.", "St. John, V." and "Dr Smith, V", or "Garcia Lopez, V." if `Garcia Lopez` is listed. It's a suffix in "John Smith, V" and "Smith, John, V".
 - A name is unclear if its family name, once turned around, would be read as a generational suffix, as in "Senior, John Paul" and "Junior, Carlos Alberto", or "Hill Senior, Tom" with `Hill Senior` listed. That family name doesn't count as a suffix, even in "Mr and Mrs Senior, OBE". "Senior, John" gives "John Senior".

@@ -69,14 +69,14 @@ Mbe is a family name if it directly follows just one other name, titles aside, a
 
 It can go the other way too. "Mary Ann SMITH" is listed as unclear. A given name of two or three capitals is taken for initials if the family name has a small letter, so "ANN Smith" stays as it is. Small letters that are only in Mc, Mac or particles don't count, so "IAN McDONALD" gives "Ian McDonald", but "AJ McDONALD" gives "Aj McDonald", as "AJ SMITH" gives "Aj Smith". Nor do letters that you've listed, so with `KC` listed, "AJ Price KC" and "ANN Price KC" both stay. "Dr Smith, AJ" is unclear, since AJ may be a degree, though "Smith, AJ (Dr)" and "Smith, Dr AJ" are tidied.
 
-Whatever follows a single family name and its comma is otherwise taken for given names. So "Smith, Treasurer" gives "Treasurer Smith", and "Al Green, Treasurer" is turned around too, since Al may be a particle. So is "John Smith, Treasurer" if `John Smith` is listed as an exception. A lone I or V is an initial in the same places, so "Al Green, V" gives "V Al Green", with no suffix. Type "Al Green V" for the suffix. Confirm any other such spelling to keep it.
+Whatever follows a single family name and its comma is otherwise taken for given names. So "Smith, Treasurer" gives "Treasurer Smith", and "Al Green, Treasurer" is turned around too, since Al may be a particle. So is "John Smith, Treasurer" if `John Smith` is listed as an exception. A lone I or V is an initial in the same places, so "Al Green, V" gives "V Al Green", with no suffix. Type "Al Green V" for the suffix. Confirm such a spelling to keep it, though that won't change who it matches.
 
 "De Silva, M.D." and "Van Morrison, MD" are unclear, since either could have initials or a degree. So is "Van Morrison MD", which tidying would give that comma, though it still matches Van Morrison. Type "M.D. De Silva" for the initials. Some names like these are guessed at, and then match others that have no given name:
 - **After Al, Del, Della, Des or Di, or two words that you've listed,** the letters are a degree, a suffix or a title. So "Del Rio, M.D." is read as "Al Green, MD" is.
 - **In a name that's all in one case,** MR is a title and JR a suffix. "DE SILVA, MR" gives "Mr. de Silva".
 - **In front of a particle with a capital,** MR is a title too. "MR De Silva" gives "Mr. De Silva".
 
-Senior, Junior or Vi is only known to be the family name after fewer than two other names. So "Senior, John Paul" is unclear, since "John Paul Senior" would match John Paul Sr. If it's typed that way round, or as "John Paul Senior, PhD", it's still read as the suffix.
+"Senior, John Paul" is unclear, and has no suffix, since "John Paul Senior" would match John Paul Sr. But Senior is still read as the suffix in a name that's typed that way round, even with a comma after it, as in "John Paul Senior, PhD" and "Mr and Mrs Tom Senior, OBE".
 
 Vi is a given name in "Tran, Thi Vi", so a suffix that's typed as in "Smith, John Vi" is taken for one too. "TRAN, THI VI" and "SMITH, JOHN VI" are both unclear. With no comma, as in "Tran Thi Vi", it's still read as a suffix.
 
@@ -112,6 +112,7 @@ It's proved that each check is enough for its rule, and that nothing gets past i
 - That a name is only turned around if a single family name, or words that you've listed together, stand before its comma.
 - That a family name of several words is only left with no given name where a plain one would be, apart from the limits above.
 - That the family name Senior before a comma never counts as a suffix. That's tried with drawn words after the comma.
+- That Vi and short capitals are read as the limits above say, and that listed letters don't change how the rest of a name is spelled.
 - That letters after a name keep their capitals and their place, apart from the limits above.
 - That a title typed last gives the same spelling and duplicates as at the front, apart from names like "Dr Smith, AJ", and that several in brackets are read as one is.
 - That a listed title works as Sgt. does, and changes no spelling of a name that doesn't have that word. Both are tried on drawn names.

@@ -1,4 +1,5 @@
 # Reviews
+Since these reviews, bugs 1 to 3 of the first and bug 1 of the second have been fixed, and so have the repeated option and "Nguyen, Thi Vi". The owner has left the other findings as they are.
 
 ## 2027-01-07, after `--titles` (commit 0c649a3)
 I ran the built program on some 400 hand-picked names, with and without listed titles, and on 450,000 jumbled ones, with no panic and no spelling that changed when tidied again. Listing titles changed no name without that word. I also compared confirmed names with the same names unconfirmed, and tried odd and cut-off files, pipes, links, a full disk, and the program's own output as its input. A million contacts took 15 to 37 s, and names of 30,000 words under a second.
