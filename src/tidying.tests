@@ -836,13 +836,13 @@ test "a lone I or V after the comma is an initial wherever another letter is" (d
       "<, *", "<, *.", "<, * Jo", "<, *. B.", "Dr <, *", "<, Dr *", "<, *. (Dr)", "<, * Jr",
       "< Jr, *.", "<, III, *", "<, *., PhD",
     ] {
-      // No other word has a K.
-      for typed in in_each_case(layout.replace("<", family).replace("*", "K")) {
+      // No other word has a Q.
+      for typed in in_each_case(layout.replace("<", family).replace("*", "Q")) {
         plain = tidy(typed, false, listed)
         if plain.basis is :unclear { continue }
         for (capital, small) in [("I", "i"), ("V", "v")] {
-          expect tidy(typed.replace("K", capital).replace("k", small), false, listed)
-            == Outcome { ..plain, spelling: plain.spelling.replace("K", capital) }
+          expect tidy(typed.replace("Q", capital).replace("q", small), false, listed)
+            == Outcome { ..plain, spelling: plain.spelling.replace("Q", capital) }
         }
       }
     }
