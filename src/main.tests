@@ -1217,3 +1217,143 @@ test "initials are kept in front of letters that are listed" with scenarios {
   typed = "id,name,confirmed\n9,AJ Price KC,\n"
   expect_output("tidy", typed, typed, "KC\n")
 }
+
+test "possible doesn't take listed letters for the family name" with scenarios {
+  typed = """
+    id,name,confirmed
+    1,Alan Price KC,
+    2,Alan Jones KC,
+    3,Alan Price,
+    4,A. Jones,
+    5,Helen Hart BSc,
+    6,H. Lee BSc,
+
+    """
+
+  expected = """
+    decision,id_1,id_2,name_1,name_2,confirmed_1,confirmed_2
+    ,1,3,Alan Price KC,Alan Price,,
+    ,2,4,Alan Jones KC,A. Jones,,
+
+    """
+
+  expect_output("possible", typed, expected, "KC\nBSc\n")
+}
+
+test "there may be several such letters, and they may follow a family name with particles"
+    with scenarios {
+  typed = """
+    id,name,confirmed
+    1,Anna van Dijk BSc,
+    2,Dr A. Vandijk,
+    3,Mr J Smith BSc FRCS,
+    4,"SMITH, JOHN",
+    5,JOHN SMITH KC,
+    6,Mr J Jones FRCS,
+
+    """
+
+  expected = """
+    decision,id_1,id_2,name_1,name_2,confirmed_1,confirmed_2
+    ,1,2,Anna van Dijk BSc,Dr. A. Vandijk,,
+    ,3,4,Mr. J Smith BSc FRCS,John Smith,,
+    ,3,5,Mr. J Smith BSc FRCS,John Smith KC,,
+    ,4,5,John Smith,John Smith KC,,
+
+    """
+
+  expect_output("possible", typed, expected, "KC\nBSc\nFRCS\n")
+}
+
+test "initials before listed letters are alike as they are without them" with scenarios {
+  typed = """
+    id,name,confirmed
+    1,AJ Price KC,
+    2,Alan Price,
+    3,ANN PRICE KC,
+    4,Ann B. Price,
+    5,Alan Hart KC,
+
+    """
+
+  expected = """
+    decision,id_1,id_2,name_1,name_2,confirmed_1,confirmed_2
+    ,1,2,AJ Price KC,Alan Price,,
+    ,1,3,AJ Price KC,Ann Price KC,,
+    ,1,4,AJ Price KC,Ann B. Price,,
+    ,3,4,Ann Price KC,Ann B. Price,,
+
+    """
+
+  expect_output("possible", typed, expected, "KC\n")
+}
+
+test "possible still leaves out decided pairs and different suffixes, whatever letters they have"
+    with scenarios {
+  typed = """
+    id,name,confirmed
+    1,alan price kc,yes
+    2,Alan Price,
+    3,A. Price,
+    4,Owen Hart KC Jr.,
+    5,Owen Hart Sr.,
+    6,O. Hart,
+
+    """
+
+  expected = """
+    decision,id_1,id_2,name_1,name_2,confirmed_1,confirmed_2
+    ,1,2,alan price kc,Alan Price,yes,
+    ,2,3,Alan Price,A. Price,,
+    ,4,6,Owen Hart KC Jr.,O. Hart,,
+    ,5,6,Owen Hart Sr.,O. Hart,,
+
+    """
+
+  expect_output("possible", typed, expected, "KC\n", decided: "decision,id_1,id_2\ndifferent,1,3\n")
+}
+
+test "possible doesn't set aside letters that aren't listed, or a listed family name"
+    with scenarios {
+  typed = """
+    id,name,confirmed
+    1,Helen Price BSc,
+    2,Helen Price,
+    3,Helen Hart BSc,
+    4,John Ian MacLeod,
+    5,J. MacLeod,
+    6,John Ian,
+
+    """
+
+  expected = """
+    decision,id_1,id_2,name_1,name_2,confirmed_1,confirmed_2
+    ,4,5,John Ian MacLeod,J. MacLeod,,
+
+    """
+
+  expect_output("possible", typed, expected, "KC\nMacLeod\n")
+}
+
+test "listed letters still count in grouping" with scenarios {
+  typed = """
+    id,name,confirmed
+    1,Alan Price KC,
+    2,Alan Price,
+    3,ALAN PRICE KC,
+    4,Alan Jones KC,
+    5,Alan Jones,
+
+    """
+
+  expected = """
+    group,id,name,confirmed
+    1,1,Alan Price KC,
+    1,3,Alan Price KC,
+    2,4,Alan Jones KC,
+    2,5,Alan Jones,
+
+    """
+
+  expect_output("duplicates", typed, expected, "KC\n", decided: "decision,id_1,id_2\nsame,4,5\n")
+}
