@@ -7,8 +7,10 @@ fn are_alike(a: Text, b: Text, is_confirmed: Bool = false, listed: Str = "") -> 
   contacts = [a, b].map(name => Contact { id: name, name, is_confirmed })
   grouped = grouping.of(contacts, exceptions, Decisions {})
   found = tags(grouped.unconfirmed, grouped.matches, exceptions)
-  has_partner(found[0], found[1]) or has_partner(found[1], found[0])
+  are_partners(found[0], found[1])
 }
+
+fn are_partners(a: [Tag], b: [Tag]) -> Bool { has_partner(a, b) or has_partner(b, a) }
 
 fn has_partner(own: [Tag], others: [Tag]) -> Bool {
   own.any(tag => tag.partner() is some(partner) and others.has(partner))
@@ -76,4 +78,67 @@ test "a name with no letters, or a word of just accents, is alike to nothing" {
 test "names are read with the exceptions" {
   expect are_alike("PAUL MBE", "P. Mbe", is_confirmed: true, listed: "Paul Mbe")
   expect not are_alike("PAUL MBE", "P. Mbe", is_confirmed: true)
+}
+
+const given_names: List<Text> = [
+  "Alan", "A.", "AJ", "ANN", "Dr Alan", "Mr TE", "Alan Brown", "Alan-Brown", "E.D.", "Van", "Al",
+]
+
+// Some of these end in a word that would be read another way if it were last.
+const family_names: List<Text> = [
+  "Price", "Brown-Price", "van Dijk", "Vandijk", "Mac Leod", "MacLeod", "IJzerman", "O'Neil", "Le",
+  "Ortega y Gasset", "Mbe", "Price Senior", "Price V", "Price M.D.", "Price OBE", "Price (Mrs)",
+  "Price BSc M.D.", "Price BSc (Mrs)",
+]
+
+// MC and DO are prefixes too, and MS is a title.
+const letters: List<Text> = ["KC", "BSc", "FRCS", "EdD", "K.C.", "(BSc)", "MC", "DO", "MS"]
+
+type Given = Int where 0 <= it < given_names.size
+type Family = Int where 0 <= it < family_names.size
+type Letter = Int where 0 <= it < letters.size
+type Letters = List<Letter> where 1 <= it.size <= 3
+
+fn tags_of(typed: [Text], listed: Exceptions) -> List<List<Tag>> {
+  contacts = typed.map(name => Contact { id: name, name })
+  grouped = grouping.of(contacts, listed, Decisions {})
+  tags(grouped.unconfirmed, grouped.matches, listed)
+}
+
+// Takes the letters out of a name that has a given name. After a comma they're initials, as in "Van
+// Price, KC".
+fn crossed_out(typed: Text, listed: Exceptions) -> Text {
+  if names.parse(typed, listed)?.given.is_empty() == true { return typed }
+  (front, _) = typed.cut(',')
+  kept = front.words().filter(word => not letters.any(each => each.equals_no_case_ascii(word)))
+  kept.join(" ") + typed[front.size..]
+}
+
+test "clear names are alike just if they would be without their listed letters, or they match" (
+  given: Given,
+  family: Family,
+  drawn: Letters,
+) {
+  listed = Exceptions.parse((letters + ["MacLeod", "IJzerman"]).join("\n"))
+  name = "{given_names[given]} {family_names[family]}"
+  after = drawn.map(at => letters[at]).join(" ")
+  endings: List<Text> = ["", " Jr.", ", PhD", ", MD", " (Dr)"]
+  forms = endings.flat_map(ending => ["{name} {after}{ending}", "{name}{ending}"])
+  own = forms + forms.map(form => unicode.upper(form))
+  near = given_names.map(other => "{other} {family_names[family]}")
+    + family_names.map(other => "{given_names[given]} {other}")
+  typed = own + near + near.map(other => "{other} {after}") + ["{name}, {after}"]
+
+  found = tags_of(typed, listed)
+  plain = tags_of(typed.map(text => crossed_out(text, listed)), listed)
+  outcomes = typed.map(text => tidying.tidy(text, false, listed))
+  matches = duplicates.label(outcomes.map(outcome => outcome.spelling), listed)
+  for a in 0..own.size {
+    for b in 0..typed.size {
+      are_clear = outcomes[a].basis is :tidied and outcomes[b].basis is :tidied
+      expected = matches[a] == matches[b] or (are_clear and are_partners(plain[a], plain[b]))
+      pair = "{typed[a]} and {typed[b]}"
+      expect "{pair}: {are_partners(found[a], found[b])}" == "{pair}: {expected}"
+    }
+  }
 }

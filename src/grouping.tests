@@ -3,7 +3,8 @@ import ./model { Office }
 import ./titles { Titles }
 
 test "the groups and the refusals are those of a plain model" (office: Office) {
-  found = of(office.contacts(), Exceptions.empty(), office.decisions()) catch clash {
+  listed = Exceptions.parse(model.listed)
+  found = of(office.contacts(), listed, office.decisions()) catch clash {
     (a, b) = clash.pair
     expect office.has_clash([a, b]) and office.linked_to(a, by_names_too: false).has(b)
     return

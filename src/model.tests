@@ -2,21 +2,30 @@
 import ./contacts { Contact }
 import ./decisions { Decisions }
 
-// Rows with the same key match, and a dash means none. These were worked out by hand.
-table Member | typed: Str          | key: Char | suffix: Char | first: Str | family: Str {
-  john       | "John Smith"        | 'a'       | '-'          | "john"     | "smith"
-  turned     | "SMITH, JOHN"       | 'a'       | '-'          | "john"     | "smith"
-  junior     | "John Smith Jr."    | 'b'       | 'j'          | "john"     | "smith"
-  jnr        | "john smith, jnr"   | 'b'       | 'j'          | "john"     | "smith"
-  senior     | "John Smith Senior" | 'c'       | 's'          | "john"     | "smith"
-  initial    | "J. Smith"          | 'd'       | '-'          | "j"        | "smith"
-  initials   | "JB Smith Jr."      | 'e'       | 'j'          | "j"        | "smith"
-  jane       | "Jane Smith"        | 'f'       | '-'          | "jane"     | "smith"
-  middle     | "John Brown Smith"  | 'g'       | '-'          | "john"     | "smith"
-  hyphen     | "John Brown-Smith"  | 'g'       | '-'          | "john"     | "brown smith"
-  titled     | "Mr Smith"          | 'h'       | '-'          | ""         | "smith"
-  couple     | "J & M Smith Sr."   | 'i'       | 's'          | ""         | ""
-  blank      | ""                  | '-'       | '-'          | ""         | ""
+// The members' names are read with these exceptions.
+pub const listed = "KC\nBSc"
+
+// Rows with the same key match, and a dash means none. `bare` is the key that a row would have
+// without its listed letters, and an unclear name has none. These were worked out by hand.
+table Member | typed: Str             | key: Char | bare: Char | suffix: Char | first: Str | family: Str {
+  john       | "John Smith"           | 'a'       | 'a'        | '-'          | "john"     | "smith"
+  turned     | "SMITH, JOHN"          | 'a'       | 'a'        | '-'          | "john"     | "smith"
+  junior     | "John Smith Jr."       | 'b'       | 'b'        | 'j'          | "john"     | "smith"
+  jnr        | "john smith, jnr"      | 'b'       | 'b'        | 'j'          | "john"     | "smith"
+  senior     | "John Smith Senior"    | 'c'       | 'c'        | 's'          | "john"     | "smith"
+  initial    | "J. Smith"             | 'd'       | 'd'        | '-'          | "j"        | "smith"
+  initials   | "JB Smith Jr."         | 'e'       | 'e'        | 'j'          | "j"        | "smith"
+  jane       | "Jane Smith"           | 'f'       | 'f'        | '-'          | "jane"     | "smith"
+  middle     | "John Brown Smith"     | 'g'       | 'g'        | '-'          | "john"     | "smith"
+  hyphen     | "John Brown-Smith"     | 'g'       | 'g'        | '-'          | "john"     | "brown smith"
+  titled     | "Mr Smith"             | 'h'       | 'h'        | '-'          | ""         | "smith"
+  couple     | "J & M Smith Sr."      | 'i'       | '-'        | 's'          | ""         | ""
+  blank      | ""                     | '-'       | '-'        | '-'          | ""         | ""
+  counsel    | "John Smith KC"        | 'j'       | 'a'        | '-'          | "john"     | "smith"
+  unclear    | "John Smith, KC"       | 'j'       | '-'        | '-'          | ""         | ""
+  stranger   | "John Jones KC"        | 'k'       | 'l'        | '-'          | "john"     | "jones"
+  graduate   | "J Smith BSc KC Jr."   | 'm'       | 'n'        | 'j'          | "j"        | "smith"
+  capitals   | "JOHN BROWN SMITH BSC" | 'o'       | 'g'        | '-'          | "john"     | "smith"
 }
 
 type Members = List<Member> where 2 <= it.size <= 8
@@ -78,6 +87,7 @@ pub fn Office.group_of(self, at: Int) -> List<Int> {
 fn Office.are_alike(self, a: Int, b: Int) -> Bool {
   (one, other) = (@members[a].first, @members[b].first)
   if @are_matching(a, b) { return true }
+  if @members[a].bare != '-' and @members[a].bare == @members[b].bare { return true }
   if one.is_empty() or other.is_empty() or @members[a].family != @members[b].family { return false }
   one == other or one == other[..1] or one[..1] == other
 }

@@ -4,7 +4,8 @@ import ./decisions { Decisions }
 import ./model { Office }
 
 fn pairs_among(contacts: [Contact], decisions: Decisions) -> List<Pair> {
-  pairs(grouping.of(contacts, Exceptions.empty(), decisions), Exceptions.empty())
+  listed = Exceptions.parse(model.listed)
+  pairs(grouping.of(contacts, listed, decisions), listed)
 }
 
 fn named(typed: [Text]) -> List<Contact> { typed.map(name => Contact { id: name, name }) }
