@@ -3,6 +3,7 @@
 ## Open questions
 - **Should "Van Morrison MD", with no comma, be unclear?** Its tidy spelling would be "Van Morrison, MD", which is unclear. So it's left as typed and listed, as "Morrison, Van, MD" is, though both still match Van Morrison. The other way is to print that comma, which would part them from him the next time that the list is read.
 - **Should "Del Rio, M.D." and "MR De Silva" be unclear too?** They're read with a degree and a title, so they match Mrs Del Rio and Mrs De Silva. But the first has the form of "Al Green, MD", and the second that of "DR Van Morrison".
+- **Should "Mary Ann Smith KC" be alike to the unclear "Mary Ann SMITH"?** It would be without its listed letters, since the two would match. But an unclear name is only alike to those that it does match, so it isn't, and rule 16 gives way.
 
 ## Rules that must always hold
 1. Tidying an already tidy name changes nothing.
@@ -20,6 +21,7 @@
 13. When I type Senior as the family name before a comma, it never counts as a suffix.
 14. No file that I name in an option is passed over because I gave that option again.
 15. Confirming a spelling never changes which contacts are grouped.
+16. A clear name with listed letters after its given and family names is alike to just the names that it would be without them, and those that it matches. An unclear name is still only alike to those that it matches.
 
 ## Other rules
 - A tidy name is titles, given names, family names, a generational suffix and then degrees, as in "Dr. Jo Lee Jr., PhD". "Lee, Jo" is turned around. The known titles, suffixes and particles are in src/vocabulary.stet, and no more are built in. So unless they're listed in `--titles`, Revd, Hon and Lt count as given names, and "Revd Jo Lee" isn't the duplicate of Jo Lee.
@@ -64,6 +66,7 @@
 - The decisions may repeat the headings `_1` and `_2`, which `possible` prints for each column that has no heading. Any other repeated heading is refused, as in the contacts.
 - Names with several generational suffixes clash unless they have the same ones in the same order, so "Jo Lee Jr. III" can't be the same as "Jo Lee Jr.".
 - For `possible`, the family name is the one that tidying reads: the last word, or everything from the first particle, Mc or Mac. So "John Brown Smith" is alike to "John Smith", and "John Brown-Smith" isn't.
+- For rule 16, listed letters are the last words of a name, titles and suffixes aside, that an exception spells with two capitals at the start, a lone capital at the end, or as initials with periods, as KC, EdD and K.C. are. A word that begins with IJ is a family name. What's left is read as if it had been typed alone, so "JOHN SMITH OBE KC" is alike to "John Smith", and "Ana Ruiz Gil KC" to "Ana Ruiz-Gil".
 - For `possible` too, two or three capitals are initials just where tidying keeps them so. "ANN Smith" is alike to "Alan Smith", and "JA SMITH", which is tidied to "Ja Smith", isn't alike to "John Smith".
 - `duplicates` prints the list's headings as they're typed. Both it and `possible` quote a cell that holds a comma, a quote or a line break, or begins with a byte-order mark.
 - The report shows a control character as �, and quotes a name that has stray spaces.

@@ -51,6 +51,8 @@ Listing a built-in title, or repeating a line, changes nothing. The file is refu
 
 `possible` prints the pairs that you still have to decide, side by side, with a blank `decision` in front. Names are alike if they match, or if they have the same family name and the same first given name or its initial, as J. Smith, John Smith and John B. Smith do. An unclear name, or one with no given name, is only alike to those that it matches. **Nicknames and misspellings aren't found,** so Bob Smith isn't suggested for Robert Smith, or Smyth for Smith. Add such pairs to the decisions yourself.
 
+**Letters that you've listed as exceptions don't count in `possible`,** if they follow a given and a family name. So with `KC` and `BSc` listed, "Alan Price KC" is alike to "A. Price" and "Alan Price BSc", and not to "Alan Jones KC". They still count in matching, so only `same` puts him in a group with "Alan Price". A listed family name, such as MacLeod or IJzerman, isn't such letters, though see the [limits](#limits).
+
 Write `same` or `different` in the rows that you know, and pass that file as `--decisions` to `report`, `duplicates` or `possible`. `tidy` ignores it. The file needs the columns `decision`, `id_1` and `id_2`, and a row with a blank decision is skipped. **`possible` doesn't print your earlier decisions,** so add its rows to your file, and don't save them over it.
 
 `same` can link any two names, and everyone who's linked, by it or by matching names, is one group. If that group would hold a pair marked `different`, or two different generational suffixes, none of its name matches count, and only `same` links its contacts. `possible` then asks about them two at a time, so one `different` among 100 John Smiths gives nearly 5,000 rows. The file is refused if `same` alone links such a pair, or if it has a missing column, another decision, an unknown id or a contact paired with itself.
@@ -68,6 +70,12 @@ Letters after a name can't always be told from a name. These are taken for names
 Mbe is a family name if it directly follows just one other name, titles aside, and is typed just so or an exception spells it so there. Otherwise it's the honor. So "Paul Mbe" stays, but "Peter Paul Mbe" gives "Peter Paul, MBE" unless it's confirmed, and "PAUL MBE" gives "Paul, MBE" unless `Paul Mbe` is listed. Listing `Mbe` alone would make a family name of it in "Mr Smith MBE" too.
 
 It can go the other way too. "Mary Ann SMITH" is listed as unclear. A given name of two or three capitals is taken for initials if the family name has a small letter, so "ANN Smith" stays as it is. Small letters that are only in Mc, Mac or particles don't count, so "IAN McDONALD" gives "Ian McDonald", but "AJ McDONALD" gives "Aj McDonald", as "AJ SMITH" gives "Aj Smith". Nor do letters that you've listed, so with `KC` listed, "AJ Price KC" and "ANN Price KC" both stay. "Dr Smith, AJ" is unclear, since AJ may be a degree, though "Smith, AJ (Dr)" and "Smith, Dr AJ" are tidied.
+
+`possible` tells listed letters by their capitals and their place, and may guess wrong. Add any pair that it misses to the decisions yourself.
+- **Letters with another word after them stay in the name,** unless it's a suffix or a title. "Helen Price BSc (Hons)" has the family name (Hons), even if that's listed, so she's alike to "Helen Hart BSc (Hons)" and not to "Helen Price".
+- **So do letters that follow only one name.** "Dr Price KC" isn't alike to "Dr Price", or "Mr van Dijk KC" to "Mr van Dijk".
+- **A listed word that looks like letters is taken for them.** With `XI` listed, "John Smith XI" is alike to "John Smith". With `DSouza` listed, "Mary Ann DSouza" is alike to "Mary Ann", and not to "M. DSouza". The same goes for a family name that you list in capitals.
+- **A suffix that may be a name isn't read in front of letters.** So you're asked about "John Smith Senior KC" and "John Smith Jr.", and `same` isn't refused. Type "John Smith KC Sr.".
 
 Whatever follows a single family name and its comma is otherwise taken for given names. So "Smith, Treasurer" gives "Treasurer Smith", and "Al Green, Treasurer" is turned around too, since Al may be a particle. So is "John Smith, Treasurer" if `John Smith` is listed as an exception. A lone I or V is an initial in the same places, so "Al Green, V" gives "V Al Green", with no suffix. Type "Al Green V" for the suffix. Confirm such a spelling to keep it, though that won't change who it matches.
 
@@ -120,6 +128,7 @@ It's proved that each check is enough for its rule, and that nothing gets past i
 - The exceptions, the contacts' ids, which files are refused, that a repeated option is, the exit codes and the old module.
 - The report's text. Its merges and splits are read back, and compared with a plain model's on drawn lists.
 - That no name match counts in a group with a clash, and which pairs `possible` shows, in what order. Both are compared with a plain model's on drawn lists and decisions.
+- That listed letters don't change which names are alike, apart from the limits above. That's tried on drawn names and letters.
 - Which names are alike, the cells that `duplicates` and `possible` print, and that `possible`'s output can be used as decisions.
 
 The built program is tried on the made-up list and on 100,000 contacts with 10,000 decisions or titles, which take each command a few seconds.

@@ -3,8 +3,10 @@
 import unicode
 import ./duplicates
 import ./exceptions { Exceptions }
+import ./grouping { Grouping }
 import ./names
 import ./old_cleaner { OldCleaner }
+import ./postnominals
 import ./spelling
 import ./tidying { Outcome }
 import ./words
@@ -12,21 +14,34 @@ import ./words
 // Two names are alike if one has a tag, and the other has that tag's partner.
 pub type Tag =
   | matching(label: Int)
+  | matching_without_letters(label: Int)
   | first_name(family: Text, letters: Text)
   | initial(family: Text, letters: Text)
   | beginning(family: Text, letters: Text)
 
 pub fn Tag.partner(self) -> Tag? {
   match self {
-    :matching(_) | :first_name(_, _) => self
+    :matching(_) | :matching_without_letters(_) | :first_name(_, _) => self
     :initial(family, letters) => Tag.beginning(family, letters)
     :beginning(_, _) => none
   }
 }
 
-// Returns the tags of each name. Names that match have the same label in `matches`.
-pub fn tags(outcomes: [Outcome], matches: [Int], exceptions: Exceptions) -> List<List<Tag>> {
-  var found: List<List<Tag>> = matches.map(label => [Tag.matching(label)])
+// Returns the tags of each contact's name, which is read without any listed letters after it.
+pub fn tags(grouped: Grouping, exceptions: Exceptions) -> List<List<Tag>> {
+  var found: List<List<Tag>> = grouped.matches.map(label => [Tag.matching(label)])
+  outcomes = List.filled_by(found.size, at => {
+    without_letters(grouped.contacts[at].name, grouped.unconfirmed[at], exceptions)
+  })
+
+  // "Ana Ruiz Gil" is alike to "Ana Ruiz-Gil" only because they match, so "Ana Ruiz Gil KC" is too.
+  if outcomes != grouped.unconfirmed {
+    for at, label in duplicates.label(outcomes.map(outcome => outcome.spelling), exceptions) {
+      if grouped.unconfirmed[at].basis is :unclear { continue }
+      found[at].push(:matching_without_letters(label))
+    }
+  }
+
   var positions = List<Int>(), short_names = List<ShortName>()
   for at, outcome in outcomes {
     short_names.push(shorten(outcome, exceptions) else continue)
@@ -42,6 +57,13 @@ pub fn tags(outcomes: [Outcome], matches: [Int], exceptions: Exceptions) -> List
   }
 
   found
+}
+
+// The rest is tidied afresh, since it may then read differently, as in "JOHN SMITH OBE KC".
+fn without_letters(typed: Str, outcome: Outcome, exceptions: Exceptions) -> Outcome {
+  if outcome.basis is :unclear { return outcome }
+  rest = postnominals.without_listed(typed, outcome.spelling, exceptions) else return outcome
+  tidying.tidy(rest, false, exceptions)
 }
 
 fn name_tags(first: Text, family: Text, is_initial: Bool) -> List<Tag> {

@@ -1,12 +1,11 @@
 import ./contacts { Contact }
 import ./decisions { Decisions }
-import ./grouping
 
 fn are_alike(a: Text, b: Text, is_confirmed: Bool = false, listed: Str = "") -> Bool {
   exceptions = Exceptions.parse(listed)
   contacts = [a, b].map(name => Contact { id: name, name, is_confirmed })
   grouped = grouping.of(contacts, exceptions, Decisions {})
-  found = tags(grouped.unconfirmed, grouped.matches, exceptions)
+  found = tags(grouped, exceptions)
   are_partners(found[0], found[1])
 }
 
@@ -80,6 +79,39 @@ test "names are read with the exceptions" {
   expect not are_alike("PAUL MBE", "P. Mbe", is_confirmed: true)
 }
 
+test "a name with listed letters is alike to a clear one that it would match without them" {
+  expect are_alike("Ana Ruiz Gil KC", each("Ana Ruiz-Gil", "Ana Ruiz-Gil BSc"), listed: "KC\nBSc")
+  expect not are_alike("Ana Ruiz Gil KC", each("A. Ruiz-Gil", "Ana Ruiz GIL"), listed: "KC")
+}
+
+test "letters can be listed as part of a whole name, and can be its initials too" {
+  expect are_alike("DR ALAN PRICE KC", "A. Price", listed: each("Price KC", "Dr Alan Price KC"))
+  expect are_alike("KC Price KC", "Kim Price", listed: "KC")
+}
+
+test "a listed family name isn't left out as letters are" {
+  family = each("MacLeod", "IJzerman", "O'NEIL", "ffolkes")
+  name = each("Jan Piet {family}", "Jan Piet {family} KC")
+  expect are_alike(name, "J. {family}", listed: "{family}\nKC")
+  expect not are_alike(name, "Jan Piet", listed: "{family}\nKC")
+}
+
+test "nor are letters that follow only one name" {
+  expect are_alike("Ram KC", "R. KC", listed: "KC")
+  expect not are_alike("Mr van Dijk KC", each("Mr van Dijk", "Anna van Dijk"), listed: "KC")
+}
+
+test "the wrong guesses about letters are those that README.md gives" {
+  listed = "BSc\nKC\nXI\nDSouza"
+  expect are_alike("Helen Price BSc (Hons)", "Helen Hart BSc (Hons)", listed: listed)
+  expect not are_alike("Helen Price BSc (Hons)", "Helen Price", listed: listed)
+  expect are_alike("John Smith XI", "John Smith", listed: listed)
+  expect are_alike("Mary Ann DSouza", "Mary Ann", listed: listed)
+  expect not are_alike("Mary Ann DSouza", "M. DSouza", listed: listed)
+  expect not are_alike("Dr Price KC", "Dr Price", listed: listed)
+  expect are_alike("John Smith Senior KC", "John Smith Jr.", listed: listed)
+}
+
 const given_names: List<Text> = [
   "Alan", "A.", "AJ", "ANN", "Dr Alan", "Mr TE", "Alan Brown", "Alan-Brown", "E.D.", "Van", "Al",
 ]
@@ -101,8 +133,7 @@ type Letters = List<Letter> where 1 <= it.size <= 3
 
 fn tags_of(typed: [Text], listed: Exceptions) -> List<List<Tag>> {
   contacts = typed.map(name => Contact { id: name, name })
-  grouped = grouping.of(contacts, listed, Decisions {})
-  tags(grouped.unconfirmed, grouped.matches, listed)
+  tags(grouping.of(contacts, listed, Decisions {}), listed)
 }
 
 // Takes the letters out of a name that has a given name. After a comma they're initials, as in "Van

@@ -385,7 +385,7 @@ fn trailing_suffixes(section: [Text], words_before: Int) -> List<Suffix> {
   suffixes.reversed()
 }
 
-fn read_suffix(word: Str, words_before: Int) -> Suffix? {
+pub fn read_suffix(word: Str, words_before: Int) -> Suffix? {
   suffix = try vocabulary.suffix(word)
   if not suffix.is_also_name { return suffix }
 

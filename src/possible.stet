@@ -24,7 +24,7 @@ pub fn pairs(grouped: Grouping, exceptions: Exceptions) -> List<Pair> {
   // These pairs of groups are marked different, or have been asked about.
   var settled = Set.of(grouped.decisions.different.map(((a, b)) => in_order(labels[a], labels[b])))
   var found = List<Pair>()
-  for (a, b) in alike_pairs(alike.tags(grouped.unconfirmed, grouped.matches, exceptions), labels) {
+  for (a, b) in alike_pairs(alike.tags(grouped, exceptions), labels) {
     invariant every pair in grouped.decisions.different {
       settled.has(in_order(labels[pair.0], labels[pair.1])) and not is_among(pair, found)
     }

@@ -4,6 +4,7 @@ import unicode
 import ./exceptions { Exceptions }
 import ./names { Name, Section }
 import ./spelling
+import ./titles { Titles }
 import ./vocabulary
 import ./words
 
@@ -47,6 +48,48 @@ pub fn count_listed(name_words: [Text], exceptions: Exceptions) -> Int {
   late = name_words[2..]
   at = late.find_last_where(word => not is_listed_as_letters(word, listed)) else return late.size
   late.size - at - 1
+}
+
+// Returns a clear name as it was typed, but without the listed letters after its given and family
+// names, or none if it has no such letters. `tidied` is its tidy spelling.
+pub fn without_listed(typed: Str, tidied: Str, exceptions: Exceptions) -> Text? {
+  listed = exceptions.runs_listed_in(tidied)
+  if listed.is_empty() { return none }
+  name = try names.parse(typed, exceptions)
+  var letters = listed_after(name, listed, exceptions.titles)
+  if letters.is_empty() { return none }
+
+  // This goes from the end, since "KC Price KC" has to keep its initials.
+  var kept = List<Text>()
+  for word in reverse words.split(typed.replace(",", " , ")) {
+    if letters.last() == word { _ = letters.pop() } else { kept.push(word) }
+  }
+
+  kept.reversed().join(" ")
+}
+
+// Returns the listed letters that end a name, if a given and a family name come before them. A
+// suffix or a title may stand among them, as in "Jo Lee BSc M.D. FRCS".
+fn listed_after(name: Name, listed: Map<Text, Text>, known: Titles) -> List<Text> {
+  name_words = name.given + name.family
+  [_, _, .., last] = name_words else return []
+  if name.given.is_empty() or not can_leave_out(last, listed) { return [] }
+
+  var letters = List<Text>()
+  for word in reverse name_words[2..] {
+    if can_leave_out(word, listed) {
+      letters.push(word)
+    } else if names.read_suffix(word, 2) is none and known.spelling(word) is none {
+      break
+    }
+  }
+
+  letters.reversed()
+}
+
+// IJzerman begins with two capitals, but it's a family name.
+fn can_leave_out(word: Str, listed: Map<Text, Text>) -> Bool {
+  is_listed_as_letters(word, listed) and not words.bare(word).starts_with("ij")
 }
 
 fn is_listed_as_letters(word: Str, listed: Map<Text, Text>) -> Bool {
