@@ -67,6 +67,7 @@
 - Names with several generational suffixes clash unless they have the same ones in the same order, so "Jo Lee Jr. III" can't be the same as "Jo Lee Jr.".
 - For `possible`, the family name is the one that tidying reads: the last word, or everything from the first particle, Mc or Mac. So "John Brown Smith" is alike to "John Smith", and "John Brown-Smith" isn't.
 - For rule 16, listed letters are the last words of a name, titles and suffixes aside, that an exception spells with two capitals at the start, a lone capital at the end, or as initials with periods, as KC, EdD and K.C. are. A word that begins with IJ is a family name. What's left is read as if it had been typed alone, so "JOHN SMITH OBE KC" is alike to "John Smith", and "Ana Ruiz Gil KC" to "Ana Ruiz-Gil".
+- A suffix that may be a name, in front of listed letters, only counts as one for `possible`. So it doesn't ask about "John Smith Senior KC" and "John Smith Jr.", though `same` could link them.
 - For `possible` too, two or three capitals are initials just where tidying keeps them so. "ANN Smith" is alike to "Alan Smith", and "JA SMITH", which is tidied to "Ja Smith", isn't alike to "John Smith".
 - `duplicates` prints the list's headings as they're typed. Both it and `possible` quote a cell that holds a comma, a quote or a line break, or begins with a byte-order mark.
 - The report shows a control character as �, and quotes a name that has stray spaces.

@@ -75,7 +75,6 @@ It can go the other way too. "Mary Ann SMITH" is listed as unclear. A given name
 - **Letters with another word after them stay in the name,** unless it's a suffix or a title. "Helen Price BSc (Hons)" has the family name (Hons), even if that's listed, so she's alike to "Helen Hart BSc (Hons)" and not to "Helen Price".
 - **So do letters that follow only one name.** "Dr Price KC" isn't alike to "Dr Price", or "Mr van Dijk KC" to "Mr van Dijk".
 - **A listed word that looks like letters is taken for them.** With `XI` listed, "John Smith XI" is alike to "John Smith". With `DSouza` listed, "Mary Ann DSouza" is alike to "Mary Ann", and not to "M. DSouza". The same goes for a family name that you list in capitals.
-- **A suffix that may be a name isn't read in front of letters.** So you're asked about "John Smith Senior KC" and "John Smith Jr.", and `same` isn't refused. Type "John Smith KC Sr.".
 
 Whatever follows a single family name and its comma is otherwise taken for given names. So "Smith, Treasurer" gives "Treasurer Smith", and "Al Green, Treasurer" is turned around too, since Al may be a particle. So is "John Smith, Treasurer" if `John Smith` is listed as an exception. A lone I or V is an initial in the same places, so "Al Green, V" gives "V Al Green", with no suffix. Type "Al Green V" for the suffix. Confirm such a spelling to keep it, though that won't change who it matches.
 

@@ -27,12 +27,23 @@ pub fn Tag.partner(self) -> Tag? {
   }
 }
 
-// Returns the tags of each contact's name, which is read without any listed letters after it.
-pub fn tags(grouped: Grouping, exceptions: Exceptions) -> List<List<Tag>> {
+// Returns each contact's name as it would be tidied without the listed letters after it. The rest
+// may then read differently, as in "JOHN SMITH OBE KC".
+pub fn without_letters(grouped: Grouping, exceptions: Exceptions) -> List<Outcome> {
+  var outcomes = copy grouped.unconfirmed
+  for at, outcome in grouped.unconfirmed {
+    if outcome.basis is :unclear { continue }
+    typed = grouped.contacts[at].name
+    rest = postnominals.without_listed(typed, outcome.spelling, exceptions) else continue
+    outcomes[at] = tidying.tidy(rest, false, exceptions)
+  }
+
+  outcomes
+}
+
+// Returns the tags of each contact's name. `outcomes` is what `without_letters` returns.
+pub fn tags(grouped: Grouping, outcomes: [Outcome], exceptions: Exceptions) -> List<List<Tag>> {
   var found: List<List<Tag>> = grouped.matches.map(label => [Tag.matching(label)])
-  outcomes = List.filled_by(found.size, at => {
-    without_letters(grouped.contacts[at].name, grouped.unconfirmed[at], exceptions)
-  })
 
   // "Ana Ruiz Gil" is alike to "Ana Ruiz-Gil" only because they match, so "Ana Ruiz Gil KC" is too.
   if outcomes != grouped.unconfirmed {
@@ -57,13 +68,6 @@ pub fn tags(grouped: Grouping, exceptions: Exceptions) -> List<List<Tag>> {
   }
 
   found
-}
-
-// The rest is tidied afresh, since it may then read differently, as in "JOHN SMITH OBE KC".
-fn without_letters(typed: Str, outcome: Outcome, exceptions: Exceptions) -> Outcome {
-  if outcome.basis is :unclear { return outcome }
-  rest = postnominals.without_listed(typed, outcome.spelling, exceptions) else return outcome
-  tidying.tidy(rest, false, exceptions)
 }
 
 fn name_tags(first: Text, family: Text, is_initial: Bool) -> List<Tag> {

@@ -4,9 +4,13 @@ import ./decisions { Decisions }
 fn are_alike(a: Text, b: Text, is_confirmed: Bool = false, listed: Str = "") -> Bool {
   exceptions = Exceptions.parse(listed)
   contacts = [a, b].map(name => Contact { id: name, name, is_confirmed })
-  grouped = grouping.of(contacts, exceptions, Decisions {})
-  found = tags(grouped, exceptions)
+  found = tags_of(contacts, exceptions)
   are_partners(found[0], found[1])
+}
+
+fn tags_of(contacts: [Contact], exceptions: Exceptions) -> List<List<Tag>> {
+  grouped = grouping.of(contacts, exceptions, Decisions {})
+  tags(grouped, without_letters(grouped, exceptions), exceptions)
 }
 
 fn are_partners(a: [Tag], b: [Tag]) -> Bool { has_partner(a, b) or has_partner(b, a) }
@@ -84,6 +88,11 @@ test "a name with listed letters is alike to a clear one that it would match wit
   expect not are_alike("Ana Ruiz Gil KC", each("A. Ruiz-Gil", "Ana Ruiz GIL"), listed: "KC")
 }
 
+test "a suffix in front of listed letters isn't the family name" {
+  name = each("John Smith Senior KC", "JOHN SMITH OBE KC", "John Smith BSc M.D. KC")
+  expect are_alike(name, each("John Smith", "John Smith Jr."), listed: "KC\nBSc")
+}
+
 test "letters can be listed as part of a whole name, and can be its initials too" {
   expect are_alike("DR ALAN PRICE KC", "A. Price", listed: each("Price KC", "Dr Alan Price KC"))
   expect are_alike("KC Price KC", "Kim Price", listed: "KC")
@@ -109,7 +118,6 @@ test "the wrong guesses about letters are those that README.md gives" {
   expect are_alike("Mary Ann DSouza", "Mary Ann", listed: listed)
   expect not are_alike("Mary Ann DSouza", "M. DSouza", listed: listed)
   expect not are_alike("Dr Price KC", "Dr Price", listed: listed)
-  expect are_alike("John Smith Senior KC", "John Smith Jr.", listed: listed)
 }
 
 const given_names: List<Text> = [
@@ -130,11 +138,6 @@ type Given = Int where 0 <= it < given_names.size
 type Family = Int where 0 <= it < family_names.size
 type Letter = Int where 0 <= it < letters.size
 type Letters = List<Letter> where 1 <= it.size <= 3
-
-fn tags_of(typed: [Text], listed: Exceptions) -> List<List<Tag>> {
-  contacts = typed.map(name => Contact { id: name, name })
-  tags(grouping.of(contacts, listed, Decisions {}), listed)
-}
 
 // Takes the letters out of a name that has a given name. After a comma they're initials, as in "Van
 // Price, KC".
@@ -160,8 +163,8 @@ test "clear names are alike just if they would be without their listed letters, 
     + family_names.map(other => "{given_names[given]} {other}")
   typed = own + near + near.map(other => "{other} {after}") + ["{name}, {after}"]
 
-  found = tags_of(typed, listed)
-  plain = tags_of(typed.map(text => crossed_out(text, listed)), listed)
+  found = tags_of(typed.map(text => Contact { id: text, name: text }), listed)
+  plain = tags_of(typed.map(text => Contact { id: text, name: crossed_out(text, listed) }), listed)
   outcomes = typed.map(text => tidying.tidy(text, false, listed))
   matches = duplicates.label(outcomes.map(outcome => outcome.spelling), listed)
   for a in 0..own.size {

@@ -1,5 +1,6 @@
 // Finds the pairs of contacts that the office still has to decide about.
 import ./alike { Tag }
+import ./duplicates { Suffixes }
 import ./exceptions { Exceptions }
 import ./grouping { Grouping }
 import ./groups { Pair }
@@ -19,26 +20,48 @@ pub fn pairs(grouped: Grouping, exceptions: Exceptions) -> List<Pair> {
   claim groups.are_apart(result, grouped.labels)
 
   labels = grouped.labels
-  bearers = linking.suffix_bearers(labels, grouped.suffixes)
+  outcomes = alike.without_letters(grouped, exceptions)
+
+  // Grouping reads no suffix in "John Smith Senior KC", but there's one without the letters.
+  uncovered = List.filled_by(labels.size, at => if outcomes[at] == grouped.unconfirmed[at] {
+    grouped.suffixes[at]
+  } else {
+    duplicates.suffixes(outcomes[at].spelling, exceptions)
+  })
+
+  readings = [GroupSuffixes(labels, grouped.suffixes), GroupSuffixes(labels, uncovered)]
 
   // These pairs of groups are marked different, or have been asked about.
   var settled = Set.of(grouped.decisions.different.map(((a, b)) => in_order(labels[a], labels[b])))
   var found = List<Pair>()
-  for (a, b) in alike_pairs(alike.tags(grouped, exceptions), labels) {
+  for (a, b) in alike_pairs(alike.tags(grouped, outcomes, exceptions), labels) {
     invariant every pair in grouped.decisions.different {
       settled.has(in_order(labels[pair.0], labels[pair.1])) and not is_among(pair, found)
     }
 
     if labels[a] == labels[b] { continue }
-    have_other_suffixes = bearers.get(labels[a]) is some(first)
-      and bearers.get(labels[b]) is some(second)
-      and grouped.suffixes[first] != grouped.suffixes[second]
+    have_other_suffixes = readings.any(reading => reading.differ(labels[a], labels[b]))
     if not have_other_suffixes and settled.add(in_order(labels[a], labels[b])) {
       found.push((a, b))
     }
   }
 
   found
+}
+
+// The suffixes of each contact, and a member who has some for each group that does.
+type GroupSuffixes { suffixes: [Suffixes], bearers: Map<Int, Int> }
+
+fn GroupSuffixes.new(labels: [Int], suffixes: [Suffixes]) -> GroupSuffixes {
+  from suffixes
+
+  GroupSuffixes { suffixes, bearers: linking.suffix_bearers(labels, suffixes) }
+}
+
+fn GroupSuffixes.differ(self, label: Int, other_label: Int) -> Bool {
+  @bearers.get(label) is some(first)
+    and @bearers.get(other_label) is some(second)
+    and @suffixes[first] != @suffixes[second]
 }
 
 // Returns alike pairs in the list's order. Only a group's first member with each tag can be in that

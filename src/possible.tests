@@ -22,6 +22,12 @@ test "a suffix or a different mark counts for all of a group" {
   expect pairs_among(contacts, Decisions { same: [(0, 2), (1, 4)], different: [(4, 2)] }) == []
 }
 
+test "a suffix in front of listed letters keeps a father from being paired with his son" {
+  contacts = named(["Jo Lee Senior KC", "Jo Lee Jr.", "Jo Lee Junior BSc", "J. Lee Sr.", "Al Day"])
+  expect pairs_among(contacts, Decisions {}) == [(0, 3), (1, 2)]
+  expect pairs_among(contacts, Decisions { same: [(2, 4), (3, 4)] }) == []
+}
+
 test "the pairs are those of a plain model" (office: Office) {
   if office.is_refused() { return }
   expect pairs_among(office.contacts(), office.decisions()) == office.possible_pairs()
