@@ -1,8 +1,6 @@
 # Notes
 
 ## Open questions
-- **Should "Van Morrison MD", with no comma, be unclear?** Its tidy spelling would be "Van Morrison, MD", which is unclear. So it's left as typed and listed, as "Morrison, Van, MD" is, though both still match Van Morrison. The other way is to print that comma, which would part them from him the next time that the list is read.
-- **Should "Del Rio, M.D." and "MR De Silva" be unclear too?** They're read with a degree and a title, so they match Mrs Del Rio and Mrs De Silva. But the first has the form of "Al Green, MD", and the second that of "DR Van Morrison".
 - **Should "Mary Ann Smith KC" be alike to the unclear "Mary Ann SMITH"?** It would be without its listed letters, since the two would match. But an unclear name is only alike to those that it does match, so it isn't, and rule 16 gives way.
 
 ## Rules that must always hold
@@ -36,8 +34,8 @@
 - If a name's only small letters, titles and suffixes aside, are in Mc, Mac or particles, such capitals are a given name. So "IAN McDONALD", "Mr JAN van der BERG" and "LEO DiCAPRIO" have no initials, but "AJ Le" does.
 - Otherwise a particle in a family name is in lower case, and a capital follows Mc, O' or a hyphen. One doesn't follow Mac, so MacLeod and Min-jun need exceptions. ', ’, ‘, ` and ´ are all apostrophes, and a character that can't be seen doesn't begin a new word.
 - A suffix that may be a name, such as Senior, V or MD, only counts after two other words. In "Smith, John V", the V is an initial. A family name with particles counts as one word before a comma, so "Dr van Dijk, MD" is unclear, as "Dr Smith, MD" is.
-- If the words before the comma could be a single family name, and what follows may be either a given name or a title or suffix, the name is unclear. So are "De Silva, M.D.", "St. John, MR", "Van Dyke, JR" and "Van Morrison, OBE". Two capitals that spell a title, or a generation like JR, only count after a family name in mixed case. Particles in small letters before such a name settle it, so "de Silva, M.D." is turned around. Al, Del, Della, Des and Di with a capital are given names there, as in "Al Green, MD".
-- A name that would be unclear once it's tidied is left as typed and listed as unclear, as "Van Morrison MD" is. It's still matched by its given and family names.
+- If the words before the comma could be a single family name, and what follows may be either a given name or a title or suffix, the name is unclear. So are "De Silva, M.D.", "St. John, MR", "Van Dyke, JR" and "Van Morrison, OBE". Two capitals that spell a title, or a generation like JR, only count after a family name in mixed case. Particles in small letters before such a name settle it, so "de Silva, M.D." is turned around. Al, Del, Della, Des and Di with a capital are given names there, as in "Al Green, MD". As the owner has decided, "Del Rio, M.D." has a degree and "MR De Silva" a title, so they match Mrs Del Rio and Mrs De Silva.
+- A name that would be unclear once it's tidied is left as typed and listed as unclear, as "Van Morrison MD" is. It's still matched by its given and family names, as the owner has decided.
 - Typed as Vi, after a comma and a given name, Vi is a given name, so "Tran, Thi Vi" gives "Thi Vi Tran". If the name is all in one case, titles and other suffixes aside, it's unclear. "Smith, John VI" and "Smith, John, Vi" have a suffix.
 - A lone I or V after the comma is an initial wherever A. would be, as in "del Rio, V.", "St. John, V." and "Dr Smith, V", or "Garcia Lopez, V." if `Garcia Lopez` is listed. It's a suffix in "John Smith, V" and "Smith, John, V".
 - A name is unclear if its family name, once turned around, would be read as a generational suffix, as in "Senior, John Paul" and "Junior, Carlos Alberto", or "Hill Senior, Tom" with `Hill Senior` listed. That family name doesn't count as a suffix, even in "Mr and Mrs Senior, OBE". "Senior, John" gives "John Senior".
