@@ -130,4 +130,4 @@ It's proved that each check is enough for its rule, and that nothing gets past i
 - That listed letters don't change which names are alike, apart from the limits above. That's tried on drawn names and letters.
 - Which names are alike, the cells that `duplicates` and `possible` print, and that `possible`'s output can be used as decisions.
 
-The built program is tried on the made-up list and on 100,000 contacts with 10,000 decisions or titles, which take each command a few seconds.
+The built program is tried on the made-up list and on 100,000 contacts with listed letters, or 10,000 decisions or titles, which take each command a few seconds.

@@ -3,7 +3,7 @@ import os
 import subprocess
 
 
-def run(command, names, seconds=120, decisions=(), titles=()):
+def run(command, names, seconds=120, decisions=(), titles=(), exceptions=()):
     with open("contacts.csv", "w", encoding="utf-8") as file:
         file.write("id,name,confirmed\n")
         file.writelines(f'{number},"{name}",\n' for number, name in enumerate(names))
@@ -17,6 +17,10 @@ def run(command, names, seconds=120, decisions=(), titles=()):
         with open("titles.txt", "w", encoding="utf-8") as file:
             file.writelines(f"{title}\n" for title in titles)
         arguments += ["--titles", "titles.txt"]
+    if exceptions:
+        with open("exceptions.txt", "w", encoding="utf-8") as file:
+            file.writelines(f"{exception}\n" for exception in exceptions)
+        arguments += ["--exceptions", "exceptions.txt"]
     return subprocess.run(arguments, check=True, stdout=subprocess.PIPE, encoding="utf-8", timeout=seconds).stdout
 
 
