@@ -1,7 +1,7 @@
 # Notes
 
 ## Open questions
-- **Should "Mary Ann Smith KC" be alike to the unclear "Mary Ann SMITH"?** It would be without its listed letters, since the two would match. But an unclear name is only alike to those that it does match, so it isn't, and rule 16 gives way.
+There are none.
 
 ## Rules that must always hold
 1. Tidying an already tidy name changes nothing.
@@ -19,7 +19,7 @@
 13. When I type Senior as the family name before a comma, it never counts as a suffix.
 14. No file that I name in an option is passed over because I gave that option again.
 15. Confirming a spelling never changes which contacts are grouped.
-16. A clear name with listed letters after its given and family names is alike to just the names that it would be without them, and those that it matches. An unclear name is still only alike to those that it matches.
+16. A clear name with listed letters after its given and family names is alike to just the names that it would be without them, and those that it matches. An unclear name is only alike to those that it matches, so "Mary Ann Smith KC" isn't alike to "Mary Ann SMITH".
 
 ## Other rules
 - A tidy name is titles, given names, family names, a generational suffix and then degrees, as in "Dr. Jo Lee Jr., PhD". "Lee, Jo" is turned around. The known titles, suffixes and particles are in src/vocabulary.stet, and no more are built in. So unless they're listed in `--titles`, Revd, Hon and Lt count as given names, and "Revd Jo Lee" isn't the duplicate of Jo Lee.
