@@ -1357,3 +1357,121 @@ test "listed letters still count in grouping" with scenarios {
 
   expect_output("duplicates", typed, expected, "KC\n", decided: "decision,id_1,id_2\nsame,4,5\n")
 }
+
+test "tidy keeps a spreadsheet's mark, line endings and columns, and ignores the decisions"
+    with scenarios {
+  typed = "\u{feff}Town,Confirmed,Name,ID\r\n\"Ashby, Leics\",no,JOSÉ DE LA CRUZ,1\r\n"
+    + "Corfe,YES,bell hooks,2\r\nEyam,,\"o'brien, mary\",3\r\n"
+  expected = "\u{feff}Town,Confirmed,Name,ID\r\n\"Ashby, Leics\",no,José de la Cruz,1\r\n"
+    + "Corfe,YES,bell hooks,2\r\nEyam,,\"Mary O'Brien\",3\r\n"
+  expect_output("tidy", typed, expected, decided: "decision,id_1,id_2\nmaybe,1,9\n")
+}
+
+test "duplicates joins spellings of one generation or accent, but not Jr. and II, or blank names"
+    with scenarios {
+  typed = """
+    id,name,confirmed
+    1,Tom Lee Jr.,
+    2,Tom Lee II,
+    3,Tom Lee Junior,
+    4,Tom Lee III,
+    5,Tom Lee 3rd,
+    6,José Ruiz,
+    7,Jose Ruiz,
+    8,,
+    9,,
+
+    """
+
+  expected = """
+    group,id,name,confirmed
+    1,1,Tom Lee Jr.,
+    1,3,Tom Lee Junior,
+    2,4,Tom Lee III,
+    2,5,Tom Lee 3rd,
+    3,6,José Ruiz,
+    3,7,Jose Ruiz,
+
+    """
+
+  expect_output("duplicates", typed, expected)
+}
+
+test "a listed Sr. is a Sister's title before her name, and a father's suffix after his"
+    with scenarios {
+  typed = """
+    id,name,confirmed
+    1,Sr. Maria Lopez,
+    2,"Lopez, Sr. Maria",
+    3,Maria Lopez,
+    4,"John Smith, Sr.",
+    5,John Smith Sr.,
+    6,John Smith Jr.,
+    7,John Smith,
+
+    """
+
+  expected = """
+    group,id,name,confirmed
+    1,1,Sr. Maria Lopez,
+    1,2,Sr. Maria Lopez,
+    1,3,Maria Lopez,
+    2,4,John Smith Sr.,
+    2,5,John Smith Sr.,
+
+    """
+
+  expect_output("duplicates", typed, expected, titles: "Sr.\n")
+}
+
+test "possible doesn't pair a name with listed letters with an unclear one, or another generation"
+    with scenarios {
+  typed = """
+    id,name,confirmed
+    1,Mary Ann Smith KC,
+    2,Mary Ann SMITH,
+    3,John Hart Senior KC,
+    4,John Hart Jr.,
+    5,John Hart Sr.,
+
+    """
+
+  expected = """
+    decision,id_1,id_2,name_1,name_2,confirmed_1,confirmed_2
+    ,3,5,John Hart Senior KC,John Hart Sr.,,
+
+    """
+
+  expect_output("possible", typed, expected, "KC\n")
+}
+
+test "a bad contact is refused with its file and line, and nothing is printed" with scenarios {
+  with_tool(() => {
+    write_file("contacts.csv", "id,name,confirmed\n1,Jo Lee,\n2,Ann Bell,\n1,Owen Hart,\n")
+    expect run_command("report contacts.csv")
+      == refusal("contacts.csv:4: the id 1 is also on line 2")
+
+    write_file("contacts.csv", "id,name,confirmed\n1,Jo Lee,\n2,ann bell,maybe\n")
+    expect run_command("tidy contacts.csv")
+      == refusal("contacts.csv:3: confirmed has to be yes, no or blank")
+  })
+}
+
+test "the line of a bad exception counts the comments above it" with scenarios {
+  with_tool(() => {
+    write_file("contacts.csv", "id,name,confirmed\n1,Euan Macleod,\n")
+    write_file("exceptions.txt", "# Spellings\nMacLeod\nMacleod\n")
+    expect run_command("tidy contacts.csv --exceptions exceptions.txt")
+      == refusal("exceptions.txt:3: Macleod is already listed as MacLeod")
+  })
+}
+
+test "decisions are refused if a chain of same links a pair that's marked different"
+    with scenarios {
+  with_tool(() => {
+    write_file("contacts.csv", "id,name,confirmed\nM1,Jo Lee,\nM2,J. Lee,\nM3,Joanna Lee,\n")
+    write_file("decisions.csv", "decision,id_1,id_2\nsame,M1,M2\nsame,M2,M3\ndifferent,M1,M3\n")
+    expect run_command("duplicates contacts.csv --decisions decisions.csv")
+      == refusal("the decisions make M1 and M3 the same, but they're marked different")
+  })
+}
