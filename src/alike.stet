@@ -2,8 +2,8 @@
 // tags, so that those alike to it can be looked up, and needn't be searched for.
 import unicode
 import ./duplicates
-import ./exceptions { Exceptions }
 import ./grouping { Grouping }
+import ./house_style { HouseStyle }
 import ./names
 import ./old_cleaner { OldCleaner }
 import ./postnominals
@@ -29,25 +29,25 @@ pub fn Tag.partner(self) -> Tag? {
 
 // Returns each contact's name as it would be tidied without the listed letters after it. The rest
 // may then read differently, as in "JOHN SMITH OBE KC".
-pub fn without_letters(grouped: Grouping, exceptions: Exceptions) -> List<Outcome> {
+pub fn without_letters(grouped: Grouping, style: HouseStyle) -> List<Outcome> {
   var outcomes = copy grouped.unconfirmed
   for at, outcome in grouped.unconfirmed {
     if outcome.basis is :unclear { continue }
     typed = grouped.contacts[at].name
-    rest = postnominals.without_listed(typed, outcome.spelling, exceptions) else continue
-    outcomes[at] = tidying.tidy(rest, false, exceptions)
+    rest = postnominals.without_listed(typed, outcome.spelling, style) else continue
+    outcomes[at] = tidying.tidy(rest, false, style)
   }
 
   outcomes
 }
 
 // Returns the tags of each contact's name. `outcomes` is what `without_letters` returns.
-pub fn tags(grouped: Grouping, outcomes: [Outcome], exceptions: Exceptions) -> List<List<Tag>> {
+pub fn tags(grouped: Grouping, outcomes: [Outcome], style: HouseStyle) -> List<List<Tag>> {
   var found: List<List<Tag>> = grouped.matches.map(label => [Tag.matching(label)])
 
   // "Ana Ruiz Gil" is alike to "Ana Ruiz-Gil" only because they match, so "Ana Ruiz Gil KC" is too.
   if outcomes != grouped.unconfirmed {
-    for at, label in duplicates.label(outcomes.map(outcome => outcome.spelling), exceptions) {
+    for at, label in duplicates.label(outcomes.map(outcome => outcome.spelling), style) {
       if grouped.unconfirmed[at].basis is :unclear { continue }
       found[at].push(:matching_without_letters(label))
     }
@@ -55,7 +55,7 @@ pub fn tags(grouped: Grouping, outcomes: [Outcome], exceptions: Exceptions) -> L
 
   var positions = List<Int>(), short_names = List<ShortName>()
   for at, outcome in outcomes {
-    short_names.push(shorten(outcome, exceptions) else continue)
+    short_names.push(shorten(outcome, style) else continue)
     positions.push(at)
   }
 
@@ -89,9 +89,9 @@ fn name_tags(first: Text, family: Text, is_initial: Bool) -> List<Tag> {
 data ShortName { first: Text, family: Text }
 
 // Returns none for an unclear name, or one with no given name.
-fn shorten(outcome: Outcome, exceptions: Exceptions) -> ShortName? {
+fn shorten(outcome: Outcome, style: HouseStyle) -> ShortName? {
   if outcome.basis is :unclear { return none }
-  name = try names.parse(outcome.spelling, exceptions)
+  name = try names.parse(outcome.spelling, style)
   word = try name.given.first()
   given = if words.is_short_capitals(word) and spelling.has_short_initials(name) {
     unicode.first_graphemes(word, 1)

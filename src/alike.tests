@@ -1,16 +1,17 @@
 import ./contacts { Contact }
 import ./decisions { Decisions }
+import ./helpers { style_with }
 
-fn are_alike(a: Text, b: Text, is_confirmed: Bool = false, listed: Str = "") -> Bool {
-  exceptions = Exceptions.parse(listed)
+fn are_alike(a: Text, b: Text, is_confirmed: Bool = false, exceptions: Str = "") -> Bool {
+  style = style_with(exceptions)
   contacts = [a, b].map(name => Contact { id: name, name, is_confirmed })
-  found = tags_of(contacts, exceptions)
+  found = tags_of(contacts, style)
   are_partners(found[0], found[1])
 }
 
-fn tags_of(contacts: [Contact], exceptions: Exceptions) -> List<List<Tag>> {
-  grouped = grouping.of(contacts, exceptions, Decisions {})
-  tags(grouped, without_letters(grouped, exceptions), exceptions)
+fn tags_of(contacts: [Contact], style: HouseStyle) -> List<List<Tag>> {
+  grouped = grouping.of(contacts, style, Decisions {})
+  tags(grouped, without_letters(grouped, style), style)
 }
 
 fn are_partners(a: [Tag], b: [Tag]) -> Bool { has_partner(a, b) or has_partner(b, a) }
@@ -79,45 +80,49 @@ test "a name with no letters, or a word of just accents, is alike to nothing" {
 }
 
 test "names are read with the exceptions" {
-  expect are_alike("PAUL MBE", "P. Mbe", is_confirmed: true, listed: "Paul Mbe")
+  expect are_alike("PAUL MBE", "P. Mbe", is_confirmed: true, exceptions: "Paul Mbe")
   expect not are_alike("PAUL MBE", "P. Mbe", is_confirmed: true)
 }
 
 test "a name with listed letters is alike to a clear one that it would match without them" {
-  expect are_alike("Ana Ruiz Gil KC", each("Ana Ruiz-Gil", "Ana Ruiz-Gil BSc"), listed: "KC\nBSc")
-  expect not are_alike("Ana Ruiz Gil KC", each("A. Ruiz-Gil", "Ana Ruiz GIL"), listed: "KC")
+  expect are_alike(
+    "Ana Ruiz Gil KC",
+    each("Ana Ruiz-Gil", "Ana Ruiz-Gil BSc"),
+    exceptions: "KC\nBSc",
+  )
+  expect not are_alike("Ana Ruiz Gil KC", each("A. Ruiz-Gil", "Ana Ruiz GIL"), exceptions: "KC")
 }
 
 test "a suffix in front of listed letters isn't the family name" {
   name = each("John Smith Senior KC", "JOHN SMITH OBE KC", "John Smith BSc M.D. KC")
-  expect are_alike(name, each("John Smith", "John Smith Jr."), listed: "KC\nBSc")
+  expect are_alike(name, each("John Smith", "John Smith Jr."), exceptions: "KC\nBSc")
 }
 
 test "letters can be listed as part of a whole name, and can be its initials too" {
-  expect are_alike("DR ALAN PRICE KC", "A. Price", listed: each("Price KC", "Dr Alan Price KC"))
-  expect are_alike("KC Price KC", "Kim Price", listed: "KC")
+  expect are_alike("DR ALAN PRICE KC", "A. Price", exceptions: each("Price KC", "Dr Alan Price KC"))
+  expect are_alike("KC Price KC", "Kim Price", exceptions: "KC")
 }
 
 test "a listed family name isn't left out as letters are" {
   family = each("MacLeod", "IJzerman", "O'NEIL", "ffolkes")
   name = each("Jan Piet {family}", "Jan Piet {family} KC")
-  expect are_alike(name, "J. {family}", listed: "{family}\nKC")
-  expect not are_alike(name, "Jan Piet", listed: "{family}\nKC")
+  expect are_alike(name, "J. {family}", exceptions: "{family}\nKC")
+  expect not are_alike(name, "Jan Piet", exceptions: "{family}\nKC")
 }
 
 test "nor are letters that follow only one name" {
-  expect are_alike("Ram KC", "R. KC", listed: "KC")
-  expect not are_alike("Mr van Dijk KC", each("Mr van Dijk", "Anna van Dijk"), listed: "KC")
+  expect are_alike("Ram KC", "R. KC", exceptions: "KC")
+  expect not are_alike("Mr van Dijk KC", each("Mr van Dijk", "Anna van Dijk"), exceptions: "KC")
 }
 
 test "the wrong guesses about letters are those that README.md gives" {
-  listed = "BSc\nKC\nXI\nDSouza"
-  expect are_alike("Helen Price BSc (Hons)", "Helen Hart BSc (Hons)", listed: listed)
-  expect not are_alike("Helen Price BSc (Hons)", "Helen Price", listed: listed)
-  expect are_alike("John Smith XI", "John Smith", listed: listed)
-  expect are_alike("Mary Ann DSouza", "Mary Ann", listed: listed)
-  expect not are_alike("Mary Ann DSouza", "M. DSouza", listed: listed)
-  expect not are_alike("Dr Price KC", "Dr Price", listed: listed)
+  exceptions = "BSc\nKC\nXI\nDSouza"
+  expect are_alike("Helen Price BSc (Hons)", "Helen Hart BSc (Hons)", exceptions: exceptions)
+  expect not are_alike("Helen Price BSc (Hons)", "Helen Price", exceptions: exceptions)
+  expect are_alike("John Smith XI", "John Smith", exceptions: exceptions)
+  expect are_alike("Mary Ann DSouza", "Mary Ann", exceptions: exceptions)
+  expect not are_alike("Mary Ann DSouza", "M. DSouza", exceptions: exceptions)
+  expect not are_alike("Dr Price KC", "Dr Price", exceptions: exceptions)
 }
 
 const given_names: List<Text> = [
@@ -141,8 +146,8 @@ type Letters = List<Letter> where 1 <= it.size <= 3
 
 // Takes the letters out of a name that has a given name. After a comma they're initials, as in "Van
 // Price, KC".
-fn crossed_out(typed: Text, listed: Exceptions) -> Text {
-  if names.parse(typed, listed)?.given.is_empty() == true { return typed }
+fn crossed_out(typed: Text, style: HouseStyle) -> Text {
+  if names.parse(typed, style)?.given.is_empty() == true { return typed }
   (front, _) = typed.cut(',')
   kept = front.words().filter(word => not letters.any(each => each.equals_no_case_ascii(word)))
   kept.join(" ") + typed[front.size..]
@@ -153,7 +158,7 @@ test "clear names are alike just if they would be without their listed letters, 
   family: Family,
   drawn: Letters,
 ) {
-  listed = Exceptions.parse((letters + ["MacLeod", "IJzerman"]).join("\n"))
+  style = style_with((letters + ["MacLeod", "IJzerman"]).join("\n"))
   name = "{given_names[given]} {family_names[family]}"
   after = drawn.map(at => letters[at]).join(" ")
   endings: List<Text> = ["", " Jr.", ", PhD", ", MD", " (Dr)"]
@@ -163,10 +168,10 @@ test "clear names are alike just if they would be without their listed letters, 
     + family_names.map(other => "{given_names[given]} {other}")
   typed = own + near + near.map(other => "{other} {after}") + ["{name}, {after}"]
 
-  found = tags_of(typed.map(text => Contact { id: text, name: text }), listed)
-  plain = tags_of(typed.map(text => Contact { id: text, name: crossed_out(text, listed) }), listed)
-  outcomes = typed.map(text => tidying.tidy(text, false, listed))
-  matches = duplicates.label(outcomes.map(outcome => outcome.spelling), listed)
+  found = tags_of(typed.map(text => Contact { id: text, name: text }), style)
+  plain = tags_of(typed.map(text => Contact { id: text, name: crossed_out(text, style) }), style)
+  outcomes = typed.map(text => tidying.tidy(text, false, style))
+  matches = duplicates.label(outcomes.map(outcome => outcome.spelling), style)
   for a in 0..own.size {
     for b in 0..typed.size {
       are_clear = outcomes[a].basis is :tidied and outcomes[b].basis is :tidied

@@ -51,7 +51,7 @@ pub fn compare(grouped: Grouping) -> Comparison {
   // are never in one merge.
   claim every a in 0..contacts.size {
     every b in 0..contacts.size {
-      if have_different_suffixes(contacts[a], contacts[b], grouped.exceptions) {
+      if have_different_suffixes(contacts[a], contacts[b], grouped.style) {
         result.new_labels[a] != result.new_labels[b]
       }
     }
@@ -60,7 +60,7 @@ pub fn compare(grouped: Grouping) -> Comparison {
   claim every members in result.merges {
     every a in members {
       every b in members {
-        not have_different_suffixes(contacts[a], contacts[b], grouped.exceptions)
+        not have_different_suffixes(contacts[a], contacts[b], grouped.style)
       }
     }
   }

@@ -1,15 +1,15 @@
 import unicode
 import ./contacts { Contact }
 import ./decisions { Decisions }
-import ./exceptions { Exceptions }
-import ./titles { Titles }
+import ./helpers { style_with }
+import ./house_style { HouseStyle }
 
-fn compare_contacts(contacts: [Contact], exceptions: Exceptions) -> Comparison {
-  compare(grouping.of(contacts, exceptions, Decisions {}))
+fn compare_contacts(contacts: [Contact], style: HouseStyle) -> Comparison {
+  compare(grouping.of(contacts, style, Decisions {}))
 }
 
 fn compare_names(typed: [Text]) -> Comparison {
-  compare_contacts(typed.map(name => Contact { id: name, name }), Exceptions.empty())
+  compare_contacts(typed.map(name => Contact { id: name, name }), HouseStyle.built_in())
 }
 
 test "merges and splits are found, and a group that stays the same is neither" {
@@ -32,7 +32,7 @@ test "a confirmed spelling is kept, and is still found to be a duplicate" {
       Contact { id: "1", name: "bell hooks", is_confirmed: true },
       Contact { id: "2", name: "HOOKS, BELL" },
     ],
-    Exceptions.empty(),
+    HouseStyle.built_in(),
   )
 
   expect found.outcomes.map(outcome => outcome.spelling) == ["bell hooks", "Bell Hooks"]
@@ -103,8 +103,8 @@ test "however their names are written, men of different generations are never in
     }
   }
 
-  titles = Titles.parse(each("", "Sr.", "Sr\nJr\nJnr\nII\nIII\nIV\nMD"))
-  labels = compare_contacts(contacts, Exceptions.parse("Smith Sr.\nIi", titles)).new_labels
+  titles = each("", "Sr.", "Sr\nJr\nJnr\nII\nIII\nIV\nMD")
+  labels = compare_contacts(contacts, style_with("Smith Sr.\nIi", titles)).new_labels
   for at, first in labels { expect men[at] == men[first] }
 }
 

@@ -1,7 +1,7 @@
 // Decides which tidied names are duplicates of each other.
 import unicode
-import ./exceptions { Exceptions }
 import ./groups
+import ./house_style { HouseStyle }
 import ./names { Name }
 import ./old_cleaner { OldCleaner }
 import ./vocabulary { Generation, Suffix }
@@ -11,7 +11,7 @@ import ./words
 data Key { letters: Text, generations: List<Generation> }
 
 // Returns a label for each name. Duplicates have the same one, which is the position of the first.
-pub fn label(spellings: [Text], exceptions: Exceptions) -> List<Int> {
+pub fn label(spellings: [Text], style: HouseStyle) -> List<Int> {
   claim result.size == spellings.size
   claim every first in result { result.get(first) == first }
 
@@ -19,8 +19,7 @@ pub fn label(spellings: [Text], exceptions: Exceptions) -> List<Int> {
   claim every a in 0..spellings.size {
     every b in 0..spellings.size {
       if a != b and result[a] == result[b] {
-        names.own_generations(spellings[a], exceptions)
-          == names.own_generations(spellings[b], exceptions)
+        names.own_generations(spellings[a], style) == names.own_generations(spellings[b], style)
       }
     }
   }
@@ -29,28 +28,28 @@ pub fn label(spellings: [Text], exceptions: Exceptions) -> List<Int> {
   claim any OldCleaner.fold_accents(texts) returned folded_texts {
     texts.size == spellings.size
       and folded_texts.size == spellings.size
-      and (every at, spelling in spellings { texts[at] == text_to_match(spelling, exceptions) })
+      and (every at, spelling in spellings { texts[at] == text_to_match(spelling, style) })
       and every a in 0..spellings.size {
         every b in 0..spellings.size {
           (result[a] == result[b])
             == (a == b
               or (not folded_texts[a].is_blank()
-                and key(spellings[a], folded_texts[a], exceptions)
-                  == key(spellings[b], folded_texts[b], exceptions)))
+                and key(spellings[a], folded_texts[a], style)
+                  == key(spellings[b], folded_texts[b], style)))
         }
       }
   }
 
-  folded = OldCleaner.fold_accents(spellings.map(spelling => text_to_match(spelling, exceptions)))
-  keys = List.filled_by(spellings.size, at => key(spellings[at], folded[at], exceptions))
+  folded = OldCleaner.fold_accents(spellings.map(spelling => text_to_match(spelling, style)))
+  keys = List.filled_by(spellings.size, at => key(spellings[at], folded[at], style))
   groups.label_by(keys)
 }
 
 // A name with no letters is nobody's duplicate.
-fn key(spelling: Str, folded: Str, exceptions: Exceptions) -> Key? {
+fn key(spelling: Str, folded: Str, style: HouseStyle) -> Key? {
   if folded.is_blank() { return none }
   letters = join_prefixes(unicode.fold_full(folded), begins_name: true)
-  Key { letters, generations: names.own_generations(spelling, exceptions) }
+  Key { letters, generations: names.own_generations(spelling, style) }
 }
 
 // Prefixes are joined to what follows, so that van der Berg matches Vanderberg. Other parts stay
@@ -74,13 +73,13 @@ pub fn join_prefixes(folded: Str, begins_name: Bool) -> Text {
 
 // Returns the given and family names, with one space between each part. An unclear name is matched
 // by all of its words, so any suffix in it still counts, and so does the & of "J & M Lee".
-fn text_to_match(spelling: Str, exceptions: Exceptions) -> Text {
-  name = names.parse(spelling, exceptions) else {
+fn text_to_match(spelling: Str, style: HouseStyle) -> Text {
+  name = names.parse(spelling, style) else {
     people = unicode.split_where(spelling, names.joins_people).map(each => parts(each).join(" "))
     return people.filter(each => not each.is_empty()).join(" & ")
   }
 
-  unseen = unseen_suffixes(name, spelling, exceptions).map(suffix => suffix.spelling)
+  unseen = unseen_suffixes(name, spelling, style).map(suffix => suffix.spelling)
   parts((name.given + name.family + unseen).join(" ")).join(" ")
 }
 
@@ -88,19 +87,17 @@ fn text_to_match(spelling: Str, exceptions: Exceptions) -> Text {
 // exception brings to light. An empty list is left out, so most names have none at all.
 pub type Suffixes = List<List<Generation>>
 
-pub fn suffixes(spelling: Str, exceptions: Exceptions) -> Suffixes {
-  claim if not names.generations(spelling, exceptions).is_empty() {
-    result.first() == names.generations(spelling, exceptions)
+pub fn suffixes(spelling: Str, style: HouseStyle) -> Suffixes {
+  claim if not names.generations(spelling, style).is_empty() {
+    result.first() == names.generations(spelling, style)
   }
 
   // This saves parsing most names again.
   if names.generation_words(spelling).is_empty() { return [] }
 
-  unseen = names.parse(spelling, exceptions)
-      .map(name => unseen_suffixes(name, spelling, exceptions))
-    else []
+  unseen = names.parse(spelling, style).map(name => unseen_suffixes(name, spelling, style)) else []
   both: Suffixes = [
-    names.generations(spelling, exceptions),
+    names.generations(spelling, style),
     unseen.filter_map(suffix => suffix.generation),
   ]
 
@@ -109,10 +106,10 @@ pub fn suffixes(spelling: Str, exceptions: Exceptions) -> Suffixes {
 
 // A key's generations miss any that only an exception brings to light, as "Paul Mbe" does in "Paul
 // MBE, Senior (Dr)". Those are matched as words.
-fn unseen_suffixes(name: Name, spelling: Str, exceptions: Exceptions) -> List<Suffix> {
+fn unseen_suffixes(name: Name, spelling: Str, style: HouseStyle) -> List<Suffix> {
   doubtful = name.suffixes.filter(suffix => suffix.is_also_name)
   if doubtful.is_empty() { return [] }
-  seen = Set.of(names.own_generations(spelling, exceptions))
+  seen = Set.of(names.own_generations(spelling, style))
   doubtful.filter(suffix => suffix.generation is some(generation) and not seen.has(generation))
 }
 

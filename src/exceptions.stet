@@ -1,22 +1,21 @@
-// The spellings that the office lists because no rule would find them, such as ffrench. They
-// carry the office's titles with them, since a name is always read with both.
+// The spellings that the office lists because no rule would find them, such as ffrench.
 import ./titles { Titles }
 import ./vocabulary
 import ./words
 
 pub type Exceptions {
-  pub readonly titles: Titles,
   spellings: Map<Text, Text> = Map(),  // The keys are caseless.
   most_runs: Size = 0,                 // This is the length of the longest spelling.
 }
 
 pub data BadException { line: Int, problem: Text }
 
-pub fn Exceptions.empty(titles: Titles = Titles.built_in()) -> Exceptions { Exceptions { titles } }
+pub fn Exceptions.empty() -> Exceptions { Exceptions {} }
 
-// Reads one spelling from each line, apart from blank lines and those that begin with #.
+// Reads one spelling from each line, apart from blank lines and those that begin with #. `titles`
+// shows how tidying will punctuate a title in one.
 pub fn Exceptions.parse(text: Str, titles: Titles = Titles.built_in()) -> Exceptions {
-  var exceptions = Exceptions { titles }
+  var exceptions = Exceptions {}
   for (line, spelling) in words.entries(text) {
     if not words.has_letters(spelling) or spelling.has(',') {
       fail BadException { line, problem: "expected a name or part of one, with no comma" }
@@ -54,7 +53,7 @@ fn punctuated(spelling: Str, titles: Titles) -> Text {
     // period, just as Sgt gains one.
     is_usual =
       word == usual or "{word}." == usual or (word == "{usual}." and titles.listed(word) == usual)
-    is_degree = is_usual and suffix is some(known) and known.generation is none
+    is_degree = is_usual and suffix is some(found) and found.generation is none
     if not text.is_empty() {
       text.add(if is_degree { ", " } else { " " })
     }

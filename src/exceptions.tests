@@ -1,8 +1,8 @@
-const listed =
+const file =
   "\u{feff}# Ours\r\nffrench\r\n\r\nMacLeod\nVan  Dyke\nvan Dyke Parks\nKi-moon\nd'Angelo\n"
 
 test "a listed spelling replaces whole words and the halves of hyphenated ones" {
-  exceptions = Exceptions.parse(listed)
+  exceptions = Exceptions.parse(file)
   expect exceptions.apply("Tom Ffrench-Macleod Jr.") == "Tom ffrench-MacLeod Jr."
   expect exceptions.apply("Ban Ki-Moon") == "Ban Ki-moon"
   expect exceptions.apply("Rita D’Angelo") == "Rita d'Angelo"
@@ -10,7 +10,7 @@ test "a listed spelling replaces whole words and the halves of hyphenated ones" 
 }
 
 test "the longer of two spellings wins" {
-  exceptions = Exceptions.parse(listed)
+  exceptions = Exceptions.parse(file)
   expect exceptions.apply("Dick van Dyke") == "Dick Van Dyke"
   expect exceptions.apply("Dick Van Dyke Parks") == "Dick van Dyke Parks"
 }

@@ -2,8 +2,8 @@
 import ./contacts { Contact }
 import ./decisions { Decisions }
 import ./duplicates { Suffixes }
-import ./exceptions { Exceptions }
 import ./groups
+import ./house_style { HouseStyle }
 import ./linking
 import ./names
 import ./tidying { Outcome }
@@ -18,7 +18,7 @@ pub type Grouping {
   pub readonly matches: List<Int>,  // the same for names that match
   pub readonly labels: List<Int>,   // the same for the members of a group
   pub readonly decisions: Decisions,
-  pub readonly exceptions: Exceptions,
+  pub readonly style: HouseStyle,
 }
   claim @outcomes.size == @contacts.size and @labels.size == @contacts.size
 
@@ -35,16 +35,14 @@ pub type Grouping {
   // decisions are.
   claim every a in 0..@contacts.size {
     every b in 0..@contacts.size {
-      if have_different_suffixes(@contacts[a], @contacts[b], @exceptions) {
-        @labels[a] != @labels[b]
-      }
+      if have_different_suffixes(@contacts[a], @contacts[b], @style) { @labels[a] != @labels[b] }
     }
   }
 
-pub spec fn have_different_suffixes(a: Contact, b: Contact, exceptions: Exceptions) -> Bool {
-  not names.generations(a.name, exceptions).is_empty()
-    and not names.generations(b.name, exceptions).is_empty()
-    and names.generations(a.name, exceptions) != names.generations(b.name, exceptions)
+pub spec fn have_different_suffixes(a: Contact, b: Contact, style: HouseStyle) -> Bool {
+  not names.generations(a.name, style).is_empty()
+    and not names.generations(b.name, style).is_empty()
+    and names.generations(a.name, style) != names.generations(b.name, style)
 }
 
 // True if one name has a word such as Jr., and the other has one such as Sr. and none that could
@@ -69,30 +67,30 @@ pub proof fn plain_suffixes_count(
   b: Contact,
   first: Generation,
   second: Generation,
-  exceptions: Exceptions,
+  style: HouseStyle,
 ) {
-  claim if names.generations(a.name, exceptions) returns _ {
-    if names.generations(b.name, exceptions) returns _ {
+  claim if names.generations(a.name, style) returns _ {
+    if names.generations(b.name, style) returns _ {
       if plainly_differ(a, b, first, second)
-          and (not exceptions.titles.may_mean(first) or share_no_generation(a, b)) {
-        have_different_suffixes(a, b, exceptions)
+          and (not style.titles.may_mean(first) or share_no_generation(a, b)) {
+        have_different_suffixes(a, b, style)
       }
     }
   }
 
-  if names.generations(a.name, exceptions) returns own {
+  if names.generations(a.name, style) returns own {
     if not own.is_empty() { prove names.may_say(a.name, own[0]) }
   }
 }
 
-pub fn of(contacts: [Contact], exceptions: Exceptions, decisions: Decisions) -> Grouping {
+pub fn of(contacts: [Contact], style: HouseStyle, decisions: Decisions) -> Grouping {
   from contacts
   claim if succeeds {
     result.contacts == contacts
       and result.decisions == decisions
-      and identical(result.exceptions, exceptions)
+      and identical(result.style, style)
       and every at, contact in contacts {
-        result.outcomes[at] == tidying.tidy(contact.name, contact.is_confirmed, exceptions)
+        result.outcomes[at] == tidying.tidy(contact.name, contact.is_confirmed, style)
       }
   }
 
@@ -100,30 +98,30 @@ pub fn of(contacts: [Contact], exceptions: Exceptions, decisions: Decisions) -> 
   // **Confirming a spelling never changes which contacts are grouped,** since neither step is given
   // anything that depends on it.
   claim if succeeds {
-    any duplicates.label(tidied, listed) returned matched {
-      tidied == contacts.map(contact => tidying.tidy(contact.name, false, exceptions).spelling)
-        and identical(listed, exceptions)
+    any duplicates.label(tidied, used_style) returned matched {
+      tidied == contacts.map(contact => tidying.tidy(contact.name, false, style).spelling)
+        and identical(used_style, style)
         and any linking.label(given, suffixes, decided) returned linked {
           given == matched
-            and suffixes == tidied.map(name => duplicates.suffixes(name, exceptions))
+            and suffixes == tidied.map(name => duplicates.suffixes(name, style))
             and decided == decisions
             and linked == result.labels
         }
     }
   }
 
-  unconfirmed = contacts.map(contact => tidying.tidy(contact.name, false, exceptions))
+  unconfirmed = contacts.map(contact => tidying.tidy(contact.name, false, style))
   outcomes = List.filled_by(contacts.size, at => if contacts[at].is_confirmed {
-    tidying.tidy(contacts[at].name, true, exceptions)
+    tidying.tidy(contacts[at].name, true, style)
   } else {
     unconfirmed[at]
   })
 
   spellings = unconfirmed.map(outcome => outcome.spelling)
-  suffixes = spellings.map(spelling => duplicates.suffixes(spelling, exceptions))
-  matches = duplicates.label(spellings, exceptions)
+  suffixes = spellings.map(spelling => duplicates.suffixes(spelling, style))
+  matches = duplicates.label(spellings, style)
   labels = linking.label(matches, suffixes, decisions)
-  Grouping { contacts, outcomes, unconfirmed, suffixes, matches, labels, decisions, exceptions }
+  Grouping { contacts, outcomes, unconfirmed, suffixes, matches, labels, decisions, style }
 }
 
 pub fn Grouping.spellings(self) -> List<Text> { @outcomes.map(outcome => outcome.spelling) }

@@ -1,10 +1,10 @@
 import unicode
+import ./helpers { style_with }
 import ./model { Office }
-import ./titles { Titles }
 
 test "the groups and the refusals are those of a plain model" (office: Office) {
-  listed = Exceptions.parse(model.listed)
-  found = of(office.contacts(), listed, office.decisions()) catch clash {
+  style = style_with(model.exception_lines)
+  found = of(office.contacts(), style, office.decisions()) catch clash {
     (a, b) = clash.pair
     expect office.has_clash([a, b]) and office.linked_to(a, by_names_too: false).has(b)
     return
@@ -19,9 +19,10 @@ test "the groups and the refusals are those of a plain model" (office: Office) {
 test "same can't link a suffix that only an exception brings to light with another" {
   typed: List<Text> = ["Paul MBE, Senior (Dr)", each("Paul MBE, Junior (Dr)", "Paul Mbe Jr.")]
   contacts = typed.map(name => Contact { id: name, name, is_confirmed: true })
-  expect of(contacts, Exceptions.parse("Paul Mbe"), Decisions {
-    same: [(0, 1)],
-  }) fails linking.Clash { reason: :other_suffixes, .. }
+  expect of(contacts, style_with("Paul Mbe"), Decisions { same: [(0, 1)] }) fails linking.Clash {
+    reason: :other_suffixes,
+    ..,
+  }
 }
 
 test "confirming a spelling doesn't let same link its suffix with another" {
@@ -31,14 +32,14 @@ test "confirming a spelling doesn't let same link its suffix with another" {
     Contact { id: "2", name: "John Smith Jr." },
   ]
 
-  expect of(contacts, Exceptions.empty(), Decisions { same: [(0, 1)] }) fails linking.Clash {
+  expect of(contacts, HouseStyle.built_in(), Decisions { same: [(0, 1)] }) fails linking.Clash {
     reason: :other_suffixes,
     ..,
   }
 }
 
 test "listing Sr. or Jr. as a title doesn't let a father and his son into one group" {
-  listed = Exceptions.empty(Titles.parse(each("Sr.", "Jr.", "Sr\nJr")))
+  style = style_with(title_lines: each("Sr.", "Jr.", "Sr\nJr"))
   layouts: List<Text> = [
     "Al Fox *", "Al Fox, *", "Al Fox (*)", "Fox, *, Al", "Fox, Al, *.", "* Al Fox", "Fox, * Al",
     "Al Fox, * Dr", "Dr * Al Fox", "* Al Fox BSc", "* and Mrs Fox",
@@ -49,14 +50,14 @@ test "listing Sr. or Jr. as a title doesn't let a father and his son into one gr
     for son in layouts {
       typed: List<Text> = [father.replace("*", "Sr"), son.replace("*", "Jr"), "Al Fox"]
       contacts = typed.map(name => Contact { id: name, name, is_confirmed })
-      expect of(contacts, listed, Decisions { same: [(0, 1)] }) fails linking.Clash {
+      expect of(contacts, style, Decisions { same: [(0, 1)] }) fails linking.Clash {
         reason: :other_suffixes,
         ..,
       }
 
       // The name with no suffix may match either of them.
       for decisions in [Decisions {}, Decisions { same: [(0, 2)] }, Decisions { same: [(1, 2)] }] {
-        labels = of(contacts, listed, decisions).labels
+        labels = of(contacts, style, decisions).labels
         expect labels[0] != labels[1]
       }
     }
@@ -85,7 +86,7 @@ test "the family name Senior before a comma never counts as a suffix" (drawn: Af
   }
 
   var misread = List<Text>()
-  for at, suffixes in of(contacts, Exceptions.empty(), Decisions {}).suffixes {
+  for at, suffixes in of(contacts, HouseStyle.built_in(), Decisions {}).suffixes {
     if suffixes.any(generations => generations.has(:senior)) { misread.push(contacts[at].name) }
   }
 
@@ -95,7 +96,7 @@ test "the family name Senior before a comma never counts as a suffix" (drawn: Af
 test "a suffix beside that family name still counts" {
   typed: List<Text> = [each("Senior V, John Paul", "Senior, John Paul III"), "Senior, John Paul Jr"]
   contacts = typed.map(name => Contact { id: name, name })
-  expect of(contacts, Exceptions.empty(), Decisions { same: [(0, 1)] }) fails linking.Clash {
+  expect of(contacts, HouseStyle.built_in(), Decisions { same: [(0, 1)] }) fails linking.Clash {
     reason: :other_suffixes,
     ..,
   }

@@ -81,9 +81,9 @@ pub fn label_linked(count: Size, links: [Pair]) -> List<Int> {
   sets.labels(count).map(label => Int(label))
 }
 
-// True if each of `listed` is a whole group in `labels`, and nothing more.
-pub spec fn are_whole_groups(listed: [List<Int>], labels: [Int]) -> Bool {
-  every members in listed {
+// True if each of `found` is a whole group in `labels`, and nothing more.
+pub spec fn are_whole_groups(found: [List<Int>], labels: [Int]) -> Bool {
+  every members in found {
     every a in members {
       0 <= a < labels.size
         and every b in 0..labels.size { members.has(b) == (labels[a] == labels[b]) }
@@ -92,10 +92,10 @@ pub spec fn are_whole_groups(listed: [List<Int>], labels: [Int]) -> Bool {
 }
 
 // True if no group is listed twice, and no contact is.
-pub spec fn has_no_repeats(listed: [List<Int>]) -> Bool {
-  every i, members in listed {
+pub spec fn has_no_repeats(found: [List<Int>]) -> Bool {
+  every i, members in found {
     (every a in members { members.count_of(a) == 1 }) and every j in 0..i {
-      every a in members { not listed[j].has(a) }
+      every a in members { not found[j].has(a) }
     }
   }
 }

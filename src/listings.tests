@@ -1,9 +1,9 @@
 import ./decisions { Decisions }
-import ./exceptions { Exceptions }
+import ./house_style { HouseStyle }
 
 fn duplicates_in(file: Str) -> Text {
   list = ContactList.parse(file)
-  write_duplicates(list, grouping.of(list.contacts, Exceptions.empty(), Decisions {}))
+  write_duplicates(list, grouping.of(list.contacts, HouseStyle.built_in(), Decisions {}))
 }
 
 const odd_file = "\u{feff}\"Town, county\", Name ,ID,Confirmed,,\r\n"
@@ -24,7 +24,7 @@ test "duplicates prints the headings even if there are none" {
 
 fn pairs_in(file: Str, pairs: [Pair]) -> Text {
   list = ContactList.parse(file)
-  write_pairs(list, grouping.of(list.contacts, Exceptions.empty(), Decisions {}), pairs)
+  write_pairs(list, grouping.of(list.contacts, HouseStyle.built_in(), Decisions {}), pairs)
 }
 
 test "pairs have trimmed headings, even if there are none, and exact cells" {

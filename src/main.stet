@@ -13,6 +13,7 @@ import ./contacts { ContactList }
 import ./decisions { Decisions }
 import ./exceptions { Exceptions }
 import ./grouping { Grouping }
+import ./house_style { HouseStyle }
 import ./listings
 import ./possible
 import ./report
@@ -69,10 +70,10 @@ claim before io.write_stdout(output) {
   last cli.read<Options>(_, _, _, _, _) returned options
     and if options.command is :report(file) {
       any io.read_text(path, _) returned input {
-        path == file.path() and any grouping.of(listed, _, _) returned grouped {
-          contacts.are_listed_in(listed, contacts.cells(input))
+        path == file.path() and any grouping.of(members, _, _) returned grouped {
+          contacts.are_listed_in(members, contacts.cells(input))
             and any comparison.compare(compared) returned found {
-              identical(compared, grouped) and output == report.write(listed, found)
+              identical(compared, grouped) and output == report.write(members, found)
             }
         }
       }
@@ -112,9 +113,9 @@ fn read_decisions(file: cli.File, list: ContactList) -> Decisions {
   }
 }
 
-fn group(list: ContactList, listed: Exceptions, decisions_file: cli.File?) -> Grouping {
+fn group(list: ContactList, style: HouseStyle, decisions_file: cli.File?) -> Grouping {
   decided = if decisions_file is some(file) { read_decisions(file, list) } else { Decisions {} }
-  grouping.of(list.contacts, listed, decided) catch clash {
+  grouping.of(list.contacts, style, decided) catch clash {
     ids = "{list.contacts[clash.pair.0].id} and {list.contacts[clash.pair.1].id}"
     fail BadInput { message: "the decisions make {ids} the same, but {clash.reason.message}" }
   }
@@ -122,26 +123,27 @@ fn group(list: ContactList, listed: Exceptions, decisions_file: cli.File?) -> Gr
 
 fn run(options: Options) -> Text {
   titles = if options.titles is some(file) { read_titles(file) } else { Titles.built_in() }
-  listed = match options.exceptions {
+  exceptions = match options.exceptions {
     some(file) => read_exceptions(file, titles)
-    none => Exceptions.empty(titles)
+    none => Exceptions.empty()
   }
 
+  style = HouseStyle { titles, exceptions }
   match options.command {
     :report(file) => {
       list = read_contacts(file)
-      report.write(list.contacts, comparison.compare(group(list, listed, options.decisions)))
+      report.write(list.contacts, comparison.compare(group(list, style, options.decisions)))
     }
     :duplicates(file) => {
       list = read_contacts(file)
-      listings.write_duplicates(list, group(list, listed, options.decisions))
+      listings.write_duplicates(list, group(list, style, options.decisions))
     }
     :possible(file) => {
       list = read_contacts(file)
-      grouped = group(list, listed, options.decisions)
-      listings.write_pairs(list, grouped, possible.pairs(grouped, listed))
+      grouped = group(list, style, options.decisions)
+      listings.write_pairs(list, grouped, possible.pairs(grouped, style))
     }
-    :tidy(file) => tidied_list.write(read_contacts(file), listed)
+    :tidy(file) => tidied_list.write(read_contacts(file), style)
   }
 }
 

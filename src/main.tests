@@ -91,18 +91,18 @@ fn expect_output(
   command: Str,
   contact_list: Str,
   expected: Str,
-  listed: Str = "",
+  exceptions: Str = "",
   decided: Str = "",
   titles: Str = "",
 ) {
   files: List<(Str, [u8])> = [
     ("contacts.csv", contact_list),
-    ("exceptions.txt", listed),
+    ("exceptions.txt", exceptions),
     ("decisions.csv", decided),
     ("titles.txt", titles),
   ]
   var options = ""
-  if not listed.is_empty() { options.add(" --exceptions exceptions.txt") }
+  if not exceptions.is_empty() { options.add(" --exceptions exceptions.txt") }
   if not decided.is_empty() { options.add(" --decisions decisions.csv") }
   if not titles.is_empty() { options.add(" --titles titles.txt") }
   scenarios.run(main, autostart: false, files: files, () => {

@@ -3,7 +3,7 @@ import ./contacts { Contact }
 import ./decisions { Decisions }
 
 // The members' names are read with these exceptions.
-pub const listed = "KC\nBSc"
+pub const exception_lines = "KC\nBSc"
 
 // Rows with the same key match, and a dash means none. `bare` is the key that a row would have
 // without its listed letters, and an unclear name has none. These were worked out by hand.

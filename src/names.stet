@@ -1,6 +1,6 @@
 // Reads a person's name, written as "Dr. Anna van der Berg Jr." or "van der Berg Jr., Dr. Anna".
 import unicode
-import ./exceptions { Exceptions }
+import ./house_style { HouseStyle }
 import ./postnominals
 import ./spelling
 import ./titles { Titles }
@@ -33,32 +33,32 @@ data Reading {
 }
 
 // Returns none if the text isn't plainly one person's name, since a guess could mangle it.
-pub fn parse(text: Str, exceptions: Exceptions) -> Name? {
-  reading = try (with_lone_initial(text, exceptions) else find_parts(text, exceptions))
-  if reading.is_doubtful or not reading.has_one_family_name(exceptions) { return none }
-  if postnominals.may_be_in(reading.name, reading.sections, exceptions) { return none }
+pub fn parse(text: Str, style: HouseStyle) -> Name? {
+  reading = try (with_lone_initial(text, style) else find_parts(text, style))
+  if reading.is_doubtful or not reading.has_one_family_name(style) { return none }
+  if postnominals.may_be_in(reading.name, reading.sections, style) { return none }
   reading.name
 }
 
 // Nothing but an exception can tell "Garcia Lopez, Maria" from "John Smith, Treasurer".
-fn Reading.has_one_family_name(self, exceptions: Exceptions) -> Bool {
-  not may_be_two_names(@turned) or is_ending_listed(@name, @turned.size, exceptions)
+fn Reading.has_one_family_name(self, style: HouseStyle) -> Bool {
+  not may_be_two_names(@turned) or is_ending_listed(@name, @turned.size, style)
 }
 
 // Reads a lone I or V after the comma as an initial, if any other letter would be one there. So it
 // reads "del Rio, V.", but not "John Smith, V" or "del Rio, V, Juan".
-fn with_lone_initial(text: Str, exceptions: Exceptions) -> Reading? {
+fn with_lone_initial(text: Str, style: HouseStyle) -> Reading? {
   after_comma = try text.cut(',').1
   runs = unicode.split_where(after_comma, c => not words.is_letter(c))
   if not runs.any(run => run.char_count() == 1 and vocabulary.suffix(run) is not none) {
     return none
   }
 
-  reading = try find_parts(text, exceptions, assumes_initial: true)
+  reading = try find_parts(text, style, assumes_initial: true)
   is_first = not reading.turned.is_empty()
     and reading.name.given.first() is some(word)
     and is_lone_letter(word)
-  if is_first and reading.has_one_family_name(exceptions) { reading } else { none }
+  if is_first and reading.has_one_family_name(style) { reading } else { none }
 }
 
 fn is_lone_letter(word: Str) -> Bool { unicode.grapheme_count(words.bare(word)) == 1 }
@@ -67,21 +67,20 @@ fn is_lone_letter(word: Str) -> Bool { unicode.grapheme_count(words.bare(word)) 
 // With `assumes_initial`, an initial may follow whatever stands before the comma.
 fn find_parts(
   text: Str,
-  exceptions: Exceptions,
+  style: HouseStyle,
   assumes_name: Bool = false,
   assumes_initial: Bool = false,
 ) -> Reading? {
   if text.char_list().any(is_out_of_place) { return none }
-  known = exceptions.titles
   texts = text.split(',').filter(each => not unicode.trim(each).is_empty())
   var sections = texts.map(section => words.split(section))
-  late_titles: List<Text> = match late_titles_at(sections, exceptions) {
+  late_titles: List<Text> = match late_titles_at(sections, style) {
     some(at) => sections[sections.size - 1].split_off(at)
     none => []
   }
 
-  not_honor = match honor_after_one_name(sections, known) {
-    some(word) if assumes_name or is_spelled_as_name(word, text, exceptions) => some(word)
+  not_honor = match honor_after_one_name(sections, style.titles) {
+    some(word) if assumes_name or is_spelled_as_name(word, text, style) => some(word)
     else => none
   }
 
@@ -91,9 +90,9 @@ fn find_parts(
   for index, section in sections {
     // The first section has to hold a name, as it does in "Lord, Jack".
     found_titles = if index == 0 {
-      leading_titles(section[..section.size - 1], known)
+      leading_titles(section[..section.size - 1], style.titles)
     } else {
-      titles_after_comma(section, words_before, known)
+      titles_after_comma(section, words_before, style.titles)
     }
 
     rest = section[found_titles.size..]
@@ -106,7 +105,7 @@ fn find_parts(
     if index == 0
         and sections.size > 1
         and not found_suffixes.is_empty()
-        and suffix_like_family(section, known) is some(at) {
+        and suffix_like_family(section, style.titles) is some(at) {
       found_suffixes = copy found_suffixes.last_items(section.size - at - 1)
     }
 
@@ -130,7 +129,7 @@ fn find_parts(
     })
   }
 
-  titles.append(leading_titles(late_titles, known))
+  titles.append(leading_titles(late_titles, style.titles))
 
   in_order = match name_sections {
     [only] => only
@@ -146,8 +145,8 @@ fn find_parts(
   if is_pair_parted and words.has_whole_pairs(text) { return none }
 
   // Only the last word or brackets are moved, so the Rev of "Smith, John Rev Dr" would be left in.
-  if late_titles_at(name_sections, exceptions) is not none { return none }
-  if is_only_family_name(in_order) and may_hide_initials(texts, known) { return none }
+  if late_titles_at(name_sections, style) is not none { return none }
+  if is_only_family_name(in_order) and may_hide_initials(texts, style.titles) { return none }
 
   // Once it's last, the family name of "Senior, John Paul" would be read as a suffix. It isn't one,
   // though the V of "Senior V, John Paul" is.
@@ -158,7 +157,7 @@ fn find_parts(
     suffixes = trailing_suffixes(in_order[family_at + 1..], family_at) + suffixes
   }
 
-  listed_letters = postnominals.count_listed(in_order, exceptions)
+  listed_letters = postnominals.count_listed(in_order, style)
   start = family_start(in_order, not titles.is_empty(), listed_letters)
   name = Name {
     titles,
@@ -171,7 +170,7 @@ fn find_parts(
   turned: List<Text> = if name_sections is [family, _] { family } else { [] }
   is_doubtful = would_be_suffix
     or (after_given is some(word) and may_be_given_vi(word, in_order))
-    or (turned.is_empty() and may_hide_given_name(in_order, texts[1..], known))
+    or (turned.is_empty() and may_hide_given_name(in_order, texts[1..], style.titles))
   Reading { name, sections: as_typed, turned, is_doubtful }
 }
 
@@ -189,7 +188,7 @@ fn last_name_at(name_words: [Text]) -> Int {
 
 // Finds a word such as Senior that has to be the family name, since nothing but titles and prefixes
 // stand in front of it, as in "de la Senior, Ana" and "Mr and Mrs Senior, OBE".
-fn suffix_like_family(before_comma: [Text], known: Titles) -> Int? {
+fn suffix_like_family(before_comma: [Text], titles: Titles) -> Int? {
   at = try before_comma.find_where(word => {
     vocabulary.suffix(word) is some(suffix)
       and suffix.is_also_name
@@ -197,7 +196,7 @@ fn suffix_like_family(before_comma: [Text], known: Titles) -> Int? {
   })
 
   start = before_comma[..at].find_where(word => {
-    known.spelling(word) is none and words.bare(word) is not "and" | "or"
+    titles.spelling(word) is none and words.bare(word) is not "and" | "or"
   })
 
   is_family = before_comma[(start else at)..at].all(word => {
@@ -208,9 +207,9 @@ fn suffix_like_family(before_comma: [Text], known: Titles) -> Int? {
 }
 
 // True if one exception covers the last `count` of the given and family names, once they're tidied.
-fn is_ending_listed(name: Name, count: Int, exceptions: Exceptions) -> Bool {
+fn is_ending_listed(name: Name, count: Int, style: HouseStyle) -> Bool {
   end = name.titles.size + name.given.size + name.family.size
-  exceptions.covering(spelling.of(name), end - count, end) is not none
+  style.exceptions.covering(spelling.of(name), end - count, end) is not none
 }
 
 // True if a word of the text may mean this generation, as Senior may.
@@ -226,26 +225,26 @@ pub spec fn surely_says(text: Str, generation: Generation) -> Bool {
 // Returns the generations that keep a name apart from others. A listed Sr. that's read as a title
 // is one if there's no other, since the old cleaner writes "Walter Pruitt, Sr" as "Sr Walter
 // Pruitt".
-pub fn generations(text: Str, exceptions: Exceptions) -> List<Generation> {
+pub fn generations(text: Str, style: HouseStyle) -> List<Generation> {
   claim every generation: Generation {
     if surely_says(text, generation) {
-      result.has(generation) or (exceptions.titles.may_mean(generation) and not result.is_empty())
+      result.has(generation) or (style.titles.may_mean(generation) and not result.is_empty())
     }
   }
 
   claim every generation in result { may_say(text, generation) }
 
-  own = own_generations(text, exceptions)
+  own = own_generations(text, style)
   if own.is_empty() { sure_generations(generation_words(text)) } else { own }
 }
 
 // Returns the generational suffixes of a name, in the order they're written. Few have more than
 // one. They still count if the name is unclear, as "Mr and Mrs Lee Jr." is.
-pub fn own_generations(text: Str, exceptions: Exceptions) -> List<Generation> {
+pub fn own_generations(text: Str, style: HouseStyle) -> List<Generation> {
   // The parser only decides about words that may be names or listed titles. It can't hide any other
   // Jr., or make one up.
   claim every generation: Generation {
-    if surely_says(text, generation) and not exceptions.titles.may_mean(generation) {
+    if surely_says(text, generation) and not style.titles.may_mean(generation) {
       result.has(generation)
     }
   }
@@ -256,10 +255,9 @@ pub fn own_generations(text: Str, exceptions: Exceptions) -> List<Generation> {
   if found.is_empty() { return [] }
 
   // The exceptions only count where they show an initial, as in "Garcia Lopez, V.".
-  known = exceptions.titles
-  reading = with_lone_initial(text, exceptions) else find_parts(text, Exceptions.empty(known))
+  reading = with_lone_initial(text, style) else find_parts(text, style.without_exceptions())
   written = Set.of(found.filter_map(word => word.generation))
-  in_place = suffixes_in_place(text, reading, known)
+  in_place = suffixes_in_place(text, reading, style.titles)
     .filter_map(suffix => suffix.generation)
     .filter(each => written.has(each))
   placed = Set.of(in_place)
@@ -268,9 +266,10 @@ pub fn own_generations(text: Str, exceptions: Exceptions) -> List<Generation> {
 
   // In a name that can be parsed, such a word is only out of place if it's a listed title.
   is_parsed = reading is not none
-  elsewhere = sure.filter(each => not placed.has(each) and not (is_parsed and known.may_mean(each)))
+  elsewhere =
+    sure.filter(each => not placed.has(each) and not (is_parsed and style.titles.may_mean(each)))
   prove every generation in sure {
-    elsewhere.has(generation) or in_place.has(generation) or known.may_mean(generation)
+    elsewhere.has(generation) or in_place.has(generation) or style.titles.may_mean(generation)
   }
 
   prove every generation: Generation {
@@ -299,12 +298,12 @@ pub fn generation_words(text: Str) -> List<Suffix> {
 
 // Returns the suffixes that stand where a suffix would. If the text can't be parsed, that's its
 // end.
-fn suffixes_in_place(text: Str, reading: Reading?, known: Titles) -> List<Suffix> {
+fn suffixes_in_place(text: Str, reading: Reading?, titles: Titles) -> List<Suffix> {
   if reading is some(parsed) { return parsed.name.suffixes }
   runs = letter_runs(text)
   found = trailing_suffixes(runs, 0)
   (before_comma, some(_)) = text.cut(',') else return found
-  at = suffix_like_family(letter_runs(before_comma), known) else return found
+  at = suffix_like_family(letter_runs(before_comma), titles) else return found
   copy found.last_items(runs.size - at - 1)
 }
 
@@ -317,28 +316,28 @@ fn is_out_of_place(c: Char) -> Bool {
   joins_people(c) or c is '@' | '=' or (c.is_unsafe_to_print() and not c.is_space())
 }
 
-fn leading_titles(section: [Text], known: Titles) -> List<Text> {
-  var titles = List<Text>()
-  for word in section { titles.push(known.spelling(word) else return titles) }
-  titles
+fn leading_titles(section: [Text], titles: Titles) -> List<Text> {
+  var found = List<Text>()
+  for word in section { found.push(titles.spelling(word) else return found) }
+  found
 }
 
 // A listed title may be a suffix too. It's only the title if a name follows it, as in "Lopez, Sr.
 // Maria", or else "John Smith, Sr." could be grouped with his son.
-fn titles_after_comma(section: [Text], words_before: Int, known: Titles) -> List<Text> {
-  var titles = leading_titles(section, known)
-  at = section[..titles.size].find_where(word => read_suffix(word, words_before) is not none)
-    else return titles
+fn titles_after_comma(section: [Text], words_before: Int, titles: Titles) -> List<Text> {
+  var found = leading_titles(section, titles)
+  at = section[..found.size].find_where(word => read_suffix(word, words_before) is not none)
+    else return found
   is_name_next =
-    section[titles.size..].any(word => { vocabulary.suffix(word) is none or is_lone_letter(word) })
+    section[found.size..].any(word => { vocabulary.suffix(word) is none or is_lone_letter(word) })
 
-  if not is_name_next { titles.truncate(at) }
-  titles
+  if not is_name_next { found.truncate(at) }
+  found
 }
 
 // Returns the position in the last section of the titles that end a name. It finds those of "Helen
 // Price (Rev Lady)" and "Price, Helen Mrs", but none in "Mary Ann Lord" or "Mary Miss".
-fn late_titles_at(sections: [List<Text>], exceptions: Exceptions) -> Int? {
+fn late_titles_at(sections: [List<Text>], style: HouseStyle) -> Int? {
   section = try sections.last()
   last = section[section.size - 1]
   bracket_at = if last.trim_suffix(".").ends_with(")") {
@@ -349,15 +348,14 @@ fn late_titles_at(sections: [List<Text>], exceptions: Exceptions) -> Int? {
 
   at = bracket_at else (section.size - 1)
   late = section[at..]
-  known = exceptions.titles
-  if late.any(word => known.spelling(word) is none) { return none }
+  if late.any(word => style.titles.spelling(word) is none) { return none }
   if sections.sum(each => each.size) - late.size < 2 { return none }
 
   // "John Smith (Sr.)" has a suffix, even if Sr. is listed as a title.
   if late.any(word => vocabulary.suffix(word) is not none) { return none }
 
   // In "Price, Helen, Mrs", it's already read as a title that begins a section.
-  if sections.size > 1 and titles_after_comma(section, 2, known).size == section.size {
+  if sections.size > 1 and titles_after_comma(section, 2, style.titles).size == section.size {
     return none
   }
 
@@ -365,7 +363,7 @@ fn late_titles_at(sections: [List<Text>], exceptions: Exceptions) -> Int? {
   if not vocabulary.can_come_last(last) { return none }
 
   // An exception such as "Price MS" shows that it belongs where it is.
-  if exceptions.runs_listed_in(section.join(" ")).has(words.bare(last)) { none } else { at }
+  if style.exceptions.runs_listed_in(section.join(" ")).has(words.bare(last)) { none } else { at }
 }
 
 // `words_before` counts the words in earlier sections, apart from titles.
@@ -399,21 +397,21 @@ pub fn read_suffix(word: Str, words_before: Int) -> Suffix? {
 }
 
 // Returns a name's second word, titles aside, if it's an honor that may be a family name.
-fn honor_after_one_name(sections: [List<Text>], known: Titles) -> Text? {
+fn honor_after_one_name(sections: [List<Text>], titles: Titles) -> Text? {
   first = try sections.first()
-  word = try first.get(leading_titles(first, known).size + 1)
+  word = try first.get(leading_titles(first, titles).size + 1)
   if vocabulary.as_family_name(word) is none { none } else { word }
 }
 
 // True of the Mbe of "Paul Mbe", but of the MBE of "PAUL MBE" only if an exception spells it Mbe.
-fn is_spelled_as_name(honor: Text, text: Str, exceptions: Exceptions) -> Bool {
+fn is_spelled_as_name(honor: Text, text: Str, style: HouseStyle) -> Bool {
   as_name = vocabulary.as_family_name(honor) else return false
   if honor == as_name { return true }
 
   // An exception is for a tidied name, which may have its titles and suffixes in other places.
-  Reading { name, .. } = find_parts(text, exceptions, assumes_name: true) else return false
+  Reading { name, .. } = find_parts(text, style, assumes_name: true) else return false
   at = name.titles.size + ((name.given + name.family).find(honor) else panic("it's read as a name"))
-  exceptions.covering(spelling.of(name), at, at + 1) is some(listed)
+  style.exceptions.covering(spelling.of(name), at, at + 1) is some(listed)
     and words.runs(listed).has(as_name)
 }
 
@@ -440,15 +438,15 @@ fn Awaited.may_begin(self, next: [Text]) -> Bool {
 }
 
 // True of "MS Dhoni" and "Ewing, JR", whose two capitals are read as a title or a generation.
-fn may_hide_initials(sections: [Str], known: Titles) -> Bool {
-  words.split(sections[0]).any(word => is_two_capitals(word) and known.spelling(word) is not none)
-    or has_hidden_initials(sections[1..], known)
+fn may_hide_initials(sections: [Str], titles: Titles) -> Bool {
+  words.split(sections[0]).any(word => is_two_capitals(word) and titles.spelling(word) is not none)
+    or has_hidden_initials(sections[1..], titles)
 }
 
-fn has_hidden_initials(after_comma: [Str], known: Titles) -> Bool {
+fn has_hidden_initials(after_comma: [Str], titles: Titles) -> Bool {
   after_comma.any(section => words.split(section).any(word => {
     is_two_capitals(word)
-      and (known.spelling(word) is not none or vocabulary.suffix(word)?.generation is not none)
+      and (titles.spelling(word) is not none or vocabulary.suffix(word)?.generation is not none)
   }))
 }
 
@@ -456,14 +454,14 @@ fn is_two_capitals(word: Str) -> Bool { word.size == 2 and words.is_short_capita
 
 // True of "De Silva, M.D." and "Van Dyke, JR". If the name's words are just a family name, what's
 // read as a suffix or a title may be its given name. The Al of "Al Green, MD" is taken to be one.
-fn may_hide_given_name(name_words: [Text], after_comma: [Str], known: Titles) -> Bool {
+fn may_hide_given_name(name_words: [Text], after_comma: [Str], titles: Titles) -> Bool {
   [first, .., last] = name_words else return false
   if after_comma.is_empty() or vocabulary.is_also_given_name(first) { return false }
   if not name_words[..name_words.size - 1].all(vocabulary.can_precede_family) { return false }
-  if words.is_mixed_case(last) and has_hidden_initials(after_comma, known) { return true }
+  if words.is_mixed_case(last) and has_hidden_initials(after_comma, titles) { return true }
 
   after_comma.any(section => {
-    words.split(section).first_where(word => known.spelling(word) is none) is some(word)
+    words.split(section).first_where(word => titles.spelling(word) is none) is some(word)
       and vocabulary.suffix(word)?.is_also_name == true
   })
 }

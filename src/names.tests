@@ -1,6 +1,6 @@
 // Shows a name as "titles|given|family|suffixes".
 fn parts(text: Str) -> Text {
-  name = parse(text, Exceptions.empty()) else return "unclear"
+  name = parse(text, HouseStyle.built_in()) else return "unclear"
   [name.titles, name.given, name.family, name.suffixes.map(suffix => suffix.spelling)]
     .map(part => part.join(" "))
     .join("|")
@@ -61,7 +61,7 @@ test "what isn't plainly one person's name is unclear" {
   expect parts("Jo\u{1b}[2J Lee") == "unclear"
 }
 
-fn generations_of(text: Str) -> List<Generation> { generations(text, Exceptions.empty()) }
+fn generations_of(text: Str) -> List<Generation> { generations(text, HouseStyle.built_in()) }
 
 expect generations_of("John Smith PhD") == []
 expect generations_of("Smith Sr., John, 2nd, MD") == [Generation.senior, :numbered(2)]
@@ -121,5 +121,5 @@ test "each sure suffix is found, in any case and beside any punctuation" {
 }
 
 test "any text can be read, and a name always has a family name" (text: Text) {
-  if parse(text, Exceptions.empty()) is some(name) { expect not name.family.is_empty() }
+  if parse(text, HouseStyle.built_in()) is some(name) { expect not name.family.is_empty() }
 }

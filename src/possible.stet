@@ -1,17 +1,17 @@
 // Finds the pairs of contacts that the office still has to decide about.
 import ./alike { Tag }
 import ./duplicates { Suffixes }
-import ./exceptions { Exceptions }
 import ./grouping { Grouping }
 import ./groups { Pair }
+import ./house_style { HouseStyle }
 import ./linking
 
-pub spec fn is_among(pair: Pair, listed: [Pair]) -> Bool {
-  listed.has(pair) or listed.has((pair.1, pair.0))
+pub spec fn is_among(pair: Pair, found: [Pair]) -> Bool {
+  found.has(pair) or found.has((pair.1, pair.0))
 }
 
 // Returns the first alike pair of each two groups that could be one, in the list's order.
-pub fn pairs(grouped: Grouping, exceptions: Exceptions) -> List<Pair> {
+pub fn pairs(grouped: Grouping, style: HouseStyle) -> List<Pair> {
   // **It never asks about a pair that's been decided.**
   claim every pair in grouped.decisions.same { not is_among(pair, result) }
   claim every pair in grouped.decisions.different { not is_among(pair, result) }
@@ -20,13 +20,13 @@ pub fn pairs(grouped: Grouping, exceptions: Exceptions) -> List<Pair> {
   claim groups.are_apart(result, grouped.labels)
 
   labels = grouped.labels
-  outcomes = alike.without_letters(grouped, exceptions)
+  outcomes = alike.without_letters(grouped, style)
 
   // Grouping reads no suffix in "John Smith Senior KC", but there's one without the letters.
   uncovered = List.filled_by(labels.size, at => if outcomes[at] == grouped.unconfirmed[at] {
     grouped.suffixes[at]
   } else {
-    duplicates.suffixes(outcomes[at].spelling, exceptions)
+    duplicates.suffixes(outcomes[at].spelling, style)
   })
 
   readings = [GroupSuffixes(labels, grouped.suffixes), GroupSuffixes(labels, uncovered)]
@@ -34,7 +34,7 @@ pub fn pairs(grouped: Grouping, exceptions: Exceptions) -> List<Pair> {
   // These pairs of groups are marked different, or have been asked about.
   var settled = Set.of(grouped.decisions.different.map(((a, b)) => in_order(labels[a], labels[b])))
   var found = List<Pair>()
-  for (a, b) in alike_pairs(alike.tags(grouped, outcomes, exceptions), labels) {
+  for (a, b) in alike_pairs(alike.tags(grouped, outcomes, style), labels) {
     invariant every pair in grouped.decisions.different {
       settled.has(in_order(labels[pair.0], labels[pair.1])) and not is_among(pair, found)
     }

@@ -1,11 +1,12 @@
 import unicode
 import ./contacts { Contact }
 import ./decisions { Decisions }
+import ./helpers { style_with }
 import ./model { Office }
 
 fn pairs_among(contacts: [Contact], decisions: Decisions) -> List<Pair> {
-  listed = Exceptions.parse(model.listed)
-  pairs(grouping.of(contacts, listed, decisions), listed)
+  style = style_with(model.exception_lines)
+  pairs(grouping.of(contacts, style, decisions), style)
 }
 
 fn named(typed: [Text]) -> List<Contact> { typed.map(name => Contact { id: name, name }) }
@@ -57,16 +58,16 @@ test "confirming spellings changes neither the groups nor the questions" (
   front: NameWords,
   back: NameWords,
 ) {
-  listed = Exceptions.parse("AJ\nKC\nJohn Mbe\nJohn Smith")
+  style = style_with("AJ\nKC\nJohn Mbe\nJohn Smith")
   (a, b) = (front.map(at => name_words[at]).join(" "), back.map(at => name_words[at]).join(" "))
   forms: List<Text> = ["{a}, {b}", "{b} {a}", "{a} {b}", "{a} V, {b}", "{b} {a} V", "J. Smith"]
   typed = forms + forms.map(form => unicode.upper(form))
-  plain = grouping.of(named(typed + typed), listed, Decisions {})
+  plain = grouping.of(named(typed + typed), style, Decisions {})
 
   confirmed = typed.map(name => Contact { id: name, name, is_confirmed: true })
   for contacts in [named(typed) + confirmed, confirmed + confirmed] {
-    grouped = grouping.of(contacts, listed, Decisions {})
+    grouped = grouping.of(contacts, style, Decisions {})
     expect grouped.labels == plain.labels and grouped.suffixes == plain.suffixes
-    expect pairs(grouped, listed) == pairs(plain, listed)
+    expect pairs(grouped, style) == pairs(plain, style)
   }
 }

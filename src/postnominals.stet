@@ -1,7 +1,7 @@
 // Spots letters after a name, such as BSc or KC, that aren't in the vocabulary. Nothing can always
 // tell them from a name, so this goes by where a word was typed and how it looks.
 import unicode
-import ./exceptions { Exceptions }
+import ./house_style { HouseStyle }
 import ./names { Name, Section }
 import ./spelling
 import ./titles { Titles }
@@ -17,7 +17,7 @@ data Word {
 }
 
 // Reports whether `name`, which was read from `sections`, may have taken such letters for a name.
-pub fn may_be_in(name: Name, sections: [Section], exceptions: Exceptions) -> Bool {
+pub fn may_be_in(name: Name, sections: [Section], style: HouseStyle) -> Bool {
   // Most names have no such word anywhere, which is quicker to see.
   if not sections.any(section => typed_words(section.text).any(looks_like_letters)) { return false }
 
@@ -35,28 +35,29 @@ pub fn may_be_in(name: Name, sections: [Section], exceptions: Exceptions) -> Boo
 
   suspects = late.filter(word => has_capitals_of_letters(word.text))
   if suspects.is_empty() { return false }
-  listed = exceptions.runs_listed_in(spelling.of(name))
-  not suspects.all(word => is_settled(word, listed))
+  listed_runs = style.exceptions.runs_listed_in(spelling.of(name))
+  not suspects.all(word => is_settled(word, listed_runs))
 }
 
 // Counts the last words of a name that the exceptions spell as such letters, as KC, BSc or K.C. A
 // given and a family name have to come before them.
-pub fn count_listed(name_words: [Text], exceptions: Exceptions) -> Int {
+pub fn count_listed(name_words: [Text], style: HouseStyle) -> Int {
   // They only matter where there may be initials, which is quicker to see.
   if name_words.size <= 2 or not name_words.any(word => words.is_short_capitals(word)) { return 0 }
-  listed = exceptions.runs_listed_in(name_words.join(" "))
+  listed_runs = style.exceptions.runs_listed_in(name_words.join(" "))
   late = name_words[2..]
-  at = late.find_last_where(word => not is_listed_as_letters(word, listed)) else return late.size
+  at = late.find_last_where(word => not is_listed_as_letters(word, listed_runs))
+    else return late.size
   late.size - at - 1
 }
 
 // Returns a clear name as it was typed, but without the listed letters after its given and family
 // names, or none if it has no such letters. `tidied` is its tidy spelling.
-pub fn without_listed(typed: Str, tidied: Str, exceptions: Exceptions) -> Text? {
-  listed = exceptions.runs_listed_in(tidied)
-  if listed.is_empty() { return none }
-  name = try names.parse(typed, exceptions)
-  var letters = listed_after(name, listed, exceptions.titles)
+pub fn without_listed(typed: Str, tidied: Str, style: HouseStyle) -> Text? {
+  listed_runs = style.exceptions.runs_listed_in(tidied)
+  if listed_runs.is_empty() { return none }
+  name = try names.parse(typed, style)
+  var letters = listed_after(name, listed_runs, style.titles)
   if letters.is_empty() { return none }
 
   // This goes from the end, since "KC Price KC" has to keep its initials.
@@ -70,16 +71,16 @@ pub fn without_listed(typed: Str, tidied: Str, exceptions: Exceptions) -> Text? 
 
 // Returns the listed letters that end a name, if a given and a family name come before them. A
 // suffix or a title may stand among them, as in "Jo Lee BSc M.D. FRCS".
-fn listed_after(name: Name, listed: Map<Text, Text>, known: Titles) -> List<Text> {
+fn listed_after(name: Name, listed_runs: Map<Text, Text>, titles: Titles) -> List<Text> {
   name_words = name.given + name.family
   [_, _, .., last] = name_words else return []
-  if name.given.is_empty() or not can_leave_out(last, listed) { return [] }
+  if name.given.is_empty() or not can_leave_out(last, listed_runs) { return [] }
 
   var letters = List<Text>()
   for word in reverse name_words[2..] {
-    if can_leave_out(word, listed) {
+    if can_leave_out(word, listed_runs) {
       letters.push(word)
-    } else if names.read_suffix(word, 2) is none and known.spelling(word) is none {
+    } else if names.read_suffix(word, 2) is none and titles.spelling(word) is none {
       break
     }
   }
@@ -88,15 +89,19 @@ fn listed_after(name: Name, listed: Map<Text, Text>, known: Titles) -> List<Text
 }
 
 // IJzerman begins with two capitals, but it's a family name.
-fn can_leave_out(word: Str, listed: Map<Text, Text>) -> Bool {
-  is_listed_as_letters(word, listed) and not words.bare(word).starts_with("ij")
+fn can_leave_out(word: Str, listed_runs: Map<Text, Text>) -> Bool {
+  is_listed_as_letters(word, listed_runs) and not words.bare(word).starts_with("ij")
 }
 
-fn is_listed_as_letters(word: Str, listed: Map<Text, Text>) -> Bool {
+fn is_listed_as_letters(word: Str, listed_runs: Map<Text, Text>) -> Bool {
   var spelled = ""
   for run in words.runs(word) {
     spelled.add(
-      if words.has_letters(run) { listed.get(words.caseless(run)) else return false } else { run }
+      if words.has_letters(run) {
+        listed_runs.get(words.caseless(run)) else return false
+      } else {
+        run
+      }
     )
   }
 
@@ -247,10 +252,10 @@ fn begins_with_two_capitals(word: Str) -> Bool {
 
 // An exception shows that DESHAWN is a name. It also gives BSc its capitals, but can't keep it from
 // being moved.
-fn is_settled(word: Word, listed: Map<Text, Text>) -> Bool {
+fn is_settled(word: Word, listed_runs: Map<Text, Text>) -> Bool {
   words.runs(word.text).all(run => {
     if not has_capitals_of_letters(run) { return true }
-    listed_run = listed.get(words.caseless(run)) else return false
+    listed_run = listed_runs.get(words.caseless(run)) else return false
     not (word.is_moved and has_capitals_of_letters(listed_run))
   })
 }

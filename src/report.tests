@@ -1,10 +1,10 @@
 import ./decisions { Decisions }
-import ./exceptions { Exceptions }
 import ./grouping
+import ./house_style { HouseStyle }
 
 fn report_on(typed: [Text]) -> Text {
   contacts = List.filled_by(typed.size, at => Contact { id: "{at + 1}", name: typed[at] })
-  write(contacts, comparison.compare(grouping.of(contacts, Exceptions.empty(), Decisions {})))
+  write(contacts, comparison.compare(grouping.of(contacts, HouseStyle.built_in(), Decisions {})))
 }
 
 test "each part of a merge or a split is set apart" {

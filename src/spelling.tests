@@ -1,7 +1,7 @@
-import ./exceptions { Exceptions }
+import ./house_style { HouseStyle }
 
 fn spell(text: Str) -> Text {
-  of(names.parse(text, Exceptions.empty()) else panic("the tests use clear names"))
+  of(names.parse(text, HouseStyle.built_in()) else panic("the tests use clear names"))
 }
 
 test "a name typed in one case gets its capitals" {

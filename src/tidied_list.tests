@@ -1,6 +1,7 @@
 import csv
+import ./helpers { style_with }
 
-fn tidied(file: Str) -> Text { write(ContactList.parse(file), Exceptions.parse("MacLeod")) }
+fn tidied(file: Str) -> Text { write(ContactList.parse(file), style_with("MacLeod")) }
 
 test "only the names that aren't confirmed change, though other cells look like them" {
   file = """

@@ -1,5 +1,5 @@
 // Decides the spelling that a name has in the tidied list.
-import ./exceptions { Exceptions }
+import ./house_style { HouseStyle }
 import ./letters
 import ./names
 import ./spelling
@@ -9,7 +9,7 @@ pub type Basis = tidied | confirmed | unclear
 
 pub data Outcome { spelling: Text, basis: Basis }
 
-pub fn tidy(typed: Str, is_confirmed: Bool, exceptions: Exceptions) -> Outcome {
+pub fn tidy(typed: Str, is_confirmed: Bool, style: HouseStyle) -> Outcome {
   // **A confirmed spelling is kept letter for letter.**
   claim if is_confirmed { result.spelling == typed }
   claim (result.basis is :confirmed) == is_confirmed
@@ -19,15 +19,15 @@ pub fn tidy(typed: Str, is_confirmed: Bool, exceptions: Exceptions) -> Outcome {
   claim letters.are_same(typed, result.spelling)
 
   // Tidying doesn't drop or change a generational suffix.
-  claim if keeps_generations(typed, result.spelling, exceptions) returns is_kept { is_kept }
+  claim if keeps_generations(typed, result.spelling, style) returns is_kept { is_kept }
 
   if is_confirmed { return Outcome { spelling: typed, basis: :confirmed } }
 
   // Moving the family name to the end can change how it reads. In "M.D., John Paul", it would
   // turn into a degree. So a new spelling is only used if it survives a second reading.
-  if respell(typed, exceptions) is some(spelling)
-      and respell(spelling, exceptions) == spelling
-      and keeps_generations(typed, spelling, exceptions)
+  if respell(typed, style) is some(spelling)
+      and respell(spelling, style) == spelling
+      and keeps_generations(typed, spelling, style)
       and letters.are_kept(typed, spelling) {
     return Outcome { spelling, basis: :tidied }
   }
@@ -37,26 +37,24 @@ pub fn tidy(typed: Str, is_confirmed: Bool, exceptions: Exceptions) -> Outcome {
 
 // **Tidying an already tidy name changes nothing,** whether or not its owner has since confirmed
 // it.
-pub proof fn tidying_twice(typed: Str, is_confirmed: Bool, exceptions: Exceptions) {
-  claim if tidy(typed, false, exceptions) returns once {
-    if tidy(once.spelling, is_confirmed, exceptions) returns twice {
-      twice.spelling == once.spelling
-    }
+pub proof fn tidying_twice(typed: Str, is_confirmed: Bool, style: HouseStyle) {
+  claim if tidy(typed, false, style) returns once {
+    if tidy(once.spelling, is_confirmed, style) returns twice { twice.spelling == once.spelling }
   }
 }
 
-fn respell(text: Str, exceptions: Exceptions) -> Text? {
-  exceptions.apply(spelling.of(try names.parse(text, exceptions)))
+fn respell(text: Str, style: HouseStyle) -> Text? {
+  style.exceptions.apply(spelling.of(try names.parse(text, style)))
 }
 
 // A suffix can come to light, as the V of "Smith V, John" does, but one that was read has to stay.
-pub fn keeps_generations(typed: Str, spelling: Str, exceptions: Exceptions) -> Bool {
-  generations = names.generations(typed, exceptions)
+pub fn keeps_generations(typed: Str, spelling: Str, style: HouseStyle) -> Bool {
+  generations = names.generations(typed, style)
   if generations.is_empty() { return true }
-  if generations != names.generations(spelling, exceptions) { return false }
+  if generations != names.generations(spelling, style) { return false }
 
   // A listed Sr. at the front can't make up for a Senior that's lost.
-  not generations.any(generation => exceptions.titles.may_mean(generation))
-    or names.own_generations(typed, exceptions).is_empty()
-    or not names.own_generations(spelling, exceptions).is_empty()
+  not generations.any(generation => style.titles.may_mean(generation))
+    or names.own_generations(typed, style).is_empty()
+    or not names.own_generations(spelling, style).is_empty()
 }

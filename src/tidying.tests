@@ -1,13 +1,13 @@
 import unicode
-import ./titles { Titles }
+import ./helpers { style_with }
 import ./vocabulary
 import ./words
 
-fn office_exceptions() -> Exceptions {
-  Exceptions.parse("ffrench\nMacLeod\nVan Dyke\nNaosuke Ii\nKi-moon")
+fn office_style() -> HouseStyle {
+  style_with("ffrench\nMacLeod\nVan Dyke\nNaosuke Ii\nKi-moon")
 }
 
-fn tidied(typed: Str) -> Outcome { tidy(typed, false, office_exceptions()) }
+fn tidied(typed: Str) -> Outcome { tidy(typed, false, office_style()) }
 
 test "the rules and the exceptions are both applied" {
   expect tidied("MACLEOD JR, DR IAN") == Outcome { spelling: "Dr. Ian MacLeod Jr.", basis: :tidied }
@@ -16,15 +16,15 @@ test "the rules and the exceptions are both applied" {
 }
 
 test "an exception keeps a last word from being read as a title" {
-  listed = Exceptions.parse("Price MS\nMary Ann Miss")
-  expect tidy(each("Helen Price MS", "HELEN PRICE MS"), false, listed)
+  style = style_with("Price MS\nMary Ann Miss")
+  expect tidy(each("Helen Price MS", "HELEN PRICE MS"), false, style)
     == Outcome { spelling: "Helen Price MS", basis: :tidied }
-  expect tidy("mary ann miss", false, listed).spelling == "Mary Ann Miss"
+  expect tidy("mary ann miss", false, style).spelling == "Mary Ann Miss"
 }
 
 test "a confirmed spelling is kept, whatever the rules and exceptions say" {
   typed = each("bell hooks", " Ian  Macleod ", "Lee, jo", "Jose\u{301}", "")
-  expect tidy(typed, true, office_exceptions()) == Outcome { spelling: typed, basis: :confirmed }
+  expect tidy(typed, true, office_style()) == Outcome { spelling: typed, basis: :confirmed }
 }
 
 test "a name that can't be read, or would read differently once tidied, is left as typed" {
@@ -67,12 +67,12 @@ fn sorted_letters(text: Str) -> List<Char> {
 test "an i with a second dot keeps it" {
   dots = each("\u{307}", "\u{307}\u{307}")
   expect tidied("i{dots}nan") == Outcome { spelling: "I{dots}nan", basis: :tidied }
-  expect_no_letter_lost("i{dots}nan", Exceptions.empty())
+  expect_no_letter_lost("i{dots}nan", HouseStyle.built_in())
 }
 
 // `tidy` hides a spelling that loses a letter by calling the name unclear, so look before it does.
-fn expect_no_letter_lost(typed: Str, exceptions: Exceptions) {
-  spelling = respell(typed, exceptions) else return
+fn expect_no_letter_lost(typed: Str, style: HouseStyle) {
+  spelling = respell(typed, style) else return
   expect sorted_letters(spelling) == sorted_letters(typed)
   expect letters.are_kept(typed, spelling)
 }
@@ -85,14 +85,14 @@ test "tidying keeps every letter, and doing it again changes nothing" (
   once = tidied(typed).spelling
   expect sorted_letters(once) == sorted_letters(typed)
   expect tidied(once).spelling == once
-  expect_no_letter_lost(typed, office_exceptions())
+  expect_no_letter_lost(typed, office_style())
 }
 
 test "the same holds of any text" (typed: Text) {
   once = tidied(typed).spelling
   expect sorted_letters(once) == sorted_letters(typed)
   expect tidied(once).spelling == once
-  expect_no_letter_lost(typed, office_exceptions())
+  expect_no_letter_lost(typed, office_style())
 }
 
 test "no letter that has a case is lost, at the start of a word or inside it" {
@@ -100,7 +100,7 @@ test "no letter that has a case is lost, at the start of a word or inside it" {
     c = Char.of(code) else continue
     if unicode.upper_char(c) == c and unicode.lower_char(c) == c { continue }
     typed = "{c}a{c} Mc{c}{c}"
-    expect respell(typed, Exceptions.empty()) is some(spelling)
+    expect respell(typed, HouseStyle.built_in()) is some(spelling)
       and letters.are_kept(typed, spelling)
   }
 }
@@ -170,7 +170,7 @@ const letter_layouts: List<Text> = [
 
 type Shape = Int where 0 <= it < letter_shapes.size
 
-fn expect_letters_kept(letters: Str, given: Str, family: Str, exceptions: Exceptions) {
+fn expect_letters_kept(letters: Str, given: Str, family: Str, style: HouseStyle) {
   for layout in letter_layouts {
     // "Van Morrison, KC" can't be told from "Van Dyke, AJ", which is to be turned around.
     may_be_initials = letters.char_count() <= 3 and letters.char_list().all(unicode.is_upper)
@@ -179,7 +179,7 @@ fn expect_letters_kept(letters: Str, given: Str, family: Str, exceptions: Except
     }
 
     typed = layout.replace("<", given).replace(">", family).replace("*", letters)
-    spelling = tidy(typed, false, exceptions).spelling
+    spelling = tidy(typed, false, style).spelling
     expect spelling.contains(letters)
     (before, _) = spelling.cut_text(letters)
     expect before.lower_ascii().contains(given.lower_ascii()) and before.contains(family)
@@ -193,12 +193,12 @@ test "letters after a name keep their capitals and stay behind it, listed or not
   is_listed: Bool,
 ) {
   letters = letter_shapes[shape].replace("1", first.text).replace("2", second.text)
-  exceptions = Exceptions.parse(if is_listed { letters } else { "" })
+  style = style_with(if is_listed { letters } else { "" })
   for given in ["Helen", "J", "AJ", "Mary Ann", "Al", "Des", "Van", "Junior"] {
     for family in ["Price", "van der Berg", "Smith-Jones", "Lord", "Senior", "Le", "Das"] {
       // After two other words, Junior is a suffix and not a given name.
       if given == "Junior" and family == "van der Berg" { continue }
-      expect_letters_kept(letters, given, family, exceptions)
+      expect_letters_kept(letters, given, family, style)
     }
   }
 }
@@ -206,7 +206,7 @@ test "letters after a name keep their capitals and stay behind it, listed or not
 test "so do letters that are also a title or a particle" {
   given = each("Helen", "Al", "Van")
   family = each("Price", "van der Berg", "Le")
-  expect_letters_kept(each("MS", "DO"), given, family, Exceptions.empty())
+  expect_letters_kept(each("MS", "DO"), given, family, HouseStyle.built_in())
 }
 
 test "so do letters after a name that lacks a space" {
@@ -380,8 +380,8 @@ test "brackets or quotes around any words of a name are kept around them, or bot
 }
 
 test "an exception can be a whole name with its title" {
-  listed = Exceptions.parse("Mr Piers ffolkes")
-  expect tidy("Mr Piers ffolkes", false, listed).spelling == "Mr. Piers ffolkes"
+  style = style_with("Mr Piers ffolkes")
+  expect tidy("Mr Piers ffolkes", false, style).spelling == "Mr. Piers ffolkes"
 }
 
 test "a listed name keeps its capitals, whatever punctuation tidying gives the rest of it" {
@@ -398,7 +398,7 @@ test "a listed name keeps its capitals, whatever punctuation tidying gives the r
       line = "{title}{name}{suffix}"
       expected = "{tidy_title}{name}{tidy_suffix}"
       for typed in [line, unicode.upper(line), expected] {
-        expect tidy(typed, false, Exceptions.parse(line))
+        expect tidy(typed, false, style_with(line))
           == Outcome { spelling: expected, basis: :tidied }
       }
     }
@@ -537,7 +537,7 @@ test "a role is never put in front of a given and a family name, whatever else i
 }
 
 test "a double family name is turned around if one exception covers all of it" {
-  listed = Exceptions.parse(
+  style = style_with(
     each(
       "Garcia Lopez",
       "Maria Garcia Lopez",
@@ -551,13 +551,13 @@ test "a double family name is turned around if one exception covers all of it" {
     "DR GARCIA  LOPEZ, MARIA, JR",
     "garcia lopez, maria jr dr.",
   ] {
-    expect tidy(typed, false, listed)
+    expect tidy(typed, false, style)
       == Outcome { spelling: "Dr. Maria Garcia Lopez Jr.", basis: :tidied }
   }
 }
 
 test "it isn't if the exceptions cover only some of it, or each word apart, or somebody else" {
-  for (typed, listed) in [
+  for (typed, lines) in [
     ("Garcia Lopez, Maria", "Garcia\nLopez"),
     ("Garcia Lopez, Maria", "Maria Garcia\nLopez"),
     ("Garcia Lopez, Luis", "Maria Garcia Lopez"),
@@ -569,8 +569,7 @@ test "it isn't if the exceptions cover only some of it, or each word apart, or s
     ("John Smith, John Smith Lee", "John Smith Lee"),
     ("Garcia Lopez, FRCS", "Garcia Lopez"),
   ] {
-    expect tidy(typed, false, Exceptions.parse(listed))
-      == Outcome { spelling: typed, basis: :unclear }
+    expect tidy(typed, false, style_with(lines)) == Outcome { spelling: typed, basis: :unclear }
   }
 }
 
@@ -652,8 +651,8 @@ test "after one other name, Mbe is read as any family name is, if it's typed or 
         unicode.lower(ordinary),
         ordinary.replace("Fox", "FOX"),
       ] {
-        plain = tidy(typed, false, Exceptions.parse(line))
-        expect tidy(as_mbe(typed), false, Exceptions.parse(as_mbe(line)))
+        plain = tidy(typed, false, style_with(line))
+        expect tidy(as_mbe(typed), false, style_with(as_mbe(line)))
           == Outcome { ..plain, spelling: as_mbe(plain.spelling) }
       }
     }
@@ -665,34 +664,30 @@ fn as_mbe(text: Str) -> Text {
 }
 
 test "anywhere else it's read as any honor is, whoever else is listed" {
-  listed = Exceptions.parse("Peter Mbe\nDr Paul Mbe")
+  style = style_with("Peter Mbe\nDr Paul Mbe")
   for typed in [
     "PAUL MBE", "paul mbe", "Paul MBE", "Mr Smith MBE", "Smith MBE, John", "Helen Price Mbe",
     "Price, Helen Mbe", "Helen Price, Mbe", "Mr Smith, Mbe", "J. P. Mbe", "Smith Jr Mbe", "Mr Mbe",
     "Mbe, Paul", "Paul MBE Smith", "Paul Mbe-Smith",
   ] {
     other =
-      tidy(typed.replace("MBE", "CBE").replace("Mbe", "Cbe").replace("mbe", "cbe"), false, listed)
-    expect tidy(typed, false, listed)
+      tidy(typed.replace("MBE", "CBE").replace("Mbe", "Cbe").replace("mbe", "cbe"), false, style)
+    expect tidy(typed, false, style)
       == Outcome { ..other, spelling: other.spelling.replace("CBE", "MBE").replace("Cbe", "Mbe") }
   }
 }
 
-fn with_titles(titles: Str, listed: Str = "") -> Exceptions {
-  Exceptions.parse(listed, Titles.parse(titles))
-}
-
 test "an exception covers a listed title, whichever of them has a period" {
   title = each("Cllr", "Cllr.")
-  listed = with_titles(title, each("Cllr", "Cllr.") + " Piers ffolkes")
-  expect tidy(each("CLLR PIERS FFOLKES", "Ffolkes, Cllr. Piers"), false, listed)
+  style = style_with(each("Cllr", "Cllr.") + " Piers ffolkes", title)
+  expect tidy(each("CLLR PIERS FFOLKES", "Ffolkes, Cllr. Piers"), false, style)
     == Outcome { spelling: "{title} Piers ffolkes", basis: :tidied }
 }
 
 test "two capitals that spell a listed title may be initials too" {
-  listed = with_titles("Br.")
-  expect tidy(each("BR Ambedkar", "Ambedkar, BR"), false, listed).basis is :unclear
-  expect tidy(each("BR JOHN LEE", "BR John Lee", "Lee, Br John"), false, listed).spelling
+  style = style_with(title_lines: "Br.")
+  expect tidy(each("BR Ambedkar", "Ambedkar, BR"), false, style).basis is :unclear
+  expect tidy(each("BR JOHN LEE", "BR John Lee", "Lee, Br John"), false, style).spelling
     == "Br. John Lee"
 }
 
@@ -711,15 +706,14 @@ test "a listed title works just as Sgt. does, in any name" (
   rest: List<(Gap, Fragment)>,
 ) {
   exception_lines = "Van Dyke\nSgt john ffrench\nPaul Mbe"
-  (built_in, listed) =
-    (Exceptions.parse(exception_lines), with_titles("Cllr.", as_cllr(exception_lines)))
+  (built_in, style) = (style_with(exception_lines), style_with(as_cllr(exception_lines), "Cllr."))
   for layout in title_layouts {
     for title in ["Sgt.", "SGT.", "sgt ", "Sgt "] {
       typed = layout.replace("*", title).replace(" )", ")").replace("<", build(first, rest))
       usual = tidy(typed, false, built_in)
-      outcome = tidy(as_cllr(typed), false, listed)
+      outcome = tidy(as_cllr(typed), false, style)
       expect outcome == Outcome { ..usual, spelling: as_cllr(usual.spelling) }
-      expect names.generations(as_cllr(typed), listed) == names.generations(typed, built_in)
+      expect names.generations(as_cllr(typed), style) == names.generations(typed, built_in)
     }
   }
 }
@@ -739,10 +733,10 @@ test "listing a title changes no spelling of a name that doesn't have that word"
 ) {
   typed = build(first, rest)
   exception_lines = "Revd john ffrench Sr\nMary Lee\nJohn smith Jr PhD\nVan Dyke"
-  before = tidy(typed, false, with_titles(listable_titles[already], exception_lines))
+  before = tidy(typed, false, style_with(exception_lines, listable_titles[already]))
   for title in listable_titles {
     if letters.caseless_runs(typed).has(letters.caseless_runs(title)[0]) { continue }
-    expect tidy(typed, false, with_titles("{listable_titles[already]}\n{title}", exception_lines))
+    expect tidy(typed, false, style_with(exception_lines, "{listable_titles[already]}\n{title}"))
       == before
   }
 }
@@ -753,18 +747,18 @@ test "whatever title is listed, no letter is lost, and tidying again changes not
   drawn: ListableTitle,
 ) {
   title = listable_titles[drawn]
-  listed = with_titles(title)
+  style = style_with(title_lines: title)
   for layout in title_layouts {
     typed = layout.replace("*", title).replace("<", build(first, rest))
-    once = tidy(typed, false, listed).spelling
-    expect tidy(once, false, listed).spelling == once
-    expect_no_letter_lost(typed, listed)
+    once = tidy(typed, false, style).spelling
+    expect tidy(once, false, style).spelling == once
+    expect_no_letter_lost(typed, style)
   }
 }
 
 test "a listed Sr. is a title in front of a name" {
   title = each("Sr.", "Sr")
-  listed = with_titles(title)
+  style = style_with(title_lines: title)
   for (typed, expected) in [
     ("SR MARIA LOPEZ", "* Maria Lopez"),
     ("Lopez, sr. maria", "* Maria Lopez"),
@@ -775,14 +769,14 @@ test "a listed Sr. is a title in front of a name" {
     ("Sr Juan Gil Jr", "* Juan Gil Jr."),
     ("Gil Sr, Sr Juan", "* Juan Gil Sr."),
   ] {
-    expect tidy(typed, false, listed)
+    expect tidy(typed, false, style)
       == Outcome { spelling: expected.replace("*", title), basis: :tidied }
   }
 }
 
 test "a suffix or a degree after a name is read as before, even if it's listed as a title" {
   title = each("Sr.", "Sr", "Jr", "III", "Senior", "Md.", "PhD", "Esq", "OBE", "Mbe")
-  listed = with_titles(title)
+  style = style_with(title_lines: title)
   word = title.trim_suffix(".")
   for layout in [
     "John Smith *",
@@ -803,45 +797,45 @@ test "a suffix or a degree after a name is read as before, even if it's listed a
   ] {
     for cased in [unicode.upper(word), unicode.lower(word)] {
       typed = layout.replace("*", cased)
-      expect tidy(typed, false, listed) == tidy(typed, false, Exceptions.empty())
+      expect tidy(typed, false, style) == tidy(typed, false, HouseStyle.built_in())
     }
   }
 }
 
 test "so is one after a family name alone, unless it may be a given name" {
-  listed = with_titles("Sr.\nMd.")
-  expect tidy(each("Smith, Sr., John", "Smith Sr, John"), false, listed).spelling
-    == "John Smith Sr."
-  expect tidy("Smith, Sr", false, listed).spelling == "Smith Sr."
-  expect tidy("Rahman, md", false, listed).spelling == "Md. Rahman"
+  style = style_with(title_lines: "Sr.\nMd.")
+  expect tidy(each("Smith, Sr., John", "Smith Sr, John"), false, style).spelling == "John Smith Sr."
+  expect tidy("Smith, Sr", false, style).spelling == "Smith Sr."
+  expect tidy("Rahman, md", false, style).spelling == "Md. Rahman"
 }
 
 test "an exception covers such a word as a title and as a suffix" {
-  listed = with_titles("Sr\nMd.", "Sr. Jo ffolkes Sr\nMd Al ffrench MD")
-  expect tidy("SR JO FFOLKES SR", false, listed).spelling == "Sr Jo ffolkes Sr."
-  expect tidy("MD AL FFRENCH MD", false, listed).spelling == "Md. Al ffrench, MD"
+  style = style_with("Sr. Jo ffolkes Sr\nMd Al ffrench MD", "Sr\nMd.")
+  expect tidy("SR JO FFOLKES SR", false, style).spelling == "Sr Jo ffolkes Sr."
+  expect tidy("MD AL FFRENCH MD", false, style).spelling == "Md. Al ffrench, MD"
 }
 
 test "a listed Sr. doesn't hide that tidying would make a suffix into a name" {
   typed = each("Sr.", "Sgt.") + " Lee PhD Senior"
-  expect tidy(typed, false, with_titles("Sr.")) == Outcome { spelling: typed, basis: :unclear }
+  expect tidy(typed, false, style_with(title_lines: "Sr."))
+    == Outcome { spelling: typed, basis: :unclear }
 }
 
 fn in_each_case(text: Str) -> List<Text> { [text, unicode.upper(text), unicode.lower(text)] }
 
 test "a lone I or V after the comma is an initial wherever another letter is" (drawn: FrontWords) {
   family = (drawn.map(at => front_words[at]) + ["Lee"]).join(" ")
-  for listed in [Exceptions.empty(), Exceptions.parse(family)] {
+  for style in [HouseStyle.built_in(), style_with(family)] {
     for layout in [
       "<, *", "<, *.", "<, * Jo", "<, *. B.", "Dr <, *", "<, Dr *", "<, *. (Dr)", "<, * Jr",
       "< Jr, *.", "<, III, *", "<, *., PhD",
     ] {
       // No other word has a Q.
       for typed in in_each_case(layout.replace("<", family).replace("*", "Q")) {
-        plain = tidy(typed, false, listed)
+        plain = tidy(typed, false, style)
         if plain.basis is :unclear { continue }
         for (capital, small) in [("I", "i"), ("V", "v")] {
-          expect tidy(typed.replace("Q", capital).replace("q", small), false, listed)
+          expect tidy(typed.replace("Q", capital).replace("q", small), false, style)
             == Outcome { ..plain, spelling: plain.spelling.replace("Q", capital) }
         }
       }
@@ -875,9 +869,9 @@ test "a family name of several words is only left with no given name where a pla
     for word in after_family_words {
       for at, typed in in_each_case(layout.replace("<", "{start} Fox").replace("*", word)) {
         plain = in_each_case(layout.replace("<", "Fox").replace("*", word))[at]
-        usual = names.parse(plain, Exceptions.empty())
+        usual = names.parse(plain, HouseStyle.built_in())
         has_no_given = usual?.given == List<Text>()
-        name = names.parse(typed, Exceptions.empty()) else {
+        name = names.parse(typed, HouseStyle.built_in()) else {
           expect not has_no_given or vocabulary.suffix(word)?.is_also_name == true
           continue
         }
@@ -894,10 +888,10 @@ test "a family name of several words is only left with no given name where a pla
 
 test "a family name that may be a suffix is turned around just when it would stay a family name" {
   family = each("Senior", "Junior", "Vi")
-  listed = Exceptions.parse("Hill {family}")
+  style = style_with("Hill {family}")
   for (layout, expected) in [("*, Jo", "Jo *"), ("*, Dr J.A. Jr", "Dr. J.A. * Jr.")] {
     for typed in in_each_case(layout.replace("*", family)) {
-      expect tidy(typed, false, listed)
+      expect tidy(typed, false, style)
         == Outcome { spelling: expected.replace("*", family), basis: :tidied }
     }
   }
@@ -906,7 +900,7 @@ test "a family name that may be a suffix is turned around just when it would sta
     "*, Jo Ann", "*, J. A., PhD", "*, Jo van", "de *, Jo", "de la *, Jo", "Hill *, Jo",
   ] {
     for typed in in_each_case(layout.replace("*", family)) {
-      expect tidy(typed, false, listed) == Outcome { spelling: typed, basis: :unclear }
+      expect tidy(typed, false, style) == Outcome { spelling: typed, basis: :unclear }
     }
   }
 }
@@ -926,22 +920,22 @@ test "several titles in brackets are read, or make a name unclear, wherever one 
   rest: List<(Gap, Fragment)>,
   ranks: Ranks,
 ) {
-  listed = with_titles("Cllr")
+  style = style_with(title_lines: "Cllr")
   several = ranks.map(rank => rank.typed).join(" ")
   for name in [build(first, rest), "Jo Lee", "Lee, Jo", "van Dijk, J. A.", "LEE JR, JO ANN"] {
     for layout in ["< (*)", "< (*).", "<, (*)", "(*) <", "< (*) Jr", "< (*), PhD", "< (*), Ann"] {
-      one = tidy(layout.replace("<", name).replace("*", "Capt"), false, listed)
-      outcome = tidy(layout.replace("<", name).replace("*", several), false, listed)
+      one = tidy(layout.replace("<", name).replace("*", "Capt"), false, style)
+      outcome = tidy(layout.replace("<", name).replace("*", several), false, style)
       if one.basis is :unclear {
         // Where the brackets are just a part of the name, one more word may change how it reads.
-        other = tidy(layout.replace("<", name).replace("*", "Bob"), false, listed)
+        other = tidy(layout.replace("<", name).replace("*", "Bob"), false, style)
         expect outcome.basis is :unclear or other.basis is :unclear
       } else if not one.spelling.contains("(Capt") {
         spelling = one.spelling.replace("Capt.", ranks.map(rank => rank.tidy).join(" "))
 
         // After two titles, a family name such as Miss would be read again as a third.
         expected = Outcome { spelling, basis: :tidied }
-        if tidy(spelling, false, listed) == expected {
+        if tidy(spelling, false, style) == expected {
           expect outcome == expected
         } else {
           expect outcome.basis is :unclear
@@ -963,8 +957,8 @@ test "brackets with any other word in them aren't read as titles" {
 
   // After a name, a listed Sr. is the suffix.
   typed = each("Jo Lee (Rev Sr)", "Lee, Jo (Sr Dr)")
-  expect tidy(typed, false, with_titles("Sr.")).basis is :unclear
-  expect names.generations(typed, with_titles("Sr.")) == [vocabulary.Generation.senior]
+  expect tidy(typed, false, style_with(title_lines: "Sr.")).basis is :unclear
+  expect names.generations(typed, style_with(title_lines: "Sr.")) == [vocabulary.Generation.senior]
 }
 
 test "after a comma and a given name, Vi is read as any given name is" (drawn: GivenWords) {
@@ -1035,13 +1029,13 @@ test "listed letters after a name don't change how the name is spelled" (
 ) {
   for shape in ["12", "1212", "12c", "1d2", "(12)", "1.2.", "12 1d2"] {
     letters = unicode.nfc(shape.replace("1", first.text).replace("2", second.text))
-    listed = Exceptions.parse(letters.replace(" ", "\n"))
+    style = style_with(letters.replace(" ", "\n"))
     for given in ["AJ", "ANN", "Mr TE", "John AJ", "Helen"] {
       for family in ["Price", "PRICE", "McDonald", "McDONALD", "van Dijk", "van DIJK", "Le"] {
-        plain = tidy("{given} {family}", false, listed)
+        plain = tidy("{given} {family}", false, style)
         if plain.basis is :unclear { continue }
         for typed in [letters, unicode.upper(letters)] {
-          outcome = tidy("{given} {family} {typed}", false, listed)
+          outcome = tidy("{given} {family} {typed}", false, style)
           expect outcome == Outcome { ..plain, spelling: "{plain.spelling} {letters}" }
         }
       }
@@ -1050,6 +1044,6 @@ test "listed letters after a name don't change how the name is spelled" (
 }
 
 test "a listed family name isn't taken for such letters" {
-  expect tidy("John AJ O'Neil", false, Exceptions.parse("O'Neil")).spelling == "John AJ O'Neil"
+  expect tidy("John AJ O'Neil", false, style_with("O'Neil")).spelling == "John AJ O'Neil"
   expect tidied("ANN Marie MACLEOD").spelling == "Ann Marie MacLeod"
 }

@@ -1,5 +1,5 @@
 import unicode
-import ./exceptions { Exceptions }
+import ./house_style { HouseStyle }
 import ./tidying { Outcome }
 
 expect title("DR") == "Dr." and title("miss.") == "Miss" and title("Drew") is none
@@ -30,16 +30,16 @@ test "the vocabulary has just these titles and suffixes, spelled just so" {
 }
 
 test "each of them gets that spelling in a name, in any case and with or without its last period" {
-  for (known, layout, tidy_layout) in [
+  for (spellings, layout, tidy_layout) in [
     (right_titles, "* Helen Price", "* Helen Price"),
     (right_generations, "Helen Price *", "Helen Price *"),
     (right_degrees, "Helen Price *", "Helen Price, *"),
     (right_degrees, "Price, Helen, *", "Helen Price, *"),
   ] {
-    for word in known.words() {
+    for word in spellings.words() {
       for written in [word, word.trim_suffix(".")] {
         for cased in ["{written}", unicode.upper(written), unicode.lower(written)] {
-          expect tidying.tidy(layout.replace("*", cased), false, Exceptions.empty())
+          expect tidying.tidy(layout.replace("*", cased), false, HouseStyle.built_in())
             == Outcome { spelling: tidy_layout.replace("*", word), basis: :tidied }
         }
       }
