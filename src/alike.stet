@@ -4,10 +4,9 @@ import unicode
 import ./duplicates
 import ./grouping { Grouping }
 import ./house_style { HouseStyle }
+import ./listed_letters
 import ./names
 import ./old_cleaner { OldCleaner }
-import ./postnominals
-import ./spelling
 import ./tidying { Outcome }
 import ./words
 
@@ -34,11 +33,30 @@ pub fn without_letters(grouped: Grouping, style: HouseStyle) -> List<Outcome> {
   for at, outcome in grouped.unconfirmed {
     if outcome.basis is :unclear { continue }
     typed = grouped.contacts[at].name
-    rest = postnominals.without_listed(typed, outcome.spelling, style) else continue
+    rest = cross_out_letters(typed, outcome.spelling, style) else continue
     outcomes[at] = tidying.tidy(rest, false, style)
   }
 
   outcomes
+}
+
+// Returns a clear name as it was typed, but without the listed letters after its given and family
+// names, or none if it has no such letters. `tidied` is its tidy spelling.
+fn cross_out_letters(typed: Str, tidied: Str, style: HouseStyle) -> Text? {
+  listed_runs = style.exceptions.runs_listed_in(tidied)
+  if listed_runs.is_empty() { return none }
+  name = try names.parse(typed, style)
+  if name.given.is_empty() { return none }
+  var letters = listed_letters.for_possible(name.given + name.family, listed_runs, style.titles)
+  if letters.is_empty() { return none }
+
+  // This goes from the end, since "KC Price KC" has to keep its initials.
+  var kept = List<Text>()
+  for word in reverse words.split(typed.replace(",", " , ")) {
+    if letters.last() == word { _ = letters.pop() } else { kept.push(word) }
+  }
+
+  kept.reversed().join(" ")
 }
 
 // Returns the tags of each contact's name. `outcomes` is what `without_letters` returns.
@@ -93,7 +111,7 @@ fn shorten(outcome: Outcome, style: HouseStyle) -> ShortName? {
   if outcome.basis is :unclear { return none }
   name = try names.parse(outcome.spelling, style)
   word = try name.given.first()
-  given = if words.is_short_capitals(word) and spelling.has_short_initials(name) {
+  given = if words.is_short_capitals(word) and name.has_initials {
     unicode.first_graphemes(word, 1)
   } else {
     word

@@ -1,6 +1,8 @@
 // Reads a person's name, written as "Dr. Anna van der Berg Jr." or "van der Berg Jr., Dr. Anna".
 import unicode
+import ./exceptions { Exceptions }
 import ./house_style { HouseStyle }
+import ./listed_letters
 import ./postnominals
 import ./spelling
 import ./titles { Titles }
@@ -13,7 +15,7 @@ pub data Name {
   given: List<Text> = [],
   family: List<Text>,
   suffixes: List<Suffix> = [],
-  listed_letters: Int = 0,  // This many words at the end are letters such as KC, if that matters.
+  has_initials: Bool = false,  // Its given names of two or three capitals are initials, as AJ is.
 }
 
 // The text between two commas. Its words are titles, then the name's own, and then suffixes. The
@@ -151,22 +153,13 @@ fn find_parts(
   // Once it's last, the family name of "Senior, John Paul" would be read as a suffix. It isn't one,
   // though the V of "Senior V, John Paul" is.
   family_at = in_order.size - name_sections[0].size + last_name_at(name_sections[0])
-  would_be_suffix =
-    family_at >= 2 and read_suffix(in_order[family_at], family_at)?.generation is not none
+  would_be_suffix = family_at >= 2
+    and vocabulary.read_suffix(in_order[family_at], family_at)?.generation is not none
   if would_be_suffix {
     suffixes = trailing_suffixes(in_order[family_at + 1..], family_at) + suffixes
   }
 
-  listed_letters = postnominals.count_listed(in_order, style)
-  start = family_start(in_order, not titles.is_empty(), listed_letters)
-  name = Name {
-    titles,
-    given: copy in_order[..start],
-    family: copy in_order[start..],
-    suffixes,
-    listed_letters,
-  }
-
+  name = Name.of(titles, in_order, suffixes, style.exceptions)
   turned: List<Text> = if name_sections is [family, _] { family } else { [] }
   is_doubtful = would_be_suffix
     or (after_given is some(word) and may_be_given_vi(word, in_order))
@@ -326,8 +319,9 @@ fn leading_titles(section: [Text], titles: Titles) -> List<Text> {
 // Maria", or else "John Smith, Sr." could be grouped with his son.
 fn titles_after_comma(section: [Text], words_before: Int, titles: Titles) -> List<Text> {
   var found = leading_titles(section, titles)
-  at = section[..found.size].find_where(word => read_suffix(word, words_before) is not none)
-    else return found
+  at = section[..found.size].find_where(
+    word => vocabulary.read_suffix(word, words_before) is not none
+  ) else return found
   is_name_next =
     section[found.size..].any(word => { vocabulary.suffix(word) is none or is_lone_letter(word) })
 
@@ -377,23 +371,10 @@ fn trailing_suffixes(section: [Text], words_before: Int) -> List<Suffix> {
       }
     }
 
-    suffixes.push(read_suffix(word, words_before + at) else break)
+    suffixes.push(vocabulary.read_suffix(word, words_before + at) else break)
   }
 
   suffixes.reversed()
-}
-
-pub fn read_suffix(word: Str, words_before: Int) -> Suffix? {
-  suffix = try vocabulary.suffix(word)
-  if not suffix.is_also_name { return suffix }
-
-  // Tom Senior has no suffix, and nor has "Smith, M.D.".
-  if words_before < 2 { return none }
-  if not words.is_capitalized(word) { return suffix }
-
-  // Typed like a name, it may be one. Mba isn't taken for a degree, which grouping would ignore.
-  // Vi may still be a generation, but keeps its spelling.
-  if suffix.generation is none { none } else { Suffix { ..suffix, spelling: word } }
 }
 
 // Returns a name's second word, titles aside, if it's an honor that may be a family name.
@@ -500,14 +481,39 @@ fn can_be_name(word: Str) -> Bool {
     and not words.runs(word).any(run => vocabulary.suffix(run) is some(s) and not s.is_also_name)
 }
 
+// Divides a name's own words, which are in their tidy order, into given and family names.
+pub fn Name.of(
+  take titles: List<Text>,
+  name_words: [Text],
+  take suffixes: List<Suffix>,
+  exceptions: Exceptions,
+) -> Name {
+  // The case of the family name shows what short capitals are, so listed letters mustn't hide it.
+  letter_count = if name_words.any(word => words.is_short_capitals(word)) {
+    listed_letters.for_initials(name_words, exceptions).size
+  } else {
+    0
+  }
+
+  own = name_words[..name_words.size - letter_count]
+  start = family_start(name_words, not titles.is_empty(), words.is_mixed_case(own[own.size - 1]))
+  Name {
+    titles,
+    given: copy name_words[..start],
+    family: copy name_words[start..],
+    suffixes,
+    has_initials: name_words[..start].any(word => words.is_short_capitals(word))
+      and is_case_deliberate(own, min(start, own.size - 1)),
+  }
+}
+
 // The family name begins at the first prefix, or else it's the last word. The first word is a
 // given name in "Van Morrison", but not in "Mr. van Dijk".
-fn family_start(name_words: [Text], has_title: Bool, listed_letters: Int) -> Int {
-  is_family_mixed_case = words.is_mixed_case(name_words[name_words.size - listed_letters - 1])
+fn family_start(name_words: [Text], has_title: Bool, is_family_mixed_case: Bool) -> Int {
   for at, word in name_words {
     if at == 0 and not (has_title and vocabulary.can_begin_family(word)) { continue }
 
-    if is_family_mixed_case and may_be_initials(name_words[at..]) { continue }
+    if is_family_mixed_case and begins_with_initials(name_words[at..]) { continue }
 
     // In "José Ortega y Gasset", the y joins two family names.
     if word == "y" and 2 <= at < name_words.size - 1 { return at - 1 }
@@ -517,9 +523,37 @@ fn family_start(name_words: [Text], has_title: Bool, listed_letters: Int) -> Int
   name_words.size - 1
 }
 
-// Looks at the first of these words. It's true of "TE Lawrence", but not of "VAN DER Berg".
-fn may_be_initials(name_words: [Text]) -> Bool {
+// True of "TE Lawrence", but not of "VAN DER Berg".
+fn begins_with_initials(name_words: [Text]) -> Bool {
   [word, next, ..] = name_words else return false
   words.is_short_capitals(word)
     and not (words.is_short_capitals(next) and vocabulary.is_particle(next))
+}
+
+// The capitals of "AJ Smith" and "JRR Tolkien" are meant, but not those of "JO SMITH" or "IAN
+// McDONALD".
+fn is_case_deliberate(name_words: [Text], family_at: Int) -> Bool {
+  name_words[family_at..].any(word => words.has_lowercase(word))
+    and has_lowercase_beyond_prefixes(name_words)
+}
+
+// The last piece is no prefix, even if it's spelled like one, as in "AJ Le".
+fn has_lowercase_beyond_prefixes(name_words: [Text]) -> Bool {
+  pieces = words.runs(name_words.join(" "))
+    .filter(run => words.has_letters(run))
+    .flat_map(run => split_at_capitals(run))
+  words.has_lowercase(pieces[pieces.size - 1])
+    or pieces.any(piece => words.has_lowercase(piece) and not vocabulary.is_prefix(piece))
+}
+
+// Splits where a capital follows a small letter, so that McDONALD is Mc and DONALD.
+fn split_at_capitals(run: Str) -> List<Text> {
+  var pieces: List<Text> = [""], follows_small = false
+  for c in run.chars {
+    if follows_small and unicode.is_upper(c) { pieces.push("") }
+    pieces[pieces.size - 1].push_char(c)
+    follows_small = unicode.is_lower(c)
+  }
+
+  pieces
 }

@@ -4,7 +4,6 @@ import unicode
 import ./house_style { HouseStyle }
 import ./names { Name, Section }
 import ./spelling
-import ./titles { Titles }
 import ./vocabulary
 import ./words
 
@@ -33,79 +32,10 @@ pub fn may_be_in(name: Name, sections: [Section], style: HouseStyle) -> Bool {
   moved_names = late.filter(word => word.is_moved and not word.name_part.is_empty())
   if has_spaced_letters(moved_names) { return true }
 
-  suspects = late.filter(word => has_capitals_of_letters(word.text))
+  suspects = late.filter(word => words.has_capitals_of_letters(word.text))
   if suspects.is_empty() { return false }
   listed_runs = style.exceptions.runs_listed_in(spelling.of(name))
   not suspects.all(word => is_settled(word, listed_runs))
-}
-
-// Counts the last words of a name that the exceptions spell as such letters, as KC, BSc or K.C. A
-// given and a family name have to come before them.
-pub fn count_listed(name_words: [Text], style: HouseStyle) -> Int {
-  // They only matter where there may be initials, which is quicker to see.
-  if name_words.size <= 2 or not name_words.any(word => words.is_short_capitals(word)) { return 0 }
-  listed_runs = style.exceptions.runs_listed_in(name_words.join(" "))
-  late = name_words[2..]
-  at = late.find_last_where(word => not is_listed_as_letters(word, listed_runs))
-    else return late.size
-  late.size - at - 1
-}
-
-// Returns a clear name as it was typed, but without the listed letters after its given and family
-// names, or none if it has no such letters. `tidied` is its tidy spelling.
-pub fn without_listed(typed: Str, tidied: Str, style: HouseStyle) -> Text? {
-  listed_runs = style.exceptions.runs_listed_in(tidied)
-  if listed_runs.is_empty() { return none }
-  name = try names.parse(typed, style)
-  var letters = listed_after(name, listed_runs, style.titles)
-  if letters.is_empty() { return none }
-
-  // This goes from the end, since "KC Price KC" has to keep its initials.
-  var kept = List<Text>()
-  for word in reverse words.split(typed.replace(",", " , ")) {
-    if letters.last() == word { _ = letters.pop() } else { kept.push(word) }
-  }
-
-  kept.reversed().join(" ")
-}
-
-// Returns the listed letters that end a name, if a given and a family name come before them. A
-// suffix or a title may stand among them, as in "Jo Lee BSc M.D. FRCS".
-fn listed_after(name: Name, listed_runs: Map<Text, Text>, titles: Titles) -> List<Text> {
-  name_words = name.given + name.family
-  [_, _, .., last] = name_words else return []
-  if name.given.is_empty() or not can_leave_out(last, listed_runs) { return [] }
-
-  var letters = List<Text>()
-  for word in reverse name_words[2..] {
-    if can_leave_out(word, listed_runs) {
-      letters.push(word)
-    } else if names.read_suffix(word, 2) is none and titles.spelling(word) is none {
-      break
-    }
-  }
-
-  letters.reversed()
-}
-
-// IJzerman begins with two capitals, but it's a family name.
-fn can_leave_out(word: Str, listed_runs: Map<Text, Text>) -> Bool {
-  is_listed_as_letters(word, listed_runs) and not words.bare(word).starts_with("ij")
-}
-
-fn is_listed_as_letters(word: Str, listed_runs: Map<Text, Text>) -> Bool {
-  var spelled = ""
-  for run in words.runs(word) {
-    spelled.add(
-      if words.has_letters(run) {
-        listed_runs.get(words.caseless(run)) else return false
-      } else {
-        run
-      }
-    )
-  }
-
-  has_capitals_of_letters(spelled) or (words.is_initials(spelled) and spelled.has('.'))
 }
 
 // Returns the words that are left once titles, particles and suffixes are set aside.
@@ -142,7 +72,7 @@ fn may_end_in_letters(word: Str, late_titles: Set<Text>) -> Bool {
   if late_titles.is_empty() { return false }
   parts = words.split(word)
   late = parts.filter(part => late_titles.has(part))
-  late.any(part => has_capitals_of_letters(part)) or 0 < late.size < parts.size
+  late.any(part => words.has_capitals_of_letters(part)) or 0 < late.size < parts.size
 }
 
 // No particle begins the given names or ends the family name. Those in "Dr Van Morrison KC",
@@ -195,7 +125,7 @@ fn typed_words(text: Str) -> List<Str> {
 }
 
 fn looks_like_letters(word: Str) -> Bool {
-  has_capitals_of_letters(word) or (word.has('.') and not words.is_initials(word))
+  words.has_capitals_of_letters(word) or (word.has('.') and not words.is_initials(word))
 }
 
 // True of "M. Sc." and "Ph. D.", but not of "A. B.".
@@ -224,38 +154,12 @@ fn has_period_between_letters(chars: [Char]) -> Bool {
   false
 }
 
-fn has_capitals_of_letters(word: Str) -> Bool {
-  begins_with_two_capitals(word) or ends_with_lone_capital(word)
-}
-
-// True of EdD and PharmD, but not of McCOY or helenA.
-fn ends_with_lone_capital(word: Str) -> Bool {
-  chars = word.char_list().filter(c => unicode.is_upper(c) or unicode.is_lower(c))
-  [first, .., before, last] = chars else return false
-  unicode.is_upper(first) and unicode.is_lower(before) and unicode.is_upper(last)
-}
-
-// Brackets, marks before the first letter, and accents that are typed as characters of their own
-// don't count.
-fn begins_with_two_capitals(word: Str) -> Bool {
-  var follows_capital = false
-  for c in word.chars {
-    if unicode.category(c) is :open_punctuation | :close_punctuation | :nonspacing_mark { continue }
-    if not follows_capital and not words.is_letter(c) { continue }
-    if not unicode.is_upper(c) { return false }
-    if follows_capital { return true }
-    follows_capital = true
-  }
-
-  false
-}
-
 // An exception shows that DESHAWN is a name. It also gives BSc its capitals, but can't keep it from
 // being moved.
 fn is_settled(word: Word, listed_runs: Map<Text, Text>) -> Bool {
   words.runs(word.text).all(run => {
-    if not has_capitals_of_letters(run) { return true }
+    if not words.has_capitals_of_letters(run) { return true }
     listed_run = listed_runs.get(words.caseless(run)) else return false
-    not (word.is_moved and has_capitals_of_letters(listed_run))
+    not (word.is_moved and words.has_capitals_of_letters(listed_run))
   })
 }

@@ -6,11 +6,10 @@ import ./vocabulary
 import ./words
 
 pub fn of(name: Name) -> Text {
-  keeps_capitals = has_short_initials(name)
   var spelled = copy name.titles
   for word in name.given {
     spelled.push(
-      if keeps_capitals and words.is_short_capitals(word) { word } else { capitalize(word) }
+      if name.has_initials and words.is_short_capitals(word) { word } else { capitalize(word) }
     )
   }
 
@@ -21,37 +20,6 @@ pub fn of(name: Name) -> Text {
 
   degrees = name.suffixes.filter(suffix => suffix.generation is none)
   ([spelled.join(" ")] + degrees.map(degree => degree.spelling)).join(", ")
-}
-
-// The AJ of "AJ Smith" and the JRR of "JRR Tolkien" are initials. The JO of "JO SMITH" is a name,
-// and so is the IAN of "IAN McDONALD". Listed letters after the name don't count.
-pub fn has_short_initials(name: Name) -> Bool {
-  if not name.given.any(word => words.is_short_capitals(word)) { return false }
-  all_words = name.given + name.family
-  own = all_words[..all_words.size - name.listed_letters]
-  family = own[min(name.given.size, own.size - 1)..]
-  family.any(word => words.has_lowercase(word)) and has_lowercase_beyond_prefixes(own)
-}
-
-// The last piece is no prefix, even if it's spelled like one, as in "AJ Le".
-fn has_lowercase_beyond_prefixes(name_words: [Text]) -> Bool {
-  pieces = words.runs(name_words.join(" "))
-    .filter(run => words.has_letters(run))
-    .flat_map(run => split_at_capitals(run))
-  words.has_lowercase(pieces[pieces.size - 1])
-    or pieces.any(piece => words.has_lowercase(piece) and not vocabulary.is_prefix(piece))
-}
-
-// Splits where a capital follows a small letter, so that McDONALD is Mc and DONALD.
-fn split_at_capitals(run: Str) -> List<Text> {
-  var pieces: List<Text> = [""], follows_small = false
-  for c in run.chars {
-    if follows_small and unicode.is_upper(c) { pieces.push("") }
-    pieces[pieces.size - 1].push_char(c)
-    follows_small = unicode.is_lower(c)
-  }
-
-  pieces
 }
 
 fn spell_family(family: Str) -> Text {

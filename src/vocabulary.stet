@@ -75,6 +75,21 @@ const suffix_by_word = Map.of(suffixes, each => (words.bare(each.spelling), each
 
 pub fn suffix(word: Str) -> Suffix? { suffix_by_word.get(words.bare(word)) }
 
+// Returns the suffix that a word is read as. `words_before` counts those in front of it, apart from
+// titles.
+pub fn read_suffix(word: Str, words_before: Int) -> Suffix? {
+  found = try suffix(word)
+  if not found.is_also_name { return found }
+
+  // Tom Senior has no suffix, and nor has "Smith, M.D.".
+  if words_before < 2 { return none }
+  if not words.is_capitalized(word) { return found }
+
+  // Typed like a name, it may be one. Mba isn't taken for a degree, which grouping would ignore.
+  // Vi may still be a generation, but keeps its spelling.
+  if found.generation is none { none } else { Suffix { ..found, spelling: word } }
+}
+
 // Returns the spelling of the family name that an honor may be instead.
 pub fn as_family_name(word: Str) -> Text? {
   if words.bare(word) == "mbe" { "Mbe" } else { none }

@@ -107,6 +107,33 @@ pub fn is_short_capitals(word: Str) -> Bool {
   2 <= word.char_count() <= 3 and word.char_list().all(unicode.is_upper)
 }
 
+// True of a word with the capitals of letters after a name, as KC, BSc and EdD have.
+pub fn has_capitals_of_letters(word: Str) -> Bool {
+  begins_with_two_capitals(word) or ends_with_lone_capital(word)
+}
+
+// True of EdD and PharmD, but not of McCOY or helenA.
+fn ends_with_lone_capital(word: Str) -> Bool {
+  chars = word.char_list().filter(c => unicode.is_upper(c) or unicode.is_lower(c))
+  [first, .., before, last] = chars else return false
+  unicode.is_upper(first) and unicode.is_lower(before) and unicode.is_upper(last)
+}
+
+// Brackets, marks before the first letter, and accents that are typed as characters of their own
+// don't count.
+fn begins_with_two_capitals(word: Str) -> Bool {
+  var follows_capital = false
+  for c in word.chars {
+    if unicode.category(c) is :open_punctuation | :close_punctuation | :nonspacing_mark { continue }
+    if not follows_capital and not is_letter(c) { continue }
+    if not unicode.is_upper(c) { return false }
+    if follows_capital { return true }
+    follows_capital = true
+  }
+
+  false
+}
+
 // Reports whether every bracket and double quote has its partner.
 pub fn has_whole_pairs(text: Str) -> Bool {
   var depth = 0, is_quoted = false
