@@ -1,5 +1,6 @@
 // Decides which tidied names are duplicates of each other.
 import unicode
+import ./generations
 import ./groups
 import ./house_style { HouseStyle }
 import ./names { Name }
@@ -19,7 +20,8 @@ pub fn label(spellings: [Text], style: HouseStyle) -> List<Int> {
   claim every a in 0..spellings.size {
     every b in 0..spellings.size {
       if a != b and result[a] == result[b] {
-        names.own_generations(spellings[a], style) == names.own_generations(spellings[b], style)
+        generations.own_generations(spellings[a], style)
+          == generations.own_generations(spellings[b], style)
       }
     }
   }
@@ -49,7 +51,7 @@ pub fn label(spellings: [Text], style: HouseStyle) -> List<Int> {
 fn key(spelling: Str, folded: Str, style: HouseStyle) -> Key? {
   if folded.is_blank() { return none }
   letters = join_prefixes(unicode.fold_full(folded), begins_name: true)
-  Key { letters, generations: names.own_generations(spelling, style) }
+  Key { letters, generations: generations.own_generations(spelling, style) }
 }
 
 // Prefixes are joined to what follows, so that van der Berg matches Vanderberg. Other parts stay
@@ -83,25 +85,22 @@ fn text_to_match(spelling: Str, style: HouseStyle) -> Text {
   parts((name.given + name.family + unseen).join(" ")).join(" ")
 }
 
-// A name's generational suffixes: those that `names.generations` reads, and then those that only an
+// A name's generational suffixes: those that `generations.of` reads, and then those that only an
 // exception brings to light. An empty list is left out, so most names have none at all.
 pub type Suffixes = List<List<Generation>>
 
 pub fn suffixes(spelling: Str, style: HouseStyle) -> Suffixes {
-  claim if not names.generations(spelling, style).is_empty() {
-    result.first() == names.generations(spelling, style)
+  claim if not generations.of(spelling, style).is_empty() {
+    result.first() == generations.of(spelling, style)
   }
 
   // This saves parsing most names again.
-  if names.generation_words(spelling).is_empty() { return [] }
+  if generations.generation_words(spelling).is_empty() { return [] }
 
   unseen = names.parse(spelling, style).map(name => unseen_suffixes(name, spelling, style)) else []
-  both: Suffixes = [
-    names.generations(spelling, style),
-    unseen.filter_map(suffix => suffix.generation),
-  ]
+  both: Suffixes = [generations.of(spelling, style), unseen.filter_map(suffix => suffix.generation)]
 
-  both.filter(generations => not generations.is_empty())
+  both.filter(each => not each.is_empty())
 }
 
 // A key's generations miss any that only an exception brings to light, as "Paul Mbe" does in "Paul
@@ -109,7 +108,7 @@ pub fn suffixes(spelling: Str, style: HouseStyle) -> Suffixes {
 fn unseen_suffixes(name: Name, spelling: Str, style: HouseStyle) -> List<Suffix> {
   doubtful = name.suffixes.filter(suffix => suffix.is_also_name)
   if doubtful.is_empty() { return [] }
-  seen = Set.of(names.own_generations(spelling, style))
+  seen = Set.of(generations.own_generations(spelling, style))
   doubtful.filter(suffix => suffix.generation is some(generation) and not seen.has(generation))
 }
 

@@ -2,10 +2,10 @@
 import ./contacts { Contact }
 import ./decisions { Decisions }
 import ./duplicates { Suffixes }
+import ./generations
 import ./groups
 import ./house_style { HouseStyle }
 import ./linking
-import ./names
 import ./tidying { Outcome }
 import ./vocabulary { Generation }
 
@@ -40,22 +40,22 @@ pub type Grouping {
   }
 
 pub spec fn have_different_suffixes(a: Contact, b: Contact, style: HouseStyle) -> Bool {
-  not names.generations(a.name, style).is_empty()
-    and not names.generations(b.name, style).is_empty()
-    and names.generations(a.name, style) != names.generations(b.name, style)
+  not generations.of(a.name, style).is_empty()
+    and not generations.of(b.name, style).is_empty()
+    and generations.of(a.name, style) != generations.of(b.name, style)
 }
 
 // True if one name has a word such as Jr., and the other has one such as Sr. and none that could
 // mean Jr. This only looks at the words, wherever they stand, and not at what the parser reads.
 spec fn plainly_differ(a: Contact, b: Contact, first: Generation, second: Generation) -> Bool {
-  names.surely_says(a.name, first)
-    and names.surely_says(b.name, second)
-    and not names.may_say(b.name, first)
+  generations.surely_says(a.name, first)
+    and generations.surely_says(b.name, second)
+    and not generations.may_say(b.name, first)
 }
 
 spec fn share_no_generation(a: Contact, b: Contact) -> Bool {
   every generation: Generation {
-    not (names.may_say(a.name, generation) and names.may_say(b.name, generation))
+    not (generations.may_say(a.name, generation) and generations.may_say(b.name, generation))
   }
 }
 
@@ -69,8 +69,8 @@ pub proof fn plain_suffixes_count(
   second: Generation,
   style: HouseStyle,
 ) {
-  claim if names.generations(a.name, style) returns _ {
-    if names.generations(b.name, style) returns _ {
+  claim if generations.of(a.name, style) returns _ {
+    if generations.of(b.name, style) returns _ {
       if plainly_differ(a, b, first, second)
           and (not style.titles.may_mean(first) or share_no_generation(a, b)) {
         have_different_suffixes(a, b, style)
@@ -78,8 +78,8 @@ pub proof fn plain_suffixes_count(
     }
   }
 
-  if names.generations(a.name, style) returns own {
-    if not own.is_empty() { prove names.may_say(a.name, own[0]) }
+  if generations.of(a.name, style) returns own {
+    if not own.is_empty() { prove generations.may_say(a.name, own[0]) }
   }
 }
 

@@ -6,7 +6,7 @@ import ./listed_letters
 import ./postnominals
 import ./spelling
 import ./titles { Titles }
-import ./vocabulary { Generation, Suffix }
+import ./vocabulary { Suffix }
 import ./words
 
 // Titles and suffixes have their tidy spellings. The other words are as they were typed.
@@ -205,102 +205,21 @@ fn is_ending_listed(name: Name, count: Int, style: HouseStyle) -> Bool {
   style.exceptions.covering(spelling.of(name), end - count, end) is not none
 }
 
-// True if a word of the text may mean this generation, as Senior may.
-pub spec fn may_say(text: Str, generation: Generation) -> Bool {
-  any word in generation_words(text) { word.generation == generation }
+// Returns a name's suffixes even if it's unclear, or none if it can't be sorted into parts at all.
+// The exceptions only count where they show an initial, as in "Garcia Lopez, V.".
+pub fn parse_suffixes(text: Str, style: HouseStyle) -> List<Suffix>? {
+  reading = try (with_lone_initial(text, style) else find_parts(text, style.without_exceptions()))
+  reading.name.suffixes
 }
 
-// True if a word of the text can mean nothing else, as with Sr. or III.
-pub spec fn surely_says(text: Str, generation: Generation) -> Bool {
-  any word in generation_words(text) { word.generation == generation and not word.is_also_name }
-}
-
-// Returns the generations that keep a name apart from others. A listed Sr. that's read as a title
-// is one if there's no other, since the old cleaner writes "Walter Pruitt, Sr" as "Sr Walter
-// Pruitt".
-pub fn generations(text: Str, style: HouseStyle) -> List<Generation> {
-  claim every generation: Generation {
-    if surely_says(text, generation) {
-      result.has(generation) or (style.titles.may_mean(generation) and not result.is_empty())
-    }
-  }
-
-  claim every generation in result { may_say(text, generation) }
-
-  own = own_generations(text, style)
-  if own.is_empty() { sure_generations(generation_words(text)) } else { own }
-}
-
-// Returns the generational suffixes of a name, in the order they're written. Few have more than
-// one. They still count if the name is unclear, as "Mr and Mrs Lee Jr." is.
-pub fn own_generations(text: Str, style: HouseStyle) -> List<Generation> {
-  // The parser only decides about words that may be names or listed titles. It can't hide any other
-  // Jr., or make one up.
-  claim every generation: Generation {
-    if surely_says(text, generation) and not style.titles.may_mean(generation) {
-      result.has(generation)
-    }
-  }
-
-  claim every generation in result { may_say(text, generation) }
-
-  found = generation_words(text)
-  if found.is_empty() { return [] }
-
-  // The exceptions only count where they show an initial, as in "Garcia Lopez, V.".
-  reading = with_lone_initial(text, style) else find_parts(text, style.without_exceptions())
-  written = Set.of(found.filter_map(word => word.generation))
-  in_place = suffixes_in_place(text, reading, style.titles)
-    .filter_map(suffix => suffix.generation)
-    .filter(each => written.has(each))
-  placed = Set.of(in_place)
-  sure = sure_generations(found)
-  prove every generation in in_place { may_say(text, generation) }
-
-  // In a name that can be parsed, such a word is only out of place if it's a listed title.
-  is_parsed = reading is not none
-  elsewhere =
-    sure.filter(each => not placed.has(each) and not (is_parsed and style.titles.may_mean(each)))
-  prove every generation in sure {
-    elsewhere.has(generation) or in_place.has(generation) or style.titles.may_mean(generation)
-  }
-
-  prove every generation: Generation {
-    if surely_says(text, generation) { sure.has(generation) }
-  }
-
-  elsewhere + in_place
-}
-
-fn sure_generations(found: [Suffix]) -> List<Generation> {
-  claim every word in found {
-    if not word.is_also_name and word.generation is some(generation) { result.has(generation) }
-  }
-
-  claim every generation in result {
-    any word in found { word.generation == generation }
-  }
-
-  found.filter(word => not word.is_also_name).filter_map(word => word.generation)
-}
-
-// Looks up each run of letters, wherever it stands.
-pub fn generation_words(text: Str) -> List<Suffix> {
-  words.runs(text).filter_map(vocabulary.suffix).filter(suffix => suffix.generation is not none)
-}
-
-// Returns the suffixes that stand where a suffix would. If the text can't be parsed, that's its
-// end.
-fn suffixes_in_place(text: Str, reading: Reading?, titles: Titles) -> List<Suffix> {
-  if reading is some(parsed) { return parsed.name.suffixes }
-  runs = letter_runs(text)
+// Returns the suffixes that end a text which can't be sorted into parts.
+pub fn suffixes_at_end(text: Str, titles: Titles) -> List<Suffix> {
+  runs = words.letter_runs(text)
   found = trailing_suffixes(runs, 0)
   (before_comma, some(_)) = text.cut(',') else return found
-  at = suffix_like_family(letter_runs(before_comma), titles) else return found
+  at = suffix_like_family(words.letter_runs(before_comma), titles) else return found
   copy found.last_items(runs.size - at - 1)
 }
-
-fn letter_runs(text: Str) -> List<Text> { words.runs(text).filter(run => words.has_letters(run)) }
 
 pub fn joins_people(c: Char) -> Bool { c is '&' | '+' | '/' | ';' }
 
@@ -539,9 +458,7 @@ fn is_case_deliberate(name_words: [Text], family_at: Int) -> Bool {
 
 // The last piece is no prefix, even if it's spelled like one, as in "AJ Le".
 fn has_lowercase_beyond_prefixes(name_words: [Text]) -> Bool {
-  pieces = words.runs(name_words.join(" "))
-    .filter(run => words.has_letters(run))
-    .flat_map(run => split_at_capitals(run))
+  pieces = words.letter_runs(name_words.join(" ")).flat_map(run => split_at_capitals(run))
   words.has_lowercase(pieces[pieces.size - 1])
     or pieces.any(piece => words.has_lowercase(piece) and not vocabulary.is_prefix(piece))
 }

@@ -1,4 +1,5 @@
 // Decides the spelling that a name has in the tidied list.
+import ./generations
 import ./house_style { HouseStyle }
 import ./letters
 import ./names
@@ -49,12 +50,12 @@ fn respell(text: Str, style: HouseStyle) -> Text? {
 
 // A suffix can come to light, as the V of "Smith V, John" does, but one that was read has to stay.
 pub fn keeps_generations(typed: Str, spelling: Str, style: HouseStyle) -> Bool {
-  generations = names.generations(typed, style)
-  if generations.is_empty() { return true }
-  if generations != names.generations(spelling, style) { return false }
+  before = generations.of(typed, style)
+  if before.is_empty() { return true }
+  if before != generations.of(spelling, style) { return false }
 
   // A listed Sr. at the front can't make up for a Senior that's lost.
-  not generations.any(generation => style.titles.may_mean(generation))
-    or names.own_generations(typed, style).is_empty()
-    or not names.own_generations(spelling, style).is_empty()
+  not before.any(generation => style.titles.may_mean(generation))
+    or generations.own_generations(typed, style).is_empty()
+    or not generations.own_generations(spelling, style).is_empty()
 }

@@ -713,7 +713,7 @@ test "a listed title works just as Sgt. does, in any name" (
       usual = tidy(typed, false, built_in)
       outcome = tidy(as_cllr(typed), false, style)
       expect outcome == Outcome { ..usual, spelling: as_cllr(usual.spelling) }
-      expect names.generations(as_cllr(typed), style) == names.generations(typed, built_in)
+      expect generations.of(as_cllr(typed), style) == generations.of(typed, built_in)
     }
   }
 }
@@ -958,7 +958,7 @@ test "brackets with any other word in them aren't read as titles" {
   // After a name, a listed Sr. is the suffix.
   typed = each("Jo Lee (Rev Sr)", "Lee, Jo (Sr Dr)")
   expect tidy(typed, false, style_with(title_lines: "Sr.")).basis is :unclear
-  expect names.generations(typed, style_with(title_lines: "Sr.")) == [vocabulary.Generation.senior]
+  expect generations.of(typed, style_with(title_lines: "Sr.")) == [vocabulary.Generation.senior]
 }
 
 test "after a comma and a given name, Vi is read as any given name is" (drawn: GivenWords) {

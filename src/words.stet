@@ -39,6 +39,8 @@ pub fn runs(text: Str) -> List<Text> {
   found
 }
 
+pub fn letter_runs(text: Str) -> List<Text> { runs(text).filter(run => has_letters(run)) }
+
 // Splits at spaces, other than those beside a hyphen, and where one is missing, as in "Dr.Smith".
 pub fn split(text: Str) -> List<Text> {
   var joined = List<Text>(), follows_hyphen = false
