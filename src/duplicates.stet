@@ -5,6 +5,7 @@ import ./groups
 import ./house_style { HouseStyle }
 import ./names { Name }
 import ./old_cleaner { OldCleaner }
+import ./parser
 import ./vocabulary { Generation, Suffix }
 import ./words
 
@@ -76,8 +77,8 @@ pub fn join_prefixes(folded: Str, begins_name: Bool) -> Text {
 // Returns the given and family names, with one space between each part. An unclear name is matched
 // by all of its words, so any suffix in it still counts, and so does the & of "J & M Lee".
 fn text_to_match(spelling: Str, style: HouseStyle) -> Text {
-  name = names.parse(spelling, style) else {
-    people = unicode.split_where(spelling, names.joins_people).map(each => parts(each).join(" "))
+  name = parser.parse(spelling, style) else {
+    people = unicode.split_where(spelling, parser.joins_people).map(each => parts(each).join(" "))
     return people.filter(each => not each.is_empty()).join(" & ")
   }
 
@@ -97,7 +98,7 @@ pub fn suffixes(spelling: Str, style: HouseStyle) -> Suffixes {
   // This saves parsing most names again.
   if generations.generation_words(spelling).is_empty() { return [] }
 
-  unseen = names.parse(spelling, style).map(name => unseen_suffixes(name, spelling, style)) else []
+  unseen = parser.parse(spelling, style).map(name => unseen_suffixes(name, spelling, style)) else []
   both: Suffixes = [generations.of(spelling, style), unseen.filter_map(suffix => suffix.generation)]
 
   both.filter(each => not each.is_empty())

@@ -1,6 +1,6 @@
 // Reads a name's generational suffixes, such as Jr., which keep a father apart from his son.
 import ./house_style { HouseStyle }
-import ./names
+import ./parser
 import ./vocabulary { Generation, Suffix }
 import ./words
 
@@ -46,10 +46,10 @@ pub fn own_generations(text: Str, style: HouseStyle) -> List<Generation> {
   found = generation_words(text)
   if found.is_empty() { return [] }
 
-  parsed = names.parse_suffixes(text, style)
+  parsed = parser.parse_suffixes(text, style)
   is_parsed = parsed is not none
   written = Set.of(found.filter_map(word => word.generation))
-  in_place = (parsed else names.suffixes_at_end(text, style.titles))
+  in_place = (parsed else parser.suffixes_at_end(text, style.titles))
     .filter_map(suffix => suffix.generation)
     .filter(each => written.has(each))
   placed = Set.of(in_place)

@@ -2,7 +2,8 @@
 // tell them from a name, so this goes by where a word was typed and how it looks.
 import unicode
 import ./house_style { HouseStyle }
-import ./names { Name, Section }
+import ./names { Name }
+import ./parser { Section }
 import ./spelling
 import ./vocabulary
 import ./words

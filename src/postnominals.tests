@@ -1,7 +1,7 @@
 import ./helpers { style_with }
 
 fn is_unclear(text: Str, exceptions: Str = "") -> Bool {
-  names.parse(text, style_with(exceptions)) is none
+  parser.parse(text, style_with(exceptions)) is none
 }
 
 test "a third or later word may be letters if it begins with two capitals or has a period inside" {

@@ -1,7 +1,8 @@
 import ./house_style { HouseStyle }
+import ./parser
 
 fn spell(text: Str) -> Text {
-  of(names.parse(text, HouseStyle.built_in()) else panic("the tests use clear names"))
+  of(parser.parse(text, HouseStyle.built_in()) else panic("the tests use clear names"))
 }
 
 test "a name typed in one case gets its capitals" {

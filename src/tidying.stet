@@ -2,7 +2,7 @@
 import ./generations
 import ./house_style { HouseStyle }
 import ./letters
-import ./names
+import ./parser
 import ./spelling
 
 // Why a name has the spelling that it does. The last two are left as they were typed.
@@ -45,7 +45,7 @@ pub proof fn tidying_twice(typed: Str, is_confirmed: Bool, style: HouseStyle) {
 }
 
 fn respell(text: Str, style: HouseStyle) -> Text? {
-  style.exceptions.apply(spelling.of(try names.parse(text, style)))
+  style.exceptions.apply(spelling.of(try parser.parse(text, style)))
 }
 
 // A suffix can come to light, as the V of "Smith V, John" does, but one that was read has to stay.
