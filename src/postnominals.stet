@@ -2,8 +2,8 @@
 // tell them from a name, so this goes by where a word was typed and how it looks.
 import unicode
 import ./house_style { HouseStyle }
+import ./layouts { Section }
 import ./names { Name }
-import ./parser { Section }
 import ./spelling
 import ./vocabulary
 import ./words
@@ -43,9 +43,13 @@ pub fn may_be_in(name: Name, sections: [Section], style: HouseStyle) -> Bool {
 fn words_left(name: Name, sections: [Section]) -> List<Word> {
   var left = List<Word>(), words_before = 0
   for index, section in sections {
+    late_titles = Set.of(section.typed.last_items(section.late_titles.size))
     for (text, name_part) in with_name_parts(section) {
       word = Word { text, name_part, words_before, is_moved: index > 0 or name_part.is_empty() }
-      if is_set_aside(word, name, section) { continue }
+      if is_set_aside(word, name, section) and not may_end_in_letters(text, late_titles) {
+        continue
+      }
+
       left.push(word)
 
       // J.Smith is a given and a family name, though it has no space.
@@ -57,14 +61,15 @@ fn words_left(name: Name, sections: [Section]) -> List<Word> {
 }
 
 fn is_set_aside(word: Word, name: Name, section: Section) -> Bool {
-  if may_end_in_letters(word.text, section.late_titles) { return false }
-
   // The MS of "Helen Price, MS" is read as a title, the DO of "PRICE, Helen DO" as a particle, and
   // the DA of "Price, Helen DA" as initials.
   is_read_as_initials = words.is_short_capitals(word.text) and name.given.last() == word.text
   may_be_degree =
     word.words_before >= 2 and (vocabulary.is_also_degree(word.text) or is_read_as_initials)
-  if word.name_part.is_empty() { return not (may_be_degree and section.name_size == 0) }
+  if word.name_part.is_empty() {
+    return not (may_be_degree and section.name_words().is_empty())
+  }
+
   vocabulary.is_particle(word.text) and not may_be_degree and not may_be_name(word, name)
 }
 
@@ -96,8 +101,9 @@ fn may_be_name(particle: Word, name: Name) -> Bool {
 
 // Pairs each typed word with the part of it that isn't a title or a suffix, as Dr.John with John.
 fn with_name_parts(section: Section) -> List<(Str, Str)> {
-  // These count from the current word.
-  var start = section.name_start, end = section.name_start + section.name_size
+  // These locate the name's own words from the current word, in bytes that aren't spaces.
+  var start = section.typed[..section.titles.size].sum(word => word.size)
+  var end = start + section.name_words().sum(word => word.size)
   var pairs = List<(Str, Str)>()
   for word in typed_words(section.text) {
     pairs.push((word, word[start.clamp(0, word.size)..end.clamp(0, word.size)]))

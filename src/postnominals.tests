@@ -1,4 +1,5 @@
 import ./helpers { style_with }
+import ./parser
 
 fn is_unclear(text: Str, exceptions: Str = "") -> Bool {
   parser.parse(text, style_with(exceptions)) is none

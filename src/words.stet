@@ -69,6 +69,8 @@ pub fn entries(list: Str) -> List<(Int, Text)> {
 // Reports whether a word is like "J.", "J.R.R." or "J.-P.".
 pub fn is_initials(word: Str) -> Bool { runs(word).all(run => unicode.grapheme_count(run) == 1) }
 
+pub fn is_lone_letter(word: Str) -> Bool { unicode.grapheme_count(bare(word)) == 1 }
+
 fn split_after_periods(word: Str) -> List<Text> {
   if not word.has('.') or is_initials(word) or bare(word) == "ph.d" { return [word] }
 
