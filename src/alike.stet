@@ -45,7 +45,7 @@ pub fn without_letters(grouped: Grouping, style: HouseStyle) -> List<Outcome> {
 fn cross_out_letters(typed: Str, tidied: Str, style: HouseStyle) -> Text? {
   listed_runs = style.exceptions.runs_listed_in(tidied)
   if listed_runs.is_empty() { return none }
-  name = try parser.parse(typed, style)
+  name = parser.parse(typed, style) catch _ { return none }
   if name.given.is_empty() { return none }
   var letters = listed_letters.for_possible(name.given + name.family, listed_runs, style.titles)
   if letters.is_empty() { return none }
@@ -109,7 +109,7 @@ data ShortName { first: Text, family: Text }
 // Returns none for an unclear name, or one with no given name.
 fn shorten(outcome: Outcome, style: HouseStyle) -> ShortName? {
   if outcome.basis is :unclear { return none }
-  name = try parser.parse(outcome.spelling, style)
+  name = parser.parse(outcome.spelling, style) catch _ { return none }
   word = try name.given.first()
   given = if words.is_short_capitals(word) and name.has_initials {
     unicode.first_graphemes(word, 1)

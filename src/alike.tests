@@ -1,6 +1,6 @@
 import ./contacts { Contact }
 import ./decisions { Decisions }
-import ./helpers { style_with }
+import ./helpers { clear_name, style_with }
 
 fn are_alike(a: Text, b: Text, is_confirmed: Bool = false, exceptions: Str = "") -> Bool {
   style = style_with(exceptions)
@@ -147,7 +147,7 @@ type Letters = List<Letter> where 1 <= it.size <= 3
 // Takes the letters out of a name that has a given name. After a comma they're initials, as in "Van
 // Price, KC".
 fn crossed_out(typed: Text, style: HouseStyle) -> Text {
-  if parser.parse(typed, style)?.given.is_empty() == true { return typed }
+  if clear_name(typed, style)?.given.is_empty() == true { return typed }
   (front, _) = typed.cut(',')
   kept = front.words().filter(word => not letters.any(each => each.equals_no_case_ascii(word)))
   kept.join(" ") + typed[front.size..]

@@ -77,8 +77,8 @@ pub fn join_prefixes(folded: Str, begins_name: Bool) -> Text {
 // Returns the given and family names, with one space between each part. An unclear name is matched
 // by all of its words, so any suffix in it still counts, and so does the & of "J & M Lee".
 fn text_to_match(spelling: Str, style: HouseStyle) -> Text {
-  name = parser.parse(spelling, style) else {
-    people = unicode.split_where(spelling, parser.joins_people).map(each => parts(each).join(" "))
+  name = parser.parse(spelling, style) catch _ {
+    people = unicode.split_where(spelling, words.joins_people).map(each => parts(each).join(" "))
     return people.filter(each => not each.is_empty()).join(" & ")
   }
 
@@ -98,7 +98,7 @@ pub fn suffixes(spelling: Str, style: HouseStyle) -> Suffixes {
   // This saves parsing most names again.
   if generations.generation_words(spelling).is_empty() { return [] }
 
-  unseen = parser.parse(spelling, style).map(name => unseen_suffixes(name, spelling, style)) else []
+  unseen = unseen_suffixes(parser.parse(spelling, style), spelling, style) catch _ { [] }
   both: Suffixes = [generations.of(spelling, style), unseen.filter_map(suffix => suffix.generation)]
 
   both.filter(each => not each.is_empty())

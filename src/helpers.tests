@@ -1,10 +1,17 @@
 // What the tests of several modules share.
 import ./exceptions { Exceptions }
 import ./house_style { HouseStyle }
+import ./names { Name }
+import ./parser
 import ./titles { Titles }
 
 // Each argument is the text of that file.
 pub fn style_with(exception_lines: Str = "", title_lines: Str = "") -> HouseStyle {
   titles = Titles.parse(title_lines)
   HouseStyle { titles, exceptions: Exceptions.parse(exception_lines, titles) }
+}
+
+// Returns none for an unclear name, whatever the doubt.
+pub fn clear_name(text: Str, style: HouseStyle = HouseStyle.built_in()) -> Name? {
+  parser.parse(text, style) catch _ { return none }
 }

@@ -22,6 +22,14 @@ pub fn Section.name_words(self) -> [Text] {
   @typed[@titles.size..@typed.size - @late_titles.size - @suffixes.size]
 }
 
+// Returns the position among the name words of the one that ends a family name. A lone I or V
+// doesn't, and is read as a suffix once the given names are in front.
+pub fn Section.last_name_at(self) -> Int {
+  own = @name_words()
+  is_suffix = own is [.., _, last] and last.size == 1 and vocabulary.suffix(last) is not none
+  own.size - (if is_suffix { 2 } else { 1 })
+}
+
 pub data Layout { text: Text, sections: List<Section> }
 
 // Finds the titles of a text that has some letters. The suffixes are left for `find_suffixes`, so

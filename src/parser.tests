@@ -1,6 +1,8 @@
+import ./helpers { clear_name }
+
 // Shows a name as "titles|given|family|suffixes".
 fn parts(text: Str) -> Text {
-  name = parse(text, HouseStyle.built_in()) else return "unclear"
+  name = clear_name(text) else return "unclear"
   [name.titles, name.given, name.family, name.suffixes.map(suffix => suffix.spelling)]
     .map(part => part.join(" "))
     .join("|")
@@ -62,5 +64,5 @@ test "what isn't plainly one person's name is unclear" {
 }
 
 test "any text can be read, and a name always has a family name" (text: Text) {
-  if parse(text, HouseStyle.built_in()) is some(name) { expect not name.family.is_empty() }
+  if clear_name(text) is some(name) { expect not name.family.is_empty() }
 }

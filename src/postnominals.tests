@@ -1,8 +1,7 @@
-import ./helpers { style_with }
-import ./parser
+import ./helpers { clear_name, style_with }
 
 fn is_unclear(text: Str, exceptions: Str = "") -> Bool {
-  parser.parse(text, style_with(exceptions)) is none
+  clear_name(text, style_with(exceptions)) is none
 }
 
 test "a third or later word may be letters if it begins with two capitals or has a period inside" {

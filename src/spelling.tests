@@ -1,9 +1,6 @@
-import ./house_style { HouseStyle }
-import ./parser
+import ./helpers { clear_name }
 
-fn spell(text: Str) -> Text {
-  of(parser.parse(text, HouseStyle.built_in()) else panic("the tests use clear names"))
-}
+fn spell(text: Str) -> Text { of(clear_name(text) else panic("the tests use clear names")) }
 
 test "a name typed in one case gets its capitals" {
   tidy = each(

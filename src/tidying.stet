@@ -45,7 +45,8 @@ pub proof fn tidying_twice(typed: Str, is_confirmed: Bool, style: HouseStyle) {
 }
 
 fn respell(text: Str, style: HouseStyle) -> Text? {
-  style.exceptions.apply(spelling.of(try parser.parse(text, style)))
+  name = parser.parse(text, style) catch _ { return none }
+  style.exceptions.apply(spelling.of(name))
 }
 
 // A suffix can come to light, as the V of "Smith V, John" does, but one that was read has to stay.

@@ -1,5 +1,5 @@
 import unicode
-import ./helpers { style_with }
+import ./helpers { clear_name, style_with }
 import ./vocabulary
 import ./words
 
@@ -869,9 +869,9 @@ test "a family name of several words is only left with no given name where a pla
     for word in after_family_words {
       for at, typed in in_each_case(layout.replace("<", "{start} Fox").replace("*", word)) {
         plain = in_each_case(layout.replace("<", "Fox").replace("*", word))[at]
-        usual = parser.parse(plain, HouseStyle.built_in())
+        usual = clear_name(plain)
         has_no_given = usual?.given == List<Text>()
-        name = parser.parse(typed, HouseStyle.built_in()) else {
+        name = clear_name(typed) else {
           expect not has_no_given or vocabulary.suffix(word)?.is_also_name == true
           continue
         }

@@ -90,6 +90,13 @@ pub fn read_suffix(word: Str, words_before: Int) -> Suffix? {
   if found.generation is none { none } else { Suffix { ..found, spelling: word } }
 }
 
+// A word such as "and" means that this isn't one person, and a suffix that it's in an odd order.
+pub fn can_be_name(word: Str) -> Bool {
+  words.has_letters(word)
+    and words.bare(word) is not "and" | "the"
+    and not words.runs(word).any(run => suffix(run) is some(s) and not s.is_also_name)
+}
+
 // Returns the spelling of the family name that an honor may be instead.
 pub fn as_family_name(word: Str) -> Text? {
   if words.bare(word) == "mbe" { "Mbe" } else { none }

@@ -6,6 +6,7 @@ pub fn is_letter(c: Char) -> Bool { unicode.category(c).label[0] is 'L' | 'M' | 
 
 pub fn is_apostrophe(c: Char) -> Bool { c is '\'' | '’' | '‘' | '`' | '´' }
 pub fn is_hyphen(c: Char) -> Bool { unicode.category(c) is :dash_punctuation }
+pub fn joins_people(c: Char) -> Bool { c is '&' | '+' | '/' | ';' }
 pub fn has_letters(text: Str) -> Bool { text.char_list().any(is_letter) }
 
 // Returns a form that's the same for two texts that differ only in case, in how their accents are
