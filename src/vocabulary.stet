@@ -97,11 +97,6 @@ pub fn can_be_name(word: Str) -> Bool {
     and not words.runs(word).any(run => suffix(run) is some(s) and not s.is_also_name)
 }
 
-// Returns the spelling of the family name that an honor may be instead.
-pub fn as_family_name(word: Str) -> Text? {
-  if words.bare(word) == "mbe" { "Mbe" } else { none }
-}
-
 const particles = Set.of<Text>([
   "af", "al", "ap", "bin", "binti", "da", "dal", "das", "de", "degli", "dei", "del", "della", "den",
   "der", "des", "di", "do", "dos", "du", "el", "ibn", "la", "las", "le", "los", "née", "te", "ten",
