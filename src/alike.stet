@@ -5,8 +5,9 @@ import ./duplicates
 import ./grouping { Grouping }
 import ./house_style { HouseStyle }
 import ./listed_letters
-import ./parser
+import ./match_forms
 import ./old_cleaner { OldCleaner }
+import ./parser
 import ./tidying { Outcome }
 import ./words
 
@@ -80,7 +81,7 @@ pub fn tags(grouped: Grouping, outcomes: [Outcome], style: HouseStyle) -> List<L
   firsts = OldCleaner.fold_accents(short_names.map(name => name.first))
   families = OldCleaner.fold_accents(short_names.map(name => name.family))
   for index, at in positions {
-    family = duplicates.join_prefixes(unicode.fold_full(families[index]), begins_name: false)
+    family = match_forms.join_prefixes(unicode.fold_full(families[index]), begins_name: false)
     is_initial = unicode.grapheme_count(short_names[index].first) == 1
     found[at].append(name_tags(unicode.fold_full(firsts[index]), family, is_initial))
   }
@@ -118,7 +119,7 @@ fn shorten(outcome: Outcome, style: HouseStyle) -> ShortName? {
   }
 
   ShortName {
-    first: try duplicates.letter_runs(given).first(),
-    family: duplicates.parts(name.family.join(" ")).join(" "),
+    first: try match_forms.parts(given).first(),
+    family: match_forms.unpunctuated(name.family.join(" ")),
   }
 }

@@ -3,6 +3,7 @@ import unicode
 import ./generations
 import ./groups
 import ./house_style { HouseStyle }
+import ./match_forms
 import ./names { Name }
 import ./old_cleaner { OldCleaner }
 import ./parser
@@ -51,39 +52,21 @@ pub fn label(spellings: [Text], style: HouseStyle) -> List<Int> {
 // A name with no letters is nobody's duplicate.
 fn key(spelling: Str, folded: Str, style: HouseStyle) -> Key? {
   if folded.is_blank() { return none }
-  letters = join_prefixes(unicode.fold_full(folded), begins_name: true)
+  letters = match_forms.join_prefixes(unicode.fold_full(folded), begins_name: true)
   Key { letters, generations: generations.own_generations(spelling, style) }
-}
-
-// Prefixes are joined to what follows, so that van der Berg matches Vanderberg. Other parts stay
-// apart, or Julia Nash would match Julian Ash. This only sees the folded parts, so no title, accent
-// or hyphen can sway it.
-pub fn join_prefixes(folded: Str, begins_name: Bool) -> Text {
-  var joined = "", is_joined = true
-  for part in folded.words() {
-    is_first = begins_name and joined.is_empty()
-    if not is_joined { joined.push(' ') }
-    joined.add(part)
-    is_joined = if is_first {
-      vocabulary.can_begin_family(part)
-    } else {
-      vocabulary.is_prefix(part)
-    }
-  }
-
-  joined
 }
 
 // Returns the given and family names, with one space between each part. An unclear name is matched
 // by all of its words, so any suffix in it still counts, and so does the & of "J & M Lee".
 fn text_to_match(spelling: Str, style: HouseStyle) -> Text {
   name = parser.parse(spelling, style) catch _ {
-    people = unicode.split_where(spelling, words.joins_people).map(each => parts(each).join(" "))
+    people =
+      unicode.split_where(spelling, words.joins_people).map(each => match_forms.unpunctuated(each))
     return people.filter(each => not each.is_empty()).join(" & ")
   }
 
   unseen = unseen_suffixes(name, spelling, style).map(suffix => suffix.spelling)
-  parts((name.given + name.family + unseen).join(" ")).join(" ")
+  match_forms.unpunctuated((name.given + name.family + unseen).join(" "))
 }
 
 // A name's generational suffixes: those that `generations.of` reads, and then those that only an
@@ -111,27 +94,4 @@ fn unseen_suffixes(name: Name, spelling: Str, style: HouseStyle) -> List<Suffix>
   if doubtful.is_empty() { return [] }
   seen = Set.of(generations.own_generations(spelling, style))
   doubtful.filter(suffix => suffix.generation is some(generation) and not seen.has(generation))
-}
-
-// Apostrophes and invisible characters don't end a run.
-pub fn letter_runs(text: Str) -> List<Text> {
-  var kept = ""
-  for c in text.chars {
-    if not words.is_apostrophe(c) and not unicode.is_default_ignorable(c) { kept.push_char(c) }
-  }
-
-  words.runs(kept).filter(each => words.has_letters(each))
-}
-
-// Returns the runs of letters. Initials that follow each other are one, so that J.R.R. matches JRR.
-pub fn parts(text: Str) -> List<Text> {
-  var found = List<Text>(), follows_initial = false
-  for run in letter_runs(text) {
-    is_initial = unicode.grapheme_count(run) == 1
-    if not (is_initial and follows_initial) { found.push("") }
-    found[found.size - 1].add(run)
-    follows_initial = is_initial
-  }
-
-  found
 }
