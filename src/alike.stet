@@ -2,6 +2,7 @@
 // tags, so that those alike to it can be looked up, and needn't be searched for.
 import unicode
 import ./duplicates
+import ./generations { Generations }
 import ./grouping { Grouping }
 import ./house_style { HouseStyle }
 import ./listed_letters
@@ -27,18 +28,33 @@ pub fn Tag.partner(self) -> Tag? {
   }
 }
 
-// Returns each contact's name as it would be tidied without the listed letters after it. The rest
-// may then read differently, as in "JOHN SMITH OBE KC".
-pub fn without_letters(grouped: Grouping, style: HouseStyle) -> List<Outcome> {
-  var outcomes = copy grouped.unconfirmed
+// What's compared of each contact's name, which is read without the listed letters after it.
+pub data Likenesses { tags: List<List<Tag>>, generations: List<Generations> }
+
+pub fn Likenesses.of(grouped: Grouping) -> Likenesses {
+  // Without its letters, the rest of a name may read differently, as in "JOHN SMITH OBE KC".
+  var outcomes = copy grouped.unconfirmed, found = copy grouped.generations
   for at, outcome in grouped.unconfirmed {
     if outcome.basis is :unclear { continue }
     typed = grouped.contacts[at].name
-    rest = cross_out_letters(typed, outcome.spelling, style) else continue
-    outcomes[at] = tidying.tidy(rest, false, style)
+    rest = cross_out_letters(typed, outcome.spelling, grouped.style) else continue
+    outcomes[at] = tidying.tidy(rest, false, grouped.style)
+    found[at] = generations.of(outcomes[at].spelling, grouped.style)
   }
 
-  outcomes
+  var tags = short_name_tags(outcomes, grouped.style)
+  for at, label in grouped.matches { tags[at].push(:matching(label)) }
+
+  // "Ana Ruiz Gil" is alike to "Ana Ruiz-Gil" only because they match, so "Ana Ruiz Gil KC" is too.
+  if outcomes != grouped.unconfirmed {
+    spellings = outcomes.map(outcome => outcome.spelling)
+    for at, label in duplicates.label(spellings, found, grouped.style) {
+      if grouped.unconfirmed[at].basis is :unclear { continue }
+      tags[at].push(:matching_without_letters(label))
+    }
+  }
+
+  Likenesses { tags, generations: found }
 }
 
 // Returns a clear name as it was typed, but without the listed letters after its given and family
@@ -60,18 +76,8 @@ fn cross_out_letters(typed: Str, tidied: Str, style: HouseStyle) -> Text? {
   kept.reversed().join(" ")
 }
 
-// Returns the tags of each contact's name. `outcomes` is what `without_letters` returns.
-pub fn tags(grouped: Grouping, outcomes: [Outcome], style: HouseStyle) -> List<List<Tag>> {
-  var found: List<List<Tag>> = grouped.matches.map(label => [Tag.matching(label)])
-
-  // "Ana Ruiz Gil" is alike to "Ana Ruiz-Gil" only because they match, so "Ana Ruiz Gil KC" is too.
-  if outcomes != grouped.unconfirmed {
-    for at, label in duplicates.label(outcomes.map(outcome => outcome.spelling), style) {
-      if grouped.unconfirmed[at].basis is :unclear { continue }
-      found[at].push(:matching_without_letters(label))
-    }
-  }
-
+// Returns the tags of each name's first given name and family name.
+fn short_name_tags(outcomes: [Outcome], style: HouseStyle) -> List<List<Tag>> {
   var positions = List<Int>(), short_names = List<ShortName>()
   for at, outcome in outcomes {
     short_names.push(shorten(outcome, style) else continue)
@@ -80,10 +86,11 @@ pub fn tags(grouped: Grouping, outcomes: [Outcome], style: HouseStyle) -> List<L
 
   firsts = OldCleaner.fold_accents(short_names.map(name => name.first))
   families = OldCleaner.fold_accents(short_names.map(name => name.family))
+  var found = List.filled(outcomes.size, List<Tag>())
   for index, at in positions {
     family = match_forms.join_prefixes(unicode.fold_full(families[index]), begins_name: false)
     is_initial = unicode.grapheme_count(short_names[index].first) == 1
-    found[at].append(name_tags(unicode.fold_full(firsts[index]), family, is_initial))
+    found[at] = name_tags(unicode.fold_full(firsts[index]), family, is_initial)
   }
 
   found

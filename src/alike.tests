@@ -1,6 +1,6 @@
 import ./contacts { Contact }
 import ./decisions { Decisions }
-import ./helpers { clear_name, style_with }
+import ./helpers { clear_name, label_names, style_with }
 
 fn are_alike(a: Text, b: Text, is_confirmed: Bool = false, exceptions: Str = "") -> Bool {
   style = style_with(exceptions)
@@ -10,8 +10,7 @@ fn are_alike(a: Text, b: Text, is_confirmed: Bool = false, exceptions: Str = "")
 }
 
 fn tags_of(contacts: [Contact], style: HouseStyle) -> List<List<Tag>> {
-  grouped = grouping.of(contacts, style, Decisions {})
-  tags(grouped, without_letters(grouped, style), style)
+  Likenesses.of(grouping.of(contacts, style, Decisions {})).tags
 }
 
 fn are_partners(a: [Tag], b: [Tag]) -> Bool { has_partner(a, b) or has_partner(b, a) }
@@ -171,7 +170,7 @@ test "clear names are alike just if they would be without their listed letters, 
   found = tags_of(typed.map(text => Contact { id: text, name: text }), style)
   plain = tags_of(typed.map(text => Contact { id: text, name: crossed_out(text, style) }), style)
   outcomes = typed.map(text => tidying.tidy(text, false, style))
-  matches = duplicates.label(outcomes.map(outcome => outcome.spelling), style)
+  matches = label_names(outcomes.map(outcome => outcome.spelling), style)
   for a in 0..own.size {
     for b in 0..typed.size {
       are_clear = outcomes[a].basis is :tidied and outcomes[b].basis is :tidied

@@ -1,6 +1,6 @@
-import ./helpers { style_with }
+import ./helpers { label_names, style_with }
 
-fn are_duplicates(a: Text, b: Text) -> Bool { label([a, b], HouseStyle.built_in()) == [0, 0] }
+fn are_duplicates(a: Text, b: Text) -> Bool { label_names([a, b]) == [0, 0] }
 
 test "case, accents, punctuation, titles and degrees don't keep names apart" {
   expect are_duplicates("José Strauß", "JOSE STRAUSS")
@@ -29,22 +29,20 @@ test "a suffix matches other ways of writing it" {
 }
 
 test "a suffix that isn't in the vocabulary still keeps names apart" {
-  expect label(
-    ["Jo Lee XIV", "Jo Lee XV", "Jo Lee Ⅱ", "Jo Lee Ⅲ", "Jo Lee Filho", "Jo Lee"],
-    HouseStyle.built_in(),
-  ) == [0, 1, 2, 3, 4, 5]
+  expect label_names(["Jo Lee XIV", "Jo Lee XV", "Jo Lee Ⅱ", "Jo Lee Ⅲ", "Jo Lee Filho", "Jo Lee"])
+    == [0, 1, 2, 3, 4, 5]
 }
 
 test "a father and a son stay apart even if Python makes all names the same" {
   OldCleaner.fold_accents.answer_next(["x", "x", "x"])
-  expect label(["Jo Lee Jr.", "Jo Lee Sr.", "Al Fox Jr."], HouseStyle.built_in()) == [0, 1, 0]
+  expect label_names(["Jo Lee Jr.", "Jo Lee Sr.", "Al Fox Jr."]) == [0, 1, 0]
 }
 
 test "a name with unknown letters is matched by all its words, unless they're listed" {
   expect are_duplicates("Helen Price BSc", each("Helen Price, BSc", "Helen Price Bsc"))
   expect are_duplicates("Mary Ann SMITH", "Mary Ann Smith")
   expect not are_duplicates("Helen Price BSc", each("Helen Price", "Mrs. Helen Price BSc"))
-  expect label(["Helen Price BSc", "Mrs. Helen Price BSc"], style_with("BSc")) == [0, 0]
+  expect label_names(["Helen Price BSc", "Mrs. Helen Price BSc"], style_with("BSc")) == [0, 0]
 }
 
 test "a couple isn't one person with two initials" {
@@ -136,14 +134,14 @@ test "O'Brien matches when another key is used for the apostrophe" {
 
 test "the family name Mbe counts in matching, and the honor doesn't" {
   spellings: List<Text> = ["Paul", "Paul, MBE", "Paul Mbe", "Mr. Paul Mbe, MBE", "PAUL MBE"]
-  expect label(spellings, HouseStyle.built_in()) == [0, 0, 2, 2, 0]
-  expect label(spellings, style_with("Paul Mbe")) == [0, 0, 2, 2, 2]
+  expect label_names(spellings) == [0, 0, 2, 2, 0]
+  expect label_names(spellings, style_with("Paul Mbe")) == [0, 0, 2, 2, 2]
 }
 
 test "a suffix that's only read because of an exception keeps names apart too" {
   style = style_with("Paul Mbe\nHelen Ms")
   name = each("Paul MBE, * (Dr)", "Price, Helen Ms, *, Dr")
-  expect label([name.replace("*", "Junior"), name.replace("*", "Senior")], style) == [0, 1]
+  expect label_names([name.replace("*", "Junior"), name.replace("*", "Senior")], style) == [0, 1]
 }
 
 const listable_words: List<Text> = ["Paul", "Lee", "van", "MBE", "Mbe", "Ms", "Miss", "BSc", "Lord"]
@@ -161,25 +159,10 @@ test "names that differ in their generation are never one group, whatever is lis
       spellings = ["I", "V", "Junior", "Senior", "Jr", "III"].map(
         suffix => start + name + ending.replace("*", suffix)
       )
-      labels = label(spellings, style)
+      labels = label_names(spellings, style)
 
       // Only Jr and Junior are one generation.
       expect labels[..4] == [0, 1, 2, 3] and labels[4] is 2 | 4 and labels[5] == 5
     }
   }
-}
-
-test "a name's suffixes are read however they're written, and even if it's unclear" {
-  nothing = HouseStyle.built_in()
-  expect suffixes(each("Jo Lee Jr., PhD", "Lee, Jo, Junior", "Mr and Mrs Lee Jnr"), nothing)
-    == [[Generation.junior]]
-  expect suffixes(each("Jo Lee, PhD", "Tom Senior", "Jo V. Lee", "Jo Lee XIV", ""), nothing) == []
-}
-
-test "a suffix that only an exception brings to light is one of a name's suffixes" {
-  style = style_with("Paul Mbe\nHelen Ms")
-  expect suffixes(each("Paul MBE, Senior (Dr)", "Price, Helen Ms, Senior, Dr"), style)
-    == suffixes("Jo Lee Sr.", style)
-  expect suffixes("Paul MBE III, Senior (Dr)", style)
-    != suffixes("Paul MBE III, Junior (Dr)", style)
 }

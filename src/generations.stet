@@ -4,6 +4,38 @@ import ./parser
 import ./vocabulary { Generation, Suffix }
 import ./words
 
+// All that a name says about its generation, each list in the order it's written. Most names say
+// nothing, and few have more than one suffix.
+pub data Generations {
+  // Names only match if these are the same. They count in an unclear name too.
+  suffixes: List<Generation> = [],
+
+  // A listed Sr. that's read as a title, in a name with no suffix. It doesn't count in matching,
+  // but it can clash, since the old cleaner writes "Walter Pruitt, Sr" as "Sr Walter Pruitt".
+  titles: List<Generation> = [],
+
+  // The suffixes that are only read because of an exception, as `Paul Mbe` makes one of the Senior
+  // in "Paul MBE, Senior (Dr)". They can clash, and are matched as words of the name.
+  by_exception: List<Generation> = [],
+}
+
+// Returns the suffixes, or else the titles. Tidying has to keep these.
+pub fn Generations.written(self) -> [Generation] {
+  if @suffixes.is_empty() { @titles } else { @suffixes }
+}
+
+pub fn Generations.is_empty(self) -> Bool { @written().is_empty() and @by_exception.is_empty() }
+
+// Returns what has to be the same in two names, if neither is empty, for them not to clash.
+pub fn Generations.compared(self) -> ([Generation], [Generation]) {
+  if @written().is_empty() { (@by_exception, []) } else { (@written(), @by_exception) }
+}
+
+// True if the two names can't be one person's, whatever the decisions say.
+pub fn Generations.clashes_with(self, other: Generations) -> Bool {
+  not @is_empty() and not other.is_empty() and @compared() != other.compared()
+}
+
 // True if a word of the text may mean this generation, as Senior may.
 pub spec fn may_say(text: Str, generation: Generation) -> Bool {
   any word in generation_words(text) { word.generation == generation }
@@ -14,47 +46,54 @@ pub spec fn surely_says(text: Str, generation: Generation) -> Bool {
   any word in generation_words(text) { word.generation == generation and not word.is_also_name }
 }
 
-// Returns the generations that keep a name apart from others. A listed Sr. that's read as a title
-// is one if there's no other, since the old cleaner writes "Walter Pruitt, Sr" as "Sr Walter
-// Pruitt".
-pub fn of(text: Str, style: HouseStyle) -> List<Generation> {
-  claim every generation: Generation {
-    if surely_says(text, generation) {
-      result.has(generation) or (style.titles.may_mean(generation) and not result.is_empty())
-    }
-  }
-
-  claim every generation in result { may_say(text, generation) }
-
-  own = own_generations(text, style)
-  if own.is_empty() { sure_generations(generation_words(text)) } else { own }
-}
-
-// Returns the generational suffixes of a name, in the order they're written. Few have more than
-// one. They still count if the name is unclear, as "Mr and Mrs Lee Jr." is.
-pub fn own_generations(text: Str, style: HouseStyle) -> List<Generation> {
+pub fn of(text: Str, style: HouseStyle) -> Generations {
   // The parser only decides about words that may be names or listed titles. It can't hide any other
   // Jr., or make one up.
   claim every generation: Generation {
     if surely_says(text, generation) and not style.titles.may_mean(generation) {
-      result.has(generation)
+      result.suffixes.has(generation)
     }
   }
 
-  claim every generation in result { may_say(text, generation) }
+  claim every generation: Generation {
+    if surely_says(text, generation) {
+      result.written().has(generation)
+        or (style.titles.may_mean(generation) and not result.written().is_empty())
+    }
+  }
+
+  claim every generation in result.written() { may_say(text, generation) }
 
   found = generation_words(text)
-  if found.is_empty() { return [] }
+  if found.is_empty() { return Generations {} }
+  suffixes = read_suffixes(text, found, style)
+  titles: List<Generation> = if suffixes.is_empty() { sure_generations(found) } else { [] }
+  Generations { titles, by_exception: read_by_exception(text, found, suffixes, style), suffixes }
+}
+
+// `found` holds the text's generation words.
+fn read_suffixes(text: Str, found: [Suffix], style: HouseStyle) -> List<Generation> {
+  claim every word in found {
+    if not word.is_also_name and word.generation is some(generation) {
+      result.has(generation) or style.titles.may_mean(generation)
+    }
+  }
+
+  claim every generation in result {
+    any word in found { word.generation == generation }
+  }
 
   parsed = parser.parse_suffixes(text, style)
   is_parsed = parsed is not none
-  written = Set.of(found.filter_map(word => word.generation))
+  possible = Set.of(found.filter_map(word => word.generation))
   in_place = (parsed else parser.suffixes_at_end(text, style.titles))
     .filter_map(suffix => suffix.generation)
-    .filter(each => written.has(each))
+    .filter(each => possible.has(each))
   placed = Set.of(in_place)
   sure = sure_generations(found)
-  prove every generation in in_place { may_say(text, generation) }
+  prove every generation in in_place {
+    any word in found { word.generation == generation }
+  }
 
   // In a name that can be parsed, such a word is only out of place if it's a listed title.
   elsewhere =
@@ -63,11 +102,25 @@ pub fn own_generations(text: Str, style: HouseStyle) -> List<Generation> {
     elsewhere.has(generation) or in_place.has(generation) or style.titles.may_mean(generation)
   }
 
-  prove every generation: Generation {
-    if surely_says(text, generation) { sure.has(generation) }
-  }
-
   elsewhere + in_place
+}
+
+fn read_by_exception(
+  text: Str,
+  found: [Suffix],
+  suffixes: [Generation],
+  style: HouseStyle,
+) -> List<Generation> {
+  // This saves parsing most names again.
+  seen = Set.of(suffixes)
+  if not found.any(word => is_passed_over(word, seen)) { return [] }
+
+  name = parser.parse(text, style) catch _ { return [] }
+  name.suffixes.filter(word => is_passed_over(word, seen)).filter_map(word => word.generation)
+}
+
+fn is_passed_over(word: Suffix, seen: Set<Generation>) -> Bool {
+  word.is_also_name and word.generation is some(generation) and not seen.has(generation)
 }
 
 fn sure_generations(found: [Suffix]) -> List<Generation> {
@@ -83,6 +136,6 @@ fn sure_generations(found: [Suffix]) -> List<Generation> {
 }
 
 // Looks up each run of letters, wherever it stands.
-pub fn generation_words(text: Str) -> List<Suffix> {
+fn generation_words(text: Str) -> List<Suffix> {
   words.runs(text).filter_map(vocabulary.suffix).filter(suffix => suffix.generation is not none)
 }

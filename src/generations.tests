@@ -1,6 +1,7 @@
 import unicode
+import ./helpers { style_with }
 
-fn generations_of(text: Str) -> List<Generation> { of(text, HouseStyle.built_in()) }
+fn generations_of(text: Str) -> List<Generation> { copy of(text, HouseStyle.built_in()).written() }
 
 expect generations_of("John Smith PhD") == []
 expect generations_of("Smith Sr., John, 2nd, MD") == [Generation.senior, :numbered(2)]
@@ -57,4 +58,29 @@ test "each sure suffix is found, in any case and beside any punctuation" {
       expect found.map(each => (each.generation, each.is_also_name)) == [(some(generation), false)]
     }
   }
+}
+
+test "a name's suffixes are read however they're written, and even if it's unclear" {
+  style = HouseStyle.built_in()
+  expect of(each("Jo Lee Jr., PhD", "Lee, Jo, Junior", "Mr and Mrs Lee Jnr"), style)
+    == Generations { suffixes: [:junior] }
+  expect of(each("Jo Lee, PhD", "Tom Senior", "Jo V. Lee", "Jo Lee XIV", ""), style)
+    == Generations {}
+}
+
+test "a listed Sr. that's read as a title only counts in a name with no suffix" {
+  style = style_with(title_lines: "Sr.")
+  expect of("Sr. Maria Lopez", style) == Generations { titles: [:senior] }
+  expect of("Sr. Juan Gil Jr.", style) == Generations { suffixes: [:junior] }
+}
+
+test "a suffix that only an exception brings to light clashes as any other does" {
+  style = style_with("Paul Mbe\nHelen Ms")
+  found = of(each("Paul MBE, Senior (Dr)", "Price, Helen Ms, Senior, Dr"), style)
+  expect found == Generations { by_exception: [:senior] }
+  expect found.compared() == of("Jo Lee Sr.", style).compared()
+  expect found.clashes_with(of("Jo Lee Jr.", style))
+
+  with_two = of("Paul MBE III, Senior (Dr)", style)
+  expect with_two.clashes_with(of(each("Paul MBE III, Junior (Dr)", "Jo Lee III Senior"), style))
 }

@@ -1,8 +1,8 @@
 // Runs the new cleaner over the contacts, and groups them as their names and the decisions say.
 import ./contacts { Contact }
 import ./decisions { Decisions }
-import ./duplicates { Suffixes }
-import ./generations
+import ./duplicates
+import ./generations { Generations }
 import ./groups
 import ./house_style { HouseStyle }
 import ./linking
@@ -14,7 +14,7 @@ pub type Grouping {
   pub readonly contacts: [Contact],
   pub readonly outcomes: List<Outcome>,
   pub readonly unconfirmed: List<Outcome>,  // what's compared: each outcome if it weren't confirmed
-  pub readonly suffixes: List<Suffixes>,
+  pub readonly generations: List<Generations>,
   pub readonly matches: List<Int>,  // the same for names that match
   pub readonly labels: List<Int>,   // the same for the members of a group
   pub readonly decisions: Decisions,
@@ -40,9 +40,9 @@ pub type Grouping {
   }
 
 pub spec fn have_different_suffixes(a: Contact, b: Contact, style: HouseStyle) -> Bool {
-  not generations.of(a.name, style).is_empty()
-    and not generations.of(b.name, style).is_empty()
-    and generations.of(a.name, style) != generations.of(b.name, style)
+  not generations.of(a.name, style).written().is_empty()
+    and not generations.of(b.name, style).written().is_empty()
+    and generations.of(a.name, style).written() != generations.of(b.name, style).written()
 }
 
 // True if one name has a word such as Jr., and the other has one such as Sr. and none that could
@@ -79,7 +79,7 @@ pub proof fn plain_suffixes_count(
   }
 
   if generations.of(a.name, style) returns own {
-    if not own.is_empty() { prove generations.may_say(a.name, own[0]) }
+    if own.written() is [generation, ..] { prove generations.may_say(a.name, generation) }
   }
 }
 
@@ -98,14 +98,12 @@ pub fn of(contacts: [Contact], style: HouseStyle, decisions: Decisions) -> Group
   // **Confirming a spelling never changes which contacts are grouped,** since neither step is given
   // anything that depends on it.
   claim if succeeds {
-    any duplicates.label(tidied, used_style) returned matched {
+    any duplicates.label(tidied, said, used_style) returned matched {
       tidied == contacts.map(contact => tidying.tidy(contact.name, false, style).spelling)
+        and said == tidied.map(name => generations.of(name, style))
         and identical(used_style, style)
-        and any linking.label(given, suffixes, decided) returned linked {
-          given == matched
-            and suffixes == tidied.map(name => duplicates.suffixes(name, style))
-            and decided == decisions
-            and linked == result.labels
+        and any linking.label(given, compared, decided) returned linked {
+          given == matched and compared == said and decided == decisions and linked == result.labels
         }
     }
   }
@@ -118,10 +116,19 @@ pub fn of(contacts: [Contact], style: HouseStyle, decisions: Decisions) -> Group
   })
 
   spellings = unconfirmed.map(outcome => outcome.spelling)
-  suffixes = spellings.map(spelling => duplicates.suffixes(spelling, style))
-  matches = duplicates.label(spellings, style)
-  labels = linking.label(matches, suffixes, decisions)
-  Grouping { contacts, outcomes, unconfirmed, suffixes, matches, labels, decisions, style }
+  found = spellings.map(spelling => generations.of(spelling, style))
+  matches = duplicates.label(spellings, found, style)
+  labels = linking.label(matches, found, decisions)
+  Grouping {
+    contacts,
+    outcomes,
+    unconfirmed,
+    generations: found,
+    matches,
+    labels,
+    decisions,
+    style,
+  }
 }
 
 pub fn Grouping.spellings(self) -> List<Text> { @outcomes.map(outcome => outcome.spelling) }

@@ -86,8 +86,10 @@ test "the family name Senior before a comma never counts as a suffix" (drawn: Af
   }
 
   var misread = List<Text>()
-  for at, suffixes in of(contacts, HouseStyle.built_in(), Decisions {}).suffixes {
-    if suffixes.any(generations => generations.has(:senior)) { misread.push(contacts[at].name) }
+  for at, found in of(contacts, HouseStyle.built_in(), Decisions {}).generations {
+    if (found.suffixes + found.titles + found.by_exception).has(:senior) {
+      misread.push(contacts[at].name)
+    }
   }
 
   expect misread == []

@@ -1,5 +1,7 @@
 // What the tests of several modules share.
+import ./duplicates
 import ./exceptions { Exceptions }
+import ./generations
 import ./house_style { HouseStyle }
 import ./names { Name }
 import ./parser
@@ -14,4 +16,9 @@ pub fn style_with(exception_lines: Str = "", title_lines: Str = "") -> HouseStyl
 // Returns none for an unclear name, whatever the doubt.
 pub fn clear_name(text: Str, style: HouseStyle = HouseStyle.built_in()) -> Name? {
   parser.parse(text, style) catch _ { return none }
+}
+
+// Gives names that match the same label, without tidying them first.
+pub fn label_names(spellings: [Text], style: HouseStyle = HouseStyle.built_in()) -> List<Int> {
+  duplicates.label(spellings, spellings.map(spelling => generations.of(spelling, style)), style)
 }

@@ -1,6 +1,6 @@
-const plain: Suffixes = []
-const junior: Suffixes = [[:junior]]
-const senior: Suffixes = [[:senior]]
+const plain = Generations {}
+const junior = Generations { suffixes: [:junior] }
+const senior = Generations { suffixes: [:senior] }
 
 fn label_plain(matches: [Int], decisions: Decisions) -> List<Int> {
   label(matches, matches.map(_ => plain), decisions)

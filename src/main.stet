@@ -141,7 +141,7 @@ fn run(options: Options) -> Text {
     :possible(file) => {
       list = read_contacts(file)
       grouped = group(list, style, options.decisions)
-      listings.write_pairs(list, grouped, possible.pairs(grouped, style))
+      listings.write_pairs(list, grouped, possible.pairs(grouped))
     }
     :tidy(file) => tidied_list.write(read_contacts(file), style)
   }

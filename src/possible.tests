@@ -5,8 +5,7 @@ import ./helpers { style_with }
 import ./model { Office }
 
 fn pairs_among(contacts: [Contact], decisions: Decisions) -> List<Pair> {
-  style = style_with(model.exception_lines)
-  pairs(grouping.of(contacts, style, decisions), style)
+  pairs(grouping.of(contacts, style_with(model.exception_lines), decisions))
 }
 
 fn named(typed: [Text]) -> List<Contact> { typed.map(name => Contact { id: name, name }) }
@@ -67,7 +66,7 @@ test "confirming spellings changes neither the groups nor the questions" (
   confirmed = typed.map(name => Contact { id: name, name, is_confirmed: true })
   for contacts in [named(typed) + confirmed, confirmed + confirmed] {
     grouped = grouping.of(contacts, style, Decisions {})
-    expect grouped.labels == plain.labels and grouped.suffixes == plain.suffixes
-    expect pairs(grouped, style) == pairs(plain, style)
+    expect grouped.labels == plain.labels and grouped.generations == plain.generations
+    expect pairs(grouped) == pairs(plain)
   }
 }

@@ -52,11 +52,10 @@ fn respell(text: Str, style: HouseStyle) -> Text? {
 // A suffix can come to light, as the V of "Smith V, John" does, but one that was read has to stay.
 pub fn keeps_generations(typed: Str, spelling: Str, style: HouseStyle) -> Bool {
   before = generations.of(typed, style)
-  if before.is_empty() { return true }
-  if before != generations.of(spelling, style) { return false }
+  if before.written().is_empty() { return true }
+  after = generations.of(spelling, style)
 
   // A listed Sr. at the front can't make up for a Senior that's lost.
-  not before.any(generation => style.titles.may_mean(generation))
-    or generations.own_generations(typed, style).is_empty()
-    or not generations.own_generations(spelling, style).is_empty()
+  before.written() == after.written()
+    and (before.suffixes.is_empty() or not after.suffixes.is_empty())
 }

@@ -958,7 +958,8 @@ test "brackets with any other word in them aren't read as titles" {
   // After a name, a listed Sr. is the suffix.
   typed = each("Jo Lee (Rev Sr)", "Lee, Jo (Sr Dr)")
   expect tidy(typed, false, style_with(title_lines: "Sr.")).basis is :unclear
-  expect generations.of(typed, style_with(title_lines: "Sr.")) == [vocabulary.Generation.senior]
+  expect generations.of(typed, style_with(title_lines: "Sr.")).written()
+    == [vocabulary.Generation.senior]
 }
 
 test "after a comma and a given name, Vi is read as any given name is" (drawn: GivenWords) {
