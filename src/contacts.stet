@@ -1,6 +1,7 @@
 // Reads the contact list, a CSV file, and writes it back with new spellings.
 import csv
 import unicode
+import ./bad_lines { BadLine }
 
 pub data Contact { id: Text, name: Text, is_confirmed: Bool = false }
 
@@ -40,13 +41,11 @@ pub spec fn are_listed_in(contacts: [Contact], table: [List<List<u8>>]) -> Bool 
   }
 }
 
-pub data BadContacts { line: Int, problem: Text }
-
 pub fn ContactList.parse(text: Str) -> ContactList {
   claim if succeeds { result.source == text }
 
   read_rows(text) catch csv.ParseError(e) {
-    fail BadContacts { line: e.line, problem: "{e.kind.message()}" }
+    fail BadLine { line: e.line, problem: "{e.kind.message()}" }
   }
 }
 
@@ -90,13 +89,13 @@ fn read_rows(text: Str) -> ContactList {
 
     line = reader.line
     id = unicode.trim(reader.row[id_column])
-    if id.is_empty() { fail BadContacts { line, problem: "the id is blank" } }
+    if id.is_empty() { fail BadLine { line, problem: "the id is blank" } }
     if line_of_id.get(id) is some(earlier) {
-      fail BadContacts { line, problem: "the id {id} is also on line {earlier}" }
+      fail BadLine { line, problem: "the id {id} is also on line {earlier}" }
     }
 
     is_confirmed = read_yes_or_no(reader.row[confirmed_column])
-      else fail BadContacts { line, problem: "confirmed has to be yes, no or blank" }
+      else fail BadLine { line, problem: "confirmed has to be yes, no or blank" }
     line_of_id[id] = line
     contacts.push(Contact { id, name: reader.row[name_column], is_confirmed })
     rows.push(reader.row_number)
@@ -107,7 +106,7 @@ fn read_rows(text: Str) -> ContactList {
 
 fn column(reader: csv.Reader, name: Str) -> Size {
   reader.names.find_where(each => each == name)
-    else fail BadContacts { line: reader.line, problem: "there's no column named {name}" }
+    else fail BadLine { line: reader.line, problem: "there's no column named {name}" }
 }
 
 fn read_yes_or_no(cell: Str) -> Bool? {

@@ -1,18 +1,17 @@
 // Reads the office's decisions about who is the same person, a CSV file.
 import csv
 import unicode
+import ./bad_lines { BadLine }
 import ./contacts { Contact }
 import ./groups { Pair }
 
 pub data Decisions { same: List<Pair> = [], different: List<Pair> = [] }
 
-pub data BadDecisions { line: Int, problem: Text }
-
 type Decision = same | different
 
 pub fn Decisions.parse(text: Str, contacts: [Contact]) -> Decisions {
   read_decisions(text, contacts) catch csv.ParseError(e) {
-    fail BadDecisions { line: e.line, problem: "{e.kind.message()}" }
+    fail BadLine { line: e.line, problem: "{e.kind.message()}" }
   }
 }
 
@@ -33,11 +32,11 @@ fn read_decisions(text: Str, contacts: [Contact]) -> Decisions {
     if word.is_empty() { continue }
 
     decision = Decision.from_name(word)
-      else fail BadDecisions { line, problem: "the decision has to be same, different or blank" }
+      else fail BadLine { line, problem: "the decision has to be same, different or blank" }
     a = position(positions, reader.row[first_column], line)
     b = position(positions, reader.row[second_column], line)
     if a == b {
-      fail BadDecisions { line, problem: "the id {contacts[a].id} is paired with itself" }
+      fail BadLine { line, problem: "the id {contacts[a].id} is paired with itself" }
     }
 
     match decision {
@@ -64,11 +63,11 @@ fn read_headings(edit reader: csv.Reader) -> List<Text> {
 
 fn column(headings: [Text], name: Str, line: Int) -> Size {
   headings.find_where(heading => heading == name)
-    else fail BadDecisions { line, problem: "there's no column named {name}" }
+    else fail BadLine { line, problem: "there's no column named {name}" }
 }
 
 fn position(positions: Map<Text, Int>, cell: Str, line: Int) -> Int {
   id = unicode.trim(cell)
-  if id.is_empty() { fail BadDecisions { line, problem: "an id is blank" } }
-  positions.get(id) else fail BadDecisions { line, problem: "no contact has the id {id}" }
+  if id.is_empty() { fail BadLine { line, problem: "an id is blank" } }
+  positions.get(id) else fail BadLine { line, problem: "no contact has the id {id}" }
 }

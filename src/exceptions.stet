@@ -1,4 +1,5 @@
 // The spellings that the office lists because no rule would find them, such as ffrench.
+import ./bad_lines { BadLine }
 import ./titles { Titles }
 import ./vocabulary
 import ./words
@@ -8,8 +9,6 @@ pub type Exceptions {
   most_runs: Size = 0,                 // This is the length of the longest spelling.
 }
 
-pub data BadException { line: Int, problem: Text }
-
 pub fn Exceptions.empty() -> Exceptions { Exceptions {} }
 
 // Reads one spelling from each line, apart from blank lines and those that begin with #. `titles`
@@ -18,7 +17,7 @@ pub fn Exceptions.parse(text: Str, titles: Titles = Titles.built_in()) -> Except
   var exceptions = Exceptions {}
   for (line, spelling) in words.entries(text) {
     if not words.has_letters(spelling) or spelling.has(',') {
-      fail BadException { line, problem: "expected a name or part of one, with no comma" }
+      fail BadLine { line, problem: "expected a name or part of one, with no comma" }
     }
 
     exceptions.add(spelling, line)
@@ -31,7 +30,7 @@ pub fn Exceptions.parse(text: Str, titles: Titles = Titles.built_in()) -> Except
 fn Exceptions.add(edit self, spelling: Text, line: Int) {
   key = words.caseless(spelling)
   if @spellings.get(key) is some(earlier) and earlier != spelling {
-    fail BadException { line, problem: "{spelling} is already listed as {earlier}" }
+    fail BadLine { line, problem: "{spelling} is already listed as {earlier}" }
   }
 
   @most_runs = max(@most_runs, words.runs(spelling).size)

@@ -17,12 +17,12 @@ test "the longer of two spellings wins" {
 
 test "a list that contradicts itself, or has a line that isn't a name, is refused" {
   expect Exceptions.parse("MacLeod\nMacLeod").apply("Macleod") == "MacLeod"
-  expect Exceptions.parse("MacLeod\n\nMacleod") fails BadException {
+  expect Exceptions.parse("MacLeod\n\nMacleod") fails BadLine {
     line: 3,
     problem: "Macleod is already listed as MacLeod",
   }
 
-  expect Exceptions.parse(each("---", "MacLeod, Ian")) fails BadException { line: 1, .. }
+  expect Exceptions.parse(each("---", "MacLeod, Ian")) fails BadLine { line: 1, .. }
 }
 
 test "an empty list changes nothing" (name: Text) { expect Exceptions.empty().apply(name) == name }
@@ -36,5 +36,5 @@ test "each line is read, and counted, however it ends" {
   rest = each("\n", "\r\n", "\r")
   text = "# Ours{first}ffrench{rest}{rest}MacLeod{first}"
   expect Exceptions.parse(text).apply("Ffrench-Macleod") == "ffrench-MacLeod"
-  expect Exceptions.parse("{text}Macleod") fails BadException { line: 5, .. }
+  expect Exceptions.parse("{text}Macleod") fails BadLine { line: 5, .. }
 }

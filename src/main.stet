@@ -8,6 +8,7 @@
 import cli
 import io
 import system
+import ./bad_lines { BadLine }
 import ./comparison
 import ./contacts { ContactList }
 import ./decisions { Decisions }
@@ -85,36 +86,27 @@ claim before io.write_stdout(_) { not io.write_stdout called }
 claim never uses Stdout except [io.write_stdout, cli.read, cli.report]
 claim never uses files except [io.read_text]
 
-fn read_text(file: cli.File) -> Text {
-  io.read_text(file.path()) catch e { fail BadInput { message: "{e.unquoted()}" } }
+fn read<T: Owned>(file: cli.File, parse: fn(Str) -> T fails BadLine) -> T {
+  text = io.read_text(file.path()) catch e { fail BadInput { message: "{e.unquoted()}" } }
+  parse(text) catch e { fail BadInput { message: "{file}:{e.line}: {e.problem}" } }
 }
 
-fn read_contacts(file: cli.File) -> ContactList {
-  text = read_text(file)
-  ContactList.parse(text) catch e { fail BadInput { message: "{file}:{e.line}: {e.problem}" } }
-}
-
-fn read_titles(file: cli.File) -> Titles {
-  text = read_text(file)
-  Titles.parse(text) catch e { fail BadInput { message: "{file}:{e.line}: {e.problem}" } }
-}
-
-fn read_exceptions(file: cli.File, titles: Titles) -> Exceptions {
-  text = read_text(file)
-  Exceptions.parse(text, titles) catch e {
-    fail BadInput { message: "{file}:{e.line}: {e.problem}" }
+fn read_style(options: Options) -> HouseStyle {
+  var style = HouseStyle.built_in()
+  if options.titles is some(file) { style.titles = read(file, Titles.parse) }
+  if options.exceptions is some(file) {
+    style.exceptions = read(file, text => Exceptions.parse(text, style.titles))
   }
-}
 
-fn read_decisions(file: cli.File, list: ContactList) -> Decisions {
-  text = read_text(file)
-  Decisions.parse(text, list.contacts) catch e {
-    fail BadInput { message: "{file}:{e.line}: {e.problem}" }
-  }
+  style
 }
 
 fn group(list: ContactList, style: HouseStyle, decisions_file: cli.File?) -> Grouping {
-  decided = if decisions_file is some(file) { read_decisions(file, list) } else { Decisions {} }
+  decided = match decisions_file {
+    some(file) => read(file, text => Decisions.parse(text, list.contacts))
+    none => Decisions {}
+  }
+
   grouping.of(list.contacts, style, decided) catch clash {
     ids = "{list.contacts[clash.pair.0].id} and {list.contacts[clash.pair.1].id}"
     fail BadInput { message: "the decisions make {ids} the same, but {clash.reason.message}" }
@@ -122,28 +114,22 @@ fn group(list: ContactList, style: HouseStyle, decisions_file: cli.File?) -> Gro
 }
 
 fn run(options: Options) -> Text {
-  titles = if options.titles is some(file) { read_titles(file) } else { Titles.built_in() }
-  exceptions = match options.exceptions {
-    some(file) => read_exceptions(file, titles)
-    none => Exceptions.empty()
-  }
-
-  style = HouseStyle { titles, exceptions }
+  style = read_style(options)
   match options.command {
     :report(file) => {
-      list = read_contacts(file)
+      list = read(file, ContactList.parse)
       report.write(list.contacts, comparison.compare(group(list, style, options.decisions)))
     }
     :duplicates(file) => {
-      list = read_contacts(file)
+      list = read(file, ContactList.parse)
       listings.write_duplicates(list, group(list, style, options.decisions))
     }
     :possible(file) => {
-      list = read_contacts(file)
+      list = read(file, ContactList.parse)
       grouped = group(list, style, options.decisions)
       listings.write_pairs(list, grouped, possible.pairs(grouped))
     }
-    :tidy(file) => tidied_list.write(read_contacts(file), style)
+    :tidy(file) => tidied_list.write(read(file, ContactList.parse), style)
   }
 }
 

@@ -1,5 +1,6 @@
 // The titles that the office lists, such as Cllr, to be read as well as those that are built in.
 import unicode
+import ./bad_lines { BadLine }
 import ./vocabulary { Generation }
 import ./words
 
@@ -8,8 +9,6 @@ pub type Titles {
   generations: List<Generation> = [],  // These are what the titles that are suffixes too may mean.
 }
 
-pub data BadTitle { line: Int, problem: Text }
-
 pub fn Titles.built_in() -> Titles { Titles { spellings: Frozen.of(Map<Text, Text>()) } }
 
 // Reads one title from each line, apart from blank lines and those that begin with #.
@@ -17,15 +16,12 @@ pub fn Titles.parse(text: Str) -> Titles {
   var spellings = Map<Text, Text>()
   for (line, title) in words.entries(text) {
     if not is_word(title.trim_suffix(".")) {
-      fail BadTitle {
-        line,
-        problem: "expected one word of letters, with or without a final period",
-      }
+      fail BadLine { line, problem: "expected one word of letters, with or without a final period" }
     }
 
     key = words.bare(title)
     if spellings.get(key) is some(earlier) and earlier != title {
-      fail BadTitle { line, problem: "{title} is already listed as {earlier}" }
+      fail BadLine { line, problem: "{title} is already listed as {earlier}" }
     }
 
     spellings[key] = title

@@ -37,7 +37,7 @@ test "a line that isn't one word of letters is refused" {
     "Cl\u{ad}lr",
   )
 
-  expect Titles.parse("# Ours\n\nCanon\n{bad}\n") fails BadTitle {
+  expect Titles.parse("# Ours\n\nCanon\n{bad}\n") fails BadLine {
     line: 4,
     problem: "expected one word of letters, with or without a final period",
   }
@@ -45,7 +45,7 @@ test "a line that isn't one word of letters is refused" {
 
 test "of two spellings of one title, the later is refused, even if it's built in" {
   (first, second) = each(("Revd", "Revd."), ("Revd.", "Revd"), ("Cllr", "CLLR"), ("Dr.", "Dr"))
-  expect Titles.parse("{first}\nCanon\n{first}\n{second}\n") fails BadTitle { line: 4, .. }
+  expect Titles.parse("{first}\nCanon\n{first}\n{second}\n") fails BadLine { line: 4, .. }
 }
 
 test "any text is refused, or else each of its titles is found" (text: Text) {
