@@ -65,13 +65,30 @@ pub fn of(text: Str, style: HouseStyle) -> Generations {
   claim every generation in result.written() { may_say(text, generation) }
 
   found = generation_words(text)
-  if found.is_empty() { return Generations {} }
-  suffixes = read_suffixes(text, found, style)
-  titles: List<Generation> = if suffixes.is_empty() { sure_generations(found) } else { [] }
-  Generations { titles, by_exception: read_by_exception(text, found, suffixes, style), suffixes }
+  read = read_written(text, found, style)
+  Generations { ..read, by_exception: read_by_exception(text, found, read.suffixes, style) }
 }
 
-// `found` holds the text's generation words.
+// True if a new spelling has the generations that were written in the typed name. A suffix can come
+// to light, as the V of "Smith V, John" does, but one that was read has to stay.
+pub fn are_kept(typed: Str, spelling: Str, style: HouseStyle) -> Bool {
+  before = read_written(typed, generation_words(typed), style)
+  if before.written().is_empty() { return true }
+  after = read_written(spelling, generation_words(spelling), style)
+
+  // A listed Sr. at the front can't make up for a Senior that's lost.
+  before.written() == after.written()
+    and (before.suffixes.is_empty() or not after.suffixes.is_empty())
+}
+
+// Leaves out `by_exception`, which may take another parse. `found` holds the generation words.
+fn read_written(text: Str, found: [Suffix], style: HouseStyle) -> Generations {
+  if found.is_empty() { return Generations {} }
+  suffixes = read_suffixes(text, found, style)
+  if suffixes.is_empty() { return Generations { titles: sure_generations(found) } }
+  Generations { suffixes }
+}
+
 fn read_suffixes(text: Str, found: [Suffix], style: HouseStyle) -> List<Generation> {
   claim every word in found {
     if not word.is_also_name and word.generation is some(generation) {

@@ -8,7 +8,7 @@ import ./words
 // The text between two commas. Its words are titles, then the name's own, and then suffixes. The
 // last section may end with more titles. Titles and suffixes are also held in their tidy spellings.
 pub data Section {
-  text: Text,
+  text: Str,
   typed: List<Text>,
   titles: List<Text> = [],
   suffixes: List<Suffix> = [],
@@ -30,11 +30,13 @@ pub fn Section.last_name_at(self) -> Int {
   own.size - (if is_suffix { 2 } else { 1 })
 }
 
-pub data Layout { text: Text, sections: List<Section> }
+pub data Layout { text: Str, sections: List<Section> }
 
 // Finds the titles of a text that has some letters. The suffixes are left for `find_suffixes`, so
 // that the sure names can be marked first.
 pub fn Layout.of(text: Str, style: HouseStyle) -> Layout {
+  from text
+
   var sections = text.split(',')
     .filter(each => not unicode.trim(each).is_empty())
     .map(each => Section { text: each, typed: words.split(each) })

@@ -12,6 +12,8 @@ import ./words
 
 // Returns a text's layout with its sure names marked. Fails with a Doubt if it can't be a name.
 pub fn marked_layout(text: Str, style: HouseStyle) -> Layout {
+  from text
+
   doubts.check_text(text)
   var layout = Layout.of(text, style)
   mark_given_names(edit layout)

@@ -20,7 +20,7 @@ pub fn tidy(typed: Str, is_confirmed: Bool, style: HouseStyle) -> Outcome {
   claim letters.are_same(typed, result.spelling)
 
   // Tidying doesn't drop or change a generational suffix.
-  claim if keeps_generations(typed, result.spelling, style) returns is_kept { is_kept }
+  claim if generations.are_kept(typed, result.spelling, style) returns is_kept { is_kept }
 
   if is_confirmed { return Outcome { spelling: typed, basis: :confirmed } }
 
@@ -28,7 +28,7 @@ pub fn tidy(typed: Str, is_confirmed: Bool, style: HouseStyle) -> Outcome {
   // turn into a degree. So a new spelling is only used if it survives a second reading.
   if respell(typed, style) is some(spelling)
       and respell(spelling, style) == spelling
-      and keeps_generations(typed, spelling, style)
+      and generations.are_kept(typed, spelling, style)
       and letters.are_kept(typed, spelling) {
     return Outcome { spelling, basis: :tidied }
   }
@@ -47,15 +47,4 @@ pub proof fn tidying_twice(typed: Str, is_confirmed: Bool, style: HouseStyle) {
 fn respell(text: Str, style: HouseStyle) -> Text? {
   name = parser.parse(text, style) catch _ { return none }
   style.exceptions.apply(spelling.of(name))
-}
-
-// A suffix can come to light, as the V of "Smith V, John" does, but one that was read has to stay.
-pub fn keeps_generations(typed: Str, spelling: Str, style: HouseStyle) -> Bool {
-  before = generations.of(typed, style)
-  if before.written().is_empty() { return true }
-  after = generations.of(spelling, style)
-
-  // A listed Sr. at the front can't make up for a Senior that's lost.
-  before.written() == after.written()
-    and (before.suffixes.is_empty() or not after.suffixes.is_empty())
 }
