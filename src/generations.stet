@@ -46,6 +46,11 @@ pub spec fn surely_says(text: Str, generation: Generation) -> Bool {
   any word in generation_words(text) { word.generation == generation and not word.is_also_name }
 }
 
+// This is `of(text, style).written()`, for claims about a typed name, which `of` isn't called on.
+pub spec fn written_in(text: Str, style: HouseStyle) -> List<Generation> {
+  copy read_written(text, generation_words(text), style).written()
+}
+
 pub fn of(text: Str, style: HouseStyle) -> Generations {
   // The parser only decides about words that may be names or listed titles. It can't hide any other
   // Jr., or make one up.
@@ -63,6 +68,7 @@ pub fn of(text: Str, style: HouseStyle) -> Generations {
   }
 
   claim every generation in result.written() { may_say(text, generation) }
+  claim result.written() == written_in(text, style)
 
   found = generation_words(text)
   read = read_written(text, found, style)

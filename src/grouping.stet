@@ -40,9 +40,9 @@ pub type Grouping {
   }
 
 pub spec fn have_different_suffixes(a: Contact, b: Contact, style: HouseStyle) -> Bool {
-  not generations.of(a.name, style).written().is_empty()
-    and not generations.of(b.name, style).written().is_empty()
-    and generations.of(a.name, style).written() != generations.of(b.name, style).written()
+  not generations.written_in(a.name, style).is_empty()
+    and not generations.written_in(b.name, style).is_empty()
+    and generations.written_in(a.name, style) != generations.written_in(b.name, style)
 }
 
 // True if one name has a word such as Jr., and the other has one such as Sr. and none that could
@@ -117,6 +117,21 @@ pub fn of(contacts: [Contact], style: HouseStyle, decisions: Decisions) -> Group
 
   spellings = unconfirmed.map(outcome => outcome.spelling)
   found = spellings.map(spelling => generations.of(spelling, style))
+
+  // Tidying kept each typed name's generations, so those that differed still do.
+  prove every at, contact in contacts {
+    generations.written_in(contact.name, style).is_empty()
+      or generations.written_in(contact.name, style) == found[at].written()
+  }
+
+  prove every a in 0..contacts.size {
+    every b in 0..contacts.size {
+      if have_different_suffixes(contacts[a], contacts[b], style) {
+        linking.differ(found[a], found[b])
+      }
+    }
+  }
+
   matches = duplicates.label(spellings, found, style)
   labels = linking.label(matches, found, decisions)
   Grouping {
