@@ -1,10 +1,10 @@
 import ./contacts { Contact }
 import ./decisions { Decisions }
-import ./helpers { clear_name, label_names, style_with }
+import ./helpers { clear_name, contacts_named, label_names, style_with }
 
 fn are_alike(a: Text, b: Text, is_confirmed: Bool = false, exceptions: Str = "") -> Bool {
   style = style_with(exceptions)
-  contacts = [a, b].map(name => Contact { id: name, name, is_confirmed })
+  contacts = contacts_named([a, b], is_confirmed)
   found = tags_of(contacts, style)
   are_partners(found[0], found[1])
 }
@@ -167,8 +167,8 @@ test "clear names are alike just if they would be without their listed letters, 
     + family_names.map(other => "{given_names[given]} {other}")
   typed = own + near + near.map(other => "{other} {after}") + ["{name}, {after}"]
 
-  found = tags_of(typed.map(text => Contact { id: text, name: text }), style)
-  plain = tags_of(typed.map(text => Contact { id: text, name: crossed_out(text, style) }), style)
+  found = tags_of(contacts_named(typed), style)
+  plain = tags_of(contacts_named(typed.map(text => crossed_out(text, style))), style)
   outcomes = typed.map(text => tidying.tidy(text, false, style))
   matches = label_names(outcomes.map(outcome => outcome.spelling), style)
   for a in 0..own.size {

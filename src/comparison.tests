@@ -1,7 +1,6 @@
-import unicode
 import ./contacts { Contact }
 import ./decisions { Decisions }
-import ./helpers { style_with }
+import ./helpers { contacts_named, in_each_case, short_titles, style_with }
 import ./house_style { HouseStyle }
 
 fn compare_contacts(contacts: [Contact], style: HouseStyle) -> Comparison {
@@ -9,7 +8,7 @@ fn compare_contacts(contacts: [Contact], style: HouseStyle) -> Comparison {
 }
 
 fn compare_names(typed: [Text]) -> Comparison {
-  compare_contacts(typed.map(name => Contact { id: name, name }), HouseStyle.built_in())
+  compare_contacts(contacts_named(typed), HouseStyle.built_in())
 }
 
 test "merges and splits are found, and a group that stays the same is neither" {
@@ -94,7 +93,7 @@ test "however their names are written, men of different generations are never in
   var contacts = List<Contact>(), men = List<Int>()
   for man, suffixes in generations {
     for name in suffixes.flat_map(suffix => layouts.map(layout => layout.replace("*", suffix))) {
-      for typed in [name, unicode.upper(name), unicode.lower(name)] {
+      for typed in in_each_case(name) {
         for is_confirmed in [false, true] {
           contacts.push(Contact { id: "{contacts.size}", name: typed, is_confirmed })
           men.push(man)
@@ -108,8 +107,6 @@ test "however their names are written, men of different generations are never in
   for at, first in labels { expect men[at] == men[first] }
 }
 
-const short_titles: List<Text> = ["Mr", "Mrs", "Ms", "Mx", "Miss", "Dr", "Prof", "Rev"]
-
 const other_titles: List<Text> = [
   "Doctor", "Professor", "Reverend", "Fr", "Father", "Sister", "Rabbi", "Sir", "Dame", "Lord",
   "Lady", "Capt", "Col", "Sgt",
@@ -122,15 +119,7 @@ const last_titles: List<Text> = short_titles.flat_map(title => endings("{title}"
 fn endings(plain: Text, with_period: Text) -> List<Text> { [plain, with_period] }
 
 type LastTitle = Int where 0 <= it < last_titles.size
-type Case = as_written | capitals | small
-
-fn Case.apply(self, text: Str) -> Text {
-  match self {
-    :as_written => text
-    :capitals => unicode.upper(text)
-    :small => unicode.lower(text)
-  }
-}
+type Case = as_written | capitals | small  // These are in the order of `in_each_case`.
 
 test "a title that's typed last gives the same spelling and duplicates as at the front" (
   at: LastTitle,
@@ -143,7 +132,7 @@ test "a title that's typed last gives the same spelling and duplicates as at the
     "Tom Senior", "Jo Lee MD", "Jo Lee, PhD", "Lord, Jack", "Mary Ann Lord", "J.Smith",
   ] {
     typed = ["{title} {name}", "{name} {title}", "{name}, {title}", name]
-    found = compare_names(typed.map(each => case.apply(each)))
+    found = compare_names(typed.map(each => in_each_case(each)[Int(case)]))
     expect found.outcomes[0].basis is :tidied
     expect found.outcomes[1] == found.outcomes[0] and found.outcomes[2] == found.outcomes[0]
     expect found.new_labels == [0, 0, 0, 0]

@@ -1,5 +1,4 @@
-import unicode
-import ./helpers { style_with }
+import ./helpers { in_each_case, style_with }
 
 fn generations_of(text: Str) -> List<Generation> { copy of(text, HouseStyle.built_in()).written() }
 
@@ -52,7 +51,7 @@ test "each sure suffix is found, in any case and beside any punctuation" {
     ("9th", :numbered(9)),
   )
 
-  for cased in ["{word}", unicode.upper(word), unicode.lower(word)] {
+  for cased in in_each_case(word) {
     for layout in ["*", "Jo Lee *.", "Lee,*,Jo", "Zoë-*/Al", "(*) Lee", "Lee\u{a0}*\u{200b}"] {
       found = generation_words(layout.replace("*", cased))
       expect found.map(each => (each.generation, each.is_also_name)) == [(some(generation), false)]

@@ -1,5 +1,5 @@
 import unicode
-import ./helpers { style_with }
+import ./helpers { contacts_named, style_with }
 import ./model { Office }
 
 test "the groups and the refusals are those of a plain model" (office: Office) {
@@ -18,7 +18,7 @@ test "the groups and the refusals are those of a plain model" (office: Office) {
 
 test "same can't link a suffix that only an exception brings to light with another" {
   typed: List<Text> = ["Paul MBE, Senior (Dr)", each("Paul MBE, Junior (Dr)", "Paul Mbe Jr.")]
-  contacts = typed.map(name => Contact { id: name, name, is_confirmed: true })
+  contacts = contacts_named(typed, is_confirmed: true)
   expect of(contacts, style_with("Paul Mbe"), Decisions { same: [(0, 1)] }) fails linking.Clash {
     reason: :other_suffixes,
     ..,
@@ -49,7 +49,7 @@ test "listing Sr. or Jr. as a title doesn't let a father and his son into one gr
   for father in layouts {
     for son in layouts {
       typed: List<Text> = [father.replace("*", "Sr"), son.replace("*", "Jr"), "Al Fox"]
-      contacts = typed.map(name => Contact { id: name, name, is_confirmed })
+      contacts = contacts_named(typed, is_confirmed)
       expect of(contacts, style, Decisions { same: [(0, 1)] }) fails linking.Clash {
         reason: :other_suffixes,
         ..,
@@ -97,7 +97,7 @@ test "the family name Senior before a comma never counts as a suffix" (drawn: Af
 
 test "a suffix beside that family name still counts" {
   typed: List<Text> = [each("Senior V, John Paul", "Senior, John Paul III"), "Senior, John Paul Jr"]
-  contacts = typed.map(name => Contact { id: name, name })
+  contacts = contacts_named(typed)
   expect of(contacts, HouseStyle.built_in(), Decisions { same: [(0, 1)] }) fails linking.Clash {
     reason: :other_suffixes,
     ..,

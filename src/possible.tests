@@ -1,29 +1,29 @@
 import unicode
 import ./contacts { Contact }
 import ./decisions { Decisions }
-import ./helpers { style_with }
+import ./helpers { contacts_named, style_with }
 import ./model { Office }
 
 fn pairs_among(contacts: [Contact], decisions: Decisions) -> List<Pair> {
   pairs(grouping.of(contacts, style_with(model.exception_lines), decisions))
 }
 
-fn named(typed: [Text]) -> List<Contact> { typed.map(name => Contact { id: name, name }) }
-
 test "two groups are shown by their first alike pair, which needn't be their first members" {
-  contacts = named(["Helen Hart", "Nell Price", "H. Price", "Helen Price", "Helen A. Price"])
+  contacts =
+    contacts_named(["Helen Hart", "Nell Price", "H. Price", "Helen Price", "Helen A. Price"])
   expect pairs_among(contacts, Decisions { same: [(0, 4), (0, 3), (1, 2)] }) == [(2, 3)]
 }
 
 test "a suffix or a different mark counts for all of a group" {
-  contacts = named(["Jo Lee", "J. Lee", "Ann Fox Jr.", "Ann Fox Sr.", "Al Day"])
+  contacts = contacts_named(["Jo Lee", "J. Lee", "Ann Fox Jr.", "Ann Fox Sr.", "Al Day"])
   expect pairs_among(contacts, Decisions { same: [(0, 2), (1, 4)] }) == [(0, 1)]
   expect pairs_among(contacts, Decisions { same: [(0, 2), (1, 3)] }) == []
   expect pairs_among(contacts, Decisions { same: [(0, 2), (1, 4)], different: [(4, 2)] }) == []
 }
 
 test "a suffix in front of listed letters keeps a father from being paired with his son" {
-  contacts = named(["Jo Lee Senior KC", "Jo Lee Jr.", "Jo Lee Junior BSc", "J. Lee Sr.", "Al Day"])
+  contacts =
+    contacts_named(["Jo Lee Senior KC", "Jo Lee Jr.", "Jo Lee Junior BSc", "J. Lee Sr.", "Al Day"])
   expect pairs_among(contacts, Decisions {}) == [(0, 3), (1, 2)]
   expect pairs_among(contacts, Decisions { same: [(2, 4), (3, 4)] }) == []
 }
@@ -61,10 +61,10 @@ test "confirming spellings changes neither the groups nor the questions" (
   (a, b) = (front.map(at => name_words[at]).join(" "), back.map(at => name_words[at]).join(" "))
   forms: List<Text> = ["{a}, {b}", "{b} {a}", "{a} {b}", "{a} V, {b}", "{b} {a} V", "J. Smith"]
   typed = forms + forms.map(form => unicode.upper(form))
-  plain = grouping.of(named(typed + typed), style, Decisions {})
+  plain = grouping.of(contacts_named(typed + typed), style, Decisions {})
 
-  confirmed = typed.map(name => Contact { id: name, name, is_confirmed: true })
-  for contacts in [named(typed) + confirmed, confirmed + confirmed] {
+  confirmed = contacts_named(typed, is_confirmed: true)
+  for contacts in [contacts_named(typed) + confirmed, confirmed + confirmed] {
     grouped = grouping.of(contacts, style, Decisions {})
     expect grouped.labels == plain.labels and grouped.generations == plain.generations
     expect pairs(grouped) == pairs(plain)

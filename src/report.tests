@@ -1,9 +1,10 @@
 import ./decisions { Decisions }
 import ./grouping
+import ./helpers { contacts_named }
 import ./house_style { HouseStyle }
 
 fn report_on(typed: [Text]) -> Text {
-  contacts = List.filled_by(typed.size, at => Contact { id: "{at + 1}", name: typed[at] })
+  contacts = contacts_named(typed)
   write(contacts, comparison.compare(grouping.of(contacts, HouseStyle.built_in(), Decisions {})))
 }
 

@@ -1,4 +1,4 @@
-import ./helpers { clear_name }
+import ./helpers { clear_name, in_each_case }
 
 fn spell(text: Str) -> Text { of(clear_name(text) else panic("the tests use clear names")) }
 
@@ -28,9 +28,7 @@ test "a name typed in one case gets its capitals" {
     "山田 太郎",
   )
 
-  expect spell(unicode.upper(tidy)) == tidy
-  expect spell(unicode.lower(tidy)) == tidy
-  expect spell(tidy) == tidy
+  for typed in in_each_case(tidy) { expect spell(typed) == tidy }
 }
 
 test "capitals that look deliberate are kept" {

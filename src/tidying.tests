@@ -1,5 +1,5 @@
 import unicode
-import ./helpers { clear_name, style_with }
+import ./helpers { clear_name, in_each_case, short_titles, style_with }
 import ./vocabulary
 import ./words
 
@@ -113,8 +113,9 @@ test "an ordinary name is tidied, in any case and either order" {
   suffix = each("", " Jr.", " IV", " Sr., PhD")
   usual = "{title}{given} {family}{suffix}"
   typed = each(usual, "{family}, {title}{given}{suffix}", "{family}{suffix}, {title}{given}")
-  expect tidied(each(typed, unicode.upper(typed), unicode.lower(typed)))
-    == Outcome { spelling: usual, basis: :tidied }
+  for cased in in_each_case(typed) {
+    expect tidied(cased) == Outcome { spelling: usual, basis: :tidied }
+  }
 }
 
 test "a title that's read at the end of any name gives the spelling that it would at the front" (
@@ -238,7 +239,7 @@ test "no capital follows a soft hyphen or a left quote inside a word" {
 
 test "an apostrophe's shape, or a character that can't be seen, doesn't change the capitals" {
   name = each("Ka'iulani O'Brien", "Charles d'Artagnan", "Jacobus van 't Hoff", "Sa'id Ali")
-  for typed in ["{name}", unicode.upper(name), unicode.lower(name)] {
+  for typed in in_each_case(name) {
     plain = tidied(typed).spelling
     for mark in ["’", "‘", "`", "´"] {
       expect tidied(typed.replace("'", mark)).spelling == plain.replace("'", mark)
@@ -327,7 +328,7 @@ test "an entry whose titles show that it's for two people is left as typed" {
   }
 
   for couple in couples {
-    for typed in [couple, unicode.upper(couple), unicode.lower(couple)] {
+    for typed in in_each_case(couple) {
       expect tidied(typed) == Outcome { spelling: typed, basis: :unclear }
     }
   }
@@ -511,7 +512,7 @@ test "a name is turned around just when one family name stands before its comma"
       ("*, Maria (Mrs)", "Mrs Maria *"),
     ] {
       usual = layout.replace("*", before)
-      for typed in [usual, unicode.upper(usual), unicode.lower(usual)] {
+      for typed in in_each_case(usual) {
         outcome = tidied(typed)
         if is_single {
           expect outcome.basis is :tidied
@@ -579,10 +580,9 @@ test "a suffix that may be a name counts as a second word before a comma, unless
   expect tidied("Smith I, John").spelling == "John Smith I"
 }
 
-const late_titles: List<Text> = ["Mr", "Mrs", "Ms", "Mx", "Miss", "Dr", "Prof", "Rev"]
 const given_words: List<Text> = ["John", "Mary-Jo", "J", "J.", "A.", "É.", "J.-P.", "Wm.", "Chas."]
 
-type LateTitle = Int where 0 <= it < late_titles.size
+type ShortTitle = Int where 0 <= it < short_titles.size
 type GivenWord = Int where 0 <= it < given_words.size
 type GivenWords = List<GivenWord> where 1 <= it.size <= 3
 
@@ -593,10 +593,10 @@ fn tidy_spelling(typed: Str) -> Text? {
 }
 
 test "a name is tidied alike with its title at either end, with or without a period" (
-  drawn_title: LateTitle,
+  drawn_title: ShortTitle,
   drawn: GivenWords,
 ) {
-  title = late_titles[drawn_title]
+  title = short_titles[drawn_title]
   given = drawn.map(at => given_words[at]).join(" ")
   for family in ["Smith", "De Silva", "van der Berg", "St. John"] {
     for (start, rest) in [
@@ -607,9 +607,9 @@ test "a name is tidied alike with its title at either end, with or without a per
       at_front = "{start}{title} {rest}"
       for ending in [" *", " *.", ", *.", " (*.)", " (*)."] {
         at_end = "{start}{rest}" + ending.replace("*", title)
-        expect tidy_spelling(at_end) == tidy_spelling(at_front)
-        expect tidy_spelling(unicode.lower(at_end)) == tidy_spelling(unicode.lower(at_front))
-        expect tidy_spelling(unicode.upper(at_end)) == tidy_spelling(unicode.upper(at_front))
+        for at, typed in in_each_case(at_end) {
+          expect tidy_spelling(typed) == tidy_spelling(in_each_case(at_front)[at])
+        }
       }
     }
   }
@@ -618,9 +618,9 @@ test "a name is tidied alike with its title at either end, with or without a per
 test "a late title's period makes no difference to any name" (
   first: Fragment,
   rest: List<(Gap, Fragment)>,
-  drawn_title: LateTitle,
+  drawn_title: ShortTitle,
 ) {
-  title = late_titles[drawn_title]
+  title = short_titles[drawn_title]
   for ending in ["", ".", " A.", " Wm."] {
     typed = "{build(first, rest)}{ending} {title}"
     if words.split(typed.replace(",", " ")).size < 3 { continue }
@@ -645,12 +645,7 @@ test "after one other name, Mbe is read as any family name is, if it's typed or 
     if layout is "< * MBE" | "< *, Treasurer" { continue }
     whole_name = tidied(ordinary).spelling.replace(",", "")
     for line in ["Fox", "{given} Fox", "{whole_name}"] {
-      for typed in [
-        ordinary,
-        unicode.upper(ordinary),
-        unicode.lower(ordinary),
-        ordinary.replace("Fox", "FOX"),
-      ] {
+      for typed in in_each_case(ordinary) + [ordinary.replace("Fox", "FOX")] {
         plain = tidy(typed, false, style_with(line))
         expect tidy(as_mbe(typed), false, style_with(as_mbe(line)))
           == Outcome { ..plain, spelling: as_mbe(plain.spelling) }
@@ -820,8 +815,6 @@ test "a listed Sr. doesn't hide that tidying would make a suffix into a name" {
   expect tidy(typed, false, style_with(title_lines: "Sr."))
     == Outcome { spelling: typed, basis: :unclear }
 }
-
-fn in_each_case(text: Str) -> List<Text> { [text, unicode.upper(text), unicode.lower(text)] }
 
 test "a lone I or V after the comma is an initial wherever another letter is" (drawn: FrontWords) {
   family = (drawn.map(at => front_words[at]) + ["Lee"]).join(" ")

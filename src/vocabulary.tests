@@ -1,4 +1,4 @@
-import unicode
+import ./helpers { in_each_case }
 import ./house_style { HouseStyle }
 import ./tidying { Outcome }
 
@@ -38,7 +38,7 @@ test "each of them gets that spelling in a name, in any case and with or without
   ] {
     for word in spellings.words() {
       for written in [word, word.trim_suffix(".")] {
-        for cased in ["{written}", unicode.upper(written), unicode.lower(written)] {
+        for cased in in_each_case(written) {
           expect tidying.tidy(layout.replace("*", cased), false, HouseStyle.built_in())
             == Outcome { spelling: tidy_layout.replace("*", word), basis: :tidied }
         }
