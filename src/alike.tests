@@ -68,7 +68,7 @@ test "an unclear name, or one with no given name, is only alike to those that it
   expect not are_alike("Mr Smith", "Mr Smith Jr.", is_confirmed)
 }
 
-test "so is a name that can be parsed, but is unclear once it's turned around" {
+test "a name that's only unclear once it's turned around isn't alike by its initial" {
   expect not are_alike("M.D., John Paul", "M.D., J. Paul")
 }
 
@@ -109,7 +109,7 @@ test "a listed family name isn't left out as letters are" {
   expect not are_alike(name, "Jan Piet", exceptions: "{family}\nKC")
 }
 
-test "nor are letters that follow only one name" {
+test "listed letters that follow only one name aren't left out" {
   expect are_alike("Ram KC", "R. KC", exceptions: "KC")
   expect not are_alike("Mr van Dijk KC", each("Mr van Dijk", "Anna van Dijk"), exceptions: "KC")
 }

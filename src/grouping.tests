@@ -95,7 +95,7 @@ test "the family name Senior before a comma never counts as a suffix" (drawn: Af
   expect misread == []
 }
 
-test "a suffix beside that family name still counts" {
+test "a suffix beside the family name Senior counts" {
   typed: List<Text> = [each("Senior V, John Paul", "Senior, John Paul III"), "Senior, John Paul Jr"]
   contacts = contacts_named(typed)
   expect of(contacts, HouseStyle.built_in(), Decisions { same: [(0, 1)] }) fails linking.Clash {

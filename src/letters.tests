@@ -14,7 +14,7 @@ test "no letter may be added, dropped, replaced or moved" {
   expect not are_kept("Jo Lee 3rd", each("Jo Lee III", "Jo Lee 4rd", "Jo Lee rd"))
 }
 
-test "nor may an accent, or a letter that only looks or sounds the same" {
+test "no accent may change, and no letter may become one that only looks or sounds the same" {
   expect not are_kept("Renée", each("Renee", "Rénee", "Renèe", "Rénée"))
   expect not are_kept("Strauß", "Strauss") and not are_kept("Søren", "Soren")
   expect not are_kept("Анна", "Aнна") and not are_kept("Żak", "Zak")

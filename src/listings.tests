@@ -47,7 +47,10 @@ test "pairs can be used as decisions, even if two columns have no heading" {
   expect_usable_as_decisions(ContactList.parse("id,name,confirmed,decision,id_1\n1,,,,\n2,,,,"))
 }
 
-test "they can whatever the headings, ids and cells are" (headings: (Text, Text), cell: Text) {
+test "pairs can be used as decisions, whatever the headings, ids and cells are" (
+  headings: (Text, Text),
+  cell: Text,
+) {
   var file = csv.Writer.for_programs(',')
   file.write_row(["id", "name", "confirmed", headings.0, headings.1])
   for id in ["{cell}1", "{cell}2"] { file.write_row([id, "Jo Lee", "", cell, ""]) }

@@ -384,7 +384,7 @@ test "the report lists a name with two words before its comma as unclear" with s
   expect_output("report", typed, expected)
 }
 
-test "a title with a period goes to the front after initials too" with scenarios {
+test "a late title with a period goes to the front, even after initials" with scenarios {
   typed = """
     id,name,confirmed
     1,"Smith, J. A. Mrs.",
@@ -410,7 +410,7 @@ test "a title with a period goes to the front after initials too" with scenarios
   expect_output("tidy", typed, expected)
 }
 
-test "the report keeps such a name with its duplicate" with scenarios {
+test "the report keeps a name with initials and a late title with its duplicate" with scenarios {
   typed = """
     id,name,confirmed
     1,Mrs. J. A. Smith,
@@ -1240,7 +1240,7 @@ test "possible doesn't take listed letters for the family name" with scenarios {
   expect_output("possible", typed, expected, "KC\nBSc\n")
 }
 
-test "there may be several such letters, and they may follow a family name with particles"
+test "possible leaves out several listed letters, even after a family name with particles"
     with scenarios {
   typed = """
     id,name,confirmed
@@ -1288,7 +1288,7 @@ test "initials before listed letters are alike as they are without them" with sc
   expect_output("possible", typed, expected, "KC\n")
 }
 
-test "possible still leaves out decided pairs and different suffixes, whatever letters they have"
+test "possible leaves out decided pairs and different suffixes, whatever letters they have"
     with scenarios {
   typed = """
     id,name,confirmed
@@ -1335,7 +1335,7 @@ test "possible doesn't set aside letters that aren't listed, or a listed family 
   expect_output("possible", typed, expected, "KC\nMacLeod\n")
 }
 
-test "listed letters still count in grouping" with scenarios {
+test "listed letters count in grouping" with scenarios {
   typed = """
     id,name,confirmed
     1,Alan Price KC,

@@ -12,7 +12,7 @@ test "a third or later word may be letters if it begins with two capitals or has
   expect not is_unclear(each("Smith, John A.B.", "Ann Lee J.-P.", "Jo Ann O'NEIL", "Jo Ann McCOY"))
 }
 
-test "so may one that ends in a lone capital, or two abbreviations that would be moved" {
+test "a late word may be letters if it ends in a lone capital, and so may two moved abbreviations" {
   expect is_unclear(each("Jo Lee EdD", "Jo Lee, B. Ed.")) and is_unclear("Jo Lee, EdD", "EdD")
   expect not is_unclear("Jo Lee EdD", "EdD")
   expect not is_unclear(
@@ -27,7 +27,7 @@ test "titles, particles and suffixes aren't counted, and nor are their small let
   expect not is_unclear(each("Mr.JOHN PAUL SMITH", "JOHN PAUL de SILVA", "JOHN PAUL SMITH, PhD"))
 }
 
-test "such a word is counted where it's read as a name" {
+test "a title, a particle or a suffix is counted where it's read as a name" {
   expect is_unclear(each("Helen Lord KC", "Tom Senior KC", "Al Green KC", "Le, Minh KC"))
   expect is_unclear("Al Green, KC") and not is_unclear(each("al Haddad, AJ", "Van Dyke, AJ"))
   expect is_unclear("Minh Le KC") and not is_unclear(each("Jean le BLANC", "Le Blanc, AJ"))

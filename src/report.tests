@@ -105,6 +105,6 @@ test "the report prints the merges and splits that a plain model finds" (members
   expect_model_groups(members)
 }
 
-test "it does so when contacts are in both a merge and a split" {
+test "the report agrees with the model when contacts are in both a merge and a split" {
   expect_model_groups(Member.all + Member.all.reversed())
 }

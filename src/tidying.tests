@@ -88,7 +88,7 @@ test "tidying keeps every letter, and doing it again changes nothing" (
   expect_no_letter_lost(typed, office_style())
 }
 
-test "the same holds of any text" (typed: Text) {
+test "tidying any text keeps every letter, and doing it again changes nothing" (typed: Text) {
   once = tidied(typed).spelling
   expect sorted_letters(once) == sorted_letters(typed)
   expect tidied(once).spelling == once
@@ -132,13 +132,14 @@ test "a title that's read at the end of any name gives the spelling that it woul
   if at_front.basis is :tidied and at_end.basis is :tidied and words.split(name).size > 1 {
     expect at_end == at_front
   } else if at_end.spelling.starts_with("Prof.") {
-    // The front is then that of the given names, as in the next test.
+    // The front is then that of the given names, as in "Smith, Dr AJ".
     (family, some(given)) = name.cut(',') else panic("only a name that's turned around has two")
     expect at_end == tidied("{family}, Prof{given}")
   }
 }
 
-// This is the exception to rule 7 in NOTES.md. After "Dr Smith,", capitals may be a degree.
+// This is the exception that NOTES.md gives to its rule on late titles. After "Dr Smith,", capitals
+// may be a degree.
 test "before a family name and initials, a title makes the name unclear" {
   for (family, initials) in [("Smith", "AJ"), ("van Dijk", "AJ")] {
     expected = Outcome { spelling: "Dr. {initials} {family}", basis: :tidied }
@@ -204,13 +205,13 @@ test "letters after a name keep their capitals and stay behind it, listed or not
   }
 }
 
-test "so do letters that are also a title or a particle" {
+test "letters that are also a title or a particle keep their capitals and stay behind the name" {
   given = each("Helen", "Al", "Van")
   family = each("Price", "van der Berg", "Le")
   expect_letters_kept(each("MS", "DO"), given, family, HouseStyle.built_in())
 }
 
-test "so do letters after a name that lacks a space" {
+test "a name that lacks a space is unclear if letters follow it" {
   typed = each("J.Smith FRCS", "Mr J.R.Smith, M.Sc.")
   expect tidied(typed) == Outcome { spelling: typed, basis: :unclear }
 }
@@ -557,7 +558,7 @@ test "a double family name is turned around if one exception covers all of it" {
   }
 }
 
-test "it isn't if the exceptions cover only some of it, or each word apart, or somebody else" {
+test "a double family name is unclear if the exceptions cover part of it, each word, or another's" {
   for (typed, lines) in [
     ("Garcia Lopez, Maria", "Garcia\nLopez"),
     ("Garcia Lopez, Maria", "Maria Garcia\nLopez"),
@@ -658,7 +659,7 @@ fn as_mbe(text: Str) -> Text {
   text.replace("Fox", "Mbe").replace("FOX", "MBE").replace("fox", "mbe")
 }
 
-test "anywhere else it's read as any honor is, whoever else is listed" {
+test "Mbe is read as any honor is, unless it follows one name and is typed or listed as a name" {
   style = style_with("Peter Mbe\nDr Paul Mbe")
   for typed in [
     "PAUL MBE", "paul mbe", "Paul MBE", "Mr Smith MBE", "Smith MBE, John", "Helen Price Mbe",
@@ -679,7 +680,7 @@ test "an exception covers a listed title, whichever of them has a period" {
     == Outcome { spelling: "{title} Piers ffolkes", basis: :tidied }
 }
 
-test "two capitals that spell a listed title may be initials too" {
+test "two capitals that spell a listed title may be initials" {
   style = style_with(title_lines: "Br.")
   expect tidy(each("BR Ambedkar", "Ambedkar, BR"), false, style).basis is :unclear
   expect tidy(each("BR JOHN LEE", "BR John Lee", "Lee, Br John"), false, style).spelling
@@ -769,7 +770,7 @@ test "a listed Sr. is a title in front of a name" {
   }
 }
 
-test "a suffix or a degree after a name is read as before, even if it's listed as a title" {
+test "listing a suffix or a degree as a title doesn't change how it's read after a name" {
   title = each("Sr.", "Sr", "Jr", "III", "Senior", "Md.", "PhD", "Esq", "OBE", "Mbe")
   style = style_with(title_lines: title)
   word = title.trim_suffix(".")
@@ -797,14 +798,14 @@ test "a suffix or a degree after a name is read as before, even if it's listed a
   }
 }
 
-test "so is one after a family name alone, unless it may be a given name" {
+test "a listed title after just a family name is still the suffix, unless it may be a given name" {
   style = style_with(title_lines: "Sr.\nMd.")
   expect tidy(each("Smith, Sr., John", "Smith Sr, John"), false, style).spelling == "John Smith Sr."
   expect tidy("Smith, Sr", false, style).spelling == "Smith Sr."
   expect tidy("Rahman, md", false, style).spelling == "Md. Rahman"
 }
 
-test "an exception covers such a word as a title and as a suffix" {
+test "an exception covers a listed Sr. or Md. both as a title and as a suffix" {
   style = style_with("Sr. Jo ffolkes Sr\nMd Al ffrench MD", "Sr\nMd.")
   expect tidy("SR JO FFOLKES SR", false, style).spelling == "Sr Jo ffolkes Sr."
   expect tidy("MD AL FFRENCH MD", false, style).spelling == "Md. Al ffrench, MD"
@@ -975,13 +976,13 @@ test "after a comma and a given name, Vi is read as any given name is" (drawn: G
   }
 }
 
-test "anywhere else, or in capitals among small letters, it's still the suffix" {
+test "Vi is the suffix if it's in capitals among small letters, or doesn't follow a given name" {
   expect tidied(each("Lee, Jo VI", "LEE, Jo VI", "LEE, JO, VI", "JO LEE VI")).spelling
     == "Jo Lee VI"
   expect tidied(each("Lee, Jo, Vi", "Jo Lee, Vi")).spelling == "Jo Lee Vi"
 }
 
-test "a title's small letters don't show which it is" {
+test "a title's small letters don't show whether VI is a suffix or a given name" {
   expect tidied(each("TRAN, Mrs THI VI", "TRAN, THI VI (Mrs)")).basis is :unclear
 }
 
@@ -1013,7 +1014,7 @@ test "the small letters of a prefix don't decide whether short capitals are init
   }
 }
 
-test "small letters in a given name still show that they are" {
+test "small letters in a given name show that short capitals are initials" {
   expect tidied("John AJ McDONALD").spelling == "John AJ McDonald"
 }
 
@@ -1037,7 +1038,7 @@ test "listed letters after a name don't change how the name is spelled" (
   }
 }
 
-test "a listed family name isn't taken for such letters" {
+test "a listed family name isn't taken for letters in telling initials from a name" {
   expect tidy("John AJ O'Neil", false, style_with("O'Neil")).spelling == "John AJ O'Neil"
   expect tidied("ANN Marie MACLEOD").spelling == "Ann Marie MacLeod"
 }

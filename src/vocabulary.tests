@@ -29,7 +29,7 @@ test "the vocabulary has just these titles and suffixes, spelled just so" {
   expect suffixes.map(each => each.spelling).join(" ") == "{right_generations} {right_degrees}"
 }
 
-test "each of them gets that spelling in a name, in any case and with or without its last period" {
+test "each title and suffix gets its spelling in a name, in any case, with or without its period" {
   for (spellings, layout, tidy_layout) in [
     (right_titles, "* Helen Price", "* Helen Price"),
     (right_generations, "Helen Price *", "Helen Price *"),
