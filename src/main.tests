@@ -87,7 +87,8 @@ test "output that's lost ends the tool with 3" with scenarios {
   })
 }
 
-fn expect_output(
+// Runs a command on these contacts, with each of the other files that isn't empty.
+pub fn expect_output(
   command: Str,
   contact_list: Str,
   expected: Str,

@@ -1,13 +1,17 @@
 import unicode
+import ./drawn_names {
+  Capital, Fragment, FrontWords, Gap, GivenWords, ListableTitle, alphabet, build, front_words,
+  given_words, listable_titles, prefix_words, title_layouts,
+}
 import ./helpers { clear_name, in_each_case, short_titles, style_with }
 import ./vocabulary
 import ./words
 
-fn office_style() -> HouseStyle {
+pub fn office_style() -> HouseStyle {
   style_with("ffrench\nMacLeod\nVan Dyke\nNaosuke Ii\nKi-moon")
 }
 
-fn tidied(typed: Str) -> Outcome { tidy(typed, false, office_style()) }
+pub fn tidied(typed: Str) -> Outcome { tidy(typed, false, office_style()) }
 
 test "the rules and the exceptions are both applied" {
   expect tidied("MACLEOD JR, DR IAN") == Outcome { spelling: "Dr. Ian MacLeod Jr.", basis: :tidied }
@@ -30,32 +34,6 @@ test "a confirmed spelling is kept, whatever the rules and exceptions say" {
 test "a name that can't be read, or would read differently once tidied, is left as typed" {
   typed = each("mr and mrs lee", "Smith V Jr., John", "M.D., John Paul", "Jo Lee Prof Dr", "")
   expect tidied(typed) == Outcome { spelling: typed, basis: :unclear }
-}
-
-// Random text is seldom a name, so names are built from these.
-const fragment_text = """
-  john MARY Ann smith LEE van DER De al y mcdonald macleod o d t dyke ffrench dr Mrs. lord jr SR. ii
-  III v Vi 3rd senior phd M.D. mba j.r. AJ JOSÉ rene\u{301} İNAN ılgaz strauß ΠΑΠΠΑΣ ǆamonja 山田 (jo)
-  (Mrs) (LADY) MS miss BSc M.Sc. KC JRR Le
-  """
-
-const fragments: List<Text> = fragment_text.words().map(word => "{word}")
-
-table Gap    | text: Str {
-  space      | " "
-  two_spaces | "  "
-  hard_space | "\u{a0}"
-  tab        | "\t"
-  comma      | ", "
-  hyphen     | "-"
-  apostrophe | "'"
-  period     | "."
-}
-
-type Fragment = Int where 0 <= it < fragments.size
-
-fn build(first: Fragment, rest: [(Gap, Fragment)]) -> Text {
-  fragments[first] + rest.first_items(5).map(((gap, next)) => gap.text + fragments[next]).join("")
 }
 
 // İ has two small forms, i and an i with a second dot. The old cleaner writes the second.
@@ -147,15 +125,6 @@ test "before a family name and initials, a title makes the name unclear" {
     expect tidied("{family}, Dr {initials}") == expected
     expect tidied("Dr {family}, {initials}").basis is :unclear
   }
-}
-
-// No title, particle or suffix is spelled with these.
-table Capital | text: Str {
-  b           | "B"
-  k           | "K"
-  x           | "X"
-  e_acute     | "É"
-  e_and_acute | "E\u{301}"
 }
 
 // Letters after a name are written like KC, FRCS, BSc, EdD, M.Sc., LL.B., Ph. D. or (BSc).
@@ -264,8 +233,6 @@ test "initials that spell a particle, a title or a suffix aren't turned into one
   expect tidied("van Dijk, V").spelling == "V van Dijk"
   expect tidied(each("MS Dhoni", "Dr MR James", "Ewing, JR")).basis is :unclear
 }
-
-const alphabet = "ABCDEFGHIJKLMNOPQRSTUVWXYZ".char_list().map(c => "{c}")
 
 // Only a word that the vocabulary has as a title or a generation may be given up on.
 test "any one or two initials are kept in front of the family name, or else the name is unclear" {
@@ -485,19 +452,6 @@ test "two people with no comma between them aren't made into one" {
   expect tidied(typed) == Outcome { spelling: typed, basis: :unclear }
 }
 
-// What may stand in front of a single family name, and some words that may not.
-const prefix_words: List<Text> = ["van", "der", "de", "la", "Al", "Le", "Mc", "Mac", "St", "St."]
-
-const other_words: List<Text> = [
-  "John", "J", "J.", "Smith", "O'Neil", "Okafor-Lind", "al-Farsi", "McCoy", "Stan", "y", "(Bob)",
-  "Émile", "山田",
-]
-
-const front_words: List<Text> = prefix_words + other_words
-
-type FrontWord = Int where 0 <= it < front_words.size
-type FrontWords = List<FrontWord> where it.size <= 3
-
 test "a name is turned around just when one family name stands before its comma" (
   drawn: FrontWords,
 ) {
@@ -581,14 +535,10 @@ test "a suffix that may be a name counts as a second word before a comma, unless
   expect tidied("Smith I, John").spelling == "John Smith I"
 }
 
-const given_words: List<Text> = ["John", "Mary-Jo", "J", "J.", "A.", "É.", "J.-P.", "Wm.", "Chas."]
-
 type ShortTitle = Int where 0 <= it < short_titles.size
-type GivenWord = Int where 0 <= it < given_words.size
-type GivenWords = List<GivenWord> where 1 <= it.size <= 3
 
 // A name that's unclear keeps its typed spelling, so only the fact that it's unclear can match.
-fn tidy_spelling(typed: Str) -> Text? {
+pub fn tidy_spelling(typed: Str) -> Text? {
   outcome = tidied(typed)
   if outcome.basis is :tidied { outcome.spelling } else { none }
 }
@@ -692,11 +642,6 @@ fn as_cllr(text: Str) -> Text {
   text.replace("Sgt", "Cllr").replace("SGT", "CLLR").replace("sgt", "cllr")
 }
 
-const title_layouts: List<Text> = [
-  "* <", "*<", "< *", "<, *", "< (*)", "(*) <", "*, <", "Lee, * <", "* Lee, <", "Dr * <", "* * <",
-  "Jo * <", "<, *, Jr", "* < Senior", "< Senior (*)", "* Paul MBE <",
-]
-
 test "a listed title works just as Sgt. does, in any name" (
   first: Fragment,
   rest: List<(Gap, Fragment)>,
@@ -713,14 +658,6 @@ test "a listed title works just as Sgt. does, in any name" (
     }
   }
 }
-
-// Some of these are also a particle, a suffix, an initial or a built-in title.
-const listable_titles: List<Text> = [
-  "Cllr", "Revd.", "John", "Lee.", "Van", "Al", "J.", "Sr", "Jr.", "Senior", "V", "Md.", "PhD",
-  "Mbe", "KC", "Dr", "LORD.", "José", "山田",
-]
-
-type ListableTitle = Int where 0 <= it < listable_titles.size
 
 test "listing a title changes no spelling of a name that doesn't have that word" (
   first: Fragment,
