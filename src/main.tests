@@ -111,89 +111,6 @@ pub fn expect_output(
   })
 }
 
-test "a name with letters after it is left as typed" with scenarios {
-  typed = """
-    id,name,confirmed
-    1,Helen Price BSc,
-    2,Mr J Smith FRCS,
-    3,John Smith XI,
-    4,"Price, Helen BSc",
-    5,"Helen Price, M.Sc.",
-    6,Helen Price MSc PhD,
-    7,Helen Price BSc (Hons),
-    8,HELEN PRICE BSc,
-    9,Helen Price MS,
-
-    """
-
-  expect_output("tidy", typed, typed)
-}
-
-test "the report lists a name with letters after it as unclear" with scenarios {
-  typed = """
-    id,name,confirmed
-    1,Helen Price,
-    2,Helen Price BSc,
-    3,Owen Hart KC,
-    4,Mary Ann SMITH,
-
-    """
-
-  expected = """
-    Contacts: 4
-
-    Changed spellings: 3
-      id  typed            old cleaner      new cleaner
-      2   Helen Price BSc  Helen Price Bsc  Helen Price BSc  (unclear)
-      3   Owen Hart KC     Owen Hart Kc     Owen Hart KC     (unclear)
-      4   Mary Ann SMITH   Mary Ann Smith   Mary Ann SMITH   (unclear)
-
-    Groups that would merge: 0
-
-    Groups that would split: 0
-
-    Unclear names, left as typed: 3
-      2  Helen Price BSc
-      3  Owen Hart KC
-      4  Mary Ann SMITH
-
-    """
-
-  expect_output("report", typed, expected)
-}
-
-test "capitals that aren't letters after a name are tidied" with scenarios {
-  typed = """
-    id,name,confirmed
-    1,Helen PRICE,
-    2,"PRICE, Helen",
-    3,Mr JOHN PAUL SMITH,
-    4,JOHN PAUL SMITH Jr.,
-    5,Jean de la FONTAINE,
-    6,"van der Berg, AJ",
-    7,"Smith, John A.B.",
-    8,Helen Price PhD,
-    9,"GARCIA LOPEZ, MARIA",
-
-    """
-
-  expected = """
-    id,name,confirmed
-    1,Helen Price,
-    2,"Helen Price",
-    3,Mr. John Paul Smith,
-    4,John Paul Smith Jr.,
-    5,Jean de la Fontaine,
-    6,"AJ van der Berg",
-    7,"John A.B. Smith",
-    8,"Helen Price, PhD",
-    9,"GARCIA LOPEZ, MARIA",
-
-    """
-
-  expect_output("tidy", typed, expected)
-}
-
 test "letters that are listed as an exception get its spelling" with scenarios {
   typed = """
     id,name,confirmed

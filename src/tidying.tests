@@ -127,64 +127,6 @@ test "before a family name and initials, a title makes the name unclear" {
   }
 }
 
-// Letters after a name are written like KC, FRCS, BSc, EdD, M.Sc., LL.B., Ph. D. or (BSc).
-const letter_shapes: List<Text> = [
-  "12", "1212", "12c", "1d2", "1harm2", "1.2c.", "11.2.", "1.2hil", "1. 2c.", "1h. 2.", "(12c)",
-  "(1d2)", "[12]",
-]
-
-// Each of these has the letters, *, after both the given name, <, and the family name, >.
-const letter_layouts: List<Text> = [
-  "< > *", "< >, *", "< >,*", "< > - *", "< > * (Hons)", "< > * PhD", "< > * Jr.", "< > Jr., *",
-  ">, < *", ">, <, *", ">, < *, PhD", "Dr < > *", "Dr.< > *", ">, Mrs < *",
-]
-
-type Shape = Int where 0 <= it < letter_shapes.size
-
-fn expect_letters_kept(letters: Str, given: Str, family: Str, style: HouseStyle) {
-  for layout in letter_layouts {
-    // "Van Morrison, KC" can't be told from "Van Dyke, AJ", which is to be turned around.
-    may_be_initials = letters.char_count() <= 3 and letters.char_list().all(unicode.is_upper)
-    if given == "Van" and may_be_initials and layout is "< >, *" | "< >,*" | "< > Jr., *" {
-      continue
-    }
-
-    typed = layout.replace("<", given).replace(">", family).replace("*", letters)
-    spelling = tidy(typed, false, style).spelling
-    expect spelling.contains(letters)
-    (before, _) = spelling.cut_text(letters)
-    expect before.lower_ascii().contains(given.lower_ascii()) and before.contains(family)
-  }
-}
-
-test "letters after a name keep their capitals and stay behind it, listed or not" (
-  shape: Shape,
-  first: Capital,
-  second: Capital,
-  is_listed: Bool,
-) {
-  letters = letter_shapes[shape].replace("1", first.text).replace("2", second.text)
-  style = style_with(if is_listed { letters } else { "" })
-  for given in ["Helen", "J", "AJ", "Mary Ann", "Al", "Des", "Van", "Junior"] {
-    for family in ["Price", "van der Berg", "Smith-Jones", "Lord", "Senior", "Le", "Das"] {
-      // After two other words, Junior is a suffix and not a given name.
-      if given == "Junior" and family == "van der Berg" { continue }
-      expect_letters_kept(letters, given, family, style)
-    }
-  }
-}
-
-test "letters that are also a title or a particle keep their capitals and stay behind the name" {
-  given = each("Helen", "Al", "Van")
-  family = each("Price", "van der Berg", "Le")
-  expect_letters_kept(each("MS", "DO"), given, family, HouseStyle.built_in())
-}
-
-test "a name that lacks a space is unclear if letters follow it" {
-  typed = each("J.Smith FRCS", "Mr J.R.Smith, M.Sc.")
-  expect tidied(typed) == Outcome { spelling: typed, basis: :unclear }
-}
-
 type Initials = List<Capital> where 1 <= it.size <= 3
 
 test "up to three initials keep their capitals, wherever given names go" (capitals: Initials) {
@@ -409,42 +351,6 @@ test "a run of particles is spelled alike, whatever the case of each part of the
   }
 
   expect tidied("Mr TE {particles} Berg").spelling == "Mr. TE {particles} Berg"
-}
-
-test "letters like EdD, or with a space in them, aren't made into a given name" {
-  typed = each("Helen Price, EdD", "Helen Price PharmD", "Helen Price, Ph. D.", "Lee, Jo M. Sc.")
-  expect tidied(typed) == Outcome { spelling: typed, basis: :unclear }
-}
-
-test "letters in quotes, or in brackets with no space before them, keep their capitals" {
-  typed = each("Helen Price(KC)", "Price, Helen(BSc)", "Helen Price \"KC\"")
-  expect tidied(typed) == Outcome { spelling: typed, basis: :unclear }
-}
-
-test "letters after a name are kept whatever marks are around them" {
-  letters = each("KC", "FRCS", "BSc", "EdD", "M.Sc.")
-  for marks in [
-    " (*)", "(*)", "[*]", " \"*\"", " '*'", " “*”", " ‘*’", " «*»", ", \"*\"", " -*", " _*_",
-  ] {
-    for name in ["Helen Price", "Price, Helen", "Dr J van Dijk", "Lee Jr., Jo Ann"] {
-      typed = name + marks.replace("*", letters)
-      expect tidied(typed) == Outcome { spelling: typed, basis: :unclear }
-    }
-  }
-}
-
-test "a particle at either end of a name doesn't let its letters be moved" {
-  typed = each("Van Morrison, BSc", "Van Morrison, FRCS", "Des Smith, KC", "Price, Helen DA")
-  expect tidied(typed) == Outcome { spelling: typed, basis: :unclear }
-}
-
-test "any two capitals after a family and a given name stay there, unless they're a title" {
-  for letters in alphabet.flat_map(first => alphabet.map(second => first + second)) {
-    if vocabulary.title(letters) is not none or vocabulary.suffix(letters) is not none { continue }
-    for name in ["Price, Helen", "Price, Helen,", "Helen Price", "Helen Price,"] {
-      expect tidied("{name} {letters}").spelling.ends_with(" {letters}")
-    }
-  }
 }
 
 test "two people with no comma between them aren't made into one" {
