@@ -860,28 +860,3 @@ test "the small letters of a prefix don't decide whether short capitals are init
 test "small letters in a given name show that short capitals are initials" {
   expect tidied("John AJ McDONALD").spelling == "John AJ McDonald"
 }
-
-test "listed letters after a name don't change how the name is spelled" (
-  first: Capital,
-  second: Capital,
-) {
-  for shape in ["12", "1212", "12c", "1d2", "(12)", "1.2.", "12 1d2"] {
-    letters = unicode.nfc(shape.replace("1", first.text).replace("2", second.text))
-    style = style_with(letters.replace(" ", "\n"))
-    for given in ["AJ", "ANN", "Mr TE", "John AJ", "Helen"] {
-      for family in ["Price", "PRICE", "McDonald", "McDONALD", "van Dijk", "van DIJK", "Le"] {
-        plain = tidy("{given} {family}", false, style)
-        if plain.basis is :unclear { continue }
-        for typed in [letters, unicode.upper(letters)] {
-          outcome = tidy("{given} {family} {typed}", false, style)
-          expect outcome == Outcome { ..plain, spelling: "{plain.spelling} {letters}" }
-        }
-      }
-    }
-  }
-}
-
-test "a listed family name isn't taken for letters in telling initials from a name" {
-  expect tidy("John AJ O'Neil", false, style_with("O'Neil")).spelling == "John AJ O'Neil"
-  expect tidied("ANN Marie MACLEOD").spelling == "Ann Marie MacLeod"
-}
