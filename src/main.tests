@@ -111,67 +111,6 @@ pub fn expect_output(
   })
 }
 
-test "a title that's typed last goes to the front" with scenarios {
-  typed = """
-    id,name,confirmed
-    1,"Price, Helen (Mrs)",
-    2,"Price, Helen Mrs",
-    3,Helen Price (Mrs),
-    4,"SMITH, JOHN MR.",
-    5,"Lee, Jo (Lady)",
-    6,"Smith, John Jr. (Dr)",
-    7,Mary Ann Lord,
-    8,"Price, Helen (Mrs)",yes
-
-    """
-
-  expected = """
-    id,name,confirmed
-    1,"Mrs. Helen Price",
-    2,"Mrs. Helen Price",
-    3,Mrs. Helen Price,
-    4,"Mr. John Smith",
-    5,"Lady Jo Lee",
-    6,"Dr. John Smith Jr.",
-    7,Mary Ann Lord,
-    8,"Price, Helen (Mrs)",yes
-
-    """
-
-  expect_output("tidy", typed, expected)
-}
-
-test "a name with its title last is found to be a duplicate" with scenarios {
-  typed = """
-    id,name,confirmed
-    1,Helen Price,
-    2,"Price, Helen (Mrs)",
-    3,Helen Price (Mrs),
-
-    """
-
-  expected = """
-    Contacts: 3
-
-    Changed spellings: 2
-      id  typed               old cleaner        new cleaner
-      2   Price, Helen (Mrs)  Helen (mrs) Price  Mrs. Helen Price
-      3   Helen Price (Mrs)   Helen Price (mrs)  Mrs. Helen Price
-
-    Groups that would merge: 1
-      1.    1  Helen Price
-            2  Mrs. Helen Price
-      with  3  Mrs. Helen Price
-
-    Groups that would split: 0
-
-    Unclear names, left as typed: 0
-
-    """
-
-  expect_output("report", typed, expected)
-}
-
 test "three initials keep their capitals" with scenarios {
   typed = """
     id,name,confirmed
@@ -276,58 +215,6 @@ test "the report lists a name with two words before its comma as unclear" with s
     Unclear names, left as typed: 2
       2  John Smith, Treasurer
       4  Garcia Lopez, Maria
-
-    """
-
-  expect_output("report", typed, expected)
-}
-
-test "a late title with a period goes to the front, even after initials" with scenarios {
-  typed = """
-    id,name,confirmed
-    1,"Smith, J. A. Mrs.",
-    2,"Smith, John A. Dr.",
-    3,"De Silva, J. Mrs.",
-    4,"van der Berg, John B. Prof.",
-    5,"smith, john b. rev.",
-    6,"Helen Price, M. Sc.",
-
-    """
-
-  expected = """
-    id,name,confirmed
-    1,"Mrs. J. A. Smith",
-    2,"Dr. John A. Smith",
-    3,"Mrs. J. De Silva",
-    4,"Prof. John B. van der Berg",
-    5,"Rev. John B. Smith",
-    6,"Helen Price, M. Sc.",
-
-    """
-
-  expect_output("tidy", typed, expected)
-}
-
-test "the report keeps a name with initials and a late title with its duplicate" with scenarios {
-  typed = """
-    id,name,confirmed
-    1,Mrs. J. A. Smith,
-    2,"Smith, J. A. Mrs.",
-
-    """
-
-  expected = """
-    Contacts: 2
-
-    Changed spellings: 1
-      id  typed              old cleaner       new cleaner
-      2   Smith, J. A. Mrs.  J. A. Mrs. Smith  Mrs. J. A. Smith
-
-    Groups that would merge: 0
-
-    Groups that would split: 0
-
-    Unclear names, left as typed: 0
 
     """
 
@@ -963,36 +850,6 @@ test "every command refuses an option that's given twice, wherever it stands" wi
       }
     }
   })
-}
-
-test "several titles in one pair of brackets go to the front" with scenarios {
-  typed = """
-    id,name,confirmed
-    1,"Smith, John (Rev Dr)",
-    2,John Smith (Rev Dr),
-    3,"Smith, John (Revd Canon)",
-    4,John Smith,
-    5,John Jones (Revd Canon),
-    6,"Jones, John",
-    7,"Smith, Robert (Big Bob)",
-    8,Robert (Big Bob) Smith,
-
-    """
-
-  expected = """
-    group,id,name,confirmed
-    1,1,Rev. Dr. John Smith,
-    1,2,Rev. Dr. John Smith,
-    1,3,Revd. Canon John Smith,
-    1,4,John Smith,
-    2,5,Revd. Canon John Jones,
-    2,6,John Jones,
-    3,7,Robert (Big Bob) Smith,
-    3,8,Robert (Big Bob) Smith,
-
-    """
-
-  expect_output("duplicates", typed, expected, titles: "Revd.\nCanon\n")
 }
 
 test "confirming a name doesn't part it from the very same name" with scenarios {

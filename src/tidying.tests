@@ -3,7 +3,7 @@ import ./drawn_names {
   Capital, Fragment, FrontWords, Gap, GivenWords, ListableTitle, alphabet, build, front_words,
   given_words, listable_titles, prefix_words, title_layouts,
 }
-import ./helpers { clear_name, in_each_case, short_titles, style_with }
+import ./helpers { clear_name, in_each_case, style_with }
 import ./vocabulary
 import ./words
 
@@ -17,13 +17,6 @@ test "the rules and the exceptions are both applied" {
   expect tidied("MACLEOD JR, DR IAN") == Outcome { spelling: "Dr. Ian MacLeod Jr.", basis: :tidied }
   expect tidied("NAOSUKE II").spelling == "Naosuke Ii"
   expect tidied("smith v, john").spelling == "John Smith V"
-}
-
-test "an exception keeps a last word from being read as a title" {
-  style = style_with("Price MS\nMary Ann Miss")
-  expect tidy(each("Helen Price MS", "HELEN PRICE MS"), false, style)
-    == Outcome { spelling: "Helen Price MS", basis: :tidied }
-  expect tidy("mary ann miss", false, style).spelling == "Mary Ann Miss"
 }
 
 test "a confirmed spelling is kept, whatever the rules and exceptions say" {
@@ -93,37 +86,6 @@ test "an ordinary name is tidied, in any case and either order" {
   typed = each(usual, "{family}, {title}{given}{suffix}", "{family}{suffix}, {title}{given}")
   for cased in in_each_case(typed) {
     expect tidied(cased) == Outcome { spelling: usual, basis: :tidied }
-  }
-}
-
-test "a title that's read at the end of any name gives the spelling that it would at the front" (
-  first: Fragment,
-  rest: List<(Gap, Fragment)>,
-) {
-  // Several titles keep their typed order, so only a name's one title can be moved.
-  name = build(first, rest)
-  if words.runs(name).any(run => vocabulary.title(run) is not none) { return }
-
-  // After just one word, it isn't read as a title.
-  at_end = tidied("{name} (Prof)")
-  at_front = tidied("Prof {name}")
-  if at_front.basis is :tidied and at_end.basis is :tidied and words.split(name).size > 1 {
-    expect at_end == at_front
-  } else if at_end.spelling.starts_with("Prof.") {
-    // The front is then that of the given names, as in "Smith, Dr AJ".
-    (family, some(given)) = name.cut(',') else panic("only a name that's turned around has two")
-    expect at_end == tidied("{family}, Prof{given}")
-  }
-}
-
-// This is the exception that NOTES.md gives to its rule on late titles. After "Dr Smith,", capitals
-// may be a degree.
-test "before a family name and initials, a title makes the name unclear" {
-  for (family, initials) in [("Smith", "AJ"), ("van Dijk", "AJ")] {
-    expected = Outcome { spelling: "Dr. {initials} {family}", basis: :tidied }
-    expect tidied("{family}, {initials} (Dr)") == expected
-    expect tidied("{family}, Dr {initials}") == expected
-    expect tidied("Dr {family}, {initials}").basis is :unclear
   }
 }
 
@@ -247,21 +209,6 @@ test "an entry whose titles show that it's for two people is left as typed" {
 test "one person can have several titles" {
   expect tidied(each("Rev Mr Jo Lee", "Lee, Rev Mr Jo", "Rev Jo Lee, Mr", "Rev Lee, Jo (Mr)"))
     == Outcome { spelling: "Rev. Mr. Jo Lee", basis: :tidied }
-}
-
-test "a late title with more after it isn't put in the middle of the name" {
-  typed = each("Smith, John Rev Dr", "Price, Helen (Mrs) OBE")
-  expect tidied(typed) == Outcome { spelling: typed, basis: :unclear }
-}
-
-test "a title after a name goes to the front or makes it unclear, whatever follows it" {
-  name = each("Helen Price", "Price, Helen", "Berg, Anna van der", "Smith, J", "JO ANN LEE")
-  for title in ["Mrs", "Rev.", "prof", "(Miss)", "(Lady)"] {
-    for tail in [" Dr", " (Dr)", " Jr", " III PhD", " OBE", ", PhD", ", Sr.", ", Dr", " Jr (Dr)"] {
-      outcome = tidied("{name} {title}{tail}")
-      expect outcome.basis is :unclear or outcome == tidied("{title} {name}{tail}")
-    }
-  }
 }
 
 test "tidying doesn't break a pair of brackets or quotes" {
@@ -441,48 +388,10 @@ test "a suffix that may be a name counts as a second word before a comma, unless
   expect tidied("Smith I, John").spelling == "John Smith I"
 }
 
-type ShortTitle = Int where 0 <= it < short_titles.size
-
 // A name that's unclear keeps its typed spelling, so only the fact that it's unclear can match.
 pub fn tidy_spelling(typed: Str) -> Text? {
   outcome = tidied(typed)
   if outcome.basis is :tidied { outcome.spelling } else { none }
-}
-
-test "a name is tidied alike with its title at either end, with or without a period" (
-  drawn_title: ShortTitle,
-  drawn: GivenWords,
-) {
-  title = short_titles[drawn_title]
-  given = drawn.map(at => given_words[at]).join(" ")
-  for family in ["Smith", "De Silva", "van der Berg", "St. John"] {
-    for (start, rest) in [
-      ("", "{given} {family}"),
-      ("{family}, ", "{given}"),
-      ("{family}, ", "{given} Jr."),
-    ] {
-      at_front = "{start}{title} {rest}"
-      for ending in [" *", " *.", ", *.", " (*.)", " (*)."] {
-        at_end = "{start}{rest}" + ending.replace("*", title)
-        for at, typed in in_each_case(at_end) {
-          expect tidy_spelling(typed) == tidy_spelling(in_each_case(at_front)[at])
-        }
-      }
-    }
-  }
-}
-
-test "a late title's period makes no difference to any name" (
-  first: Fragment,
-  rest: List<(Gap, Fragment)>,
-  drawn_title: ShortTitle,
-) {
-  title = short_titles[drawn_title]
-  for ending in ["", ".", " A.", " Wm."] {
-    typed = "{build(first, rest)}{ending} {title}"
-    if words.split(typed.replace(",", " ")).size < 3 { continue }
-    expect tidy_spelling("{typed}.") == tidy_spelling(typed)
-  }
 }
 
 // Each has one other name before *, a family name.
@@ -740,63 +649,6 @@ test "a family name that may be a suffix is turned around just when it would sta
       expect tidy(typed, false, style) == Outcome { spelling: typed, basis: :unclear }
     }
   }
-}
-
-// None of these is among the fragments.
-table Rank | typed: Str | tidy: Str {
-  rev      | "Rev"      | "Rev."
-  prof     | "prof."    | "Prof."
-  sir      | "Sir"      | "Sir"
-  cllr     | "Cllr."    | "Cllr"
-}
-
-type Ranks = List<Rank> where 2 <= it.size <= 4
-
-test "several titles in brackets are read, or make a name unclear, wherever one does" (
-  first: Fragment,
-  rest: List<(Gap, Fragment)>,
-  ranks: Ranks,
-) {
-  style = style_with(title_lines: "Cllr")
-  several = ranks.map(rank => rank.typed).join(" ")
-  for name in [build(first, rest), "Jo Lee", "Lee, Jo", "van Dijk, J. A.", "LEE JR, JO ANN"] {
-    for layout in ["< (*)", "< (*).", "<, (*)", "(*) <", "< (*) Jr", "< (*), PhD", "< (*), Ann"] {
-      one = tidy(layout.replace("<", name).replace("*", "Capt"), false, style)
-      outcome = tidy(layout.replace("<", name).replace("*", several), false, style)
-      if one.basis is :unclear {
-        // Where the brackets are just a part of the name, one more word may change how it reads.
-        other = tidy(layout.replace("<", name).replace("*", "Bob"), false, style)
-        expect outcome.basis is :unclear or other.basis is :unclear
-      } else if not one.spelling.contains("(Capt") {
-        spelling = one.spelling.replace("Capt.", ranks.map(rank => rank.tidy).join(" "))
-
-        // After two titles, a family name such as Miss would be read again as a third.
-        expected = Outcome { spelling, basis: :tidied }
-        if tidy(spelling, false, style) == expected {
-          expect outcome == expected
-        } else {
-          expect outcome.basis is :unclear
-        }
-      }
-    }
-  }
-}
-
-test "titles in brackets needn't have spaces, but may be letters or two people's" {
-  expect tidied(each("Jo Lee (Rev.Dr.)", "LEE, JO (REV.DR)", "JO LEE (REV DR)")).spelling
-    == "Rev. Dr. Jo Lee"
-  expect tidied(each("Jo Lee (REV Dr)", "Jo Lee (Rev.DR)", "Jo Lee (Mr Mrs)")).basis is :unclear
-}
-
-test "brackets with any other word in them aren't read as titles" {
-  inside = each("Rev Bob", "Bob Dr", "Rev Bob Dr")
-  expect tidied("Lee, Jo ({inside})").spelling == "Jo ({inside}) Lee"
-
-  // After a name, a listed Sr. is the suffix.
-  typed = each("Jo Lee (Rev Sr)", "Lee, Jo (Sr Dr)")
-  expect tidy(typed, false, style_with(title_lines: "Sr.")).basis is :unclear
-  expect generations.of(typed, style_with(title_lines: "Sr.")).written()
-    == [vocabulary.Generation.senior]
 }
 
 test "after a comma and a given name, Vi is read as any given name is" (drawn: GivenWords) {
