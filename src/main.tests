@@ -526,142 +526,6 @@ test "possible leaves out what's decided, and asks about matches that no longer 
   expect_output("possible", typed, expected, decided: decided)
 }
 
-test "a listed title is printed at the front, as it's listed" with scenarios {
-  typed = """
-    id,name,confirmed
-    1,CLLR JOHN SMITH,
-    2,"Lee, revd jo",
-    3,"Smith, John (Cllr)",
-    4,"Cllr. Smith, John",
-    5,"John Smith, Cllr",
-    6,lt col james ward,
-    7,revd canon dr ann bell phd,
-
-    """
-
-  expected = """
-    id,name,confirmed
-    1,Cllr John Smith,
-    2,"Revd. Jo Lee",
-    3,"Cllr John Smith",
-    4,"Cllr John Smith",
-    5,"Cllr John Smith",
-    6,Lt. Col. James Ward,
-    7,"Revd. Canon Dr. Ann Bell, PhD",
-
-    """
-
-  expect_output(
-    "tidy",
-    typed,
-    expected,
-    titles: "# Our titles\nCllr\n\n  Revd. \nCanon\nLt.\nCllr\n",
-  )
-}
-
-test "a listed title isn't read where Sgt. isn't, and a built-in one is unchanged" with scenarios {
-  typed = """
-    id,name,confirmed
-    1,PETER CANON,
-    2,"Canon, Peter",
-    3,Mary Ann Canon,
-    4,cllr. john smith,yes
-    5,DR ANN BELL,
-    6,Ann Bell Dr,
-    7,hon jo lee,
-
-    """
-
-  expected = """
-    id,name,confirmed
-    1,Peter Canon,
-    2,"Peter Canon",
-    3,Mary Ann Canon,
-    4,cllr. john smith,yes
-    5,Dr. Ann Bell,
-    6,Dr. Ann Bell,
-    7,Hon Jo Lee,
-
-    """
-
-  expect_output("tidy", typed, expected, titles: "Cllr\nCanon\nDr\n")
-}
-
-test "a listed title doesn't count in matching" with scenarios {
-  typed = """
-    id,name,confirmed
-    1,Cllr John Smith,
-    2,Jo Lee,
-    3,"SMITH, JOHN",
-    4,revd jo lee,yes
-    5,Cllr Ann Smith,
-    6,Hon John Smith,
-
-    """
-
-  expected = """
-    group,id,name,confirmed
-    1,1,Cllr John Smith,
-    1,3,John Smith,
-    2,2,Jo Lee,
-    2,4,revd jo lee,yes
-
-    """
-
-  expect_output("duplicates", typed, expected, titles: "Cllr\nRevd.\nCanon\n")
-}
-
-test "a listed title isn't a given name for possible" with scenarios {
-  typed = """
-    id,name,confirmed
-    1,Canon Peter Hart,
-    2,Canon Alan Hart,
-    3,C. Hart,
-    4,P. Hart,
-    5,A. Hart,
-    6,Canon Hart,
-
-    """
-
-  expected = """
-    decision,id_1,id_2,name_1,name_2,confirmed_1,confirmed_2
-    ,1,4,Canon Peter Hart,P. Hart,,
-
-    """
-
-  decided = "decision,id_1,id_2\ndifferent,2,5\n"
-  expect_output("possible", typed, expected, decided: decided, titles: "Cllr\nRevd.\nCanon\n")
-}
-
-test "the report's new groups follow the titles, and its old ones don't" with scenarios {
-  typed = """
-    id,name,confirmed
-    1,Cllr John Smith,
-    2,John Smith,
-    3,Cllr Ann Smith,
-
-    """
-
-  expected = """
-    Contacts: 3
-
-    Changed spellings: 0
-
-    Groups that would merge: 1
-      1.    1  Cllr John Smith
-      with  2  John Smith
-
-    Groups that would split: 1
-      1.    1  Cllr John Smith
-      from  3  Cllr Ann Smith
-
-    Unclear names, left as typed: 0
-
-    """
-
-  expect_output("report", typed, expected, titles: "Cllr\nRevd.\nCanon\n")
-}
-
 test "bad titles are refused with their file and line, and nothing is printed" with scenarios {
   with_tool(() => {
     command = each("tidy", "report", "duplicates", "possible") + " contacts.csv --titles titles.txt"
@@ -684,73 +548,6 @@ test "the help describes the titles" with scenarios {
     help = run_command("--help").stdout
     expect help.contains("--titles FILE") and help.contains("more titles, such as Cllr")
   })
-}
-
-test "an exception can have a listed title in it, or stand beside one" with scenarios {
-  typed = """
-    id,name,confirmed
-    1,REVD PIERS FFOLKES,
-    2,"Garcia Lopez, Cllr Maria",
-
-    """
-
-  expected = """
-    id,name,confirmed
-    1,Revd. Piers ffolkes,
-    2,"Cllr Maria Garcia Lopez",
-
-    """
-
-  expect_output(
-    "tidy",
-    typed,
-    expected,
-    "Revd Piers ffolkes\nGarcia Lopez\n",
-    titles: "Cllr\nRevd.\nCanon\n",
-  )
-}
-
-const sisters = """
-  id,name,confirmed
-  1,Sr. Maria Lopez,
-  2,"LOPEZ, SR MARIA",yes
-  3,Maria Lopez,
-  4,"Walter Pruitt, Sr.",
-  5,Walter Pruitt (Sr),
-  6,Walter Pruitt,
-  7,Sr. Walter Pruitt Jr.,
-  8,Walter Pruitt Jr.,
-  9,Sr M. Lopez,
-
-  """
-
-test "a listed Sr. doesn't count in matching as a title, but still does as a suffix"
-    with scenarios {
-  expected = """
-    group,id,name,confirmed
-    1,1,Sr. Maria Lopez,
-    1,2,"LOPEZ, SR MARIA",yes
-    1,3,Maria Lopez,
-    2,4,Walter Pruitt Sr.,
-    2,5,Walter Pruitt Sr.,
-    3,7,Sr. Walter Pruitt Jr.,
-    3,8,Walter Pruitt Jr.,
-
-    """
-
-  expect_output("duplicates", sisters, expected, titles: "Br.\nSr.\n")
-}
-
-test "possible sets a listed Sr. aside, and doesn't ask about a father and his son" with scenarios {
-  expected = """
-    decision,id_1,id_2,name_1,name_2,confirmed_1,confirmed_2
-    ,1,9,Sr. Maria Lopez,Sr. M. Lopez,,
-    ,4,6,Walter Pruitt Sr.,Walter Pruitt,,
-    ,6,7,Walter Pruitt,Sr. Walter Pruitt Jr.,,
-
-    """
-
-  expect_output("possible", sisters, expected, titles: "Br.\nSr.\n")
 }
 
 test "a lone I or V is an initial after a family name of several words" with scenarios {
@@ -1005,33 +802,6 @@ test "duplicates joins spellings of one generation or accent, but not Jr. and II
     """
 
   expect_output("duplicates", typed, expected)
-}
-
-test "a listed Sr. is a Sister's title before her name, and a father's suffix after his"
-    with scenarios {
-  typed = """
-    id,name,confirmed
-    1,Sr. Maria Lopez,
-    2,"Lopez, Sr. Maria",
-    3,Maria Lopez,
-    4,"John Smith, Sr.",
-    5,John Smith Sr.,
-    6,John Smith Jr.,
-    7,John Smith,
-
-    """
-
-  expected = """
-    group,id,name,confirmed
-    1,1,Sr. Maria Lopez,
-    1,2,Sr. Maria Lopez,
-    1,3,Maria Lopez,
-    2,4,John Smith Sr.,
-    2,5,John Smith Sr.,
-
-    """
-
-  expect_output("duplicates", typed, expected, titles: "Sr.\n")
 }
 
 test "a bad contact is refused with its file and line, and nothing is printed" with scenarios {

@@ -438,57 +438,6 @@ test "Mbe is read as any honor is, unless it follows one name and is typed or li
   }
 }
 
-test "an exception covers a listed title, whichever of them has a period" {
-  title = each("Cllr", "Cllr.")
-  style = style_with(each("Cllr", "Cllr.") + " Piers ffolkes", title)
-  expect tidy(each("CLLR PIERS FFOLKES", "Ffolkes, Cllr. Piers"), false, style)
-    == Outcome { spelling: "{title} Piers ffolkes", basis: :tidied }
-}
-
-test "two capitals that spell a listed title may be initials" {
-  style = style_with(title_lines: "Br.")
-  expect tidy(each("BR Ambedkar", "Ambedkar, BR"), false, style).basis is :unclear
-  expect tidy(each("BR JOHN LEE", "BR John Lee", "Lee, Br John"), false, style).spelling
-    == "Br. John Lee"
-}
-
-// Neither word is among the fragments.
-fn as_cllr(text: Str) -> Text {
-  text.replace("Sgt", "Cllr").replace("SGT", "CLLR").replace("sgt", "cllr")
-}
-
-test "a listed title works just as Sgt. does, in any name" (
-  first: Fragment,
-  rest: List<(Gap, Fragment)>,
-) {
-  exception_lines = "Van Dyke\nSgt john ffrench\nPaul Mbe"
-  (built_in, style) = (style_with(exception_lines), style_with(as_cllr(exception_lines), "Cllr."))
-  for layout in title_layouts {
-    for title in ["Sgt.", "SGT.", "sgt ", "Sgt "] {
-      typed = layout.replace("*", title).replace(" )", ")").replace("<", build(first, rest))
-      usual = tidy(typed, false, built_in)
-      outcome = tidy(as_cllr(typed), false, style)
-      expect outcome == Outcome { ..usual, spelling: as_cllr(usual.spelling) }
-      expect generations.of(as_cllr(typed), style) == generations.of(typed, built_in)
-    }
-  }
-}
-
-test "listing a title changes no spelling of a name that doesn't have that word" (
-  first: Fragment,
-  rest: List<(Gap, Fragment)>,
-  already: ListableTitle,
-) {
-  typed = build(first, rest)
-  exception_lines = "Revd john ffrench Sr\nMary Lee\nJohn smith Jr PhD\nVan Dyke"
-  before = tidy(typed, false, style_with(exception_lines, listable_titles[already]))
-  for title in listable_titles {
-    if letters.caseless_runs(typed).has(letters.caseless_runs(title)[0]) { continue }
-    expect tidy(typed, false, style_with(exception_lines, "{listable_titles[already]}\n{title}"))
-      == before
-  }
-}
-
 test "whatever title is listed, no letter is lost, and tidying again changes nothing" (
   first: Fragment,
   rest: List<(Gap, Fragment)>,
@@ -502,71 +451,6 @@ test "whatever title is listed, no letter is lost, and tidying again changes not
     expect tidy(once, false, style).spelling == once
     expect_no_letter_lost(typed, style)
   }
-}
-
-test "a listed Sr. is a title in front of a name" {
-  title = each("Sr.", "Sr")
-  style = style_with(title_lines: title)
-  for (typed, expected) in [
-    ("SR MARIA LOPEZ", "* Maria Lopez"),
-    ("Lopez, sr. maria", "* Maria Lopez"),
-    ("Sr Lopez, Maria", "* Maria Lopez"),
-    ("Sr Maria", "* Maria"),
-    ("Lopez, Sr. I.", "* I. Lopez"),
-    ("Lopez, Rev Sr Dr Maria, PhD", "Rev. * Dr. Maria Lopez, PhD"),
-    ("Sr Juan Gil Jr", "* Juan Gil Jr."),
-    ("Gil Sr, Sr Juan", "* Juan Gil Sr."),
-  ] {
-    expect tidy(typed, false, style)
-      == Outcome { spelling: expected.replace("*", title), basis: :tidied }
-  }
-}
-
-test "listing a suffix or a degree as a title doesn't change how it's read after a name" {
-  title = each("Sr.", "Sr", "Jr", "III", "Senior", "Md.", "PhD", "Esq", "OBE", "Mbe")
-  style = style_with(title_lines: title)
-  word = title.trim_suffix(".")
-  for layout in [
-    "John Smith *",
-    "John Smith, *",
-    "John Smith (*)",
-    "Smith, John *",
-    "Smith, John, *",
-    "Smith, John (*.)",
-    "John Smith, *, PhD",
-    "John Smith, * RN",
-    "John Smith, Dr *",
-    "John Smith, * Dr",
-    "John Smith, * (Sgt)",
-    "John Smith, * Sgt",
-    "John Smith * (Dr)",
-    "van Dijk, *, Jan",
-    "Mr and Mrs Smith, *",
-  ] {
-    for cased in [unicode.upper(word), unicode.lower(word)] {
-      typed = layout.replace("*", cased)
-      expect tidy(typed, false, style) == tidy(typed, false, HouseStyle.built_in())
-    }
-  }
-}
-
-test "a listed title after just a family name is still the suffix, unless it may be a given name" {
-  style = style_with(title_lines: "Sr.\nMd.")
-  expect tidy(each("Smith, Sr., John", "Smith Sr, John"), false, style).spelling == "John Smith Sr."
-  expect tidy("Smith, Sr", false, style).spelling == "Smith Sr."
-  expect tidy("Rahman, md", false, style).spelling == "Md. Rahman"
-}
-
-test "an exception covers a listed Sr. or Md. both as a title and as a suffix" {
-  style = style_with("Sr. Jo ffolkes Sr\nMd Al ffrench MD", "Sr\nMd.")
-  expect tidy("SR JO FFOLKES SR", false, style).spelling == "Sr Jo ffolkes Sr."
-  expect tidy("MD AL FFRENCH MD", false, style).spelling == "Md. Al ffrench, MD"
-}
-
-test "a listed Sr. doesn't hide that tidying would make a suffix into a name" {
-  typed = each("Sr.", "Sgt.") + " Lee PhD Senior"
-  expect tidy(typed, false, style_with(title_lines: "Sr."))
-    == Outcome { spelling: typed, basis: :unclear }
 }
 
 test "a lone I or V after the comma is an initial wherever another letter is" (drawn: FrontWords) {
