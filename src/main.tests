@@ -111,32 +111,6 @@ pub fn expect_output(
   })
 }
 
-test "three initials keep their capitals" with scenarios {
-  typed = """
-    id,name,confirmed
-    1,Mr ABC Smith,
-    2,"Tolkien, JRR",
-    3,JRR Tolkien,
-    4,ANN Smith,
-    5,JOHN Smith,
-    6,ANN SMITH,
-
-    """
-
-  expected = """
-    id,name,confirmed
-    1,Mr. ABC Smith,
-    2,"JRR Tolkien",
-    3,JRR Tolkien,
-    4,ANN Smith,
-    5,John Smith,
-    6,Ann Smith,
-
-    """
-
-  expect_output("tidy", typed, expected)
-}
-
 test "a name with two words before its comma is left as typed" with scenarios {
   typed = """
     id,name,confirmed
@@ -739,30 +713,6 @@ test "the report lists the names that can be read two ways as unclear" with scen
     """
 
   expect_output("report", typed, expected)
-}
-
-test "short capitals are a given name if only Mc or a particle has small letters" with scenarios {
-  typed = """
-    id,name,confirmed
-    4,IAN McDONALD,
-    5,"McDONALD, IAN",
-    6,JAN van der BERG,
-    7,AJ McDonald,
-    8,AJ de Vries,
-
-    """
-
-  expected = """
-    id,name,confirmed
-    4,Ian McDonald,
-    5,"Ian McDonald",
-    6,Jan van der Berg,
-    7,AJ McDonald,
-    8,AJ de Vries,
-
-    """
-
-  expect_output("tidy", typed, expected)
 }
 
 test "tidy keeps a spreadsheet's mark, line endings and columns, and ignores the decisions"

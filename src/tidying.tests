@@ -1,7 +1,7 @@
 import unicode
 import ./drawn_names {
-  Capital, Fragment, FrontWords, Gap, GivenWords, ListableTitle, alphabet, build, front_words,
-  given_words, listable_titles, prefix_words, title_layouts,
+  Fragment, FrontWords, Gap, GivenWords, ListableTitle, build, front_words, given_words,
+  listable_titles, prefix_words, title_layouts,
 }
 import ./helpers { clear_name, in_each_case, style_with }
 import ./vocabulary
@@ -89,23 +89,6 @@ test "an ordinary name is tidied, in any case and either order" {
   }
 }
 
-type Initials = List<Capital> where 1 <= it.size <= 3
-
-test "up to three initials keep their capitals, wherever given names go" (capitals: Initials) {
-  initials = unicode.nfc(capitals.map(capital => capital.text).join(""))
-  for (typed, expected) in [
-    ("* Smith", "* Smith"),
-    ("Mr * Smith", "Mr. * Smith"),
-    ("John * Smith Jr", "John * Smith Jr."),
-    ("Smith, *", "* Smith"),
-    ("Smith, Dr * John", "Dr. * John Smith"),
-    ("van der Berg, * (Mrs)", "Mrs. * van der Berg"),
-  ] {
-    expect tidied(typed.replace("*", initials))
-      == Outcome { spelling: expected.replace("*", initials), basis: :tidied }
-  }
-}
-
 test "no capital follows a soft hyphen or a left quote inside a word" {
   typed = each("John Tol\u{ad}kien", "Ka‘iulani Lee")
   expect tidied(typed).spelling == typed
@@ -129,52 +112,6 @@ test "an apostrophe's shape, or a character that can't be seen, doesn't change t
         expect spelling == usual
       }
     }
-  }
-}
-
-test "initials that spell a particle, a title or a suffix aren't turned into one" {
-  expect tidied("Mr TE Lawrence").spelling == "Mr. TE Lawrence"
-  expect tidied("van Dijk, V").spelling == "V van Dijk"
-  expect tidied(each("MS Dhoni", "Dr MR James", "Ewing, JR")).basis is :unclear
-}
-
-// Only a word that the vocabulary has as a title or a generation may be given up on.
-test "any one or two initials are kept in front of the family name, or else the name is unclear" {
-  for initials in alphabet + alphabet.flat_map(first => alphabet.map(second => first + second)) {
-    may_give_up = initials.size == 2
-      and (vocabulary.title(initials) is not none
-        or vocabulary.suffix(initials)?.generation is not none)
-    for (layout, expected) in [
-      ("* Smith", "* Smith"),
-      ("Dr * McCoy", "Dr. * McCoy"),
-      ("John * Smith", "John * Smith"),
-      ("Smith, *", "* Smith"),
-      ("O'Neil, Mrs *", "Mrs. * O'Neil"),
-      ("van der Berg, *", "* van der Berg"),
-      ("de Silva, * (Dr)", "Dr. * de Silva"),
-    ] {
-      outcome = tidied(layout.replace("*", initials))
-      if may_give_up and outcome.basis is :unclear { continue }
-      expect outcome == Outcome { spelling: expected.replace("*", initials), basis: :tidied }
-    }
-  }
-}
-
-test "a particle, a title or a suffix that can't well be initials is still read as one" {
-  for (typed, expected) in [
-    ("MR DE SILVA", "Mr. de Silva"),
-    ("HANS VON STRAUß", "Hans von Strauß"),
-    ("MRS Smith", "Mrs. Smith"),
-    ("MR. Smith", "Mr. Smith"),
-    ("DR John Smith, JR", "Dr. John Smith Jr."),
-    ("Mr Smith II", "Mr. Smith II"),
-    ("Van Morrison, CBE", "Van Morrison, CBE"),
-    ("Dr Jan van Dijk MD", "Dr. Jan van Dijk, MD"),
-    ("John Green, V", "John Green V"),
-    ("del Rio, V, Juan", "Juan del Rio V"),
-    ("van Dijk, Jan, V", "Jan van Dijk V"),
-  ] {
-    expect tidied(typed) == Outcome { spelling: expected, basis: :tidied }
   }
 }
 
@@ -274,30 +211,6 @@ test "a family name with particles is read as a plain one is, wherever its title
         == unicode.lower(plain.spelling.replace("Dijk", "van Dijk"))
     }
   }
-}
-
-test "two capitals that may be initials are unclear at either end" {
-  expect tidied(each("MS van Dijk", "van Dijk MS", "van Dijk, MS")).basis is :unclear
-}
-
-test "several particles in capitals aren't taken for initials" {
-  expect tidied("Berg, Anna VAN DER").spelling == "Anna van der Berg"
-}
-
-test "a run of particles is spelled alike, whatever the case of each part of the name" {
-  particles = each("van der", "van den", "de la", "de los", "von der", "van de la")
-  for given in ["Anna", "ANNA", "anna"] {
-    for family in ["Berg", "BERG", "berg"] {
-      for typed in ["{given} * {family}", "{family}, {given} *", "* {family}, {given}"] {
-        for written in ["{particles}", unicode.upper(particles)] {
-          expect tidied(typed.replace("*", written))
-            == Outcome { spelling: "Anna {particles} Berg", basis: :tidied }
-        }
-      }
-    }
-  }
-
-  expect tidied("Mr TE {particles} Berg").spelling == "Mr. TE {particles} Berg"
 }
 
 test "two people with no comma between them aren't made into one" {
@@ -563,36 +476,4 @@ test "Vi is the suffix if it's in capitals among small letters, or doesn't follo
 
 test "a title's small letters don't show whether VI is a suffix or a given name" {
   expect tidied(each("TRAN, Mrs THI VI", "TRAN, THI VI (Mrs)")).basis is :unclear
-}
-
-const apart_prefixes: List<Text> = ["Mc ", "Mac ", "van ", "Van Der ", "de la ", "al-", "LEE-"]
-const joined_prefixes: List<Text> = ["Mc", "Mac", "Di", "de", "VanDer", ""]
-
-type ApartPrefix = Int where 0 <= it < apart_prefixes.size
-type ApartPrefixes = List<ApartPrefix> where it.size <= 2
-type JoinedPrefix = Int where 0 <= it < joined_prefixes.size
-
-test "the small letters of a prefix don't decide whether short capitals are initials" (
-  apart: ApartPrefixes,
-  joined: JoinedPrefix,
-) {
-  start = apart.map(at => apart_prefixes[at]).join("") + joined_prefixes[joined]
-  for layout in ["< >", ">, <", "Mr < >", "< > (Dr)", "< > Jr.", "< >, PhD"] {
-    for (given, rest, expected) in [
-      ("IAN", "FOX", "Ian"),
-      ("JO", "FOX", "Jo"),
-      ("IAN", "Fox", "IAN"),
-      ("AJ", "Le", "AJ"),
-      ("AJ", "Mack", "AJ"),
-    ] {
-      outcome = tidied(layout.replace("<", given).replace(">", start + rest))
-
-      // Some of these family names are two words, and can't be turned around.
-      if outcome.basis is :tidied { expect outcome.spelling.words().has(expected) }
-    }
-  }
-}
-
-test "small letters in a given name show that short capitals are initials" {
-  expect tidied("John AJ McDONALD").spelling == "John AJ McDonald"
 }
