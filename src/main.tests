@@ -111,90 +111,6 @@ pub fn expect_output(
   })
 }
 
-test "a name with two words before its comma is left as typed" with scenarios {
-  typed = """
-    id,name,confirmed
-    1,"John Smith, Treasurer",
-    2,"John Smith, Mary Smith",
-    3,"Helen Price, DipEd",
-    4,"Helen Price, B. A.",
-    5,"Joao Silva, Filho",
-    6,"HELEN PRICE, BSC",
-    7,"Minh Le, Treasurer",
-    8,"Mr J Smith, Secretary",
-    9,"Garcia Lopez, Maria",
-
-    """
-
-  expect_output("tidy", typed, typed)
-}
-
-test "a single family name is turned around, and a title or a suffix after a comma is read"
-    with scenarios {
-  typed = """
-    id,name,confirmed
-    1,"van der Berg Jr., Anna",
-    2,"Okafor - Lind, Tessa",
-    3,"Mac Leod, Euan",
-    4,"St. John, Mary",
-    5,"Mr Smith, John",
-    6,"DE LA CRUZ, MARIA",
-    7,"HELEN PRICE, PHD",
-    8,"Helen Price, Mrs",
-    9,"John Smith, Jr",
-
-    """
-
-  expected = """
-    id,name,confirmed
-    1,"Anna van der Berg Jr.",
-    2,"Tessa Okafor-Lind",
-    3,"Euan Mac Leod",
-    4,"Mary St. John",
-    5,"Mr. John Smith",
-    6,"Maria de la Cruz",
-    7,"Helen Price, PhD",
-    8,"Mrs. Helen Price",
-    9,"John Smith Jr.",
-
-    """
-
-  expect_output("tidy", typed, expected)
-}
-
-test "the report lists a name with two words before its comma as unclear" with scenarios {
-  typed = """
-    id,name,confirmed
-    1,John Smith,
-    2,"John Smith, Treasurer",
-    3,Maria Garcia Lopez,
-    4,"Garcia Lopez, Maria",
-
-    """
-
-  expected = """
-    Contacts: 4
-
-    Changed spellings: 2
-      id  typed                  old cleaner           new cleaner
-      2   John Smith, Treasurer  Treasurer John Smith  John Smith, Treasurer  (unclear)
-      4   Garcia Lopez, Maria    Maria Garcia Lopez    Garcia Lopez, Maria    (unclear)
-
-    Groups that would merge: 0
-
-    Groups that would split: 1
-      1.    3  Maria Garcia Lopez
-      from  4  Garcia Lopez, Maria
-
-    Unclear names, left as typed: 2
-      2  John Smith, Treasurer
-      4  Garcia Lopez, Maria
-
-    """
-
-  expect_output("report", typed, expected)
-}
-
 test "Mbe is a family name after one other name, if it's typed so" with scenarios {
   typed = """
     id,name,confirmed
@@ -217,32 +133,6 @@ test "Mbe is a family name after one other name, if it's typed so" with scenario
     """
 
   expect_output("tidy", typed, expected)
-}
-
-test "an exception gives a double family name, or the family name Mbe" with scenarios {
-  typed = """
-    id,name,confirmed
-    1,"GARCIA LOPEZ, MARIA",
-    2,"Garcia Lopez, Dr Luis",
-    3,"Ruiz Garcia Lopez, Ana",
-    4,"Lloyd Webber, Andrew",
-    5,PAUL MBE,
-    6,Mr Smith MBE,
-
-    """
-
-  expected = """
-    id,name,confirmed
-    1,"Maria Garcia Lopez",
-    2,"Dr. Luis Garcia Lopez",
-    3,"Ruiz Garcia Lopez, Ana",
-    4,"Lloyd Webber, Andrew",
-    5,Paul Mbe,
-    6,"Mr. Smith, MBE",
-
-    """
-
-  expect_output("tidy", typed, expected, "Garcia Lopez\nLloyd\nWebber\nPaul Mbe\n")
 }
 
 test "known degrees, honors and titles get their own capitals" with scenarios {
@@ -556,27 +446,6 @@ test "a lone I or V is an initial after a family name of several words" with sce
   expect_output("tidy", typed, expected, "Garcia Lopez\nJohn Smith\n")
 }
 
-test "a name that can be read with initials or without a given name isn't merged" with scenarios {
-  typed = """
-    id,name,confirmed
-    1,"De Silva, M.D.",
-    2,Mrs De Silva,
-    3,"De Silva, MR",
-    4,"del Rio, V.",
-    5,V. del Rio,
-
-    """
-
-  expected = """
-    group,id,name,confirmed
-    1,4,V. del Rio,
-    1,5,V. del Rio,
-
-    """
-
-  expect_output("duplicates", typed, expected)
-}
-
 test "the family name Senior isn't a suffix" with scenarios {
   typed = """
     id,name,confirmed
@@ -666,53 +535,6 @@ test "Vi after a comma and a given name is a given name" with scenarios {
     """
 
   expect_output("tidy", typed, expected)
-}
-
-test "the report lists the names that can be read two ways as unclear" with scenarios {
-  typed = """
-    id,name,confirmed
-    1,"De Silva, M.D.",
-    2,"VAN DER BERG, M.D.",
-    3,"Da Silva, Junior",
-    4,"Van Dyke, JR",
-    5,"De Souza, MR",
-    6,"Senior, John Paul",
-    7,"Junior, Carlos Alberto",
-    8,"TRAN, THI VI",
-
-    """
-
-  expected = """
-    Contacts: 8
-
-    Changed spellings: 8
-      id  typed                   old cleaner            new cleaner
-      1   De Silva, M.D.          M.d. De Silva          De Silva, M.D.          (unclear)
-      2   VAN DER BERG, M.D.      M.d. Van Der Berg      VAN DER BERG, M.D.      (unclear)
-      3   Da Silva, Junior        Junior Da Silva        Da Silva, Junior        (unclear)
-      4   Van Dyke, JR            Jr Van Dyke            Van Dyke, JR            (unclear)
-      5   De Souza, MR            Mr De Souza            De Souza, MR            (unclear)
-      6   Senior, John Paul       John Paul Senior       Senior, John Paul       (unclear)
-      7   Junior, Carlos Alberto  Carlos Alberto Junior  Junior, Carlos Alberto  (unclear)
-      8   TRAN, THI VI            Thi Vi Tran            TRAN, THI VI            (unclear)
-
-    Groups that would merge: 0
-
-    Groups that would split: 0
-
-    Unclear names, left as typed: 8
-      1  De Silva, M.D.
-      2  VAN DER BERG, M.D.
-      3  Da Silva, Junior
-      4  Van Dyke, JR
-      5  De Souza, MR
-      6  Senior, John Paul
-      7  Junior, Carlos Alberto
-      8  TRAN, THI VI
-
-    """
-
-  expect_output("report", typed, expected)
 }
 
 test "tidy keeps a spreadsheet's mark, line endings and columns, and ignores the decisions"

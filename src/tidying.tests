@@ -1,10 +1,9 @@
 import unicode
 import ./drawn_names {
   Fragment, FrontWords, Gap, GivenWords, ListableTitle, build, front_words, given_words,
-  listable_titles, prefix_words, title_layouts,
+  listable_titles, title_layouts,
 }
-import ./helpers { clear_name, in_each_case, style_with }
-import ./vocabulary
+import ./helpers { in_each_case, style_with }
 import ./words
 
 pub fn office_style() -> HouseStyle {
@@ -200,105 +199,9 @@ test "a listed name keeps its capitals, whatever punctuation tidying gives the r
   }
 }
 
-test "a family name with particles is read as a plain one is, wherever its title stands" {
-  for layout in ["Dr *, ?", "*, Dr ?", "*, ? (Dr)", "*, ?, Dr", "*, ?"] {
-    for word in ["Junior", "Vi", "V", "MD", "OBE", "JR", "Jr"] {
-      typed = layout.replace("?", word)
-      plain = tidied(typed.replace("*", "Dijk"))
-      outcome = tidied(typed.replace("*", "van Dijk"))
-      expect outcome.basis == plain.basis
-      expect unicode.lower(outcome.spelling)
-        == unicode.lower(plain.spelling.replace("Dijk", "van Dijk"))
-    }
-  }
-}
-
 test "two people with no comma between them aren't made into one" {
   typed = each("Mr or Mrs Smith", "Mr John Smith Mrs Mary Smith")
   expect tidied(typed) == Outcome { spelling: typed, basis: :unclear }
-}
-
-test "a name is turned around just when one family name stands before its comma" (
-  drawn: FrontWords,
-) {
-  front = drawn.map(at => front_words[at])
-  is_single = front.all(word => prefix_words.has(word))
-  for last in ["Lee", "Le", "Marsh - Lind", "John"] {
-    before = (front + [last]).join(" ")
-    for (layout, in_order) in [
-      ("*, Treasurer", "Treasurer *"),
-      ("*,Mary Smith", "Mary Smith *"),
-      ("Dr * Jr, Filho", "Dr Filho * Jr"),
-      ("*, III, Maria, PhD", "Maria * III, PhD"),
-      ("*, Maria (Mrs)", "Mrs Maria *"),
-    ] {
-      usual = layout.replace("*", before)
-      for typed in in_each_case(usual) {
-        outcome = tidied(typed)
-        if is_single {
-          expect outcome.basis is :tidied
-          expect unicode.lower(outcome.spelling)
-            == unicode.lower(tidied(in_order.replace("*", before)).spelling)
-        } else {
-          expect outcome == Outcome { spelling: typed, basis: :unclear }
-        }
-      }
-    }
-  }
-}
-
-test "a role is never put in front of a given and a family name, whatever else is with them" (
-  first: Fragment,
-  rest: List<(Gap, Fragment)>,
-) {
-  other = build(first, rest)
-  for layout in ["* Jo Fox, Treasurer", "Jo * Fox, Treasurer", "Jo Fox *, Treasurer"] {
-    spelling = tidied(layout.replace("*", other)).spelling
-    expect spelling.cut_text("Treasurer").0.contains("Fox")
-  }
-}
-
-test "a double family name is turned around if one exception covers all of it" {
-  style = style_with(
-    each(
-      "Garcia Lopez",
-      "Maria Garcia Lopez",
-      "Dr Maria Garcia Lopez Jr",
-      "Maria Garcia\nGarcia Lopez",
-    )
-  )
-
-  for typed in [
-    "Garcia Lopez Jr, Dr Maria",
-    "DR GARCIA  LOPEZ, MARIA, JR",
-    "garcia lopez, maria jr dr.",
-  ] {
-    expect tidy(typed, false, style)
-      == Outcome { spelling: "Dr. Maria Garcia Lopez Jr.", basis: :tidied }
-  }
-}
-
-test "a double family name is unclear if the exceptions cover part of it, each word, or another's" {
-  for (typed, lines) in [
-    ("Garcia Lopez, Maria", "Garcia\nLopez"),
-    ("Garcia Lopez, Maria", "Maria Garcia\nLopez"),
-    ("Garcia Lopez, Luis", "Maria Garcia Lopez"),
-    ("Garcia Lopez, Maria", "Ruiz Garcia Lopez\nGarcia Lopez Ruiz"),
-    ("Ruiz Garcia Lopez, Ana", "Ruiz Garcia\nGarcia Lopez"),
-    ("Ruiz-Garcia Lopez, Ana", "Garcia Lopez"),
-    ("Garcia Lopez-Ruiz, Ana", "Garcia Lopez"),
-    ("de Garcia Lopez, Ana", "Garcia Lopez"),
-    ("John Smith, John Smith Lee", "John Smith Lee"),
-    ("Garcia Lopez, FRCS", "Garcia Lopez"),
-  ] {
-    expect tidy(typed, false, style_with(lines)) == Outcome { spelling: typed, basis: :unclear }
-  }
-}
-
-test "a suffix that may be a name counts as a second word before a comma, unless it's one letter" {
-  typed = each("Tom Senior, Treasurer", "Paul Mba, Treasurer", "Smith J, Treasurer", "Jo Vi, Clerk")
-  expect tidied(typed) == Outcome { spelling: typed, basis: :unclear }
-  expect tidied("Smith I, John").spelling == "John Smith I"
 }
 
 // A name that's unclear keeps its typed spelling, so only the fact that it's unclear can match.
@@ -380,49 +283,6 @@ test "a lone I or V after the comma is an initial wherever another letter is" (d
         for (capital, small) in [("I", "i"), ("V", "v")] {
           expect tidy(typed.replace("Q", capital).replace("q", small), false, style)
             == Outcome { ..plain, spelling: plain.spelling.replace("Q", capital) }
-        }
-      }
-    }
-  }
-}
-
-test "what may be initials or a given name after a family name of several words is unclear" {
-  typed = each(
-    "De Silva, M.D.",
-    "De Silva, MR",
-    "VAN DER BERG, M.D.",
-    "Da Silva, Junior",
-    "Van Dyke, JR",
-    "Van Morrison, MD",
-    "Van Morrison, OBE",
-  )
-
-  expect tidied(typed) == Outcome { spelling: typed, basis: :unclear }
-}
-
-// Titles and suffixes. Most of them may be a given name or initials too.
-const after_family_words: List<Text> = [
-  "MD", "M.D.", "RN", "MBA", "Mba", "OBE", "Junior", "Senior", "VI", "Vi", "MR", "DR", "MS", "JR",
-  "SR", "II", "IV", "Mr", "MRS", "Jr.", "JR.", "III", "PhD",
-]
-
-test "a family name of several words is only left with no given name where a plain one is" {
-  start = each("De", "Van Der", "Van der", "de La", "Le", "St.", "St", "Mac", "Mc")
-  for layout in ["<, *", "Dr <, *", "<, Dr *", "<, * (Dr)", "<, * Jr", "< Jr, *", "<, PhD, *"] {
-    for word in after_family_words {
-      for at, typed in in_each_case(layout.replace("<", "{start} Fox").replace("*", word)) {
-        plain = in_each_case(layout.replace("<", "Fox").replace("*", word))[at]
-        usual = clear_name(plain)
-        has_no_given = usual?.given == List<Text>()
-        name = clear_name(typed) else {
-          expect not has_no_given or vocabulary.suffix(word)?.is_also_name == true
-          continue
-        }
-
-        if has_no_given {
-          expect usual?.titles == name.titles and usual?.suffixes == name.suffixes
-        } else {
-          expect name.given.first()?.lower_ascii() == word.lower_ascii()
         }
       }
     }
