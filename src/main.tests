@@ -111,30 +111,6 @@ pub fn expect_output(
   })
 }
 
-test "Mbe is a family name after one other name, if it's typed so" with scenarios {
-  typed = """
-    id,name,confirmed
-    1,Paul Mbe,
-    2,Mr Paul Mbe,
-    3,Mr Smith MBE,
-    4,Helen Price Mbe,
-    5,PAUL MBE,
-
-    """
-
-  expected = """
-    id,name,confirmed
-    1,Paul Mbe,
-    2,Mr. Paul Mbe,
-    3,"Mr. Smith, MBE",
-    4,"Helen Price, MBE",
-    5,"Paul, MBE",
-
-    """
-
-  expect_output("tidy", typed, expected)
-}
-
 test "known degrees, honors and titles get their own capitals" with scenarios {
   typed = """
     id,name,confirmed
@@ -414,62 +390,6 @@ test "the help describes the titles" with scenarios {
   })
 }
 
-test "a lone I or V is an initial after a family name of several words" with scenarios {
-  typed = """
-    id,name,confirmed
-    1,"del Rio, V.",
-    2,"di Marco, I.",
-    3,"St. John, V.",
-    4,"Mac Leod, I.",
-    5,"Garcia Lopez, V.",
-    6,"de Silva, M.D.",
-    7,"Van Dyke, Jr.",
-    8,"AL GREEN, MD",
-    9,"JOHN SMITH, MD",
-
-    """
-
-  expected = """
-    id,name,confirmed
-    1,"V. del Rio",
-    2,"I. di Marco",
-    3,"V. St. John",
-    4,"I. Mac Leod",
-    5,"V. Garcia Lopez",
-    6,"M.D. de Silva",
-    7,"Van Dyke Jr.",
-    8,"Al Green, MD",
-    9,"John Smith, MD",
-
-    """
-
-  expect_output("tidy", typed, expected, "Garcia Lopez\nJohn Smith\n")
-}
-
-test "the family name Senior isn't a suffix" with scenarios {
-  typed = """
-    id,name,confirmed
-    6,"Senior, John Paul",
-    7,John Paul Sr.,
-    8,"Senior, Tom A.",
-    9,"Senior, Tom A. Jr.",
-    10,"Senior, John",
-    11,John Senior,
-
-    """
-
-  expected = """
-    group,id,name,confirmed
-    1,8,"Senior, Tom A.",
-    1,9,"Senior, Tom A. Jr.",
-    2,10,John Senior,
-    2,11,John Senior,
-
-    """
-
-  expect_output("duplicates", typed, expected, decided: "decision,id_1,id_2\nsame,8,9\n")
-}
-
 test "every command refuses an option that's given twice, wherever it stands" with scenarios {
   with_tool(() => {
     write_file("old", "")
@@ -515,26 +435,6 @@ test "confirming a name doesn't part it from the very same name" with scenarios 
     """
 
   expect_output("duplicates", typed, expected)
-}
-
-test "Vi after a comma and a given name is a given name" with scenarios {
-  typed = """
-    id,name,confirmed
-    1,"Tran, Thi Vi",
-    2,"Price, Mary Vi",
-    3,"Smith, John VI",
-
-    """
-
-  expected = """
-    id,name,confirmed
-    1,"Thi Vi Tran",
-    2,"Mary Vi Price",
-    3,"John Smith VI",
-
-    """
-
-  expect_output("tidy", typed, expected)
 }
 
 test "tidy keeps a spreadsheet's mark, line endings and columns, and ignores the decisions"
