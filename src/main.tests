@@ -1,4 +1,5 @@
-// These tests run the real main on a simulated machine.
+// These tests run the real main on a simulated machine. They cover what each command prints, and
+// what it refuses. The rules for names are tried in subjects/.
 import server/scenarios { CommandResult, run_command, start_command, write_file }
 
 const contact_file = """
@@ -14,6 +15,34 @@ fn with_tool(scene: fn()) {
   scenarios.run(main, autostart: false, files: files, scene)
 }
 
+// Runs a command on these contacts, with each of the other files that isn't empty.
+pub fn expect_output(
+  command: Str,
+  contact_list: Str,
+  expected: Str,
+  exceptions: Str = "",
+  decided: Str = "",
+  titles: Str = "",
+) {
+  files: List<(Str, [u8])> = [
+    ("contacts.csv", contact_list),
+    ("exceptions.txt", exceptions),
+    ("decisions.csv", decided),
+    ("titles.txt", titles),
+  ]
+  var options = ""
+  if not exceptions.is_empty() { options.add(" --exceptions exceptions.txt") }
+  if not decided.is_empty() { options.add(" --decisions decisions.csv") }
+  if not titles.is_empty() { options.add(" --titles titles.txt") }
+  scenarios.run(main, autostart: false, files: files, () => {
+    expect run_command("{command} contacts.csv{options}") == CommandResult { stdout: expected }
+  })
+}
+
+fn refusal(message: Str) -> CommandResult {
+  CommandResult { exit_code: 2, stderr: "tidy-names: {message}\n" }
+}
+
 test "tidy prints the list with new spellings, and changes nothing the second time" with scenarios {
   with_tool(() => {
     expect run_command("tidy contacts.csv")
@@ -25,6 +54,39 @@ test "tidy prints the list with new spellings, and changes nothing the second ti
     write_file("tidied.csv", tidied)
     expect run_command("tidy tidied.csv") == CommandResult { stdout: tidied }
   })
+}
+
+test "tidy keeps a spreadsheet's mark, line endings and columns, and ignores the decisions"
+    with scenarios {
+  typed = "\u{feff}Town,Confirmed,Name,ID\r\n\"Ashby, Leics\",no,JOSÉ DE LA CRUZ,1\r\n"
+    + "Corfe,YES,bell hooks,2\r\nEyam,,\"o'brien, mary\",3\r\n"
+  expected = "\u{feff}Town,Confirmed,Name,ID\r\n\"Ashby, Leics\",no,José de la Cruz,1\r\n"
+    + "Corfe,YES,bell hooks,2\r\nEyam,,\"Mary O'Brien\",3\r\n"
+  expect_output("tidy", typed, expected, decided: "decision,id_1,id_2\nmaybe,1,9\n")
+}
+
+test "known degrees, honors and titles get their own capitals" with scenarios {
+  typed = """
+    id,name,confirmed
+    1,Helen Price CBE,
+    2,owen hart dds,
+    3,JO LEE CPA,
+    4,SGT ANN BELL MBE,
+    5,rabbi david levy mba,
+
+    """
+
+  expected = """
+    id,name,confirmed
+    1,"Helen Price, CBE",
+    2,"Owen Hart, DDS",
+    3,"Jo Lee, CPA",
+    4,"Sgt. Ann Bell, MBE",
+    5,"Rabbi David Levy, MBA",
+
+    """
+
+  expect_output("tidy", typed, expected)
 }
 
 test "report compares the two cleaners" with scenarios {
@@ -55,119 +117,6 @@ test "report compares the two cleaners" with scenarios {
   })
 }
 
-fn refusal(message: Str) -> CommandResult {
-  CommandResult { exit_code: 2, stderr: "tidy-names: {message}\n" }
-}
-
-test "bad input is refused with its file and line, and nothing is printed" with scenarios {
-  with_tool(() => {
-    expect run_command("tidy x") == refusal("x: no such file or folder")
-    expect run_command("tidy exceptions.txt")
-      == refusal("exceptions.txt:1: there's no column named id")
-    write_file("twice.txt", "DeVito\nDevito")
-    expect run_command("tidy contacts.csv --exceptions twice.txt")
-      == refusal("twice.txt:2: Devito is already listed as DeVito")
-    write_file("latin1.csv", concat(["id,name,confirmed\n1,Jos", [0xe9], ","]))
-    expect run_command("tidy latin1.csv") == refusal("latin1.csv: it isn't UTF-8 text")
-  })
-}
-
-test "a bad command line is refused, and nothing is printed" with scenarios {
-  with_tool(() => {
-    result = run_command(each("tidy", "mend contacts.csv", "tidy contacts.csv --exception x"))
-    expect result.exit_code == 2 and result.stdout == "" and result.stderr != ""
-  })
-}
-
-test "output that's lost ends the tool with 3" with scenarios {
-  with_tool(() => {
-    process = start_command("tidy contacts.csv")
-    process.close_output()
-    expect process.wait_for_exit(1m) == 3
-  })
-}
-
-// Runs a command on these contacts, with each of the other files that isn't empty.
-pub fn expect_output(
-  command: Str,
-  contact_list: Str,
-  expected: Str,
-  exceptions: Str = "",
-  decided: Str = "",
-  titles: Str = "",
-) {
-  files: List<(Str, [u8])> = [
-    ("contacts.csv", contact_list),
-    ("exceptions.txt", exceptions),
-    ("decisions.csv", decided),
-    ("titles.txt", titles),
-  ]
-  var options = ""
-  if not exceptions.is_empty() { options.add(" --exceptions exceptions.txt") }
-  if not decided.is_empty() { options.add(" --decisions decisions.csv") }
-  if not titles.is_empty() { options.add(" --titles titles.txt") }
-  scenarios.run(main, autostart: false, files: files, () => {
-    expect run_command("{command} contacts.csv{options}") == CommandResult { stdout: expected }
-  })
-}
-
-test "known degrees, honors and titles get their own capitals" with scenarios {
-  typed = """
-    id,name,confirmed
-    1,Helen Price CBE,
-    2,owen hart dds,
-    3,JO LEE CPA,
-    4,SGT ANN BELL MBE,
-    5,rabbi david levy mba,
-
-    """
-
-  expected = """
-    id,name,confirmed
-    1,"Helen Price, CBE",
-    2,"Owen Hart, DDS",
-    3,"Jo Lee, CPA",
-    4,"Sgt. Ann Bell, MBE",
-    5,"Rabbi David Levy, MBA",
-
-    """
-
-  expect_output("tidy", typed, expected)
-}
-
-const pruitts = """
-  id,name,confirmed
-  M101,Walter Pruitt Jr.,
-  M102,Walter Pruitt,
-  M103,Walter Pruitt Sr.,
-
-  """
-
-test "bad decisions are refused with their line or their ids, and nothing is printed"
-    with scenarios {
-  with_tool(() => {
-    command = each("report", "duplicates", "possible") + " contacts.csv --decisions decisions.csv"
-    write_file("contacts.csv", pruitts)
-    expect run_command(command) == refusal("decisions.csv: no such file or folder")
-
-    write_file("decisions.csv", "decision,id_1,id_2\ndifferent,M101,M120\n")
-    expect run_command(command) == refusal("decisions.csv:2: no contact has the id M120")
-
-    write_file("decisions.csv", "decision,id_1,id_2\nsame,M101,M102\nsame,M102,M103\n")
-    expect run_command(command) == refusal(
-      "the decisions make M101 and M103 the same, but they have different generational suffixes"
-    )
-
-    write_file("decisions.csv", "decision,id_1,id_2\nsame,M101,M102\ndifferent,M102,M101\n")
-    expect run_command(command)
-      == refusal("the decisions make M102 and M101 the same, but they're marked different")
-  })
-}
-
-test "tidy ignores the decisions, even bad ones" with scenarios {
-  expect_output("tidy", pruitts, pruitts, decided: "decision\nmaybe\n")
-}
-
 test "duplicates lists each group in the order of its first contact" with scenarios {
   typed = """
     id,name,confirmed,town
@@ -192,6 +141,61 @@ test "duplicates lists each group in the order of its first contact" with scenar
     """
 
   expect_output("duplicates", typed, expected, "ffolkes\n")
+}
+
+test "duplicates joins spellings of one generation or accent, but not Jr. and II, or blank names"
+    with scenarios {
+  typed = """
+    id,name,confirmed
+    1,Tom Lee Jr.,
+    2,Tom Lee II,
+    3,Tom Lee Junior,
+    4,Tom Lee III,
+    5,Tom Lee 3rd,
+    6,José Ruiz,
+    7,Jose Ruiz,
+    8,,
+    9,,
+
+    """
+
+  expected = """
+    group,id,name,confirmed
+    1,1,Tom Lee Jr.,
+    1,3,Tom Lee Junior,
+    2,4,Tom Lee III,
+    2,5,Tom Lee 3rd,
+    3,6,José Ruiz,
+    3,7,Jose Ruiz,
+
+    """
+
+  expect_output("duplicates", typed, expected)
+}
+
+test "confirming a name doesn't part it from the very same name" with scenarios {
+  typed = """
+    id,name,confirmed
+    1,"Smith V, John",
+    2,"Smith V, John",yes
+    3,John Smith V,
+    4,"Senior, Mary Ann",
+    5,"Senior, Mary Ann",yes
+    6,John Smith,
+
+    """
+
+  expected = """
+    group,id,name,confirmed
+    1,1,John Smith V,
+    1,2,"Smith V, John",yes
+    1,3,John Smith V,
+    2,4,"Senior, Mary Ann",
+    2,5,"Senior, Mary Ann",yes
+
+    """
+
+  expect_output("duplicates", typed, expected)
 }
 
 test "possible lists one pair for each two groups with alike names" with scenarios {
@@ -228,6 +232,40 @@ test "possible lists one pair for each two groups with alike names" with scenari
   expect_output("possible", typed, expected)
 }
 
+test "bad input is refused with its file and line, and nothing is printed" with scenarios {
+  with_tool(() => {
+    expect run_command("tidy x") == refusal("x: no such file or folder")
+    expect run_command("tidy exceptions.txt")
+      == refusal("exceptions.txt:1: there's no column named id")
+    write_file("twice.txt", "DeVito\nDevito")
+    expect run_command("tidy contacts.csv --exceptions twice.txt")
+      == refusal("twice.txt:2: Devito is already listed as DeVito")
+    write_file("latin1.csv", concat(["id,name,confirmed\n1,Jos", [0xe9], ","]))
+    expect run_command("tidy latin1.csv") == refusal("latin1.csv: it isn't UTF-8 text")
+  })
+}
+
+test "a bad contact is refused with its file and line, and nothing is printed" with scenarios {
+  with_tool(() => {
+    write_file("contacts.csv", "id,name,confirmed\n1,Jo Lee,\n2,Ann Bell,\n1,Owen Hart,\n")
+    expect run_command("report contacts.csv")
+      == refusal("contacts.csv:4: the id 1 is also on line 2")
+
+    write_file("contacts.csv", "id,name,confirmed\n1,Jo Lee,\n2,ann bell,maybe\n")
+    expect run_command("tidy contacts.csv")
+      == refusal("contacts.csv:3: confirmed has to be yes, no or blank")
+  })
+}
+
+test "the line of a bad exception counts the comments above it" with scenarios {
+  with_tool(() => {
+    write_file("contacts.csv", "id,name,confirmed\n1,Euan Macleod,\n")
+    write_file("exceptions.txt", "# Spellings\nMacLeod\nMacleod\n")
+    expect run_command("tidy contacts.csv --exceptions exceptions.txt")
+      == refusal("exceptions.txt:3: Macleod is already listed as MacLeod")
+  })
+}
+
 test "bad titles are refused with their file and line, and nothing is printed" with scenarios {
   with_tool(() => {
     command = each("tidy", "report", "duplicates", "possible") + " contacts.csv --titles titles.txt"
@@ -245,10 +283,53 @@ test "bad titles are refused with their file and line, and nothing is printed" w
   })
 }
 
-test "the help describes the titles" with scenarios {
+const pruitts = """
+  id,name,confirmed
+  M101,Walter Pruitt Jr.,
+  M102,Walter Pruitt,
+  M103,Walter Pruitt Sr.,
+
+  """
+
+test "bad decisions are refused with their line or their ids, and nothing is printed"
+    with scenarios {
   with_tool(() => {
-    help = run_command("--help").stdout
-    expect help.contains("--titles FILE") and help.contains("more titles, such as Cllr")
+    command = each("report", "duplicates", "possible") + " contacts.csv --decisions decisions.csv"
+    write_file("contacts.csv", pruitts)
+    expect run_command(command) == refusal("decisions.csv: no such file or folder")
+
+    write_file("decisions.csv", "decision,id_1,id_2\ndifferent,M101,M120\n")
+    expect run_command(command) == refusal("decisions.csv:2: no contact has the id M120")
+
+    write_file("decisions.csv", "decision,id_1,id_2\nsame,M101,M102\nsame,M102,M103\n")
+    expect run_command(command) == refusal(
+      "the decisions make M101 and M103 the same, but they have different generational suffixes"
+    )
+
+    write_file("decisions.csv", "decision,id_1,id_2\nsame,M101,M102\ndifferent,M102,M101\n")
+    expect run_command(command)
+      == refusal("the decisions make M102 and M101 the same, but they're marked different")
+  })
+}
+
+test "decisions are refused if a chain of same links a pair that's marked different"
+    with scenarios {
+  with_tool(() => {
+    write_file("contacts.csv", "id,name,confirmed\nM1,Jo Lee,\nM2,J. Lee,\nM3,Joanna Lee,\n")
+    write_file("decisions.csv", "decision,id_1,id_2\nsame,M1,M2\nsame,M2,M3\ndifferent,M1,M3\n")
+    expect run_command("duplicates contacts.csv --decisions decisions.csv")
+      == refusal("the decisions make M1 and M3 the same, but they're marked different")
+  })
+}
+
+test "tidy ignores the decisions, even bad ones" with scenarios {
+  expect_output("tidy", pruitts, pruitts, decided: "decision\nmaybe\n")
+}
+
+test "a bad command line is refused, and nothing is printed" with scenarios {
+  with_tool(() => {
+    result = run_command(each("tidy", "mend contacts.csv", "tidy contacts.csv --exception x"))
+    expect result.exit_code == 2 and result.stdout == "" and result.stderr != ""
   })
 }
 
@@ -274,97 +355,17 @@ test "every command refuses an option that's given twice, wherever it stands" wi
   })
 }
 
-test "confirming a name doesn't part it from the very same name" with scenarios {
-  typed = """
-    id,name,confirmed
-    1,"Smith V, John",
-    2,"Smith V, John",yes
-    3,John Smith V,
-    4,"Senior, Mary Ann",
-    5,"Senior, Mary Ann",yes
-    6,John Smith,
-
-    """
-
-  expected = """
-    group,id,name,confirmed
-    1,1,John Smith V,
-    1,2,"Smith V, John",yes
-    1,3,John Smith V,
-    2,4,"Senior, Mary Ann",
-    2,5,"Senior, Mary Ann",yes
-
-    """
-
-  expect_output("duplicates", typed, expected)
-}
-
-test "tidy keeps a spreadsheet's mark, line endings and columns, and ignores the decisions"
-    with scenarios {
-  typed = "\u{feff}Town,Confirmed,Name,ID\r\n\"Ashby, Leics\",no,JOSÉ DE LA CRUZ,1\r\n"
-    + "Corfe,YES,bell hooks,2\r\nEyam,,\"o'brien, mary\",3\r\n"
-  expected = "\u{feff}Town,Confirmed,Name,ID\r\n\"Ashby, Leics\",no,José de la Cruz,1\r\n"
-    + "Corfe,YES,bell hooks,2\r\nEyam,,\"Mary O'Brien\",3\r\n"
-  expect_output("tidy", typed, expected, decided: "decision,id_1,id_2\nmaybe,1,9\n")
-}
-
-test "duplicates joins spellings of one generation or accent, but not Jr. and II, or blank names"
-    with scenarios {
-  typed = """
-    id,name,confirmed
-    1,Tom Lee Jr.,
-    2,Tom Lee II,
-    3,Tom Lee Junior,
-    4,Tom Lee III,
-    5,Tom Lee 3rd,
-    6,José Ruiz,
-    7,Jose Ruiz,
-    8,,
-    9,,
-
-    """
-
-  expected = """
-    group,id,name,confirmed
-    1,1,Tom Lee Jr.,
-    1,3,Tom Lee Junior,
-    2,4,Tom Lee III,
-    2,5,Tom Lee 3rd,
-    3,6,José Ruiz,
-    3,7,Jose Ruiz,
-
-    """
-
-  expect_output("duplicates", typed, expected)
-}
-
-test "a bad contact is refused with its file and line, and nothing is printed" with scenarios {
+test "the help describes the titles" with scenarios {
   with_tool(() => {
-    write_file("contacts.csv", "id,name,confirmed\n1,Jo Lee,\n2,Ann Bell,\n1,Owen Hart,\n")
-    expect run_command("report contacts.csv")
-      == refusal("contacts.csv:4: the id 1 is also on line 2")
-
-    write_file("contacts.csv", "id,name,confirmed\n1,Jo Lee,\n2,ann bell,maybe\n")
-    expect run_command("tidy contacts.csv")
-      == refusal("contacts.csv:3: confirmed has to be yes, no or blank")
+    help = run_command("--help").stdout
+    expect help.contains("--titles FILE") and help.contains("more titles, such as Cllr")
   })
 }
 
-test "the line of a bad exception counts the comments above it" with scenarios {
+test "output that's lost ends the tool with 3" with scenarios {
   with_tool(() => {
-    write_file("contacts.csv", "id,name,confirmed\n1,Euan Macleod,\n")
-    write_file("exceptions.txt", "# Spellings\nMacLeod\nMacleod\n")
-    expect run_command("tidy contacts.csv --exceptions exceptions.txt")
-      == refusal("exceptions.txt:3: Macleod is already listed as MacLeod")
-  })
-}
-
-test "decisions are refused if a chain of same links a pair that's marked different"
-    with scenarios {
-  with_tool(() => {
-    write_file("contacts.csv", "id,name,confirmed\nM1,Jo Lee,\nM2,J. Lee,\nM3,Joanna Lee,\n")
-    write_file("decisions.csv", "decision,id_1,id_2\nsame,M1,M2\nsame,M2,M3\ndifferent,M1,M3\n")
-    expect run_command("duplicates contacts.csv --decisions decisions.csv")
-      == refusal("the decisions make M1 and M3 the same, but they're marked different")
+    process = start_command("tidy contacts.csv")
+    process.close_output()
+    expect process.wait_for_exit(1m) == 3
   })
 }
