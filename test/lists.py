@@ -26,3 +26,7 @@ def run(command, names, seconds=120, decisions=(), titles=(), exceptions=()):
 
 def family_name(number):
     return "Q" + "".join("bcdfghjklm"[int(digit)] for digit in str(number))
+
+
+LETTERS = ["KC", "BSc", "FRCS", "EdD"]
+TITLES = ["Cllr", "Sr.", "Md."] + [f"T{family_name(number).lower()}." for number in range(10_000)]
