@@ -50,8 +50,9 @@ fn punctuated(spelling: Str, titles: Titles) -> Text {
 
     // In other capitals, it may be part of the name, as MS and Mba may. A listed Cllr loses its
     // period, just as Sgt gains one.
-    is_usual =
-      word == usual or "{word}." == usual or (word == "{usual}." and titles.listed(word) == usual)
+    is_usual = word == usual
+      or "{word}." == usual
+      or (word == "{usual}." and titles.listed_spelling(word) == usual)
     is_degree = is_usual and suffix is some(found) and found.generation is none
     if not text.is_empty() {
       text.add(if is_degree { ", " } else { " " })
@@ -80,14 +81,14 @@ pub fn Exceptions.apply(self, name: Str) -> Text {
 // Returns the listed spelling of each run that `apply` would replace. The keys are caseless.
 pub fn Exceptions.runs_listed_in(self, name: Str) -> Map<Text, Text> {
   runs = words.runs(name)
-  var listed = Map<Text, Text>(), at = 0
+  var listed_runs = Map<Text, Text>(), at = 0
   while at < runs.size {
     (spelling, run_count) = @longest_match(runs[at..]) else ("", 1)
-    for run in words.runs(spelling) { listed[words.caseless(run)] = run }
+    for run in words.runs(spelling) { listed_runs[words.caseless(run)] = run }
     at += run_count
   }
 
-  listed
+  listed_runs
 }
 
 // Returns a listed spelling that covers all the letters of a tidied name's words `start..end`, even

@@ -30,8 +30,7 @@ pub fn check(reading: Reading) {
   if has_vi_in_one_case(reading.layout) { fail Doubt.vi_in_one_case }
 }
 
-// **Mbe** is a family name after just one other name, if it's typed so or an exception spells it
-// so.
+// **Mbe** is a family name after just one other name, if it's typed or listed that way.
 fn mark_family_mbe(edit layout: Layout, style: HouseStyle) {
   word = layout.sections[0].untitled().get(1) else return
   if words.bare(word) != "mbe" { return }

@@ -39,10 +39,12 @@ fn is_word(text: Str) -> Bool {
 }
 
 // Returns the tidy spelling of a title, built in or listed, or none if the word isn't one.
-pub fn Titles.spelling(self, word: Str) -> Text? { vocabulary.title(word) else @listed(word) }
+pub fn Titles.spelling(self, word: Str) -> Text? {
+  vocabulary.title(word) else @listed_spelling(word)
+}
 
 // The same, for a title that isn't built in.
-pub fn Titles.listed(self, word: Str) -> Text? {
+pub fn Titles.listed_spelling(self, word: Str) -> Text? {
   if @spellings.is_empty() { none } else { @spellings.get(words.bare(word)) }
 }
 

@@ -9,7 +9,7 @@ test "a listed title is found in any case, with or without its period, and spell
 test "a title that's built in keeps its spelling" {
   titles = Titles.parse(each("", "Dr\nSIR."))
   expect titles.spelling("dr") == "Dr." and titles.spelling("sir") == "Sir"
-  expect titles.listed("dr") is none
+  expect titles.listed_spelling("dr") is none
 }
 
 test "a title can be in any script, and its accents count however they're encoded" {
